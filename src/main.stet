@@ -1,0 +1,42 @@
+// The command: reads a mission, and lists its offers.
+import cli
+import io
+import json
+import system
+import ./missions { Mission, RepeatedName }
+
+// Screens the equipment that a surgical mission is offered.
+data Options {
+  file: cli.File?,  // the mission, as JSON (standard input if it's left out)
+}
+
+Options is cli.Cli { file as "FILE" }
+
+const bad_input: u8 = 2
+const lost_output: u8 = 3
+
+fn read_mission(file: cli.File?) -> Mission {
+  missions.parse(io.reader_or_stdin(file?.path()).read_all())
+}
+
+fn complain(exit_code: u8, message: Str) -> u8 {
+  io.report(exit_code, "screen: {system.unquoted_line(message)}")
+}
+
+fn main() -> u8 {
+  options = cli.read<Options>("screen") catch e { return cli.report(e) }
+  mission = read_mission(options.file) catch e {
+    return match e {
+      io.Error(problem) => complain(bad_input, "{problem}")
+      json.Error(problem) => complain(bad_input, "{problem}")
+      RepeatedName(repeat) => complain(bad_input, "two items are named \"{repeat.name}\"")
+    }
+  }
+
+  text = mission.items.filter(item => item.source == :offer).map(item => "{item.name}\n").join("")
+  io.with_stdout(print => print(text)) catch e {
+    return complain(lost_output, "the report is incomplete: {e}")
+  }
+
+  0
+}

@@ -1,0 +1,81 @@
+// What equipment can need, what can be provided, and when the one meets the other.
+import json { Json }
+
+// Names are printed in reports, where a line break could pass for another verdict.
+pub type Name = Text where is_name(it), "must be one line of text, and not blank"
+
+fn is_name(text: Str) -> Bool {
+  not text.is_blank() and not text.chars.any(char => char.is_unsafe_to_print())
+}
+
+pub type Positive = Int where it >= 1
+pub type Hertz = Int where it >= 0  // Direct current is 0.
+
+// The ratings that an item tolerates, including both ends.
+pub data Span { min: Positive, max: Positive } where min <= max, "min is above max"
+
+// Power and gas name their own connector, so that the right plug on the wrong outlet meets nothing.
+pub data PowerOutlet { volts: Positive, hertz: Hertz, watts: Positive, connector: Name }
+pub data GasOutlet { gas: Name, kpa: Positive, connector: Name }
+
+pub data PowerNeed { volts: Span, hertz: List<Hertz>, watts: Positive, connector: Name }
+  where not hertz.is_empty(), "hertz must list a frequency"
+
+pub data GasNeed { gas: Name, kpa: Span, connector: Name }
+
+pub type Supply =
+  | power(PowerOutlet)
+  | gas(GasOutlet)
+  | connector(Name)
+  | accessory(Name)
+  | skill(Name)
+
+pub type Need = power(PowerNeed) | gas(GasNeed) | connector(Name) | accessory(Name) | skill(Name)
+
+pub Supply is Json
+pub Need is Json
+
+pub fn Supply.meets(self, need: Need) -> Bool {
+  // Nothing is plugged into a supply of another kind, or one that it isn't rated for.
+  claim if need is :power(wanted) {
+    result
+      == (self is :power(outlet)
+        and wanted.volts.min <= outlet.volts <= wanted.volts.max
+        and wanted.hertz.has(outlet.hertz)
+        and wanted.watts <= outlet.watts
+        and wanted.connector == outlet.connector)
+  }
+
+  claim if need is :gas(wanted) {
+    result
+      == (self is :gas(outlet)
+        and wanted.gas == outlet.gas
+        and wanted.kpa.min <= outlet.kpa <= wanted.kpa.max
+        and wanted.connector == outlet.connector)
+  }
+
+  claim if need is :connector(name) { result == (self == :connector(name)) }
+  claim if need is :accessory(name) { result == (self == :accessory(name)) }
+  claim if need is :skill(name) { result == (self == :skill(name)) }
+
+  match need {
+    :power(wanted) => self is :power(outlet) and outlet.suits(wanted)
+    :gas(wanted) => self is :gas(outlet) and outlet.suits(wanted)
+    :connector(wanted) => self is :connector(name) and name == wanted
+    :accessory(wanted) => self is :accessory(name) and name == wanted
+    :skill(wanted) => self is :skill(name) and name == wanted
+  }
+}
+
+fn PowerOutlet.suits(self, need: PowerNeed) -> Bool {
+  need.volts.has(@volts)
+    and need.hertz.has(@hertz)
+    and @watts >= need.watts
+    and @connector == need.connector
+}
+
+fn GasOutlet.suits(self, need: GasNeed) -> Bool {
+  @gas == need.gas and need.kpa.has(@kpa) and @connector == need.connector
+}
+
+fn Span.has(self, rating: Int) -> Bool { @min <= rating <= @max }
