@@ -29,3 +29,9 @@ pub fn parse(source: [u8]) -> Mission {
 
   mission
 }
+
+pub fn Item.meets(self, need: Need) -> Bool {
+  claim result == any supply in @provides { supply.meets(need) }
+
+  @provides.any(supply => supply.meets(need))
+}

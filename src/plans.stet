@@ -1,0 +1,62 @@
+// What it takes for an offer to work. A search proposes a plan, and the check here decides.
+import ./missions { Item, Mission }
+
+// Positions in a mission's items, in an order in which they can be set up. The offer comes last.
+pub type Plan = List<Size>
+
+pub spec fn is_in_mission(mission: Mission, plan: [Size]) -> Bool {
+  every id in plan { id < mission.items.size }
+}
+
+// Every need is met by an item that comes earlier, and so already works.
+pub spec fn is_traced(mission: Mission, plan: [Size]) -> Bool {
+  is_in_mission(mission, plan) and every step in 0..plan.size {
+    every need in mission.items[plan[step]].needs {
+      any earlier in 0..step { mission.items[plan[earlier]].meets(need) }
+    }
+  }
+}
+
+pub spec fn makes_work(mission: Mission, plan: [Size], offer: Int) -> Bool {
+  plan.size > 0 and plan[plan.size - 1] == offer and is_traced(mission, plan)
+}
+
+pub fn is_sound(mission: Mission, plan: [Size], offer: Size) -> Bool {
+  claim result == makes_work(mission, plan, offer)
+
+  plan.last() == offer and traces_every_need(mission, plan)
+}
+
+fn traces_every_need(mission: Mission, plan: [Size]) -> Bool {
+  claim result == is_traced(mission, plan)
+
+  if plan.any(id => id >= mission.items.size) { return false }
+  for step, id in plan {
+    for need in mission.items[id].needs {
+      if not plan[..step].any(earlier => mission.items[earlier].meets(need)) { return false }
+    }
+  }
+
+  true
+}
+
+// Each member has a need that nothing outside the group can meet.
+pub spec fn is_circle(items: [Item], group: Set<Int>) -> Bool {
+  every member in 0..items.size {
+    if group.has(member) {
+      any need in items[member].needs {
+        every other in 0..items.size {
+          if items[other].meets(need) { group.has(other) }
+        }
+      }
+    }
+  }
+}
+
+// No plan relies on items that can only satisfy each other, however many of them there are.
+pub proof fn circles_never_work(mission: Mission, plan: [Size], group: Set<Int>) {
+  require is_traced(mission, plan), is_circle(mission.items, group)
+  claim every id in plan { not group.has(id) }
+
+  if plan.size > 0 { circles_never_work(mission, plan[..plan.size - 1], group) }
+}
