@@ -1,4 +1,4 @@
 # Donated equipment screening
 
 A library, with a small command, that decides whether medical equipment offered to a surgical
-mission would work at the host hospital. So far it reads a mission and lists the offers.
+mission would work at the host hospital.

@@ -1,9 +1,11 @@
-// The command: reads a mission, and lists its offers.
+// The command: reads a mission, and prints a verdict on each offer.
 import cli
 import io
 import json
 import system
 import ./missions { Mission, RepeatedName }
+import ./report
+import ./screening
 
 // Screens the equipment that a surgical mission is offered.
 data Options {
@@ -33,7 +35,7 @@ fn main() -> u8 {
     }
   }
 
-  text = mission.items.filter(item => item.source == :offer).map(item => "{item.name}\n").join("")
+  text = report.write(mission, screening.screen(mission))
   io.with_stdout(print => print(text)) catch e {
     return complain(lost_output, "the report is incomplete: {e}")
   }

@@ -12,9 +12,9 @@ fn with_tool(scene: fn()) {
 
 test "reads a file or standard input" with scenarios {
   with_tool(() => {
-    expect run_command("mission.json") == CommandResult { stdout: "Retractor\n" }
+    expect run_command("mission.json") == CommandResult { stdout: "Retractor: usable\n" }
     expect run_command("", input: with_items(`{"name": "Saw", "source": "offer"}`))
-      == CommandResult { stdout: "Saw\n" }
+      == CommandResult { stdout: "Saw: usable\n" }
   })
 }
 

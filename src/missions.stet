@@ -5,8 +5,14 @@ import ./supplies { Name, Need, Supply }
 
 pub data Trip { start: Date, end: Date } where start <= end, "the trip ends before it starts"
 
-// Where an item comes from. The catalog is what the team could buy, borrow or arrange.
-pub type Source = site | shipment | offer | catalog
+// Where an item comes from, with the one that we'd rather rely on first. The catalog is what the
+// team could buy, borrow or arrange.
+pub table Source | is_in_hand: Bool {
+  site           | true
+  shipment       | true
+  offer          | false
+  catalog        | false
+}
 
 // Anything that provides or needs something: a machine, an adapter, a wall socket or a person.
 pub data Item { name: Name, source: Source, provides: List<Supply> = [], needs: List<Need> = [] }

@@ -8,7 +8,7 @@ cat > mission.json <<'JSON'
 JSON
 
 "$PROGRAM" mission.json > out
-echo 'Retractor' | diff - out
+echo 'Retractor: usable' | diff - out
 
 code=0
 "$PROGRAM" missing.json 2> err || code=$?
