@@ -1,11 +1,12 @@
 // The library's entry point: gives a verdict on each of a mission's offers.
-import ./chains { Chains }
 import ./missions { Mission }
 import ./plans { Plan, makes_work }
+import ./search { Search }
 
-pub type Verdict = usable(Plan) | declined
+pub type Verdict = usable(Plan) | usable_with(additions: List<Size>, plan: Plan) | declined
 
-pub data Finding { offer: Size, verdict: Verdict }
+// `only_with` has the other offers that this one can't work without, whatever else is added.
+pub data Finding { offer: Size, verdict: Verdict, only_with: List<Size> = [] }
 
 // There's a finding for each offer, in the mission's order.
 pub data Screening { findings: List<Finding> }
@@ -13,32 +14,46 @@ pub data Screening { findings: List<Finding> }
 // What a verdict promises to the team.
 pub spec fn is_justified(mission: Mission, offer: Size, verdict: Verdict) -> Bool {
   match verdict {
-    :usable(plan) => makes_work(mission, plan, offer)
-      and every id in plan { id == offer or mission.items[id].source is :site | :shipment }
+    :usable(plan) => makes_work(mission, plan, offer) and adds_only(mission, plan, offer, [])
+    :usable_with(additions, plan) =>
+      makes_work(mission, plan, offer) and adds_only(mission, plan, offer, additions)
     :declined => true
+  }
+}
+
+spec fn adds_only(mission: Mission, plan: [Size], offer: Size, additions: [Size]) -> Bool {
+  every id in plan {
+    id == offer
+      or additions.has(id)
+      or (id < mission.items.size and mission.items[id].source is :site | :shipment)
   }
 }
 
 pub fn screen(mission: Mission) -> Screening {
   claim every finding in result.findings { is_justified(mission, finding.offer, finding.verdict) }
 
-  chains = Chains(mission.items)
+  // Every offer gets exactly one finding, and nothing else gets any.
+  claim result.findings.map(finding => finding.offer)
+    == range_list(0, mission.items.size).filter(id => mission.items[id].source == :offer)
+
+  planner = Search(mission)
   var findings = List<Finding>()
   for offer, item in mission.items {
-    if item.source == :offer {
-      findings.push(Finding { offer, verdict: judge(mission, chains, offer) })
-    }
+    if item.source == :offer { findings.push(judge(mission, planner, offer)) }
   }
 
   Screening { findings }
 }
 
-fn judge(mission: Mission, chains: Chains, offer: Size) -> Verdict {
-  claim is_justified(mission, offer, result)
+fn judge(mission: Mission, planner: Search, offer: Size) -> Finding {
+  claim result.offer == offer and is_justified(mission, offer, result.verdict)
 
-  pool = chains.upstream(offer).filter(id => id == offer or mission.items[id].source.is_in_hand)
-  plan = chains.trace(pool, offer) else return :declined
+  plan = planner.leanest_plan(offer) else return Finding { offer, verdict: :declined }
   if not plans.is_sound(mission, plan, offer) { panic("the search only proposes sound plans") }
-  if plan.any(id => id != offer and not mission.items[id].source.is_in_hand) { return :declined }
-  :usable(plan)
+
+  additions = plan.filter(id => id != offer and not mission.items[id].source.is_in_hand)
+  if additions.is_empty() { return Finding { offer, verdict: :usable(plan) } }
+
+  only_with = planner.essential_offers(offer, plan)
+  Finding { offer, verdict: :usable_with(additions, plan), only_with }
 }

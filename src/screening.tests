@@ -35,3 +35,40 @@ test "a circle only works if something outside it gets it started" {
 test "an item can't meet its own need" {
   expect verdict_on([gear("Extension lead", :offer, provides: "ac", needs: "ac")]) is :declined
 }
+
+test "additions are listed down the whole chain" {
+  expect verdict_on([
+    gear("Drill", :offer, needs: "charge"),
+    gear("Charger", :offer, provides: "charge", needs: "120V"),
+    gear("Transformer", :catalog, provides: "120V", needs: "230V"),
+    gear("Wall", :site, provides: "230V"),
+  ]) == :usable_with([2, 1], [3, 2, 1, 0])
+}
+
+test "nothing is added that another addition makes unnecessary" {
+  expect verdict_on([
+    gear("Monitor", :offer, needs: "cuff leads"),
+    gear("Cuff", :catalog, provides: "cuff"),
+    gear("Full kit", :catalog, provides: "cuff leads"),
+  ]) == :usable_with([2], [2, 0])
+}
+
+test "other offers are preferred to the catalog" {
+  expect verdict_on([
+    gear("Monitor", :offer, needs: "cuff leads"),
+    gear("Full kit", :catalog, provides: "cuff leads"),
+    gear("Cuff", :offer, provides: "cuff"),
+    gear("Leads", :offer, provides: "leads"),
+  ]) == :usable_with([2, 3], [2, 3, 0])
+}
+
+test "offers only work together if nothing can stand in" {
+  pair: List<Item> = [
+    gear("Scanner", :offer, needs: "probe"),
+    gear("Probe", :offer, provides: "probe"),
+  ]
+
+  expect screen(mission_of(pair)).findings.map(finding => finding.only_with) == [[1], []]
+  spare = gear("Spare probe", each(:offer, :catalog), provides: "probe")
+  expect screen(mission_of(pair + [spare])).findings[0].only_with == []
+}
