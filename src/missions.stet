@@ -1,9 +1,21 @@
 // A mission as its logistics team describes it: the trip, and every item that could play a part.
 import json { Json }
 import time { Date }
-import ./supplies { Name, Need, Supply }
+import ./supplies { Name, Need, Positive, Supply }
 
-pub data Trip { start: Date, end: Date } where start <= end, "the trip ends before it starts"
+// Consumables have to last until `required_date`, or until `end` if there's none.
+pub data Trip { start: Date, end: Date, required_date: Date? = none }
+  where start <= end, "the trip ends before it starts",
+    end <= (required_date else end), "required_date is before the trip ends"
+
+pub type Units = Int where it >= 0
+
+// How much an item uses up: `units` once, and `per_day` on every day of the trip.
+pub data Usage { consumable: Name, units: Units = 0, per_day: Units = 0 }
+  where units > 0 or per_day > 0, "give units or per_day"
+
+// The expiry date has no default, so that a lot whose date nobody checked can't count as in date.
+pub data Lot { consumable: Name, units: Positive, expires: Date }
 
 // Where an item comes from, with the one that we'd rather rely on first. The catalog is what the
 // team could buy, borrow or arrange.
@@ -14,8 +26,18 @@ pub table Source | is_in_hand: Bool {
   catalog        | false
 }
 
-// Anything that provides or needs something: a machine, an adapter, a wall socket or a person.
-pub data Item { name: Name, source: Source, provides: List<Supply> = [], needs: List<Need> = [] }
+// A machine, an adapter, a wall socket, a person or a lot of consumables. A lot has no needs, which
+// is what keeps consumables out of circles.
+pub data Item {
+  name: Name,
+  source: Source,
+  provides: List<Supply> = [],
+  needs: List<Need> = [],
+  uses: List<Usage> = [],
+  lot: Lot? = none,
+}
+  where lot is none or (provides.is_empty() and needs.is_empty() and uses.is_empty()),
+    "a lot can't have provides, needs or uses"
 
 // The rest of the library refers to an item by its position in `items`.
 pub data Mission { trip: Trip, items: List<Item> }
@@ -40,4 +62,25 @@ pub fn Item.meets(self, need: Need) -> Bool {
   claim result == any supply in @provides { supply.meets(need) }
 
   @provides.any(supply => supply.meets(need))
+}
+
+pub fn Trip.last_day_needed(self) -> Date { @required_date else @end }
+
+// The consumables that these items use, each named once.
+pub fn Mission.consumables_used(self, ids: [Size]) -> List<Text> {
+  var names = Set<Text>()
+  for id in ids {
+    for usage in @items[id].uses { names.add(usage.consumable) }
+  }
+
+  names.keys()
+}
+
+pub fn Mission.ids_where(self, is_wanted: fn(Item) -> Bool) -> List<Size> {
+  var ids = List<Size>()
+  for id, item in @items {
+    if is_wanted(item) { ids.push(id) }
+  }
+
+  ids
 }

@@ -19,3 +19,22 @@ test "refuses two items with one name" {
 test "refuses a trip that ends before it starts" {
   expect parse(with_items("").replace("03-10", "02-28")) fails json.Error { path: "trip", .. }
 }
+
+test "refuses a required date before the trip's end" {
+  early = with_items("").replace(`"end"`, `"required_date": "2027-03-09", "end"`)
+  expect parse(early) fails json.Error { path: "trip", .. }
+}
+
+test "refuses consumables that are half described, and a lot that's also equipment" {
+  lot = `"lot": {"consumable": "blade", "units": 1, "expires": "2028-01-01"}`
+  fields = each(
+    `"uses": [{"consumable": "blade"}]`,
+    `"uses": [{"consumable": "blade", "units": -1, "per_day": 1}]`,
+    `"lot": {"consumable": "blade", "units": 1}`,
+    lot + `, "provides": [{"accessory": "blade"}]`,
+  )
+
+  expect parse(with_items(`{"name": "Saw", "source": "offer", ` + fields + "}")) fails json.Error {
+    ..,
+  }
+}

@@ -1,7 +1,9 @@
 // What it takes for an offer to work. A search proposes a plan, and the check here decides.
 import ./missions { Item, Mission }
+import ./stock
 
 // Positions in a mission's items, in an order in which they can be set up. The offer comes last.
+// Of the lots, it lists only those that have to be added, since those in hand always count.
 pub type Plan = List<Size>
 
 pub spec fn is_in_mission(mission: Mission, plan: [Size]) -> Bool {
@@ -17,14 +19,28 @@ pub spec fn is_traced(mission: Mission, plan: [Size]) -> Bool {
   }
 }
 
+// The plan has no expired lot, and there's enough of whatever it uses up.
+pub spec fn is_stocked(mission: Mission, plan: [Size]) -> Bool {
+  is_in_mission(mission, plan) and every id in plan {
+    not stock.has_expired(mission.items[id], mission.trip)
+      and every usage in mission.items[id].uses {
+        stock.total_wanted(mission, plan, usage.consumable)
+          <= stock.total_in_date(mission, plan, usage.consumable)
+      }
+  }
+}
+
 pub spec fn makes_work(mission: Mission, plan: [Size], offer: Int) -> Bool {
-  plan.size > 0 and plan[plan.size - 1] == offer and is_traced(mission, plan)
+  plan.size > 0
+    and plan[plan.size - 1] == offer
+    and is_traced(mission, plan)
+    and is_stocked(mission, plan)
 }
 
 pub fn is_sound(mission: Mission, plan: [Size], offer: Size) -> Bool {
   claim result == makes_work(mission, plan, offer)
 
-  plan.last() == offer and traces_every_need(mission, plan)
+  plan.last() == offer and traces_every_need(mission, plan) and has_stock(mission, plan)
 }
 
 fn traces_every_need(mission: Mission, plan: [Size]) -> Bool {
@@ -34,6 +50,21 @@ fn traces_every_need(mission: Mission, plan: [Size]) -> Bool {
   for step, id in plan {
     for need in mission.items[id].needs {
       if not plan[..step].any(earlier => mission.items[earlier].meets(need)) { return false }
+    }
+  }
+
+  true
+}
+
+fn has_stock(mission: Mission, plan: [Size]) -> Bool {
+  require plan.all(id => id < mission.items.size)
+  claim result == is_stocked(mission, plan)
+
+  for id in plan {
+    item = mission.items[id]
+    if stock.has_expired(item, mission.trip) { return false }
+    for usage in item.uses {
+      if stock.balance(mission, plan, usage.consumable).is_short() { return false }
     }
   }
 

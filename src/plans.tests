@@ -1,4 +1,4 @@
-import ./samples { gear, mission_of }
+import ./samples { gear, lot, mission_of, using }
 
 test "a plan has to trace every need to an earlier item, and end with the offer" {
   mission = mission_of([
@@ -25,4 +25,18 @@ test "no order makes a circle sound" {
   expect not is_sound(mission, [1, 0], 0)
   expect not is_sound(mission, [0, 1, 0], 0)
   expect not is_sound(mission, [2, 2], 2)
+}
+
+test "a plan needs enough stock, and gains nothing by listing a lot twice" {
+  mission = mission_of([
+    lot("Box", :catalog, 5, "filter"),
+    lot("Second box", :catalog, 5, "filter"),
+    lot("Old box", :catalog, 5, "filter", expires: 9),
+    using(gear("Pump", :offer), 10, "filter"),
+  ])
+
+  expect is_sound(mission, [0, 1, 3], 3)
+  expect not is_sound(mission, [0, 0, 3], 3)
+  expect not is_sound(mission, [0, 2, 3], 3)
+  expect not is_sound(mission, [0, 1, 2, 3], 3)
 }

@@ -1,7 +1,7 @@
 // Builds small missions for the other tests.
 import time { Date }
-import ./missions { Item, Mission, Source, Trip }
-import ./supplies { Name }
+import ./missions { Item, Lot, Mission, Source, Trip, Usage }
+import ./supplies { Name, Positive }
 
 pub fn march(day: Int) -> Date { Date.of(2027, 3, day) else panic("March has 31 days") }
 
@@ -22,4 +22,19 @@ pub fn gear(name: Name, source: Source, provides: Str = "", needs: Str = "") -> 
     provides: names_in(provides).map(word => :accessory(word)),
     needs: names_in(needs).map(word => :accessory(word)),
   }
+}
+
+pub fn using(take item: Item, units: Positive, consumable: Name) -> Item {
+  Item { ..item, uses: item.uses + [Usage { consumable, units }] }
+}
+
+// `expires` is a day in March.
+pub fn lot(
+  name: Name,
+  source: Source,
+  units: Positive,
+  consumable: Name,
+  expires: Int = 31,
+) -> Item {
+  Item { name, source, lot: Lot { consumable, units, expires: march(expires) } }
 }

@@ -1,5 +1,5 @@
 import ./missions { Item }
-import ./samples { gear, mission_of }
+import ./samples { gear, lot, mission_of, using }
 
 // The verdict on the first offer.
 fn verdict_on(items: [Item]) -> Verdict { screen(mission_of(items)).findings[0].verdict }
@@ -71,4 +71,48 @@ test "offers only work together if nothing can stand in" {
   expect screen(mission_of(pair)).findings.map(finding => finding.only_with) == [[1], []]
   spare = gear("Spare probe", each(:offer, :catalog), provides: "probe")
   expect screen(mission_of(pair + [spare])).findings[0].only_with == []
+}
+
+test "lots are added to make up what's in date" {
+  expect verdict_on([
+    using(gear("Pump", :offer), 10, "filter"),
+    lot("Packed", :shipment, 4, "filter"),
+    lot("Old", :site, 100, "filter", expires: 9),
+    lot("Small box", :catalog, 2, "filter"),
+    lot("Large box", :catalog, 6, "filter"),
+  ]) == :usable_with([4], [4, 0])
+}
+
+test "an offered lot is usable only if it's in date" {
+  expect verdict_on([lot("Sutures", :offer, 50, "suture", expires: 10)]) == :usable([0])
+  expect verdict_on([lot("Sutures", :offer, 50, "suture", expires: 9)]) is :declined
+}
+
+test "an offer and its accessory can't both count on the same units" {
+  pair: List<Item> = [
+    using(gear("Monitor", :offer, needs: "probe"), 6, "cell"),
+    using(gear("Probe", :catalog, provides: "probe"), 6, "cell"),
+  ]
+
+  expect verdict_on(pair + [lot("Cells", :site, 11, "cell")]) is :declined
+  expect verdict_on(pair + [lot("Cells", :site, 12, "cell")]) == :usable_with([1], [1, 0])
+}
+
+test "our own equipment has first call on the stock" {
+  pumps: List<Item> = [
+    using(gear("Pump", :offer), 6, "filter"),
+    using(gear("Our pump", each(:site, :shipment)), 6, "filter"),
+  ]
+
+  expect verdict_on(pumps + [lot("Filters", :site, 11, "filter")]) is :declined
+  expect verdict_on(pumps + [lot("Filters", :site, 12, "filter")]) == :usable([0])
+}
+
+test "a thriftier chain is found when the preferred one runs short" {
+  expect verdict_on([
+    using(gear("Heater", :offer, needs: "mains"), 5, "diesel"),
+    using(gear("Old generator", :offer, provides: "mains"), 8, "diesel"),
+    using(gear("New generator", :catalog, provides: "mains"), 5, "diesel"),
+    lot("Drum", :site, 10, "diesel"),
+  ]) == :usable_with([2], [2, 0])
 }

@@ -1,0 +1,97 @@
+// Counts consumables against the trip's dates. Totals are i128s, so any Int is a safe quantity.
+import time
+import ./missions { Item, Mission, Trip }
+
+// Whether this is a lot that expires before the required date.
+pub fn has_expired(item: Item, trip: Trip) -> Bool {
+  claim result
+    == (item.lot is some(lot)
+      and (lot.expires < trip.end or (trip.required_date is some(date) and lot.expires < date)))
+
+  item.lot is some(lot) and lot.expires < trip.last_day_needed()
+}
+
+// The trip's first and last days both count.
+spec fn wanted_by(item: Item, trip: Trip, consumable: Str) -> Int {
+  item.uses.sum(usage => if usage.consumable == consumable {
+    usage.units + usage.per_day * (trip.end.day_number() - trip.start.day_number() + 1)
+  } else {
+    0
+  })
+}
+
+pub fn units_wanted(item: Item, trip: Trip, consumable: Str) -> i128 {
+  claim result == wanted_by(item, trip, consumable)
+
+  days = time.days_between(trip.start, trip.end) + 1
+  var total: i128 = 0
+  for usage in item.uses {
+    if usage.consumable == consumable { total += usage.units + i128(usage.per_day) * days }
+  }
+
+  total
+}
+
+spec fn in_date_in(item: Item, trip: Trip, consumable: Str) -> Int {
+  lot = item.lot else return 0
+  if lot.consumable == consumable and not has_expired(item, trip) { lot.units } else { 0 }
+}
+
+// What's on site or packed counts whether or not the plan lists it, and each item counts once.
+spec fn is_counted(mission: Mission, plan: [Size], id: Int) -> Bool {
+  0 <= id < mission.items.size and (mission.items[id].source is :site | :shipment or plan.has(id))
+}
+
+pub spec fn total_wanted(mission: Mission, plan: [Size], consumable: Str) -> Int {
+  range_list(0, mission.items.size).sum(id => {
+    if is_counted(mission, plan, id) {
+      wanted_by(mission.items[id], mission.trip, consumable)
+    } else {
+      0
+    }
+  })
+}
+
+pub spec fn total_in_date(mission: Mission, plan: [Size], consumable: Str) -> Int {
+  range_list(0, mission.items.size).sum(id => {
+    if is_counted(mission, plan, id) {
+      in_date_in(mission.items[id], mission.trip, consumable)
+    } else {
+      0
+    }
+  })
+}
+
+pub data Balance { consumable: Text, wanted: i128 = 0, in_date: i128 = 0, expired: i128 = 0 }
+
+pub fn Balance.is_short(self) -> Bool { @wanted > @in_date }
+
+// Counts one consumable over what's on site, in the shipment or in the plan.
+pub fn balance(mission: Mission, plan: [Size], consumable: Str) -> Balance {
+  claim result.wanted == total_wanted(mission, plan, consumable)
+  claim result.in_date == total_in_date(mission, plan, consumable)
+
+  var total = Balance { consumable }
+  for id, item in mission.items {
+    if not item.source.is_in_hand and not plan.has(id) { continue }
+    total.wanted += units_wanted(item, mission.trip, consumable)
+    if item.lot is some(lot) and lot.consumable == consumable {
+      if has_expired(item, mission.trip) {
+        total.expired += lot.units
+      } else {
+        total.in_date += lot.units
+      }
+    }
+  }
+
+  total
+}
+
+// However many lots there are, and however large, they're worth nothing if all expire on the trip.
+pub proof fn expired_lots_are_worthless(mission: Mission, plan: [Size], consumable: Str) {
+  require every item in mission.items {
+    if item.lot is some(lot) and lot.consumable == consumable { lot.expires < mission.trip.end }
+  }
+
+  claim total_in_date(mission, plan, consumable) == 0
+}
