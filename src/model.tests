@@ -1,0 +1,129 @@
+// Compares the screening with a model that tries every set of items. The model is written from
+// SPEC.md and NOTES.md, and calls nothing of the library's.
+import random
+import ./missions { Item, Source }
+import ./samples { gear, lot, mission_of, using }
+import ./screening { Finding }
+
+const accessories: List<Text> = ["a", "b", "c"]
+const consumables: List<Text> = ["fuel", "filter"]
+const last_day = 10  // That of the samples' trip.
+
+// A set of items, with a bit for each position.
+fn members(set: Int, items: [Item]) -> List<Item> {
+  var found = List<Item>()
+  for id, item in items {
+    if has(set, id) { found.push(item) }
+  }
+
+  found
+}
+
+fn has(set: Int, id: Int) -> Bool { (set & (1 << id)) != 0 }
+
+fn set_from(items: [Item], sources: [Source]) -> Int {
+  var set = 0
+  for id, item in items {
+    if sources.has(item.source) { set |= 1 << id }
+  }
+
+  set
+}
+
+fn all_start_up(items: [Item]) -> Bool {
+  var working = List<Item>()
+  for _ in items {
+    working = items.filter(item => item.needs.all(need => {
+      need is :accessory(name) and working.any(other => other.provides.has(:accessory(name)))
+    }))
+  }
+
+  working.size == items.size
+}
+
+fn balance_of(item: Item, consumable: Str) -> Int {
+  if item.lot is some(box) and box.consumable == consumable and box.expires.day >= last_day {
+    return box.units
+  }
+
+  -item.uses.sum(usage => if usage.consumable == consumable { usage.units } else { 0 })
+}
+
+fn all_work(set: Int, items: [Item]) -> Bool {
+  chosen = members(set, items)
+  present = members(set | set_from(items, [:site, :shipment]), items)
+  chosen.all(item => not (item.lot is some(box) and box.expires.day < last_day))
+    and chosen.all(item => item.uses.all(usage => {
+      present.sum(other => balance_of(other, usage.consumable)) >= 0
+    }))
+    and all_start_up(chosen)
+}
+
+fn expect_finding(finding: Finding, items: [Item], working_sets: [Int]) {
+  offers = set_from(items, [:offer]) & ~(1 << finding.offer)
+  catalog = set_from(items, [:catalog])
+
+  // What each way of making the offer work would add.
+  ways = working_sets.filter(set => has(set, finding.offer)).map(set => set & (offers | catalog))
+  match finding.verdict {
+    :declined => expect ways.is_empty()
+    :usable(_) => expect ways.has(0)
+    :usable_with(additions, _) => {
+      added = additions.sum(id => 1 << id)
+      expect added != 0 and ways.has(added)
+      expect not ways.any(way => way != added and (way & added) == way)
+      expect not ways.any(
+        way => (way & catalog) != (added & catalog) and (way & catalog & ~added) == 0
+      )
+    }
+  }
+
+  for id in 0..items.size {
+    expect finding.only_with.has(id)
+      == (has(offers, id) and not ways.is_empty() and ways.all(way => has(way, id)))
+  }
+}
+
+// So few names make for many alternatives, circles and shortages.
+fn random_item(edit rng: random.Rng, id: Int) -> Item {
+  name = "item {id}"
+  source = [
+    Source.site,
+    Source.shipment,
+    Source.offer,
+    Source.offer,
+    Source.offer,
+    Source.catalog,
+    Source.catalog,
+  ][rng.below(7)]
+  if rng.below(10) < 3 {
+    return lot(
+      name,
+      source,
+      1 + rng.below(6),
+      consumables[rng.below(2)],
+      last_day - 1 + rng.below(5),
+    )
+  }
+
+  provides = accessories.filter(_ => rng.below(5) < 2).join(" ")
+  needs = accessories.filter(_ => rng.below(4) < 1).join(" ")
+  var item = gear(name, source, provides, needs)
+  for consumable in consumables {
+    if rng.below(3) == 0 { item = using(item, 1 + rng.below(3), consumable) }
+  }
+
+  item
+}
+
+test "agrees with trying every set of items" {
+  set_time_limit(120s)
+  var rng = random.new(each(0..8))
+  for _ in 0..250 {
+    items = List.filled_by(5 + rng.below(6), id => random_item(edit rng, id))
+    working_sets = List.filled_by(1 << items.size, set => set).filter(set => all_work(set, items))
+    for finding in screening.screen(mission_of(items)).findings {
+      expect_finding(finding, items, working_sets)
+    }
+  }
+}
