@@ -73,7 +73,7 @@ fn Budget.total_cost(self, chain: [Size], consumable: Str) -> i128 {
 pub fn Budget.rivals(self, chain: [Size]) -> List<Size>? {
   consumables = @stores.mission.consumables_used(chain)
   short = try consumables.first_where(each => @total_cost(chain, each) > @limit(each))
-  chain.filter(id => @stores.mission.items[id].uses.any(usage => usage.consumable == short))
+  chain.filter(id => @stores.mission.items[id].uses_up(short))
 }
 
 // The lots that make up what the spare stock doesn't cover.

@@ -64,6 +64,10 @@ pub fn Item.meets(self, need: Need) -> Bool {
   @provides.any(supply => supply.meets(need))
 }
 
+pub fn Item.uses_up(self, consumable: Str) -> Bool {
+  @uses.any(usage => usage.consumable == consumable)
+}
+
 pub fn Trip.last_day_needed(self) -> Date { @required_date else @end }
 
 // The consumables that these items use, each named once.

@@ -66,7 +66,7 @@ fn expect_finding(finding: Finding, items: [Item], working_sets: [Int]) {
   // What each way of making the offer work would add.
   ways = working_sets.filter(set => has(set, finding.offer)).map(set => set & (offers | catalog))
   match finding.verdict {
-    :declined => expect ways.is_empty()
+    :declined(reasons) => expect ways.is_empty() and not reasons.is_empty()
     :usable(_) => expect ways.has(0)
     :usable_with(additions, _) => {
       added = additions.sum(id => 1 << id)

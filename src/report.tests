@@ -1,5 +1,5 @@
 import ./missions { Item }
-import ./samples { gear, mission_of }
+import ./samples { gear, lot, mission_of, using }
 
 fn report_on(items: [Item]) -> Text {
   mission = mission_of(items)
@@ -19,6 +19,61 @@ test "lists each addition with its source, and the offers that only work togethe
 
     Only work together:
       Scanner can't work without Probe
+
+    """
+}
+
+test "follows an unmet need down to its cause, and leaves out those that are met" {
+  expect report_on([
+    gear("Drill", :offer, needs: "bits charge"),
+    gear("Bits", :shipment, provides: "bits"),
+    gear("Charger", :catalog, provides: "charge", needs: "dock"),
+  ]) == """
+    Drill: declined
+      Drill needs accessory "charge", but Charger can't work either
+      Charger needs accessory "dock", which nothing provides
+
+    """
+}
+
+test "names the members of a circle, and not what merely waits for it" {
+  expect report_on([
+    gear("Lamp", :offer, needs: "ac"),
+    gear("Inverter", :catalog, provides: "ac", needs: "dc"),
+    gear("Rectifier", :shipment, provides: "dc", needs: "ac"),
+    gear("Hub", :offer, provides: "usb", needs: "usb"),
+  ]) == """
+    Lamp: declined
+      Lamp, Rectifier need accessory "ac", but Inverter can't work either
+      Inverter needs accessory "dc", but Rectifier can't work either
+      these need each other in a circle: Inverter, Rectifier
+    Hub: declined
+      Hub needs accessory "usb", but Hub can't work either
+      Hub can't meet its own need
+
+    """
+}
+
+test "a shortage counts our own use, the catalog and what expires" {
+  expect report_on([
+    using(gear("Pump", :offer), 10, "filter"),
+    using(gear("Our pump", :site), 2, "filter"),
+    lot("New filters", :catalog, 11, "filter"),
+    lot("Old filters", :offer, 50, "filter", expires: 9),
+  ]) == """
+    Pump: declined
+      not enough filter for Pump, Our pump: 12 needed, 11 in date, 50 expiring before 2027-03-10
+    Old filters: declined
+      expires before 2027-03-10
+
+    """
+}
+
+test "a shortage is reported beside an unmet need" {
+  expect report_on([using(gear("Saw", :offer, needs: "battery"), 3, "blade")]) == """
+    Saw: declined
+      Saw needs accessory "battery", which nothing provides
+      not enough blade for Saw: 3 needed, 0 in date
 
     """
 }

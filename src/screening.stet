@@ -1,9 +1,13 @@
 // The library's entry point: gives a verdict on each of a mission's offers.
 import ./missions { Mission }
 import ./plans { Plan, makes_work }
+import ./reasons { Reason }
 import ./search { Search }
 
-pub type Verdict = usable(Plan) | usable_with(additions: List<Size>, plan: Plan) | declined
+pub type Verdict =
+  | usable(Plan)
+  | usable_with(additions: List<Size>, plan: Plan)
+  | declined(List<Reason>)
 
 // `only_with` has the other offers that this one can't work without, whatever else is added.
 pub data Finding { offer: Size, verdict: Verdict, only_with: List<Size> = [] }
@@ -17,7 +21,7 @@ pub spec fn is_justified(mission: Mission, offer: Size, verdict: Verdict) -> Boo
     :usable(plan) => makes_work(mission, plan, offer) and adds_only(mission, plan, offer, [])
     :usable_with(additions, plan) =>
       makes_work(mission, plan, offer) and adds_only(mission, plan, offer, additions)
-    :declined => true
+    :declined(_) => true
   }
 }
 
@@ -48,7 +52,11 @@ pub fn screen(mission: Mission) -> Screening {
 fn judge(mission: Mission, planner: Search, offer: Size) -> Finding {
   claim result.offer == offer and is_justified(mission, offer, result.verdict)
 
-  plan = planner.leanest_plan(offer) else return Finding { offer, verdict: :declined }
+  plan = planner.leanest_plan(offer) else return Finding {
+    offer,
+    verdict: :declined(reasons.why_declined(mission, planner.chains, offer)),
+  }
+
   if not plans.is_sound(mission, plan, offer) { panic("the search only proposes sound plans") }
 
   additions = plan.filter(id => id != offer and not mission.items[id].source.is_in_hand)

@@ -19,7 +19,7 @@ test "one unmet need is enough to decline, even at the far end of a chain" {
     gear("Drill", :offer, needs: "bits charge"),
     gear("Bits", :shipment, provides: "bits"),
     gear("Charger", :shipment, provides: "charge", needs: "120V"),
-  ]) is :declined
+  ]) is :declined(_)
 }
 
 test "a circle only works if something outside it gets it started" {
@@ -28,12 +28,12 @@ test "a circle only works if something outside it gets it started" {
     gear("Rectifier", :shipment, provides: "dc", needs: "ac"),
   ]
 
-  expect verdict_on(circle) is :declined
+  expect verdict_on(circle) is :declined(_)
   expect verdict_on(circle + [gear("Wall", :site, provides: "ac")]) == :usable([2, 1, 0])
 }
 
 test "an item can't meet its own need" {
-  expect verdict_on([gear("Extension lead", :offer, provides: "ac", needs: "ac")]) is :declined
+  expect verdict_on([gear("Extension lead", :offer, provides: "ac", needs: "ac")]) is :declined(_)
 }
 
 test "additions are listed down the whole chain" {
@@ -85,7 +85,7 @@ test "lots are added to make up what's in date" {
 
 test "an offered lot is usable only if it's in date" {
   expect verdict_on([lot("Sutures", :offer, 50, "suture", expires: 10)]) == :usable([0])
-  expect verdict_on([lot("Sutures", :offer, 50, "suture", expires: 9)]) is :declined
+  expect verdict_on([lot("Sutures", :offer, 50, "suture", expires: 9)]) is :declined(_)
 }
 
 test "an offer and its accessory can't both count on the same units" {
@@ -94,7 +94,7 @@ test "an offer and its accessory can't both count on the same units" {
     using(gear("Probe", :catalog, provides: "probe"), 6, "cell"),
   ]
 
-  expect verdict_on(pair + [lot("Cells", :site, 11, "cell")]) is :declined
+  expect verdict_on(pair + [lot("Cells", :site, 11, "cell")]) is :declined(_)
   expect verdict_on(pair + [lot("Cells", :site, 12, "cell")]) == :usable_with([1], [1, 0])
 }
 
@@ -104,7 +104,7 @@ test "our own equipment has first call on the stock" {
     using(gear("Our pump", each(:site, :shipment)), 6, "filter"),
   ]
 
-  expect verdict_on(pumps + [lot("Filters", :site, 11, "filter")]) is :declined
+  expect verdict_on(pumps + [lot("Filters", :site, 11, "filter")]) is :declined(_)
   expect verdict_on(pumps + [lot("Filters", :site, 12, "filter")]) == :usable([0])
 }
 

@@ -87,6 +87,24 @@ pub fn balance(mission: Mission, plan: [Size], consumable: Str) -> Balance {
   total
 }
 
+// `users` are all the items that want it, including our own.
+pub data Shortage { balance: Balance, users: List<Size> }
+
+// What would run out if these items joined those in hand, among the consumables that they use.
+pub fn shortages(mission: Mission, ids: [Size]) -> List<Shortage> {
+  var found = List<Shortage>()
+  for consumable in mission.consumables_used(ids) {
+    total = balance(mission, ids, consumable)
+    if not total.is_short() { continue }
+    users = mission
+      .ids_where(item => item.uses_up(consumable))
+      .filter(id => mission.items[id].source.is_in_hand or ids.has(id))
+    found.push(Shortage { balance: total, users })
+  }
+
+  found
+}
+
 // However many lots there are, and however large, they're worth nothing if all expire on the trip.
 pub proof fn expired_lots_are_worthless(mission: Mission, plan: [Size], consumable: Str) {
   require every item in mission.items {
