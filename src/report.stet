@@ -12,6 +12,8 @@ pub fn write(mission: Mission, outcome: Screening) -> Text {
   })
 
   lines += section("Only work together", together)
+  shortages = outcome.shortages.map(shortage => shortage_text(mission, shortage))
+  lines += section("If every usable offer is taken", shortages)
   lines.map(line => "{line}\n").join("")
 }
 

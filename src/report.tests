@@ -77,3 +77,21 @@ test "a shortage is reported beside an unmet need" {
 
     """
 }
+
+test "warns of offers that count on the same stock, leaving out any that's declined" {
+  expect report_on([
+    using(gear("Pump", :offer), 6, "filter"),
+    using(gear("Suction", :offer), 5, "filter"),
+    using(gear("Ventilator", :offer), 20, "filter"),
+    lot("Filters", :shipment, 10, "filter"),
+  ]) == """
+    Pump: usable
+    Suction: usable
+    Ventilator: declined
+      not enough filter for Ventilator: 20 needed, 10 in date
+
+    If every usable offer is taken:
+      not enough filter for Pump, Suction: 11 needed, 10 in date
+
+    """
+}

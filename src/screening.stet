@@ -3,6 +3,7 @@ import ./missions { Mission }
 import ./plans { Plan, makes_work }
 import ./reasons { Reason }
 import ./search { Search }
+import ./stock { Shortage }
 
 pub type Verdict =
   | usable(Plan)
@@ -12,8 +13,18 @@ pub type Verdict =
 // `only_with` has the other offers that this one can't work without, whatever else is added.
 pub data Finding { offer: Size, verdict: Verdict, only_with: List<Size> = [] }
 
-// There's a finding for each offer, in the mission's order.
-pub data Screening { findings: List<Finding> }
+// There's a finding for each offer, in the mission's order. Each is judged as if it were the only
+// one taken, so `shortages` says what runs out if all that aren't declined are, with their
+// additions.
+pub data Screening { findings: List<Finding>, shortages: List<Shortage> }
+
+// Returns the items that make the offer work, which are none if it's declined.
+pub fn Verdict.plan(self) -> Plan {
+  match self {
+    :usable(plan) | :usable_with(_, plan) => plan
+    :declined(_) => []
+  }
+}
 
 // What a verdict promises to the team.
 pub spec fn is_justified(mission: Mission, offer: Size, verdict: Verdict) -> Bool {
@@ -46,7 +57,8 @@ pub fn screen(mission: Mission) -> Screening {
     if item.source == :offer { findings.push(judge(mission, planner, offer)) }
   }
 
-  Screening { findings }
+  taken = Set.of(findings.flat_map(finding => finding.verdict.plan())).keys()
+  Screening { findings, shortages: stock.shortages(mission, taken) }
 }
 
 fn judge(mission: Mission, planner: Search, offer: Size) -> Finding {

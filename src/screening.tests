@@ -116,3 +116,13 @@ test "a thriftier chain is found when the preferred one runs short" {
     lot("Drum", :site, 10, "diesel"),
   ]) == :usable_with([2], [2, 0])
 }
+
+test "a lot that two offers add is only there once" {
+  pumps: List<Item> = [
+    using(gear("Pump", :offer), 5, "filter"),
+    using(gear("Suction", :offer), 5, "filter"),
+  ]
+
+  expect screen(mission_of(pumps + [lot("Box", :catalog, 9, "filter")])).shortages.size == 1
+  expect screen(mission_of(pumps + [lot("Box", :catalog, 10, "filter")])).shortages == []
+}
