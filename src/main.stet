@@ -10,6 +10,7 @@ import ./screening
 // Screens the equipment that a surgical mission is offered.
 data Options {
   file: cli.File?,  // the mission, as JSON (standard input if it's left out)
+  trace: Bool,      // show what meets each need
 }
 
 Options is cli.Cli { file as "FILE" }
@@ -35,7 +36,7 @@ fn main() -> u8 {
     }
   }
 
-  text = report.write(mission, screening.screen(mission))
+  text = report.write(mission, screening.screen(mission), options.trace)
   io.with_stdout(print => print(text)) catch e {
     return complain(lost_output, "the report is incomplete: {e}")
   }

@@ -32,3 +32,46 @@ test "bad input ends with 2, and says what's wrong" with scenarios {
       == refusal(`two items are named "Saw"`)
   })
 }
+
+const example: Str = embed "../examples/mission.json"
+
+test "the example mission, with every need traced" with scenarios {
+  with_tool(() => {
+    expect run_command("--trace", input: example) == CommandResult {
+      stdout: """
+        Suction pump: usable
+          Suction pump gets power (110-127 V, 50 Hz or 60 Hz, 200 W, type B) from Transformer (shipment)
+          Transformer gets power (220-240 V, 50 Hz, 1000 W, type F) from Plug adapter (shipment)
+          Plug adapter gets power (230 V, 50 Hz, 2000 W, type G) from Theatre sockets (site)
+        Ventilator: usable with additions
+          add Box of circuits (catalog)
+          add Regulator (catalog)
+          Ventilator gets oxygen (280-600 kPa, DISS) from Regulator (catalog)
+          Ventilator gets skill "anaesthesia" from Host staff (site)
+          Regulator gets oxygen (1000-20000 kPa, bullnose) from Oxygen cylinders (site)
+          breathing circuit: 40 needed, 45 in date, 200 expiring before 2027-03-10
+        Laparoscope: usable with additions
+          add Light cable (offer)
+          Laparoscope gets connector "HDMI" from Scope port (site)
+          Laparoscope gets accessory "light cable" from Light cable (offer)
+        Light cable: usable
+        Centrifuge: declined
+          Centrifuge needs power (120 V, 60 Hz, 300 W, type B), which nothing provides
+        Sutures: declined
+          expires before 2027-03-10
+
+        Only work together:
+          Laparoscope can't work without Light cable
+
+        """,
+    }
+  })
+}
+
+test "a damaged mission is screened or refused, and never crashes" (position: u16, new_byte: u8?) {
+  var input = copy example.bytes
+  at = Int(position) % input.size
+  if new_byte is some(byte) { input[at] = byte } else { input.truncate(at) }
+  mission = missions.parse(input) catch _ { return }
+  expect not report.write(mission, screening.screen(mission), shows_trace: true).is_empty()
+}

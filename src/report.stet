@@ -2,11 +2,19 @@
 import ./missions { Mission }
 import ./reasons { Reason, Unmet }
 import ./screening { Finding, Screening }
-import ./stock { Shortage }
+import ./stock { Balance, Shortage }
 import ./supplies { Need, Span }
 
-pub fn write(mission: Mission, outcome: Screening) -> Text {
-  var lines = outcome.findings.flat_map(finding => verdict_lines(mission, finding))
+// With `shows_trace`, it also says what meets each need of an offer that isn't declined.
+pub fn write(mission: Mission, outcome: Screening, shows_trace: Bool = false) -> Text {
+  var lines = List<Text>()
+  for finding in outcome.findings {
+    lines += verdict_lines(mission, finding)
+    if shows_trace {
+      lines += indented(trace_lines(mission, finding.verdict.plan()))
+    }
+  }
+
   together = outcome.findings.filter(finding => not finding.only_with.is_empty()).map(finding => {
     "{mission.items[finding.offer].name} can't work without {names(mission, finding.only_with)}"
   })
@@ -34,6 +42,23 @@ fn verdict_lines(mission: Mission, finding: Finding) -> List<Text> {
   }
 }
 
+// Goes from the offer back to the things that need nothing.
+fn trace_lines(mission: Mission, plan: [Size]) -> List<Text> {
+  var lines = List<Text>()
+  for step, id in reverse plan {
+    item = mission.items[id]
+    for need in item.needs {
+      provider = plan[..step].first_where(earlier => mission.items[earlier].meets(need))
+        else panic("a verdict's plan has been checked")
+      lines.push("{item.name} gets {need_text(need)} from {name_and_source(mission, provider)}")
+    }
+  }
+
+  lines + mission.consumables_used(plan).map(consumable => {
+    "{consumable}: {balance_text(mission, stock.balance(mission, plan, consumable))}"
+  })
+}
+
 fn reason_text(mission: Mission, reason: Reason) -> Text {
   match reason {
     :expired => "expires before {mission.trip.last_day_needed()}"
@@ -55,9 +80,12 @@ fn unmet_text(mission: Mission, unmet: Unmet) -> Text {
 }
 
 fn shortage_text(mission: Mission, shortage: Shortage) -> Text {
-  count = shortage.balance
-  var text = "not enough {count.consumable} for {names(mission, shortage.users)}: "
-  text.add("{count.wanted} needed, {count.in_date} in date")
+  counts = balance_text(mission, shortage.balance)
+  "not enough {shortage.balance.consumable} for {names(mission, shortage.users)}: {counts}"
+}
+
+fn balance_text(mission: Mission, count: Balance) -> Text {
+  var text = "{count.wanted} needed, {count.in_date} in date"
   if count.expired > 0 {
     text.add(", {count.expired} expiring before {mission.trip.last_day_needed()}")
   }
