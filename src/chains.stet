@@ -78,9 +78,8 @@ pub fn Chains.start_up(self, pool: [Size]) -> Progress {
   progress
 }
 
-// Returns a plan that uses only items in the pool, or none if there isn't one.
-pub fn Chains.trace(self, pool: [Size], offer: Size) -> Plan? {
-  progress = @start_up(pool)
+// Returns the offer and the items that it relies on, in order, or none if it didn't come to work.
+pub fn Chains.trace(self, progress: Progress, offer: Size) -> Plan? {
   if not progress.working.has(offer) { return none }
 
   relied_on = graph.reachable([offer], id => @nodes[id].needs.map(link => {
@@ -88,4 +87,29 @@ pub fn Chains.trace(self, pool: [Size], offer: Size) -> Plan? {
   }))
 
   progress.working.filter(id => relied_on.has(id))
+}
+
+pub fn Chains.unmet_links(self, progress: Progress, id: Size) -> List<Size> {
+  @nodes[id].needs.filter(link => not progress.provider_of.has(link))
+}
+
+// Returns items that aren't in `given`, and of which every chain in the pool has at least one, with
+// the preferred ones first. Returns none if the offer works with just `given`, which includes it.
+//
+// It picks one of the offer's unmet needs, and takes all its providers. A provider that's given has
+// an unmet need of its own, and is replaced in the same way.
+pub fn Chains.bottleneck(self, pool: [Size], given: [Size], offer: Size) -> List<Size>? {
+  progress = @start_up(given)
+  if progress.working.has(offer) { return none }
+
+  in_pool = Set.of(pool)
+  is_given = Set.of(given)
+  reached = graph.reachable([offer], id => {
+    if not is_given.has(id) { return [] }
+    providers = @unmet_links(progress, id)
+      .map(link => @links[link].providers.filter(each => in_pool.has(each)))
+    providers.min_by(ids => ids.size) else panic("an item that doesn't work has an unmet need")
+  })
+
+  reached.keys().filter(id => not is_given.has(id)).sorted_by(id => (@nodes[id].preference, id))
 }

@@ -15,10 +15,10 @@ pub fn why_declined(mission: Mission, chains: Chains, offer: Size) -> List<Reaso
   if stock.has_expired(mission.items[offer], mission.trip) { return [:expired] }
 
   // If there are chains, they all run short of something, and the preferred one stands for them.
-  pool = chains.upstream(offer)
-  if chains.trace(pool, offer) is some(chain) { return shortages(mission, chain) }
+  progress = chains.start_up(chains.upstream(offer))
+  if chains.trace(progress, offer) is some(chain) { return shortages(mission, chain) }
 
-  blocked = unmet_needs(chains, chains.start_up(pool), offer)
+  blocked = unmet_needs(chains, progress, offer)
   blocked.map(each => Reason.unmet(each)) + circles(blocked) + shortages(mission, [offer])
 }
 
@@ -31,12 +31,12 @@ fn shortages(mission: Mission, equipment: [Size]) -> List<Reason> {
 // The offer's unmet needs, then those of the items that could have met them, and so on.
 fn unmet_needs(chains: Chains, progress: Progress, offer: Size) -> List<Unmet> {
   blocked = graph.reachable([offer], id => {
-    unmet_links(chains, progress, id).flat_map(link => chains.links[link].providers)
+    chains.unmet_links(progress, id).flat_map(link => chains.links[link].providers)
   })
 
   var by_link = Map<Size, Unmet>()
   for id in blocked {
-    for position in unmet_links(chains, progress, id) {
+    for position in chains.unmet_links(progress, id) {
       link = chains.links[position]
       edit unmet = by_link.get_or_insert_by(position, () => {
         Unmet { need: link.need, needed_by: [], providers: link.providers }
@@ -47,10 +47,6 @@ fn unmet_needs(chains: Chains, progress: Progress, offer: Size) -> List<Unmet> {
   }
 
   by_link.values()
-}
-
-fn unmet_links(chains: Chains, progress: Progress, id: Size) -> List<Size> {
-  chains.nodes[id].needs.filter(link => not progress.provider_of.has(link))
 }
 
 // Needs are nodes too, so that an item which waits for itself is on a cycle like any other.

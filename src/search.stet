@@ -44,28 +44,46 @@ fn Search.candidates(self, offer: Size) -> List<Size> {
   equipment + @stores.lots_for(equipment)
 }
 
-// The plans that draw only on `pool`, and have every item in `kept`.
-data Branch { pool: List<Size>, kept: List<Size> }
+// The plans that draw only on `pool`, and have every item in `paid`. `budget` is what's left.
+data Branch { pool: List<Size>, paid: List<Size>, budget: Budget }
 
 // Returns a plan that lists only items in the pool, or none if there isn't one.
 //
-// The preferred chain usually has enough stock. If it doesn't, every plan has to do without one of
-// the items that use what's short, so each of those is left out in turn.
+// The preferred chain usually has enough stock. If it doesn't, this finds some items of which every
+// plan needs one, and tries paying for each in turn.
 fn Search.find_plan(self, pool: [Size], offer: Size) -> Plan? {
   budget = Budget(@stores, pool)
-  var branches: List<Branch> = [Branch { pool: copy pool, kept: [offer] }]
-  while branches.pop() is some(branch) {
-    chain = @chains.trace(branch.pool, offer) else continue
-    rivals = budget.rivals(chain) else return budget.lots_to_add(chain) + chain
+  if not budget.affords(@stores, offer) { return none }
 
-    // Plans without this rival are in its branch, so the later branches needn't find them again.
-    var kept = branch.kept
-    for rival in rivals {
-      if kept.has(rival) { continue }
-      branches.push(Branch { pool: branch.pool.filter(id => id != rival), kept })
-      kept.push(rival)
+  var branches: List<Branch> = [
+    Branch { pool: copy pool, paid: [offer], budget: budget.after(@stores, [offer]) },
+  ]
+
+  while branches.pop() is some(branch) {
+    affordable = branch.pool.filter(id => branch.paid.has(id) or branch.budget.affords(@stores, id))
+    progress = @chains.start_up(affordable)
+    chain = @chains.trace(progress, offer) else continue
+    rest = budget.after(@stores, chain)
+    if @stores.shelves_used(chain).all(shelf => rest.left_on(shelf) >= 0) {
+      return @stores.lots_to_add(chain, pool) + chain
     }
+
+    branches += @split(Branch { ..branch, pool: progress.working }, offer).reversed()
   }
 
   none
+}
+
+// Returns smaller branches, the preferred one first, that have a plan if this one has.
+fn Search.split(self, branch: Branch, offer: Size) -> List<Branch> {
+  free = branch.pool.filter(id => branch.paid.has(id) or @stores.is_free(id))
+  choices =
+    @chains.bottleneck(branch.pool, free, offer) else return [Branch { ..branch, pool: free }]
+
+  // Plans with an earlier choice are in its branch, so the later branches leave it out.
+  List.filled_by(choices.size, at => Branch {
+    pool: branch.pool.filter(id => not choices[..at].has(id)),
+    paid: branch.paid + [choices[at]],
+    budget: branch.budget.after(@stores, [choices[at]]),
+  })
 }
