@@ -84,46 +84,65 @@ fn expect_finding(finding: Finding, items: [Item], working_sets: [Int]) {
   }
 }
 
-// So few names make for many alternatives, circles and shortages.
-fn random_item(edit rng: random.Rng, id: Int) -> Item {
-  name = "item {id}"
-  source = [
-    Source.site,
-    Source.shipment,
-    Source.offer,
-    Source.offer,
-    Source.offer,
-    Source.catalog,
-    Source.catalog,
-  ][rng.below(7)]
-  if rng.below(10) < 3 {
-    return lot(
-      name,
-      source,
-      1 + rng.below(6),
-      consumables[rng.below(2)],
-      last_day - 1 + rng.below(5),
-    )
+fn expect_agreement(items: [Item]) {
+  working_sets = List.filled_by(1 << items.size, set => set).filter(set => all_work(set, items))
+  for finding in screening.screen(mission_of(items)).findings {
+    expect_finding(finding, items, working_sets)
   }
+}
 
-  provides = accessories.filter(_ => rng.below(5) < 2).join(" ")
-  needs = accessories.filter(_ => rng.below(4) < 1).join(" ")
-  var item = gear(name, source, provides, needs)
+// Each accessory is in the result with this chance.
+fn random_accessories(edit rng: random.Rng, percent: Int) -> Text {
+  accessories.filter(_ => rng.below(100) < percent).join(" ")
+}
+
+fn with_random_uses(edit rng: random.Rng, take item: Item, percent: Int) -> Item {
+  var result = item
   for consumable in consumables {
-    if rng.below(3) == 0 { item = using(item, 1 + rng.below(3), consumable) }
+    if rng.below(100) < percent { result = using(result, 1 + rng.below(3), consumable) }
   }
 
-  item
+  result
+}
+
+// So few names make for many alternatives, circles and shortages.
+fn random_item(edit rng: random.Rng, name: Str) -> Item {
+  source = if rng.below(2) == 0 { Source.offer } else { Source.all[rng.below(4)] }
+  if rng.below(100) < 30 {
+    expires = last_day - 1 + rng.below(5)
+    return lot(name, source, 1 + rng.below(6), consumables[rng.below(2)], expires)
+  }
+
+  item = gear(name, source, random_accessories(edit rng, 40), random_accessories(edit rng, 25))
+  with_random_uses(edit rng, item, 33)
 }
 
 test "agrees with trying every set of items" {
   set_time_limit(120s)
   var rng = random.new(each(0..8))
   for _ in 0..250 {
-    items = List.filled_by(5 + rng.below(6), id => random_item(edit rng, id))
-    working_sets = List.filled_by(1 << items.size, set => set).filter(set => all_work(set, items))
-    for finding in screening.screen(mission_of(items)).findings {
-      expect_finding(finding, items, working_sets)
+    expect_agreement(List.filled_by(5 + rng.below(6), id => random_item(edit rng, "item {id}")))
+  }
+}
+
+// The missions above seldom make the search backtrack. Here one offer needs every accessory, and
+// the stock is enough for only a few of the ways to get them.
+test "agrees with trying every set of items when stock is tight" {
+  set_time_limit(120s)
+  var rng = random.new(each(0..8))
+  for _ in 0..150 {
+    var items: List<Item> = [gear("Device", :offer, needs: accessories.join(" "))]
+    for consumable in consumables {
+      items.push(lot(consumable, :site, 2 + rng.below(4), consumable))
     }
+
+    for id in 0..8 {
+      source = if rng.below(2) == 0 { Source.offer } else { Source.catalog }
+      provides = "{accessories[id % 3]} {random_accessories(edit rng, 15)}"
+      item = gear("item {id}", source, provides, random_accessories(edit rng, 15))
+      items.push(with_random_uses(edit rng, item, 75))
+    }
+
+    expect_agreement(items)
   }
 }

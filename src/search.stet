@@ -68,7 +68,8 @@ fn Search.find_plan(self, pool: [Size], offer: Size) -> Plan? {
       return @stores.lots_to_add(chain, pool) + chain
     }
 
-    branches += @split(Branch { ..branch, pool: progress.working }, offer).reversed()
+    narrowed = Branch { ..branch, pool: progress.working }
+    if not @is_hopeless(narrowed, offer) { branches += @split(narrowed, offer).reversed() }
   }
 
   none
@@ -86,4 +87,32 @@ fn Search.split(self, branch: Branch, offer: Size) -> List<Branch> {
     paid: branch.paid + [choices[at]],
     budget: branch.budget.after(@stores, [choices[at]]),
   })
+}
+
+// Whether every plan in the branch is sure to run short, of one consumable or of all taken
+// together. Without this, an offer with many needs would try every combination of their providers.
+fn Search.is_hopeless(self, branch: Branch, offer: Size) -> Bool {
+  shelves = @stores.shelves_used(branch.pool)
+  shelves.any(shelf => @must_overspend(branch, offer, [shelf]))
+    or (shelves.size > 1 and @must_overspend(branch, offer, shelves))
+}
+
+// Every plan pays for one item of each bottleneck, and so at least for the cheapest. That much is
+// taken off the price of them all, so that no cost is counted twice, and the next one is found.
+fn Search.must_overspend(self, branch: Branch, offer: Size, shelves: [Size]) -> Bool {
+  var left = shelves.sum(shelf => branch.budget.left_on(shelf))
+  var prices = Map.of(branch.pool, id => {
+    (id, if branch.paid.has(id) { i128(0) } else { shelves.sum(shelf => @stores.cost(id, shelf)) })
+  })
+
+  if prices.values().sum() <= left { return false }
+  while left >= 0 {
+    free = prices.filter_map((id, price) => if price == 0 { id } else { none })
+    choices = @chains.bottleneck(branch.pool, free, offer) else return false
+    cheapest = choices.filter_map(id => prices.get(id)).min() else panic("the branch has a chain")
+    left -= cheapest
+    for id in choices { prices.get_or_insert(id, 0) -= cheapest }
+  }
+
+  true
 }

@@ -1,4 +1,5 @@
 import random
+import ./missions { Item }
 import ./samples { gear, lot, mission_of, using }
 
 // There are a great many chains here, and the fuel is enough for only the shortest of them.
@@ -18,4 +19,22 @@ test "a tangle of items that compete for fuel is screened in good time" {
       expect not item.needs.is_empty()
     }
   }
+}
+
+// Each of thirty needs has ten providers, which take one cell of either size.
+test "an offer with many needs is settled without trying every combination" {
+  cells = each(29, 30)
+  other_size = each("AA", "AAA")
+  device = gear("Device", :offer, needs: List.filled_by(30, part => "part{part}").join(" "))
+  providers = List.filled_by(300, id => {
+    using(
+      gear("item {id}", :catalog, "part{id / 10}"),
+      1,
+      if id % 2 == 0 { "AA" } else { other_size },
+    )
+  })
+
+  lots: List<Item> = [lot("Box", :site, 15, "AA"), lot("Other box", :site, cells - 15, other_size)]
+  planner = Search(mission_of([device] + providers + lots))
+  expect (planner.leanest_plan(0) is not none) == (cells == 30)
 }
