@@ -73,8 +73,11 @@ pub fn balance(mission: Mission, plan: [Size], consumable: Str) -> Balance {
 
   var total = Balance { consumable }
   for id, item in mission.items {
+    // Few items have to do with any one consumable, so the rest skip the search of the plan.
+    wanted = units_wanted(item, mission.trip, consumable)
+    if wanted == 0 and item.lot?.consumable != consumable { continue }
     if not item.source.is_in_hand and not plan.has(id) { continue }
-    total.wanted += units_wanted(item, mission.trip, consumable)
+    total.wanted += wanted
     if item.lot is some(lot) and lot.consumable == consumable {
       if has_expired(item, mission.trip) {
         total.expired += lot.units
