@@ -49,13 +49,16 @@ fn balance_of(item: Item, consumable: Str) -> Int {
   -item.uses.sum(usage => if usage.consumable == consumable { usage.units } else { 0 })
 }
 
+// What's left over if this set joins what's in hand.
+fn surplus(set: Int, items: [Item], consumable: Str) -> Int {
+  members(set | set_from(items, [:site, :shipment]), items)
+    .sum(item => balance_of(item, consumable))
+}
+
 fn all_work(set: Int, items: [Item]) -> Bool {
   chosen = members(set, items)
-  present = members(set | set_from(items, [:site, :shipment]), items)
   chosen.all(item => not (item.lot is some(box) and box.expires.day < last_day))
-    and chosen.all(item => item.uses.all(usage => {
-      present.sum(other => balance_of(other, usage.consumable)) >= 0
-    }))
+    and chosen.all(item => item.uses.all(usage => surplus(set, items, usage.consumable) >= 0))
     and all_start_up(chosen)
 }
 
@@ -86,8 +89,18 @@ fn expect_finding(finding: Finding, items: [Item], working_sets: [Int]) {
 
 fn expect_agreement(items: [Item]) {
   working_sets = List.filled_by(1 << items.size, set => set).filter(set => all_work(set, items))
-  for finding in screening.screen(mission_of(items)).findings {
+  outcome = screening.screen(mission_of(items))
+  var taken = 0
+  for finding in outcome.findings {
     expect_finding(finding, items, working_sets)
+    if finding.verdict is not :declined(_) { taken |= 1 << finding.offer }
+    if finding.verdict is :usable_with(additions, _) { taken |= additions.sum(id => 1 << id) }
+  }
+
+  for consumable in consumables {
+    is_used = members(taken, items).any(item => balance_of(item, consumable) < 0)
+    expect outcome.shortages.any(shortage => shortage.balance.consumable == consumable)
+      == (is_used and surplus(taken, items, consumable) < 0)
   }
 }
 
