@@ -21,3 +21,20 @@ SPEC.md is a brief, and leaves these open. Each has the answer that the program 
 5. We never turn down an offer that could have been made to work.
 6. We're never told to add something that the offer would work without.
 7. Offers are said to only work together exactly when one can't work without the other.
+
+## Other rules
+- A lot is good through its expiry date, and always has to give one. For goods that don't expire,
+  give a far date. A lot that expires during the trip counts as zero for the whole trip.
+- Daily use counts both the first and the last day of the trip, even with a later required date.
+- Equipment on site or in the shipment has its consumables set aside, whether or not it works.
+- A lot has no needs of its own, and is added whole. Consumables that come with a machine are a
+  separate offer. An offered lot is usable if it's in date, even if nothing uses it.
+- Names of connectors, gases, accessories, skills and consumables match only if spelled exactly alike.
+- An adapter provides just what it lists. Nothing passes through, so a transformer names its frequency.
+- Additions come from other offers before the catalog. None can be dropped, but a different and
+  shorter list may exist.
+- Needing one of several offers, or an offer that the catalog could replace, isn't "only working
+  together". Two offers that each need the other are a circle, and are both declined.
+- If every chain to an offer runs short, the reason given is the shortage of the preferred one.
+- A mission with an unknown field, a repeated name, or a name that's blank or has control
+  characters is refused whole. One with no offers has an empty report.
