@@ -1,65 +1,119 @@
 // Compares the screening with a model that tries every set of items. The model is written from
 // SPEC.md and NOTES.md, and calls nothing of the library's.
-import random
-import ./missions { Item, Source }
-import ./samples { gear, lot, mission_of, using }
+import ./draws { Kind }
+import ./missions { Item, Mission, Source, Trip }
 import ./screening { Finding }
+import ./supplies { Need, Supply }
 
-const accessories: List<Text> = ["a", "b", "c"]
-const consumables: List<Text> = ["fuel", "filter"]
-const last_day = 10  // That of the samples' trip.
+// A set of items has a bit for each position.
+pub fn has(set: Int, id: Int) -> Bool { (set & (1 << id)) != 0 }
 
-// A set of items, with a bit for each position.
-fn members(set: Int, items: [Item]) -> List<Item> {
-  var found = List<Item>()
-  for id, item in items {
-    if has(set, id) { found.push(item) }
-  }
-
-  found
-}
-
-fn has(set: Int, id: Int) -> Bool { (set & (1 << id)) != 0 }
-
-fn set_from(items: [Item], sources: [Source]) -> Int {
+pub fn set_where(items: [Item], is_wanted: fn(Item) -> Bool) -> Int {
   var set = 0
   for id, item in items {
-    if sources.has(item.source) { set |= 1 << id }
+    if is_wanted(item) { set |= 1 << id }
   }
 
   set
 }
 
-fn all_start_up(items: [Item]) -> Bool {
-  var working = List<Item>()
-  for _ in items {
-    working = items.filter(item => item.needs.all(need => {
-      need is :accessory(name) and working.any(other => other.provides.has(:accessory(name)))
-    }))
+pub fn set_from(items: [Item], sources: [Source]) -> Int {
+  set_where(items, item => sources.has(item.source))
+}
+
+fn fits(supply: Supply, need: Need) -> Bool {
+  match (supply, need) {
+    (:power(has), :power(wants)) => has.connector == wants.connector
+      and has.volts >= wants.volts.min
+      and has.volts <= wants.volts.max
+      and has.watts >= wants.watts
+      and wants.hertz.any(hertz => hertz == has.hertz)
+    (:gas(has), :gas(wants)) => (has.gas, has.connector) == (wants.gas, wants.connector)
+      and has.kpa >= wants.kpa.min
+      and has.kpa <= wants.kpa.max
+    (:connector(a), :connector(b)) | (:accessory(a), :accessory(b)) | (:skill(a), :skill(b)) =>
+      a == b
+    else => false
+  }
+}
+
+pub fn providers_of(need: Need, items: [Item]) -> Int {
+  set_where(items, item => item.provides.any(supply => fits(supply, need)))
+}
+
+pub fn is_out_of_date(item: Item, trip: Trip) -> Bool {
+  item.lot is some(box) and box.expires.is_before(trip.required_date else trip.end)
+}
+
+// What each item wants of one consumable, and what it has in date and out of date.
+data Ledger { consumable: Text, wanted: List<Int>, in_date: List<Int>, expired: List<Int> }
+
+fn Ledger.new(mission: Mission, consumable: Str) -> Ledger {
+  days = mission.trip.start.through(mission.trip.end)
+  wanted = mission.items.map(item => {
+    uses = item.uses.filter(usage => usage.consumable == consumable)
+    uses.sum(usage => usage.units) + days.sum(_ => uses.sum(usage => usage.per_day))
+  })
+
+  var ledger = Ledger { consumable, wanted, in_date: [], expired: [] }
+  for item in mission.items {
+    units = if item.lot is some(box) and box.consumable == consumable { box.units } else { 0 }
+    ledger.in_date.push(if is_out_of_date(item, mission.trip) { 0 } else { units })
+    ledger.expired.push(if is_out_of_date(item, mission.trip) { units } else { 0 })
   }
 
-  working.size == items.size
+  ledger
 }
 
-fn balance_of(item: Item, consumable: Str) -> Int {
-  if item.lot is some(box) and box.consumable == consumable and box.expires.day >= last_day {
-    return box.units
+fn total(amounts: [Int], set: Int) -> Int {
+  var sum = 0
+  for id, amount in amounts {
+    if has(set, id) { sum += amount }
   }
 
-  -item.uses.sum(usage => if usage.consumable == consumable { usage.units } else { 0 })
+  sum
 }
 
-// What's left over if this set joins what's in hand.
-fn surplus(set: Int, items: [Item], consumable: Str) -> Int {
-  members(set | set_from(items, [:site, :shipment]), items)
-    .sum(item => balance_of(item, consumable))
+// `providers` has a set for each need of each item.
+pub data Model { in_hand: Int, out_of_date: Int, providers: List<List<Int>>, ledgers: List<Ledger> }
+
+pub fn Model.new(mission: Mission) -> Model {
+  consumables = Set.of(mission.items.flat_map(item => item.uses.map(usage => usage.consumable)))
+  Model {
+    in_hand: set_from(mission.items, [:site, :shipment]),
+    out_of_date: set_where(mission.items, item => is_out_of_date(item, mission.trip)),
+    providers: mission.items.map(item => item.needs.map(need => providers_of(need, mission.items))),
+    ledgers: consumables.map(consumable => Ledger(mission, consumable)),
+  }
 }
 
-fn all_work(set: Int, items: [Item]) -> Bool {
-  chosen = members(set, items)
-  chosen.all(item => not (item.lot is some(box) and box.expires.day < last_day))
-    and chosen.all(item => item.uses.all(usage => surplus(set, items, usage.consumable) >= 0))
-    and all_start_up(chosen)
+// The members of the set that come to work, given nothing but each other.
+pub fn Model.started(self, set: Int) -> Int {
+  var working = 0, before = -1
+  while working != before {
+    before = working
+    for id, needs in @providers {
+      if has(set, id) and needs.all(providers => (providers & working) != 0) { working |= 1 << id }
+    }
+  }
+
+  working
+}
+
+// Whether the set uses this consumable, and would run out of it on joining what's in hand.
+fn Model.runs_short(self, set: Int, ledger: Ledger) -> Bool {
+  total(ledger.wanted, set) > 0
+    and total(ledger.wanted, set | @in_hand) > total(ledger.in_date, set | @in_hand)
+}
+
+pub fn Model.all_work(self, set: Int) -> Bool {
+  (set & @out_of_date) == 0
+    and @started(set) == set
+    and not @ledgers.any(ledger => @runs_short(set, ledger))
+}
+
+pub fn Model.sets_where(self, is_wanted: fn(Int) -> Bool) -> List<Int> {
+  List.filled_by(1 << @providers.size, set => set).filter(is_wanted)
 }
 
 fn expect_finding(finding: Finding, items: [Item], working_sets: [Int]) {
@@ -87,75 +141,65 @@ fn expect_finding(finding: Finding, items: [Item], working_sets: [Int]) {
   }
 }
 
-fn expect_agreement(items: [Item]) {
-  working_sets = List.filled_by(1 << items.size, set => set).filter(set => all_work(set, items))
-  outcome = screening.screen(mission_of(items))
+fn expect_agreement(mission: Mission) {
+  model = Model(mission)
+  working_sets = model.sets_where(set => model.all_work(set))
+  outcome = screening.screen(mission)
   var taken = 0
   for finding in outcome.findings {
-    expect_finding(finding, items, working_sets)
+    expect_finding(finding, mission.items, working_sets)
     if finding.verdict is not :declined(_) { taken |= 1 << finding.offer }
     if finding.verdict is :usable_with(additions, _) { taken |= additions.sum(id => 1 << id) }
   }
 
-  for consumable in consumables {
-    is_used = members(taken, items).any(item => balance_of(item, consumable) < 0)
-    expect outcome.shortages.any(shortage => shortage.balance.consumable == consumable)
-      == (is_used and surplus(taken, items, consumable) < 0)
+  for ledger in model.ledgers {
+    expect outcome.shortages.any(shortage => shortage.balance.consumable == ledger.consumable)
+      == model.runs_short(taken, ledger)
   }
-}
-
-// Each accessory is in the result with this chance.
-fn random_accessories(edit rng: random.Rng, percent: Int) -> Text {
-  accessories.filter(_ => rng.below(100) < percent).join(" ")
-}
-
-fn with_random_uses(edit rng: random.Rng, take item: Item, percent: Int) -> Item {
-  var result = item
-  for consumable in consumables {
-    if rng.below(100) < percent { result = using(result, 1 + rng.below(3), consumable) }
-  }
-
-  result
-}
-
-// So few names make for many alternatives, circles and shortages.
-fn random_item(edit rng: random.Rng, name: Str) -> Item {
-  source = if rng.below(2) == 0 { Source.offer } else { Source.all[rng.below(4)] }
-  if rng.below(100) < 30 {
-    expires = last_day - 1 + rng.below(5)
-    return lot(name, source, 1 + rng.below(6), consumables[rng.below(2)], expires)
-  }
-
-  item = gear(name, source, random_accessories(edit rng, 40), random_accessories(edit rng, 25))
-  with_random_uses(edit rng, item, 33)
 }
 
 test "agrees with trying every set of items" {
   set_time_limit(120s)
-  var rng = random.new(each(0..8))
-  for _ in 0..250 {
-    expect_agreement(List.filled_by(5 + rng.below(6), id => random_item(edit rng, "item {id}")))
-  }
+  for mission in draws.batch(each(Kind.all), each(0..draws.batches)) { expect_agreement(mission) }
 }
 
-// The missions above seldom make the search backtrack. Here one offer needs every accessory, and
-// the stock is enough for only a few of the ways to get them.
-test "agrees with trying every set of items when stock is tight" {
-  set_time_limit(120s)
-  var rng = random.new(each(0..8))
-  for _ in 0..150 {
-    var items: List<Item> = [gear("Device", :offer, needs: accessories.join(" "))]
-    for consumable in consumables {
-      items.push(lot(consumable, :site, 2 + rng.below(4), consumable))
-    }
+// A model only checks the cases that are drawn, so this fails if the draws stop reaching one.
+test "the varied missions reach every verdict, and rely on every kind of need and of use" {
+  var seen = Map<Text, Int>()
+  for mission in draws.batch(each(:varied, :varied_tight), 0) {
+    for finding in screening.screen(mission).findings {
+      seen.increment(match finding.verdict {
+        :usable(_) => "usable"
+        :usable_with(_, _) => if finding.only_with.is_empty() { "additions" } else { "together" }
+        :declined(_) => "declined"
+      })
 
-    for id in 0..8 {
-      source = if rng.below(2) == 0 { Source.offer } else { Source.catalog }
-      provides = "{accessories[id % 3]} {random_accessories(edit rng, 15)}"
-      item = gear("item {id}", source, provides, random_accessories(edit rng, 15))
-      items.push(with_random_uses(edit rng, item, 75))
+      for id in finding.verdict.plan() {
+        for feature in features_of(mission.items[id], mission.trip) { seen.increment(feature) }
+      }
     }
-
-    expect_agreement(items)
   }
+
+  expect seen.size == 12 and seen.all((_, count) => count >= 3)
+}
+
+fn features_of(item: Item, trip: Trip) -> List<Text> {
+  var found: List<Text> = item.needs.map(need => match need {
+    :power(_) => "power"
+    :gas(_) => "gas"
+    :connector(_) => "connector"
+    :accessory(_) => "accessory"
+    :skill(_) => "skill"
+  })
+
+  if item.uses.any(usage => usage.per_day > 0) { found.push("daily use") }
+  if Set.of(item.uses.map(usage => usage.consumable)).size < item.uses.size {
+    found.push("repeated use")
+  }
+
+  if item.lot is not none and trip.required_date is some(date) and date > trip.end {
+    found.push("later date")
+  }
+
+  found
 }

@@ -1,0 +1,244 @@
+// Draws small missions at random, for the tests that compare the library with the model.
+import random { Rng }
+import time { Date }
+import ./missions { Item, Lot, Mission, Source, Trip, Usage }
+import ./samples { gear, lot, march, mission_of, using }
+import ./supplies { GasNeed, GasOutlet, Name, Need, PowerNeed, PowerOutlet, Span, Supply }
+
+const accessories: List<Text> = ["a", "b", "c"]
+const consumables: List<Name> = ["fuel", "filter"]
+const last_day = 10  // That of the samples' trip.
+
+// Each accessory is in the result with this chance.
+fn random_accessories(edit rng: Rng, percent: Int) -> Text {
+  accessories.filter(_ => rng.below(100) < percent).join(" ")
+}
+
+fn with_random_uses(edit rng: Rng, take item: Item, percent: Int) -> Item {
+  var result = item
+  for consumable in consumables {
+    if rng.below(100) < percent { result = using(result, 1 + rng.below(3), consumable) }
+  }
+
+  result
+}
+
+// So few names make for many alternatives, circles and shortages.
+fn random_item(edit rng: Rng, name: Str) -> Item {
+  source = if rng.below(2) == 0 { Source.offer } else { Source.all[rng.below(4)] }
+  if rng.below(100) < 30 {
+    expires = last_day - 1 + rng.below(5)
+    return lot(name, source, 1 + rng.below(6), consumables[rng.below(2)], expires)
+  }
+
+  item = gear(name, source, random_accessories(edit rng, 40), random_accessories(edit rng, 25))
+  with_random_uses(edit rng, item, 33)
+}
+
+fn plain_mission(edit rng: Rng) -> Mission {
+  mission_of(List.filled_by(5 + rng.below(6), id => random_item(edit rng, "item {id}")))
+}
+
+// Plain missions seldom make the search backtrack. Here one offer needs every accessory, and the
+// stock is enough for only a few of the ways to get them.
+fn tight_mission(edit rng: Rng) -> Mission {
+  var items: List<Item> = [gear("Device", :offer, needs: accessories.join(" "))]
+  for consumable in consumables {
+    items.push(lot(consumable, :site, 2 + rng.below(4), consumable))
+  }
+
+  for id in 0..8 {
+    source = if rng.below(2) == 0 { Source.offer } else { Source.catalog }
+    provides = "{accessories[id % 3]} {random_accessories(edit rng, 15)}"
+    item = gear("item {id}", source, provides, random_accessories(edit rng, 15))
+    items.push(with_random_uses(edit rng, item, 75))
+  }
+
+  mission_of(items)
+}
+
+fn pick<T: Copy>(edit rng: Rng, choices: [T]) -> T { choices[rng.below(choices.size)] }
+
+fn random_name(edit rng: Rng) -> Name {
+  if rng.chance(0.5) { "a" } else { "b" }
+}
+
+fn random_supply(edit rng: Rng) -> Supply {
+  name = random_name(edit rng)
+  match rng.below(7) {
+    0 | 1 => :power(PowerOutlet {
+      volts: pick(edit rng, [120, 230]),
+      hertz: pick(edit rng, [0, 50, 60]),
+      watts: pick(edit rng, [500, 2000]),
+      connector: name,
+    })
+    2 | 3 => :gas(GasOutlet { gas: random_name(edit rng), kpa: 400, connector: name })
+    4 => :connector(name)
+    5 => :accessory(name)
+    else => :skill(name)
+  }
+}
+
+fn span_around(edit rng: Rng, rating: Int) -> Span {
+  Span { min: rating - pick(edit rng, [0, 0, 110]), max: rating + pick(edit rng, [0, 0, 110]) }
+}
+
+// A need that this supply meets, often with nothing to spare.
+fn need_for(edit rng: Rng, supply: Supply) -> Need {
+  match supply {
+    :power(outlet) => :power(PowerNeed {
+      volts: span_around(edit rng, outlet.volts),
+      hertz: if rng.chance(0.5) { [outlet.hertz] } else { [400, outlet.hertz] },
+      watts: outlet.watts - rng.below(2),
+      connector: outlet.connector,
+    })
+    :gas(outlet) => {
+      kpa = span_around(edit rng, outlet.kpa)
+      :gas(GasNeed { gas: outlet.gas, kpa, connector: outlet.connector })
+    }
+    :connector(name) => :connector(name)
+    :accessory(name) => :accessory(name)
+    :skill(name) => :skill(name)
+  }
+}
+
+// A supply that differs from this one in at most one rating or name, or only in its kind.
+fn near_miss(edit rng: Rng, supply: Supply) -> Supply {
+  step = pick(edit rng, [-1, 1])
+  name = random_name(edit rng)
+  match supply {
+    :power(outlet) => :power(match rng.below(4) {
+      0 => PowerOutlet { ..outlet, volts: outlet.volts + step }
+      1 => PowerOutlet { ..outlet, hertz: pick(edit rng, [0, 50, 60]) }
+      2 => PowerOutlet { ..outlet, watts: outlet.watts - 1 }
+      else => PowerOutlet { ..outlet, connector: name }
+    })
+    :gas(outlet) => :gas(match rng.below(3) {
+      0 => GasOutlet { ..outlet, kpa: outlet.kpa + step }
+      1 => GasOutlet { ..outlet, gas: name }
+      else => GasOutlet { ..outlet, connector: name }
+    })
+    :connector(same) => :accessory(same)
+    :accessory(same) => :skill(same)
+    :skill(same) => :connector(same)
+  }
+}
+
+fn days_after(date: Date, days: Int) -> Date {
+  date.plus_days(days) else panic("the drawn dates are all in 2027")
+}
+
+// A trip of one to three days around the turn of a month. Half have a required date.
+fn random_trip(edit rng: Rng) -> Trip {
+  start = days_after(march(1), -rng.below(3))
+  end = days_after(start, rng.below(3))
+  Trip {
+    start,
+    end,
+    required_date: if rng.chance(0.5) { days_after(end, rng.below(4)) } else { none },
+  }
+}
+
+// Most lots expire within a day of the required date, and some when the trip ends.
+fn random_lot(edit rng: Rng, name: Name, source: Source, consumable: Name, trip: Trip) -> Item {
+  required = trip.required_date else trip.end
+  expires = if rng.chance(0.15) {
+    trip.end
+  } else {
+    days_after(required, pick(edit rng, [-1, 0, 0, 1, 300]))
+  }
+
+  Item { name, source, lot: Lot { consumable, units: rng.between(1, 9), expires } }
+}
+
+// One consumable may be listed more than once.
+fn random_uses(edit rng: Rng, count: Int) -> List<Usage> {
+  List.filled_by(count, _ => {
+    (units, per_day) = pick(edit rng, [(1, 0), (2, 0), (0, 1), (0, 1), (1, 1), (0, 2)])
+    Usage { consumable: pick(edit rng, consumables), units, per_day }
+  })
+}
+
+// Each of the supplies is provided with one chance, and needed with another.
+fn random_gear(
+  edit rng: Rng,
+  name: Name,
+  source: Source,
+  common: [Supply],
+  chances: (F64, F64),
+) -> Item {
+  provided = common.filter(_ => rng.chance(chances.0))
+  needed = (common + common).filter(_ => rng.chance(chances.1 / 2.0))
+  Item {
+    name,
+    source,
+    provides: provided.map(supply => if rng.chance(0.2) {
+      near_miss(edit rng, supply)
+    } else {
+      supply
+    }),
+    needs: needed.map(supply => need_for(edit rng, supply)),
+  }
+}
+
+// Has every kind of need and of use. An item may list a need twice, and a mission may be empty.
+fn varied_mission(edit rng: Rng) -> Mission {
+  trip = random_trip(edit rng)
+  common = List.filled_by(3, _ => random_supply(edit rng))
+  items = List.filled_by(max(rng.below(11), rng.below(11)), id => {
+    source = pick(edit rng, Source.all[..] + [Source.offer, :offer, :offer])
+    if rng.chance(0.3) {
+      return random_lot(edit rng, "item {id}", source, pick(edit rng, consumables), trip)
+    }
+
+    item = random_gear(edit rng, "item {id}", source, common, (0.4, 0.25))
+    Item { ..item, uses: random_uses(edit rng, pick(edit rng, [0, 0, 0, 1, 1, 2, 3])) }
+  })
+
+  Mission { trip, items }
+}
+
+// As tight as a tight mission, but its providers may be in hand, and its lots may have to be added.
+fn varied_tight_mission(edit rng: Rng) -> Mission {
+  trip = random_trip(edit rng)
+  common = List.filled_by(3, _ => random_supply(edit rng))
+  needs = common.map(supply => need_for(edit rng, supply))
+  var items: List<Item> = [
+    Item { name: "Device", source: :offer, needs, uses: random_uses(edit rng, rng.below(2)) },
+  ]
+  for id in 0..3 {
+    items.push(
+      random_lot(edit rng, "lot {id}", pick(edit rng, Source.all), consumables[id % 2], trip)
+    )
+  }
+
+  for id in 0..7 {
+    source = pick(edit rng, Source.all[..] + [Source.offer, :catalog, :offer, :catalog])
+    item = random_gear(edit rng, "item {id}", source, common, (0.15, 0.15))
+    uses = random_uses(edit rng, pick(edit rng, [0, 1, 1, 1, 2]))
+    items.push(Item { ..item, provides: item.provides + [common[id % 3]], uses })
+  }
+
+  rng.shuffle(edit items)
+  Mission { trip, items }
+}
+
+pub table Kind | count: Int {
+  plain        | 250
+  tight        | 150
+  varied       | 250
+  varied_tight | 150
+}
+
+// There are 6,400 missions in all. They come in batches, so that tests can run side by side.
+pub const batches = 8
+
+pub fn batch(kind: Kind, number: Int) -> List<Mission> {
+  var rng = random.new(number)
+  List.filled_by(kind.count, _ => match kind {
+    :plain => plain_mission(edit rng)
+    :tight => tight_mission(edit rng)
+    :varied => varied_mission(edit rng)
+    :varied_tight => varied_tight_mission(edit rng)
+  })
+}
