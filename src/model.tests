@@ -3,10 +3,16 @@
 import ./draws { Kind }
 import ./missions { Item, Mission, Source, Trip }
 import ./screening { Finding }
+import ./stock { Balance, Shortage }
 import ./supplies { Need, Supply }
 
 // A set of items has a bit for each position.
 pub fn has(set: Int, id: Int) -> Bool { (set & (1 << id)) != 0 }
+
+pub fn set_of(ids: [Size]) -> Int {
+  expect Set.of(ids).size == ids.size
+  ids.sum(id => 1 << id)
+}
 
 pub fn set_where(items: [Item], is_wanted: fn(Item) -> Bool) -> Int {
   var set = 0
@@ -106,6 +112,43 @@ fn Model.runs_short(self, set: Int, ledger: Ledger) -> Bool {
     and total(ledger.wanted, set | @in_hand) > total(ledger.in_date, set | @in_hand)
 }
 
+// One consumable's totals, and the set of items that use it.
+pub data Count { wanted: i128, in_date: i128, expired: i128, users: Int }
+
+// What would run out if this set joined what's in hand, among the consumables that it uses.
+pub fn Model.shortages(self, set: Int) -> Map<Text, Count> {
+  counted = set | @in_hand
+  Map.of(@ledgers.filter(ledger => @runs_short(set, ledger)), ledger => {
+    var users = 0
+    for id, wanted in ledger.wanted {
+      if has(counted, id) and wanted > 0 { users |= 1 << id }
+    }
+
+    (
+      ledger.consumable,
+      Count {
+        wanted: total(ledger.wanted, counted),
+        in_date: total(ledger.in_date, counted),
+        expired: total(ledger.expired, counted),
+        users,
+      },
+    )
+  })
+}
+
+// Puts the library's shortages in the model's terms.
+pub fn counts_in(shortages: [Shortage]) -> Map<Text, Count> {
+  counts = Map.of(shortages, each => {
+    Balance { consumable, wanted, in_date, expired } = each.balance
+    (consumable, Count { wanted, in_date, expired, users: set_of(each.users) })
+  })
+
+  expect counts.size == shortages.size
+  counts
+}
+
+pub fn Model.everything(self) -> Int { (1 << @providers.size) - 1 }
+
 pub fn Model.all_work(self, set: Int) -> Bool {
   (set & @out_of_date) == 0
     and @started(set) == set
@@ -152,10 +195,7 @@ fn expect_agreement(mission: Mission) {
     if finding.verdict is :usable_with(additions, _) { taken |= additions.sum(id => 1 << id) }
   }
 
-  for ledger in model.ledgers {
-    expect outcome.shortages.any(shortage => shortage.balance.consumable == ledger.consumable)
-      == model.runs_short(taken, ledger)
-  }
+  expect counts_in(outcome.shortages) == model.shortages(taken)
 }
 
 test "agrees with trying every set of items" {

@@ -1,0 +1,129 @@
+// Checks on drawn missions that each reason for declining is true, and that none is left out.
+import ./draws { Kind }
+import ./model as models { Model, counts_in, has, set_of, set_where }
+import ./screening
+
+// Returns the items that can't start up and that this one waits for, directly or through others.
+fn waited_for(model: Model, id: Int) -> Int {
+  working = model.started(model.everything())
+  var found = 0
+  for _ in model.providers {
+    for waiter, needs in model.providers {
+      if waiter != id and not has(found, waiter) { continue }
+      for providers in needs {
+        if (providers & working) == 0 { found |= providers }
+      }
+    }
+  }
+
+  found
+}
+
+// The needs named are exactly those that nothing can meet, of the offer and all that it waits for.
+fn expect_unmet_needs(mission: Mission, model: Model, offer: Size, named: [Unmet]) {
+  working = model.started(model.everything())
+  blocked = waited_for(model, offer) | (1 << offer)
+  var expected = Map<Need, (Int, Int)>()
+  for id, item in mission.items {
+    for position, providers in model.providers[id] {
+      if has(blocked, id) and (providers & working) == 0 {
+        expected.get_or_insert(item.needs[position], (0, providers)).0 |= 1 << id
+      }
+    }
+  }
+
+  expect named.size == expected.size
+  expect Map.of(named, each => (each.need, (set_of(each.needed_by), set_of(each.providers))))
+    == expected
+}
+
+// A circle is all the items that wait for each other, and none that merely waits for them.
+fn expect_circles(model: Model, offer: Size, named: [List<Size>]) {
+  waits = List.filled_by(model.providers.size, id => waited_for(model, id))
+  var expected = Set<Int>()
+  for id, others in waits {
+    if not has(waits[offer], id) or not has(others, id) { continue }
+    var circle = 0
+    for other, back in waits {
+      if has(others, other) and has(back, id) { circle |= 1 << other }
+    }
+
+    expected.add(circle)
+  }
+
+  expect named.map(ids => set_of(ids)).sorted() == expected.keys().sorted()
+}
+
+// Whether the set starts up, and has only the offer and items that meet a need of another member.
+fn is_chain(model: Model, set: Int, offer: Size) -> Bool {
+  var relied_on = 1 << offer
+  for id, needs in model.providers {
+    for providers in needs {
+      if has(set, id) { relied_on |= providers & set & ~(1 << id) }
+    }
+  }
+
+  relied_on == set and model.started(set) == set
+}
+
+// The shortages are those of one real chain, or of the offer alone if it has none. Every lot
+// counts.
+fn expect_shortages(mission: Mission, model: Model, offer: Size, named: [Shortage]) {
+  lots = set_where(mission.items, item => item.lot is not none)
+  found = counts_in(named)
+  if has(model.started(model.everything()), offer) {
+    chains = model.sets_where(set => is_chain(model, set, offer))
+    expect chains.any(chain => model.shortages(chain | lots) == found)
+  } else {
+    expect model.shortages((1 << offer) | lots) == found
+  }
+}
+
+fn expect_true_reasons(mission: Mission, offer: Size, causes: [Reason]) {
+  model = Model(mission)
+  expect not causes.is_empty()
+  expect causes.has(:expired) == has(model.out_of_date, offer)
+  expect_unmet_needs(mission, model, offer, causes.filter_map(cause => if cause is :unmet(unmet) {
+    unmet
+  } else {
+    none
+  }))
+
+  expect_circles(model, offer, causes.filter_map(cause => if cause is :circle(ids) {
+    ids
+  } else {
+    none
+  }))
+
+  expect_shortages(mission, model, offer, causes.filter_map(cause => if cause is :short(shortage) {
+    shortage
+  } else {
+    none
+  }))
+}
+
+fn kind_of(reason: Reason) -> Text {
+  match reason {
+    :expired => "expired"
+    :unmet(unmet) => if unmet.providers.is_empty() { "not provided" } else { "blocked" }
+    :circle(ids) => if ids.size == 1 { "own need" } else { "circle" }
+    :short(_) => "short"
+  }
+}
+
+test "the reasons for declining are true and complete" {
+  set_time_limit(120s)
+  number = each(0..draws.batches)
+  var seen = Set<Text>()
+  for kind in Kind.all {
+    for mission in draws.batch(kind, number) {
+      for finding in screening.screen(mission).findings {
+        :declined(causes) = finding.verdict else continue
+        expect_true_reasons(mission, finding.offer, causes)
+        seen.extend(causes.map(kind_of))
+      }
+    }
+  }
+
+  expect seen.size == 6
+}
