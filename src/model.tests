@@ -115,10 +115,10 @@ fn Model.runs_short(self, set: Int, ledger: Ledger) -> Bool {
 // One consumable's totals, and the set of items that use it.
 pub data Count { wanted: i128, in_date: i128, expired: i128, users: Int }
 
-// What would run out if this set joined what's in hand, among the consumables that it uses.
-pub fn Model.shortages(self, set: Int) -> Map<Text, Count> {
+// Counts each consumable that the set uses, over the set and what's in hand.
+pub fn Model.counts(self, set: Int) -> Map<Text, Count> {
   counted = set | @in_hand
-  Map.of(@ledgers.filter(ledger => @runs_short(set, ledger)), ledger => {
+  Map.of(@ledgers.filter(ledger => total(ledger.wanted, set) > 0), ledger => {
     var users = 0
     for id, wanted in ledger.wanted {
       if has(counted, id) and wanted > 0 { users |= 1 << id }
@@ -134,6 +134,12 @@ pub fn Model.shortages(self, set: Int) -> Map<Text, Count> {
       },
     )
   })
+}
+
+pub fn Model.shortages(self, set: Int) -> Map<Text, Count> {
+  var counts = @counts(set)
+  counts.retain((_, count) => count.wanted > count.in_date)
+  counts
 }
 
 // Puts the library's shortages in the model's terms.
