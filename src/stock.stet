@@ -1,6 +1,6 @@
 // Counts consumables against the trip's dates. Totals are i128s, so any Int is a safe quantity.
 import time
-import ./missions { Item, Mission, Trip }
+import ./missions { Item, Mission, Trip, Usage }
 
 // Whether this is a lot that expires before the required date.
 pub fn has_expired(item: Item, trip: Trip) -> Bool {
@@ -13,6 +13,8 @@ pub fn has_expired(item: Item, trip: Trip) -> Bool {
 
 // The trip's first and last days both count.
 spec fn wanted_by(item: Item, trip: Trip, consumable: Str) -> Int {
+  claim result >= 0
+
   item.uses.sum(usage => if usage.consumable == consumable {
     usage.units + usage.per_day * (trip.end.day_number() - trip.start.day_number() + 1)
   } else {
@@ -108,11 +110,34 @@ pub fn shortages(mission: Mission, ids: [Size]) -> List<Shortage> {
   found
 }
 
-// However many lots there are, and however large, they're worth nothing if all expire on the trip.
+// However many lots there are, and however large, they're worth nothing if all expire before the
+// required date.
 pub proof fn expired_lots_are_worthless(mission: Mission, plan: [Size], consumable: Str) {
+  spec required_date = mission.trip.required_date else mission.trip.end
+
   require every item in mission.items {
-    if item.lot is some(lot) and lot.consumable == consumable { lot.expires < mission.trip.end }
+    if item.lot is some(lot) and lot.consumable == consumable { lot.expires < required_date }
   }
 
   claim total_in_date(mission, plan, consumable) == 0
+}
+
+// No team is sent with equipment whose consumables are all out of date, or were left behind.
+pub proof fn enough_means_a_good_lot(mission: Mission, plan: [Size], user: Size, usage: Usage) {
+  require plan.has(user), user < mission.items.size, mission.items[user].uses.has(usage)
+  require total_wanted(mission, plan, usage.consumable)
+    <= total_in_date(mission, plan, usage.consumable)
+  claim any id, item in mission.items {
+    (item.source is :site | :shipment or plan.has(id))
+      and item.lot is some(lot)
+      and lot.consumable == usage.consumable
+      and lot.expires >= (mission.trip.required_date else mission.trip.end)
+  }
+
+  prove wanted_by(mission.items[user], mission.trip, usage.consumable) > 0
+  prove total_wanted(mission, plan, usage.consumable) > 0
+  prove any id in 0..mission.items.size {
+    is_counted(mission, plan, id)
+      and in_date_in(mission.items[id], mission.trip, usage.consumable) > 0
+  }
 }
