@@ -30,8 +30,9 @@ pub fn Verdict.plan(self) -> Plan {
 pub spec fn is_justified(mission: Mission, offer: Size, verdict: Verdict) -> Bool {
   match verdict {
     :usable(plan) => makes_work(mission, plan, offer) and adds_only(mission, plan, offer, [])
-    :usable_with(additions, plan) =>
-      makes_work(mission, plan, offer) and adds_only(mission, plan, offer, additions)
+    :usable_with(additions, plan) => makes_work(mission, plan, offer)
+      and adds_only(mission, plan, offer, additions)
+      and are_additions(mission, plan, offer, additions)
     :declined(_) => true
   }
 }
@@ -41,6 +42,16 @@ spec fn adds_only(mission: Mission, plan: [Size], offer: Size, additions: [Size]
     id == offer
       or additions.has(id)
       or (id < mission.items.size and mission.items[id].source is :site | :shipment)
+  }
+}
+
+// There's something to add, and each addition is an item of the plan that we don't have yet.
+spec fn are_additions(mission: Mission, plan: [Size], offer: Size, additions: [Size]) -> Bool {
+  additions.size > 0 and every id in additions {
+    plan.has(id)
+      and id != offer
+      and id < mission.items.size
+      and mission.items[id].source is :offer | :catalog
   }
 }
 
