@@ -72,15 +72,24 @@ pub fn Trip.last_day_needed(self) -> Date { @required_date else @end }
 
 // The consumables that these items use, each named once.
 pub fn Mission.consumables_used(self, ids: [Size]) -> List<Text> {
-  var names = Set<Text>()
-  for id in ids {
-    for usage in @items[id].uses { names.add(usage.consumable) }
+  claim every id in ids {
+    id < @items.size and every usage in @items[id].uses { result.has(usage.consumable) }
   }
 
+  claim every name in result {
+    any id in ids { @items[id].uses_up(name) }
+  }
+
+  var names = Set<Text>()
+  for id in ids { names.extend(@items[id].uses.map(usage => usage.consumable)) }
   names.keys()
 }
 
 pub fn Mission.ids_where(self, is_wanted: fn(Item) -> Bool) -> List<Size> {
+  claim every id: Size {
+    result.has(id) == (id < @items.size and is_wanted(@items[id]))
+  }
+
   var ids = List<Size>()
   for id, item in @items {
     if is_wanted(item) { ids.push(id) }

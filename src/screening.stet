@@ -62,14 +62,24 @@ pub fn screen(mission: Mission) -> Screening {
   claim result.findings.map(finding => finding.offer)
     == range_list(0, mission.items.size).filter(id => mission.items[id].source == :offer)
 
+  // The warning is about just the items in the plans of the offers that aren't declined.
+  claim stock.are_the_shortages(
+    mission,
+    result.findings.flat_map(finding => finding.verdict.plan()),
+    result.shortages,
+  )
+
   planner = Search(mission)
   var findings = List<Finding>()
   for offer, item in mission.items {
     if item.source == :offer { findings.push(judge(mission, planner, offer)) }
   }
 
-  taken = Set.of(findings.flat_map(finding => finding.verdict.plan())).keys()
-  Screening { findings, shortages: stock.shortages(mission, taken) }
+  listed = findings.flat_map(finding => finding.verdict.plan())
+  taken = Set.of(listed).keys()
+  shortages = stock.shortages(mission, taken)
+  proof stock.only_members_matter(mission, taken, listed, shortages)
+  Screening { findings, shortages }
 }
 
 fn judge(mission: Mission, planner: Search, offer: Size) -> Finding {

@@ -64,6 +64,19 @@ pub spec fn total_in_date(mission: Mission, plan: [Size], consumable: Str) -> In
   })
 }
 
+spec fn total_expired(mission: Mission, plan: [Size], consumable: Str) -> Int {
+  range_list(0, mission.items.size).sum(id => {
+    if is_counted(mission, plan, id)
+        and mission.items[id].lot is some(lot)
+        and lot.consumable == consumable
+        and has_expired(mission.items[id], mission.trip) {
+      lot.units
+    } else {
+      0
+    }
+  })
+}
+
 pub data Balance { consumable: Text, wanted: i128 = 0, in_date: i128 = 0, expired: i128 = 0 }
 
 pub fn Balance.is_short(self) -> Bool { @wanted > @in_date }
@@ -72,6 +85,8 @@ pub fn Balance.is_short(self) -> Bool { @wanted > @in_date }
 pub fn balance(mission: Mission, plan: [Size], consumable: Str) -> Balance {
   claim result.wanted == total_wanted(mission, plan, consumable)
   claim result.in_date == total_in_date(mission, plan, consumable)
+  claim result.expired == total_expired(mission, plan, consumable)
+  claim result.consumable == consumable
 
   var total = Balance { consumable }
   for id, item in mission.items {
@@ -95,10 +110,52 @@ pub fn balance(mission: Mission, plan: [Size], consumable: Str) -> Balance {
 // `users` are all the items that want it, including our own.
 pub data Shortage { balance: Balance, users: List<Size> }
 
+pub spec fn runs_short(mission: Mission, ids: [Size], consumable: Str) -> Bool {
+  (any id in ids {
+    id < mission.items.size and is_user(mission.items[id], consumable)
+  }) and total_wanted(mission, ids, consumable) > total_in_date(mission, ids, consumable)
+}
+
+spec fn is_user(item: Item, consumable: Str) -> Bool {
+  any usage in item.uses { usage.consumable == consumable }
+}
+
+spec fn is_true_shortage(mission: Mission, ids: [Size], shortage: Shortage) -> Bool {
+  count = shortage.balance
+  runs_short(mission, ids, count.consumable)
+    and count.wanted == total_wanted(mission, ids, count.consumable)
+    and count.in_date == total_in_date(mission, ids, count.consumable)
+    and count.expired == total_expired(mission, ids, count.consumable)
+    and every id: Size {
+      shortage.users.has(id)
+        == (is_counted(mission, ids, id) and is_user(mission.items[id], count.consumable))
+    }
+}
+
+// Each shortage is real, with the right counts and users, and none is left out.
+pub spec fn are_the_shortages(mission: Mission, ids: [Size], found: [Shortage]) -> Bool {
+  (every shortage in found { is_true_shortage(mission, ids, shortage) })
+    and every consumable: Text {
+      if runs_short(mission, ids, consumable) {
+        any shortage in found { shortage.balance.consumable == consumable }
+      }
+    }
+}
+
 // What would run out if these items joined those in hand, among the consumables that they use.
 pub fn shortages(mission: Mission, ids: [Size]) -> List<Shortage> {
+  claim are_the_shortages(mission, ids, result)
+
   var found = List<Shortage>()
-  for consumable in mission.consumables_used(ids) {
+  used = mission.consumables_used(ids)
+  for at, consumable in used {
+    invariant every shortage in found { is_true_shortage(mission, ids, shortage) }
+    invariant every done in used[..at] {
+      if runs_short(mission, ids, done) {
+        any shortage in found { shortage.balance.consumable == done }
+      }
+    }
+
     total = balance(mission, ids, consumable)
     if not total.is_short() { continue }
     users = mission
@@ -139,5 +196,28 @@ pub proof fn enough_means_a_good_lot(mission: Mission, plan: [Size], user: Size,
   prove any id in 0..mission.items.size {
     is_counted(mission, plan, id)
       and in_date_in(mission.items[id], mission.trip, usage.consumable) > 0
+  }
+}
+
+// The order of a list of items, and any repeats in it, make no difference to what runs short.
+pub proof fn only_members_matter(mission: Mission, a: [Size], b: [Size], found: [Shortage]) {
+  require every id in a { b.has(id) }, every id in b { a.has(id) }
+  require are_the_shortages(mission, a, found)
+  claim are_the_shortages(mission, b, found)
+
+  prove every consumable: Text {
+    total_wanted(mission, a, consumable) == total_wanted(mission, b, consumable)
+  }
+
+  prove every consumable: Text {
+    total_in_date(mission, a, consumable) == total_in_date(mission, b, consumable)
+  }
+
+  prove every consumable: Text {
+    total_expired(mission, a, consumable) == total_expired(mission, b, consumable)
+  }
+
+  prove every consumable: Text {
+    runs_short(mission, a, consumable) == runs_short(mission, b, consumable)
   }
 }
