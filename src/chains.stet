@@ -1,6 +1,8 @@
 // Follows chains of adapters and accessories from what works by itself up to an offer.
+part proofs/chains
+
 import graph
-import ./missions { Item }
+import ./missions { Item, Mission }
 import ./plans { Plan }
 import ./supplies { Need }
 
@@ -11,28 +13,66 @@ pub data Link { need: Need, providers: List<Size> }
 pub data Node { needs: List<Size>, meets: List<Size>, preference: Int }
 
 pub type Chains { pub readonly links: List<Link>, pub readonly nodes: List<Node> }
+  claim every node in @nodes { node.needs.all_distinct(link => link) }
+
+// The links and nodes have all of these items' needs, and all that meets them.
+pub spec fn Chains.describes(self, items: [Item]) -> Bool {
+  @has_needs_of(items)
+    and every position in 0..@links.size { @has_providers(items, position, items.size) }
+}
 
 pub fn Chains.new(items: [Item]) -> Chains {
-  var links = List<Link>(), positions = Map<Need, Size>()
-  var nodes = items.map(item => Node { needs: [], meets: [], preference: Int(item.source) })
-  for id, item in items {
-    for need in item.needs {
-      position = positions.get_or_insert(need, links.size)
-      if position == links.size { links.push(Link { need, providers: [] }) }
-      nodes[id].needs.push_unique(position)
-    }
+  claim result.describes(items)
+
+  var chains = Chains.of_needs(items)
+  for position in 0..chains.links.size {
+    invariant chains.has_needs_of(items)
+    invariant every done in 0..position { chains.has_providers(items, done, items.size) }
+
+    chains.find_providers(items, position)
   }
 
-  for position, edit link in links {
-    for id, item in items {
-      if item.meets(link.need) {
-        link.providers.push(id)
-        nodes[id].meets.push(position)
-      }
+  chains
+}
+
+// Makes a link for each need, with no providers yet.
+fn Chains.of_needs(items: [Item]) -> Chains {
+  claim result.has_needs_of(items)
+
+  var links = List<Link>(), positions = Map<Need, Size>()
+  var nodes = List<Node>()
+  for id, item in items {
+    invariant nodes.size == id and is_index_of(positions, links)
+    invariant every done, node in nodes { lists_needs(links, node.needs, items[done].needs) }
+
+    var needs = List<Size>()
+    for at, need in item.needs {
+      invariant is_index_of(positions, links) and lists_needs(links, needs, item.needs[..at])
+      invariant every done, node in nodes { lists_needs(links, node.needs, items[done].needs) }
+
+      position = positions.get_or_insert(need, links.size)
+      if position == links.size { links.push(Link { need, providers: [] }) }
+      needs.push_unique(position)
     }
+
+    nodes.push(Node { needs, meets: [], preference: Int(item.source) })
   }
 
   Chains { links, nodes }
+}
+
+fn Chains.find_providers(edit self, items: [Item], position: Size) {
+  proved require @has_needs_of(items) and position < @links.size
+  claim @extends(old self) and @has_providers(items, position, items.size)
+
+  for id, item in items {
+    invariant @extends(old self) and @has_providers(items, position, id)
+
+    if item.meets(@links[position].need) {
+      @links[position].providers.push(id)
+      @nodes[id].meets.push(position)
+    }
+  }
 }
 
 // The offer, and every item that could be in a chain that leads to it.
@@ -52,25 +92,26 @@ pub data Progress { working: List<Size>, provider_of: Map<Size, Size> }
 // Starts from the items that need nothing, and adds each one whose needs are all met, so a circle
 // never gets started. Items that we have go before those that we'd have to get.
 pub fn Chains.start_up(self, pool: [Size]) -> Progress {
-  var progress = Progress { working: [], provider_of: Map() }
-  var waiting_for = Map<Size, List<Size>>(), unmet_count = Map<Size, Int>()
-  var ready = Heap<(Int, Size)>()
-  for id in pool {
-    node = @nodes[id]
-    unmet_count[id] = node.needs.size
-    for link in node.needs { waiting_for.get_or_insert(link, []).push(id) }
-    if node.needs.is_empty() { ready.push((node.preference, id), (a, b) => a < b) }
-  }
+  claim every id in result.working { pool.has(id) }
+  claim every id in pool { result.working.has(id) or @is_stuck(id, result.working) }
 
-  while ready.pop((a, b) => a < b) is some((_, id)) {
+  var progress = Progress { working: [], provider_of: Map() }
+  var queue = Queue(self, pool)
+  while queue.ready.pop((a, b) => a < b) is some((_, id)) {
+    invariant queue.accounts_for(self, pool, progress.working)
+    invariant every link, _ in queue.waiting_for { @is_unmet(link, progress.working) }
+
+    spec before = progress.working
     progress.working.push(id)
-    for link in @nodes[id].meets {
-      waiting = waiting_for.swap_remove(link) else continue
-      progress.provider_of[link] = id
-      for next in waiting {
-        edit count = unmet_count.get(next) else panic("every item in the pool is counted")
-        count -= 1
-        if count == 0 { ready.push((@nodes[next].preference, next), (a, b) => a < b) }
+    for at, link in @nodes[id].meets {
+      invariant queue.accounts_for(self, pool, progress.working)
+        and progress.working == before + [id]
+      invariant every other, _ in queue.waiting_for {
+        @is_unmet(other, before) and not @nodes[id].meets[..at].has(other)
+      }
+
+      if queue.meet(self, link, proof_only(pool), proof_only(progress.working)) {
+        progress.provider_of[link] = id
       }
     }
   }
@@ -78,8 +119,78 @@ pub fn Chains.start_up(self, pool: [Size]) -> Progress {
   progress
 }
 
+// The items that wait for each link, how many links each still waits for, and those that are ready.
+data Queue {
+  waiting_for: Map<Size, List<Size>>,
+  unmet_count: Map<Size, Int>,
+  ready: Heap<(Int, Size)>,
+}
+
+fn Queue.new(chains: Chains, pool: [Size]) -> Queue {
+  claim result.accounts_for(chains, pool, [])
+
+  var queue = Queue { waiting_for: Map(), unmet_count: Map(), ready: Heap() }
+  for at, id in pool {
+    invariant queue.has_lined_up(chains, pool[..at]) and queue.holds_only(pool)
+
+    node = chains.nodes[id]
+    queue.unmet_count[id] = node.needs.size
+    if node.needs.is_empty() { queue.ready.push((node.preference, id), (a, b) => a < b) }
+    for done, link in node.needs {
+      invariant queue.has_lined_up(chains, pool[..at]) and queue.holds_only(pool)
+      invariant every each in node.needs[..done] { queue.waits(id, each) }
+
+      queue.waiting_for.get_or_insert(link, []).push(id)
+    }
+  }
+
+  queue
+}
+
+// Tells those that wait for this link that it's met. Returns false if none did.
+fn Queue.meet(
+  edit self,
+  chains: Chains,
+  link: Size,
+  pool: ProofOnly<[Size]>,
+  working: ProofOnly<[Size]>,
+) -> Bool {
+  proved require @accounts_for(chains, pool, working)
+  claim @accounts_for(chains, pool, working)
+  claim every other, _ in @waiting_for { other != link and (old self).waiting_for.has(other) }
+
+  waiting = @waiting_for.swap_remove(link) else return false
+  prove every id in pool {
+    @links_left(chains, id) >= (old self).links_left(chains, id) - Int(waiting.has(id))
+  } by {
+    one_link_fewer(chains.nodes[id].needs, (old self).waiting_for, @waiting_for, link)
+  }
+
+  for at, next in waiting {
+    invariant @holds_only(pool)
+    invariant every id in pool {
+      working.has(id)
+        or @is_ready(id)
+        or @is_counted(id, @links_left(chains, id) + Int(waiting[at..].has(id)))
+    }
+
+    edit count = @unmet_count.get(next) else panic("every item in the pool is counted")
+    count -= 1
+    if count == 0 {
+      @ready.push((chains.nodes[next].preference, next), (a, b) => a < b)
+    }
+  }
+
+  true
+}
+
 // Returns the offer and the items that it relies on, in order, or none if it didn't come to work.
 pub fn Chains.trace(self, progress: Progress, offer: Size) -> Plan? {
+  claim (result is not none) == progress.working.has(offer)
+  claim if result is some(chain) {
+    chain.has(offer) and every id in chain { progress.working.has(id) }
+  }
+
   if not progress.working.has(offer) { return none }
 
   relied_on = graph.reachable([offer], id => @nodes[id].needs.map(link => {

@@ -1,0 +1,137 @@
+// The terms and lemmas behind the claims in chains.stet.
+part of chains
+
+// The positions are those of the links for just these needs, each listed once.
+spec fn lists_needs(links: [Link], positions: [Size], needs: [Need]) -> Bool {
+  positions.all_distinct(position => position)
+    and (every position in positions { position < links.size and needs.has(links[position].need) })
+    and every need in needs {
+      any position in positions { position < links.size and links[position].need == need }
+    }
+}
+
+spec fn is_index_of(positions: Map<Need, Size>, links: [Link]) -> Bool {
+  every need, position in positions { position < links.size and links[position].need == need }
+}
+
+spec fn Chains.has_needs_of(self, items: [Item]) -> Bool {
+  @nodes.size == items.size
+    and every id, node in @nodes { lists_needs(@links, node.needs, items[id].needs) }
+}
+
+// The link is tied both ways to each of the first `count` items that meets it.
+spec fn Chains.has_providers(self, items: [Item], position: Int, count: Int) -> Bool {
+  0 <= position < @links.size
+    and count <= @nodes.size
+    and count <= items.size
+    and every id in 0..count {
+      if items[id].meets(@links[position].need) {
+        @links[position].providers.has(id) and @nodes[id].meets.has(position)
+      }
+    }
+}
+
+// It has the same needs, and has lost no provider.
+spec fn Chains.extends(self, before: Chains) -> Bool {
+  @links.size == before.links.size
+    and @nodes.size == before.nodes.size
+    and (every at, link in before.links {
+      @links[at].need == link.need and every id in link.providers { @links[at].providers.has(id) }
+    })
+    and every id, node in before.nodes {
+      @nodes[id].needs == node.needs and every at in node.meets { @nodes[id].meets.has(at) }
+    }
+}
+
+// The item has a need that none of the working ones meets.
+pub spec fn Chains.is_stuck(self, id: Int, working: [Size]) -> Bool {
+  0 <= id < @nodes.size and any link in @nodes[id].needs { @is_unmet(link, working) }
+}
+
+spec fn Chains.is_unmet(self, link: Int, working: [Size]) -> Bool {
+  every id in working { id < @nodes.size and not @nodes[id].meets.has(link) }
+}
+
+spec fn Queue.is_ready(self, id: Int) -> Bool {
+  any entry in @ready.items() { entry.1 == id }
+}
+
+spec fn Queue.waits(self, id: Size, link: Size) -> Bool {
+  @waiting_for.get(link) is some(ids) and ids.has(id)
+}
+
+spec fn Queue.holds_only(self, pool: [Size]) -> Bool {
+  (every entry in @ready.items() { pool.has(entry.1) }) and every _, ids in @waiting_for {
+    every id in ids { pool.has(id) }
+  }
+}
+
+spec fn Queue.has_lined_up(self, chains: Chains, ids: [Size]) -> Bool {
+  every id in ids {
+    id < chains.nodes.size
+      and @unmet_count.get(id) == chains.nodes[id].needs.size
+      and (chains.nodes[id].needs.size > 0 or @is_ready(id))
+      and every link in chains.nodes[id].needs { @waits(id, link) }
+  }
+}
+
+spec fn Queue.links_left(self, chains: Chains, id: Size) -> Int {
+  if id < chains.nodes.size {
+    chains.nodes[id].needs.count(link => @waiting_for.has(link))
+  } else {
+    0
+  }
+}
+
+spec fn Queue.is_counted(self, id: Size, most: Int) -> Bool {
+  @unmet_count.get(id) is some(count) and 0 < count <= most
+}
+
+// Each item in the pool works, is ready, or waits for links that will count it down to zero.
+spec fn Queue.accounts_for(self, chains: Chains, pool: [Size], working: [Size]) -> Bool {
+  @holds_only(pool) and (every id in working { pool.has(id) }) and every id in pool {
+    id < chains.nodes.size
+      and (every link in chains.nodes[id].needs { @waits(id, link) or not @waiting_for.has(link) })
+      and (working.has(id) or @is_ready(id) or @is_counted(id, @links_left(chains, id)))
+  }
+}
+
+proof fn one_link_fewer(
+  needs: [Size],
+  before: Map<Size, List<Size>>,
+  after: Map<Size, List<Size>>,
+  met: Size,
+) {
+  require needs.all_distinct(link => link)
+  require every link in needs { link == met or before.has(link) == after.has(link) }
+  claim needs.count(link => after.has(link))
+    >= needs.count(link => before.has(link)) - Int(needs.has(met))
+}
+
+// Every item of a traced plan comes to work, in any pool that has them all.
+pub proof fn plans_start_up(
+  chains: Chains,
+  mission: Mission,
+  pool: [Size],
+  working: [Size],
+  plan: [Size],
+) {
+  require chains.describes(mission.items), plans.is_traced(mission, plan)
+  require every id in pool { working.has(id) or chains.is_stuck(id, working) }
+  require every id in plan { pool.has(id) }
+  claim every id in plan { working.has(id) }
+
+  if plan.size > 0 {
+    plans_start_up(chains, mission, pool, working, plan[..plan.size - 1])
+    last_is_provided(chains, mission, plan)
+  }
+}
+
+proof fn last_is_provided(chains: Chains, mission: Mission, plan: [Size]) {
+  require chains.describes(mission.items), plans.is_traced(mission, plan), plan.size > 0
+  claim every link in chains.nodes[plan[plan.size - 1]].needs {
+    link < chains.links.size and any id in plan[..plan.size - 1] {
+      chains.links[link].providers.has(id) and chains.nodes[id].meets.has(link)
+    }
+  }
+}
