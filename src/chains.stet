@@ -77,13 +77,40 @@ fn Chains.find_providers(edit self, items: [Item], position: Size) {
 
 // The offer, and every item that could be in a chain that leads to it.
 pub fn Chains.upstream(self, offer: Size) -> List<Size> {
-  links = graph.reachable(@nodes[offer].needs, link => {
-    @links[link].providers.flat_map(id => @nodes[id].needs)
-  })
+  claim result.has(offer) and @has_all_providers(result)
 
-  var found = Set.of([offer])
-  for link in links { found.extend(@links[link].providers) }
-  found.keys().sorted()
+  var found = Set.of([offer]), pending: List<Size> = [offer], followed = Set<Size>()
+  while pending.pop() is some(id) {
+    invariant found.has(offer) and @has_followed(followed, found)
+    invariant every each in found { pending.has(each) or @needs_only(each, followed) }
+
+    for at, link in @nodes[id].needs {
+      invariant found.has(offer) and @has_followed(followed, found)
+      invariant every each in found {
+        each == id or pending.has(each) or @needs_only(each, followed)
+      }
+
+      invariant every done in @nodes[id].needs[..at] { followed.has(done) }
+
+      if followed.add(link) { visit(@links[link].providers, edit found, edit pending) }
+    }
+  }
+
+  ids = found.keys().sorted()
+  proof all_followed(self, followed, found, ids)
+  ids
+}
+
+// Adds the items that aren't reached yet, and leaves them to be looked at. graph.reachable would do
+// for these searches, but its claims don't help with a closure that could panic.
+fn visit(ids: [Size], edit reached: Set<Size>, edit pending: List<Size>) {
+  claim every id: Size { reached.has(id) == ((old reached).has(id) or ids.has(id)) }
+  claim every id in old pending { pending.has(id) }
+  claim every id in reached { (old reached).has(id) or pending.has(id) }
+
+  for id in ids {
+    if reached.add(id) { pending.push(id) }
+  }
 }
 
 // The items that work, in the order that they came to, and the first to meet each link.
@@ -210,17 +237,45 @@ pub fn Chains.unmet_links(self, progress: Progress, id: Size) -> List<Size> {
 // It picks one of the offer's unmet needs, and takes all its providers. A provider that's given has
 // an unmet need of its own, and is replaced in the same way.
 pub fn Chains.bottleneck(self, pool: [Size], given: [Size], offer: Size) -> List<Size>? {
+  claim if result is some(choices) { @is_bottleneck(pool, offer, choices) }
+  claim if result is some(choices) {
+    choices.all_distinct(id => id)
+      and every id in choices { not given.has(id) and (id == offer or pool.has(id)) }
+  }
+
   progress = @start_up(given)
   if progress.working.has(offer) { return none }
 
   in_pool = Set.of(pool)
   is_given = Set.of(given)
-  reached = graph.reachable([offer], id => {
-    if not is_given.has(id) { return [] }
-    providers = @unmet_links(progress, id)
-      .map(link => @links[link].providers.filter(each => in_pool.has(each)))
-    providers.min_by(ids => ids.size) else panic("an item that doesn't work has an unmet need")
-  })
+  var reached = Set.of([offer]), pending: List<Size> = [offer]
+  while pending.pop() is some(id) {
+    invariant reached.has(offer) and every each in reached { each == offer or pool.has(each) }
+    invariant every each in reached {
+      pending.has(each) or not given.has(each) or @waits_for(each, pool, reached)
+    }
 
-  reached.keys().filter(id => not is_given.has(id)).sorted_by(id => (@nodes[id].preference, id))
+    if is_given.has(id) {
+      visit(@fewest_providers(progress, in_pool, id), edit reached, edit pending)
+    }
+  }
+
+  choices =
+    reached.keys().filter(id => not is_given.has(id)).sorted_by(id => (@nodes[id].preference, id))
+  prove @blocks(pool, offer, choices, reached)
+  choices
+}
+
+// The providers in the pool of whichever of this item's unmet needs has the fewest.
+fn Chains.fewest_providers(self, progress: Progress, in_pool: Set<Size>, id: Size) -> List<Size> {
+  claim every each in result { in_pool.has(each) }
+  claim id < @nodes.size and any link in @nodes[id].needs {
+    link < @links.size
+      and every each in @links[link].providers { result.has(each) or not in_pool.has(each) }
+  }
+
+  link = @unmet_links(progress, id)
+      .min_by(each => @links[each].providers.count(provider => in_pool.has(provider)))
+    else panic("an item that doesn't work has an unmet need")
+  @links[link].providers.filter(provider => in_pool.has(provider))
 }

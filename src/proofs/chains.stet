@@ -135,3 +135,90 @@ proof fn last_is_provided(chains: Chains, mission: Mission, plan: [Size]) {
     }
   }
 }
+
+// Whatever meets a need of one of these items is among them.
+pub spec fn Chains.has_all_providers(self, ids: [Size]) -> Bool {
+  every id in ids {
+    id < @nodes.size and every link in @nodes[id].needs {
+      link < @links.size and every provider in @links[link].providers { ids.has(provider) }
+    }
+  }
+}
+
+// The item has a need that nothing in the pool meets, except members of the group.
+spec fn Chains.waits_for(self, id: Size, pool: [Size], group: Set<Size>) -> Bool {
+  id < @nodes.size and any link in @nodes[id].needs {
+    link < @links.size
+      and every each in @links[link].providers { group.has(each) or not pool.has(each) }
+  }
+}
+
+spec fn Chains.blocks(self, pool: [Size], offer: Size, choices: [Size], group: Set<Size>) -> Bool {
+  group.has(offer) and every id in group { choices.has(id) or @waits_for(id, pool, group) }
+}
+
+// The offer is in a group whose members, apart from the choices, all wait for the group.
+pub spec fn Chains.is_bottleneck(self, pool: [Size], offer: Size, choices: [Size]) -> Bool {
+  any group: Set<Size> { @blocks(pool, offer, choices, group) }
+}
+
+pub proof fn plans_pass_bottleneck(
+  chains: Chains,
+  mission: Mission,
+  pool: [Size],
+  offer: Size,
+  choices: [Size],
+  plan: [Size],
+) {
+  require chains.describes(mission.items), chains.is_bottleneck(pool, offer, choices)
+  require plans.is_traced(mission, plan), plan.has(offer), every id in plan { pool.has(id) }
+  claim any id in choices { plan.has(id) }
+
+  prove every group: Set<Size> {
+    if chains.blocks(pool, offer, choices, group) and every id in choices { not plan.has(id) } {
+      not group.has(offer)
+    }
+  } by {
+    plans_avoid_group(chains, mission, pool, group, plan)
+  }
+}
+
+proof fn plans_avoid_group(
+  chains: Chains,
+  mission: Mission,
+  pool: [Size],
+  group: Set<Size>,
+  plan: [Size],
+) {
+  require chains.describes(mission.items), plans.is_traced(mission, plan)
+  require every id in plan {
+    pool.has(id) and (not group.has(id) or chains.waits_for(id, pool, group))
+  }
+
+  claim every id in plan { not group.has(id) }
+
+  if plan.size > 0 {
+    plans_avoid_group(chains, mission, pool, group, plan[..plan.size - 1])
+    last_is_provided(chains, mission, plan)
+  }
+}
+
+spec fn Chains.has_followed(self, links: Set<Size>, found: Set<Size>) -> Bool {
+  every link in links {
+    link < @links.size and every id in @links[link].providers { found.has(id) }
+  }
+}
+
+spec fn Chains.needs_only(self, id: Size, links: Set<Size>) -> Bool {
+  id < @nodes.size and every link in @nodes[id].needs { links.has(link) }
+}
+
+proof fn all_followed(chains: Chains, links: Set<Size>, found: Set<Size>, ids: [Size]) {
+  require chains.has_followed(links, found), every id in found { ids.has(id) }
+  require every id in ids { chains.needs_only(id, links) }
+  claim chains.has_all_providers(ids)
+
+  prove every link in links {
+    link < chains.links.size and every id in chains.links[link].providers { ids.has(id) }
+  }
+}
