@@ -1,55 +1,114 @@
 // The search's view of consumables, which saves it from counting the whole mission at every try.
+part proofs/budgets
+
 import ./missions { Mission }
 import ./stock
 
 // `spare` is what's in hand and in date, less what the equipment in hand uses, and may be negative.
 // `lots` are those in date that could be added, offers first, with the units in each.
-data Shelf { spare: i128, lots: List<(Size, Int)> }
+data Shelf { consumable: Text, spare: i128, lots: List<(Size, Int)> }
 
 data Cost { shelf: Size, units: i128 }
 
 // There's a shelf for each consumable that's used, and a list of costs for each item.
 pub type Stores { shelves: List<Shelf>, costs: List<List<Cost>> }
 
-pub fn Stores.new(mission: Mission) -> Stores {
-  var stores = Stores { shelves: [], costs: mission.items.map(_ => List<Cost>()) }
-  for position, consumable in mission.consumables_used(mission.ids_where(_ => true)) {
-    in_hand = stock.balance(mission, [], consumable)
-    var shelf = Shelf { spare: in_hand.in_date - in_hand.wanted, lots: [] }
-    for id, item in mission.items {
-      if item.uses_up(consumable) {
-        // Equipment in hand costs nothing more, but it can't be relied on if its shelf is short.
-        units = if item.source.is_in_hand {
-          0
-        } else {
-          stock.units_wanted(item, mission.trip, consumable)
-        }
-
-        stores.costs[id].push(Cost { shelf: position, units })
-      }
-
-      if item.source.is_in_hand or stock.has_expired(item, mission.trip) { continue }
-      if item.lot is some(lot) and lot.consumable == consumable { shelf.lots.push((id, lot.units)) }
+// The shelves and costs agree with the counts in stock.stet.
+pub spec fn Stores.describes(self, mission: Mission) -> Bool {
+  @is_right_so_far(mission) and every item in mission.items {
+    every usage in item.uses {
+      any shelf in @shelves { shelf.consumable == usage.consumable }
     }
+  }
+}
 
-    shelf.lots.sort_by(((id, _)) => Int(mission.items[id].source))
-    stores.shelves.push(shelf)
+pub fn Stores.new(mission: Mission) -> Stores {
+  claim result.describes(mission)
+
+  var stores = Stores { shelves: [], costs: List.filled(mission.items.size, List<Cost>()) }
+  consumables = mission.consumables_used(mission.ids_where(_ => true))
+  prove every id in 0..mission.items.size {
+    every usage in mission.items[id].uses { consumables.has(usage.consumable) }
+  }
+
+  for at, consumable in consumables {
+    invariant stores.is_right_so_far(mission) and stores.shelves.size == at
+    invariant every done in 0..at { stores.shelves[done].consumable == consumables[done] }
+
+    stores.add_shelf(mission, consumable)
   }
 
   stores
 }
 
+fn Stores.add_shelf(edit self, mission: Mission, consumable: Str) {
+  proved require @is_right_so_far(mission)
+  claim @is_right_so_far(mission)
+  claim @shelves.size == old @shelves.size + 1
+    and @shelves[old @shelves.size].consumable == consumable
+  claim every at, shelf in old @shelves { @shelves[at] == shelf }
+
+  @shelves.push(Shelf(mission, consumable))
+  position = @shelves.size - 1
+  for id, item in mission.items {
+    invariant @costs.size == mission.items.size
+    invariant every other, costs in @costs {
+      are_costs_of(mission, other, costs, if other < id { @shelves } else { old @shelves })
+    }
+
+    if item.uses_up(consumable) {
+      // Equipment in hand costs nothing more, but it can't be relied on if its shelf is short.
+      units = if item.source.is_in_hand {
+        0
+      } else {
+        stock.units_wanted(item, mission.trip, consumable)
+      }
+
+      @costs[id].push(Cost { shelf: position, units })
+    }
+  }
+}
+
+fn Shelf.new(mission: Mission, consumable: Str) -> Shelf {
+  claim result.consumable == consumable and result.describes(mission)
+
+  var lots = List<(Size, Int)>()
+  for id, item in mission.items {
+    invariant are_lots_of(mission, consumable, lots, id)
+
+    if item.source.is_in_hand or stock.has_expired(item, mission.trip) { continue }
+    if item.lot is some(lot) and lot.consumable == consumable { lots.push((id, lot.units)) }
+  }
+
+  lots.sort_by(((id, _)) => Int(mission.items[id].source))
+  in_hand = stock.balance(mission, [], consumable)
+  Shelf { consumable, spare: in_hand.in_date - in_hand.wanted, lots }
+}
+
 pub fn Stores.shelves_used(self, ids: [Size]) -> List<Size> {
+  claim every shelf: Size { result.has(shelf) == @draws_on(ids, shelf) }
+
   var shelves = Set<Size>()
-  for id in ids {
-    for cost in @costs[id] { shelves.add(cost.shelf) }
+  for at, id in ids {
+    invariant every shelf: Size { shelves.has(shelf) == @draws_on(ids[..at], shelf) }
+
+    for done, cost in @costs[id] {
+      invariant every shelf: Size {
+        shelves.has(shelf)
+          == (@draws_on(ids[..at], shelf) or any each in @costs[id][..done] { each.shelf == shelf })
+      }
+
+      shelves.add(cost.shelf)
+    }
   }
 
   shelves.keys()
 }
 
 pub fn Stores.cost(self, id: Size, shelf: Size) -> i128 {
-  @costs[id].first_where(cost => cost.shelf == shelf)?.units else 0
+  claim result == @price(id, shelf)
+
+  @costs[id].sum(cost => if cost.shelf == shelf { cost.units } else { 0 })
 }
 
 pub fn Stores.is_free(self, id: Size) -> Bool { @costs[id].all(cost => cost.units == 0) }
@@ -80,29 +139,53 @@ pub type Budget { left: Map<Size, i128> }
 
 // It starts with the spare stock, and the lots in the pool.
 pub fn Budget.new(stores: Stores, pool: [Size]) -> Budget {
+  claim result.is_new(stores, pool)
+
   members = Set.of(pool)
   var left = Map<Size, i128>()
   for position in stores.shelves_used(pool) {
+    invariant every done, units in left { stores.is_stock_in(pool, done, units) }
+
     shelf = stores.shelves[position]
-    left[position] =
-      shelf.spare + shelf.lots.sum(((id, units)) => if members.has(id) { i128(units) } else { 0 })
+    var total = shelf.spare
+    for at, lot in shelf.lots {
+      invariant total == shelf.spare + units_in(shelf.lots[..at], pool)
+
+      if members.has(lot.0) { total += lot.1 }
+    }
+
+    left[position] = total
   }
 
   Budget { left }
 }
 
 pub fn Budget.left_on(self, shelf: Size) -> i128 {
+  claim @left.get(shelf) == result
+
   @left.get(shelf) else panic("a budget is only asked about its own pool")
 }
 
 pub fn Budget.affords(self, stores: Stores, id: Size) -> Bool {
+  claim result == @has_room_for(stores, id)
+
   stores.costs[id].all(cost => cost.units <= @left_on(cost.shelf))
 }
 
 pub fn Budget.after(self, stores: Stores, ids: [Size]) -> Budget {
+  claim result.is_after(self, stores, ids)
+
   var rest = copy self
-  for id in ids {
-    for cost in stores.costs[id] {
+  for at, id in ids {
+    invariant rest.is_after(self, stores, ids[..at])
+
+    spec before = rest
+    for done, cost in stores.costs[id] {
+      invariant every shelf, left in rest.left {
+        before.left.get(shelf) is some(was)
+          and left == was - price_in(stores.costs[id][..done], shelf)
+      }
+
       rest.left[cost.shelf] = rest.left_on(cost.shelf) - cost.units
     }
   }

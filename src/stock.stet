@@ -12,7 +12,7 @@ pub fn has_expired(item: Item, trip: Trip) -> Bool {
 }
 
 // The trip's first and last days both count.
-spec fn wanted_by(item: Item, trip: Trip, consumable: Str) -> Int {
+pub spec fn wanted_by(item: Item, trip: Trip, consumable: Str) -> Int {
   claim result >= 0
 
   item.uses.sum(usage => if usage.consumable == consumable {
@@ -34,13 +34,13 @@ pub fn units_wanted(item: Item, trip: Trip, consumable: Str) -> i128 {
   total
 }
 
-spec fn in_date_in(item: Item, trip: Trip, consumable: Str) -> Int {
+pub spec fn in_date_in(item: Item, trip: Trip, consumable: Str) -> Int {
   lot = item.lot else return 0
   if lot.consumable == consumable and not has_expired(item, trip) { lot.units } else { 0 }
 }
 
 // What's on site or packed counts whether or not the plan lists it, and each item counts once.
-spec fn is_counted(mission: Mission, plan: [Size], id: Int) -> Bool {
+pub spec fn is_counted(mission: Mission, plan: [Size], id: Int) -> Bool {
   0 <= id < mission.items.size and (mission.items[id].source is :site | :shipment or plan.has(id))
 }
 
@@ -116,7 +116,7 @@ pub spec fn runs_short(mission: Mission, ids: [Size], consumable: Str) -> Bool {
   }) and total_wanted(mission, ids, consumable) > total_in_date(mission, ids, consumable)
 }
 
-spec fn is_user(item: Item, consumable: Str) -> Bool {
+pub spec fn is_user(item: Item, consumable: Str) -> Bool {
   any usage in item.uses { usage.consumable == consumable }
 }
 
