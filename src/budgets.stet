@@ -2,12 +2,14 @@
 part proofs/budgets
 
 import ./missions { Mission }
+import ./plans
 import ./stock
 
 // `spare` is what's in hand and in date, less what the equipment in hand uses, and may be negative.
-// `lots` are those in date that could be added, offers first, with the units in each.
-data Shelf { consumable: Text, spare: i128, lots: List<(Size, Int)> }
+// `lots` are those in date that could be added, offers first.
+data Shelf { consumable: Text, spare: i128, lots: List<Addable> }
 
+data Addable { id: Size, units: Int }
 data Cost { shelf: Size, units: i128 }
 
 // There's a shelf for each consumable that's used, and a list of costs for each item.
@@ -72,15 +74,17 @@ fn Stores.add_shelf(edit self, mission: Mission, consumable: Str) {
 fn Shelf.new(mission: Mission, consumable: Str) -> Shelf {
   claim result.consumable == consumable and result.describes(mission)
 
-  var lots = List<(Size, Int)>()
+  var lots = List<Addable>()
   for id, item in mission.items {
     invariant are_lots_of(mission, consumable, lots, id)
 
     if item.source.is_in_hand or stock.has_expired(item, mission.trip) { continue }
-    if item.lot is some(lot) and lot.consumable == consumable { lots.push((id, lot.units)) }
+    if item.lot is some(lot) and lot.consumable == consumable {
+      lots.push(Addable { id, units: lot.units })
+    }
   }
 
-  lots.sort_by(((id, _)) => Int(mission.items[id].source))
+  lots.sort_by(lot => Int(mission.items[lot.id].source))
   in_hand = stock.balance(mission, [], consumable)
   Shelf { consumable, spare: in_hand.in_date - in_hand.wanted, lots }
 }
@@ -115,7 +119,7 @@ pub fn Stores.is_free(self, id: Size) -> Bool { @costs[id].all(cost => cost.unit
 
 // The lots that could be added for this equipment.
 pub fn Stores.lots_for(self, equipment: [Size]) -> List<Size> {
-  @shelves_used(equipment).flat_map(shelf => @shelves[shelf].lots.map(((id, _)) => id))
+  @shelves_used(equipment).flat_map(shelf => @shelves[shelf].lots.map(lot => lot.id))
 }
 
 // The lots in the pool that make up what the spare stock doesn't cover.
@@ -123,10 +127,10 @@ pub fn Stores.lots_to_add(self, chain: [Size], pool: [Size]) -> List<Size> {
   var added = List<Size>()
   for shelf in @shelves_used(chain) {
     var missing = chain.sum(id => @cost(id, shelf)) - @shelves[shelf].spare
-    for (id, units) in @shelves[shelf].lots {
-      if missing > 0 and pool.has(id) {
-        added.push(id)
-        missing -= units
+    for lot in @shelves[shelf].lots {
+      if missing > 0 and pool.has(lot.id) {
+        added.push(lot.id)
+        missing -= lot.units
       }
     }
   }
@@ -147,14 +151,8 @@ pub fn Budget.new(stores: Stores, pool: [Size]) -> Budget {
     invariant every done, units in left { stores.is_stock_in(pool, done, units) }
 
     shelf = stores.shelves[position]
-    var total = shelf.spare
-    for at, lot in shelf.lots {
-      invariant total == shelf.spare + units_in(shelf.lots[..at], pool)
-
-      if members.has(lot.0) { total += lot.1 }
-    }
-
-    left[position] = total
+    left[position] =
+      shelf.spare + shelf.lots.sum(lot => if members.has(lot.id) { i128(lot.units) } else { 0 })
   }
 
   Budget { left }

@@ -23,13 +23,13 @@ spec fn extra_stock(mission: Mission, id: Int, consumable: Str) -> Int {
 }
 
 // They're all lots, and include each that could be added among the first `count` items.
-spec fn are_lots_of(mission: Mission, consumable: Str, lots: [(Size, Int)], count: Int) -> Bool {
+spec fn are_lots_of(mission: Mission, consumable: Str, lots: [Addable], count: Int) -> Bool {
   (every lot in lots {
-    lot.0 < mission.items.size and mission.items[lot.0].lot is not none and lot.1 >= 0
+    lot.id < mission.items.size and mission.items[lot.id].lot is not none and lot.units >= 0
   })
     and every id in 0..count {
       extra_stock(mission, id, consumable) == 0 or any lot in lots {
-        lot.0 == id and lot.1 == extra_stock(mission, id, consumable)
+        lot.id == id and lot.units == extra_stock(mission, id, consumable)
       }
     }
 }
@@ -77,8 +77,8 @@ pub spec fn Stores.price(self, id: Int, shelf: Size) -> Int {
   if 0 <= id < @costs.size { price_in(@costs[id], shelf) } else { 0 }
 }
 
-spec fn units_in(lots: [(Size, Int)], pool: [Size]) -> Int {
-  lots.sum(lot => if pool.has(lot.0) { lot.1 } else { 0 })
+spec fn units_in(lots: [Addable], pool: [Size]) -> Int {
+  lots.sum(lot => if pool.has(lot.id) { lot.units } else { 0 })
 }
 
 spec fn Stores.is_stock_in(self, pool: [Size], shelf: Size, units: Int) -> Bool {
@@ -98,5 +98,187 @@ pub spec fn Budget.is_after(self, before: Budget, stores: Stores, ids: [Size]) -
 pub spec fn Budget.has_room_for(self, stores: Stores, id: Size) -> Bool {
   id < stores.costs.size and every cost in stores.costs[id] {
     if @left.get(cost.shelf) is some(left) { cost.units <= left }
+  }
+}
+
+// What the plan's items cost from this shelf, apart from those that are paid for.
+pub spec fn Stores.owed(self, plan: [Size], paid: [Size], shelf: Size) -> Int {
+  range_list(0, @costs.size)
+    .sum(id => if plan.has(id) and not paid.has(id) { @price(id, shelf) } else { 0 })
+}
+
+// There's enough left for the rest of the plan, on each shelf that it draws on.
+pub spec fn Budget.covers(self, stores: Stores, plan: [Size], paid: [Size]) -> Bool {
+  every shelf, left in @left {
+    if stores.draws_on(plan, shelf) { stores.owed(plan, paid, shelf) <= left }
+  }
+}
+
+proof fn price_of_one(costs: [Cost], at: Int) {
+  require costs.all_distinct(cost => cost.shelf), 0 <= at < costs.size
+  claim price_in(costs, costs[at].shelf) == costs[at].units
+
+  prove price_in(costs[..at], costs[at].shelf) == 0
+    and price_in(costs[at + 1..], costs[at].shelf) == 0
+  prove costs == costs[..at] + [costs[at]] + costs[at + 1..]
+}
+
+proof fn price_is_extra_use(stores: Stores, mission: Mission, id: Int, shelf: Size) {
+  require stores.describes(mission), shelf < stores.shelves.size, 0 <= id < mission.items.size
+  claim stores.price(id, shelf) == extra_use(mission, id, stores.shelves[shelf].consumable)
+
+  if stores.costs[id].find_where(cost => cost.shelf == shelf) is some(at) {
+    price_of_one(stores.costs[id], at)
+  } else {
+    prove not stock.is_user(mission.items[id], stores.shelves[shelf].consumable)
+    prove stores.price(id, shelf) == 0
+  }
+}
+
+pub proof fn prices_are_positive(stores: Stores, mission: Mission) {
+  require stores.describes(mission)
+  claim every id: Int {
+    every shelf: Size { stores.price(id, shelf) >= 0 }
+  }
+
+  prove every id in 0..stores.costs.size {
+    every cost in stores.costs[id] { cost.units >= 0 }
+  }
+}
+
+// The lots that a plan adds, among the first `count` items, are on the shelf and in the pool.
+proof fn lots_are_shelved(mission: Mission, shelf: Shelf, plan: [Size], pool: [Size], count: Size) {
+  require are_lots_of(mission, shelf.consumable, shelf.lots, mission.items.size),
+    count <= mission.items.size
+  require every id in plan { pool.has(id) }
+  claim range_list(0, count)
+      .sum(id => if plan.has(id) { extra_stock(mission, id, shelf.consumable) } else { 0 })
+    <= shelf.lots.sum(lot => if pool.has(lot.id) and lot.id < count { lot.units } else { 0 })
+
+  if count > 0 {
+    last = count - 1
+    lots_are_shelved(mission, shelf, plan, pool, last)
+    prove shelf.lots.sum(lot => if pool.has(lot.id) and lot.id < count { lot.units } else { 0 })
+      == shelf.lots.sum(lot => if pool.has(lot.id) and lot.id < last { lot.units } else { 0 })
+        + shelf.lots.sum(lot => if pool.has(lot.id) and lot.id == last { lot.units } else { 0 })
+    prove shelf.lots.sum(lot => if pool.has(lot.id) and lot.id == last { lot.units } else { 0 })
+      >= if plan.has(last) { extra_stock(mission, last, shelf.consumable) } else { 0 }
+  }
+}
+
+proof fn shelf_covers_plan(stores: Stores, mission: Mission, pool: [Size], plan: [Size], at: Size) {
+  require stores.describes(mission),
+    plans.is_stocked(mission, plan),
+    every id in plan { pool.has(id) }
+  require at < stores.shelves.size, stores.draws_on(plan, at)
+  claim stores.owed(plan, [], at)
+    <= stores.shelves[at].spare + units_in(stores.shelves[at].lots, pool)
+
+  shelf = stores.shelves[at]
+  ids = range_list(0, mission.items.size)
+  prove stock.total_wanted(mission, plan, shelf.consumable)
+    <= stock.total_in_date(mission, plan, shelf.consumable)
+  prove every id in 0..mission.items.size {
+    stores.price(id, at) == extra_use(mission, id, shelf.consumable)
+  } by {
+    price_is_extra_use(stores, mission, id, at)
+  }
+
+  prove stores.owed(plan, [], at)
+    == ids.sum(id => if plan.has(id) { extra_use(mission, id, shelf.consumable) } else { 0 })
+  totals_split(mission, plan, shelf.consumable)
+  lots_are_shelved(mission, shelf, plan, pool, mission.items.size)
+  prove shelf.lots.sum(lot => if pool.has(lot.id) and lot.id < mission.items.size {
+    lot.units
+  } else {
+    0
+  }) == units_in(shelf.lots, pool)
+}
+
+proof fn totals_split(mission: Mission, plan: [Size], consumable: Str) {
+  spec ids = range_list(0, mission.items.size)
+  claim stock.total_wanted(mission, plan, consumable)
+    == stock.total_wanted(mission, [], consumable)
+      + ids.sum(id => if plan.has(id) { extra_use(mission, id, consumable) } else { 0 })
+  claim stock.total_in_date(mission, plan, consumable)
+    == stock.total_in_date(mission, [], consumable)
+      + ids.sum(id => if plan.has(id) { extra_stock(mission, id, consumable) } else { 0 })
+}
+
+// A pool's budget covers every plan from that pool that has enough stock.
+pub proof fn new_budget_covers(
+  stores: Stores,
+  mission: Mission,
+  budget: Budget,
+  pool: [Size],
+  plan: [Size],
+) {
+  require stores.describes(mission), budget.is_new(stores, pool)
+  require plans.is_stocked(mission, plan), every id in plan { pool.has(id) }
+  claim budget.covers(stores, plan, [])
+
+  prove every shelf, left in budget.left {
+    if stores.draws_on(plan, shelf) { stores.owed(plan, [], shelf) <= left }
+  } by {
+    shelf_covers_plan(stores, mission, pool, plan, shelf)
+  }
+}
+
+proof fn paying_lowers_debt(stores: Stores, plan: [Size], paid: [Size], next: Size, shelf: Size) {
+  require plan.has(next), not paid.has(next), next < stores.costs.size
+  claim stores.owed(plan, paid + [next], shelf)
+    == stores.owed(plan, paid, shelf) - stores.price(next, shelf)
+
+  sum_differs_at(
+    range_list(0, stores.costs.size),
+    next,
+    id => if plan.has(id) and not paid.has(id) { stores.price(id, shelf) } else { 0 },
+    id => if plan.has(id) and not (paid + [next]).has(id) { stores.price(id, shelf) } else { 0 },
+  )
+}
+
+// A budget that covers a plan has room for each of its items.
+pub proof fn cover_has_room(
+  stores: Stores,
+  mission: Mission,
+  budget: Budget,
+  plan: [Size],
+  paid: [Size],
+  next: Size,
+) {
+  require stores.describes(mission), budget.covers(stores, plan, paid)
+  require plan.has(next), not paid.has(next), next < mission.items.size
+  claim budget.has_room_for(stores, next)
+
+  prices_are_positive(stores, mission)
+  prove every at, cost in stores.costs[next] {
+    cost.units <= stores.owed(plan, paid, cost.shelf) and stores.draws_on(plan, cost.shelf)
+  } by {
+    price_of_one(stores.costs[next], at)
+    paying_lowers_debt(stores, plan, paid, next, cost.shelf)
+    prove stores.owed(plan, paid + [next], cost.shelf) >= 0
+  }
+}
+
+// It still covers the plan after paying for one of them.
+pub proof fn cover_survives_paying(
+  stores: Stores,
+  mission: Mission,
+  budget: Budget,
+  rest: Budget,
+  plan: [Size],
+  paid: [Size],
+  next: Size,
+) {
+  require stores.describes(mission),
+    budget.covers(stores, plan, paid),
+    rest.is_after(budget, stores, [next])
+  require plan.has(next), not paid.has(next), next < mission.items.size
+  claim rest.covers(stores, plan, paid + [next])
+
+  prove every shelf, left in rest.left {
+    if stores.draws_on(plan, shelf) { stores.owed(plan, paid + [next], shelf) <= left }
+  } by {
+    paying_lowers_debt(stores, plan, paid, next, shelf)
   }
 }
