@@ -109,10 +109,18 @@ pub fn Stores.shelves_used(self, ids: [Size]) -> List<Size> {
   shelves.keys()
 }
 
-pub fn Stores.cost(self, id: Size, shelf: Size) -> i128 {
+fn Stores.cost(self, id: Size, shelf: Size) -> i128 {
   claim result == @price(id, shelf)
 
   @costs[id].sum(cost => if cost.shelf == shelf { cost.units } else { 0 })
+}
+
+pub fn Stores.cost_of_all(self, id: Size, shelves: [Size]) -> i128 {
+  claim result == shelves.sum(shelf => @price(id, shelf))
+
+  var total: i128 = 0
+  for shelf in shelves { total += @cost(id, shelf) }
+  total
 }
 
 pub fn Stores.is_free(self, id: Size) -> Bool { @costs[id].all(cost => cost.units == 0) }
@@ -124,6 +132,8 @@ pub fn Stores.lots_for(self, equipment: [Size]) -> List<Size> {
 
 // The lots in the pool that make up what the spare stock doesn't cover.
 pub fn Stores.lots_to_add(self, chain: [Size], pool: [Size]) -> List<Size> {
+  claim every id in result { pool.has(id) }
+
   var added = List<Size>()
   for shelf in @shelves_used(chain) {
     var missing = chain.sum(id => @cost(id, shelf)) - @shelves[shelf].spare
@@ -139,7 +149,7 @@ pub fn Stores.lots_to_add(self, chain: [Size], pool: [Size]) -> List<Size> {
 }
 
 // What's left to spend from each shelf that the pool's equipment uses.
-pub type Budget { left: Map<Size, i128> }
+pub type Budget { pub readonly left: Map<Size, i128> }
 
 // It starts with the spare stock, and the lots in the pool.
 pub fn Budget.new(stores: Stores, pool: [Size]) -> Budget {
@@ -162,6 +172,15 @@ pub fn Budget.left_on(self, shelf: Size) -> i128 {
   claim @left.get(shelf) == result
 
   @left.get(shelf) else panic("a budget is only asked about its own pool")
+}
+
+pub fn Budget.left_on_all(self, shelves: [Size]) -> i128 {
+  claim every shelf in shelves { @left.has(shelf) }
+  claim result == shelves.sum(shelf => @left.get(shelf) else 0)
+
+  var total: i128 = 0
+  for shelf in shelves { total += @left_on(shelf) }
+  total
 }
 
 pub fn Budget.affords(self, stores: Stores, id: Size) -> Bool {

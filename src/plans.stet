@@ -37,6 +37,10 @@ pub spec fn makes_work(mission: Mission, plan: [Size], offer: Int) -> Bool {
     and is_stocked(mission, plan)
 }
 
+pub spec fn works_within(mission: Mission, plan: [Size], offer: Int, pool: [Size]) -> Bool {
+  makes_work(mission, plan, offer) and every id in plan { pool.has(id) }
+}
+
 pub fn is_sound(mission: Mission, plan: [Size], offer: Size) -> Bool {
   claim result == makes_work(mission, plan, offer)
 

@@ -1,11 +1,14 @@
 // Chooses among the ways to make an offer work. Nothing here is trusted: see plans.is_sound.
+part proofs/search
+
 import ./budgets { Budget, Stores }
 import ./chains { Chains }
 import ./missions { Mission, Source }
-import ./plans { Plan }
+import ./plans { Plan, works_within }
 import ./stock
 
 pub type Search { pub readonly mission: read Mission, pub readonly chains: Chains, stores: Stores }
+  claim @chains.describes(@mission.items) and @stores.describes(@mission)
 
 pub fn Search.new(mission: Mission) -> Search {
   Search { mission, chains: Chains(mission.items), stores: Stores(mission) }
@@ -48,71 +51,216 @@ fn Search.candidates(self, offer: Size) -> List<Size> {
 data Branch { pool: List<Size>, paid: List<Size>, budget: Budget }
 
 // Returns a plan that lists only items in the pool, or none if there isn't one.
-//
-// The preferred chain usually has enough stock. If it doesn't, this finds some items of which every
-// plan needs one, and tries paying for each in turn.
 fn Search.find_plan(self, pool: [Size], offer: Size) -> Plan? {
+  claim if result is none {
+    every plan: Plan { not works_within(@mission, plan, offer, pool) }
+  }
+
+  claim if result is some(plan) {
+    plan.has(offer) and every id in plan { pool.has(id) }
+  }
+
   budget = Budget(@stores, pool)
+  prove every plan: Plan {
+    if works_within(@mission, plan, offer, pool) {
+      budget.covers(@stores, plan, []) and budget.has_room_for(@stores, offer)
+    }
+  } by {
+    budgets.new_budget_covers(@stores, @mission, budget, pool, plan)
+    budgets.cover_has_room(@stores, @mission, budget, plan, [], offer)
+  }
+
   if not budget.affords(@stores, offer) { return none }
 
-  var branches: List<Branch> = [
-    Branch { pool: copy pool, paid: [offer], budget: budget.after(@stores, [offer]) },
-  ]
+  root = Branch { pool: copy pool, paid: [offer], budget: budget.after(@stores, [offer]) }
+  prove every plan: Plan {
+    if works_within(@mission, plan, offer, pool) { @holds(root, plan, offer) }
+  } by {
+    budgets.cover_survives_paying(@stores, @mission, budget, root.budget, plan, [], offer)
+  }
 
+  var branches: List<Branch> = [root]
   while branches.pop() is some(branch) {
-    affordable = branch.pool.filter(id => branch.paid.has(id) or branch.budget.affords(@stores, id))
-    progress = @chains.start_up(affordable)
-    chain = @chains.trace(progress, offer) else continue
-    rest = budget.after(@stores, chain)
-    if @stores.shelves_used(chain).all(shelf => rest.left_on(shelf) >= 0) {
-      return @stores.lots_to_add(chain, pool) + chain
+    invariant are_within(branches, pool)
+    invariant every plan: Plan {
+      if works_within(@mission, plan, offer, pool) { @any_holds(branches, plan, offer) }
     }
 
-    narrowed = Branch { ..branch, pool: progress.working }
-    if not @is_hopeless(narrowed, offer) { branches += @split(narrowed, offer).reversed() }
+    match @explore(branch, budget, offer) {
+      :chain(chain) => return @stores.lots_to_add(chain, pool) + chain
+      :smaller(smaller) => branches += smaller.reversed()
+    }
   }
 
   none
 }
 
-// Returns smaller branches, the preferred one first, that have a plan if this one has.
-fn Search.split(self, branch: Branch, offer: Size) -> List<Branch> {
-  free = branch.pool.filter(id => branch.paid.has(id) or @stores.is_free(id))
-  choices =
-    @chains.bottleneck(branch.pool, free, offer) else return [Branch { ..branch, pool: free }]
+// A chain that has enough stock, or else smaller branches, the preferred one first.
+type Exploration = chain(Plan) | smaller(List<Branch>)
 
-  // Plans with an earlier choice are in its branch, so the later branches leave it out.
-  List.filled_by(choices.size, at => Branch {
-    pool: branch.pool.filter(id => not choices[..at].has(id)),
-    paid: branch.paid + [choices[at]],
-    budget: branch.budget.after(@stores, [choices[at]]),
-  })
+// The preferred chain usually fits the whole budget. If it doesn't, this finds some items of which
+// every plan needs one, and makes a branch that pays for each.
+fn Search.explore(self, branch: Branch, budget: Budget, offer: Size) -> Exploration {
+  claim if result is :chain(chain) {
+    chain.has(offer) and every id in chain { branch.pool.has(id) }
+  }
+
+  claim if result is :smaller(smaller) { are_within(smaller, branch.pool) }
+  claim if result is :smaller(smaller) {
+    every plan: Plan {
+      if @holds(branch, plan, offer) { @any_holds(smaller, plan, offer) }
+    }
+  }
+
+  progress = @chains.start_up(@affordable(branch))
+  narrowed = Branch { ..branch, pool: progress.working }
+  prove every plan: Plan {
+    if @holds(branch, plan, offer) {
+      @holds(narrowed, plan, offer) and progress.working.has(offer)
+    }
+  } by {
+    narrowing_keeps_plan(self, branch, @affordable(branch), progress.working, plan, offer)
+  }
+
+  chain = @chains.trace(progress, offer) else return :smaller([])
+  rest = budget.after(@stores, chain)
+  if @stores.shelves_used(chain).all(shelf => rest.left_on(shelf) >= 0) { return :chain(chain) }
+  if @is_hopeless(narrowed, offer) { return :smaller([]) }
+
+  free = narrowed.pool.filter(id => branch.paid.has(id) or @stores.is_free(id))
+  if @chains.bottleneck(narrowed.pool, free, offer) is some(choices) {
+    return :smaller(@split(narrowed, choices, offer))
+  }
+
+  :chain(@chains.trace(@chains.start_up(free), offer) else panic("there's no bottleneck"))
+}
+
+fn Search.affordable(self, branch: Branch) -> List<Size> {
+  claim every id: Size {
+    result.has(id) == (branch.pool.has(id) and @can_pay(branch, id))
+  }
+
+  branch.pool.filter(id => branch.paid.has(id) or branch.budget.affords(@stores, id))
+}
+
+// Plans with an earlier choice are in its branch, so the later branches leave it out.
+fn Search.split(self, branch: Branch, choices: [Size], offer: Size) -> List<Branch> {
+  proved require @chains.is_bottleneck(branch.pool, offer, choices)
+  proved require every id in choices { not (branch.pool.has(id) and branch.paid.has(id)) }
+  claim are_within(result, branch.pool)
+  claim every plan: Plan {
+    if @holds(branch, plan, offer) { @any_holds(result, plan, offer) }
+  }
+
+  var smaller = List<Branch>()
+  for at, choice in choices {
+    invariant smaller.size == at
+      and every done in 0..at { @is_split(branch, choices, done, smaller[done]) }
+
+    smaller.push(Branch {
+      pool: branch.pool.filter(id => not choices[..at].has(id)),
+      paid: branch.paid + [choice],
+      budget: branch.budget.after(@stores, [choice]),
+    })
+  }
+
+  prove every plan: Plan {
+    if @holds(branch, plan, offer) { @any_holds(smaller, plan, offer) }
+  } by {
+    splitting_keeps_plan(self, branch, choices, smaller, plan, offer)
+  }
+
+  smaller
 }
 
 // Whether every plan in the branch is sure to run short, of one consumable or of all taken
 // together. Without this, an offer with many needs would try every combination of their providers.
 fn Search.is_hopeless(self, branch: Branch, offer: Size) -> Bool {
+  proved require every id in branch.pool { @can_pay(branch, id) }
+  claim if result {
+    every plan: Plan { not @holds(branch, plan, offer) }
+  }
+
   shelves = @stores.shelves_used(branch.pool)
-  shelves.any(shelf => @must_overspend(branch, offer, [shelf]))
-    or (shelves.size > 1 and @must_overspend(branch, offer, shelves))
+  for shelf in shelves {
+    if @must_overspend(branch, offer, [shelf]) { return true }
+  }
+
+  shelves.size > 1 and @must_overspend(branch, offer, shelves)
 }
 
 // Every plan pays for one item of each bottleneck, and so at least for the cheapest. That much is
 // taken off the price of them all, so that no cost is counted twice, and the next one is found.
 fn Search.must_overspend(self, branch: Branch, offer: Size, shelves: [Size]) -> Bool {
-  var left = shelves.sum(shelf => branch.budget.left_on(shelf))
-  var prices = Map.of(branch.pool, id => {
-    (id, if branch.paid.has(id) { i128(0) } else { shelves.sum(shelf => @stores.cost(id, shelf)) })
-  })
+  proved require every id in branch.pool { @can_pay(branch, id) }
+  proved require every shelf in shelves { @stores.draws_on(branch.pool, shelf) }
+  claim if result {
+    every plan: Plan { not @holds(branch, plan, offer) }
+  }
+
+  var left = branch.budget.left_on_all(shelves)
+  var prices = @prices(branch, shelves)
+  prove every plan: Plan {
+    if @holds(branch, plan, offer) { @bill(prices, plan) <= left }
+  } by {
+    bill_fits_budget(self, branch, shelves, prices, plan, offer)
+  }
 
   if prices.values().sum() <= left { return false }
   while left >= 0 {
+    invariant are_prices_for(prices, branch.pool)
+    invariant every plan: Plan {
+      if @holds(branch, plan, offer) { @bill(prices, plan) <= left }
+    }
+
+    spec before = prices
     free = prices.filter_map((id, price) => if price == 0 { id } else { none })
     choices = @chains.bottleneck(branch.pool, free, offer) else return false
-    cheapest = choices.filter_map(id => prices.get(id)).min() else panic("the branch has a chain")
+    cheapest = take_off_cheapest(edit prices, choices)
+    prove every plan: Plan {
+      if @holds(branch, plan, offer) { @bill(prices, plan) <= @bill(before, plan) - cheapest }
+    } by {
+      discount_lowers_bill(self, branch, choices, before, prices, cheapest, plan, offer)
+    }
+
     left -= cheapest
-    for id in choices { prices.get_or_insert(id, 0) -= cheapest }
   }
 
   true
+}
+
+// What each item in the branch has yet to pay, from these shelves together.
+fn Search.prices(self, branch: Branch, shelves: [Size]) -> Map<Size, i128> {
+  claim are_prices_for(result, branch.pool)
+  claim every id, price in result { price == @unpaid(branch, shelves, id) }
+
+  proof budgets.prices_are_positive(@stores, @mission)
+  var prices = Map<Size, i128>()
+  for at, id in branch.pool {
+    invariant are_prices_for(prices, branch.pool[..at])
+    invariant every each, price in prices { price == @unpaid(branch, shelves, each) }
+
+    prices[id] = if branch.paid.has(id) { 0 } else { @stores.cost_of_all(id, shelves) }
+  }
+
+  prices
+}
+
+// Takes the lowest of these items' prices off each of them, and returns it.
+fn take_off_cheapest(edit prices: Map<Size, i128>, choices: [Size]) -> i128 {
+  proved require choices.all_distinct(id => id)
+  claim is_discounted(old prices, prices, choices, result)
+  claim (any id in choices { (old prices).get(id) == result })
+    and every id in choices { (old prices).get(id) is some(price) and price >= result }
+
+  cheapest = choices.filter_map(id => prices.get(id)).min() else panic("the branch has a chain")
+  for at, id in choices {
+    invariant is_discounted(old prices, prices, choices[..at], cheapest)
+    invariant every done in choices[..at] { (old prices).has(done) }
+
+    edit price = prices.get(id) else panic("every item in the pool has a price")
+    price -= cheapest
+  }
+
+  cheapest
 }

@@ -282,3 +282,23 @@ pub proof fn cover_survives_paying(
     paying_lowers_debt(stores, plan, paid, next, shelf)
   }
 }
+
+// On a shelf that the plan doesn't draw on, it's enough that some item has room.
+pub proof fn cover_holds_on(
+  stores: Stores,
+  mission: Mission,
+  budget: Budget,
+  pool: [Size],
+  plan: [Size],
+  paid: [Size],
+  shelf: Size,
+) {
+  require stores.describes(mission), budget.covers(stores, plan, paid), stores.draws_on(pool, shelf)
+  require every id in pool { plan.has(id) or budget.has_room_for(stores, id) }
+  claim if budget.left.get(shelf) is some(left) { stores.owed(plan, paid, shelf) <= left }
+
+  if not stores.draws_on(plan, shelf) {
+    prove every id in plan { stores.price(id, shelf) == 0 }
+    prove stores.owed(plan, paid, shelf) == 0
+  }
+}
