@@ -127,6 +127,8 @@ pub fn Stores.is_free(self, id: Size) -> Bool { @costs[id].all(cost => cost.unit
 
 // The lots that could be added for this equipment.
 pub fn Stores.lots_for(self, equipment: [Size]) -> List<Size> {
+  claim @are_lots_for(equipment, result)
+
   @shelves_used(equipment).flat_map(shelf => @shelves[shelf].lots.map(lot => lot.id))
 }
 

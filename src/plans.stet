@@ -1,5 +1,7 @@
 // What it takes for an offer to work. A search proposes a plan, and the check here decides.
-import ./missions { Item, Mission }
+part proofs/plans
+
+import ./missions { Item, Mission, Usage }
 import ./stock
 
 // Positions in a mission's items, in an order in which they can be set up. The offer comes last.

@@ -33,7 +33,7 @@ pub spec fn is_justified(mission: Mission, offer: Size, verdict: Verdict) -> Boo
     :usable_with(additions, plan) => makes_work(mission, plan, offer)
       and adds_only(mission, plan, offer, additions)
       and are_additions(mission, plan, offer, additions)
-    :declined(_) => true
+    :declined(_) => every plan: Plan { not makes_work(mission, plan, offer) }
   }
 }
 
@@ -72,7 +72,7 @@ pub fn screen(mission: Mission) -> Screening {
   planner = Search(mission)
   var findings = List<Finding>()
   for offer, item in mission.items {
-    if item.source == :offer { findings.push(judge(mission, planner, offer)) }
+    if item.source == :offer { findings.push(judge(planner, offer)) }
   }
 
   listed = findings.flat_map(finding => finding.verdict.plan())
@@ -82,9 +82,10 @@ pub fn screen(mission: Mission) -> Screening {
   Screening { findings, shortages }
 }
 
-fn judge(mission: Mission, planner: Search, offer: Size) -> Finding {
-  claim result.offer == offer and is_justified(mission, offer, result.verdict)
+fn judge(planner: Search, offer: Size) -> Finding {
+  claim result.offer == offer and is_justified(planner.mission, offer, result.verdict)
 
+  mission = planner.mission
   plan = planner.leanest_plan(offer) else return Finding {
     offer,
     verdict: :declined(reasons.why_declined(mission, planner.chains, offer)),

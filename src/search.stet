@@ -4,21 +4,35 @@ part proofs/search
 import ./budgets { Budget, Stores }
 import ./chains { Chains }
 import ./missions { Mission, Source }
-import ./plans { Plan, works_within }
+import ./plans { Plan, makes_work, works_within }
 import ./stock
 
 pub type Search { pub readonly mission: read Mission, pub readonly chains: Chains, stores: Stores }
   claim @chains.describes(@mission.items) and @stores.describes(@mission)
 
 pub fn Search.new(mission: Mission) -> Search {
+  claim identical(result.mission, mission)
+
   Search { mission, chains: Chains(mission.items), stores: Stores(mission) }
 }
 
 // Returns a plan from which no addition can be dropped, or none if the offer can't be made to work.
 pub fn Search.leanest_plan(self, offer: Size) -> Plan? {
+  claim if result is none {
+    every plan: Plan { not makes_work(@mission, plan, offer) }
+  }
+
   if stock.has_expired(@mission.items[offer], @mission.trip) { return none }
 
   var pool = @candidates(offer)
+  prove every way: Plan {
+    if makes_work(@mission, way, offer) {
+      works_within(@mission, plans.trimmed(way, pool), offer, pool)
+    }
+  } by {
+    plans.trimmed_plan_works(@mission, way, offer, pool)
+  }
+
   var plan = try @find_plan(pool, offer)
 
   // The catalog is thinned out first, while every other offer can still stand in for it.
@@ -43,8 +57,12 @@ pub fn Search.essential_offers(self, offer: Size, plan: [Size]) -> List<Size> {
 
 // Every item that a plan for this offer could list.
 fn Search.candidates(self, offer: Size) -> List<Size> {
+  claim result.has(offer) and plans.is_self_contained(@mission, result)
+
   equipment = @chains.upstream(offer)
-  equipment + @stores.lots_for(equipment)
+  lots = @stores.lots_for(equipment)
+  proof candidates_are_enough(self, equipment, lots)
+  equipment + lots
 }
 
 // The plans that draw only on `pool`, and have every item in `paid`. `budget` is what's left.

@@ -12,7 +12,7 @@ spec fn extra_use(mission: Mission, id: Int, consumable: Str) -> Int {
   }
 }
 
-spec fn extra_stock(mission: Mission, id: Int, consumable: Str) -> Int {
+pub spec fn extra_stock(mission: Mission, id: Int, consumable: Str) -> Int {
   claim result >= 0
 
   if 0 <= id < mission.items.size and mission.items[id].source is :offer | :catalog {
@@ -300,5 +300,52 @@ pub proof fn cover_holds_on(
   if not stores.draws_on(plan, shelf) {
     prove every id in plan { stores.price(id, shelf) == 0 }
     prove stores.owed(plan, paid, shelf) == 0
+  }
+}
+
+pub spec fn Stores.are_lots_for(self, equipment: [Size], ids: [Size]) -> Bool {
+  (every at, shelf in @shelves {
+    if @draws_on(equipment, at) {
+      every lot in shelf.lots { ids.has(lot.id) }
+    }
+  })
+    and every id in ids {
+      any shelf in @shelves {
+        any lot in shelf.lots { lot.id == id }
+      }
+    }
+}
+
+pub proof fn no_lot_is_missed(
+  stores: Stores,
+  mission: Mission,
+  equipment: [Size],
+  lots: [Size],
+  user: Size,
+  other: Size,
+) {
+  require stores.describes(mission), stores.are_lots_for(equipment, lots)
+  require equipment.has(user), user < mission.items.size, other < mission.items.size
+  claim every usage in mission.items[user].uses {
+    lots.has(other) or extra_stock(mission, other, usage.consumable) == 0
+  }
+
+  prove every at, shelf in stores.shelves {
+    if stock.is_user(mission.items[user], shelf.consumable) {
+      stores.draws_on(equipment, at)
+        and (lots.has(other) or extra_stock(mission, other, shelf.consumable) == 0)
+    }
+  }
+}
+
+pub proof fn only_lots_are_found(
+  stores: Stores,
+  mission: Mission,
+  equipment: [Size],
+  lots: [Size],
+) {
+  require stores.describes(mission), stores.are_lots_for(equipment, lots)
+  claim every id in lots {
+    id < mission.items.size and mission.items[id].lot is not none
   }
 }

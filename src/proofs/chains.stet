@@ -222,3 +222,19 @@ proof fn all_followed(chains: Chains, links: Set<Size>, found: Set<Size>, ids: [
     link < chains.links.size and every id in chains.links[link].providers { ids.has(id) }
   }
 }
+
+pub proof fn no_provider_is_missed(
+  chains: Chains,
+  mission: Mission,
+  ids: [Size],
+  user: Size,
+  other: Size,
+) {
+  require chains.describes(mission.items),
+    chains.has_all_providers(ids),
+    ids.has(user),
+    other < mission.items.size
+  claim user < mission.items.size and every need in mission.items[user].needs {
+    ids.has(other) or not mission.items[other].meets(need)
+  }
+}

@@ -206,3 +206,22 @@ proof fn discount_lowers_bill(
     )
   }
 }
+
+proof fn candidates_are_enough(planner: Search, equipment: [Size], lots: [Size]) {
+  require planner.chains.has_all_providers(equipment), planner.stores.are_lots_for(equipment, lots)
+  claim plans.is_self_contained(planner.mission, equipment + lots)
+
+  mission = planner.mission
+  budgets.only_lots_are_found(planner.stores, mission, equipment, lots)
+  prove every id in equipment { id < mission.items.size }
+  prove every id in equipment {
+    every other, item in mission.items {
+      if plans.could_serve(mission, item, mission.items[id]) {
+        equipment.has(other) or lots.has(other)
+      }
+    }
+  } by {
+    chains.no_provider_is_missed(planner.chains, mission, equipment, id, other)
+    budgets.no_lot_is_missed(planner.stores, mission, equipment, lots, id, other)
+  }
+}

@@ -1,0 +1,103 @@
+// Shows that a plan still works without the items that have nothing to do with its offer.
+part of plans
+
+// The items include all that meets their needs, and every lot that could be added for them.
+pub spec fn is_self_contained(mission: Mission, ids: [Size]) -> Bool {
+  every id in ids {
+    id < mission.items.size and every other, item in mission.items {
+      if could_serve(mission, item, mission.items[id]) { ids.has(other) }
+    }
+  }
+}
+
+pub spec fn could_serve(mission: Mission, helper: Item, user: Item) -> Bool {
+  (any need in user.needs { helper.meets(need) })
+    or (helper.source is :offer | :catalog
+      and any usage in user.uses { stock.in_date_in(helper, mission.trip, usage.consumable) > 0 })
+}
+
+pub spec fn trimmed(plan: [Size], ids: [Size]) -> [Size] {
+  claim every id in result { plan.has(id) and ids.has(id) }
+  claim every id in plan { result.has(id) or not ids.has(id) }
+
+  plan.filter(id => ids.has(id))
+}
+
+pub proof fn trimmed_plan_works(mission: Mission, plan: [Size], offer: Size, ids: [Size]) {
+  require makes_work(mission, plan, offer), is_self_contained(mission, ids), ids.has(offer)
+  claim works_within(mission, trimmed(plan, ids), offer, ids)
+
+  rest = trimmed(plan, ids)
+  prove rest == trimmed(plan[..plan.size - 1], ids) + [offer]
+  trimmed_plan_is_traced(mission, plan, ids)
+  prove every id in rest {
+    every usage in mission.items[id].uses {
+      stock.total_wanted(mission, rest, usage.consumable)
+        <= stock.total_in_date(mission, rest, usage.consumable)
+    }
+  } by {
+    trimmed_plan_has_stock(mission, plan, ids, id, usage)
+  }
+}
+
+proof fn trimmed_plan_has_stock(
+  mission: Mission,
+  plan: [Size],
+  ids: [Size],
+  user: Size,
+  usage: Usage,
+) {
+  require is_stocked(mission, plan), is_self_contained(mission, ids)
+  require plan.has(user), ids.has(user), mission.items[user].uses.has(usage)
+
+  spec rest = trimmed(plan, ids)
+  claim stock.total_wanted(mission, rest, usage.consumable)
+    <= stock.total_in_date(mission, rest, usage.consumable)
+
+  prove stock.total_wanted(mission, rest, usage.consumable)
+    <= stock.total_wanted(mission, plan, usage.consumable)
+  prove every id, item in mission.items {
+    if stock.is_counted(mission, plan, id)
+        and stock.in_date_in(item, mission.trip, usage.consumable) > 0 {
+      stock.is_counted(mission, rest, id)
+    }
+  } by {
+    prove item.source is :site | :shipment or could_serve(mission, item, mission.items[user])
+  }
+
+  prove stock.total_in_date(mission, plan, usage.consumable)
+    <= stock.total_in_date(mission, rest, usage.consumable)
+}
+
+proof fn trimmed_plan_is_traced(mission: Mission, plan: [Size], ids: [Size]) {
+  require is_traced(mission, plan), is_self_contained(mission, ids)
+  claim is_traced(mission, trimmed(plan, ids))
+
+  if plan.last() is some(last) {
+    before = plan[..plan.size - 1]
+    trimmed_plan_is_traced(mission, before, ids)
+    if ids.has(last) {
+      prove trimmed(plan, ids) == trimmed(before, ids) + [last]
+      prove every need in mission.items[last].needs {
+        any id in before {
+          mission.items[id].meets(need)
+            and could_serve(mission, mission.items[id], mission.items[last])
+            and ids.has(id)
+        }
+      }
+
+      one_more_step(mission, trimmed(before, ids), last)
+    } else {
+      prove trimmed(plan, ids) == trimmed(before, ids)
+    }
+  }
+}
+
+proof fn one_more_step(mission: Mission, plan: [Size], next: Size) {
+  require is_traced(mission, plan), next < mission.items.size
+  require every need in mission.items[next].needs {
+    any id in plan { mission.items[id].meets(need) }
+  }
+
+  claim is_traced(mission, plan + [next])
+}
