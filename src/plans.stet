@@ -1,7 +1,7 @@
 // What it takes for an offer to work. A search proposes a plan, and the check here decides.
 part proofs/plans
 
-import ./missions { Item, Mission, Usage }
+import ./missions { Item, Mission, Source, Usage }
 import ./stock
 
 // Positions in a mission's items, in an order in which they can be set up. The offer comes last.
@@ -41,6 +41,23 @@ pub spec fn makes_work(mission: Mission, plan: [Size], offer: Int) -> Bool {
 
 pub spec fn works_within(mission: Mission, plan: [Size], offer: Int, pool: [Size]) -> Bool {
   makes_work(mission, plan, offer) and every id in plan { pool.has(id) }
+}
+
+// Whatever `way` takes from this source, `plan` takes too.
+pub spec fn adds_no_more(mission: Mission, way: [Size], plan: [Size], source: Source) -> Bool {
+  every id in way {
+    if id < mission.items.size and mission.items[id].source == source { plan.has(id) }
+  }
+}
+
+// Nothing from the catalog can be dropped, whichever offers are taken, and then no offer can be.
+pub spec fn is_lean(mission: Mission, plan: [Size], offer: Size) -> Bool {
+  every way: Plan {
+    if makes_work(mission, way, offer) and adds_no_more(mission, way, plan, :catalog) {
+      adds_no_more(mission, plan, way, :catalog)
+        and if adds_no_more(mission, way, plan, :offer) { adds_no_more(mission, plan, way, :offer) }
+    }
+  }
 }
 
 pub fn is_sound(mission: Mission, plan: [Size], offer: Size) -> Bool {

@@ -33,6 +33,8 @@ pub spec fn is_justified(mission: Mission, offer: Size, verdict: Verdict) -> Boo
     :usable_with(additions, plan) => makes_work(mission, plan, offer)
       and adds_only(mission, plan, offer, additions)
       and are_additions(mission, plan, offer, additions)
+      and are_all_needed(mission, offer, additions)
+      and plans.is_lean(mission, plan, offer)
     :declined(_) => every plan: Plan { not makes_work(mission, plan, offer) }
   }
 }
@@ -52,6 +54,15 @@ spec fn are_additions(mission: Mission, plan: [Size], offer: Size, additions: [S
       and id != offer
       and id < mission.items.size
       and mission.items[id].source is :offer | :catalog
+  }
+}
+
+// There's no way to make the offer work with only some of the additions.
+spec fn are_all_needed(mission: Mission, offer: Size, additions: [Size]) -> Bool {
+  every way: Plan {
+    if makes_work(mission, way, offer) and adds_only(mission, way, offer, additions) {
+      every id in additions { way.has(id) }
+    }
   }
 }
 

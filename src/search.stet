@@ -22,30 +22,77 @@ pub fn Search.leanest_plan(self, offer: Size) -> Plan? {
     every plan: Plan { not makes_work(@mission, plan, offer) }
   }
 
+  claim if result is some(plan) { plans.is_lean(@mission, plan, offer) }
+
   if stock.has_expired(@mission.items[offer], @mission.trip) { return none }
 
-  var pool = @candidates(offer)
+  all = @candidates(offer)
   prove every way: Plan {
     if makes_work(@mission, way, offer) {
-      works_within(@mission, plans.trimmed(way, pool), offer, pool)
+      works_within(@mission, plans.trimmed(way, all), offer, all)
     }
   } by {
-    plans.trimmed_plan_works(@mission, way, offer, pool)
+    plans.trimmed_plan_works(@mission, way, offer, all)
   }
 
-  var plan = try @find_plan(pool, offer)
+  var plan = try @find_plan(all, offer), pool = copy all
 
   // The catalog is thinned out first, while every other offer can still stand in for it.
-  for source in [Source.catalog, Source.offer] {
-    for addition in plan.filter(id => id != offer and @mission.items[id].source == source) {
-      pool.retain(id => @mission.items[id].source != source or plan.has(id))
-      if @find_plan(pool.filter(id => id != addition), offer) is some(leaner) { plan = leaner }
-    }
+  @thin_out(:catalog, edit pool, edit plan, offer)
+  spec wider = pool
+  spec first = plan
+  @thin_out(:offer, edit pool, edit plan, offer)
+  proof thinned_plan_is_lean(self, all, wider, first, pool, plan, offer)
+  plan
+}
 
-    pool.retain(id => @mission.items[id].source != source or plan.has(id))
+// Drops from the plan whatever it can spare from this source, and from the pool all that's unused.
+fn Search.thin_out(self, source: Source, edit pool: List<Size>, edit plan: Plan, offer: Size) {
+  proved require plan.has(offer) and every id in plan { pool.has(id) }
+  claim plan.has(offer) and @is_thinned(source, old pool, pool, plan)
+  claim every id in pool { plan.has(id) or not @is_from(source, id) }
+  claim every id in plan {
+    id == offer or not @is_from(source, id) or @is_essential(pool, offer, id)
   }
 
-  plan
+  additions = plan.filter(id => id != offer and @mission.items[id].source == source)
+  pool = @without_unused(source, pool, plan)
+  for at, addition in additions {
+    invariant plan.has(offer) and @is_thinned(source, old pool, pool, plan)
+    invariant every id in pool { plan.has(id) or not @is_from(source, id) }
+    invariant every id in plan {
+      id == offer
+        or not @is_from(source, id)
+        or additions[at..].has(id)
+        or @is_essential(pool, offer, id)
+    }
+
+    plan = @plan_without(addition, pool, offer) else continue
+    spec wider = pool
+    pool = @without_unused(source, pool, plan)
+    prove every id in plan {
+      if @is_essential(wider, offer, id) { @is_essential(pool, offer, id) }
+    } by {
+      stays_essential(self, wider, pool, offer, id)
+    }
+  }
+}
+
+fn Search.without_unused(self, source: Source, pool: [Size], plan: [Size]) -> List<Size> {
+  claim every id: Size {
+    result.has(id) == (pool.has(id) and (plan.has(id) or not @is_from(source, id)))
+  }
+
+  pool.filter(id => @mission.items[id].source != source or plan.has(id))
+}
+
+fn Search.plan_without(self, left_out: Size, pool: [Size], offer: Size) -> Plan? {
+  claim if result is none { @is_essential(pool, offer, left_out) }
+  claim if result is some(plan) {
+    plan.has(offer) and every id in plan { pool.has(id) and id != left_out }
+  }
+
+  @find_plan(pool.filter(id => id != left_out), offer)
 }
 
 // The other offers that every plan for this one has. `plan` is any one of those plans.

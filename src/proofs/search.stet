@@ -225,3 +225,85 @@ proof fn candidates_are_enough(planner: Search, equipment: [Size], lots: [Size])
     budgets.no_lot_is_missed(planner.stores, mission, equipment, lots, id, other)
   }
 }
+
+spec fn Search.is_from(self, source: Source, id: Size) -> Bool {
+  id < @mission.items.size and @mission.items[id].source == source
+}
+
+// Every plan from the pool has this item.
+spec fn Search.is_essential(self, pool: [Size], offer: Size, id: Size) -> Bool {
+  every way: Plan {
+    if works_within(@mission, way, offer, pool) { way.has(id) }
+  }
+}
+
+proof fn stays_essential(planner: Search, wider: [Size], pool: [Size], offer: Size, id: Size) {
+  require planner.is_essential(wider, offer, id), every each in pool { wider.has(each) }
+  claim planner.is_essential(pool, offer, id)
+
+  prove every way: Plan {
+    if works_within(planner.mission, way, offer, pool) {
+      works_within(planner.mission, way, offer, wider)
+    }
+  }
+}
+
+// The pool still has the plan, and has lost only items from this source.
+spec fn Search.is_thinned(
+  self,
+  source: Source,
+  before: [Size],
+  pool: [Size],
+  plan: [Size],
+) -> Bool {
+  (every id in plan { pool.has(id) })
+    and (every id in pool { before.has(id) })
+    and every id in before { pool.has(id) or @is_from(source, id) }
+}
+
+// `wider` and `first` are the pool and the plan after the catalog alone was thinned out.
+proof fn thinned_plan_is_lean(
+  planner: Search,
+  all: [Size],
+  wider: [Size],
+  first: [Size],
+  pool: [Size],
+  plan: [Size],
+  offer: Size,
+) {
+  spec mission = planner.mission
+
+  require plans.is_self_contained(mission, all), plan.has(offer)
+  require planner.is_thinned(:catalog, all, wider, first),
+    planner.is_thinned(:offer, wider, pool, plan)
+  require every id in wider { first.has(id) or not planner.is_from(:catalog, id) }
+  require every id in first {
+    id == offer or not planner.is_from(:catalog, id) or planner.is_essential(wider, offer, id)
+  }
+
+  require every id in plan {
+    id == offer or not planner.is_from(:offer, id) or planner.is_essential(pool, offer, id)
+  }
+
+  claim plans.is_lean(mission, plan, offer)
+
+  prove every way: Plan {
+    if makes_work(mission, way, offer) and plans.adds_no_more(mission, way, plan, :catalog) {
+      plans.adds_no_more(mission, plan, way, :catalog)
+    }
+  } by {
+    plans.trimmed_plan_works(mission, way, offer, all)
+    prove works_within(mission, plans.trimmed(way, all), offer, wider)
+  }
+
+  prove every way: Plan {
+    if makes_work(mission, way, offer)
+        and plans.adds_no_more(mission, way, plan, :catalog)
+        and plans.adds_no_more(mission, way, plan, :offer) {
+      plans.adds_no_more(mission, plan, way, :offer)
+    }
+  } by {
+    plans.trimmed_plan_works(mission, way, offer, all)
+    prove works_within(mission, plans.trimmed(way, all), offer, pool)
+  }
+}
