@@ -76,7 +76,7 @@ fn Shelf.new(mission: Mission, consumable: Str) -> Shelf {
 
   var lots = List<Addable>()
   for id, item in mission.items {
-    invariant are_lots_of(mission, consumable, lots, id)
+    invariant are_lots_of(mission, consumable, lots, id) and every lot in lots { lot.id < id }
 
     if item.source.is_in_hand or stock.has_expired(item, mission.trip) { continue }
     if item.lot is some(lot) and lot.consumable == consumable {
@@ -150,6 +150,18 @@ pub fn Stores.lots_to_add(self, chain: [Size], pool: [Size]) -> List<Size> {
   added
 }
 
+pub fn Stores.has_stock(self, mission: Mission, plan: [Size]) -> Bool {
+  proved require @describes(mission) and plans.is_in_mission(mission, plan)
+  claim if result { plans.is_stocked(mission, plan) }
+
+  if plan.any(id => stock.has_expired(mission.items[id], mission.trip)) { return false }
+
+  budget = Budget(self, plan)
+  if not budget.affords_all(self, plan) { return false }
+  proof afforded_plan_is_stocked(self, mission, budget, plan)
+  true
+}
+
 // What's left to spend from each shelf that the pool's equipment uses.
 pub type Budget { pub readonly left: Map<Size, i128> }
 
@@ -189,6 +201,13 @@ pub fn Budget.affords(self, stores: Stores, id: Size) -> Bool {
   claim result == @has_room_for(stores, id)
 
   stores.costs[id].all(cost => cost.units <= @left_on(cost.shelf))
+}
+
+pub fn Budget.affords_all(self, stores: Stores, ids: [Size]) -> Bool {
+  claim if result { @is_enough_for(stores, ids) }
+
+  rest = @after(stores, ids)
+  stores.shelves_used(ids).all(shelf => rest.left_on(shelf) >= 0)
 }
 
 pub fn Budget.after(self, stores: Stores, ids: [Size]) -> Budget {

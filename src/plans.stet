@@ -60,13 +60,24 @@ pub spec fn is_lean(mission: Mission, plan: [Size], offer: Size) -> Bool {
   }
 }
 
+// The offer can be made to work, but never without this other offer.
+pub spec fn depends_on(mission: Mission, offer: Size, other: Size) -> Bool {
+  other != offer
+    and other < mission.items.size
+    and mission.items[other].source == :offer
+    and (any way: Plan { makes_work(mission, way, offer) })
+    and every way: Plan {
+      if makes_work(mission, way, offer) { way.has(other) }
+    }
+}
+
 pub fn is_sound(mission: Mission, plan: [Size], offer: Size) -> Bool {
   claim result == makes_work(mission, plan, offer)
 
   plan.last() == offer and traces_every_need(mission, plan) and has_stock(mission, plan)
 }
 
-fn traces_every_need(mission: Mission, plan: [Size]) -> Bool {
+pub fn traces_every_need(mission: Mission, plan: [Size]) -> Bool {
   claim result == is_traced(mission, plan)
 
   if plan.any(id => id >= mission.items.size) { return false }

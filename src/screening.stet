@@ -66,8 +66,15 @@ spec fn are_all_needed(mission: Mission, offer: Size, additions: [Size]) -> Bool
   }
 }
 
+spec fn names_its_partners(mission: Mission, finding: Finding) -> Bool {
+  every other: Size {
+    finding.only_with.has(other) == plans.depends_on(mission, finding.offer, other)
+  }
+}
+
 pub fn screen(mission: Mission) -> Screening {
   claim every finding in result.findings { is_justified(mission, finding.offer, finding.verdict) }
+  claim every finding in result.findings { names_its_partners(mission, finding) }
 
   // Every offer gets exactly one finding, and nothing else gets any.
   claim result.findings.map(finding => finding.offer)
@@ -95,6 +102,7 @@ pub fn screen(mission: Mission) -> Screening {
 
 fn judge(planner: Search, offer: Size) -> Finding {
   claim result.offer == offer and is_justified(planner.mission, offer, result.verdict)
+  claim names_its_partners(planner.mission, result)
 
   mission = planner.mission
   plan = planner.leanest_plan(offer) else return Finding {

@@ -97,9 +97,54 @@ fn Search.plan_without(self, left_out: Size, pool: [Size], offer: Size) -> Plan?
 
 // The other offers that every plan for this one has. `plan` is any one of those plans.
 pub fn Search.essential_offers(self, offer: Size, plan: [Size]) -> List<Size> {
+  proved require makes_work(@mission, plan, offer)
+  claim every id: Size { result.has(id) == plans.depends_on(@mission, offer, id) }
+
   pool = @candidates(offer)
+  prove every id: Size {
+    if plans.depends_on(@mission, offer, id) { plan.has(id) }
+  }
+
   others = plan.filter(id => id != offer and @mission.items[id].source == :offer)
-  others.filter(other => @find_plan(pool.filter(id => id != other), offer) is none)
+  var essential = List<Size>()
+  for at, other in others {
+    invariant every id in essential { plans.depends_on(@mission, offer, id) }
+    invariant every id in others[..at] {
+      essential.has(id) or not plans.depends_on(@mission, offer, id)
+    }
+
+    if not @works_without(other, pool, offer) { essential.push(other) }
+  }
+
+  essential
+}
+
+// A plan that does without the item counts only if it passes a check, as a verdict's plan has to.
+fn Search.works_without(self, left_out: Size, pool: [Size], offer: Size) -> Bool {
+  proved require pool.has(offer) and plans.is_self_contained(@mission, pool)
+  claim result == any way: Plan { makes_work(@mission, way, offer) and not way.has(left_out) }
+
+  prove every way: Plan {
+    if makes_work(@mission, way, offer) {
+      works_within(@mission, plans.trimmed(way, pool), offer, pool)
+    }
+  } by {
+    plans.trimmed_plan_works(@mission, way, offer, pool)
+  }
+
+  plan = @plan_without(left_out, pool, offer) else return false
+  if not @is_sound(plan, offer) { panic("the search only proposes sound plans") }
+  true
+}
+
+// Does the job of plans.is_sound without counting the whole mission, since it runs for each
+// addition.
+fn Search.is_sound(self, plan: [Size], offer: Size) -> Bool {
+  claim if result { makes_work(@mission, plan, offer) }
+
+  plan.last() == offer
+    and plans.traces_every_need(@mission, plan)
+    and @stores.has_stock(@mission, plan)
 }
 
 // Every item that a plan for this offer could list.
@@ -188,8 +233,7 @@ fn Search.explore(self, branch: Branch, budget: Budget, offer: Size) -> Explorat
   }
 
   chain = @chains.trace(progress, offer) else return :smaller([])
-  rest = budget.after(@stores, chain)
-  if @stores.shelves_used(chain).all(shelf => rest.left_on(shelf) >= 0) { return :chain(chain) }
+  if budget.affords_all(@stores, chain) { return :chain(chain) }
   if @is_hopeless(narrowed, offer) { return :smaller([]) }
 
   free = narrowed.pool.filter(id => branch.paid.has(id) or @stores.is_free(id))

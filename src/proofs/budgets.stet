@@ -22,15 +22,14 @@ pub spec fn extra_stock(mission: Mission, id: Int, consumable: Str) -> Int {
   }
 }
 
-// They're all lots, and include each that could be added among the first `count` items.
+// They're the lots that could be added among the first `count` items, each listed once.
 spec fn are_lots_of(mission: Mission, consumable: Str, lots: [Addable], count: Int) -> Bool {
-  (every lot in lots {
-    lot.id < mission.items.size and mission.items[lot.id].lot is not none and lot.units >= 0
-  })
+  lots.all_distinct(lot => lot.id)
+    and (every lot in lots {
+      lot.units > 0 and lot.units == extra_stock(mission, lot.id, consumable)
+    })
     and every id in 0..count {
-      extra_stock(mission, id, consumable) == 0 or any lot in lots {
-        lot.id == id and lot.units == extra_stock(mission, id, consumable)
-      }
+      extra_stock(mission, id, consumable) == 0 or any lot in lots { lot.id == id }
     }
 }
 
@@ -347,5 +346,106 @@ pub proof fn only_lots_are_found(
   require stores.describes(mission), stores.are_lots_for(equipment, lots)
   claim every id in lots {
     id < mission.items.size and mission.items[id].lot is not none
+  }
+}
+
+spec fn Budget.is_enough_for(self, stores: Stores, ids: [Size]) -> Bool {
+  every shelf: Size {
+    if stores.draws_on(ids, shelf) {
+      @left.get(shelf) is some(left) and ids.sum(id => stores.price(id, shelf)) <= left
+    }
+  }
+}
+
+proof fn debt_is_at_most_prices(stores: Stores, mission: Mission, plan: [Size], shelf: Size) {
+  require stores.describes(mission), plans.is_in_mission(mission, plan)
+  claim stores.owed(plan, [], shelf) <= plan.sum(id => stores.price(id, shelf))
+
+  prices_are_positive(stores, mission)
+  if plan.last() is some(last) {
+    others = plan[..plan.size - 1]
+    debt_is_at_most_prices(stores, mission, others, shelf)
+    paying_lowers_debt(stores, plan, [], last, shelf)
+    prove stores.owed(plan, [last], shelf) <= stores.owed(others, [], shelf)
+  }
+}
+
+spec fn stock_among(mission: Mission, consumable: Str, plan: [Size], lots: [Addable]) -> Int {
+  range_list(0, mission.items.size).sum(id => if plan.has(id) and any lot in lots { lot.id == id } {
+    extra_stock(mission, id, consumable)
+  } else {
+    0
+  })
+}
+
+proof fn lots_count_once(mission: Mission, consumable: Str, plan: [Size], lots: [Addable]) {
+  require are_lots_of(mission, consumable, lots, 0)
+  claim units_in(lots, plan) == stock_among(mission, consumable, plan, lots)
+
+  if lots.last() is some(last) {
+    others = lots[..lots.size - 1]
+    lots_count_once(mission, consumable, plan, others)
+    prove every lot in others { lot.id != last.id }
+    sum_differs_at(
+      range_list(0, mission.items.size),
+      last.id,
+      id => if plan.has(id) and any lot in lots { lot.id == id } {
+        extra_stock(mission, id, consumable)
+      } else {
+        0
+      },
+      id => if plan.has(id) and any lot in others { lot.id == id } {
+        extra_stock(mission, id, consumable)
+      } else {
+        0
+      },
+    )
+  }
+}
+
+proof fn afforded_shelf_is_enough(
+  stores: Stores,
+  mission: Mission,
+  budget: Budget,
+  plan: [Size],
+  at: Size,
+) {
+  require stores.describes(mission), plans.is_in_mission(mission, plan)
+  require budget.is_new(stores, plan), budget.is_enough_for(stores, plan)
+  require at < stores.shelves.size, stores.draws_on(plan, at)
+
+  spec consumable = stores.shelves[at].consumable
+  claim stock.total_wanted(mission, plan, consumable)
+    <= stock.total_in_date(mission, plan, consumable)
+
+  ids = range_list(0, mission.items.size)
+  prove every id in 0..mission.items.size {
+    stores.price(id, at) == extra_use(mission, id, consumable)
+  } by {
+    price_is_extra_use(stores, mission, id, at)
+  }
+
+  prove stores.owed(plan, [], at)
+    == ids.sum(id => if plan.has(id) { extra_use(mission, id, consumable) } else { 0 })
+  debt_is_at_most_prices(stores, mission, plan, at)
+  lots_count_once(mission, consumable, plan, stores.shelves[at].lots)
+  prove stock_among(mission, consumable, plan, stores.shelves[at].lots)
+    <= ids.sum(id => if plan.has(id) { extra_stock(mission, id, consumable) } else { 0 })
+  totals_split(mission, plan, consumable)
+}
+
+proof fn afforded_plan_is_stocked(stores: Stores, mission: Mission, budget: Budget, plan: [Size]) {
+  require stores.describes(mission), plans.is_in_mission(mission, plan)
+  require budget.is_new(stores, plan), budget.is_enough_for(stores, plan)
+  require every id in plan { not stock.has_expired(mission.items[id], mission.trip) }
+  claim plans.is_stocked(mission, plan)
+
+  prove every at, shelf in stores.shelves {
+    if any id in plan { stock.is_user(mission.items[id], shelf.consumable) } {
+      stock.total_wanted(mission, plan, shelf.consumable)
+        <= stock.total_in_date(mission, plan, shelf.consumable)
+    }
+  } by {
+    afforded_shelf_is_enough(stores, mission, budget, plan, at)
   }
 }
