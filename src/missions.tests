@@ -11,6 +11,26 @@ test "refuses a misspelled field" {
   expect parse(with_items(`{"name": "Saw", "source": "offer", "need": []}`)) fails json.Error { .. }
 }
 
+test "refuses needs that could be misread as fewer" {
+  needs = each(
+    `"needs": [{"skill": "ortho"}], "needs": []`,
+    `"needs": [{"skill": "ortho", "accessory": "blade"}]`,
+    `"needs": [{}]`,
+    `"needs": null`,
+  )
+
+  expect parse(with_items(`{"name": "Saw", "source": "offer", ` + needs + "}")) fails json.Error {
+    ..,
+  }
+}
+
+test "reads a required date and both kinds of use" {
+  item = `{"name": "Saw", "source": "offer", "uses": [{"consumable": "blade", "units": 3, "per_day": 2}]}`
+  mission = parse(with_items(item).replace(`"end"`, `"required_date": "2027-04-02", "end"`))
+  expect mission.trip.required_date == Date.of(2027, 4, 2)
+  expect mission.items[0].uses == [Usage { consumable: "blade", units: 3, per_day: 2 }]
+}
+
 test "refuses two items with one name" {
   items = `{"name": "Saw", "source": "offer"}, {"name": "Saw", "source": "site"}`
   expect parse(with_items(items)) fails RepeatedName { name: "Saw" }

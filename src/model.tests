@@ -175,7 +175,7 @@ fn expect_finding(finding: Finding, items: [Item], working_sets: [Int]) {
     :declined(reasons) => expect ways.is_empty() and not reasons.is_empty()
     :usable(_) => expect ways.has(0)
     :usable_with(additions, _) => {
-      added = additions.sum(id => 1 << id)
+      added = set_of(additions)
       expect added != 0 and ways.has(added)
       expect not ways.any(way => way != added and (way & added) == way)
       expect not ways.any(
@@ -184,8 +184,9 @@ fn expect_finding(finding: Finding, items: [Item], working_sets: [Int]) {
     }
   }
 
+  partners = set_of(finding.only_with)
   for id in 0..items.size {
-    expect finding.only_with.has(id)
+    expect has(partners, id)
       == (has(offers, id) and not ways.is_empty() and ways.all(way => has(way, id)))
   }
 }
@@ -198,7 +199,7 @@ fn expect_agreement(mission: Mission) {
   for finding in outcome.findings {
     expect_finding(finding, mission.items, working_sets)
     if finding.verdict is not :declined(_) { taken |= 1 << finding.offer }
-    if finding.verdict is :usable_with(additions, _) { taken |= additions.sum(id => 1 << id) }
+    if finding.verdict is :usable_with(additions, _) { taken |= set_of(additions) }
   }
 
   expect counts_in(outcome.shortages) == model.shortages(taken)

@@ -69,6 +69,18 @@ test "a shortage counts our own use, the catalog and what expires" {
     """
 }
 
+test "if every chain runs short, the reason is the preferred one's" {
+  expect report_on([
+    gear("Heater", :offer, needs: "mains"),
+    using(gear("New generator", :catalog, provides: "mains"), 5, "petrol"),
+    using(gear("Our generator", :site, provides: "mains"), 8, "diesel"),
+  ]) == """
+    Heater: declined
+      not enough diesel for Our generator: 8 needed, 0 in date
+
+    """
+}
+
 test "a shortage is reported beside an unmet need" {
   expect report_on([using(gear("Saw", :offer, needs: "battery"), 3, "blade")]) == """
     Saw: declined

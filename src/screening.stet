@@ -20,6 +20,8 @@ pub data Screening { findings: List<Finding>, shortages: List<Shortage> }
 
 // Returns the items that make the offer work, which are none if it's declined.
 pub fn Verdict.plan(self) -> Plan {
+  claim if self is :usable(plan) | :usable_with(_, plan) { result == plan } else { result == [] }
+
   match self {
     :usable(plan) | :usable_with(_, plan) => plan
     :declined(_) => []
