@@ -53,11 +53,6 @@ fn Stores.add_shelf(edit self, mission: Mission, consumable: Str) {
   @shelves.push(Shelf(mission, consumable))
   position = @shelves.size - 1
   for id, item in mission.items {
-    invariant @costs.size == mission.items.size
-    invariant every other, costs in @costs {
-      are_costs_of(mission, other, costs, if other < id { @shelves } else { old @shelves })
-    }
-
     if item.uses_up(consumable) {
       // Equipment in hand costs nothing more, but it can't be relied on if its shelf is short.
       units = if item.source.is_in_hand {
@@ -94,8 +89,6 @@ pub fn Stores.shelves_used(self, ids: [Size]) -> List<Size> {
 
   var shelves = Set<Size>()
   for at, id in ids {
-    invariant every shelf: Size { shelves.has(shelf) == @draws_on(ids[..at], shelf) }
-
     for done, cost in @costs[id] {
       invariant every shelf: Size {
         shelves.has(shelf)

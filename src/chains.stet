@@ -26,7 +26,6 @@ pub fn Chains.new(items: [Item]) -> Chains {
 
   var chains = Chains.of_needs(items)
   for position in 0..chains.links.size {
-    invariant chains.has_needs_of(items)
     invariant every done in 0..position { chains.has_providers(items, done, items.size) }
 
     chains.find_providers(items, position)
@@ -43,7 +42,6 @@ fn Chains.of_needs(items: [Item]) -> Chains {
   var nodes = List<Node>()
   for id, item in items {
     invariant nodes.size == id and is_index_of(positions, links)
-    invariant every done, node in nodes { lists_needs(links, node.needs, items[done].needs) }
 
     var needs = List<Size>()
     for at, need in item.needs {
@@ -66,8 +64,6 @@ fn Chains.find_providers(edit self, items: [Item], position: Size) {
   claim @extends(old self) and @has_providers(items, position, items.size)
 
   for id, item in items {
-    invariant @extends(old self) and @has_providers(items, position, id)
-
     if item.meets(@links[position].need) {
       @links[position].providers.push(id)
       @nodes[id].meets.push(position)

@@ -1,4 +1,5 @@
-// Chooses among the ways to make an offer work. Nothing here is trusted: see plans.is_sound.
+// Chooses among the ways to make an offer work. It's proved to miss none, but the plans that it
+// finds aren't trusted until they're checked: see plans.is_sound.
 part proofs/search
 
 import ./budgets { Budget, Stores }
@@ -72,8 +73,6 @@ fn Search.thin_out(self, source: Source, edit pool: List<Size>, edit plan: Plan,
     pool = @without_unused(source, pool, plan)
     prove every id in plan {
       if @is_essential(wider, offer, id) { @is_essential(pool, offer, id) }
-    } by {
-      stays_essential(self, wider, pool, offer, id)
     }
   }
 }
@@ -101,14 +100,9 @@ pub fn Search.essential_offers(self, offer: Size, plan: [Size]) -> List<Size> {
   claim every id: Size { result.has(id) == plans.depends_on(@mission, offer, id) }
 
   pool = @candidates(offer)
-  prove every id: Size {
-    if plans.depends_on(@mission, offer, id) { plan.has(id) }
-  }
-
   others = plan.filter(id => id != offer and @mission.items[id].source == :offer)
   var essential = List<Size>()
   for at, other in others {
-    invariant every id in essential { plans.depends_on(@mission, offer, id) }
     invariant every id in others[..at] {
       essential.has(id) or not plans.depends_on(@mission, offer, id)
     }
@@ -343,12 +337,8 @@ fn Search.prices(self, branch: Branch, shelves: [Size]) -> Map<Size, i128> {
   claim are_prices_for(result, branch.pool)
   claim every id, price in result { price == @unpaid(branch, shelves, id) }
 
-  proof budgets.prices_are_positive(@stores, @mission)
   var prices = Map<Size, i128>()
-  for at, id in branch.pool {
-    invariant are_prices_for(prices, branch.pool[..at])
-    invariant every each, price in prices { price == @unpaid(branch, shelves, each) }
-
+  for id in branch.pool {
     prices[id] = if branch.paid.has(id) { 0 } else { @stores.cost_of_all(id, shelves) }
   }
 

@@ -191,8 +191,6 @@ pub proof fn enough_means_a_good_lot(mission: Mission, plan: [Size], user: Size,
       and lot.expires >= (mission.trip.required_date else mission.trip.end)
   }
 
-  prove wanted_by(mission.items[user], mission.trip, usage.consumable) > 0
-  prove total_wanted(mission, plan, usage.consumable) > 0
   prove any id in 0..mission.items.size {
     is_counted(mission, plan, id)
       and in_date_in(mission.items[id], mission.trip, usage.consumable) > 0

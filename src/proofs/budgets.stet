@@ -116,32 +116,17 @@ pub spec fn Budget.covers(self, stores: Stores, plan: [Size], paid: [Size]) -> B
 proof fn price_of_one(costs: [Cost], at: Int) {
   require costs.all_distinct(cost => cost.shelf), 0 <= at < costs.size
   claim price_in(costs, costs[at].shelf) == costs[at].units
-
-  prove price_in(costs[..at], costs[at].shelf) == 0
-    and price_in(costs[at + 1..], costs[at].shelf) == 0
-  prove costs == costs[..at] + [costs[at]] + costs[at + 1..]
 }
 
 proof fn price_is_extra_use(stores: Stores, mission: Mission, id: Int, shelf: Size) {
   require stores.describes(mission), shelf < stores.shelves.size, 0 <= id < mission.items.size
   claim stores.price(id, shelf) == extra_use(mission, id, stores.shelves[shelf].consumable)
-
-  if stores.costs[id].find_where(cost => cost.shelf == shelf) is some(at) {
-    price_of_one(stores.costs[id], at)
-  } else {
-    prove not stock.is_user(mission.items[id], stores.shelves[shelf].consumable)
-    prove stores.price(id, shelf) == 0
-  }
 }
 
 pub proof fn prices_are_positive(stores: Stores, mission: Mission) {
   require stores.describes(mission)
   claim every id: Int {
     every shelf: Size { stores.price(id, shelf) >= 0 }
-  }
-
-  prove every id in 0..stores.costs.size {
-    every cost in stores.costs[id] { cost.units >= 0 }
   }
 }
 
@@ -157,9 +142,6 @@ proof fn lots_are_shelved(mission: Mission, shelf: Shelf, plan: [Size], pool: [S
   if count > 0 {
     last = count - 1
     lots_are_shelved(mission, shelf, plan, pool, last)
-    prove shelf.lots.sum(lot => if pool.has(lot.id) and lot.id < count { lot.units } else { 0 })
-      == shelf.lots.sum(lot => if pool.has(lot.id) and lot.id < last { lot.units } else { 0 })
-        + shelf.lots.sum(lot => if pool.has(lot.id) and lot.id == last { lot.units } else { 0 })
     prove shelf.lots.sum(lot => if pool.has(lot.id) and lot.id == last { lot.units } else { 0 })
       >= if plan.has(last) { extra_stock(mission, last, shelf.consumable) } else { 0 }
   }
@@ -254,8 +236,6 @@ pub proof fn cover_has_room(
     cost.units <= stores.owed(plan, paid, cost.shelf) and stores.draws_on(plan, cost.shelf)
   } by {
     price_of_one(stores.costs[next], at)
-    paying_lowers_debt(stores, plan, paid, next, cost.shelf)
-    prove stores.owed(plan, paid + [next], cost.shelf) >= 0
   }
 }
 
@@ -295,11 +275,6 @@ pub proof fn cover_holds_on(
   require stores.describes(mission), budget.covers(stores, plan, paid), stores.draws_on(pool, shelf)
   require every id in pool { plan.has(id) or budget.has_room_for(stores, id) }
   claim if budget.left.get(shelf) is some(left) { stores.owed(plan, paid, shelf) <= left }
-
-  if not stores.draws_on(plan, shelf) {
-    prove every id in plan { stores.price(id, shelf) == 0 }
-    prove stores.owed(plan, paid, shelf) == 0
-  }
 }
 
 pub spec fn Stores.are_lots_for(self, equipment: [Size], ids: [Size]) -> Bool {
@@ -327,13 +302,6 @@ pub proof fn no_lot_is_missed(
   require equipment.has(user), user < mission.items.size, other < mission.items.size
   claim every usage in mission.items[user].uses {
     lots.has(other) or extra_stock(mission, other, usage.consumable) == 0
-  }
-
-  prove every at, shelf in stores.shelves {
-    if stock.is_user(mission.items[user], shelf.consumable) {
-      stores.draws_on(equipment, at)
-        and (lots.has(other) or extra_stock(mission, other, shelf.consumable) == 0)
-    }
   }
 }
 
@@ -385,7 +353,6 @@ proof fn lots_count_once(mission: Mission, consumable: Str, plan: [Size], lots: 
   if lots.last() is some(last) {
     others = lots[..lots.size - 1]
     lots_count_once(mission, consumable, plan, others)
-    prove every lot in others { lot.id != last.id }
     sum_differs_at(
       range_list(0, mission.items.size),
       last.id,

@@ -123,16 +123,6 @@ pub proof fn plans_start_up(
 
   if plan.size > 0 {
     plans_start_up(chains, mission, pool, working, plan[..plan.size - 1])
-    last_is_provided(chains, mission, plan)
-  }
-}
-
-proof fn last_is_provided(chains: Chains, mission: Mission, plan: [Size]) {
-  require chains.describes(mission.items), plans.is_traced(mission, plan), plan.size > 0
-  claim every link in chains.nodes[plan[plan.size - 1]].needs {
-    link < chains.links.size and any id in plan[..plan.size - 1] {
-      chains.links[link].providers.has(id) and chains.nodes[id].meets.has(link)
-    }
   }
 }
 
@@ -199,7 +189,6 @@ proof fn plans_avoid_group(
 
   if plan.size > 0 {
     plans_avoid_group(chains, mission, pool, group, plan[..plan.size - 1])
-    last_is_provided(chains, mission, plan)
   }
 }
 
@@ -217,10 +206,6 @@ proof fn all_followed(chains: Chains, links: Set<Size>, found: Set<Size>, ids: [
   require chains.has_followed(links, found), every id in found { ids.has(id) }
   require every id in ids { chains.needs_only(id, links) }
   claim chains.has_all_providers(ids)
-
-  prove every link in links {
-    link < chains.links.size and every id in chains.links[link].providers { ids.has(id) }
-  }
 }
 
 pub proof fn no_provider_is_missed(

@@ -28,7 +28,6 @@ pub proof fn trimmed_plan_works(mission: Mission, plan: [Size], offer: Size, ids
   claim works_within(mission, trimmed(plan, ids), offer, ids)
 
   rest = trimmed(plan, ids)
-  prove rest == trimmed(plan[..plan.size - 1], ids) + [offer]
   trimmed_plan_is_traced(mission, plan, ids)
   prove every id in rest {
     every usage in mission.items[id].uses {
@@ -76,28 +75,5 @@ proof fn trimmed_plan_is_traced(mission: Mission, plan: [Size], ids: [Size]) {
   if plan.last() is some(last) {
     before = plan[..plan.size - 1]
     trimmed_plan_is_traced(mission, before, ids)
-    if ids.has(last) {
-      prove trimmed(plan, ids) == trimmed(before, ids) + [last]
-      prove every need in mission.items[last].needs {
-        any id in before {
-          mission.items[id].meets(need)
-            and could_serve(mission, mission.items[id], mission.items[last])
-            and ids.has(id)
-        }
-      }
-
-      one_more_step(mission, trimmed(before, ids), last)
-    } else {
-      prove trimmed(plan, ids) == trimmed(before, ids)
-    }
   }
-}
-
-proof fn one_more_step(mission: Mission, plan: [Size], next: Size) {
-  require is_traced(mission, plan), next < mission.items.size
-  require every need in mission.items[next].needs {
-    any id in plan { mission.items[id].meets(need) }
-  }
-
-  claim is_traced(mission, plan + [next])
 }

@@ -80,7 +80,6 @@ proof fn splitting_keeps_plan(
       choices[at],
     )
     prove every id in plan { smaller[at].pool.has(id) }
-    prove planner.holds(smaller[at], plan, offer)
   }
 }
 
@@ -154,9 +153,6 @@ proof fn debts_add_up(planner: Search, branch: Branch, shelves: [Size], plan: [S
         == planner.unpaid(branch, others, id)
           + if branch.paid.has(id) { 0 } else { planner.stores.price(id, last) }
     }
-
-    prove planner.all_unpaid(branch, shelves, plan)
-      == planner.all_unpaid(branch, others, plan) + planner.stores.owed(plan, branch.paid, last)
   }
 }
 
@@ -213,7 +209,6 @@ proof fn candidates_are_enough(planner: Search, equipment: [Size], lots: [Size])
 
   mission = planner.mission
   budgets.only_lots_are_found(planner.stores, mission, equipment, lots)
-  prove every id in equipment { id < mission.items.size }
   prove every id in equipment {
     every other, item in mission.items {
       if plans.could_serve(mission, item, mission.items[id]) {
@@ -221,7 +216,10 @@ proof fn candidates_are_enough(planner: Search, equipment: [Size], lots: [Size])
       }
     }
   } by {
+    // One item serves another by meeting a need, or by being a lot that it uses.
     chains.no_provider_is_missed(planner.chains, mission, equipment, id, other)
+
+    // The shelves have every such lot.
     budgets.no_lot_is_missed(planner.stores, mission, equipment, lots, id, other)
   }
 }
@@ -234,17 +232,6 @@ spec fn Search.is_from(self, source: Source, id: Size) -> Bool {
 spec fn Search.is_essential(self, pool: [Size], offer: Size, id: Size) -> Bool {
   every way: Plan {
     if works_within(@mission, way, offer, pool) { way.has(id) }
-  }
-}
-
-proof fn stays_essential(planner: Search, wider: [Size], pool: [Size], offer: Size, id: Size) {
-  require planner.is_essential(wider, offer, id), every each in pool { wider.has(each) }
-  claim planner.is_essential(pool, offer, id)
-
-  prove every way: Plan {
-    if works_within(planner.mission, way, offer, pool) {
-      works_within(planner.mission, way, offer, wider)
-    }
   }
 }
 
@@ -292,6 +279,7 @@ proof fn thinned_plan_is_lean(
       plans.adds_no_more(mission, plan, way, :catalog)
     }
   } by {
+    // A rival plan may have unrelated items, so it's trimmed to the candidates first.
     plans.trimmed_plan_works(mission, way, offer, all)
     prove works_within(mission, plans.trimmed(way, all), offer, wider)
   }
