@@ -67,24 +67,47 @@ Start reading at src/screening.stet. src/plans.stet and src/stock.stet say what 
 offer to work, and src/search.stet looks for a way.
 
 ## How sure it is
-**Checked on every call.** The search proposes a plan for each offer, and a separate check has to
-pass it, or the program stops. It's proved that no offer is called usable, with or without
-additions, unless its plan passed, and that a plan passes exactly when:
+A *plan* for an offer is a list of items that ends with the offer. It *works* when:
 - Every need of every item in it is met by an earlier item.
 - It has no expired lot, and there's enough in date of each consumable that it uses, for it and for
   the equipment on site and in the shipment together.
 
-**Proved.**
-- A verdict's plan has only the offer, items on site or in the shipment, and the listed additions.
-- No plan that passes has any item from a group that can only satisfy each other.
-- A lot that expires before the required date counts as zero units, and no lot counts twice.
-- A supply meets a need exactly when its kind, ratings, connector and name fit.
-- Every offer gets exactly one verdict.
+**Checked on every call.** The search proposes plans, and a separate check has to pass them, or the
+program stops. It's proved that only a plan that works can pass. It's also proved that no offer is
+called usable, with or without additions, unless its plan passed, and that the same goes for a plan
+which shows that one offer can do without another.
 
-**Only tested.** These are compared with a model that tries every set of items, on 3,200 small
-missions: an offer is declined only if nothing could make it work, no addition can be dropped, and
-the notes on offers that only work together or would run short together are right. Reading the
-JSON, the reasons for declining and the report's wording are tested by examples.
+**Proved,** for any mission on which `screen` returns:
+- Every offer gets exactly one verdict, and is declined only if no plan for it works.
+- A verdict's plan has only the offer, items on site or in the shipment, and the listed additions.
+- An offer that's usable with additions lists at least one. Each is in its plan, and is another
+  offer or comes from the catalog.
+- The offer can't work with only some of its additions. Nor could taking other offers spare one of
+  those from the catalog, unless something else from the catalog took its place.
+- An offer is said not to work without another exactly when it can be made to work, and every plan
+  that works has that other offer.
+- "If every usable offer is taken" has just the consumables that those offers' plans use and would
+  run out of, with the right counts and users.
+- No plan that works has any item from a group that can only satisfy each other.
+- A lot that expires before the required date counts as zero units, and no lot counts twice.
+  Equipment that has enough of a consumable always has a lot of it that's good through that date.
+- A supply meets a need exactly when its kind, ratings, connector and name fit.
+
+The proofs start from a `Mission` and end at a `Screening`, so they don't cover reading the JSON or
+writing the report. They don't say that the search finishes, or that it never stops at a failed
+check. The claims are on `screen` in src/screening.stet, and most of the lemmas are in src/proofs/.
+
+**Only tested.** The tests draw 6,400 missions of up to 11 items. Half have only accessories and
+one-off use. The rest have every kind of need, daily use, required dates and consumables that are
+listed twice. A model that tries every set of items checks the verdicts on them again, and also that:
+- The search finishes, its plans pass the check, and no list names anything twice.
+- Each reason for declining is true, and no unmet need or circle is left out. A shortage has the
+  right counts and users for some real chain, or for the offer alone if it has no chain.
+- The printed verdicts, additions, reasons and notes say what the screening found, and each line of
+  `--trace` is true.
+
+Reading the JSON, the command's exit codes, and which chain's shortage is given when they all run
+short are tested by examples.
 
 **Speed.** A generated mission of 500 items takes about 30 ms, and one of 5,000 about a second. The
 search is exact, so it can take far longer if thousands of interchangeable items compete for scarce
