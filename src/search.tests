@@ -38,3 +38,20 @@ test "an offer with many needs is settled without trying every combination" {
   planner = Search(mission_of([device] + providers + lots))
   expect (planner.leanest_plan(0) is not none) == (cells == 30)
 }
+
+// Each of thirty needs has two providers, which take a cell each, and there are only 29 cells.
+test "a box of gloves doesn't keep a shortage of cells from being noticed" {
+  device = gear("Device", :offer, needs: List.filled_by(30, part => "part{part}").join(" "))
+  providers = List.filled_by(60, id => {
+    using(gear("item {id}", :catalog, "part{id / 2}"), 1, if id % 2 == 0 { "AA" } else { "AAA" })
+  })
+
+  lots: List<Item> = [
+    lot("Box", :site, 15, "AA"),
+    lot("Other box", :site, 14, "AAA"),
+    lot("Gloves", :site, 1000, "glove"),
+  ]
+
+  planner = Search(mission_of([using(device, 1, "glove")] + providers + lots))
+  expect planner.leanest_plan(0) is none
+}
