@@ -1,6 +1,8 @@
-import random
+import random { Rng }
 import ./missions { Item }
 import ./samples { gear, lot, mission_of, using }
+import ./screening
+import ./supplies { Name, Positive }
 
 // There are a great many chains here, and the fuel is enough for only the shortest of them.
 test "a tangle of items that compete for fuel is screened in good time" {
@@ -54,4 +56,59 @@ test "a box of gloves doesn't keep a shortage of cells from being noticed" {
 
   planner = Search(mission_of([using(device, 1, "glove")] + providers + lots))
   expect planner.leanest_plan(0) is none
+}
+
+// An offer whose answer is plain from counting. Each of its parts has a provider for each size of
+// cell, which takes `cells` of them, and the stock is enough for `powered` parts.
+fn device_on_cells(edit rng: Rng, parts: Int, cells: Positive, powered: Int) -> List<Item> {
+  sizes: List<Name> = if rng.chance(0.5) { ["AA", "AAA"] } else { ["AA", "AAA", "C"] }
+  var items: List<Item> = [
+    gear("Device", :offer, needs: List.filled_by(parts, part => "part{part}").join(" ")),
+  ]
+
+  for at, size in sizes {
+    for part in 0..parts {
+      items.push(using(gear("part {part} on {size}", :catalog, "part{part}"), cells, size))
+    }
+
+    // Each size also has some cells left over, if a part takes more than one.
+    items.push(lot(size, :site, (powered + at) / sizes.size * cells + cells - 1, size))
+  }
+
+  items
+}
+
+// Gives the device, which is the first item, more needs that either of two items can meet.
+fn add_easy_needs(edit items: List<Item>, count: Int) {
+  for part in 0..count {
+    items[0].needs.push(:accessory("extra{part}"))
+    for maker in 0..2 {
+      items.push(gear("extra {part} by {maker}", :catalog, "extra{part}"))
+    }
+  }
+}
+
+// Has most equipment use up to three units. There's enough for any one provider of each of the
+// device's needs, though there may not be for all providers at once.
+fn add_plentiful(edit rng: Rng, edit items: List<Item>, consumable: Name) {
+  for edit item in items {
+    if item.lot is none and rng.chance(0.9) { item = using(item, rng.between(1, 3), consumable) }
+  }
+
+  enough = 3 * (items[0].needs.size + 1)
+  items.push(lot(consumable, :site, enough + 1000 * rng.below(2), consumable))
+}
+
+// Trying every combination of providers would take hours for any of these.
+test "consumables that no chain can run out of change neither the answer nor the time it takes" {
+  var rng = random.new(each(0..8))
+  (parts, cells, easy_needs) = each((30, 1, 0), (20, 1, 10), (4, 2, 30))
+  has_enough = each(true, false)
+  var items = device_on_cells(edit rng, parts, cells, if has_enough { parts } else { parts - 1 })
+  add_easy_needs(edit items, easy_needs)
+  for kind in 0..rng.between(1, 3) { add_plentiful(edit rng, edit items, "disposable {kind}") }
+  rng.shuffle(edit items[1..])
+
+  verdict = screening.screen(mission_of(items)).findings[0].verdict
+  expect (verdict is :declined(_)) == not has_enough
 }
