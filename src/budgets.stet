@@ -116,8 +116,6 @@ pub fn Stores.cost_of_all(self, id: Size, shelves: [Size]) -> i128 {
   total
 }
 
-pub fn Stores.is_free(self, id: Size) -> Bool { @costs[id].all(cost => cost.units == 0) }
-
 // The lots that could be added for this equipment.
 pub fn Stores.lots_for(self, equipment: [Size]) -> List<Size> {
   claim @are_lots_for(equipment, result)
@@ -150,7 +148,7 @@ pub fn Stores.has_stock(self, mission: Mission, plan: [Size]) -> Bool {
   if plan.any(id => stock.has_expired(mission.items[id], mission.trip)) { return false }
 
   budget = Budget(self, plan)
-  if not budget.affords_all(self, plan) { return false }
+  if not budget.overspent_by(self, plan).is_empty() { return false }
   proof afforded_plan_is_stocked(self, mission, budget, plan)
   true
 }
@@ -196,11 +194,12 @@ pub fn Budget.affords(self, stores: Stores, id: Size) -> Bool {
   stores.costs[id].all(cost => cost.units <= @left_on(cost.shelf))
 }
 
-pub fn Budget.affords_all(self, stores: Stores, ids: [Size]) -> Bool {
-  claim if result { @is_enough_for(stores, ids) }
+// The shelves on which there isn't enough left for all of these items.
+pub fn Budget.overspent_by(self, stores: Stores, ids: [Size]) -> List<Size> {
+  claim if result.is_empty() { @is_enough_for(stores, ids) }
 
   rest = @after(stores, ids)
-  stores.shelves_used(ids).all(shelf => rest.left_on(shelf) >= 0)
+  stores.shelves_used(ids).filter(shelf => rest.left_on(shelf) < 0)
 }
 
 pub fn Budget.after(self, stores: Stores, ids: [Size]) -> Budget {

@@ -183,14 +183,14 @@ fn Search.find_plan(self, pool: [Size], offer: Size) -> Plan? {
     budgets.cover_survives_paying(@stores, @mission, budget, root.budget, plan, [], offer)
   }
 
-  var branches: List<Branch> = [root]
+  var branches: List<Branch> = [root], scarce = List<Size>()
   while branches.pop() is some(branch) {
     invariant are_within(branches, pool)
     invariant every plan: Plan {
       if works_within(@mission, plan, offer, pool) { @any_holds(branches, plan, offer) }
     }
 
-    match @explore(branch, budget, offer) {
+    match @explore(branch, budget, edit scarce, offer) {
       :chain(chain) => return @stores.lots_to_add(chain, pool) + chain
       :smaller(smaller) => branches += smaller.reversed()
     }
@@ -204,7 +204,16 @@ type Exploration = chain(Plan) | smaller(List<Branch>)
 
 // The preferred chain usually fits the whole budget. If it doesn't, this finds some items of which
 // every plan needs one, and makes a branch that pays for each.
-fn Search.explore(self, branch: Branch, budget: Budget, offer: Size) -> Exploration {
+//
+// `scarce` has the shelves that some chain has run short of so far, and only those are haggled
+// over. The others would multiply the branches, and their plenty would hide a shortage of the rest.
+fn Search.explore(
+  self,
+  branch: Branch,
+  budget: Budget,
+  edit scarce: List<Size>,
+  offer: Size,
+) -> Exploration {
   claim if result is :chain(chain) {
     chain.has(offer) and every id in chain { branch.pool.has(id) }
   }
@@ -227,15 +236,24 @@ fn Search.explore(self, branch: Branch, budget: Budget, offer: Size) -> Explorat
   }
 
   chain = @chains.trace(progress, offer) else return :smaller([])
-  if budget.affords_all(@stores, chain) { return :chain(chain) }
-  if @is_hopeless(narrowed, offer) { return :smaller([]) }
+  if @fits(chain, budget, edit scarce) { return :chain(chain) }
+  if @is_hopeless(narrowed, scarce, offer) { return :smaller([]) }
 
-  free = narrowed.pool.filter(id => branch.paid.has(id) or @stores.is_free(id))
+  free = narrowed.pool.filter(id => branch.paid.has(id) or @stores.cost_of_all(id, scarce) == 0)
   if @chains.bottleneck(narrowed.pool, free, offer) is some(choices) {
     return :smaller(@split(narrowed, choices, offer))
   }
 
-  :chain(@chains.trace(@chains.start_up(free), offer) else panic("there's no bottleneck"))
+  // This chain can only run short of a shelf that isn't yet known to be scarce, so the retries end.
+  thrifty = @chains.trace(@chains.start_up(free), offer) else panic("there's no bottleneck")
+  if @fits(thrifty, budget, edit scarce) { :chain(thrifty) } else { :smaller([narrowed]) }
+}
+
+// Whether the budget is enough for the chain. Each shelf that isn't is added to `scarce`.
+fn Search.fits(self, chain: [Size], budget: Budget, edit scarce: List<Size>) -> Bool {
+  short = budget.overspent_by(@stores, chain)
+  for shelf in short { scarce.push_unique(shelf) }
+  short.is_empty()
 }
 
 fn Search.affordable(self, branch: Branch) -> List<Size> {
@@ -276,15 +294,15 @@ fn Search.split(self, branch: Branch, choices: [Size], offer: Size) -> List<Bran
   smaller
 }
 
-// Whether every plan in the branch is sure to run short, of one consumable or of all taken
+// Whether every plan in the branch is sure to run short, of one scarce consumable or of all taken
 // together. Without this, an offer with many needs would try every combination of their providers.
-fn Search.is_hopeless(self, branch: Branch, offer: Size) -> Bool {
+fn Search.is_hopeless(self, branch: Branch, scarce: [Size], offer: Size) -> Bool {
   proved require every id in branch.pool { @can_pay(branch, id) }
   claim if result {
     every plan: Plan { not @holds(branch, plan, offer) }
   }
 
-  shelves = @stores.shelves_used(branch.pool)
+  shelves = @stores.shelves_used(branch.pool).filter(shelf => scarce.has(shelf))
   for shelf in shelves {
     if @must_overspend(branch, offer, [shelf]) { return true }
   }
