@@ -75,3 +75,13 @@ test "a damaged mission is screened or refused, and never crashes" (position: u1
   mission = missions.parse(input) catch _ { return }
   expect not report.write(mission, screening.screen(mission), shows_trace: true).is_empty()
 }
+
+test "an offer's verdict can't be nameless, or pass for a line about the offer above"
+    with scenarios {
+  name = each("  Saw", "\u{200b}  Saw", "\u{ad}", "\u{3164}")
+  drill = `{"name": "Drill", "source": "offer", "needs": [{"accessory": "bits"}]}`
+  other = `{"name": "` + name + `", "source": "offer"}`
+  with_tool(() => {
+    expect run_command("", input: with_items("{drill}, {other}")).exit_code == 2
+  })
+}
