@@ -1,3 +1,5 @@
+import unicode
+
 fn wall() -> PowerOutlet {
   PowerOutlet { volts: 230, hertz: 50, watts: 2000, connector: "G" }
 }
@@ -34,4 +36,32 @@ test "a name only meets a need of its own kind and spelling" {
 test "a name is one line, and isn't blank" {
   expect is_name("Bloc opératoire")
   expect not is_name(each("", "  ", "Monitor\nDrill: usable"))
+}
+
+fn chars_with(property: Str) -> List<Char> {
+  ranges = unicode.property_ranges(property) else panic("Unicode has {property}")
+  var chars = List<Char>()
+  for range in ranges.chunks(2) {
+    for code in range[0]..=range[1] {
+      chars.push(Char.of(u32(code)) else panic("it's a character"))
+    }
+  }
+
+  chars
+}
+
+test "a name can't start with any character that leaves no mark" {
+  empty_braille_cell = '\u{2800}'
+  unseen = chars_with("White_Space") + chars_with("Default_Ignorable_Code_Point")
+  for char in unseen + [empty_braille_cell] {
+    expect not is_name("{char}") and not is_name("{char}Saw")
+  }
+}
+
+test "a name may be in any script, and have joiners and spaces after its start" {
+  for char in chars_with(each("Lu", "Ll", "Nd", "P", "Arabic", "Han")) {
+    expect is_name("{char}") or unicode.is_default_ignorable(char)
+  }
+
+  expect is_name(each("Saw ", "Bloc n°\u{a0}2", "دستگاه\u{200c}ها"))
 }
