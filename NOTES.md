@@ -36,5 +36,7 @@ SPEC.md is a brief, and leaves these open. Each has the answer that the program 
 - Needing one of several offers, or an offer that the catalog could replace, isn't "only working
   together". Two offers that each need the other are a circle, and are both declined.
 - If every chain to an offer runs short, the reason given is the shortage of the preferred one.
-- A mission with an unknown field, a repeated name, or a name that's blank or has control
-  characters is refused whole. One with no offers has an empty report.
+- A name has to start with a visible character, and can't have control characters or marks that
+  change the direction of text.
+- A mission with an unknown field, a bad name or a repeated name is refused whole. One with no
+  offers has an empty report.

@@ -26,7 +26,7 @@ test "bad input ends with 2, and says what's wrong" with scenarios {
   with_tool(() => {
     expect run_command("x") == refusal(`"x": no such file or folder`)
     expect run_command("", input: with_items(`{"name": "", "source": "offer"}`))
-      == refusal(`"items[0].name": must be one line of text, and not blank`)
+      == refusal(`"items[0].name": must be one line of text that starts with a visible character`)
     saw = `{"name": "Saw", "source": "offer"}`
     expect run_command("", input: with_items("{saw}, {saw}"))
       == refusal(`two items are named "Saw"`)

@@ -1,12 +1,22 @@
 // What equipment can need, what can be provided, and when the one meets the other.
 import json { Json }
+import unicode
 
-// Names are printed in reports, where a line break could pass for another verdict.
-pub type Name = Text where is_name(it), "must be one line of text, and not blank"
+// Names are printed in reports, where a line break could pass for another verdict, and a verdict
+// that starts with a space for a line about the one above.
+pub type Name = Text
+  where is_name(it), "must be one line of text that starts with a visible character"
 
 fn is_name(text: Str) -> Bool {
-  not text.is_blank() and not text.chars.any(char => char.is_unsafe_to_print())
+  first = text.chars.first() else return false
+  not is_gap(first)
+    and not unicode.is_default_ignorable(first)
+    and not text.chars.any(char => char.is_unsafe_to_print())
 }
+
+const empty_braille_cell = '\u{2800}'
+
+fn is_gap(char: Char) -> Bool { char.is_space() or char == empty_braille_cell }
 
 pub type Positive = Int where it >= 1
 pub type Hertz = Int where it >= 0  // Direct current is 0.

@@ -1,5 +1,3 @@
-import unicode
-
 fn wall() -> PowerOutlet {
   PowerOutlet { volts: 230, hertz: 50, watts: 2000, connector: "G" }
 }
@@ -51,11 +49,8 @@ fn chars_with(property: Str) -> List<Char> {
 }
 
 test "a name can't start with any character that leaves no mark" {
-  empty_braille_cell = '\u{2800}'
   unseen = chars_with("White_Space") + chars_with("Default_Ignorable_Code_Point")
-  for char in unseen + [empty_braille_cell] {
-    expect not is_name("{char}") and not is_name("{char}Saw")
-  }
+  for char in unseen + ['\u{2800}'] { expect not is_name("{char}") and not is_name("{char}Saw") }
 }
 
 test "a name may be in any script, and have joiners and spaces after its start" {
