@@ -85,3 +85,26 @@ test "an offer's verdict can't be nameless, or pass for a line about the offer a
     expect run_command("", input: with_items("{drill}, {other}")).exit_code == 2
   })
 }
+
+test "two offers that print alike aren't given two verdicts" with scenarios {
+  saws = `
+    {"name": "Saw", "source": "offer"},
+    {"name": "Sa\u200bw", "source": "offer", "needs": [{"skill": "ortho"}]}
+    `
+  with_tool(() => {
+    expect run_command("", input: with_items(saws)) == refusal(`two items are named "Saw"`)
+  })
+}
+
+test "a stray space doesn't give an offer the filters that our own pump needs" with scenarios {
+  items = `
+    {"name": "Our pump", "source": "site", "uses": [{"consumable": "filter ", "units": 6}]},
+    {"name": "Pump", "source": "offer", "uses": [{"consumable": "filter", "units": 6}]},
+    {"name": "Box", "source": "site",
+     "lot": {"consumable": "filter", "units": 6, "expires": "2030-01-01"}}
+    `
+  with_tool(() => {
+    expect run_command("", input: with_items(items))
+      == refusal(`"filter" looks the same in "Our pump" and "Pump", but is typed differently`)
+  })
+}
