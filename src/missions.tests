@@ -58,3 +58,62 @@ test "refuses consumables that are half described, and a lot that's also equipme
     ..,
   }
 }
+
+// Ways to type "câble plat" that nobody could tell from it, or from each other, in a report.
+const disguises: List<Text> = [
+  "câble plat",
+  "ca\u{302}ble plat",
+  "câble plat ",
+  "câble  plat",
+  "câble\u{a0}plat",
+  "câble\u{2800}plat",
+  "câble \u{200b} plat",
+  "câ\u{ad}ble plat\u{feff}",
+  "ca\u{34f}\u{302}ble plat",
+]
+
+const plainly_different: List<Text> = ["Câble plat", "cable plat", "câbleplat", "câble plat 2"]
+
+// An item's fields, with a * at each place in turn that names something other than the item.
+const places: List<Text> = [
+  `"lot": {"consumable": "*", "units": 1, "expires": "2030-01-01"}`,
+  `"uses": [{"consumable": "*", "units": 1}]`,
+  `"provides": [{"power": {"volts": 1, "hertz": 0, "watts": 1, "connector": "*"}}]`,
+  `"provides": [{"gas": {"gas": "*", "kpa": 1, "connector": "x"}}]`,
+  `"provides": [{"gas": {"gas": "x", "kpa": 1, "connector": "*"}}]`,
+  `"provides": [{"connector": "*"}]`,
+  `"provides": [{"accessory": "*"}]`,
+  `"provides": [{"skill": "*"}]`,
+  `"needs": [{"power": {"volts": {"min": 1, "max": 1}, "hertz": [0], "watts": 1, "connector": "*"}}]`,
+  `"needs": [{"gas": {"gas": "*", "kpa": {"min": 1, "max": 1}, "connector": "x"}}]`,
+  `"needs": [{"gas": {"gas": "x", "kpa": {"min": 1, "max": 1}, "connector": "*"}}]`,
+  `"needs": [{"connector": "*"}]`,
+  `"needs": [{"accessory": "*"}]`,
+  `"needs": [{"skill": "*"}]`,
+]
+
+fn is_accepted(first: Str, second: Str) -> Bool {
+  items = `{"source": "offer", ` + first + `}, {"source": "site", ` + second + "}"
+  _ = parse(with_items(items)) catch _ { return false }
+  true
+}
+
+test "two items are accepted exactly when a reader can tell their names apart" {
+  for first in disguises {
+    for second in disguises + plainly_different {
+      expect is_accepted("\"name\": \"{first}\"", "\"name\": \"{second}\"")
+        == plainly_different.has(second)
+    }
+  }
+}
+
+test "two other names are accepted exactly when they match, or a reader can see that they don't" {
+  first_place = `"name": "A", ` + each(places)
+  second_place = `"name": "B", ` + each(places)
+  for first in disguises {
+    for second in disguises + plainly_different {
+      expect is_accepted(first_place.replace("*", first), second_place.replace("*", second))
+        == (first == second or plainly_different.has(second))
+    }
+  }
+}
