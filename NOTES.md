@@ -38,5 +38,8 @@ SPEC.md is a brief, and leaves these open. Each has the answer that the program 
 - If every chain to an offer runs short, the reason given is the shortage of the preferred one.
 - A name has to start with a visible character, and can't have control characters or marks that
   change the direction of text.
-- A mission with an unknown field, a bad name or a repeated name is refused whole. One with no
+- Two names look the same if they differ only in invisible characters, in the kind or number of
+  spaces between or after their words, or in how an accent is typed. No two items' names may look
+  the same. Any two other names that look the same have to be typed alike.
+- A mission with an unknown field, or a name that breaks these rules, is refused whole. One with no
   offers has an empty report.

@@ -36,7 +36,7 @@ An item is a machine, an adapter, a wall socket, a person or a lot of consumable
 
 | Field | Meaning |
 |-|-|
-| `name` | No two items may have the same one. |
+| `name` | No two items may have the same one, or ones that look the same. |
 | `source` | `site`, `shipment` (already packed), `offer` (to be screened) or `catalog` (could be bought or arranged). |
 | `needs` | What it must have in order to work. |
 | `provides` | What it gives to other items, once it works. |

@@ -3,7 +3,7 @@ import cli
 import io
 import json
 import system
-import ./missions { Mission, RepeatedName }
+import ./missions { LookAlike, Mission, RepeatedName }
 import ./report
 import ./screening
 
@@ -33,6 +33,10 @@ fn main() -> u8 {
       io.Error(problem) => complain(bad_input, "{problem}")
       json.Error(problem) => complain(bad_input, "{problem}")
       RepeatedName(repeat) => complain(bad_input, "two items are named \"{repeat.name}\"")
+      LookAlike(pair) => {
+        items = "\"{pair.first_item}\" and \"{pair.second_item}\""
+        complain(bad_input, "\"{pair.name}\" looks the same in {items}, but is typed differently")
+      }
     }
   }
 

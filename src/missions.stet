@@ -1,7 +1,7 @@
 // A mission as its logistics team describes it: the trip, and every item that could play a part.
 import json { Json }
 import time { Date }
-import ./supplies { Name, Need, Positive, Supply }
+import ./supplies { Name, Need, Positive, Supply, appearance }
 
 // Consumables have to last until `required_date`, or until `end` if there's none.
 pub data Trip { start: Date, end: Date, required_date: Date? = none }
@@ -41,21 +41,61 @@ pub data Item {
 
 // The rest of the library refers to an item by its position in `items`.
 pub data Mission { trip: Trip, items: List<Item> }
+  where repeated_name(items) is none, "two items have the same name",
+    look_alike(items) is none, "two names look the same, but are typed differently"
 
-pub Mission is Json
+// A mission whose names have yet to be checked. Only this is Json, so `parse` can't be bypassed.
+data Draft { trip: Trip, items: List<Item> }
 
+Draft is Json
+
+// A report couldn't tell these items apart.
 pub data RepeatedName { name: Text }
 
+// Two items spell a name so that it doesn't match, and nobody could see why.
+pub data LookAlike { name: Text, first_item: Text, second_item: Text }
+
 // Reads a mission from JSON. An unknown field is refused, since a misspelled "needs" would
-// otherwise make its item look usable. So is a repeated name, which a report couldn't tell apart.
+// otherwise make its item look usable.
 pub fn parse(source: [u8]) -> Mission {
-  mission = json.decode_strict<Mission>(source)
-  var names = Set<Text>()
-  for item in mission.items {
-    if not names.add(item.name) { fail RepeatedName { name: item.name } }
+  Draft { trip, items } = json.decode_strict<Draft>(source)
+  if repeated_name(items) is some(repeat) { fail repeat }
+  if look_alike(items) is some(pair) { fail pair }
+  Mission { trip, items }
+}
+
+fn repeated_name(items: [Item]) -> RepeatedName? {
+  var seen = Set<Text>()
+  for item in items {
+    name = appearance(item.name)
+    if not seen.add(name) { return RepeatedName { name } }
   }
 
-  mission
+  none
+}
+
+fn look_alike(items: [Item]) -> LookAlike? {
+  var first_uses = Map<Text, (Name, Size)>()
+  for id, item in items {
+    for spelling in item.names_mentioned() {
+      name = appearance(spelling)
+      (first_spelling, first) = first_uses.get_or_insert(name, (spelling, id))
+      if spelling != first_spelling {
+        return LookAlike { name, first_item: items[first].name, second_item: item.name }
+      }
+    }
+  }
+
+  none
+}
+
+// The connectors, gases, accessories, skills and consumables that it has to do with.
+fn Item.names_mentioned(self) -> List<Name> {
+  var names = @provides.flat_map(supply => supply.names())
+    + @needs.flat_map(need => need.names())
+    + @uses.map(usage => usage.consumable)
+  if @lot is some(lot) { names.push(lot.consumable) }
+  names
 }
 
 pub fn Item.meets(self, need: Need) -> Bool {

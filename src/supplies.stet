@@ -18,6 +18,19 @@ const empty_braille_cell = '\u{2800}'
 
 fn is_gap(char: Char) -> Bool { char.is_space() or char == empty_braille_cell }
 
+// What a reader sees of a name: not its invisible characters, the kind or number of its spaces, or
+// how its accents were typed.
+pub fn appearance(name: Str) -> Text {
+  var visible = ""
+  for char in name.chars {
+    if not unicode.is_default_ignorable(char) {
+      visible.push_char(if is_gap(char) { ' ' } else { char })
+    }
+  }
+
+  unicode.nfc(visible.words().list().join(" "))
+}
+
 pub type Positive = Int where it >= 1
 pub type Hertz = Int where it >= 0  // Direct current is 0.
 
@@ -44,6 +57,22 @@ pub type Need = power(PowerNeed) | gas(GasNeed) | connector(Name) | accessory(Na
 
 pub Supply is Json
 pub Need is Json
+
+pub fn Supply.names(self) -> List<Name> {
+  match self {
+    :power(outlet) => [outlet.connector]
+    :gas(outlet) => [outlet.gas, outlet.connector]
+    :connector(name) | :accessory(name) | :skill(name) => [name]
+  }
+}
+
+pub fn Need.names(self) -> List<Name> {
+  match self {
+    :power(need) => [need.connector]
+    :gas(need) => [need.gas, need.connector]
+    :connector(name) | :accessory(name) | :skill(name) => [name]
+  }
+}
 
 pub fn Supply.meets(self, need: Need) -> Bool {
   // Nothing is plugged into a supply of another kind, or one that it isn't rated for.
