@@ -1,6 +1,7 @@
 #!/bin/sh
 set -e
 # Adds the library to a new project, as a user would, and runs the example in README.md there.
+# Then it does the rest of what README.md says that a caller can.
 
 library=$(cd "$(dirname "$0")/.." && pwd)
 project=$(mktemp -d)
@@ -20,3 +21,35 @@ STET
 
 stet run src/main.stet > out
 echo 'Suction pump, Light cable' | diff - out
+
+cat > src/main.stet <<'STET'
+import time { Date }
+import mission/screening { Balance, Plan, Reason, Shortage, Unmet }
+import mission/screening/missions { Item, Mission, Trip, Usage }
+import mission/screening/report
+import mission/screening/supplies { Need }
+
+fn summary(reason: Reason) -> Text {
+  match reason {
+    :expired => "expired"
+    :unmet(Unmet { needed_by, .. }) => "unmet for {needed_by}"
+    :circle(ids) => "circle of {ids}"
+    :short(Shortage { balance: Balance { wanted, .. }, .. }) => "{wanted} wanted"
+  }
+}
+
+fn main() {
+  day = Date.of(2027, 3, 1) else panic("it's a date")
+  blades = Usage { consumable: "blade", units: 3 }
+  saw = Item { name: "Saw", source: :offer, needs: [Need.skill("ortho")], uses: [blades] }
+  mission = Mission { trip: Trip { start: day, end: day }, items: [saw] }
+  outcome = screening.screen(mission)
+  verdict = outcome.findings[0].verdict
+  plan: Plan = verdict.plan()
+  if verdict is :declined(reasons) { Console.print("{plan}: {reasons.map(summary).join(", ")}") }
+  Console.print(report.write(mission, outcome).lines()[0])
+}
+STET
+
+stet run src/main.stet > out
+printf '[]: unmet for [0], 3 wanted\nSaw: declined\n' | diff - out
