@@ -4,8 +4,8 @@ A library, with a small command, that decides whether medical equipment offered 
 mission would work at the host hospital. It follows chains of adapters and accessories, checks
 consumables against the trip dates, and calls each offer usable, usable with additions or declined.
 
-    stet build
-    tmp/main examples/mission.json
+    stet build src/screen/main.stet -o tmp/screen
+    tmp/screen examples/mission.json
 
 ```text
 Suction pump: usable
@@ -52,9 +52,10 @@ An item is a machine, an adapter, a wall socket, a person or a lot of consumable
 | `connector`, `accessory`, `skill` | `{"skill": "anaesthesia"}` | The same. |
 
 ## Using the library
+Add it to your project with `stet add THIS_FOLDER mission/screening`.
 ```stet
-import ./missions
-import ./screening
+import mission/screening
+import mission/screening/missions
 
 fn usable_as_they_are(mission_json: Str) -> List<Text> {
   mission = missions.parse(mission_json)
@@ -62,9 +63,11 @@ fn usable_as_they_are(mission_json: Str) -> List<Text> {
   findings.map(finding => mission.items[finding.offer].name)
 }
 ```
-You can also build a `Mission` in code, and `report.write` words the result as the command does.
-Start reading at src/screening.stet. src/plans.stet and src/stock.stet say what it means for an
-offer to work, and src/search.stet looks for a way.
+You can also build a `Mission` in code, which panics on anything that `parse` would refuse, and
+`report.write` words the result as the command does.
+
+The four modules at the top are public. Start reading at screening.stet. src/plans.stet and
+src/stock.stet say what it means for an offer to work, and src/search.stet looks for a way.
 
 ## How sure it is
 A *plan* for an offer is a list of items that ends with the offer. It *works* when:
@@ -95,7 +98,7 @@ which shows that one offer can do without another.
 
 The proofs start from a `Mission` and end at a `Screening`, so they don't cover reading the JSON or
 writing the report. They don't say that the search finishes, or that it never stops at a failed
-check. The claims are on `screen` in src/screening.stet, and most of the lemmas are in src/proofs/.
+check. The claims are on `screen` in screening.stet, and most of the lemmas are in src/proofs/.
 
 **Only tested.** The tests draw 6,400 missions of up to 11 items. Half have only accessories and
 one-off use. The rest have every kind of need, daily use, required dates and consumables that are

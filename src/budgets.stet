@@ -1,7 +1,7 @@
 // The search's view of consumables, which saves it from counting the whole mission at every try.
 part proofs/budgets
 
-import ./missions { Mission }
+import ../missions { Mission }
 import ./plans
 import ./stock
 

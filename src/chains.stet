@@ -2,9 +2,9 @@
 part proofs/chains
 
 import graph
-import ./missions { Item, Mission }
+import ../missions { Item, Mission }
 import ./plans { Plan }
-import ./supplies { Need }
+import ../supplies { Need }
 
 // Items with the same need share one link, so supplies are compared with it just once.
 pub data Link { need: Need, providers: List<Size> }

@@ -1,9 +1,9 @@
 // Draws small missions at random, for the tests that compare the library with the model.
 import random { Rng }
 import time { Date }
-import ./missions { Item, Lot, Mission, Source, Trip, Usage }
+import ../missions { Item, Lot, Mission, Source, Trip, Usage }
 import ./samples { gear, lot, march, mission_of, using }
-import ./supplies { GasNeed, GasOutlet, Name, Need, PowerNeed, PowerOutlet, Span, Supply }
+import ../supplies { GasNeed, GasOutlet, Name, Need, PowerNeed, PowerOutlet, Span, Supply }
 
 const accessories: List<Text> = ["a", "b", "c"]
 const consumables: List<Name> = ["fuel", "filter"]

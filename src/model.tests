@@ -1,10 +1,10 @@
 // Compares the screening with a model that tries every set of items. The model is written from
 // SPEC.md and NOTES.md, and calls nothing of the library's.
 import ./draws { Kind }
-import ./missions { Item, Mission, Source, Trip }
-import ./screening { Finding }
+import ../missions { Item, Mission, Source, Trip }
+import ../screening { Finding }
 import ./stock { Balance, Shortage }
-import ./supplies { Need, Supply }
+import ../supplies { Need, Supply }
 
 // A set of items has a bit for each position.
 pub fn has(set: Int, id: Int) -> Bool { (set & (1 << id)) != 0 }

@@ -1,7 +1,7 @@
 // What it takes for an offer to work. A search proposes a plan, and the check here decides.
 part proofs/plans
 
-import ./missions { Item, Mission, Source, Usage }
+import ../missions { Item, Mission, Source, Usage }
 import ./stock
 
 // Positions in a mission's items, in an order in which they can be set up. The offer comes last.

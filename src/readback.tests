@@ -1,12 +1,12 @@
 // Reads the reports on drawn missions as the team would, and checks what they say.
 import ./draws { Kind }
-import ./missions { Mission }
+import ../missions { Mission }
 import ./model as models { Model, has, providers_of, set_of }
 import ./reasons { Reason }
-import ./screening { Finding }
+import ../screening { Finding }
 import ./stock { Shortage }
-import ./supplies { Need, Span }
-import ./report
+import ../supplies { Need, Span }
+import ../report
 
 // A line at the margin, and the indented lines below it.
 data Block { title: Text, lines: List<Text> = [] }

@@ -1,9 +1,9 @@
 // Says why an offer can't be made to work, even with every other offer and the whole catalog.
 import graph
 import ./chains { Chains, Progress }
-import ./missions { Mission }
+import ../missions { Mission }
 import ./stock { Shortage }
-import ./supplies { Need }
+import ../supplies { Need }
 
 // A need that nothing working meets. `providers` would meet it, but have unmet needs of their own.
 pub data Unmet { need: Need, needed_by: List<Size>, providers: List<Size> }

@@ -1,7 +1,7 @@
 // Checks on drawn missions that each reason for declining is true, and that none is left out.
 import ./draws { Kind }
 import ./model as models { Model, counts_in, has, set_of, set_where }
-import ./screening
+import ../screening
 
 // Returns the items that can't start up and that this one waits for, directly or through others.
 fn waited_for(model: Model, id: Int) -> Int {

@@ -1,7 +1,7 @@
 // Builds small missions for the other tests.
 import time { Date }
-import ./missions { Item, Lot, Mission, Source, Trip, Usage }
-import ./supplies { Name, Positive }
+import ../missions { Item, Lot, Mission, Source, Trip, Usage }
+import ../supplies { Name, Positive }
 
 pub fn march(day: Int) -> Date { Date.of(2027, 3, day) else panic("March has 31 days") }
 

@@ -4,7 +4,7 @@ part proofs/search
 
 import ./budgets { Budget, Stores }
 import ./chains { Chains }
-import ./missions { Mission, Source }
+import ../missions { Mission, Source }
 import ./plans { Plan, makes_work, works_within }
 import ./stock
 
@@ -355,8 +355,10 @@ fn Search.prices(self, branch: Branch, shelves: [Size]) -> Map<Size, i128> {
   claim are_prices_for(result, branch.pool)
   claim every id, price in result { price == @unpaid(branch, shelves, id) }
 
+  proof budgets.prices_are_positive(@stores, @mission)
   var prices = Map<Size, i128>()
   for id in branch.pool {
+    prove @unpaid(branch, shelves, id) >= 0
     prices[id] = if branch.paid.has(id) { 0 } else { @stores.cost_of_all(id, shelves) }
   }
 

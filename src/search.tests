@@ -1,8 +1,8 @@
 import random { Rng }
-import ./missions { Item }
+import ../missions { Item }
 import ./samples { gear, lot, mission_of, using }
-import ./screening
-import ./supplies { Name, Positive }
+import ../screening
+import ../supplies { Name, Positive }
 
 // There are a great many chains here, and the fuel is enough for only the shortest of them.
 test "a tangle of items that compete for fuel is screened in good time" {

@@ -1,6 +1,6 @@
 // Counts consumables against the trip's dates. Totals are i128s, so any Int is a safe quantity.
 import time
-import ./missions { Item, Mission, Trip, Usage }
+import ../missions { Item, Mission, Trip, Usage }
 
 // Whether this is a lot that expires before the required date.
 pub fn has_expired(item: Item, trip: Trip) -> Bool {

@@ -1,4 +1,4 @@
-import ./missions { Usage }
+import ../missions { Usage }
 import ./samples { gear, lot, march, mission_of, using }
 
 test "a lot counts in full if it lasts to the trip's last day, and otherwise not at all" {

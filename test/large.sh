@@ -4,6 +4,10 @@ set -e
 # Each of 2,000 machines needs an adapter from the catalog, a probe that's another offer, and
 # filters. Every fourth machine's filters expire on the trip.
 
+folder=$(mktemp -d)
+trap 'rm -rf "$folder"' EXIT
+cd "$folder"
+
 awk 'BEGIN {
   print "{\"trip\": {\"start\": \"2027-03-01\", \"end\": \"2027-03-10\"}, \"items\": ["
   item = "{\"name\": \"%s %d\", \"source\": \"%s\", %s},\n"

@@ -1,6 +1,10 @@
 #!/bin/sh
 set -e
-# Tests the output and exit codes of the built program, $PROGRAM. It runs in an empty folder.
+# Tests the output and exit codes of the built program, $PROGRAM.
+
+folder=$(mktemp -d)
+trap 'rm -rf "$folder"' EXIT
+cd "$folder"
 
 cat > mission.json <<'JSON'
 {"trip": {"start": "2027-03-01", "end": "2027-03-10"},

@@ -2,10 +2,10 @@
 import cli
 import io
 import json
+import screening
 import system
-import ./missions { LookAlike, Mission, RepeatedName }
-import ./report
-import ./screening
+import screening/missions { LookAlike, Mission, RepeatedName }
+import screening/report
 
 // Screens the equipment that a surgical mission is offered.
 data Options {

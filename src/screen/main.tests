@@ -33,7 +33,7 @@ test "bad input ends with 2, and says what's wrong" with scenarios {
   })
 }
 
-const example: Str = embed "../examples/mission.json"
+const example: Str = embed "../../examples/mission.json"
 
 test "the example mission, with every need traced" with scenarios {
   with_tool(() => {

@@ -1,4 +1,6 @@
 // A mission as its logistics team describes it: the trip, and every item that could play a part.
+pub module
+
 import json { Json }
 import time { Date }
 import ./supplies { Name, Need, Positive, Supply, appearance }
@@ -57,7 +59,7 @@ pub data LookAlike { name: Text, first_item: Text, second_item: Text }
 
 // Reads a mission from JSON. An unknown field is refused, since a misspelled "needs" would
 // otherwise make its item look usable.
-pub fn parse(source: [u8]) -> Mission {
+pub fn parse(source: [u8]) -> Mission fails LookAlike | RepeatedName | json.Error {
   Draft { trip, items } = json.decode_strict<Draft>(source)
   if repeated_name(items) is some(repeat) { fail repeat }
   if look_alike(items) is some(pair) { fail pair }
@@ -121,7 +123,21 @@ pub fn Mission.consumables_used(self, ids: [Size]) -> List<Text> {
   }
 
   var names = Set<Text>()
-  for id in ids { names.extend(@items[id].uses.map(usage => usage.consumable)) }
+  for at, id in ids {
+    for done, usage in @items[id].uses {
+      invariant every earlier in ids[..at] {
+        earlier < @items.size and every each in @items[earlier].uses { names.has(each.consumable) }
+      }
+
+      invariant every each in @items[id].uses[..done] { names.has(each.consumable) }
+      invariant every name in names {
+        any user in ids { user < @items.size and @items[user].uses_up(name) }
+      }
+
+      names.add(usage.consumable)
+    }
+  }
+
   names.keys()
 }
 

@@ -1,9 +1,18 @@
 // The library's entry point: gives a verdict on each of a mission's offers.
+pub module
+
 import ./missions { Mission }
-import ./plans { Plan, makes_work }
-import ./reasons { Reason }
-import ./search { Search }
-import ./stock { Shortage }
+import ./src/plans { makes_work }
+import ./src/reasons
+import ./src/search { Search }
+import ./src/stock
+
+// The parts of a Screening that are declared in private modules.
+pub type Plan = plans.Plan
+pub type Reason = reasons.Reason
+pub type Unmet = reasons.Unmet
+pub type Shortage = stock.Shortage
+pub type Balance = stock.Balance
 
 pub type Verdict =
   | usable(Plan)

@@ -1,5 +1,5 @@
 import ./missions { Item }
-import ./samples { gear, lot, mission_of, using }
+import ./src/samples { gear, lot, mission_of, using }
 
 fn report_on(items: [Item]) -> Text {
   mission = mission_of(items)

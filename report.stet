@@ -1,8 +1,10 @@
 // Words a screening for the logistics team.
+pub module
+
 import ./missions { Mission }
-import ./reasons { Reason, Unmet }
+import ./src/reasons { Reason, Unmet }
 import ./screening { Finding, Screening }
-import ./stock { Balance, Shortage }
+import ./src/stock { Balance, Shortage }
 import ./supplies { Need, Span }
 
 // With `shows_trace`, it also says what meets each need of an offer that isn't declined.

@@ -1,4 +1,6 @@
 // What equipment can need, what can be provided, and when the one meets the other.
+pub module
+
 import json { Json }
 import unicode
 
