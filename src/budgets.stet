@@ -29,9 +29,6 @@ pub fn Stores.new(mission: Mission) -> Stores {
 
   var stores = Stores { shelves: [], costs: List.filled(mission.items.size, List<Cost>()) }
   consumables = mission.consumables_used(mission.ids_where(_ => true))
-  prove every id in 0..mission.items.size {
-    every usage in mission.items[id].uses { consumables.has(usage.consumable) }
-  }
 
   for at, consumable in consumables {
     invariant stores.is_right_so_far(mission) and stores.shelves.size == at

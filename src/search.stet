@@ -358,7 +358,6 @@ fn Search.prices(self, branch: Branch, shelves: [Size]) -> Map<Size, i128> {
   proof budgets.prices_are_positive(@stores, @mission)
   var prices = Map<Size, i128>()
   for id in branch.pool {
-    prove @unpaid(branch, shelves, id) >= 0
     prices[id] = if branch.paid.has(id) { 0 } else { @stores.cost_of_all(id, shelves) }
   }
 

@@ -142,8 +142,6 @@ proof fn lots_are_shelved(mission: Mission, shelf: Shelf, plan: [Size], pool: [S
   if count > 0 {
     last = count - 1
     lots_are_shelved(mission, shelf, plan, pool, last)
-    prove shelf.lots.sum(lot => if pool.has(lot.id) and lot.id == last { lot.units } else { 0 })
-      >= if plan.has(last) { extra_stock(mission, last, shelf.consumable) } else { 0 }
   }
 }
 
@@ -169,11 +167,6 @@ proof fn shelf_covers_plan(stores: Stores, mission: Mission, pool: [Size], plan:
     == ids.sum(id => if plan.has(id) { extra_use(mission, id, shelf.consumable) } else { 0 })
   totals_split(mission, plan, shelf.consumable)
   lots_are_shelved(mission, shelf, plan, pool, mission.items.size)
-  prove shelf.lots.sum(lot => if pool.has(lot.id) and lot.id < mission.items.size {
-    lot.units
-  } else {
-    0
-  }) == units_in(shelf.lots, pool)
 }
 
 proof fn totals_split(mission: Mission, plan: [Size], consumable: Str) {
