@@ -10,7 +10,19 @@ SPEC.md is a brief, and leaves these open. Each has the answer that the program 
   one taken, so that the team can choose. The report says what runs short if they take them all.
 - **Can equipment be shared?** Yes. Only consumables are used up. One socket, adapter, accessory or
   person may serve any number of items, and a supply's watts are compared with each item's draw,
-  not with their total.
+  not with their total. That goes even within one offer's chain: a tower of 800 W is usable with
+  its light of 800 W on a supply of 900 W, and one probe meets a need that's listed twice. Adding
+  up the loads would be safer, but takes knowing which items run at the same time.
+- **Does a load pass through an adapter?** No. An adapter draws and gives just what it lists. If it
+  lists a draw of 1 W, it runs a 2,000 W autoclave from a 500 W socket. If it lists its full
+  2,000 W, a 100 W lamp behind it is declined on that socket. Passing loads on would get both right.
+- **Should equipment of ours that can't work keep its consumables?** It does, in case it's mended,
+  and so an offer can be declined for want of them.
+- **Should a near miss in spelling be refused?** Only one that can't be seen is. If our own pump
+  uses "Filter" and the lot is of "filter", none is set aside, an offer may be given them all, and
+  nothing warns that our pump has none. The report could list our own equipment that runs short.
+- **Should the search give up after a time?** It never does, since SPEC.md has no verdict for
+  "undecided". So one hard offer holds up the whole report (see Speed in README.md).
 
 ## Rules that must always hold
 1. Nothing is called usable unless every need traces to something on site or in the shipment. If
@@ -30,11 +42,14 @@ SPEC.md is a brief, and leaves these open. Each has the answer that the program 
 - A lot has no needs of its own, and is added whole. Consumables that come with a machine are a
   separate offer. An offered lot is usable if it's in date, even if nothing uses it.
 - Names of connectors, gases, accessories, skills and consumables match only if spelled exactly alike.
+- Ratings are whole numbers, so a mission with a 3.7 V battery is refused.
 - An adapter provides just what it lists. Nothing passes through, so a transformer names its frequency.
 - Additions come from other offers before the catalog. None can be dropped, but a different and
   shorter list may exist.
 - Needing one of several offers, or an offer that the catalog could replace, isn't "only working
   together". Two offers that each need the other are a circle, and are both declined.
+- The warning about taking every offer counts just the listed additions. Two offers may list the
+  same lot and be called short, though the catalog has a second.
 - If every chain to an offer runs short, the reason given is the shortage of the preferred one.
 - A name has to start with a visible character, and can't have control characters or marks that
   change the direction of text.

@@ -25,7 +25,8 @@ Only work together:
 ```
 
 `--trace` also shows what meets each need. With no file, the command reads standard input. It exits
-with 0 whatever the verdicts are, 2 for bad input, and 3 if the report couldn't be written.
+with 0 whatever the verdicts are, 2 for bad input, and 3 if the report couldn't be written. If its
+reader closes the pipe, it ends by SIGPIPE, like other commands.
 
 ## Describing a mission
 A mission is JSON, with a `trip` and a list of `items`, as in
@@ -109,9 +110,14 @@ listed twice. A model that tries every set of items checks the verdicts on them 
 - The printed verdicts, additions, reasons and notes say what the screening found, and each line of
   `--trace` is true.
 
-Reading the JSON, the command's exit codes, and which chain's shortage is given when they all run
-short are tested by examples.
+Reading the JSON, refusing names that look the same, the command's exit codes, using the library
+from another project, and which chain's shortage is given when they all run short are tested by
+examples. That plentiful consumables don't slow the search is tested on drawn missions of about 100
+items.
 
-**Speed.** A generated mission of 500 items takes about 30 ms, and one of 5,000 about a second. The
-search is exact, so it can take far longer if thousands of interchangeable items compete for scarce
-consumables, or if a single chain has hundreds of additions (a minute for 1,000).
+**Speed.** A generated mission of 500 items takes about 30 ms, and one of 5,000 about a second. But
+the search is exact and has no time limit, so even a small mission can take far longer:
+- If an offer has many needs, and their providers compete for two or more scarce consumables, each
+  further need can double the time. With two providers each, 20 such needs can take 4 seconds, and
+  24 (52 items in all) over a minute.
+- A chain of 1,000 offers, each of which needs the next, takes most of a minute.

@@ -205,8 +205,8 @@ type Exploration = chain(Plan) | smaller(List<Branch>)
 // The preferred chain usually fits the whole budget. If it doesn't, this finds some items of which
 // every plan needs one, and makes a branch that pays for each.
 //
-// `scarce` has the shelves that some chain has run short of so far, and only those are haggled
-// over. The others would multiply the branches, and their plenty would hide a shortage of the rest.
+// `scarce` has the shelves that some chain has run short of so far, and only those are paid for.
+// The others would multiply the branches, and their plenty would hide a shortage of the rest.
 fn Search.explore(
   self,
   branch: Branch,
