@@ -1,4 +1,4 @@
-import ./missions { Item }
+import ./missions { Item, Usage }
 import ./src/samples { gear, lot, mission_of, using }
 
 fn report_on(items: [Item]) -> Text {
@@ -104,6 +104,21 @@ test "warns of offers that count on the same stock, leaving out any that's decli
 
     If every usable offer is taken:
       not enough filter for Pump, Suction: 11 needed, 10 in date
+
+    """
+}
+
+test "warns that our own equipment runs short, though an offer is given a lot that's named alike" {
+  daily = [Usage { consumable: "Filter", per_day: 2 }, Usage { consumable: "filter", per_day: 2 }]
+  expect report_on([
+    Item { name: "Our pump", source: :shipment, uses: [daily[0]] },
+    lot("Filters", :shipment, 20, "filter"),
+    Item { name: "Suction", source: :offer, uses: [daily[1]] },
+  ]) == """
+    Suction: usable
+
+    Our own equipment runs short:
+      not enough Filter for Our pump: 20 needed, 0 in date
 
     """
 }
