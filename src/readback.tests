@@ -156,6 +156,20 @@ fn expect_trace(mission: Mission, lines: [Text], plan: [Size]) {
   expect lines[at..].sorted() == expected.sorted()
 }
 
+// What the model finds short among the items in hand, in the order that they first use it.
+fn own_shortage_lines(mission: Mission) -> List<Text> {
+  model = Model(mission)
+  short = model.shortages(model.in_hand)
+  ours = mission.items.filter(item => item.source is :site | :shipment)
+  Set.of(ours.flat_map(item => item.uses.map(usage => usage.consumable))).filter_map(consumable => {
+    count = try short.get(consumable)
+    users =
+      ours.filter(item => has(count.users, id_of(mission, item.name))).map(item => "{item.name}")
+    counts = count_words(mission, count.wanted, count.in_date, count.expired)
+    "not enough {consumable} for {users.join(", ")}: {counts}"
+  })
+}
+
 fn expect_faithful_report(mission: Mission) {
   outcome = screening.screen(mission)
   blocks = blocks_in(report.write(mission, outcome))
@@ -186,7 +200,13 @@ fn expect_faithful_report(mission: Mission) {
     for at, shortage in outcome.shortages { expect_shortage(mission, block.lines[at], shortage) }
   }
 
-  expect notes == []
+  own = own_shortage_lines(mission)
+  expect notes
+    == if own == [] {
+      []
+    } else {
+      [Block { title: "Our own equipment runs short:", lines: own }]
+    }
 }
 
 test "the report says what the screening found, and its trace is true" {
