@@ -18,9 +18,6 @@ SPEC.md is a brief, and leaves these open. Each has the answer that the program 
   2,000 W, a 100 W lamp behind it is declined on that socket. Passing loads on would get both right.
 - **Should equipment of ours that can't work keep its consumables?** It does, in case it's mended,
   and so an offer can be declined for want of them.
-- **Should a near miss in spelling be refused?** Only one that can't be seen is. If our own pump
-  uses "Filter" and the lot is of "filter", none is set aside, an offer may be given them all, and
-  nothing warns that our pump has none. The report could list our own equipment that runs short.
 - **Should the search give up after a time?** It never does, since SPEC.md has no verdict for
   "undecided". So one hard offer holds up the whole report (see Speed in README.md).
 
@@ -56,5 +53,6 @@ SPEC.md is a brief, and leaves these open. Each has the answer that the program 
 - Two names look the same if they differ only in invisible characters, in the kind or number of
   spaces between or after their words, or in how an accent is typed. No two items' names may look
   the same. Any two other names that look the same have to be typed alike.
-- A mission with an unknown field, or a name that breaks these rules, is refused whole. One with no
-  offers has an empty report.
+- A mission with an unknown field, or a name that breaks these rules, is refused whole.
+- Our own equipment's shortages are in order of its first use of each consumable. With no offers,
+  the report has only that section, after its usual blank line, or else is empty.

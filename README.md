@@ -24,6 +24,9 @@ Only work together:
   Laparoscope can't work without Light cable
 ```
 
+If the equipment on site and in the shipment uses more of a consumable than is in date there, the
+report ends with a section "Our own equipment runs short". That changes no verdict.
+
 `--trace` also shows what meets each need. With no file, the command reads standard input. It exits
 with 0 whatever the verdicts are, 2 for bad input, and 3 if the report couldn't be written. If its
 reader closes the pipe, it ends by SIGPIPE, like other commands.

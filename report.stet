@@ -24,6 +24,8 @@ pub fn write(mission: Mission, outcome: Screening, shows_trace: Bool = false) ->
   lines += section("Only work together", together)
   shortages = outcome.shortages.map(shortage => shortage_text(mission, shortage))
   lines += section("If every usable offer is taken", shortages)
+  own_shortages = outcome.own_shortages.map(shortage => shortage_text(mission, shortage))
+  lines += section("Our own equipment runs short", own_shortages)
   lines.map(line => "{line}\n").join("")
 }
 

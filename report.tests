@@ -66,6 +66,9 @@ test "a shortage counts our own use, the catalog and what expires" {
     Old filters: declined
       expires before 2027-03-10
 
+    Our own equipment runs short:
+      not enough filter for Our pump: 2 needed, 0 in date
+
     """
 }
 
@@ -76,6 +79,9 @@ test "if every chain runs short, the reason is the preferred one's" {
     using(gear("Our generator", :site, provides: "mains"), 8, "diesel"),
   ]) == """
     Heater: declined
+      not enough diesel for Our generator: 8 needed, 0 in date
+
+    Our own equipment runs short:
       not enough diesel for Our generator: 8 needed, 0 in date
 
     """
@@ -119,6 +125,23 @@ test "warns that our own equipment runs short, though an offer is given a lot th
 
     Our own equipment runs short:
       not enough Filter for Our pump: 20 needed, 0 in date
+
+    """
+}
+
+test "our own shortages are given even if there are no offers, in order of first use" {
+  expect report_on([
+    using(gear("Spare saw", :catalog), 1, "blade"),
+    using(using(gear("Our pump", :site), 2, "filter"), 1, "glove"),
+    using(using(gear("Our saw", :shipment), 3, "blade"), 1, "filter"),
+    lot("Gloves", :site, 1, "glove"),
+    lot("Old blades", :shipment, 9, "blade", expires: 9),
+    lot("New blades", :catalog, 9, "blade"),
+  ]) == """
+
+    Our own equipment runs short:
+      not enough filter for Our pump, Our saw: 3 needed, 0 in date
+      not enough blade for Our saw: 3 needed, 0 in date, 9 expiring before 2027-03-10
 
     """
 }

@@ -24,8 +24,12 @@ pub data Finding { offer: Size, verdict: Verdict, only_with: List<Size> = [] }
 
 // There's a finding for each offer, in the mission's order. Each is judged as if it were the only
 // one taken, so `shortages` says what runs out if all that aren't declined are, with their
-// additions.
-pub data Screening { findings: List<Finding>, shortages: List<Shortage> }
+// additions. `own_shortages` says what the equipment in hand runs out of, with nothing added.
+pub data Screening {
+  findings: List<Finding>,
+  shortages: List<Shortage>,
+  own_shortages: List<Shortage>,
+}
 
 // Returns the items that make the offer work, which are none if it's declined.
 pub fn Verdict.plan(self) -> Plan {
@@ -98,6 +102,11 @@ pub fn screen(mission: Mission) -> Screening {
     result.shortages,
   )
 
+  // The warning about our own equipment is about just what's on site or in the shipment.
+  spec ours =
+    range_list(0, mission.items.size).filter(id => mission.items[id].source is :site | :shipment)
+  claim stock.are_the_shortages(mission, ours, result.own_shortages)
+
   planner = Search(mission)
   var findings = List<Finding>()
   for offer, item in mission.items {
@@ -108,7 +117,11 @@ pub fn screen(mission: Mission) -> Screening {
   taken = Set.of(listed).keys()
   shortages = stock.shortages(mission, taken)
   proof stock.only_members_matter(mission, taken, listed, shortages)
-  Screening { findings, shortages }
+
+  in_hand = mission.ids_where(item => item.source.is_in_hand)
+  own_shortages = stock.shortages(mission, in_hand)
+  proof stock.only_members_matter(mission, in_hand, ours, own_shortages)
+  Screening { findings, shortages, own_shortages }
 }
 
 fn judge(planner: Search, offer: Size) -> Finding {
