@@ -31,6 +31,15 @@ test "reads a required date and both kinds of use" {
   expect mission.items[0].uses == [Usage { consumable: "blade", units: 3, per_day: 2 }]
 }
 
+test "a power need may draw nothing, but not less, and an outlet has to give something" {
+  need = `"needs": [{"power": {"volts": {"min": 1, "max": 1}, "hertz": [0], "watts": *, "connector": "G"}}]`
+  outlet = `"provides": [{"power": {"volts": 1, "hertz": 0, "watts": *, "connector": "G"}}]`
+  (fields, least) = each((need, 0), (outlet, 1))
+  adapter = with_items(`{"name": "Adapter", "source": "offer", ` + fields + "}")
+  expect parse(adapter.replace("*", "{least}")).items.size == 1
+  expect parse(adapter.replace("*", "{least - 1}")) fails json.Error { .. }
+}
+
 test "refuses two items with one name" {
   items = `{"name": "Saw", "source": "offer"}, {"name": "Saw", "source": "site"}`
   expect parse(with_items(items)) fails RepeatedName { name: "Saw" }

@@ -34,6 +34,7 @@ pub fn appearance(name: Str) -> Text {
 }
 
 pub type Positive = Int where it >= 1
+pub type Watts = Int where it >= 0
 pub type Hertz = Int where it >= 0  // Direct current is 0.
 
 // The ratings that an item tolerates, including both ends.
@@ -43,7 +44,8 @@ pub data Span { min: Positive, max: Positive } where min <= max, "min is above m
 pub data PowerOutlet { volts: Positive, hertz: Hertz, watts: Positive, connector: Name }
 pub data GasOutlet { gas: Name, kpa: Positive, connector: Name }
 
-pub data PowerNeed { volts: Span, hertz: List<Hertz>, watts: Positive, connector: Name }
+// `watts` is the item's own draw, without what's plugged into it. A plain plug adapter's is 0.
+pub data PowerNeed { volts: Span, hertz: List<Hertz>, watts: Watts, connector: Name }
   where not hertz.is_empty(), "hertz must list a frequency"
 
 pub data GasNeed { gas: Name, kpa: Span, connector: Name }

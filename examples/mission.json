@@ -11,10 +11,10 @@
      "lot": {"consumable": "breathing circuit", "units": 200, "expires": "2027-03-05"}},
 
     {"name": "Transformer", "source": "shipment",
-     "needs": [{"power": {"volts": {"min": 220, "max": 240}, "hertz": [50], "watts": 1000, "connector": "type F"}}],
+     "needs": [{"power": {"volts": {"min": 220, "max": 240}, "hertz": [50], "watts": 100, "connector": "type F"}}],
      "provides": [{"power": {"volts": 120, "hertz": 50, "watts": 900, "connector": "type B"}}]},
     {"name": "Plug adapter", "source": "shipment",
-     "needs": [{"power": {"volts": {"min": 230, "max": 230}, "hertz": [50], "watts": 2000, "connector": "type G"}}],
+     "needs": [{"power": {"volts": {"min": 230, "max": 230}, "hertz": [50], "watts": 0, "connector": "type G"}}],
      "provides": [{"power": {"volts": 230, "hertz": 50, "watts": 2000, "connector": "type F"}}]},
     {"name": "Packed circuits", "source": "shipment",
      "lot": {"consumable": "breathing circuit", "units": 20, "expires": "2028-06-30"}},

@@ -41,8 +41,8 @@ test "the example mission, with every need traced" with scenarios {
       stdout: """
         Suction pump: usable
           Suction pump gets power (110-127 V, 50 Hz or 60 Hz, 200 W, type B) from Transformer (shipment)
-          Transformer gets power (220-240 V, 50 Hz, 1000 W, type F) from Plug adapter (shipment)
-          Plug adapter gets power (230 V, 50 Hz, 2000 W, type G) from Theatre sockets (site)
+          Transformer gets power (220-240 V, 50 Hz, 100 W, type F) from Plug adapter (shipment)
+          Plug adapter gets power (230 V, 50 Hz, 0 W, type G) from Theatre sockets (site)
         Ventilator: usable with additions
           add Box of circuits (catalog)
           add Regulator (catalog)
