@@ -1,7 +1,7 @@
 // Builds small missions for the other tests.
 import time { Date }
 import ../missions { Item, Lot, Mission, Source, Trip, Usage }
-import ../supplies { Name, Positive }
+import ../supplies { Name, Need, Positive, PowerNeed, PowerOutlet, Span, Watts }
 
 pub fn march(day: Int) -> Date { Date.of(2027, 3, day) else panic("March has 31 days") }
 
@@ -27,6 +27,20 @@ pub fn gear(name: Name, source: Source, provides: Str = "", needs: Str = "") -> 
 pub fn using(take item: Item, units: Positive, consumable: Name) -> Item {
   Item { ..item, uses: item.uses + [Usage { consumable, units }] }
 }
+
+// Adds an outlet that gives 230 V at 50 Hz.
+pub fn giving(take item: Item, watts: Positive, connector: Name = "type G") -> Item {
+  outlet = PowerOutlet { volts: 230, hertz: 50, watts, connector }
+  Item { ..item, provides: item.provides + [:power(outlet)] }
+}
+
+// Adds a need for 220-240 V at 50 Hz, before the item's other needs.
+pub fn drawing(take item: Item, watts: Watts, connector: Name = "type G") -> Item {
+  need = PowerNeed { volts: Span { min: 220, max: 240 }, hertz: [50], watts, connector }
+  Item { ..item, needs: [Need.power(need)] + item.needs }
+}
+
+pub fn socket(name: Name, watts: Positive) -> Item { giving(gear(name, :site), watts) }
 
 // `expires` is a day in March.
 pub fn lot(

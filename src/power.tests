@@ -1,0 +1,130 @@
+// Reads the reports on missions whose outlets could be overloaded.
+import ../missions { Item, Source, Usage }
+import ../report
+import ./samples { drawing, gear, giving, lot, mission_of, socket }
+import ../screening
+import ../supplies { Watts }
+
+fn report_on(items: [Item], shows_trace: Bool = false) -> Text {
+  mission = mission_of(items)
+  report.write(mission, screening.screen(mission), shows_trace)
+}
+
+fn tower() -> Item { drawing(gear("Tower", :offer, needs: "light"), 800) }
+
+fn light(source: Source = :offer, watts: Watts = 800) -> Item {
+  drawing(gear("Light", source, provides: "light"), watts)
+}
+
+test "the loads on an outlet are added up" {
+  expect report_on([socket("Socket", 900), tower(), light()]) == """
+    Tower: declined
+      not enough power from Socket for Tower, Light: 1600 W needed, 900 W provided
+    Light: usable
+
+    """
+}
+
+test "a load may equal its outlet's watts" {
+  expect report_on([socket("Socket", 1600), tower(), light()]) == """
+    Tower: usable with additions
+      add Light (offer)
+    Light: usable
+
+    Only work together:
+      Tower can't work without Light
+
+    """
+}
+
+test "a load passes through an adapter" {
+  adapter = giving(gear("Plug adapter", :shipment), 2000, "type F")
+  offers: List<Item> = [
+    drawing(gear("Autoclave", :offer), 2000, "type F"),
+    drawing(gear("Lamp", :offer), 100, "type F"),
+  ]
+
+  expect report_on([socket("Socket", 500), drawing(adapter, 1)] + offers) == """
+    Autoclave: declined
+      not enough power from Socket for Plug adapter: 2001 W needed, 500 W provided
+    Lamp: usable
+
+    """
+  expect report_on([socket("Socket", 2000), drawing(adapter, 0)] + offers)
+    == "Autoclave: usable\nLamp: usable\n"
+}
+
+test "another outlet is used where that makes the offer work, and the trace names it" {
+  items = [socket("Socket", 900), socket("Spare socket", 500), tower(), light(:shipment, 300)]
+  expect report_on(items, shows_trace: true) == """
+    Tower: usable
+      Tower gets power (220-240 V, 50 Hz, 800 W, type G) from Socket (site)
+      Tower gets accessory "light" from Light (shipment)
+      Light gets power (220-240 V, 50 Hz, 300 W, type G) from Spare socket (site)
+
+    """
+}
+
+test "another outlet is added where that makes the offer work" {
+  inverter = giving(gear("Inverter", :offer), 800)
+  expect report_on([socket("Socket", 900), tower(), light(), inverter]) == """
+    Tower: usable with additions
+      add Light (offer)
+      add Inverter (offer)
+    Light: usable
+    Inverter: usable
+
+    Only work together:
+      Tower can't work without Light, Inverter
+
+    """
+}
+
+test "an item that serves two others counts once, and one outside the plan doesn't count" {
+  items: List<Item> = [
+    drawing(gear("Theatre lights", :site), 600),
+    drawing(gear("Compressor", :shipment, provides: "air"), 400),
+    gear("Handpiece", :shipment, provides: "handpiece", needs: "air"),
+    drawing(gear("Drill", :offer, needs: "air handpiece"), 600),
+  ]
+
+  expect report_on([socket("Socket", 1000)] + items) == "Drill: usable\n"
+  expect report_on([socket("Socket", 999)] + items) == """
+    Drill: declined
+      not enough power from Socket for Compressor, Drill: 1000 W needed, 999 W provided
+
+    """
+}
+
+test "a need is never split between outlets" {
+  warmer = drawing(gear("Warmer", :offer), 800)
+  expect report_on([socket("Socket", 500), socket("Other socket", 500), warmer]) == """
+    Warmer: declined
+      Warmer needs power (220-240 V, 50 Hz, 800 W, type G), which nothing provides
+
+    """
+}
+
+test "fuel is added for a generator that has to take some of the load" {
+  diesel = Usage { consumable: "diesel", per_day: 10 }
+  expect report_on([
+    socket("Socket", 900),
+    tower(),
+    light(),
+    giving(Item { name: "Generator", source: :site, uses: [diesel] }, 800),
+    lot("Tank", :site, 50, "diesel"),
+    lot("Drum", :catalog, 50, "diesel"),
+  ]) == """
+    Tower: usable with additions
+      add Drum (catalog)
+      add Light (offer)
+    Light: usable
+
+    Only work together:
+      Tower can't work without Light
+
+    Our own equipment runs short:
+      not enough diesel for Generator: 100 needed, 50 in date
+
+    """
+}
