@@ -1,25 +1,7 @@
 # Notes
 
 ## Open questions
-SPEC.md is a brief, and leaves these open. Each has the answer that the program gives today.
-
-- **Is another offer "in the shipment"?** No, since the team may not take it. The shipment is what
-  is packed already. An offer that relies on another is usable with additions, and lists it.
-- **What is the "required date"?** The trip's last day, unless the mission sets a later one.
-- **Who gets a consumable that several offers want?** Each offer is judged as if it were the only
-  one taken, so that the team can choose. The report says what runs short if they take them all.
-- **Can equipment be shared?** Yes. Only consumables are used up. One socket, adapter, accessory or
-  person may serve any number of items, and a supply's watts are compared with each item's draw,
-  not with their total. That goes even within one offer's chain: a tower of 800 W is usable with
-  its light of 800 W on a supply of 900 W, and one probe meets a need that's listed twice. Adding
-  up the loads would be safer, but takes knowing which items run at the same time.
-- **Does a load pass through an adapter?** No. An adapter draws and gives just what it lists. If it
-  lists a draw of 1 W, it runs a 2,000 W autoclave from a 500 W socket. If it lists its full
-  2,000 W, a 100 W lamp behind it is declined on that socket. Passing loads on would get both right.
-- **Should equipment of ours that can't work keep its consumables?** It does, in case it's mended,
-  and so an offer can be declined for want of them.
-- **Should the search give up after a time?** It never does, since SPEC.md has no verdict for
-  "undecided". So one hard offer holds up the whole report (see Speed in README.md).
+None.
 
 ## Rules that must always hold
 1. Nothing is called usable unless every need traces to something on site or in the shipment. If
@@ -30,24 +12,43 @@ SPEC.md is a brief, and leaves these open. Each has the answer that the program 
 5. We never turn down an offer that could have been made to work.
 6. We're never told to add something that the offer would work without.
 7. Offers are said to only work together exactly when one can't work without the other.
+8. Nothing is called usable, with or without additions, unless its plan can be plugged in with no
+   outlet overloaded. Rules 5 to 7 take "work" to mean that too.
 
 ## Other rules
+- Another offer isn't "in the shipment", since the team may not take it. An offer that relies on
+  another is usable with additions, and lists it.
+- Each offer is judged as if it were the only one taken, so that the team can choose. The report
+  says which consumables run short if they take them all.
+- Only consumables and watts are used up. One gas outlet, connector, accessory or person may serve
+  any number of items, and one probe meets a need that's listed twice.
+- An outlet is one `power` entry in an item's `provides`. Each power need in a plan is plugged into
+  exactly one outlet that meets it. A need that's listed twice draws twice, and an item that serves
+  several others counts once.
+- A power need draws its own watts, plus the loads on all of its item's outlets. If the item has
+  several power needs, each carries all of those loads. A load may equal its outlet's watts.
+- The search never gives up, and there's no verdict "undecided". So one hard offer holds up the
+  whole report.
 - A lot is good through its expiry date, and always has to give one. For goods that don't expire,
   give a far date. A lot that expires during the trip counts as zero for the whole trip.
 - Daily use counts both the first and the last day of the trip, even with a later required date.
-- Equipment on site or in the shipment has its consumables set aside, whether or not it works.
+- Equipment on site or in the shipment has its consumables set aside, whether or not it works, in
+  case it's mended. So an offer can be declined for want of them.
 - A lot has no needs of its own, and is added whole. Consumables that come with a machine are a
   separate offer. An offered lot is usable if it's in date, even if nothing uses it.
 - Names of connectors, gases, accessories, skills and consumables match only if spelled exactly alike.
+  A misspelling that can be seen, such as "Filter" for "filter", isn't refused.
 - Ratings are whole numbers, so a mission with a 3.7 V battery is refused.
-- An adapter provides just what it lists. Nothing passes through, so a transformer names its frequency.
+- An adapter provides just what it lists, so a transformer names its frequency.
 - Additions come from other offers before the catalog. None can be dropped, but a different and
   shorter list may exist.
 - Needing one of several offers, or an offer that the catalog could replace, isn't "only working
   together". Two offers that each need the other are a circle, and are both declined.
 - The warning about taking every offer counts just the listed additions. Two offers may list the
   same lot and be called short, though the catalog has a second.
-- If every chain to an offer runs short, the reason given is the shortage of the preferred one.
+- If an offer has chains but none works, the reasons are those of the preferred one, plugged in one
+  way: its overloaded outlets, in the mission's order, and then its shortages. A need that no outlet
+  meets even by its own watts is an unmet need.
 - A name has to start with a visible character, and can't have control characters or marks that
   change the direction of text.
 - Two names look the same if they differ only in invisible characters, in the kind or number of

@@ -2,8 +2,8 @@
 import random { Rng }
 import time { Date }
 import ../missions { Item, Lot, Mission, Source, Trip, Usage }
-import ./samples { gear, lot, march, mission_of, using }
-import ../supplies { GasNeed, GasOutlet, Name, Need, PowerNeed, PowerOutlet, Span, Supply }
+import ./samples { drawing, gear, giving, lot, march, mission_of, using }
+import ../supplies { GasNeed, GasOutlet, Name, Need, PowerNeed, PowerOutlet, Span, Supply, Watts }
 
 const accessories: List<Text> = ["a", "b", "c"]
 const consumables: List<Name> = ["fuel", "filter"]
@@ -223,14 +223,69 @@ fn varied_tight_mission(edit rng: Rng) -> Mission {
   Mission { trip, items }
 }
 
+fn random_connector(edit rng: Rng) -> Name {
+  if rng.chance(0.7) { "type G" } else { "type F" }
+}
+
+// Most items get one power need, some two, and some none.
+fn with_random_draws(edit rng: Rng, take item: Item, watts: [Watts]) -> Item {
+  var result = item
+  for _ in 0..pick(edit rng, [0, 1, 1, 1, 1, 2]) {
+    result = drawing(result, pick(edit rng, watts), random_connector(edit rng))
+  }
+
+  result
+}
+
+fn with_random_outlets(edit rng: Rng, take item: Item) -> Item {
+  var result = item
+  for _ in 0..pick(edit rng, [1, 1, 2]) {
+    result = giving(result, rng.between(3, 9), random_connector(edit rng))
+  }
+
+  result
+}
+
+// Machines and their accessories compete for a few watts, from sockets, adapters, extension leads
+// and generators. The numbers are so small that many loads only just fit, or only just don't.
+fn powered_mission(edit rng: Rng) -> Mission {
+  device = gear("Device", :offer, needs: pick(edit rng, ["a", "a b", "a b"]))
+  var items: List<Item> = [
+    with_random_draws(edit rng, device, [1, 2, 3, 4]),
+    with_random_outlets(edit rng, gear("Socket", :site)),
+    lot("Drum", pick(edit rng, Source.all), rng.between(1, 4), "fuel"),
+  ]
+
+  for id in 0..6 {
+    source = pick(edit rng, Source.all)
+    var item = if id < 2 or rng.chance(0.25) {
+      needs = if rng.chance(0.15) { accessories[rng.below(2)] } else { "" }
+      with_random_draws(edit rng, gear("item {id}", source, accessories[id % 2], needs), [
+        1, 2, 3, 4,
+      ])
+    } else {
+      needs = if rng.chance(0.1) { "a" } else { "" }
+      supplier = with_random_outlets(edit rng, gear("item {id}", source, needs: needs))
+      if rng.chance(0.3) { supplier } else { with_random_draws(edit rng, supplier, [0, 0, 1]) }
+    }
+
+    if rng.chance(0.25) { item = using(item, rng.between(1, 2), "fuel") }
+    items.push(item)
+  }
+
+  rng.shuffle(edit items)
+  mission_of(items)
+}
+
 pub table Kind | count: Int {
   plain        | 250
   tight        | 150
   varied       | 250
   varied_tight | 150
+  powered      | 200
 }
 
-// There are 6,400 missions in all. They come in batches, so that tests can run side by side.
+// There are 8,000 missions in all. They come in batches, so that tests can run side by side.
 pub const batches = 8
 
 pub fn batch(kind: Kind, number: Int) -> List<Mission> {
@@ -240,5 +295,6 @@ pub fn batch(kind: Kind, number: Int) -> List<Mission> {
     :tight => tight_mission(edit rng)
     :varied => varied_mission(edit rng)
     :varied_tight => varied_tight_mission(edit rng)
+    :powered => powered_mission(edit rng)
   })
 }

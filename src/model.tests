@@ -1,5 +1,5 @@
-// Compares the screening with a model that tries every set of items. The model is written from
-// SPEC.md and NOTES.md, and calls nothing of the library's.
+// Compares the screening with a model that tries every set of items, and every way to plug it in.
+// The model is written from SPEC.md and NOTES.md, and calls nothing of the library's.
 import ./draws { Kind }
 import ../missions { Item, Mission, Source, Trip }
 import ../screening { Finding }
@@ -80,8 +80,60 @@ fn total(amounts: [Int], set: Int) -> Int {
   sum
 }
 
+// An entry in an item's `provides`.
+pub data Outlet { item: Size, supply: Size, watts: Int }
+
+// A power need, and the outlets that meet it.
+data Cord { item: Size, need: Size, watts: Int, outlets: List<Outlet> }
+
+fn cords_of(items: [Item]) -> List<Cord> {
+  var cords = List<Cord>()
+  for item, user in items {
+    for need, wanted in user.needs {
+      :power(power) = wanted else continue
+      var outlets = List<Outlet>()
+      for id, provider in items {
+        for supply, given in provider.provides {
+          if given is :power(outlet) and fits(given, wanted) {
+            outlets.push(Outlet { item: id, supply, watts: outlet.watts })
+          }
+        }
+      }
+
+      cords.push(Cord { item, need, watts: power.watts, outlets })
+    }
+  }
+
+  cords
+}
+
+// A power need that's plugged in. `watts` is its item's own draw.
+pub data Plug { item: Size, need: Size, watts: Int, outlet: Outlet }
+
+// The plugs can't go round in a circle.
+pub fn drawn_by(plugs: [Plug], plug: Plug) -> Int {
+  plug.watts
+    + plugs.sum(other => if other.outlet.item == plug.item { drawn_by(plugs, other) } else { 0 })
+}
+
+pub fn load_on(plugs: [Plug], outlet: Outlet) -> Int {
+  plugs.sum(plug => if plug.outlet == outlet { drawn_by(plugs, plug) } else { 0 })
+}
+
+pub fn overloaded(plugs: [Plug]) -> List<Outlet> {
+  Set.of(plugs.map(plug => plug.outlet))
+    .keys()
+    .filter(outlet => load_on(plugs, outlet) > outlet.watts)
+}
+
 // `providers` has a set for each need of each item.
-pub data Model { in_hand: Int, out_of_date: Int, providers: List<List<Int>>, ledgers: List<Ledger> }
+pub data Model {
+  in_hand: Int,
+  out_of_date: Int,
+  providers: List<List<Int>>,
+  ledgers: List<Ledger>,
+  cords: List<Cord>,
+}
 
 pub fn Model.new(mission: Mission) -> Model {
   consumables = Set.of(mission.items.flat_map(item => item.uses.map(usage => usage.consumable)))
@@ -90,20 +142,50 @@ pub fn Model.new(mission: Mission) -> Model {
     out_of_date: set_where(mission.items, item => is_out_of_date(item, mission.trip)),
     providers: mission.items.map(item => item.needs.map(need => providers_of(need, mission.items))),
     ledgers: consumables.map(consumable => Ledger(mission, consumable)),
+    cords: cords_of(mission.items),
   }
 }
 
 // The members of the set that come to work, given nothing but each other.
-pub fn Model.started(self, set: Int) -> Int {
+pub fn Model.started(self, set: Int, plugs: [Plug] = []) -> Int {
   var working = 0, before = -1
   while working != before {
     before = working
     for id, needs in @providers {
-      if has(set, id) and needs.all(providers => (providers & working) != 0) { working |= 1 << id }
+      if has(set, id)
+          and needs.all(providers => (providers & working) != 0)
+          and plugs.all(plug => plug.item != id or has(working, plug.outlet.item)) {
+        working |= 1 << id
+      }
     }
   }
 
   working
+}
+
+// Tries the ways to plug the set's power needs into its own outlets, with no circle, until one is
+// wanted. `is_viable` may rule out a way before all of its plugs are in.
+pub fn Model.can_plug_in(
+  self,
+  set: Int,
+  is_viable: fn([Plug]) -> Bool,
+  is_wanted: fn([Plug]) -> Bool,
+) -> Bool {
+  cords = @cords.filter(cord => has(set, cord.item))
+  var pending: List<List<Plug>> = [[]]
+  while pending.pop() is some(plugs) {
+    if @started(set, plugs) != set or not is_viable(plugs) { continue }
+    cord = cords.get(plugs.size) else {
+      if is_wanted(plugs) { return true }
+      continue
+    }
+
+    for outlet in cord.outlets.filter(each => has(set, each.item)) {
+      pending.push(plugs + [Plug { item: cord.item, need: cord.need, watts: cord.watts, outlet }])
+    }
+  }
+
+  false
 }
 
 // Whether the set uses this consumable, and would run out of it on joining what's in hand.
@@ -159,6 +241,7 @@ pub fn Model.all_work(self, set: Int) -> Bool {
   (set & @out_of_date) == 0
     and @started(set) == set
     and not @ledgers.any(ledger => @runs_short(set, ledger))
+    and @can_plug_in(set, plugs => overloaded(plugs).is_empty(), _ => true)
 }
 
 pub fn Model.sets_where(self, is_wanted: fn(Int) -> Bool) -> List<Int> {

@@ -1,6 +1,7 @@
 // What it takes for an offer to work. A search proposes a plan, and the check here decides.
 part proofs/plans
 
+import ./loads
 import ../missions { Item, Mission, Source, Usage }
 import ./stock
 
@@ -37,6 +38,7 @@ pub spec fn makes_work(mission: Mission, plan: [Size], offer: Int) -> Bool {
     and plan[plan.size - 1] == offer
     and is_traced(mission, plan)
     and is_stocked(mission, plan)
+    and loads.can_be_plugged_in(mission, plan)
 }
 
 pub spec fn works_within(mission: Mission, plan: [Size], offer: Int, pool: [Size]) -> Bool {
