@@ -63,3 +63,46 @@ pub spec fn is_plugged_in(mission: Mission, plan: [Size], connections: [Connecti
 pub spec fn can_be_plugged_in(mission: Mission, plan: [Size]) -> Bool {
   any connections: List<Connection> { is_plugged_in(mission, plan, connections) }
 }
+
+// A search proposes the connections, and this check decides.
+pub fn are_sound(mission: Mission, plan: [Size], connections: [Connection]) -> Bool {
+  claim result == is_plugged_in(mission, plan, connections)
+
+  for id in plan {
+    item = mission.items.get(id) else return false
+    for need in 0..item.needs.size {
+      if not connections.any(
+        one => one.user == id and one.need == need and checks_out(mission, plan, connections, one)
+      ) {
+        return false
+      }
+    }
+
+    for at, supply in item.provides {
+      load = connections.sum(each => if each.provider == id and each.supply == at {
+        i128(each.watts)
+      } else {
+        0
+      })
+
+      if load > supply.watts() { return false }
+    }
+  }
+
+  true
+}
+
+fn checks_out(mission: Mission, plan: [Size], connections: [Connection], one: Connection) -> Bool {
+  claim result == is_right(mission, plan, connections, one)
+
+  user = mission.items.get(one.user) else return false
+  provider = mission.items.get(one.provider) else return false
+  need = user.needs.get(one.need) else return false
+  supply = provider.provides.get(one.supply) else return false
+  provider_step = plan.find(one.provider) else return false
+  if not supply.meets(need) or plan[..=provider_step].has(one.user) { return false }
+
+  :power(wanted) = need else return true
+  carried = connections.sum(each => if each.provider == one.user { i128(each.watts) } else { 0 })
+  one.watts >= carried + wanted.watts
+}
