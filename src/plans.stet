@@ -1,13 +1,16 @@
 // What it takes for an offer to work. A search proposes a plan, and the check here decides.
 part proofs/plans
 
-import ./loads
+import ./loads { Connection }
 import ../missions { Item, Mission, Source, Usage }
 import ./stock
 
 // Positions in a mission's items, in an order in which they can be set up. The offer comes last.
 // Of the lots, it lists only those that have to be added, since those in hand always count.
 pub type Plan = List<Size>
+
+// A plan, and what meets each of its needs.
+pub data Setup { plan: Plan, connections: List<Connection> }
 
 pub spec fn is_in_mission(mission: Mission, plan: [Size]) -> Bool {
   every id in plan { id < mission.items.size }

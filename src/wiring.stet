@@ -1,0 +1,108 @@
+// Looks for a way to plug an offer in, with no outlet overloaded. It leaves consumables aside.
+import ./grids { Grid, Outlet }
+import ./loads { Connection }
+import ../missions { Mission }
+import ./plans { Setup }
+import ../supplies { Watts }
+
+// Returns a setup that has only items in the pool, or none if there isn't one. It prefers the items
+// that come first in the pool.
+pub fn find(mission: Mission, pool: [Size], offer: Size) -> Setup? {
+  var pending: List<Grid> = [Grid(mission, pool, offer)]
+  while pending.pop() is some(next) {
+    var grid = next
+    if not grid.settle() { continue }
+
+    order = start_up(grid, pool)
+    match attempt(mission, grid, order, offer) {
+      :connected(connections) => {
+        plan = order.filter(id => id == offer or connections.any(each => each.provider == id))
+        return Setup { plan, connections }
+      }
+      :overloaded(wires) => {
+        doubt = first_doubt(grid, wires)
+        for is_used in [false, true] {
+          pending.push(grid.deciding(doubt.inlet, doubt.outlet, is_used))
+        }
+      }
+    }
+  }
+
+  none
+}
+
+// Puts the items that can work in an order in which each inlet has an option before it.
+fn start_up(grid: Grid, pool: [Size]) -> List<Size> {
+  var working = Set<Size>(), before = -1
+  while working.size != before {
+    before = working.size
+    for id in pool {
+      is_ready = grid.inlets.all(
+        inlet => inlet.user != id
+          or inlet.options.any(option => working.has(grid.outlets[option].owner))
+      )
+      if is_ready { working.add(id) }
+    }
+  }
+
+  working.keys()
+}
+
+data Wire { inlet: Size, outlet: Size }
+
+// The last of the wires is the one that overloaded its outlet.
+type Attempt = connected(List<Connection>) | overloaded(List<Wire>)
+
+// Gives each inlet its first option that has room. It goes back from the offer, so that an item's
+// loads are all known before it's plugged in.
+fn attempt(mission: Mission, grid: Grid, order: [Size], offer: Size) -> Attempt {
+  var rooms =
+    grid.outlets.map(outlet => mission.items[outlet.owner].provides[outlet.supply].watts())
+  var earlier = Set.of(order), carried = Map<Size, i128>.of_pairs([(offer, 0)])
+  var wires = List<Wire>(), connections = List<Connection>()
+  for user in reverse order {
+    _ = earlier.swap_remove(user)
+    load = carried.get(user) else continue
+    for at, inlet in grid.inlets {
+      if inlet.user != user { continue }
+      watts = if inlet.is_power { load + mission.items[user].needs[inlet.need].watts() } else { 0 }
+      options = inlet.options.filter(option => earlier.has(grid.outlets[option].owner))
+      outlet = options.first_where(option => watts <= rooms[option]) else options[0]
+      wires.push(Wire { inlet: at, outlet })
+      if watts > rooms[outlet] { return :overloaded(wires) }
+
+      Outlet { owner, supply, .. } = grid.outlets[outlet]
+      rooms[outlet] -= Watts(watts)
+      carried.get_or_insert(owner, 0) += watts
+      connections.push(Connection {
+        user,
+        need: inlet.need,
+        provider: owner,
+        supply,
+        watts: Watts(watts),
+      })
+    }
+  }
+
+  :connected(connections)
+}
+
+// Of the wires that led to the overload, the first that could have gone elsewhere. Trying the
+// others both ways would only multiply the work.
+fn first_doubt(grid: Grid, wires: [Wire]) -> Wire {
+  overloaded = wires[wires.size - 1].outlet
+  var users = Set<Size>(), doubt: Wire? = none
+  for wire in reverse wires {
+    inlet = grid.inlets[wire.inlet]
+    owner = grid.outlets[wire.outlet].owner
+
+    // A wire matters if it adds to the load, or brings in an item that does.
+    if wire.outlet == overloaded
+        or (users.has(owner) and (inlet.is_power or not grid.sure.has(owner))) {
+      users.add(inlet.user)
+      if inlet.options.size > 1 { doubt = wire }
+    }
+  }
+
+  doubt else panic("a settled grid has room for every wire that has only one option")
+}
