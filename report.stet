@@ -2,7 +2,7 @@
 pub module
 
 import ./missions { Mission }
-import ./src/reasons { Reason, Unmet }
+import ./src/reasons { OutletLoad, Reason, Unmet }
 import ./screening { Finding, Screening }
 import ./src/stock { Balance, Shortage }
 import ./supplies { Need, Span }
@@ -12,9 +12,7 @@ pub fn write(mission: Mission, outcome: Screening, shows_trace: Bool = false) ->
   var lines = List<Text>()
   for finding in outcome.findings {
     lines += verdict_lines(mission, finding)
-    if shows_trace {
-      lines += indented(trace_lines(mission, finding.verdict.plan()))
-    }
+    if shows_trace { lines += indented(trace_lines(mission, finding)) }
   }
 
   together = outcome.findings.filter(finding => not finding.only_with.is_empty()).map(finding => {
@@ -47,17 +45,14 @@ fn verdict_lines(mission: Mission, finding: Finding) -> List<Text> {
 }
 
 // Goes from the offer back to the things that need nothing.
-fn trace_lines(mission: Mission, plan: [Size]) -> List<Text> {
-  var lines = List<Text>()
-  for step, id in reverse plan {
-    item = mission.items[id]
-    for need in item.needs {
-      provider = plan[..step].first_where(earlier => mission.items[earlier].meets(need))
-        else panic("a verdict's plan has been checked")
-      lines.push("{item.name} gets {need_text(need)} from {name_and_source(mission, provider)}")
-    }
-  }
+fn trace_lines(mission: Mission, finding: Finding) -> List<Text> {
+  lines = finding.connections.map(connection => {
+    item = mission.items[connection.user]
+    provider = name_and_source(mission, connection.provider)
+    "{item.name} gets {need_text(item.needs[connection.need])} from {provider}"
+  })
 
+  plan = finding.verdict.plan()
   lines + mission.consumables_used(plan).map(consumable => {
     "{consumable}: {balance_text(mission, stock.balance(mission, plan, consumable))}"
   })
@@ -69,6 +64,7 @@ fn reason_text(mission: Mission, reason: Reason) -> Text {
     :unmet(unmet) => unmet_text(mission, unmet)
     :circle([only]) => "{mission.items[only].name} can't meet its own need"
     :circle(ids) => "these need each other in a circle: {names(mission, ids)}"
+    :overload(overload) => overload_text(mission, overload)
     :short(shortage) => shortage_text(mission, shortage)
   }
 }
@@ -81,6 +77,12 @@ fn unmet_text(mission: Mission, unmet: Unmet) -> Text {
   } else {
     "{wanted}, but {names(mission, unmet.providers)} can't work either"
   }
+}
+
+fn overload_text(mission: Mission, overload: OutletLoad) -> Text {
+  provider = mission.items[overload.provider].name
+  watts = "{overload.wanted} W needed, {overload.provided} W provided"
+  "not enough power from {provider} for {names(mission, overload.users)}: {watts}"
 }
 
 fn shortage_text(mission: Mission, shortage: Shortage) -> Text {

@@ -1,16 +1,19 @@
 // The library's entry point: gives a verdict on each of a mission's offers.
 pub module
 
+import ./src/loads
 import ./missions { Mission }
-import ./src/plans { makes_work }
+import ./src/plans { Setup, makes_work }
 import ./src/reasons
 import ./src/search { Search }
 import ./src/stock
 
 // The parts of a Screening that are declared in private modules.
 pub type Plan = plans.Plan
+pub type Connection = loads.Connection
 pub type Reason = reasons.Reason
 pub type Unmet = reasons.Unmet
+pub type OutletLoad = reasons.OutletLoad
 pub type Shortage = stock.Shortage
 pub type Balance = stock.Balance
 
@@ -20,7 +23,13 @@ pub type Verdict =
   | declined(List<Reason>)
 
 // `only_with` has the other offers that this one can't work without, whatever else is added.
-pub data Finding { offer: Size, verdict: Verdict, only_with: List<Size> = [] }
+// `connections` says what each need in the plan was counted against, starting with the offer's.
+pub data Finding {
+  offer: Size,
+  verdict: Verdict,
+  only_with: List<Size> = [],
+  connections: List<Connection> = [],
+}
 
 // There's a finding for each offer, in the mission's order. Each is judged as if it were the only
 // one taken, so `shortages` says what runs out if all that aren't declined are, with their
@@ -90,6 +99,9 @@ spec fn names_its_partners(mission: Mission, finding: Finding) -> Bool {
 pub fn screen(mission: Mission) -> Screening {
   claim every finding in result.findings { is_justified(mission, finding.offer, finding.verdict) }
   claim every finding in result.findings { names_its_partners(mission, finding) }
+  claim every finding in result.findings {
+    loads.is_plugged_in(mission, finding.verdict.plan(), finding.connections)
+  }
 
   // Every offer gets exactly one finding, and nothing else gets any.
   claim result.findings.map(finding => finding.offer)
@@ -127,18 +139,22 @@ pub fn screen(mission: Mission) -> Screening {
 fn judge(planner: Search, offer: Size) -> Finding {
   claim result.offer == offer and is_justified(planner.mission, offer, result.verdict)
   claim names_its_partners(planner.mission, result)
+  claim loads.is_plugged_in(planner.mission, result.verdict.plan(), result.connections)
 
   mission = planner.mission
-  plan = planner.leanest_plan(offer) else return Finding {
+  setup = planner.leanest_plan(offer) else return Finding {
     offer,
     verdict: :declined(reasons.why_declined(mission, planner.chains, offer)),
   }
 
-  if not plans.is_sound(mission, plan, offer) { panic("the search only proposes sound plans") }
+  if not plans.is_sound(mission, setup, offer) { panic("the search only proposes sound plans") }
 
+  Setup { plan, connections } = setup
   additions = plan.filter(id => id != offer and not mission.items[id].source.is_in_hand)
-  if additions.is_empty() { return Finding { offer, verdict: :usable(plan) } }
+  if additions.is_empty() {
+    return Finding { offer, verdict: :usable(plan), connections }
+  }
 
   only_with = planner.essential_offers(offer, plan)
-  Finding { offer, verdict: :usable_with(additions, plan), only_with }
+  Finding { offer, verdict: :usable_with(additions, plan), only_with, connections }
 }

@@ -79,8 +79,13 @@ pub fn Need.names(self) -> List<Name> {
 }
 
 // Only power has any watts.
-pub fn Supply.watts(self) -> Watts { if self is :power(outlet) { outlet.watts } else { 0 } }
-pub fn Need.watts(self) -> Watts { if self is :power(need) { need.watts } else { 0 } }
+pub fn Supply.watts(self) -> Watts {
+  if self is :power(outlet) { outlet.watts } else { 0 }
+}
+
+pub fn Need.watts(self) -> Watts {
+  if self is :power(need) { need.watts } else { 0 }
+}
 
 pub fn Supply.meets(self, need: Need) -> Bool {
   // Nothing is plugged into a supply of another kind, or one that it isn't rated for.

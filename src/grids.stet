@@ -1,4 +1,5 @@
-// The ways that are still open to connect a pool of items, and what follows from the choices so far.
+// The ways that are still open to connect a pool of items, and what follows from the choices so
+// far.
 import ../missions { Mission }
 
 // One of an item's supplies. Those that aren't power are treated alike, but have no watts.
@@ -29,7 +30,13 @@ pub fn Grid.new(mission: Mission, pool: [Size], offer: Size) -> Grid {
         if mission.items[outlet.owner].provides[outlet.supply].meets(wanted) { options.push(at) }
       }
 
-      inlets.push(Inlet { user, need, is_power: wanted is :power(_), watts: wanted.watts(), options })
+      inlets.push(Inlet {
+        user,
+        need,
+        is_power: wanted is :power(_),
+        watts: wanted.watts(),
+        options,
+      })
     }
   }
 

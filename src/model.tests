@@ -27,7 +27,7 @@ pub fn set_from(items: [Item], sources: [Source]) -> Int {
   set_where(items, item => sources.has(item.source))
 }
 
-fn fits(supply: Supply, need: Need) -> Bool {
+pub fn fits(supply: Supply, need: Need) -> Bool {
   match (supply, need) {
     (:power(has), :power(wants)) => has.connector == wants.connector
       and has.volts >= wants.volts.min

@@ -76,10 +76,15 @@ pub spec fn depends_on(mission: Mission, offer: Size, other: Size) -> Bool {
     }
 }
 
-pub fn is_sound(mission: Mission, plan: [Size], offer: Size) -> Bool {
-  claim result == makes_work(mission, plan, offer)
+pub fn is_sound(mission: Mission, setup: Setup, offer: Size) -> Bool {
+  claim result
+    == (makes_work(mission, setup.plan, offer)
+      and loads.is_plugged_in(mission, setup.plan, setup.connections))
 
-  plan.last() == offer and traces_every_need(mission, plan) and has_stock(mission, plan)
+  setup.plan.last() == offer
+    and traces_every_need(mission, setup.plan)
+    and has_stock(mission, setup.plan)
+    and loads.are_sound(mission, setup.plan, setup.connections)
 }
 
 pub fn traces_every_need(mission: Mission, plan: [Size]) -> Bool {

@@ -1,5 +1,19 @@
 import ./samples { gear, lot, mission_of, using }
 
+// Checks the plan with every need connected to all that meets it, so it can only fail for itself.
+fn passes(mission: Mission, plan: Plan, offer: Size) -> Bool {
+  var connections = List<Connection>()
+  for user, item in mission.items {
+    for need, wanted in item.needs {
+      for provider in mission.ids_where(other => other.meets(wanted)) {
+        connections.push(Connection { user, need, provider, supply: 0, watts: 0 })
+      }
+    }
+  }
+
+  is_sound(mission, Setup { plan, connections }, offer)
+}
+
 test "a plan has to trace every need to an earlier item, and end with the offer" {
   mission = mission_of([
     gear("Wall", :site, provides: "mains"),
@@ -7,12 +21,12 @@ test "a plan has to trace every need to an earlier item, and end with the offer"
     gear("Drill", :offer, needs: "charge"),
   ])
 
-  expect is_sound(mission, [0, 1, 2], 2)
-  expect not is_sound(mission, [1, 2], 2)
-  expect not is_sound(mission, [1, 0, 2], 2)
-  expect not is_sound(mission, [0, 1], 2)
-  expect not is_sound(mission, [0, 1, 3, 2], 2)
-  expect not is_sound(mission, [], 2)
+  expect passes(mission, [0, 1, 2], 2)
+  expect not passes(mission, [1, 2], 2)
+  expect not passes(mission, [1, 0, 2], 2)
+  expect not passes(mission, [0, 1], 2)
+  expect not passes(mission, [0, 1, 3, 2], 2)
+  expect not passes(mission, [], 2)
 }
 
 test "no order makes a circle sound" {
@@ -22,9 +36,9 @@ test "no order makes a circle sound" {
     gear("Extension lead", :offer, provides: "ac", needs: "ac"),
   ])
 
-  expect not is_sound(mission, [1, 0], 0)
-  expect not is_sound(mission, [0, 1, 0], 0)
-  expect not is_sound(mission, [2, 2], 2)
+  expect not passes(mission, [1, 0], 0)
+  expect not passes(mission, [0, 1, 0], 0)
+  expect not passes(mission, [2, 2], 2)
 }
 
 test "a plan needs enough stock, and gains nothing by listing a lot twice" {
@@ -35,8 +49,8 @@ test "a plan needs enough stock, and gains nothing by listing a lot twice" {
     using(gear("Pump", :offer), 10, "filter"),
   ])
 
-  expect is_sound(mission, [0, 1, 3], 3)
-  expect not is_sound(mission, [0, 0, 3], 3)
-  expect not is_sound(mission, [0, 2, 3], 3)
-  expect not is_sound(mission, [0, 1, 2, 3], 3)
+  expect passes(mission, [0, 1, 3], 3)
+  expect not passes(mission, [0, 0, 3], 3)
+  expect not passes(mission, [0, 2, 3], 3)
+  expect not passes(mission, [0, 1, 2, 3], 3)
 }

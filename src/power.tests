@@ -1,7 +1,7 @@
 // Reads the reports on missions whose outlets could be overloaded.
 import ../missions { Item, Source, Usage }
 import ../report
-import ./samples { drawing, gear, giving, lot, mission_of, socket }
+import ./samples { drawing, gear, giving, lot, mission_of, socket, using }
 import ../screening
 import ../supplies { Watts }
 
@@ -69,13 +69,13 @@ test "another outlet is added where that makes the offer work" {
   inverter = giving(gear("Inverter", :offer), 800)
   expect report_on([socket("Socket", 900), tower(), light(), inverter]) == """
     Tower: usable with additions
-      add Light (offer)
       add Inverter (offer)
+      add Light (offer)
     Light: usable
     Inverter: usable
 
     Only work together:
-      Tower can't work without Light, Inverter
+      Tower can't work without Inverter, Light
 
     """
 }
@@ -127,4 +127,54 @@ test "fuel is added for a generator that has to take some of the load" {
       not enough diesel for Generator: 100 needed, 50 in date
 
     """
+}
+
+test "a need that's listed twice draws twice, and its item is named once" {
+  expect report_on([socket("Socket", 900), drawing(drawing(gear("Warmer", :offer), 500), 500)])
+    == """
+      Warmer: declined
+        not enough power from Socket for Warmer: 1000 W needed, 900 W provided
+
+      """
+}
+
+test "each overloaded outlet has a line, before the shortages" {
+  expect report_on([
+    giving(drawing(gear("Transformer", :shipment), 100), 1000, "type B"),
+    socket("Socket", 1500),
+    using(drawing(drawing(gear("Warmer", :offer), 800, "type B"), 800, "type B"), 1, "blanket"),
+  ]) == """
+    Warmer: declined
+      not enough power from Transformer for Warmer: 1600 W needed, 1000 W provided
+      not enough power from Socket for Transformer: 1700 W needed, 1500 W provided
+      not enough blanket for Warmer: 1 needed, 0 in date
+
+    """
+}
+
+test "no outlet is blamed if the chain can be plugged in, and only runs short" {
+  camera = using(drawing(gear("Camera", :offer, needs: "light"), 300), 1, "drape")
+  expect report_on([giving(socket("Double socket", 900), 300), light(:site), camera]) == """
+    Camera: declined
+      not enough drape for Camera: 1 needed, 0 in date
+
+    """
+}
+
+test "a load that's doubled by each of many adapters is given exactly" {
+  most = Int.max_value()
+  adapters = List.filled_by(130, at => {
+    giving(
+      drawing(drawing(gear("Adapter {at}", :site), 0, "plug {at}"), 0, "plug {at}"),
+      most,
+      "plug {at + 1}",
+    )
+  })
+
+  ends: List<Item> = [
+    giving(gear("Socket", :site), most, "plug 0"),
+    drawing(gear("Lamp", :offer), 1, "plug 130"),
+  ]
+  expect report_on(adapters + ends).lines().last()
+    == "  not enough power from Socket for Adapter 0: 1361129467683753853853498429727072845824 W needed, {most} W provided"
 }

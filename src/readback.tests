@@ -1,9 +1,11 @@
 // Reads the reports on drawn missions as the team would, and checks what they say.
 import ./draws { Kind }
 import ../missions { Mission }
-import ./model as models { Model, has, providers_of, set_of }
+import ./model as models {
+  Model, Outlet, Plug, drawn_by, fits, has, overloaded, providers_of, set_of,
+}
 import ./reasons { Reason }
-import ../screening { Finding }
+import ../screening { Connection, Finding }
 import ./stock { Shortage }
 import ../supplies { Need, Span }
 import ../report
@@ -112,6 +114,12 @@ fn expect_reason(mission: Mission, line: Str, reason: Reason) {
 
       expect ids_of(mission, blanks(line, pattern)[0]) == ids
     }
+    :overload(overload) => {
+      parts = blanks(line, "not enough power from * for *: * W needed, * W provided")
+      expect id_of(mission, parts[0]) == overload.provider
+        and ids_of(mission, parts[1]) == overload.users
+      expect parts[2..] == [overload.wanted.decimal(), "{overload.provided}"]
+    }
     :short(shortage) => expect_shortage(mission, line, shortage)
   }
 }
@@ -132,22 +140,48 @@ fn expect_verdict(mission: Mission, block: Block, finding: Finding) {
   }
 }
 
+// Each connection is to a supply that fits, draws just what the model says, and overloads nothing.
+fn expect_true_loads(mission: Mission, connections: [Connection]) {
+  var plugs = List<Plug>(), drawn = List<Int>()
+  for each in connections {
+    need = mission.items[each.user].needs[each.need]
+    supply = mission.items[each.provider].provides[each.supply]
+    expect fits(supply, need)
+    if need is :power(wanted) and supply is :power(given) {
+      outlet = Outlet { item: each.provider, supply: each.supply, watts: given.watts }
+      plugs.push(Plug { item: each.user, need: each.need, watts: wanted.watts, outlet })
+      drawn.push(each.watts)
+    } else {
+      expect each.watts == 0
+    }
+  }
+
+  expect drawn == plugs.map(plug => drawn_by(plugs, plug)) and overloaded(plugs).is_empty()
+}
+
 // Every need of the plan has a line, and then every consumable that it uses. The model judges them.
-fn expect_trace(mission: Mission, lines: [Text], plan: [Size]) {
+fn expect_trace(mission: Mission, lines: [Text], finding: Finding) {
+  plan = finding.verdict.plan()
   var at = 0, described = 0
   for id in reverse plan {
     described |= 1 << id
     item = mission.items[id]
-    for need in item.needs {
+    for position, need in item.needs {
       provider =
         sourced_id_of(mission, blanks(lines[at], "{item.name} gets {need_words(need)} from *")[0])
       expect has(providers_of(need, mission.items), provider)
 
       // Its own lines are still to come, so following the lines never leads in a circle.
       expect plan.has(provider) and not has(described, provider)
+
+      connection = finding.connections[at]
+      expect (connection.user, connection.need, connection.provider) == (id, position, provider)
       at += 1
     }
   }
+
+  expect finding.connections.size == at
+  expect_true_loads(mission, finding.connections)
 
   expected = Model(mission).counts(set_of(plan)).map((consumable, count) => {
     "{consumable}: {count_words(mission, count.wanted, count.in_date, count.expired)}"
@@ -178,7 +212,7 @@ fn expect_faithful_report(mission: Mission) {
     expect_verdict(mission, blocks[at], finding)
     shared_size = blocks[at].lines.size
     expect Block { ..traced[at], lines: copy traced[at].lines[..shared_size] } == blocks[at]
-    expect_trace(mission, traced[at].lines[shared_size..], finding.verdict.plan())
+    expect_trace(mission, traced[at].lines[shared_size..], finding)
   }
 
   var notes = copy blocks[outcome.findings.size..]

@@ -1,25 +1,99 @@
 // Says why an offer can't be made to work, even with every other offer and the whole catalog.
+import big { Nat }
 import graph
 import ./chains { Chains, Progress }
 import ../missions { Mission }
 import ./stock { Shortage }
-import ../supplies { Need }
+import ../supplies { Need, Watts }
+import ./wiring
 
 // A need that nothing working meets. `providers` would meet it, but have unmet needs of their own.
 pub data Unmet { need: Need, needed_by: List<Size>, providers: List<Size> }
 
-pub type Reason = expired | unmet(Unmet) | circle(List<Size>) | short(Shortage)
+// What an outlet is asked for, and what it has. `supply` is its position in the provider's
+// `provides`, and `users` are plugged straight into it. `wanted` can be of any size, since each
+// adapter that has two cords doubles a load.
+pub data OutletLoad {
+  provider: Size,
+  supply: Size,
+  users: List<Size>,
+  wanted: Nat,
+  provided: Watts,
+}
+
+pub type Reason =
+  | expired
+  | unmet(Unmet)
+  | circle(List<Size>)
+  | overload(OutletLoad)
+  | short(Shortage)
 
 // The offer has to be one for which there's no plan.
 pub fn why_declined(mission: Mission, chains: Chains, offer: Size) -> List<Reason> {
   if stock.has_expired(mission.items[offer], mission.trip) { return [:expired] }
 
-  // If there are chains, they all run short of something, and the preferred one stands for them.
+  // If there are chains, they all overload an outlet or run short, and the preferred one stands for
+  // them.
   progress = chains.start_up(chains.upstream(offer))
-  if chains.trace(progress, offer) is some(chain) { return shortages(mission, chain) }
+  if chains.trace(progress, offer) is some(chain) {
+    return overloads(mission, chain, offer) + shortages(mission, chain)
+  }
 
   blocked = unmet_needs(chains, progress, offer)
   blocked.map(each => Reason.unmet(each)) + circles(blocked) + shortages(mission, [offer])
+}
+
+// The outlets that the chain overloads, if each need takes the first that has room, or else the
+// first that meets it. There are none if the whole chain can be plugged in some other way.
+fn overloads(mission: Mission, chain: [Size], offer: Size) -> List<Reason> {
+  if wiring.find(mission, chain, offer)?.plan.size == chain.size { return [] }
+
+  // It goes back from the offer, so that an item's loads are all known before it's plugged in.
+  var outlets = chain.flat_map(id => unloaded_outlets(mission, id))
+  for step, user in reverse chain {
+    var carried = Nat.zero()
+    for outlet in outlets {
+      if outlet.provider == user { carried = carried.add(outlet.wanted) }
+    }
+
+    earlier = Set.of(chain[..step])
+    for need in mission.items[user].needs {
+      :power(power) = need else continue
+      watts = carried.add(Nat.from_u64(u64(power.watts)))
+      options = List
+        .filled_by(outlets.size, at => at)
+        .filter(at => earlier.has(outlets[at].provider) and outlets[at].meets(mission, need))
+      chosen = options.first_where(at => outlets[at].has_room_for(watts)) else options[0]
+      outlets[chosen].wanted = outlets[chosen].wanted.add(watts)
+      outlets[chosen].users.push_unique(user)
+    }
+  }
+
+  outlets
+    .filter(outlet => not outlet.has_room_for(Nat.zero()))
+    .sorted_by(outlet => (outlet.provider, outlet.supply))
+    .map(outlet => :overload(OutletLoad { ..outlet, users: outlet.users.sorted() }))
+}
+
+fn unloaded_outlets(mission: Mission, provider: Size) -> List<OutletLoad> {
+  supplies = mission.items[provider].provides
+  List.filled_by(supplies.size, supply => {
+    OutletLoad {
+      provider,
+      supply,
+      users: [],
+      wanted: Nat.zero(),
+      provided: supplies[supply].watts(),
+    }
+  })
+}
+
+fn OutletLoad.meets(self, mission: Mission, need: Need) -> Bool {
+  mission.items[@provider].provides[@supply].meets(need)
+}
+
+fn OutletLoad.has_room_for(self, watts: Nat) -> Bool {
+  @wanted.add(watts).compare(Nat.from_u64(u64(@provided))) <= 0
 }
 
 // What this equipment would be short of, even with every lot there is.

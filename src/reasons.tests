@@ -1,6 +1,6 @@
 // Checks on drawn missions that each reason for declining is true, and that none is left out.
 import ./draws { Kind }
-import ./model as models { Model, counts_in, has, set_of, set_where }
+import ./model as models { Model, Plug, counts_in, has, load_on, overloaded, set_of, set_where }
 import ../screening
 
 // Returns the items that can't start up and that this one waits for, directly or through others.
@@ -66,16 +66,38 @@ fn is_chain(model: Model, set: Int, offer: Size) -> Bool {
   relied_on == set and model.started(set) == set
 }
 
-// The shortages are those of one real chain, or of the offer alone if it has none. Every lot
-// counts.
-fn expect_shortages(mission: Mission, model: Model, offer: Size, named: [Shortage]) {
+// The outlets that these plugs overload, and their users, in the mission's order.
+fn overloads_of(plugs: [Plug]) -> List<OutletLoad> {
+  overloaded(plugs).sorted_by(outlet => (outlet.item, outlet.supply)).map(outlet => OutletLoad {
+    provider: outlet.item,
+    supply: outlet.supply,
+    users: Set.of(plugs.filter(plug => plug.outlet == outlet).map(plug => plug.item))
+      .keys()
+      .sorted(),
+    wanted: Nat.from_u64(u64(load_on(plugs, outlet))),
+    provided: outlet.watts,
+  })
+}
+
+// The overloads and shortages are those of one real chain, plugged in one way, or of the offer
+// alone if it has none. Every lot counts.
+fn expect_shortages(
+  mission: Mission,
+  model: Model,
+  offer: Size,
+  named: [Shortage],
+  outlets: [OutletLoad],
+) {
   lots = set_where(mission.items, item => item.lot is not none)
   found = counts_in(named)
   if has(model.started(model.everything()), offer) {
     chains = model.sets_where(set => is_chain(model, set, offer))
-    expect chains.any(chain => model.shortages(chain | lots) == found)
+    expect chains.any(
+      chain => model.shortages(chain | lots) == found
+        and model.can_plug_in(chain, _ => true, plugs => overloads_of(plugs) == outlets)
+    )
   } else {
-    expect model.shortages((1 << offer) | lots) == found
+    expect model.shortages((1 << offer) | lots) == found and outlets.is_empty()
   }
 }
 
@@ -95,11 +117,9 @@ fn expect_true_reasons(mission: Mission, offer: Size, causes: [Reason]) {
     none
   }))
 
-  expect_shortages(mission, model, offer, causes.filter_map(cause => if cause is :short(shortage) {
-    shortage
-  } else {
-    none
-  }))
+  short = causes.filter_map(cause => if cause is :short(shortage) { shortage } else { none })
+  outlets = causes.filter_map(cause => if cause is :overload(overload) { overload } else { none })
+  expect_shortages(mission, model, offer, short, outlets)
 }
 
 fn kind_of(reason: Reason) -> Text {
@@ -107,6 +127,7 @@ fn kind_of(reason: Reason) -> Text {
     :expired => "expired"
     :unmet(unmet) => if unmet.providers.is_empty() { "not provided" } else { "blocked" }
     :circle(ids) => if ids.size == 1 { "own need" } else { "circle" }
+    :overload(_) => "overload"
     :short(_) => "short"
   }
 }
@@ -125,5 +146,5 @@ test "the reasons for declining are true and complete" {
     }
   }
 
-  expect seen.size == 6
+  expect seen.size == 7
 }

@@ -3,10 +3,12 @@
 part proofs/search
 
 import ./budgets { Budget, Stores }
-import ./chains { Chains }
+import ./chains { Chains, Progress }
+import ./loads
 import ../missions { Mission, Source }
-import ./plans { Plan, makes_work, works_within }
+import ./plans { Plan, Setup, makes_work, works_within }
 import ./stock
+import ./wiring
 
 pub type Search { pub readonly mission: read Mission, pub readonly chains: Chains, stores: Stores }
   claim @chains.describes(@mission.items) and @stores.describes(@mission)
@@ -18,12 +20,12 @@ pub fn Search.new(mission: Mission) -> Search {
 }
 
 // Returns a plan from which no addition can be dropped, or none if the offer can't be made to work.
-pub fn Search.leanest_plan(self, offer: Size) -> Plan? {
+pub fn Search.leanest_plan(self, offer: Size) -> Setup? {
   claim if result is none {
     every plan: Plan { not makes_work(@mission, plan, offer) }
   }
 
-  claim if result is some(plan) { plans.is_lean(@mission, plan, offer) }
+  claim if result is some(setup) { plans.is_lean(@mission, setup.plan, offer) }
 
   if stock.has_expired(@mission.items[offer], @mission.trip) { return none }
 
@@ -36,42 +38,42 @@ pub fn Search.leanest_plan(self, offer: Size) -> Plan? {
     plans.trimmed_plan_works(@mission, way, offer, all)
   }
 
-  var plan = try @find_plan(all, offer), pool = copy all
+  var setup = try @find_plan(all, offer), pool = copy all
 
   // The catalog is thinned out first, while every other offer can still stand in for it.
-  @thin_out(:catalog, edit pool, edit plan, offer)
+  @thin_out(:catalog, edit pool, edit setup, offer)
   spec wider = pool
-  spec first = plan
-  @thin_out(:offer, edit pool, edit plan, offer)
-  proof thinned_plan_is_lean(self, all, wider, first, pool, plan, offer)
-  plan
+  spec first = setup.plan
+  @thin_out(:offer, edit pool, edit setup, offer)
+  proof thinned_plan_is_lean(self, all, wider, first, pool, setup.plan, offer)
+  setup
 }
 
 // Drops from the plan whatever it can spare from this source, and from the pool all that's unused.
-fn Search.thin_out(self, source: Source, edit pool: List<Size>, edit plan: Plan, offer: Size) {
-  proved require plan.has(offer) and every id in plan { pool.has(id) }
-  claim plan.has(offer) and @is_thinned(source, old pool, pool, plan)
-  claim every id in pool { plan.has(id) or not @is_from(source, id) }
-  claim every id in plan {
+fn Search.thin_out(self, source: Source, edit pool: List<Size>, edit setup: Setup, offer: Size) {
+  proved require setup.plan.has(offer) and every id in setup.plan { pool.has(id) }
+  claim setup.plan.has(offer) and @is_thinned(source, old pool, pool, setup.plan)
+  claim every id in pool { setup.plan.has(id) or not @is_from(source, id) }
+  claim every id in setup.plan {
     id == offer or not @is_from(source, id) or @is_essential(pool, offer, id)
   }
 
-  additions = plan.filter(id => id != offer and @mission.items[id].source == source)
-  pool = @without_unused(source, pool, plan)
+  additions = setup.plan.filter(id => id != offer and @mission.items[id].source == source)
+  pool = @without_unused(source, pool, setup.plan)
   for at, addition in additions {
-    invariant plan.has(offer) and @is_thinned(source, old pool, pool, plan)
-    invariant every id in pool { plan.has(id) or not @is_from(source, id) }
-    invariant every id in plan {
+    invariant setup.plan.has(offer) and @is_thinned(source, old pool, pool, setup.plan)
+    invariant every id in pool { setup.plan.has(id) or not @is_from(source, id) }
+    invariant every id in setup.plan {
       id == offer
         or not @is_from(source, id)
         or additions[at..].has(id)
         or @is_essential(pool, offer, id)
     }
 
-    plan = @plan_without(addition, pool, offer) else continue
+    setup = @plan_without(addition, pool, offer) else continue
     spec wider = pool
-    pool = @without_unused(source, pool, plan)
-    prove every id in plan {
+    pool = @without_unused(source, pool, setup.plan)
+    prove every id in setup.plan {
       if @is_essential(wider, offer, id) { @is_essential(pool, offer, id) }
     }
   }
@@ -85,10 +87,10 @@ fn Search.without_unused(self, source: Source, pool: [Size], plan: [Size]) -> Li
   pool.filter(id => @mission.items[id].source != source or plan.has(id))
 }
 
-fn Search.plan_without(self, left_out: Size, pool: [Size], offer: Size) -> Plan? {
+fn Search.plan_without(self, left_out: Size, pool: [Size], offer: Size) -> Setup? {
   claim if result is none { @is_essential(pool, offer, left_out) }
-  claim if result is some(plan) {
-    plan.has(offer) and every id in plan { pool.has(id) and id != left_out }
+  claim if result is some(setup) {
+    setup.plan.has(offer) and every id in setup.plan { pool.has(id) and id != left_out }
   }
 
   @find_plan(pool.filter(id => id != left_out), offer)
@@ -126,19 +128,20 @@ fn Search.works_without(self, left_out: Size, pool: [Size], offer: Size) -> Bool
     plans.trimmed_plan_works(@mission, way, offer, pool)
   }
 
-  plan = @plan_without(left_out, pool, offer) else return false
-  if not @is_sound(plan, offer) { panic("the search only proposes sound plans") }
+  setup = @plan_without(left_out, pool, offer) else return false
+  if not @is_sound(setup, offer) { panic("the search only proposes sound plans") }
   true
 }
 
 // Does the job of plans.is_sound without counting the whole mission, since it runs for each
 // addition.
-fn Search.is_sound(self, plan: [Size], offer: Size) -> Bool {
-  claim if result { makes_work(@mission, plan, offer) }
+fn Search.is_sound(self, setup: Setup, offer: Size) -> Bool {
+  claim if result { makes_work(@mission, setup.plan, offer) }
 
-  plan.last() == offer
-    and plans.traces_every_need(@mission, plan)
-    and @stores.has_stock(@mission, plan)
+  setup.plan.last() == offer
+    and plans.traces_every_need(@mission, setup.plan)
+    and @stores.has_stock(@mission, setup.plan)
+    and loads.are_sound(@mission, setup.plan, setup.connections)
 }
 
 // Every item that a plan for this offer could list.
@@ -155,13 +158,13 @@ fn Search.candidates(self, offer: Size) -> List<Size> {
 data Branch { pool: List<Size>, paid: List<Size>, budget: Budget }
 
 // Returns a plan that lists only items in the pool, or none if there isn't one.
-fn Search.find_plan(self, pool: [Size], offer: Size) -> Plan? {
+fn Search.find_plan(self, pool: [Size], offer: Size) -> Setup? {
   claim if result is none {
     every plan: Plan { not works_within(@mission, plan, offer, pool) }
   }
 
-  claim if result is some(plan) {
-    plan.has(offer) and every id in plan { pool.has(id) }
+  claim if result is some(setup) {
+    setup.plan.has(offer) and every id in setup.plan { pool.has(id) }
   }
 
   budget = Budget(@stores, pool)
@@ -191,7 +194,10 @@ fn Search.find_plan(self, pool: [Size], offer: Size) -> Plan? {
     }
 
     match @explore(branch, budget, edit scarce, offer) {
-      :chain(chain) => return @stores.lots_to_add(chain, pool) + chain
+      :chain(chain) => return Setup {
+        ..chain,
+        plan: @stores.lots_to_add(chain.plan, pool) + chain.plan,
+      }
       :smaller(smaller) => branches += smaller.reversed()
     }
   }
@@ -199,8 +205,8 @@ fn Search.find_plan(self, pool: [Size], offer: Size) -> Plan? {
   none
 }
 
-// A chain that has enough stock, or else smaller branches, the preferred one first.
-type Exploration = chain(Plan) | smaller(List<Branch>)
+// A chain that has enough power and stock, or else smaller branches, the preferred one first.
+type Exploration = chain(Setup) | smaller(List<Branch>)
 
 // The preferred chain usually fits the whole budget. If it doesn't, this finds some items of which
 // every plan needs one, and makes a branch that pays for each.
@@ -215,7 +221,7 @@ fn Search.explore(
   offer: Size,
 ) -> Exploration {
   claim if result is :chain(chain) {
-    chain.has(offer) and every id in chain { branch.pool.has(id) }
+    chain.plan.has(offer) and every id in chain.plan { branch.pool.has(id) }
   }
 
   claim if result is :smaller(smaller) { are_within(smaller, branch.pool) }
@@ -235,8 +241,8 @@ fn Search.explore(
     narrowing_keeps_plan(self, branch, @affordable(branch), progress.working, plan, offer)
   }
 
-  chain = @chains.trace(progress, offer) else return :smaller([])
-  if @fits(chain, budget, edit scarce) { return :chain(chain) }
+  chain = @powered_chain(progress, offer) else return :smaller([])
+  if @fits(chain.plan, budget, edit scarce) { return :chain(chain) }
   if @is_hopeless(narrowed, scarce, offer) { return :smaller([]) }
 
   free = narrowed.pool.filter(id => branch.paid.has(id) or @stores.cost_of_all(id, scarce) == 0)
@@ -244,9 +250,28 @@ fn Search.explore(
     return :smaller(@split(narrowed, choices, offer))
   }
 
+  thrifty = @powered_chain(@chains.start_up(free), offer)
+    else return :smaller(@split(narrowed, @power_bottleneck(narrowed.pool, free, offer), offer))
+
   // This chain can only run short of a shelf that isn't yet known to be scarce, so the retries end.
-  thrifty = @chains.trace(@chains.start_up(free), offer) else panic("there's no bottleneck")
-  if @fits(thrifty, budget, edit scarce) { :chain(thrifty) } else { :smaller([narrowed]) }
+  if @fits(thrifty.plan, budget, edit scarce) { :chain(thrifty) } else { :smaller([narrowed]) }
+}
+
+// A chain of working items that can be plugged in. The preferred one usually can.
+fn Search.powered_chain(self, progress: Progress, offer: Size) -> Setup? {
+  preferred = try @chains.trace(progress, offer)
+  wiring.find(@mission, preferred, offer) else wiring.find(@mission, progress.working, offer)
+}
+
+// `given` has too little power for the offer. This returns other items, of which every plan in the
+// pool has at least one, leaving out any that wouldn't help.
+fn Search.power_bottleneck(self, pool: [Size], given: [Size], offer: Size) -> List<Size> {
+  var too_few = copy given
+  for id in pool.filter(each => not given.has(each)) {
+    if @powered_chain(@chains.start_up(too_few + [id]), offer) is none { too_few.push(id) }
+  }
+
+  pool.filter(id => not too_few.has(id))
 }
 
 // Whether the budget is enough for the chain. Each shelf that isn't is added to `scarce`.

@@ -15,8 +15,8 @@ test "a tangle of items that compete for fuel is screened in good time" {
   mission = mission_of(tangle + [lot("Drum", :site, 20, "fuel")])
   planner = Search(mission)
   for offer, item in tangle {
-    if planner.leanest_plan(offer) is some(plan) {
-      expect plans.is_sound(mission, plan, offer)
+    if planner.leanest_plan(offer) is some(setup) {
+      expect plans.is_sound(mission, setup, offer)
     } else {
       expect not item.needs.is_empty()
     }

@@ -24,7 +24,7 @@ echo 'Suction pump, Light cable' | diff - out
 
 cat > src/main.stet <<'STET'
 import time { Date }
-import mission/screening { Balance, Plan, Reason, Shortage, Unmet }
+import mission/screening { Balance, OutletLoad, Plan, Reason, Shortage, Unmet }
 import mission/screening/missions { Item, Mission, Trip, Usage }
 import mission/screening/report
 import mission/screening/supplies { Need }
@@ -34,6 +34,7 @@ fn summary(reason: Reason) -> Text {
     :expired => "expired"
     :unmet(Unmet { needed_by, .. }) => "unmet for {needed_by}"
     :circle(ids) => "circle of {ids}"
+    :overload(OutletLoad { wanted, .. }) => "{wanted} W wanted"
     :short(Shortage { balance: Balance { wanted, .. }, .. }) => "{wanted} wanted"
   }
 }
