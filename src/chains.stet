@@ -99,7 +99,7 @@ pub fn Chains.upstream(self, offer: Size) -> List<Size> {
 
 // Adds the items that aren't reached yet, and leaves them to be looked at. graph.reachable would do
 // for these searches, but its claims don't help with a closure that could panic.
-fn visit(ids: [Size], edit reached: Set<Size>, edit pending: List<Size>) {
+pub fn visit(ids: [Size], edit reached: Set<Size>, edit pending: List<Size>) {
   claim every id: Size { reached.has(id) == ((old reached).has(id) or ids.has(id)) }
   claim every id in old pending { pending.has(id) }
   claim every id in reached { (old reached).has(id) or pending.has(id) }

@@ -43,6 +43,53 @@ pub fn Grid.new(mission: Mission, pool: [Size], offer: Size) -> Grid {
   Grid { outlets, inlets, sure: [offer] }
 }
 
+// The item's first power need, which like any other carries all that's plugged into the item.
+pub fn Grid.main_inlet(self, id: Size) -> Size? {
+  @inlets.find_where(inlet => inlet.user == id and inlet.is_power)
+}
+
+// The inlet that's behind each outlet, or none for a source of power.
+pub fn Grid.feeds(self) -> List<Size?> { @outlets.map(outlet => @main_inlet(outlet.owner)) }
+
+// The most that could be plugged into this inlet's item, beyond what's been passed on.
+pub fn Grid.spare_watts(self, inlet: Inlet) -> i128 {
+  (inlet.options.map(option => @outlets[option].room).max() else 0) - inlet.watts
+}
+
+// Drops each option that's only a detour, as an extension lead is: its power has to come through
+// an outlet that the inlet could use directly. Otherwise such leads would be tried in every order.
+pub fn Grid.drop_detours(edit self) {
+  feeds = @feeds()
+  for at in 0..@inlets.size {
+    if not @inlets[at].is_power { continue }
+    is_useful = @have_other_sources(@inlets[at], feeds)
+    @inlets[at].options.retain(option => is_useful[option])
+  }
+}
+
+// For each outlet, whether it could power this inlet without going through one of its options.
+fn Grid.have_other_sources(self, inlet: Inlet, feeds: [Size?]) -> List<Bool> {
+  direct = Set.of(inlet.options)
+  var found = feeds.map(feed => feed is none), is_growing = true
+  while is_growing {
+    is_growing = false
+    for outlet, feed in feeds {
+      if not found[outlet]
+          and feed is some(at)
+          and @inlets[at].options.any(
+            option => found[option]
+              and @outlets[option].room >= inlet.watts
+              and not direct.has(option)
+          ) {
+        found[outlet] = true
+        is_growing = true
+      }
+    }
+  }
+
+  found
+}
+
 // Returns the grid in which this inlet has only this outlet, or else has all but it.
 pub fn Grid.deciding(self, inlet: Size, outlet: Size, is_used: Bool) -> Grid {
   var next = copy self

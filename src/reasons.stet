@@ -36,7 +36,7 @@ pub fn why_declined(mission: Mission, chains: Chains, offer: Size) -> List<Reaso
   // them.
   progress = chains.start_up(chains.upstream(offer))
   if chains.trace(progress, offer) is some(chain) {
-    return overloads(mission, chain, offer) + shortages(mission, chain)
+    return overloads(mission, chains, chain, offer) + shortages(mission, chain)
   }
 
   blocked = unmet_needs(chains, progress, offer)
@@ -45,8 +45,8 @@ pub fn why_declined(mission: Mission, chains: Chains, offer: Size) -> List<Reaso
 
 // The outlets that the chain overloads, if each need takes the first that has room, or else the
 // first that meets it. There are none if the whole chain can be plugged in some other way.
-fn overloads(mission: Mission, chain: [Size], offer: Size) -> List<Reason> {
-  if wiring.find(mission, chain, offer)?.plan.size == chain.size { return [] }
+fn overloads(mission: Mission, chains: Chains, chain: [Size], offer: Size) -> List<Reason> {
+  if wiring.find(mission, chains, chain, offer)?.plan.size == chain.size { return [] }
 
   // It goes back from the offer, so that an item's loads are all known before it's plugged in.
   var outlets = chain.flat_map(id => unloaded_outlets(mission, id))

@@ -260,7 +260,8 @@ fn Search.explore(
 // A chain of working items that can be plugged in. The preferred one usually can.
 fn Search.powered_chain(self, progress: Progress, offer: Size) -> Setup? {
   preferred = try @chains.trace(progress, offer)
-  wiring.find(@mission, preferred, offer) else wiring.find(@mission, progress.working, offer)
+  wiring.find(@mission, @chains, preferred, offer)
+    else wiring.find(@mission, @chains, progress.working, offer)
 }
 
 // `given` has too little power for the offer. This returns other items, of which every plan in the
@@ -268,7 +269,8 @@ fn Search.powered_chain(self, progress: Progress, offer: Size) -> Setup? {
 fn Search.power_bottleneck(self, pool: [Size], given: [Size], offer: Size) -> List<Size> {
   var too_few = copy given
   for id in pool.filter(each => not given.has(each)) {
-    if @powered_chain(@chains.start_up(too_few + [id]), offer) is none { too_few.push(id) }
+    more = copy too_few + [id]
+    if @powered_chain(@chains.start_up(more), offer) is none { too_few = more }
   }
 
   pool.filter(id => not too_few.has(id))

@@ -1,4 +1,6 @@
 // Looks for a way to plug an offer in, with no outlet overloaded. It leaves consumables aside.
+import ./chains { Chains }
+import ./demands
 import ./grids { Grid, Outlet }
 import ./loads { Connection }
 import ../missions { Mission }
@@ -7,20 +9,29 @@ import ../supplies { Watts }
 
 // Returns a setup that has only items in the pool, or none if there isn't one. It prefers the items
 // that come first in the pool.
-pub fn find(mission: Mission, pool: [Size], offer: Size) -> Setup? {
-  var pending: List<Grid> = [Grid(mission, pool, offer)]
+pub fn find(mission: Mission, chains: Chains, pool: [Size], offer: Size) -> Setup? {
+  var whole = Grid(mission, pool, offer)
+  if not whole.settle() { return none }
+  if attempt(mission, whole, pool, offer) is :connected(setup) { return setup }
+
+  // The first attempt usually works, and so isn't kept waiting for these.
+  whole.drop_detours()
+  groups = demands.unavoidable_users(mission, chains, pool, offer)
+  var pending: List<Grid> = [whole]
   while pending.pop() is some(next) {
     var grid = next
     if not grid.settle() { continue }
 
-    order = start_up(grid, pool)
-    match attempt(mission, grid, order, offer) {
-      :connected(connections) => {
-        plan = order.filter(id => id == offer or connections.any(each => each.provider == id))
-        return Setup { plan, connections }
-      }
+    match attempt(mission, grid, pool, offer) {
+      :connected(setup) => return setup
       :overloaded(wires) => {
-        doubt = first_doubt(grid, wires)
+        doubts = doubtful(grid, wires)
+        if demands.are_too_great(grid, groups, doubts.map(wire => wire.inlet)) { continue }
+
+        // The items are chosen before their outlets, so that their loads are known.
+        doubt = doubts.first_where(wire => not grid.inlets[wire.inlet].is_power)
+          else doubts.first()
+          else panic("a settled grid has room for every inlet that has only one option")
         for is_used in [false, true] {
           pending.push(grid.deciding(doubt.inlet, doubt.outlet, is_used))
         }
@@ -51,11 +62,12 @@ fn start_up(grid: Grid, pool: [Size]) -> List<Size> {
 data Wire { inlet: Size, outlet: Size }
 
 // The last of the wires is the one that overloaded its outlet.
-type Attempt = connected(List<Connection>) | overloaded(List<Wire>)
+type Attempt = connected(Setup) | overloaded(List<Wire>)
 
 // Gives each inlet its first option that has room. It goes back from the offer, so that an item's
 // loads are all known before it's plugged in.
-fn attempt(mission: Mission, grid: Grid, order: [Size], offer: Size) -> Attempt {
+fn attempt(mission: Mission, grid: Grid, pool: [Size], offer: Size) -> Attempt {
+  order = start_up(grid, pool)
   var rooms =
     grid.outlets.map(outlet => mission.items[outlet.owner].provides[outlet.supply].watts())
   var earlier = Set.of(order), carried = Map<Size, i128>.of_pairs([(offer, 0)])
@@ -84,14 +96,14 @@ fn attempt(mission: Mission, grid: Grid, order: [Size], offer: Size) -> Attempt 
     }
   }
 
-  :connected(connections)
+  :connected(Setup { plan: order.filter(id => carried.has(id)), connections })
 }
 
-// Of the wires that led to the overload, the first that could have gone elsewhere. Trying the
-// others both ways would only multiply the work.
-fn first_doubt(grid: Grid, wires: [Wire]) -> Wire {
+// The wires that led to the overload, and could have gone elsewhere. Trying the others both ways
+// would only multiply the work.
+fn doubtful(grid: Grid, wires: [Wire]) -> List<Wire> {
   overloaded = wires[wires.size - 1].outlet
-  var users = Set<Size>(), doubt: Wire? = none
+  var users = Set<Size>(), doubts = List<Wire>()
   for wire in reverse wires {
     inlet = grid.inlets[wire.inlet]
     owner = grid.outlets[wire.outlet].owner
@@ -100,9 +112,9 @@ fn first_doubt(grid: Grid, wires: [Wire]) -> Wire {
     if wire.outlet == overloaded
         or (users.has(owner) and (inlet.is_power or not grid.sure.has(owner))) {
       users.add(inlet.user)
-      if inlet.options.size > 1 { doubt = wire }
+      if inlet.options.size > 1 { doubts.push(wire) }
     }
   }
 
-  doubt else panic("a settled grid has room for every wire that has only one option")
+  doubts.reversed()
 }

@@ -2,11 +2,12 @@ import ./draws
 import ../missions { Item }
 import ./model as models { Model, has, overloaded }
 import ./samples { drawing, gear, giving, mission_of, socket }
+import ../supplies { Name, Positive, Watts }
 
 // The plan for the last item, if there is one, after a check of its connections.
 fn plan_for(items: [Item]) -> List<Size>? {
   mission = mission_of(items)
-  setup = try find(mission, mission.ids_where(_ => true), items.size - 1)
+  setup = try find(mission, Chains(mission.items), mission.ids_where(_ => true), items.size - 1)
   expect loads.are_sound(mission, setup.plan, setup.connections)
   setup.plan
 }
@@ -53,11 +54,97 @@ test "finds a setup for just the items that the model can plug in" {
     )
     pool = mission.ids_where(_ => true)
     for id in pool {
-      setup = find(mission, pool, id)
+      setup = find(mission, Chains(mission.items), pool, id)
       expect (setup is not none) == sets.any(set => has(set, id))
       if setup is some(found) {
         expect found.plan.last() == id and loads.are_sound(mission, found.plan, found.connections)
       }
     }
   }
+}
+
+// The rest of these would take hours if every way were tried. Each has a case that only just fits.
+
+// An offer, after `makes` items for each of its parts. Each make draws 10 W more than the next.
+fn device(parts: [Watts], connector: Name = "type G", makes: Int = 1) -> List<Item> {
+  var items = List<Item>()
+  for part, watts in parts {
+    for make in reverse 0..makes {
+      items.push(
+        drawing(gear("part {part} by {make}", :catalog, "part{part}"), watts + 10 * make, connector)
+      )
+    }
+  }
+
+  items
+    + [gear("Device", :offer, needs: List.filled_by(parts.size, part => "part{part}").join(" "))]
+}
+
+fn sockets(count: Int, watts: Positive, step: Int = 0) -> List<Item> {
+  List.filled_by(count, at => socket("Socket {at}", watts + at * step))
+}
+
+fn adapters(
+  count: Int,
+  from: Name,
+  to: Name,
+  watts: Positive,
+  outlets: Int = 1,
+  own: Watts = 0,
+) -> List<Item> {
+  List.filled_by(count, at => {
+    var adapter = drawing(gear("{from} to {to} {at}", :catalog), own, from)
+    for _ in 0..outlets { adapter = giving(adapter, watts, to) }
+    adapter
+  })
+}
+
+fn works(items: [Item]) -> Bool { plan_for(items) is not none }
+
+test "parts that each take a whole socket are counted, whichever are chosen" {
+  count = each(19, 20)
+  parts = List.filled_by(20, at => Watts(600 + at))
+  expect works(sockets(count, 1000, step: each(0, 1)) + device(parts, makes: each(1, 2)))
+    == (count == 20)
+}
+
+test "sockets that are alike aren't tried in every order" {
+  last = each(400, 401)
+  expect works(sockets(14, 1000) + device(List.filled(14, Watts(600)) + [Watts(last)]))
+    == (last == 400)
+}
+
+test "the least that many parts could draw is added up" {
+  watts = each(2999, 3000)
+  expect works(sockets(1, watts) + device(List.filled(30, Watts(100)), makes: 2)) == (watts == 3000)
+}
+
+test "adapters aren't tried in every order, even if they lead round in circles" {
+  last = each(400, 401)
+  leads = adapters(12, "type G", "type G", 3000, outlets: 4)
+    + adapters(8, "type G", "type F", 3000)
+    + adapters(8, "type F", "type G", 3000)
+  parts = device([600, 600, Watts(last)], each("type G", "type F"))
+  expect works(sockets(2, 1000) + leads + parts) == (last == 400)
+}
+
+test "extension leads don't hide that a transformer's own draw is too much" {
+  last = each(900, 901)
+  leads = adapters(3, "type G", "type B", 3000, own: 100) + adapters(14, "type B", "type B", 3000)
+  supplies: List<Item> = [socket("Socket", 2000), socket("Small socket", 500)]
+  expect works(supplies + leads + device([1000, Watts(last)], "type B")) == (last == 900)
+}
+
+test "too few transformers are noticed, behind a row of plug adapters" {
+  count = each(11, 12)
+  leads = adapters(count, "type G", "type B", 1000) + adapters(14, "type B", "type F", 3000)
+  expect works(sockets(1, 30_000) + leads + device(List.filled(12, Watts(600)), "type F"))
+    == (count == 12)
+}
+
+test "a power strip's outlets all share its cord" {
+  count = each(10, 11)
+  strips = adapters(5, "type G", "type B", 2000, outlets: 4)
+  expect works(sockets(12, 1000) + strips + device(List.filled(count, Watts(400)), "type B"))
+    == (count == 10)
 }
