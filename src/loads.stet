@@ -21,6 +21,8 @@ pub spec fn carried_by(connections: [Connection], id: Int) -> Int {
 
 // The step at which the plan first has this item. One that it lacks comes after all the rest.
 pub spec fn step_of(plan: [Size], id: Int) -> Int {
+  claim 0 <= result <= plan.size and (result < plan.size) == any each in plan { each == id }
+
   plan.find_where(each => each == id) else plan.size
 }
 
@@ -45,14 +47,25 @@ pub spec fn is_right(
     }
 }
 
-// Each need in the plan has a connection that bears the whole of it, and no outlet is overloaded.
+// One connection bears the whole of this need.
+pub spec fn is_met(
+  mission: Mission,
+  plan: [Size],
+  connections: [Connection],
+  user: Int,
+  need: Int,
+) -> Bool {
+  any one in connections {
+    one.user == user and one.need == need and is_right(mission, plan, connections, one)
+  }
+}
+
+// Each need in the plan is met, and no outlet is overloaded.
 pub spec fn is_plugged_in(mission: Mission, plan: [Size], connections: [Connection]) -> Bool {
   every id in plan {
     id < mission.items.size
       and (every need in 0..mission.items[id].needs.size {
-        any one in connections {
-          one.user == id and one.need == need and is_right(mission, plan, connections, one)
-        }
+        is_met(mission, plan, connections, id, need)
       })
       and every at, supply in mission.items[id].provides {
         load_on(connections, id, at) <= if supply is :power(outlet) { outlet.watts } else { 0 }

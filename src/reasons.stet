@@ -30,6 +30,8 @@ pub type Reason =
 
 // The offer has to be one for which there's no plan.
 pub fn why_declined(mission: Mission, chains: Chains, offer: Size) -> List<Reason> {
+  proved require chains.describes(mission.items)
+
   if stock.has_expired(mission.items[offer], mission.trip) { return [:expired] }
 
   // If there are chains, they all overload an outlet or run short, and the preferred one stands for
@@ -46,6 +48,8 @@ pub fn why_declined(mission: Mission, chains: Chains, offer: Size) -> List<Reaso
 // The outlets that the chain overloads, if each need takes the first that has room, or else the
 // first that meets it. There are none if the whole chain can be plugged in some other way.
 fn overloads(mission: Mission, chains: Chains, chain: [Size], offer: Size) -> List<Reason> {
+  proved require chains.describes(mission.items)
+
   if wiring.find(mission, chains, chain, offer)?.plan.size == chain.size { return [] }
 
   // It goes back from the offer, so that an item's loads are all known before it's plugged in.

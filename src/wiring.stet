@@ -4,12 +4,21 @@ import ./demands
 import ./grids { Grid, Outlet }
 import ./loads { Connection }
 import ../missions { Mission }
-import ./plans { Setup }
+import ./plans { Plan, Setup, works_within }
 import ../supplies { Watts }
 
 // Returns a setup that has only items in the pool, or none if there isn't one. It prefers the items
 // that come first in the pool.
 pub fn find(mission: Mission, chains: Chains, pool: [Size], offer: Size) -> Setup? {
+  proved require chains.describes(mission.items)
+  claim if result is none {
+    every plan: Plan { not works_within(mission, plan, offer, pool) }
+  }
+
+  claim if result is some(setup) {
+    setup.plan.has(offer) and every id in setup.plan { pool.has(id) }
+  }
+
   var whole = Grid(mission, pool, offer)
   if not whole.settle() { return none }
   if attempt(mission, whole, pool, offer) is :connected(setup) { return setup }
@@ -19,6 +28,12 @@ pub fn find(mission: Mission, chains: Chains, pool: [Size], offer: Size) -> Setu
   groups = demands.unavoidable_users(mission, chains, pool, offer)
   var pending: List<Grid> = [whole]
   while pending.pop() is some(next) {
+    invariant every plan: Plan {
+      if works_within(mission, plan, offer, pool) {
+        any each in pending { each.allows(plan) }
+      }
+    }
+
     var grid = next
     if not grid.settle() { continue }
 
@@ -32,9 +47,8 @@ pub fn find(mission: Mission, chains: Chains, pool: [Size], offer: Size) -> Setu
         doubt = doubts.first_where(wire => not grid.inlets[wire.inlet].is_power)
           else doubts.first()
           else panic("a settled grid has room for every inlet that has only one option")
-        for is_used in [false, true] {
-          pending.push(grid.deciding(doubt.inlet, doubt.outlet, is_used))
-        }
+        (taken, refused) = grid.split(doubt.inlet, doubt.outlet)
+        pending += [refused, taken]
       }
     }
   }
@@ -44,6 +58,8 @@ pub fn find(mission: Mission, chains: Chains, pool: [Size], offer: Size) -> Setu
 
 // Puts the items that can work in an order in which each inlet has an option before it.
 fn start_up(grid: Grid, pool: [Size]) -> List<Size> {
+  claim every id in result { pool.has(id) }
+
   var working = Set<Size>(), before = -1
   while working.size != before {
     before = working.size
@@ -67,7 +83,13 @@ type Attempt = connected(Setup) | overloaded(List<Wire>)
 // Gives each inlet its first option that has room. It goes back from the offer, so that an item's
 // loads are all known before it's plugged in.
 fn attempt(mission: Mission, grid: Grid, pool: [Size], offer: Size) -> Attempt {
+  claim if result is :connected(setup) {
+    setup.plan.has(offer) and every id in setup.plan { pool.has(id) }
+  }
+
   order = start_up(grid, pool)
+  if not order.has(offer) { panic("the offer can start up in a settled grid") }
+
   var rooms =
     grid.outlets.map(outlet => mission.items[outlet.owner].provides[outlet.supply].watts())
   var earlier = Set.of(order), carried = Map<Size, i128>.of_pairs([(offer, 0)])
@@ -96,7 +118,7 @@ fn attempt(mission: Mission, grid: Grid, pool: [Size], offer: Size) -> Attempt {
     }
   }
 
-  :connected(Setup { plan: order.filter(id => carried.has(id)), connections })
+  :connected(Setup { plan: order.filter(id => id == offer or carried.has(id)), connections })
 }
 
 // The wires that led to the overload, and could have gone elsewhere. Trying the others both ways
