@@ -247,10 +247,11 @@ fn Search.explore(
 
   free = narrowed.pool.filter(id => branch.paid.has(id) or @stores.cost_of_all(id, scarce) == 0)
   if @chains.bottleneck(narrowed.pool, free, offer) is some(choices) {
+    proof bottleneck_is_needed(self, narrowed.pool, offer, choices)
     return :smaller(@split(narrowed, choices, offer))
   }
 
-  thrifty = @powered_chain(@chains.start_up(free), offer)
+  thrifty = @powered_chain_from(free, offer)
     else return :smaller(@split(narrowed, @power_bottleneck(narrowed.pool, free, offer), offer))
 
   // This chain can only run short of a shelf that isn't yet known to be scarce, so the retries end.
@@ -259,18 +260,46 @@ fn Search.explore(
 
 // A chain of working items that can be plugged in. The preferred one usually can.
 fn Search.powered_chain(self, progress: Progress, offer: Size) -> Setup? {
+  claim if result is none { @has_no_plan(progress.working, offer) }
+  claim if result is some(chain) {
+    chain.plan.has(offer) and every id in chain.plan { progress.working.has(id) }
+  }
+
   preferred = try @chains.trace(progress, offer)
   wiring.find(@mission, @chains, preferred, offer)
     else wiring.find(@mission, @chains, progress.working, offer)
 }
 
+fn Search.powered_chain_from(self, pool: [Size], offer: Size) -> Setup? {
+  claim if result is none { @has_no_plan(pool, offer) }
+  claim if result is some(chain) {
+    chain.plan.has(offer) and every id in chain.plan { pool.has(id) }
+  }
+
+  progress = @chains.start_up(pool)
+  prove every plan: Plan {
+    if works_within(@mission, plan, offer, pool) {
+      works_within(@mission, plan, offer, progress.working)
+    }
+  } by {
+    chains.plans_start_up(@chains, @mission, pool, progress.working, plan)
+  }
+
+  @powered_chain(progress, offer)
+}
+
 // `given` has too little power for the offer. This returns other items, of which every plan in the
 // pool has at least one, leaving out any that wouldn't help.
 fn Search.power_bottleneck(self, pool: [Size], given: [Size], offer: Size) -> List<Size> {
+  proved require @has_no_plan(given, offer)
+  claim @needs_one_of(pool, offer, result) and every id in result { not given.has(id) }
+
   var too_few = copy given
   for id in pool.filter(each => not given.has(each)) {
+    invariant @has_no_plan(too_few, offer) and every each in given { too_few.has(each) }
+
     more = copy too_few + [id]
-    if @powered_chain(@chains.start_up(more), offer) is none { too_few = more }
+    if @powered_chain_from(more, offer) is none { too_few = more }
   }
 
   pool.filter(id => not too_few.has(id))
@@ -293,7 +322,7 @@ fn Search.affordable(self, branch: Branch) -> List<Size> {
 
 // Plans with an earlier choice are in its branch, so the later branches leave it out.
 fn Search.split(self, branch: Branch, choices: [Size], offer: Size) -> List<Branch> {
-  proved require @chains.is_bottleneck(branch.pool, offer, choices)
+  proved require @needs_one_of(branch.pool, offer, choices)
   proved require every id in choices { not (branch.pool.has(id) and branch.paid.has(id)) }
   claim are_within(result, branch.pool)
   claim every plan: Plan {

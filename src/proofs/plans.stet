@@ -37,6 +37,14 @@ pub proof fn trimmed_plan_works(mission: Mission, plan: [Size], offer: Size, ids
   } by {
     trimmed_plan_has_stock(mission, plan, ids, id, usage)
   }
+
+  prove every connections: List<Connection> {
+    if loads.is_plugged_in(mission, plan, connections) {
+      loads.is_plugged_in(mission, rest, connections)
+    }
+  } by {
+    trimmed_plan_is_plugged_in(mission, plan, ids, connections)
+  }
 }
 
 proof fn trimmed_plan_has_stock(
@@ -76,4 +84,45 @@ proof fn trimmed_plan_is_traced(mission: Mission, plan: [Size], ids: [Size]) {
     before = plan[..plan.size - 1]
     trimmed_plan_is_traced(mission, before, ids)
   }
+}
+
+// The connections of the items that are gone can stay, since they only add to the loads.
+proof fn trimmed_plan_is_plugged_in(
+  mission: Mission,
+  plan: [Size],
+  ids: [Size],
+  connections: [Connection],
+) {
+  require loads.is_plugged_in(mission, plan, connections), is_self_contained(mission, ids)
+  claim loads.is_plugged_in(mission, trimmed(plan, ids), connections)
+
+  rest = trimmed(plan, ids)
+  prove every one in connections {
+    if ids.has(one.user) and loads.is_right(mission, plan, connections, one) {
+      loads.is_right(mission, rest, connections, one)
+    }
+  } by {
+    prove could_serve(mission, mission.items[one.provider], mission.items[one.user])
+    trimming_keeps_order(plan, ids, one.provider, one.user)
+  }
+
+  prove every id in rest {
+    every need in 0..mission.items[id].needs.size {
+      loads.is_met(mission, rest, connections, id, need)
+    }
+  } by {
+    prove loads.is_met(mission, plan, connections, id, need)
+  }
+}
+
+proof fn trimming_keeps_order(plan: [Size], ids: [Size], first: Size, second: Size) {
+  require ids.has(first), ids.has(second), loads.step_of(plan, first) < loads.step_of(plan, second)
+  claim loads.step_of(trimmed(plan, ids), first) < loads.step_of(trimmed(plan, ids), second)
+
+  split = loads.step_of(plan, first) + 1
+  early = trimmed(plan[..split], ids)
+  prove plan == plan[..split] + plan[split..]
+  prove trimmed(plan, ids) == early + trimmed(plan[split..], ids)
+  prove early.has(first) and not early.has(second)
+  prove loads.step_of(trimmed(plan, ids), first) < early.size
 }

@@ -44,6 +44,32 @@ proof fn narrowing_keeps_plan(
   chains.plans_start_up(planner.chains, planner.mission, affordable, working, plan)
 }
 
+spec fn Search.has_no_plan(self, pool: [Size], offer: Size) -> Bool {
+  every plan: Plan { not works_within(@mission, plan, offer, pool) }
+}
+
+// Every plan from the pool has at least one of the choices.
+spec fn Search.needs_one_of(self, pool: [Size], offer: Size, choices: [Size]) -> Bool {
+  every plan: Plan {
+    if works_within(@mission, plan, offer, pool) {
+      any id in choices { plan.has(id) }
+    }
+  }
+}
+
+proof fn bottleneck_is_needed(planner: Search, pool: [Size], offer: Size, choices: [Size]) {
+  require planner.chains.is_bottleneck(pool, offer, choices)
+  claim planner.needs_one_of(pool, offer, choices)
+
+  prove every plan: Plan {
+    if works_within(planner.mission, plan, offer, pool) {
+      any id in choices { plan.has(id) }
+    }
+  } by {
+    chains.plans_pass_bottleneck(planner.chains, planner.mission, pool, offer, choices, plan)
+  }
+}
+
 // `smaller` pays for the choice at this position, and leaves out those before it.
 spec fn Search.is_split(self, branch: Branch, choices: [Size], at: Int, smaller: Branch) -> Bool {
   0 <= at < choices.size
@@ -61,14 +87,12 @@ proof fn splitting_keeps_plan(
   plan: [Size],
   offer: Size,
 ) {
-  require planner.holds(branch, plan, offer),
-    planner.chains.is_bottleneck(branch.pool, offer, choices)
+  require planner.holds(branch, plan, offer), planner.needs_one_of(branch.pool, offer, choices)
   require every id in choices { not (branch.pool.has(id) and branch.paid.has(id)) }
   require smaller.size == choices.size,
     every at, each in smaller { planner.is_split(branch, choices, at, each) }
   claim planner.any_holds(smaller, plan, offer)
 
-  chains.plans_pass_bottleneck(planner.chains, planner.mission, branch.pool, offer, choices, plan)
   if choices.find_where(id => plan.has(id)) is some(at) {
     budgets.cover_survives_paying(
       planner.stores,
