@@ -1,6 +1,8 @@
 // What it takes to plug a plan in with no outlet overloaded.
+part proofs/loads
+
 import ../missions { Mission }
-import ../supplies { Watts }
+import ../supplies { Need, Watts }
 
 // One of the user's needs is met by one of the provider's supplies. `need` and `supply` are
 // positions in their `needs` and `provides`. `watts` is what it draws, and is 0 unless it's power.
@@ -118,4 +120,51 @@ fn checks_out(mission: Mission, plan: [Size], connections: [Connection], one: Co
   :power(wanted) = need else return true
   carried = connections.sum(each => if each.provider == one.user { i128(each.watts) } else { 0 })
   one.watts >= carried + wanted.watts
+}
+
+spec fn own_watts(mission: Mission, plan: [Size], id: Int) -> Int {
+  if mission.items.get(id) is some(item) and plan.has(id) {
+    item.needs.sum(need => need.watts())
+  } else {
+    0
+  }
+}
+
+// Only an item that needs no power makes any.
+spec fn watts_made(mission: Mission, plan: [Size], id: Int) -> Int {
+  if mission.items.get(id) is some(item)
+      and plan.has(id)
+      and every need in item.needs { need is not :power(_) } {
+    item.provides.sum(supply => supply.watts())
+  } else {
+    0
+  }
+}
+
+// However many adapters it has, and whatever they list, no plan draws more than its sockets and
+// generators can give between them.
+pub proof fn power_never_comes_from_nowhere(
+  mission: Mission,
+  plan: [Size],
+  connections: [Connection],
+) {
+  require is_plugged_in(mission, plan, connections)
+
+  spec ids = range_list(0, mission.items.size)
+  claim ids.sum(id => own_watts(mission, plan, id)) <= ids.sum(id => watts_made(mission, plan, id))
+
+  used = in_use(mission, plan, connections)
+  prove every id in ids {
+    own_watts(mission, plan, id) + carried_by(used, id)
+      <= watts_made(mission, plan, id) + drawn_by(used, id)
+  } by {
+    item_makes_no_more(mission, plan, connections, id)
+  }
+
+  sum_le(
+    ids,
+    id => own_watts(mission, plan, id) + carried_by(used, id),
+    id => watts_made(mission, plan, id) + drawn_by(used, id),
+  )
+  all_that_is_drawn_is_carried(used, mission.items.size)
 }
