@@ -313,6 +313,31 @@ test "the varied missions reach every verdict, and rely on every kind of need an
   expect seen.size == 12 and seen.all((_, count) => count >= 3)
 }
 
+test "the powered missions reach overloads, shared outlets, loaded adapters and doubled loads" {
+  var seen = Map<Text, Int>()
+  for mission in draws.batch(:powered, 0) {
+    for finding in screening.screen(mission).findings {
+      if finding.verdict is :declined([:overload(_), ..]) { seen.increment("overload") }
+
+      cords = finding.connections.filter(each => each.watts > 0)
+      for cord in cords {
+        if cords.count(other => (other.provider, other.supply) == (cord.provider, cord.supply))
+            > 1 {
+          seen.increment("shared")
+        }
+
+        if cords.any(other => other.provider == cord.user) {
+          seen.increment(
+            if cords.count(other => other.user == cord.user) > 1 { "doubled" } else { "passed on" }
+          )
+        }
+      }
+    }
+  }
+
+  expect seen.size == 4 and seen.all((_, count) => count >= 3)
+}
+
 fn features_of(item: Item, trip: Trip) -> List<Text> {
   var found: List<Text> = item.needs.map(need => match need {
     :power(_) => "power"

@@ -54,3 +54,28 @@ STET
 
 stet run src/main.stet > out
 printf '[]: unmet for [0], 3 wanted\nSaw: declined\n' | diff - out
+
+cat > src/main.stet <<'STET'
+import mission/screening { Connection }
+import mission/screening/missions
+
+const example: Str = embed "mission.json"
+
+fn main() {
+  mission = missions.parse(example)
+  outcome = screening.screen(mission)
+  for Connection { user, provider, watts, .. } in outcome.findings[0].connections {
+    Console.print("{mission.items[user].name}: {watts} W from {mission.items[provider].name}")
+  }
+
+  Console.print("{outcome.own_shortages.size} of our own run short")
+}
+STET
+
+stet run src/main.stet > out
+diff - out <<'TEXT'
+Suction pump: 200 W from Transformer
+Transformer: 300 W from Plug adapter
+Plug adapter: 300 W from Theatre sockets
+0 of our own run short
+TEXT
