@@ -33,8 +33,6 @@ pub fn unavoidable_users(
     pool.filter(id => id == offer or not mission.items[id].needs.any(need => need is :power(_)))
   var groups = List<List<Size>>()
   while links.bottleneck(pool, given, offer) is some(group) {
-    invariant every each in groups { links.is_bottleneck(pool, offer, each) }
-
     if group.is_empty() { panic("the pool has a chain for the offer") }
     given += group
     groups.push(group)
@@ -111,10 +109,6 @@ fn overflow(grid: Grid, choices: [List<Size>], hops: [Hop]) -> Bool {
   limits = limits_of(grid)
   var demands = List<Demand>()
   for at, inlets in choices {
-    invariant every demand in demands {
-      is_demand(grid, hops, demand) and choices.has(demand.inlets)
-    }
-
     invariant every inlet: Size {
       demands.count(demand => demand.inlets.has(inlet))
         == choices[..at].count(each => each.has(inlet))
@@ -123,11 +117,7 @@ fn overflow(grid: Grid, choices: [List<Size>], hops: [Hop]) -> Bool {
     demands.push(demand_of(grid, hops, inlets))
   }
 
-  spec unsorted = demands
   demands.sort_by(demand => (-demand.load.outlets.size, demand.load.watts))
-  prove every inlet: Size { demands.count(demand => demand.inlets.has(inlet)) <= 1 } by {
-    permutation_sum(unsorted, demands, demand => Int(demand.inlets.has(inlet)))
-  }
 
   proof plans_meet_demands(grid, hops, limits, choices, demands)
   not packing.can_pack(demands.map(demand => demand.load), limits)
@@ -151,8 +141,6 @@ fn unavoidable_inlets(grid: Grid, groups: [List<Size>]) -> List<List<Size>> {
 
   var choices = List<List<Size>>()
   for at, inlet in grid.inlets {
-    invariant are_apart(choices)
-      and every inlets in choices { is_unavoidable(grid, groups, inlets) }
     invariant every inlets in choices {
       every each in inlets { each < at }
     }
@@ -165,7 +153,6 @@ fn unavoidable_inlets(grid: Grid, groups: [List<Size>]) -> List<List<Size>> {
       and every inlets in choices { is_unavoidable(grid, groups, inlets) }
 
     inlets = group.map(id => grid.main_inlet(id) else panic("a group's items draw power"))
-    prove stand_for(grid, inlets, group)
     if not choices.any(other => other.any(at => inlets.has(at))) { choices.push(inlets) }
   }
 

@@ -1,5 +1,4 @@
-// The ways that are still open to connect a pool of items, and what follows from the choices so
-// far.
+// The ways that are still open to connect a pool of items, and what follows from each choice.
 part proofs/grids
 
 import ./loads { Connection, step_of }
@@ -61,13 +60,8 @@ fn outlets_of(mission: Mission, members: [Size]) -> List<Outlet> {
   claim are_outlets_of(mission, members, result)
 
   var outlets = List<Outlet>()
-  for at, owner in members {
-    invariant are_outlets_of(mission, members[..at], outlets)
-
+  for owner in members {
     for supply, given in mission.items[owner].provides {
-      invariant are_outlets_of(mission, members[..at], outlets)
-      invariant every done in 0..supply { has_outlet(outlets, owner, done) }
-
       outlets.push(Outlet { owner, supply, room: given.watts() })
     }
   }
@@ -81,9 +75,6 @@ fn inlets_of(mission: Mission, members: [Size], outlets: [Outlet]) -> List<Inlet
 
   var inlets = List<Inlet>()
   for at, user in members {
-    invariant are_inlets_of(mission, outlets, inlets)
-    invariant every inlet in inlets { members[..at].has(inlet.user) }
-
     for need, wanted in mission.items[user].needs {
       invariant are_inlets_of(mission, outlets, inlets)
       invariant every inlet in inlets {
@@ -109,8 +100,6 @@ fn options_for(mission: Mission, outlets: [Outlet], need: Need) -> List<Size> {
 
   var options = List<Size>()
   for at, outlet in outlets {
-    invariant are_options_for(mission, outlets[..at], need, options)
-
     if mission.items[outlet.owner].provides[outlet.supply].meets(need) { options.push(at) }
   }
 
@@ -145,8 +134,6 @@ pub fn Grid.drop_detours(edit self) {
 
   feeds = @feeds()
   for at in 0..@inlets.size {
-    invariant @keeps(old self) and @are_feeds(feeds)
-
     if not @inlets[at].is_power { continue }
     spec before = self
     is_useful = @have_other_sources(@inlets[at], feeds)
@@ -168,8 +155,6 @@ fn Grid.have_other_sources(self, inlet: Inlet, feeds: [Size?]) -> List<Bool> {
 
     var is_growing = false
     for outlet, feed in feeds {
-      invariant found.size == feeds.size
-        and every at in 0..feeds.size { found[at] or feeds[at] is not none }
       invariant is_growing
         or every done in 0..outlet { found[done] or @is_detour(inlet, found, done) }
 
@@ -198,12 +183,6 @@ pub fn Grid.split(self, inlet: Size, outlet: Size) -> (Grid, Grid) {
   var taken = copy self, refused = copy self
   taken.inlets[inlet].options = [outlet]
   refused.inlets[inlet].options.retain(option => option != outlet)
-  prove every plan: Plan {
-    every flows: List<Flow> {
-      if @is_wired(plan, flows) { taken.is_wired(plan, flows) or refused.is_wired(plan, flows) }
-    }
-  }
-
   (taken, refused)
 }
 
@@ -219,8 +198,6 @@ pub fn Grid.settle(edit self) -> Bool {
     @limit_rooms()
     var is_settled = true
     for at in reverse 0..@inlets.size {
-      invariant @keeps(old self)
-
       if not @sure.has(@inlets[at].user) or @inlets[at].options.size > 1 { continue }
       proof sure_inlet_has_room(self, at)
       outlet = @inlets[at].options.first() else return false
@@ -269,8 +246,6 @@ fn Grid.reachable_rooms(self) -> List<i128> {
   loop {
     var is_rising = false
     for at, outlet in @outlets {
-      invariant is_rising or every done in 0..at { @is_limit(@outlets[done], rooms, rooms[done]) }
-
       room = @room_from(outlet, rooms)
       if room > rooms[at] {
         rooms[at] = room
@@ -288,8 +263,6 @@ fn Grid.room_from(self, outlet: Outlet, rooms: [i128]) -> i128 {
 
   var room = outlet.room
   for inlet in @inlets {
-    invariant @is_limit(outlet, rooms, room)
-
     if inlet.user != outlet.owner { continue }
     best = inlet.options.map(option => rooms[option]).max() else return -1
     if best < inlet.watts { return -1 }

@@ -30,12 +30,10 @@ pub fn can_pack(loads: [Load], rooms: [i128]) -> Bool {
   load = loads.last() else return true
   rest = loads[..loads.size - 1]
   var tried = List<Size>()
-  for at, outlet in load.outlets {
+  for outlet in load.outlets {
     invariant every done in tried {
       is_dead_end(rest, rooms, done, load.watts) and done < rooms.size
     }
-
-    invariant every done in load.outlets[..at] { is_dead_end(rest, rooms, done, load.watts) }
 
     if load.watts > rooms[outlet] { continue }
     if tried.first_where(other => are_alike(rest, rooms, other, outlet)) is some(twin) {
@@ -48,7 +46,6 @@ pub fn can_pack(loads: [Load], rooms: [i128]) -> Bool {
 
     var left = copy rooms
     left[outlet] -= load.watts
-    prove left == less(rooms, outlet, load.watts)
 
     // allow(deep-input): It only goes as deep as one plan has power needs.
     if can_pack(rest, left) { return true }
@@ -85,7 +82,6 @@ fn is_too_much(loads: [Load], rooms: [i128]) -> Bool {
       if load.watts <= rooms[outlet] { usable[outlet] = rooms[outlet] }
     }
 
-    prove has_all_usable(loads[at..], rooms, usable)
     if outnumber(loads[at..], usable, 1) or outnumber(loads[at..], usable, max(load.watts, 1)) {
       proof packed_loads_are_few(loads, rooms, usable, at, 1)
       proof packed_loads_are_few(loads, rooms, usable, at, max(load.watts, 1))

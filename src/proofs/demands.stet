@@ -170,17 +170,6 @@ spec fn Routes.ending_at(self, limit: Int) -> Int {
   @inlets().sum(at => if @end(at) == limit { @own(at) } else { 0 })
 }
 
-proof fn end_follows_next(routes: Routes, at: Int) {
-  require routes.are_valid()
-  claim routes.end(at)
-    == if routes.next(at) >= 0 { routes.end(routes.next(at)) } else { routes.limit(at) }
-  claim if routes.next(at) >= 0 {
-    is_used(routes.grid, routes.plan, routes.next(at))
-      and routes.step(routes.next(at)) < routes.step(at)
-      and routes.grid.powers(routes.next(at), routes.flows[at].owner)
-  }
-}
-
 proof fn end_is_reached(
   routes: Routes,
   demand: Demand,
@@ -195,23 +184,8 @@ proof fn end_is_reached(
   claim demand.load.outlets.has(routes.end(at))
   decreases routes.step(at)
 
-  end_follows_next(routes, at)
   grids.flow_is_carried(routes.grid, routes.plan, routes.flows, at)
-  prove stays_within(
-    routes.grid,
-    routes.hops,
-    routes.flows[at].outlet,
-    demand.load.watts,
-    reached,
-    limits,
-  )
   if routes.hops[routes.flows[at].outlet] is :onward(feed) {
-    prove routes.grid.is_fed(
-      routes.plan,
-      routes.flows,
-      routes.grid.inlets[feed],
-      routes.flows[feed],
-    )
     end_is_reached(routes, demand, reached, limits, feed)
   }
 }
@@ -222,16 +196,12 @@ proof fn inlet_draws_enough(routes: Routes, at: Int) {
   claim routes.own(at) + routes.passed_to(at) <= routes.drawn(at)
 
   inlet = routes.grid.inlets[at]
-  prove routes.grid.is_fed(routes.plan, routes.flows, inlet, routes.flows[at])
   if inlet.is_power {
     sum_le(
       routes.inlets(),
       each => if routes.next(each) == at { routes.drawn(each) } else { 0 },
       each => routes.drawn_from(each, inlet.user),
     )
-    carried_by_position(routes, inlet.user)
-  } else {
-    prove every each in routes.inlets() { routes.next(each) != at }
   }
 }
 
@@ -262,10 +232,6 @@ proof fn loads_arrive(routes: Routes, limit: Size) {
     one_inlet_receives(routes, from, limit)
   }
 
-  prove every to in all {
-    all.sum(from => routes.handed(from, to, limit)) == routes.received(to, limit)
-  }
-
   sum_by_rows_or_columns(
     all,
     all,
@@ -277,7 +243,6 @@ proof fn loads_arrive(routes: Routes, limit: Size) {
     (if routes.end(at) == limit { routes.own(at) } else { 0 }) + routes.received(at, limit)
       <= (if routes.limit(at) == limit { routes.drawn(at) } else { 0 }) + routes.sent(at, limit)
   } by {
-    end_follows_next(routes, at)
     if is_used(routes.grid, routes.plan, at) { inlet_draws_enough(routes, at) }
   }
 
@@ -300,7 +265,6 @@ proof fn one_inlet_receives(routes: Routes, from: Int, limit: Int) {
   require routes.are_valid()
   claim routes.inlets().sum(to => routes.handed(from, to, limit)) == routes.sent(from, limit)
 
-  end_follows_next(routes, from)
   if routes.next(from) >= 0 {
     sum_differs_at(routes.inlets(), routes.next(from), to => routes.handed(from, to, limit), _ => 0)
   }
@@ -314,9 +278,7 @@ proof fn limit_holds(routes: Routes, limits: [i128], limit: Size) {
   grid = routes.grid
   if routes.inlets().first_where(each => routes.limit(each) == limit) is some(at) {
     grids.flow_is_carried(grid, routes.plan, routes.flows, at)
-    prove plan_has_owner(routes, at)
     if limit < grid.outlets.size {
-      prove routes.flows[at].outlet == limit
       sum_le(
         routes.inlets(),
         each => if routes.limit(each) == limit { routes.drawn(each) } else { 0 },
@@ -326,7 +288,6 @@ proof fn limit_holds(routes: Routes, limits: [i128], limit: Size) {
           0
         },
       )
-      prove routes.load_at(limit) <= grids.load_on(routes.flows, limit)
     } else {
       cord = limit - grid.outlets.size
       owner = routes.flows[at].owner
@@ -338,14 +299,8 @@ proof fn limit_holds(routes: Routes, limits: [i128], limit: Size) {
       )
       carried_by_position(routes, owner)
       grids.flow_is_carried(grid, routes.plan, routes.flows, cord)
-      prove grid.is_fed(routes.plan, routes.flows, grid.inlets[cord], routes.flows[cord])
-      prove grid.is_all_spare(grid.inlets[cord], limits[limit])
     }
   }
-}
-
-spec fn plan_has_owner(routes: Routes, at: Int) -> Bool {
-  routes.flows.get(at) is some(flow) and routes.plan.has(flow.owner)
 }
 
 // Where the load ends of the first of the demand's inlets that the plan has.
@@ -374,14 +329,8 @@ proof fn placed_demands_pack(routes: Routes, demands: [Demand], rooms: [i128]) {
   if demands.last() is some(last) {
     others = demands[..demands.size - 1]
     place = routes.place(last)
-    prove every limit: Int {
-      routes.placed_at(demands, limit)
-        == routes.placed_at(others, limit) + if limit == place { last.load.watts } else { 0 }
-    }
 
-    prove routes.placed_at(others, place) >= 0
     placed_demands_pack(routes, others, packing.less(rooms, place, last.load.watts))
-    prove demands.map(demand => demand.load)[..others.size] == others.map(demand => demand.load)
   }
 }
 

@@ -59,11 +59,6 @@ pub spec fn Grid.is_all_spare(self, inlet: Inlet, watts: Int) -> Bool {
   }
 }
 
-proof fn name_flows(grid: Grid, plan: [Size], flows: [Flow]) {
-  require grid.is_wired(plan, flows)
-  claim grid.allows(plan)
-}
-
 // An inlet's draw is part of its outlet's load, which is part of what the outlet's item carries.
 pub proof fn flow_is_carried(grid: Grid, plan: [Size], flows: [Flow], at: Int) {
   require grid.bears(plan, flows), 0 <= at < flows.size, plan.has(grid.inlets[at].user)
@@ -72,19 +67,6 @@ pub proof fn flow_is_carried(grid: Grid, plan: [Size], flows: [Flow], at: Int) {
   claim load_on(flows, flows[at].outlet) <= carried_by(flows, flows[at].owner)
 
   prove every flow in flows { flow.watts >= 0 }
-
-  load_is_carried(grid, plan, flows, flows[at].outlet)
-}
-
-proof fn load_is_carried(grid: Grid, plan: [Size], flows: [Flow], outlet: Int) {
-  require grid.bears(plan, flows), 0 <= outlet < grid.outlets.size
-  claim 0 <= load_on(flows, outlet) <= carried_by(flows, grid.outlets[outlet].owner)
-
-  sum_le(
-    flows,
-    flow => if flow.outlet == outlet { flow.watts } else { 0 },
-    flow => if flow.owner == grid.outlets[outlet].owner { flow.watts } else { 0 },
-  )
 }
 
 // Each of the first list's terms is at most one of the second's, which no other is matched with.
@@ -107,9 +89,7 @@ pub proof fn matched_sum<A: Exact, B: Exact>(
     last = xs[xs.size - 1]
     others = xs[..xs.size - 1]
     if ys.find_where(y => matches(last, y) and f(last) <= g(y)) is some(at) {
-      prove every x in others { not matches(x, ys[at]) }
       matched_sum(others, ys.without(at), matches, f, g)
-      sum_without(ys, at, g)
     } else {
       matched_sum(others, ys, matches, f, g)
     }
@@ -236,8 +216,6 @@ proof fn connections_make_flows(
   } by {
     flows_add_no_load(grid, mission, plan, connections, flows, 0, at)
   }
-
-  name_flows(grid, plan, flows)
 }
 
 proof fn flow_is_found(
@@ -259,13 +237,11 @@ proof fn flow_is_found(
   )
 
   if plan.has(inlet.user) {
-    prove inlet.need < mission.items[inlet.user].needs.size
     prove loads.is_met(mission, plan, connections, inlet.user, inlet.need)
 
     if connections.first_where(
       each => is_for(inlet, each) and loads.is_right(mission, plan, connections, each)
     ) is some(one) {
-      prove plan.has(one.provider)
       prove has_outlet(grid.outlets, one.provider, one.supply)
     }
   }
@@ -343,14 +319,6 @@ proof fn sure_inlet_has_room(grid: Grid, at: Int) {
   claim every plan: Plan {
     if grid.allows(plan) { has_room }
   }
-
-  prove every plan: Plan {
-    every flows: List<Flow> {
-      if grid.is_wired(plan, flows) { has_room }
-    }
-  } by {
-    flow_is_carried(grid, plan, flows, at)
-  }
 }
 
 spec fn Grid.has_passed_on(self, before: Grid, at: Int, outlet: Int) -> Bool {
@@ -385,26 +353,6 @@ proof fn passing_on_keeps_plans(before: Grid, after: Grid, at: Int, outlet: Int)
   }
 }
 
-// Changing one flow changes the totals by that flow alone.
-proof fn totals_after(flows: [Flow], at: Int, flow: Flow) {
-  require 0 <= at < flows.size
-
-  spec changed = flows.with_item_at(at, flow)
-  claim every id: Int {
-    carried_by(changed, id)
-      == carried_by(flows, id)
-        - (if flows[at].owner == id { flows[at].watts } else { 0 })
-        + if flow.owner == id { flow.watts } else { 0 }
-  }
-
-  claim every outlet: Int {
-    load_on(changed, outlet)
-      == load_on(flows, outlet)
-        - (if flows[at].outlet == outlet { flows[at].watts } else { 0 })
-        + if flow.outlet == outlet { flow.watts } else { 0 }
-  }
-}
-
 proof fn passing_on_lowers_flow(
   before: Grid,
   after: Grid,
@@ -418,14 +366,9 @@ proof fn passing_on_lowers_flow(
     before.is_wired(plan, flows)
   claim after.allows(plan)
 
-  flow_is_carried(before, plan, flows, at)
   flow = Flow { ..flows[at], watts: flows[at].watts - before.inlets[at].watts }
   lower = flows.with_item_at(at, flow)
-  totals_after(flows, at, flow)
-  prove flows[at].outlet == outlet and plan.has(flow.owner)
-  prove every each in 0..lower.size { after.is_fed(plan, lower, after.inlets[each], lower[each]) }
   prove after.bears(plan, lower)
-  name_flows(after, plan, lower)
 }
 
 // The outlet has no more room than this, or an inlet of its item can't get more from any option.
@@ -450,7 +393,6 @@ proof fn load_is_limited(grid: Grid, plan: [Size], flows: [Flow], rooms: [i128],
   claim load_on(flows, outlet) <= rooms[outlet]
   decreases step_of(plan, grid.outlets[outlet].owner)
 
-  load_is_carried(grid, plan, flows, outlet)
   prove every at, inlet in grid.inlets {
     if inlet.user == grid.outlets[outlet].owner {
       inlet.options.has(flows[at].outlet)
@@ -484,14 +426,6 @@ proof fn limits_keep_plans(before: Grid, after: Grid, rooms: [i128]) {
     } by {
       load_is_limited(before, plan, flows, rooms, at)
     }
-
-    prove every at in 0..flows.size {
-      if plan.has(before.inlets[at].user) { after.inlets[at].options.has(flows[at].outlet) }
-    } by {
-      flow_is_carried(before, plan, flows, at)
-    }
-
-    prove after.bears(plan, flows)
   }
 }
 
@@ -566,7 +500,6 @@ proof fn flow_leaves_detour(
 
   inlet = before.inlets[at]
   if plan.has(inlet.user) and not is_useful[flows[at].outlet] {
-    prove before.is_detour(inlet, is_useful, flows[at].outlet)
     if before.inlets.find_where(
       each => each.user == flows[at].owner
         and each.is_power
@@ -577,9 +510,6 @@ proof fn flow_leaves_detour(
       flow_is_carried(before, plan, moved, at)
       flow_leaves_detour(before, after, plan, moved, at, is_useful)
     }
-  } else {
-    prove after.bears(plan, flows)
-    name_flows(after, plan, flows)
   }
 }
 
@@ -595,22 +525,4 @@ proof fn bypass_is_borne(grid: Grid, plan: [Size], flows: [Flow], at: Int, feed:
   require grid.bears(plan, flows), 0 <= at < flows.size, plan.has(grid.inlets[at].user)
   require grid.powers(feed, flows[at].owner)
   claim grid.bears(plan, bypassed(flows, at, feed))
-
-  flow_is_carried(grid, plan, flows, at)
-  prove at != feed and plan.has(flows[at].owner)
-  beside = Flow { ..flows[feed], watts: flows[at].watts }
-  totals_after(flows, at, beside)
-  totals_after(flows.with_item_at(at, beside), feed, Flow {
-    ..flows[feed],
-    watts: flows[feed].watts - flows[at].watts,
-  })
-
-  moved = bypassed(flows, at, feed)
-  prove every id: Int {
-    carried_by(moved, id)
-      == carried_by(flows, id) - if id == flows[at].owner { flows[at].watts } else { 0 }
-  }
-
-  prove every outlet: Int { load_on(moved, outlet) <= load_on(flows, outlet) }
-  prove every each in 0..moved.size { grid.is_fed(plan, moved, grid.inlets[each], moved[each]) }
 }

@@ -66,8 +66,6 @@ proof fn item_makes_no_more(mission: Mission, plan: [Size], connections: [Connec
   if plan.has(id) {
     outlets_bound_load(mission, plan, connections, id)
     needs_draw_load(mission, plan, connections, id)
-  } else {
-    prove every each in used { each.provider != id }
   }
 }
 

@@ -32,7 +32,6 @@ proof fn swapping_keeps_packing(loads: [Load], rooms: [i128], other: [i128], a: 
         a,
         b,
       )
-      prove load.outlets.has(twin) and packs(rest, less(other, twin, load.watts))
     }
   }
 }
@@ -75,15 +74,9 @@ proof fn packed_loads_are_few(loads: [Load], rooms: [i128], usable: [i128], from
     rest = loads[..loads.size - 1]
     if load.outlets.first_where(each => not is_dead_end(rest, rooms, each, load.watts))
         is some(outlet) {
-      prove loads[from..] == rest[from..] + [load]
-      prove load.watts <= usable[outlet]
       left = less(usable, outlet, load.watts)
       packed_loads_are_few(rest, less(rooms, outlet, load.watts), left, from, unit)
       parts_have_no_more_units(usable[outlet], load.watts, unit)
-      prove units_in(left, unit)
-        == units_in(usable, unit) - usable[outlet] / unit + (usable[outlet] - load.watts) / unit
-      prove units_wanted(loads[from..], unit)
-        == units_wanted(rest[from..], unit) + load.watts / unit
     }
   }
 }

@@ -102,7 +102,6 @@ proof fn trimmed_plan_is_plugged_in(
       loads.is_right(mission, rest, connections, one)
     }
   } by {
-    prove could_serve(mission, mission.items[one.provider], mission.items[one.user])
     trimming_keeps_order(plan, ids, one.provider, one.user)
   }
 
@@ -121,8 +120,5 @@ proof fn trimming_keeps_order(plan: [Size], ids: [Size], first: Size, second: Si
 
   split = loads.step_of(plan, first) + 1
   early = trimmed(plan[..split], ids)
-  prove plan == plan[..split] + plan[split..]
-  prove trimmed(plan, ids) == early + trimmed(plan[split..], ids)
   prove early.has(first) and not early.has(second)
-  prove loads.step_of(trimmed(plan, ids), first) < early.size
 }
