@@ -49,6 +49,9 @@ None.
 - If an offer has chains but none works, the reasons are those of the preferred one, plugged in one
   way: its overloaded outlets, in the mission's order, and then its shortages. A need that no outlet
   meets even by its own watts is an unmet need.
+- For those reasons, each need takes the chain's first outlet that has room, or else the first that
+  meets it. No outlet is blamed if the search finds another way to plug in the whole chain.
+- Additions are listed in an order in which they can be set up, with lots first.
 - A name has to start with a visible character, and can't have control characters or marks that
   change the direction of text.
 - Two names look the same if they differ only in invisible characters, in the kind or number of

@@ -1,8 +1,9 @@
 # Donated equipment screening
 
 A library, with a small command, that decides whether medical equipment offered to a surgical
-mission would work at the host hospital. It follows chains of adapters and accessories, checks
-consumables against the trip dates, and calls each offer usable, usable with additions or declined.
+mission would work at the host hospital. It follows chains of adapters and accessories, adds up
+the loads on each outlet, checks consumables against the trip dates, and calls each offer usable,
+usable with additions or declined.
 
     stet build src/screen/main.stet -o tmp/screen
     tmp/screen examples/mission.json
@@ -27,9 +28,9 @@ Only work together:
 If the equipment on site and in the shipment uses more of a consumable than is in date there, the
 report ends with a section "Our own equipment runs short". That changes no verdict.
 
-`--trace` also shows what meets each need. With no file, the command reads standard input. It exits
-with 0 whatever the verdicts are, 2 for bad input, and 3 if the report couldn't be written. If its
-reader closes the pipe, it ends by SIGPIPE, like other commands.
+`--trace` also names the provider that each need was counted against. With no file, the command
+reads standard input. It exits with 0 whatever the verdicts are, 2 for bad input, and 3 if the
+report couldn't be written. If its reader closes the pipe, it ends by SIGPIPE, like other commands.
 
 ## Describing a mission
 A mission is JSON, with a `trip` and a list of `items`, as in
@@ -55,6 +56,18 @@ An item is a machine, an adapter, a wall socket, a person or a lot of consumable
 | `gas` | `{"gas": {"gas": "oxygen", "kpa": 400, "connector": "DISS"}}` | `kpa` is `{"min": 280, "max": 600}`. |
 | `connector`, `accessory`, `skill` | `{"skill": "anaesthesia"}` | The same. |
 
+### Power
+A need's `watts` is the item's own draw, which is 0 for a plain plug adapter. Each power need is
+plugged into one outlet, and draws its own watts plus all that's plugged into its item. An outlet's
+load may equal its watts, but not exceed them. If no way of plugging an offer in manages that, it's
+declined:
+
+    not enough power from Socket for Tower, Light: 1600 W needed, 900 W provided
+
+**Only one offer's plan is counted.** Everything in that plan is taken to run at once, and nothing
+outside it counts, whether it's ours or another offer. So list the watts that an outlet has *to
+spare*, after the theatre's lights and whatever else will be running.
+
 ## Using the library
 Add it to your project with `stet add THIS_FOLDER mission/screening`.
 ```stet
@@ -68,21 +81,25 @@ fn usable_as_they_are(mission_json: Str) -> List<Text> {
 }
 ```
 You can also build a `Mission` in code, which panics on anything that `parse` would refuse, and
-`report.write` words the result as the command does.
+`report.write` words the result as the command does. A finding's `connections` say what each need in
+its plan was counted against, and the screening's `own_shortages` what our own equipment lacks.
 
-The four modules at the top are public. Start reading at screening.stet. src/plans.stet and
-src/stock.stet say what it means for an offer to work, and src/search.stet looks for a way.
+The four modules at the top are public. Start reading at screening.stet. src/plans.stet,
+src/loads.stet and src/stock.stet say what it means for an offer to work. src/search.stet looks for
+a way, and has src/wiring.stet choose the outlets.
 
 ## How sure it is
 A *plan* for an offer is a list of items that ends with the offer. It *works* when:
 - Every need of every item in it is met by an earlier item.
+- It can be plugged in, each power need into one outlet of an earlier item, with none overloaded.
 - It has no expired lot, and there's enough in date of each consumable that it uses, for it and for
   the equipment on site and in the shipment together.
 
-**Checked on every call.** The search proposes plans, and a separate check has to pass them, or the
-program stops. It's proved that only a plan that works can pass. It's also proved that no offer is
-called usable, with or without additions, unless its plan passed, and that the same goes for a plan
-which shows that one offer can do without another.
+**Checked on every call.** The search proposes plans and their connections, and a separate check has
+to pass them, or the program stops. It's proved that only a plan that works can pass, and only with
+connections that meet all its needs and overload nothing. It's also proved that no offer is called
+usable, with or without additions, unless its plan and the finding's connections passed, and that
+the same goes for a plan which shows that one offer can do without another.
 
 **Proved,** for any mission on which `screen` returns:
 - Every offer gets exactly one verdict, and is declined only if no plan for it works.
@@ -95,6 +112,9 @@ which shows that one offer can do without another.
   that works has that other offer.
 - "If every usable offer is taken" has just the consumables that those offers' plans use and would
   run out of, with the right counts and users.
+- "Our own equipment runs short" has just the consumables that the equipment on site and in the
+  shipment would run out of, with the right counts and users.
+- No plan that works draws more watts in all than its items that need no power can give.
 - No plan that works has any item from a group that can only satisfy each other.
 - A lot that expires before the required date counts as zero units, and no lot counts twice.
   Equipment that has enough of a consumable always has a lot of it that's good through that date.
@@ -104,23 +124,32 @@ The proofs start from a `Mission` and end at a `Screening`, so they don't cover 
 writing the report. They don't say that the search finishes, or that it never stops at a failed
 check. The claims are on `screen` in screening.stet, and most of the lemmas are in src/proofs/.
 
-**Only tested.** The tests draw 6,400 missions of up to 11 items. Half have only accessories and
-one-off use. The rest have every kind of need, daily use, required dates and consumables that are
-listed twice. A model that tries every set of items checks the verdicts on them again, and also that:
+**Only tested.** The tests draw 8,000 missions of up to 11 items. Some have only accessories and
+one-off use. Others have every kind of need, daily use, required dates and consumables that are
+listed twice, and 1,600 have sockets, adapters and generators with barely enough watts. A model that
+tries every set of items, plugged in every way, checks the verdicts on them again, and also that:
 - The search finishes, its plans pass the check, and no list names anything twice.
-- Each reason for declining is true, and no unmet need or circle is left out. A shortage has the
-  right counts and users for some real chain, or for the offer alone if it has no chain.
+- Each reason for declining is true, and no unmet need or circle is left out. The overloads and
+  shortages have the right counts and users for some real chain, plugged in one way, or for the
+  offer alone if it has no chain.
+- A finding has exactly one connection for each need in its plan, with exactly the watts it draws.
 - The printed verdicts, additions, reasons and notes say what the screening found, and each line of
-  `--trace` is true.
+  `--trace` is true. Our own shortages are in order of first use.
 
 Reading the JSON, refusing names that look the same, the command's exit codes, using the library
-from another project, and which chain's shortage is given when they all run short are tested by
-examples. That plentiful consumables don't slow the search is tested on drawn missions of about 100
-items.
+from another project, and which chain's reasons are given when none works are tested by examples.
+That plentiful consumables don't slow the search is tested on drawn missions of about 100 items, and
+that rows of sockets, parts and adapters don't is tested by examples.
 
-**Speed.** A generated mission of 500 items takes about 30 ms, and one of 5,000 about a second. But
-the search is exact and has no time limit, so even a small mission can take far longer:
+**Speed.** A generated mission of 500 items takes about 30 ms, and one of 5,000 about a second. With
+60 adapters and 25 sockets among them, 500 items usually take under a second. But the search is
+exact and has no time limit, so even a small mission can take far longer:
 - If an offer has many needs, and their providers compete for two or more scarce consumables, each
   further need can double the time. With two providers each, 20 such needs can take 4 seconds, and
   24 (52 items in all) over a minute.
-- A chain of 1,000 offers, each of which needs the next, takes most of a minute.
+- If an offer has many powered parts and only just has, or lacks, the power for them, there can be
+  too many ways to plug them in. Eight parts that each need a transformer, with twelve transformers
+  and seven sockets to choose from, take over a minute. So, rarely, can 25 items that mostly need
+  each other. Dozens of adapters that lead both ways between plug types make it likelier.
+- Generators that share scarce fuel are tried in combination. Fifteen of them can take 2 seconds.
+- A chain of 1,000 offers, each of which needs the next, takes a minute or more.

@@ -46,7 +46,7 @@ pub fn why_declined(mission: Mission, chains: Chains, offer: Size) -> List<Reaso
 }
 
 // The outlets that the chain overloads, if each need takes the first that has room, or else the
-// first that meets it. There are none if the whole chain can be plugged in some other way.
+// first that meets it. There are none if the search finds a way to plug in the whole chain.
 fn overloads(mission: Mission, chains: Chains, chain: [Size], offer: Size) -> List<Reason> {
   proved require chains.describes(mission.items)
 
