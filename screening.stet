@@ -132,6 +132,12 @@ pub fn screen(mission: Mission) -> Screening {
 
   in_hand = mission.ids_where(item => item.source.is_in_hand)
   own_shortages = stock.shortages(mission, in_hand)
+
+  // The claim lists the same items in its own words.
+  prove every id in in_hand { ours.has(id) } by {
+    prove range_list(0, mission.items.size)[id] == id
+  }
+
   proof stock.only_members_matter(mission, in_hand, ours, own_shortages)
   Screening { findings, shortages, own_shortages }
 }

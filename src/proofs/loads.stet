@@ -10,7 +10,11 @@ spec fn drawn_by(connections: [Connection], id: Int) -> Int {
 }
 
 spec fn drawn_for(connections: [Connection], id: Int, need: Int) -> Int {
-  connections.sum(each => if each.user == id and each.need == need { each.watts } else { 0 })
+  connections.sum(each => if each.need == need {
+    if each.user == id { each.watts } else { 0 }
+  } else {
+    0
+  })
 }
 
 // Adding up the connections that have each key, in turn, counts every one of them once.

@@ -87,13 +87,17 @@ proof fn splitting_keeps_plan(
   plan: [Size],
   offer: Size,
 ) {
-  require planner.holds(branch, plan, offer), planner.needs_one_of(branch.pool, offer, choices)
+  require planner.holds(branch, plan, offer), any id in choices { plan.has(id) }
   require every id in choices { not (branch.pool.has(id) and branch.paid.has(id)) }
   require smaller.size == choices.size,
     every at, each in smaller { planner.is_split(branch, choices, at, each) }
   claim planner.any_holds(smaller, plan, offer)
 
+  // The plan is in the branch for the first of the choices that it has.
+
   if choices.find_where(id => plan.has(id)) is some(at) {
+    // That branch pays for the choice.
+    prove planner.is_split(branch, choices, at, smaller[at])
     budgets.cover_survives_paying(
       planner.stores,
       planner.mission,
@@ -104,6 +108,9 @@ proof fn splitting_keeps_plan(
       choices[at],
     )
     prove every id in plan { smaller[at].pool.has(id) }
+
+    // So it has all that the plan has, and has paid for nothing else.
+    prove planner.holds(smaller[at], plan, offer)
   }
 }
 
