@@ -14,12 +14,15 @@ None.
 7. Offers are said to only work together exactly when one can't work without the other.
 8. Nothing is called usable, with or without additions, unless its plan can be plugged in with no
    outlet overloaded. Rules 5 to 7 take "work" to mean that too.
+9. Everything on the packing list works at the same time, and never weighs more than we can carry.
+10. We never leave a wanted offer that could have gone with those taken before it.
+11. Nothing is added to the packing list that the load would work without.
 
 ## Other rules
 - Another offer isn't "in the shipment", since the team may not take it. An offer that relies on
   another is usable with additions, and lists it.
-- Each offer is judged as if it were the only one taken, so that the team can choose. The report
-  says which consumables run short if they take them all.
+- In the report, each offer is judged as if it were the only one taken, whatever its priority or
+  weight. The report says which consumables run short if the team takes them all.
 - Only consumables and watts are used up. One gas outlet, connector, accessory or person may serve
   any number of items, and one probe meets a need that's listed twice.
 - An outlet is one `power` entry in an item's `provides`. Each power need in a plan is plugged into
@@ -28,7 +31,7 @@ None.
 - A power need draws its own watts, plus the loads on all of its item's outlets. If the item has
   several power needs, each carries all of those loads. A load may equal its outlet's watts.
 - The search never gives up, and there's no verdict "undecided". So one hard offer holds up the
-  whole report.
+  whole report, or the whole packing list.
 - A lot is good through its expiry date, and always has to give one. For goods that don't expire,
   give a far date. A lot that expires during the trip counts as zero for the whole trip.
 - Daily use counts both the first and the last day of the trip, even with a later required date.
@@ -60,3 +63,17 @@ None.
 - A mission with an unknown field, or a name that breaks these rules, is refused whole.
 - Our own equipment's shortages are in order of its first use of each consumable. With no offers,
   the report has only that section, after its usual blank line, or else is empty.
+- A packing list's line is the first that's true of: take, declined, clashes, too heavy. So an offer
+  that clashes isn't called too heavy, even if it is.
+- An earlier offer may rely on a wanted offer that comes later. That one is then taken in its turn,
+  and is never listed as an addition.
+- The lines under a clash are those of one way of setting up the offer and those taken before it:
+  its overloaded outlets, and then its shortages, counting every lot. Each need takes the first
+  outlet that has room, or else the first that meets it. No outlet is blamed if they can all be
+  plugged in.
+- A load's additions come from offers before the catalog, where the weight allows. None can be
+  dropped, but a lighter or shorter list may exist.
+- Nothing is added just because our own equipment runs short. That warning counts the load's lots.
+- "Not needed" has every offer that has no priority and isn't added, even one that's declined.
+- With no wanted offers, the packing list starts with its first section's blank line, or is empty.
+- `kg` is allowed, and ignored, on site, in the shipment, or if the trip has no `spare_kg`.
