@@ -5,8 +5,11 @@ import json { Json }
 import time { Date }
 import ./supplies { Name, Need, Positive, Supply, appearance }
 
-// Consumables have to last until `required_date`, or until `end` if there's none.
-pub data Trip { start: Date, end: Date, required_date: Date? = none }
+pub type Kg = Int where it >= 0
+
+// Consumables have to last until `required_date`, or until `end` if there's none. `spare_kg` is
+// what we can carry beyond the shipment. Without it there's no limit.
+pub data Trip { start: Date, end: Date, required_date: Date? = none, spare_kg: Kg? = none }
   where start <= end, "the trip ends before it starts",
     end <= (required_date else end), "required_date is before the trip ends"
 
@@ -29,7 +32,7 @@ pub table Source | is_in_hand: Bool {
 }
 
 // A machine, an adapter, a wall socket, a person or a lot of consumables. A lot has no needs, which
-// is what keeps consumables out of circles.
+// is what keeps consumables out of circles. An offer with a `priority` is wanted, and 1 goes first.
 pub data Item {
   name: Name,
   source: Source,
@@ -37,16 +40,21 @@ pub data Item {
   needs: List<Need> = [],
   uses: List<Usage> = [],
   lot: Lot? = none,
+  priority: Positive? = none,
+  kg: Kg? = none,
 }
   where lot is none or (provides.is_empty() and needs.is_empty() and uses.is_empty()),
-    "a lot can't have provides, needs or uses"
+    "a lot can't have provides, needs or uses",
+    priority is none or source == :offer, "only an offer can have a priority"
 
 // The rest of the library refers to an item by its position in `items`.
 pub data Mission { trip: Trip, items: List<Item> }
   where repeated_name(items) is none, "two items have the same name",
-    look_alike(items) is none, "two names look the same, but are typed differently"
+    look_alike(items) is none, "two names look the same, but are typed differently",
+    missing_weight(trip, items) is none, "with spare_kg, every offer and catalog item needs kg"
 
-// A mission whose names have yet to be checked. Only this is Json, so `parse` can't be bypassed.
+// A mission whose names and weights have yet to be checked. Only this is Json, so `parse` can't be
+// bypassed.
 data Draft { trip: Trip, items: List<Item> }
 
 Draft is Json
@@ -57,13 +65,23 @@ pub data RepeatedName { name: Text }
 // Two items spell a name so that it doesn't match, and nobody could see why.
 pub data LookAlike { name: Text, first_item: Text, second_item: Text }
 
+// The trip has a `spare_kg`, and this is the first item that might be carried and gives no `kg`.
+pub data MissingWeight { name: Text }
+
 // Reads a mission from JSON. An unknown field is refused, since a misspelled "needs" would
 // otherwise make its item look usable.
-pub fn parse(source: [u8]) -> Mission fails LookAlike | RepeatedName | json.Error {
+pub fn parse(source: [u8]) -> Mission fails LookAlike | MissingWeight | RepeatedName | json.Error {
   Draft { trip, items } = json.decode_strict<Draft>(source)
   if repeated_name(items) is some(repeat) { fail repeat }
   if look_alike(items) is some(pair) { fail pair }
+  if missing_weight(trip, items) is some(missing) { fail missing }
   Mission { trip, items }
+}
+
+fn missing_weight(trip: Trip, items: [Item]) -> MissingWeight? {
+  if trip.spare_kg is none { return none }
+  item = try items.first_where(each => not each.source.is_in_hand and each.kg is none)
+  MissingWeight { name: item.name }
 }
 
 fn repeated_name(items: [Item]) -> RepeatedName? {

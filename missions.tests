@@ -68,6 +68,42 @@ test "refuses consumables that are half described, and a lot that's also equipme
   }
 }
 
+fn with_spare_kg(spare_kg: Str, items: Str) -> Text {
+  with_items(items).replace(`"end"`, `"spare_kg": ` + spare_kg + `, "end"`)
+}
+
+test "reads a priority and weights, which may be 0" {
+  mission = parse(with_spare_kg("0", `{"name": "Saw", "source": "offer", "priority": 1, "kg": 0}`))
+  expect mission.trip.spare_kg == 0
+  expect mission.items == [Item { name: "Saw", source: :offer, priority: 1, kg: 0 }]
+}
+
+test "refuses a priority or a weight that's too low, or isn't a whole number" {
+  field = each(`"priority": 0`, `"priority": 1.5`, `"kg": -1`, `"kg": 0.5`, `"kg": "2"`)
+  expect parse(with_items(`{"name": "Saw", "source": "offer", ` + field + "}")) fails json.Error {
+    ..,
+  }
+
+  expect parse(with_spare_kg(each("-1", "0.5"), "")) fails json.Error { .. }
+}
+
+test "any item may have a weight, but only an offer a priority" {
+  source = each("site", "shipment", "catalog")
+  saw = with_items(`{"name": "Saw", "source": "` + source + `", "kg": 1}`)
+  expect parse(saw).items[0].kg == 1
+  expect parse(saw.replace("kg", "priority")) fails json.Error { path: "items[0]", .. }
+}
+
+test "with spare_kg, names the first offer or catalog item that gives no weight" {
+  items = `
+    {"name": "Socket", "source": "site"}, {"name": "Pads", "source": "shipment"},
+    {"name": "Pump", "source": "offer", "kg": 4},
+    {"name": "Saw", "source": "*"}, {"name": "Drill", "source": "offer"}
+    `.replace("*", each("offer", "catalog"))
+  expect parse(with_items(items)).items.size == 5
+  expect parse(with_spare_kg("30", items)) fails MissingWeight { name: "Saw" }
+}
+
 // Ways to type "câble plat" that nobody could tell from it, or from each other, in a report.
 const disguises: List<Text> = [
   "câble plat",

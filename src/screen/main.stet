@@ -4,7 +4,7 @@ import io
 import json
 import screening
 import system
-import screening/missions { LookAlike, Mission, RepeatedName }
+import screening/missions { LookAlike, MissingWeight, Mission, RepeatedName }
 import screening/report
 
 // Screens the equipment that a surgical mission is offered.
@@ -33,6 +33,8 @@ fn main() -> u8 {
       io.Error(problem) => complain(bad_input, "{problem}")
       json.Error(problem) => complain(bad_input, "{problem}")
       RepeatedName(repeat) => complain(bad_input, "two items are named \"{repeat.name}\"")
+      MissingWeight(missing) =>
+        complain(bad_input, "\"{missing.name}\" has to give kg, since the trip has spare_kg")
       LookAlike(pair) => {
         items = "\"{pair.first_item}\" and \"{pair.second_item}\""
         complain(bad_input, "\"{pair.name}\" looks the same in {items}, but is typed differently")

@@ -30,6 +30,8 @@ test "bad input ends with 2, and says what's wrong" with scenarios {
     saw = `{"name": "Saw", "source": "offer"}`
     expect run_command("", input: with_items("{saw}, {saw}"))
       == refusal(`two items are named "Saw"`)
+    expect run_command("", input: with_items(saw).replace(`"end"`, `"spare_kg": 0, "end"`))
+      == refusal(`"Saw" has to give kg, since the trip has spare_kg`)
   })
 }
 
