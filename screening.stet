@@ -58,7 +58,7 @@ pub spec fn is_justified(mission: Mission, offer: Size, verdict: Verdict) -> Boo
       and adds_only(mission, plan, offer, additions)
       and are_additions(mission, plan, offer, additions)
       and are_all_needed(mission, offer, additions)
-      and plans.is_lean(mission, plan, offer)
+      and plans.is_lean(mission, plan, [offer])
     :declined(_) => every plan: Plan { not makes_work(mission, plan, offer) }
   }
 }
@@ -148,7 +148,7 @@ fn judge(planner: Search, offer: Size) -> Finding {
   claim loads.is_plugged_in(planner.mission, result.verdict.plan(), result.connections)
 
   mission = planner.mission
-  setup = planner.leanest_plan(offer) else return Finding {
+  setup = planner.leanest_plan([offer]) else return Finding {
     offer,
     verdict: :declined(reasons.why_declined(mission, planner.chains, offer)),
   }

@@ -120,15 +120,17 @@ pub fn Stores.lots_for(self, equipment: [Size]) -> List<Size> {
   @shelves_used(equipment).flat_map(shelf => @shelves[shelf].lots.map(lot => lot.id))
 }
 
-// The lots in the pool that make up what the spare stock doesn't cover.
+// The lots in the pool that make up what the spare stock and the chain's own lots don't cover.
 pub fn Stores.lots_to_add(self, chain: [Size], pool: [Size]) -> List<Size> {
   claim every id in result { pool.has(id) }
 
   var added = List<Size>()
   for shelf in @shelves_used(chain) {
-    var missing = chain.sum(id => @cost(id, shelf)) - @shelves[shelf].spare
-    for lot in @shelves[shelf].lots {
-      if missing > 0 and pool.has(lot.id) {
+    lots = @shelves[shelf].lots
+    brought = lots.sum(lot => if chain.has(lot.id) { i128(lot.units) } else { 0 })
+    var missing = chain.sum(id => @cost(id, shelf)) - @shelves[shelf].spare - brought
+    for lot in lots {
+      if missing > 0 and pool.has(lot.id) and not chain.has(lot.id) {
         added.push(lot.id)
         missing -= lot.units
       }

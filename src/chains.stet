@@ -3,7 +3,7 @@ part proofs/chains
 
 import graph
 import ../missions { Item, Mission }
-import ./plans { Plan }
+import ./plans { Plan, has_all }
 import ../supplies { Need }
 
 // Items with the same need share one link, so supplies are compared with it just once.
@@ -71,17 +71,17 @@ fn Chains.find_providers(edit self, items: [Item], position: Size) {
   }
 }
 
-// The offer, and every item that could be in a chain that leads to it.
-pub fn Chains.upstream(self, offer: Size) -> List<Size> {
-  claim result.has(offer) and @has_all_providers(result)
+// The offers, and every item that could be in a chain that leads to one.
+pub fn Chains.upstream(self, offers: [Size]) -> List<Size> {
+  claim has_all(result, offers) and @has_all_providers(result)
 
-  var found = Set.of([offer]), pending: List<Size> = [offer], followed = Set<Size>()
+  var found = Set.of(offers), pending = copy offers, followed = Set<Size>()
   while pending.pop() is some(id) {
-    invariant found.has(offer) and @has_followed(followed, found)
+    invariant (every offer in offers { found.has(offer) }) and @has_followed(followed, found)
     invariant every each in found { pending.has(each) or @needs_only(each, followed) }
 
     for at, link in @nodes[id].needs {
-      invariant found.has(offer) and @has_followed(followed, found)
+      invariant (every offer in offers { found.has(offer) }) and @has_followed(followed, found)
       invariant every each in found {
         each == id or pending.has(each) or @needs_only(each, followed)
       }
@@ -207,16 +207,16 @@ fn Queue.meet(
   true
 }
 
-// Returns the offer and the items that it relies on, in order, or none if it didn't come to work.
-pub fn Chains.trace(self, progress: Progress, offer: Size) -> Plan? {
-  claim (result is not none) == progress.working.has(offer)
+// Returns the offers and the items that they rely on, in order, or none if one didn't come to work.
+pub fn Chains.trace(self, progress: Progress, offers: [Size]) -> Plan? {
+  claim (result is not none) == has_all(progress.working, offers)
   claim if result is some(chain) {
-    chain.has(offer) and every id in chain { progress.working.has(id) }
+    has_all(chain, offers) and every id in chain { progress.working.has(id) }
   }
 
-  if not progress.working.has(offer) { return none }
+  if not offers.all(offer => progress.working.has(offer)) { return none }
 
-  relied_on = graph.reachable([offer], id => @nodes[id].needs.map(link => {
+  relied_on = graph.reachable(offers, id => @nodes[id].needs.map(link => {
     progress.provider_of.get(link) else panic("a working item's needs are met")
   }))
 
@@ -228,19 +228,19 @@ pub fn Chains.unmet_links(self, progress: Progress, id: Size) -> List<Size> {
 }
 
 // Returns items that aren't in `given`, and of which every chain in the pool has at least one, with
-// the preferred ones first. Returns none if the offer works with just `given`, which includes it.
+// the preferred ones first. Returns none if the offers work with just `given`, which has them.
 //
-// It picks one of the offer's unmet needs, and takes all its providers. A provider that's given has
+// It picks one of an offer's unmet needs, and takes all its providers. A provider that's given has
 // an unmet need of its own, and is replaced in the same way.
-pub fn Chains.bottleneck(self, pool: [Size], given: [Size], offer: Size) -> List<Size>? {
-  claim if result is some(choices) { @is_bottleneck(pool, offer, choices) }
+pub fn Chains.bottleneck(self, pool: [Size], given: [Size], offers: [Size]) -> List<Size>? {
+  claim if result is some(choices) { @is_bottleneck(pool, offers, choices) }
   claim if result is some(choices) {
     choices.all_distinct(id => id)
-      and every id in choices { not given.has(id) and (id == offer or pool.has(id)) }
+      and every id in choices { not given.has(id) and (offers.has(id) or pool.has(id)) }
   }
 
   progress = @start_up(given)
-  if progress.working.has(offer) { return none }
+  offer = try offers.first_where(each => not progress.working.has(each))
 
   in_pool = Set.of(pool)
   is_given = Set.of(given)
@@ -258,7 +258,7 @@ pub fn Chains.bottleneck(self, pool: [Size], given: [Size], offer: Size) -> List
 
   choices =
     reached.keys().filter(id => not is_given.has(id)).sorted_by(id => (@nodes[id].preference, id))
-  prove @blocks(pool, offer, choices, reached)
+  prove @blocks(pool, offers, choices, reached)
   choices
 }
 

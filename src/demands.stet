@@ -7,7 +7,7 @@ import ./grids { Flow, Grid }
 import ./loads { step_of }
 import ../missions { Mission }
 import ./packing { Load }
-import ./plans { Plan }
+import ./plans { Plan, has_all }
 
 pub spec fn has_one_of_each(plan: [Size], groups: [List<Size>]) -> Bool {
   every group in groups {
@@ -20,33 +20,37 @@ pub fn unavoidable_users(
   mission: Mission,
   links: Chains,
   pool: [Size],
-  offer: Size,
+  offers: [Size],
 ) -> List<List<Size>> {
   proved require links.describes(mission.items)
   claim every plan: Plan {
-    if plans.is_traced(mission, plan) and plan.has(offer) and every id in plan { pool.has(id) } {
+    if plans.is_traced(mission, plan)
+        and has_all(plan, offers)
+        and every id in plan { pool.has(id) } {
       has_one_of_each(plan, result)
     }
   }
 
   var given =
-    pool.filter(id => id == offer or not mission.items[id].needs.any(need => need is :power(_)))
+    pool.filter(id => offers.has(id) or not mission.items[id].needs.any(need => need is :power(_)))
   var groups = List<List<Size>>()
-  while links.bottleneck(pool, given, offer) is some(group) {
-    if group.is_empty() { panic("the pool has a chain for the offer") }
+  while links.bottleneck(pool, given, offers) is some(group) {
+    if group.is_empty() { panic("the pool has a chain for the offers") }
     given += group
     groups.push(group)
   }
 
   prove every plan: Plan {
-    if plans.is_traced(mission, plan) and plan.has(offer) and every id in plan { pool.has(id) } {
+    if plans.is_traced(mission, plan)
+        and has_all(plan, offers)
+        and every id in plan { pool.has(id) } {
       has_one_of_each(plan, groups)
     }
   } by {
     prove every group in groups {
       any id in group { plan.has(id) }
     } by {
-      chains.plans_pass_bottleneck(links, mission, pool, offer, group, plan)
+      chains.plans_pass_bottleneck(links, mission, pool, offers, group, plan)
     }
   }
 

@@ -3,7 +3,7 @@ part proofs/grids
 
 import ./loads { Connection, step_of }
 import ../missions { Mission }
-import ./plans { Plan }
+import ./plans { Plan, has_all }
 import ../supplies { Need }
 
 // One of an item's supplies. Those that aren't power are treated alike, but have no watts.
@@ -29,10 +29,10 @@ pub spec fn Grid.keeps(self, before: Grid) -> Bool {
   }
 }
 
-pub fn Grid.new(mission: Mission, pool: [Size], offer: Size) -> Grid {
+pub fn Grid.new(mission: Mission, pool: [Size], offers: [Size]) -> Grid {
   claim every plan: Plan {
     if loads.can_be_plugged_in(mission, plan)
-        and plan.has(offer)
+        and has_all(plan, offers)
         and every id in plan { pool.has(id) } {
       result.allows(plan)
     }
@@ -40,11 +40,11 @@ pub fn Grid.new(mission: Mission, pool: [Size], offer: Size) -> Grid {
 
   members = Set.of(pool).keys()
   outlets = outlets_of(mission, members)
-  grid = Grid { outlets, inlets: inlets_of(mission, members, outlets), sure: [offer] }
+  grid = Grid { outlets, inlets: inlets_of(mission, members, outlets), sure: copy offers }
   prove every plan: Plan {
     every connections: List<Connection> {
       if loads.is_plugged_in(mission, plan, connections)
-          and plan.has(offer)
+          and has_all(plan, offers)
           and every id in plan { pool.has(id) } {
         grid.allows(plan)
       }

@@ -1,12 +1,12 @@
-// What it takes for an offer to work. A search proposes a plan, and the check here decides.
+// What it takes for offers to work. A search proposes a plan, and the check here decides.
 part proofs/plans
 
 import ./loads { Connection }
 import ../missions { Item, Mission, Source, Usage }
 import ./stock
 
-// Positions in a mission's items, in an order in which they can be set up. The offer comes last.
-// Of the lots, it lists only those that have to be added, since those in hand always count.
+// Positions in a mission's items, in an order in which they can be set up. A plan for one offer
+// ends with it. Of the lots, it lists only those to be added, since those in hand always count.
 pub type Plan = List<Size>
 
 // A plan, and what meets each of its needs.
@@ -36,6 +36,18 @@ pub spec fn is_stocked(mission: Mission, plan: [Size]) -> Bool {
   }
 }
 
+pub spec fn has_all(ids: [Size], offers: [Size]) -> Bool {
+  every offer in offers { ids.has(offer) }
+}
+
+// The plan has all of these offers, and everything in it can run at once.
+pub spec fn runs_all(mission: Mission, plan: [Size], offers: [Size]) -> Bool {
+  has_all(plan, offers)
+    and is_traced(mission, plan)
+    and is_stocked(mission, plan)
+    and loads.can_be_plugged_in(mission, plan)
+}
+
 pub spec fn makes_work(mission: Mission, plan: [Size], offer: Int) -> Bool {
   plan.size > 0
     and plan[plan.size - 1] == offer
@@ -44,8 +56,8 @@ pub spec fn makes_work(mission: Mission, plan: [Size], offer: Int) -> Bool {
     and loads.can_be_plugged_in(mission, plan)
 }
 
-pub spec fn works_within(mission: Mission, plan: [Size], offer: Int, pool: [Size]) -> Bool {
-  makes_work(mission, plan, offer) and every id in plan { pool.has(id) }
+pub spec fn works_within(mission: Mission, plan: [Size], offers: [Size], pool: [Size]) -> Bool {
+  runs_all(mission, plan, offers) and every id in plan { pool.has(id) }
 }
 
 // Whatever `way` takes from this source, `plan` takes too.
@@ -56,9 +68,9 @@ pub spec fn adds_no_more(mission: Mission, way: [Size], plan: [Size], source: So
 }
 
 // Nothing from the catalog can be dropped, whichever offers are taken, and then no offer can be.
-pub spec fn is_lean(mission: Mission, plan: [Size], offer: Size) -> Bool {
+pub spec fn is_lean(mission: Mission, plan: [Size], offers: [Size]) -> Bool {
   every way: Plan {
-    if makes_work(mission, way, offer) and adds_no_more(mission, way, plan, :catalog) {
+    if runs_all(mission, way, offers) and adds_no_more(mission, way, plan, :catalog) {
       adds_no_more(mission, plan, way, :catalog)
         and if adds_no_more(mission, way, plan, :offer) { adds_no_more(mission, plan, way, :offer) }
     }

@@ -36,8 +36,8 @@ pub fn why_declined(mission: Mission, chains: Chains, offer: Size) -> List<Reaso
 
   // If there are chains, they all overload an outlet or run short, and the preferred one stands for
   // them.
-  progress = chains.start_up(chains.upstream(offer))
-  if chains.trace(progress, offer) is some(chain) {
+  progress = chains.start_up(chains.upstream([offer]))
+  if chains.trace(progress, [offer]) is some(chain) {
     return overloads(mission, chains, chain, offer) + shortages(mission, chain)
   }
 
@@ -50,7 +50,7 @@ pub fn why_declined(mission: Mission, chains: Chains, offer: Size) -> List<Reaso
 fn overloads(mission: Mission, chains: Chains, chain: [Size], offer: Size) -> List<Reason> {
   proved require chains.describes(mission.items)
 
-  if wiring.find(mission, chains, chain, offer)?.plan.size == chain.size { return [] }
+  if wiring.find(mission, chains, chain, [offer])?.plan.size == chain.size { return [] }
 
   // It goes back from the offer, so that an item's loads are all known before it's plugged in.
   var outlets = chain.flat_map(id => unloaded_outlets(mission, id))

@@ -1,4 +1,4 @@
-// Chooses among the ways to make an offer work. It's proved to miss none, but the plans that it
+// Chooses among the ways to make some offers work. It's proved to miss none, but the plans that it
 // finds aren't trusted until they're checked: see plans.is_sound.
 part proofs/search
 
@@ -6,7 +6,7 @@ import ./budgets { Budget, Stores }
 import ./chains { Chains, Progress }
 import ./loads
 import ../missions { Mission, Source }
-import ./plans { Plan, Setup, makes_work, works_within }
+import ./plans { Plan, Setup, has_all, makes_work, runs_all, works_within }
 import ./stock
 import ./wiring
 
@@ -19,62 +19,62 @@ pub fn Search.new(mission: Mission) -> Search {
   Search { mission, chains: Chains(mission.items), stores: Stores(mission) }
 }
 
-// Returns a plan from which no addition can be dropped, or none if the offer can't be made to work.
-pub fn Search.leanest_plan(self, offer: Size) -> Setup? {
+// Returns a plan from which no addition can be dropped, or none if the offers can't all work.
+pub fn Search.leanest_plan(self, offers: [Size]) -> Setup? {
   claim if result is none {
-    every plan: Plan { not makes_work(@mission, plan, offer) }
+    every plan: Plan { not runs_all(@mission, plan, offers) }
   }
 
-  claim if result is some(setup) { plans.is_lean(@mission, setup.plan, offer) }
+  claim if result is some(setup) { plans.is_lean(@mission, setup.plan, offers) }
 
-  if stock.has_expired(@mission.items[offer], @mission.trip) { return none }
+  if offers.any(offer => stock.has_expired(@mission.items[offer], @mission.trip)) { return none }
 
-  all = @candidates(offer)
+  all = @candidates(offers)
   prove every way: Plan {
-    if makes_work(@mission, way, offer) {
-      works_within(@mission, plans.trimmed(way, all), offer, all)
+    if runs_all(@mission, way, offers) {
+      works_within(@mission, plans.trimmed(way, all), offers, all)
     }
   } by {
-    plans.trimmed_plan_works(@mission, way, offer, all)
+    plans.trimmed_plan_works(@mission, way, offers, all)
   }
 
-  var setup = try @find_plan(all, offer), pool = copy all
+  var setup = try @find_plan(all, offers), pool = copy all
 
   // The catalog is thinned out first, while every other offer can still stand in for it.
-  @thin_out(:catalog, edit pool, edit setup, offer)
+  @thin_out(:catalog, edit pool, edit setup, offers)
   spec wider = pool
   spec first = setup.plan
-  @thin_out(:offer, edit pool, edit setup, offer)
-  proof thinned_plan_is_lean(self, all, wider, first, pool, setup.plan, offer)
+  @thin_out(:offer, edit pool, edit setup, offers)
+  proof thinned_plan_is_lean(self, all, wider, first, pool, setup.plan, offers)
   setup
 }
 
 // Drops from the plan whatever it can spare from this source, and from the pool all that's unused.
-fn Search.thin_out(self, source: Source, edit pool: List<Size>, edit setup: Setup, offer: Size) {
-  proved require setup.plan.has(offer) and every id in setup.plan { pool.has(id) }
-  claim setup.plan.has(offer) and @is_thinned(source, old pool, pool, setup.plan)
+fn Search.thin_out(self, source: Source, edit pool: List<Size>, edit setup: Setup, offers: [Size]) {
+  proved require has_all(setup.plan, offers) and every id in setup.plan { pool.has(id) }
+  claim has_all(setup.plan, offers) and @is_thinned(source, old pool, pool, setup.plan)
   claim every id in pool { setup.plan.has(id) or not @is_from(source, id) }
   claim every id in setup.plan {
-    id == offer or not @is_from(source, id) or @is_essential(pool, offer, id)
+    offers.has(id) or not @is_from(source, id) or @is_essential(pool, offers, id)
   }
 
-  additions = setup.plan.filter(id => id != offer and @mission.items[id].source == source)
+  additions = setup.plan.filter(id => not offers.has(id) and @mission.items[id].source == source)
   pool = @without_unused(source, pool, setup.plan)
   for at, addition in additions {
-    invariant setup.plan.has(offer) and @is_thinned(source, old pool, pool, setup.plan)
+    invariant has_all(setup.plan, offers) and @is_thinned(source, old pool, pool, setup.plan)
     invariant every id in pool { setup.plan.has(id) or not @is_from(source, id) }
     invariant every id in setup.plan {
-      id == offer
+      offers.has(id)
         or not @is_from(source, id)
         or additions[at..].has(id)
-        or @is_essential(pool, offer, id)
+        or @is_essential(pool, offers, id)
     }
 
-    setup = @plan_without(addition, pool, offer) else continue
+    setup = @plan_without(addition, pool, offers) else continue
     spec wider = pool
     pool = @without_unused(source, pool, setup.plan)
     prove every id in setup.plan {
-      if @is_essential(wider, offer, id) { @is_essential(pool, offer, id) }
+      if @is_essential(wider, offers, id) { @is_essential(pool, offers, id) }
     }
   }
 }
@@ -87,13 +87,13 @@ fn Search.without_unused(self, source: Source, pool: [Size], plan: [Size]) -> Li
   pool.filter(id => @mission.items[id].source != source or plan.has(id))
 }
 
-fn Search.plan_without(self, left_out: Size, pool: [Size], offer: Size) -> Setup? {
-  claim if result is none { @is_essential(pool, offer, left_out) }
+fn Search.plan_without(self, left_out: Size, pool: [Size], offers: [Size]) -> Setup? {
+  claim if result is none { @is_essential(pool, offers, left_out) }
   claim if result is some(setup) {
-    setup.plan.has(offer) and every id in setup.plan { pool.has(id) and id != left_out }
+    has_all(setup.plan, offers) and every id in setup.plan { pool.has(id) and id != left_out }
   }
 
-  @find_plan(pool.filter(id => id != left_out), offer)
+  @find_plan(pool.filter(id => id != left_out), offers)
 }
 
 // The other offers that every plan for this one has. `plan` is any one of those plans.
@@ -101,7 +101,7 @@ pub fn Search.essential_offers(self, offer: Size, plan: [Size]) -> List<Size> {
   proved require makes_work(@mission, plan, offer)
   claim every id: Size { result.has(id) == plans.depends_on(@mission, offer, id) }
 
-  pool = @candidates(offer)
+  pool = @candidates([offer])
   others = plan.filter(id => id != offer and @mission.items[id].source == :offer)
   var essential = List<Size>()
   for at, other in others {
@@ -122,13 +122,13 @@ fn Search.works_without(self, left_out: Size, pool: [Size], offer: Size) -> Bool
 
   prove every way: Plan {
     if makes_work(@mission, way, offer) {
-      works_within(@mission, plans.trimmed(way, pool), offer, pool)
+      works_within(@mission, plans.trimmed(way, pool), [offer], pool)
     }
   } by {
-    plans.trimmed_plan_works(@mission, way, offer, pool)
+    plans.trimmed_plan_works(@mission, way, [offer], pool)
   }
 
-  setup = @plan_without(left_out, pool, offer) else return false
+  setup = @plan_without(left_out, pool, [offer]) else return false
   if not @is_sound(setup, offer) { panic("the search only proposes sound plans") }
   true
 }
@@ -144,11 +144,11 @@ fn Search.is_sound(self, setup: Setup, offer: Size) -> Bool {
     and loads.are_sound(@mission, setup.plan, setup.connections)
 }
 
-// Every item that a plan for this offer could list.
-fn Search.candidates(self, offer: Size) -> List<Size> {
-  claim result.has(offer) and plans.is_self_contained(@mission, result)
+// Every item that a plan for these offers could list.
+fn Search.candidates(self, offers: [Size]) -> List<Size> {
+  claim has_all(result, offers) and plans.is_self_contained(@mission, result)
 
-  equipment = @chains.upstream(offer)
+  equipment = @chains.upstream(offers)
   lots = @stores.lots_for(equipment)
   proof candidates_are_enough(self, equipment, lots)
   equipment + lots
@@ -158,42 +158,31 @@ fn Search.candidates(self, offer: Size) -> List<Size> {
 data Branch { pool: List<Size>, paid: List<Size>, budget: Budget }
 
 // Returns a plan that lists only items in the pool, or none if there isn't one.
-fn Search.find_plan(self, pool: [Size], offer: Size) -> Setup? {
+fn Search.find_plan(self, pool: [Size], offers: [Size]) -> Setup? {
   claim if result is none {
-    every plan: Plan { not works_within(@mission, plan, offer, pool) }
+    every plan: Plan { not works_within(@mission, plan, offers, pool) }
   }
 
   claim if result is some(setup) {
-    setup.plan.has(offer) and every id in setup.plan { pool.has(id) }
+    has_all(setup.plan, offers) and every id in setup.plan { pool.has(id) }
   }
 
   budget = Budget(@stores, pool)
   prove every plan: Plan {
-    if works_within(@mission, plan, offer, pool) {
-      budget.covers(@stores, plan, []) and budget.has_room_for(@stores, offer)
-    }
+    if works_within(@mission, plan, offers, pool) { budget.covers(@stores, plan, []) }
   } by {
     budgets.new_budget_covers(@stores, @mission, budget, pool, plan)
-    budgets.cover_has_room(@stores, @mission, budget, plan, [], offer)
   }
 
-  if not budget.affords(@stores, offer) { return none }
-
-  root = Branch { pool: copy pool, paid: [offer], budget: budget.after(@stores, [offer]) }
-  prove every plan: Plan {
-    if works_within(@mission, plan, offer, pool) { @holds(root, plan, offer) }
-  } by {
-    budgets.cover_survives_paying(@stores, @mission, budget, root.budget, plan, [], offer)
-  }
-
+  root = try @pay_for_all(Branch { pool: copy pool, paid: [], budget }, offers)
   var branches: List<Branch> = [root], scarce = List<Size>()
   while branches.pop() is some(branch) {
     invariant are_within(branches, pool)
     invariant every plan: Plan {
-      if works_within(@mission, plan, offer, pool) { @any_holds(branches, plan, offer) }
+      if works_within(@mission, plan, offers, pool) { @any_holds(branches, plan, offers) }
     }
 
-    match @explore(branch, budget, edit scarce, offer) {
+    match @explore(branch, budget, edit scarce, offers) {
       :chain(chain) => return Setup {
         ..chain,
         plan: @stores.lots_to_add(chain.plan, pool) + chain.plan,
@@ -203,6 +192,45 @@ fn Search.find_plan(self, pool: [Size], offer: Size) -> Setup? {
   }
 
   none
+}
+
+// Returns none if the budget isn't enough for the offers themselves.
+fn Search.pay_for_all(self, whole: Branch, offers: [Size]) -> Branch? {
+  claim every plan: Plan {
+    if @holds(whole, plan, offers) { result is some(rest) and @holds(rest, plan, offers) }
+  }
+
+  claim if result is some(rest) { rest.pool == whole.pool }
+
+  var branch = copy whole
+  for offer in offers {
+    invariant branch.pool == whole.pool and every plan: Plan {
+      if @holds(whole, plan, offers) { @holds(branch, plan, offers) }
+    }
+
+    if branch.paid.has(offer) { continue }
+    prove every plan: Plan {
+      if @holds(branch, plan, offers) { branch.budget.has_room_for(@stores, offer) }
+    } by {
+      budgets.cover_has_room(@stores, @mission, branch.budget, plan, branch.paid, offer)
+    }
+
+    if not branch.budget.affords(@stores, offer) { return none }
+
+    rest = branch.budget.after(@stores, [offer])
+    prove every plan: Plan {
+      if @holds(branch, plan, offers) { rest.covers(@stores, plan, branch.paid + [offer]) }
+    } by {
+      budgets.cover_survives_paying(
+        @stores, @mission, branch.budget, rest, plan, branch.paid, offer,
+      )
+    }
+
+    branch.paid.push(offer)
+    branch.budget = rest
+  }
+
+  branch
 }
 
 // A chain that has enough power and stock, or else smaller branches, the preferred one first.
@@ -218,88 +246,88 @@ fn Search.explore(
   branch: Branch,
   budget: Budget,
   edit scarce: List<Size>,
-  offer: Size,
+  offers: [Size],
 ) -> Exploration {
   claim if result is :chain(chain) {
-    chain.plan.has(offer) and every id in chain.plan { branch.pool.has(id) }
+    has_all(chain.plan, offers) and every id in chain.plan { branch.pool.has(id) }
   }
 
   claim if result is :smaller(smaller) { are_within(smaller, branch.pool) }
   claim if result is :smaller(smaller) {
     every plan: Plan {
-      if @holds(branch, plan, offer) { @any_holds(smaller, plan, offer) }
+      if @holds(branch, plan, offers) { @any_holds(smaller, plan, offers) }
     }
   }
 
   progress = @chains.start_up(@affordable(branch))
   narrowed = Branch { ..branch, pool: progress.working }
   prove every plan: Plan {
-    if @holds(branch, plan, offer) {
-      @holds(narrowed, plan, offer) and progress.working.has(offer)
+    if @holds(branch, plan, offers) {
+      @holds(narrowed, plan, offers) and has_all(progress.working, offers)
     }
   } by {
-    narrowing_keeps_plan(self, branch, @affordable(branch), progress.working, plan, offer)
+    narrowing_keeps_plan(self, branch, @affordable(branch), progress.working, plan, offers)
   }
 
-  chain = @powered_chain(progress, offer) else return :smaller([])
+  chain = @powered_chain(progress, offers) else return :smaller([])
   if @fits(chain.plan, budget, edit scarce) { return :chain(chain) }
-  if @is_hopeless(narrowed, scarce, offer) { return :smaller([]) }
+  if @is_hopeless(narrowed, scarce, offers) { return :smaller([]) }
 
   free = narrowed.pool.filter(id => branch.paid.has(id) or @stores.cost_of_all(id, scarce) == 0)
-  if @chains.bottleneck(narrowed.pool, free, offer) is some(choices) {
-    proof bottleneck_is_needed(self, narrowed.pool, offer, choices)
-    return :smaller(@split(narrowed, choices, offer))
+  if @chains.bottleneck(narrowed.pool, free, offers) is some(choices) {
+    proof bottleneck_is_needed(self, narrowed.pool, offers, choices)
+    return :smaller(@split(narrowed, choices, offers))
   }
 
-  thrifty = @powered_chain_from(free, offer)
-    else return :smaller(@split(narrowed, @power_bottleneck(narrowed.pool, free, offer), offer))
+  thrifty = @powered_chain_from(free, offers)
+    else return :smaller(@split(narrowed, @power_bottleneck(narrowed.pool, free, offers), offers))
 
   // This chain can only run short of a shelf that isn't yet known to be scarce, so the retries end.
   if @fits(thrifty.plan, budget, edit scarce) { :chain(thrifty) } else { :smaller([narrowed]) }
 }
 
 // A chain of working items that can be plugged in. The preferred one usually can.
-fn Search.powered_chain(self, progress: Progress, offer: Size) -> Setup? {
-  claim if result is none { @has_no_plan(progress.working, offer) }
+fn Search.powered_chain(self, progress: Progress, offers: [Size]) -> Setup? {
+  claim if result is none { @has_no_plan(progress.working, offers) }
   claim if result is some(chain) {
-    chain.plan.has(offer) and every id in chain.plan { progress.working.has(id) }
+    has_all(chain.plan, offers) and every id in chain.plan { progress.working.has(id) }
   }
 
-  preferred = try @chains.trace(progress, offer)
-  wiring.find(@mission, @chains, preferred, offer)
-    else wiring.find(@mission, @chains, progress.working, offer)
+  preferred = try @chains.trace(progress, offers)
+  wiring.find(@mission, @chains, preferred, offers)
+    else wiring.find(@mission, @chains, progress.working, offers)
 }
 
-fn Search.powered_chain_from(self, pool: [Size], offer: Size) -> Setup? {
-  claim if result is none { @has_no_plan(pool, offer) }
+fn Search.powered_chain_from(self, pool: [Size], offers: [Size]) -> Setup? {
+  claim if result is none { @has_no_plan(pool, offers) }
   claim if result is some(chain) {
-    chain.plan.has(offer) and every id in chain.plan { pool.has(id) }
+    has_all(chain.plan, offers) and every id in chain.plan { pool.has(id) }
   }
 
   progress = @chains.start_up(pool)
   prove every plan: Plan {
-    if works_within(@mission, plan, offer, pool) {
-      works_within(@mission, plan, offer, progress.working)
+    if works_within(@mission, plan, offers, pool) {
+      works_within(@mission, plan, offers, progress.working)
     }
   } by {
     chains.plans_start_up(@chains, @mission, pool, progress.working, plan)
   }
 
-  @powered_chain(progress, offer)
+  @powered_chain(progress, offers)
 }
 
-// `given` has too little power for the offer. This returns other items, of which every plan in the
+// `given` has too little power for the offers. This returns other items, of which every plan in the
 // pool has at least one, leaving out any that wouldn't help.
-fn Search.power_bottleneck(self, pool: [Size], given: [Size], offer: Size) -> List<Size> {
-  proved require @has_no_plan(given, offer)
-  claim @needs_one_of(pool, offer, result) and every id in result { not given.has(id) }
+fn Search.power_bottleneck(self, pool: [Size], given: [Size], offers: [Size]) -> List<Size> {
+  proved require @has_no_plan(given, offers)
+  claim @needs_one_of(pool, offers, result) and every id in result { not given.has(id) }
 
   var too_few = copy given
   for id in pool.filter(each => not given.has(each)) {
-    invariant @has_no_plan(too_few, offer) and every each in given { too_few.has(each) }
+    invariant @has_no_plan(too_few, offers) and every each in given { too_few.has(each) }
 
     more = copy too_few + [id]
-    if @powered_chain_from(more, offer) is none { too_few = more }
+    if @powered_chain_from(more, offers) is none { too_few = more }
   }
 
   pool.filter(id => not too_few.has(id))
@@ -321,12 +349,12 @@ fn Search.affordable(self, branch: Branch) -> List<Size> {
 }
 
 // Plans with an earlier choice are in its branch, so the later branches leave it out.
-fn Search.split(self, branch: Branch, choices: [Size], offer: Size) -> List<Branch> {
-  proved require @needs_one_of(branch.pool, offer, choices)
+fn Search.split(self, branch: Branch, choices: [Size], offers: [Size]) -> List<Branch> {
+  proved require @needs_one_of(branch.pool, offers, choices)
   proved require every id in choices { not (branch.pool.has(id) and branch.paid.has(id)) }
   claim are_within(result, branch.pool)
   claim every plan: Plan {
-    if @holds(branch, plan, offer) { @any_holds(result, plan, offer) }
+    if @holds(branch, plan, offers) { @any_holds(result, plan, offers) }
   }
 
   var smaller = List<Branch>()
@@ -342,9 +370,9 @@ fn Search.split(self, branch: Branch, choices: [Size], offer: Size) -> List<Bran
   }
 
   prove every plan: Plan {
-    if @holds(branch, plan, offer) { @any_holds(smaller, plan, offer) }
+    if @holds(branch, plan, offers) { @any_holds(smaller, plan, offers) }
   } by {
-    splitting_keeps_plan(self, branch, choices, smaller, plan, offer)
+    splitting_keeps_plan(self, branch, choices, smaller, plan, offers)
   }
 
   smaller
@@ -352,52 +380,52 @@ fn Search.split(self, branch: Branch, choices: [Size], offer: Size) -> List<Bran
 
 // Whether every plan in the branch is sure to run short, of one scarce consumable or of all taken
 // together. Without this, an offer with many needs would try every combination of their providers.
-fn Search.is_hopeless(self, branch: Branch, scarce: [Size], offer: Size) -> Bool {
+fn Search.is_hopeless(self, branch: Branch, scarce: [Size], offers: [Size]) -> Bool {
   proved require every id in branch.pool { @can_pay(branch, id) }
   claim if result {
-    every plan: Plan { not @holds(branch, plan, offer) }
+    every plan: Plan { not @holds(branch, plan, offers) }
   }
 
   shelves = @stores.shelves_used(branch.pool).filter(shelf => scarce.has(shelf))
   for shelf in shelves {
-    if @must_overspend(branch, offer, [shelf]) { return true }
+    if @must_overspend(branch, offers, [shelf]) { return true }
   }
 
-  shelves.size > 1 and @must_overspend(branch, offer, shelves)
+  shelves.size > 1 and @must_overspend(branch, offers, shelves)
 }
 
 // Every plan pays for one item of each bottleneck, and so at least for the cheapest. That much is
 // taken off the price of them all, so that no cost is counted twice, and the next one is found.
-fn Search.must_overspend(self, branch: Branch, offer: Size, shelves: [Size]) -> Bool {
+fn Search.must_overspend(self, branch: Branch, offers: [Size], shelves: [Size]) -> Bool {
   proved require every id in branch.pool { @can_pay(branch, id) }
   proved require every shelf in shelves { @stores.draws_on(branch.pool, shelf) }
   claim if result {
-    every plan: Plan { not @holds(branch, plan, offer) }
+    every plan: Plan { not @holds(branch, plan, offers) }
   }
 
   var left = branch.budget.left_on_all(shelves)
   var prices = @prices(branch, shelves)
   prove every plan: Plan {
-    if @holds(branch, plan, offer) { @bill(prices, plan) <= left }
+    if @holds(branch, plan, offers) { @bill(prices, plan) <= left }
   } by {
-    bill_fits_budget(self, branch, shelves, prices, plan, offer)
+    bill_fits_budget(self, branch, shelves, prices, plan, offers)
   }
 
   if prices.values().sum() <= left { return false }
   while left >= 0 {
     invariant are_prices_for(prices, branch.pool)
     invariant every plan: Plan {
-      if @holds(branch, plan, offer) { @bill(prices, plan) <= left }
+      if @holds(branch, plan, offers) { @bill(prices, plan) <= left }
     }
 
     spec before = prices
     free = prices.filter_map((id, price) => if price == 0 { id } else { none })
-    choices = @chains.bottleneck(branch.pool, free, offer) else return false
+    choices = @chains.bottleneck(branch.pool, free, offers) else return false
     cheapest = take_off_cheapest(edit prices, choices)
     prove every plan: Plan {
-      if @holds(branch, plan, offer) { @bill(prices, plan) <= @bill(before, plan) - cheapest }
+      if @holds(branch, plan, offers) { @bill(prices, plan) <= @bill(before, plan) - cheapest }
     } by {
-      discount_lowers_bill(self, branch, choices, before, prices, cheapest, plan, offer)
+      discount_lowers_bill(self, branch, choices, before, prices, cheapest, plan, offers)
     }
 
     left -= cheapest

@@ -15,7 +15,7 @@ test "a tangle of items that compete for fuel is screened in good time" {
   mission = mission_of(tangle + [lot("Drum", :site, 20, "fuel")])
   planner = Search(mission)
   for offer, item in tangle {
-    if planner.leanest_plan(offer) is some(setup) {
+    if planner.leanest_plan([offer]) is some(setup) {
       expect plans.is_sound(mission, setup, offer)
     } else {
       expect not item.needs.is_empty()
@@ -38,7 +38,7 @@ test "an offer with many needs is settled without trying every combination" {
 
   lots: List<Item> = [lot("Box", :site, 15, "AA"), lot("Other box", :site, cells - 15, other_size)]
   planner = Search(mission_of([device] + providers + lots))
-  expect (planner.leanest_plan(0) is not none) == (cells == 30)
+  expect (planner.leanest_plan([0]) is not none) == (cells == 30)
 }
 
 // Each of thirty needs has two providers, which take a cell each, and there are only 29 cells.
@@ -55,7 +55,7 @@ test "a box of gloves doesn't keep a shortage of cells from being noticed" {
   ]
 
   planner = Search(mission_of([using(device, 1, "glove")] + providers + lots))
-  expect planner.leanest_plan(0) is none
+  expect planner.leanest_plan([0]) is none
 }
 
 // An offer whose answer is plain from counting. Each of its parts has a provider for each size of
@@ -111,4 +111,16 @@ test "consumables that no chain can run out of change neither the answer nor the
 
   verdict = screening.screen(mission_of(items)).findings[0].verdict
   expect (verdict is :declined(_)) == not has_enough
+}
+
+test "several offers share one plan, and count on a lot that's among them" {
+  pumps = ["Pump", "Spare pump"].map(name => {
+    using(gear(Name(name), :offer, needs: "hose"), 3, "filter")
+  })
+
+  lots: List<Item> = [lot("Bag", :offer, 3, "filter"), lot("Box", :catalog, 3, "filter")]
+  planner = Search(mission_of(pumps + lots + [gear("Hose", :catalog, provides: "hose")]))
+  expect planner.leanest_plan([0, 1])?.plan == [2, 3, 4, 0, 1]
+  expect planner.leanest_plan([0, 3])?.plan == [3, 4, 0]
+  expect planner.leanest_plan([])?.plan == []
 }

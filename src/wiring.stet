@@ -1,35 +1,35 @@
-// Looks for a way to plug an offer in, with no outlet overloaded. It leaves consumables aside.
+// Looks for a way to plug some offers in, with no outlet overloaded. It leaves consumables aside.
 import ./chains { Chains }
 import ./demands
 import ./grids { Grid, Outlet }
 import ./loads { Connection }
 import ../missions { Mission }
-import ./plans { Plan, Setup, works_within }
+import ./plans { Plan, Setup, has_all, works_within }
 import ../supplies { Watts }
 
 // Returns a setup that has only items in the pool, or none if there isn't one. It prefers the items
 // that come first in the pool.
-pub fn find(mission: Mission, chains: Chains, pool: [Size], offer: Size) -> Setup? {
+pub fn find(mission: Mission, chains: Chains, pool: [Size], offers: [Size]) -> Setup? {
   proved require chains.describes(mission.items)
   claim if result is none {
-    every plan: Plan { not works_within(mission, plan, offer, pool) }
+    every plan: Plan { not works_within(mission, plan, offers, pool) }
   }
 
   claim if result is some(setup) {
-    setup.plan.has(offer) and every id in setup.plan { pool.has(id) }
+    has_all(setup.plan, offers) and every id in setup.plan { pool.has(id) }
   }
 
-  var whole = Grid(mission, pool, offer)
+  var whole = Grid(mission, pool, offers)
   if not whole.settle() { return none }
-  if attempt(mission, whole, pool, offer) is :connected(setup) { return setup }
+  if attempt(mission, whole, pool, offers) is :connected(setup) { return setup }
 
   // The first attempt usually works, and so isn't kept waiting for these.
   whole.drop_detours()
-  groups = demands.unavoidable_users(mission, chains, pool, offer)
+  groups = demands.unavoidable_users(mission, chains, pool, offers)
   var pending: List<Grid> = [whole]
   while pending.pop() is some(next) {
     invariant every plan: Plan {
-      if works_within(mission, plan, offer, pool) {
+      if works_within(mission, plan, offers, pool) {
         any each in pending { each.allows(plan) }
       }
     }
@@ -37,7 +37,7 @@ pub fn find(mission: Mission, chains: Chains, pool: [Size], offer: Size) -> Setu
     var grid = next
     if not grid.settle() { continue }
 
-    match attempt(mission, grid, pool, offer) {
+    match attempt(mission, grid, pool, offers) {
       :connected(setup) => return setup
       :overloaded(wires) => {
         doubts = doubtful(grid, wires)
@@ -80,19 +80,19 @@ data Wire { inlet: Size, outlet: Size }
 // The last of the wires is the one that overloaded its outlet.
 type Attempt = connected(Setup) | overloaded(List<Wire>)
 
-// Gives each inlet its first option that has room. It goes back from the offer, so that an item's
+// Gives each inlet its first option that has room. It goes back from the offers, so that an item's
 // loads are all known before it's plugged in.
-fn attempt(mission: Mission, grid: Grid, pool: [Size], offer: Size) -> Attempt {
+fn attempt(mission: Mission, grid: Grid, pool: [Size], offers: [Size]) -> Attempt {
   claim if result is :connected(setup) {
-    setup.plan.has(offer) and every id in setup.plan { pool.has(id) }
+    has_all(setup.plan, offers) and every id in setup.plan { pool.has(id) }
   }
 
   order = start_up(grid, pool)
-  if not order.has(offer) { panic("the offer can start up in a settled grid") }
+  if not offers.all(id => order.has(id)) { panic("the offers can start up in a settled grid") }
 
   var rooms =
     grid.outlets.map(outlet => mission.items[outlet.owner].provides[outlet.supply].watts())
-  var earlier = Set.of(order), carried = Map<Size, i128>.of_pairs([(offer, 0)])
+  var earlier = Set.of(order), carried = Map.of(offers, id => (id, i128(0)))
   var wires = List<Wire>(), connections = List<Connection>()
   for user in reverse order {
     _ = earlier.swap_remove(user)
@@ -118,7 +118,7 @@ fn attempt(mission: Mission, grid: Grid, pool: [Size], offer: Size) -> Attempt {
     }
   }
 
-  :connected(Setup { plan: order.filter(id => id == offer or carried.has(id)), connections })
+  :connected(Setup { plan: order.filter(id => offers.has(id) or carried.has(id)), connections })
 }
 
 // The wires that led to the overload, and could have gone elsewhere. Trying the others both ways

@@ -7,7 +7,7 @@ import ../supplies { Name, Positive, Watts }
 // The plan for the last item, if there is one, after a check of its connections.
 fn plan_for(items: [Item]) -> List<Size>? {
   mission = mission_of(items)
-  setup = try find(mission, Chains(mission.items), mission.ids_where(_ => true), items.size - 1)
+  setup = try find(mission, Chains(mission.items), mission.ids_where(_ => true), [items.size - 1])
   expect loads.are_sound(mission, setup.plan, setup.connections)
   setup.plan
 }
@@ -54,7 +54,7 @@ test "finds a setup for just the items that the model can plug in" {
     )
     pool = mission.ids_where(_ => true)
     for id in pool {
-      setup = find(mission, Chains(mission.items), pool, id)
+      setup = find(mission, Chains(mission.items), pool, [id])
       expect (setup is not none) == sets.any(set => has(set, id))
       if setup is some(found) {
         expect found.plan.last() == id and loads.are_sound(mission, found.plan, found.connections)

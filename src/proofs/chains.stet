@@ -143,30 +143,37 @@ spec fn Chains.waits_for(self, id: Size, pool: [Size], group: Set<Size>) -> Bool
   }
 }
 
-spec fn Chains.blocks(self, pool: [Size], offer: Size, choices: [Size], group: Set<Size>) -> Bool {
-  group.has(offer) and every id in group { choices.has(id) or @waits_for(id, pool, group) }
+spec fn Chains.blocks(
+  self,
+  pool: [Size],
+  offers: [Size],
+  choices: [Size],
+  group: Set<Size>,
+) -> Bool {
+  (any offer in offers { group.has(offer) })
+    and every id in group { choices.has(id) or @waits_for(id, pool, group) }
 }
 
-// The offer is in a group whose members, apart from the choices, all wait for the group.
-pub spec fn Chains.is_bottleneck(self, pool: [Size], offer: Size, choices: [Size]) -> Bool {
-  any group: Set<Size> { @blocks(pool, offer, choices, group) }
+// An offer is in a group whose members, apart from the choices, all wait for the group.
+pub spec fn Chains.is_bottleneck(self, pool: [Size], offers: [Size], choices: [Size]) -> Bool {
+  any group: Set<Size> { @blocks(pool, offers, choices, group) }
 }
 
 pub proof fn plans_pass_bottleneck(
   chains: Chains,
   mission: Mission,
   pool: [Size],
-  offer: Size,
+  offers: [Size],
   choices: [Size],
   plan: [Size],
 ) {
-  require chains.describes(mission.items), chains.is_bottleneck(pool, offer, choices)
-  require plans.is_traced(mission, plan), plan.has(offer), every id in plan { pool.has(id) }
+  require chains.describes(mission.items), chains.is_bottleneck(pool, offers, choices)
+  require plans.is_traced(mission, plan), has_all(plan, offers), every id in plan { pool.has(id) }
   claim any id in choices { plan.has(id) }
 
   prove every group: Set<Size> {
-    if chains.blocks(pool, offer, choices, group) and every id in choices { not plan.has(id) } {
-      not group.has(offer)
+    if chains.blocks(pool, offers, choices, group) and every id in choices { not plan.has(id) } {
+      every offer in offers { not group.has(offer) }
     }
   } by {
     plans_avoid_group(chains, mission, pool, group, plan)

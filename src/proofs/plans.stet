@@ -1,4 +1,4 @@
-// Shows that a plan still works without the items that have nothing to do with its offer.
+// Shows that a plan still works without the items that have nothing to do with its offers.
 part of plans
 
 // The items include all that meets their needs, and every lot that could be added for them.
@@ -23,9 +23,9 @@ pub spec fn trimmed(plan: [Size], ids: [Size]) -> [Size] {
   plan.filter(id => ids.has(id))
 }
 
-pub proof fn trimmed_plan_works(mission: Mission, plan: [Size], offer: Size, ids: [Size]) {
-  require makes_work(mission, plan, offer), is_self_contained(mission, ids), ids.has(offer)
-  claim works_within(mission, trimmed(plan, ids), offer, ids)
+pub proof fn trimmed_plan_works(mission: Mission, plan: [Size], offers: [Size], ids: [Size]) {
+  require runs_all(mission, plan, offers), is_self_contained(mission, ids), has_all(ids, offers)
+  claim works_within(mission, trimmed(plan, ids), offers, ids)
 
   rest = trimmed(plan, ids)
   trimmed_plan_is_traced(mission, plan, ids)

@@ -2,14 +2,14 @@
 // works is in some branch that's still to be tried.
 part of search
 
-spec fn Search.holds(self, branch: Branch, plan: [Size], offer: Size) -> Bool {
-  works_within(@mission, plan, offer, branch.pool)
+spec fn Search.holds(self, branch: Branch, plan: [Size], offers: [Size]) -> Bool {
+  works_within(@mission, plan, offers, branch.pool)
     and (every id in branch.paid { plan.has(id) })
     and branch.budget.covers(@stores, plan, branch.paid)
 }
 
-spec fn Search.any_holds(self, branches: [Branch], plan: [Size], offer: Size) -> Bool {
-  any branch in branches { @holds(branch, plan, offer) }
+spec fn Search.any_holds(self, branches: [Branch], plan: [Size], offers: [Size]) -> Bool {
+  any branch in branches { @holds(branch, plan, offers) }
 }
 
 spec fn are_within(branches: [Branch], pool: [Size]) -> Bool {
@@ -28,9 +28,9 @@ proof fn narrowing_keeps_plan(
   affordable: [Size],
   working: [Size],
   plan: [Size],
-  offer: Size,
+  offers: [Size],
 ) {
-  require planner.holds(branch, plan, offer)
+  require planner.holds(branch, plan, offers)
   require every id in branch.pool { affordable.has(id) or not planner.can_pay(branch, id) }
   require every id in affordable { working.has(id) or planner.chains.is_stuck(id, working) }
   claim every id in plan { working.has(id) }
@@ -44,29 +44,29 @@ proof fn narrowing_keeps_plan(
   chains.plans_start_up(planner.chains, planner.mission, affordable, working, plan)
 }
 
-spec fn Search.has_no_plan(self, pool: [Size], offer: Size) -> Bool {
-  every plan: Plan { not works_within(@mission, plan, offer, pool) }
+spec fn Search.has_no_plan(self, pool: [Size], offers: [Size]) -> Bool {
+  every plan: Plan { not works_within(@mission, plan, offers, pool) }
 }
 
 // Every plan from the pool has at least one of the choices.
-spec fn Search.needs_one_of(self, pool: [Size], offer: Size, choices: [Size]) -> Bool {
+spec fn Search.needs_one_of(self, pool: [Size], offers: [Size], choices: [Size]) -> Bool {
   every plan: Plan {
-    if works_within(@mission, plan, offer, pool) {
+    if works_within(@mission, plan, offers, pool) {
       any id in choices { plan.has(id) }
     }
   }
 }
 
-proof fn bottleneck_is_needed(planner: Search, pool: [Size], offer: Size, choices: [Size]) {
-  require planner.chains.is_bottleneck(pool, offer, choices)
-  claim planner.needs_one_of(pool, offer, choices)
+proof fn bottleneck_is_needed(planner: Search, pool: [Size], offers: [Size], choices: [Size]) {
+  require planner.chains.is_bottleneck(pool, offers, choices)
+  claim planner.needs_one_of(pool, offers, choices)
 
   prove every plan: Plan {
-    if works_within(planner.mission, plan, offer, pool) {
+    if works_within(planner.mission, plan, offers, pool) {
       any id in choices { plan.has(id) }
     }
   } by {
-    chains.plans_pass_bottleneck(planner.chains, planner.mission, pool, offer, choices, plan)
+    chains.plans_pass_bottleneck(planner.chains, planner.mission, pool, offers, choices, plan)
   }
 }
 
@@ -85,13 +85,13 @@ proof fn splitting_keeps_plan(
   choices: [Size],
   smaller: [Branch],
   plan: [Size],
-  offer: Size,
+  offers: [Size],
 ) {
-  require planner.holds(branch, plan, offer), any id in choices { plan.has(id) }
+  require planner.holds(branch, plan, offers), any id in choices { plan.has(id) }
   require every id in choices { not (branch.pool.has(id) and branch.paid.has(id)) }
   require smaller.size == choices.size,
     every at, each in smaller { planner.is_split(branch, choices, at, each) }
-  claim planner.any_holds(smaller, plan, offer)
+  claim planner.any_holds(smaller, plan, offers)
 
   // The plan is in the branch for the first of the choices that it has.
 
@@ -110,7 +110,7 @@ proof fn splitting_keeps_plan(
     prove every id in plan { smaller[at].pool.has(id) }
 
     // So it has all that the plan has, and has paid for nothing else.
-    prove planner.holds(smaller[at], plan, offer)
+    prove planner.holds(smaller[at], plan, offers)
   }
 }
 
@@ -136,9 +136,9 @@ proof fn bill_fits_budget(
   shelves: [Size],
   prices: Map<Size, i128>,
   plan: [Size],
-  offer: Size,
+  offers: [Size],
 ) {
-  require planner.holds(branch, plan, offer),
+  require planner.holds(branch, plan, offers),
     every id in branch.pool { planner.can_pay(branch, id) }
   require every shelf in shelves {
     planner.stores.draws_on(branch.pool, shelf) and branch.budget.left.has(shelf)
@@ -208,14 +208,14 @@ proof fn discount_lowers_bill(
   after: Map<Size, i128>,
   amount: Int,
   plan: [Size],
-  offer: Size,
+  offers: [Size],
 ) {
-  require planner.holds(branch, plan, offer),
-    planner.chains.is_bottleneck(branch.pool, offer, choices)
+  require planner.holds(branch, plan, offers),
+    planner.chains.is_bottleneck(branch.pool, offers, choices)
   require is_discounted(before, after, choices, amount), amount >= 0
   claim planner.bill(after, plan) <= planner.bill(before, plan) - amount
 
-  chains.plans_pass_bottleneck(planner.chains, planner.mission, branch.pool, offer, choices, plan)
+  chains.plans_pass_bottleneck(planner.chains, planner.mission, branch.pool, offers, choices, plan)
   if choices.find_where(id => plan.has(id)) is some(at) {
     ids = range_list(0, planner.mission.items.size)
     chosen = choices[at]
@@ -260,9 +260,9 @@ spec fn Search.is_from(self, source: Source, id: Size) -> Bool {
 }
 
 // Every plan from the pool has this item.
-spec fn Search.is_essential(self, pool: [Size], offer: Size, id: Size) -> Bool {
+spec fn Search.is_essential(self, pool: [Size], offers: [Size], id: Size) -> Bool {
   every way: Plan {
-    if works_within(@mission, way, offer, pool) { way.has(id) }
+    if works_within(@mission, way, offers, pool) { way.has(id) }
   }
 }
 
@@ -287,42 +287,42 @@ proof fn thinned_plan_is_lean(
   first: [Size],
   pool: [Size],
   plan: [Size],
-  offer: Size,
+  offers: [Size],
 ) {
   spec mission = planner.mission
 
-  require plans.is_self_contained(mission, all), plan.has(offer)
+  require plans.is_self_contained(mission, all), has_all(plan, offers)
   require planner.is_thinned(:catalog, all, wider, first),
     planner.is_thinned(:offer, wider, pool, plan)
   require every id in wider { first.has(id) or not planner.is_from(:catalog, id) }
   require every id in first {
-    id == offer or not planner.is_from(:catalog, id) or planner.is_essential(wider, offer, id)
+    offers.has(id) or not planner.is_from(:catalog, id) or planner.is_essential(wider, offers, id)
   }
 
   require every id in plan {
-    id == offer or not planner.is_from(:offer, id) or planner.is_essential(pool, offer, id)
+    offers.has(id) or not planner.is_from(:offer, id) or planner.is_essential(pool, offers, id)
   }
 
-  claim plans.is_lean(mission, plan, offer)
+  claim plans.is_lean(mission, plan, offers)
 
   prove every way: Plan {
-    if makes_work(mission, way, offer) and plans.adds_no_more(mission, way, plan, :catalog) {
+    if runs_all(mission, way, offers) and plans.adds_no_more(mission, way, plan, :catalog) {
       plans.adds_no_more(mission, plan, way, :catalog)
     }
   } by {
     // A rival plan may have unrelated items, so it's trimmed to the candidates first.
-    plans.trimmed_plan_works(mission, way, offer, all)
-    prove works_within(mission, plans.trimmed(way, all), offer, wider)
+    plans.trimmed_plan_works(mission, way, offers, all)
+    prove works_within(mission, plans.trimmed(way, all), offers, wider)
   }
 
   prove every way: Plan {
-    if makes_work(mission, way, offer)
+    if runs_all(mission, way, offers)
         and plans.adds_no_more(mission, way, plan, :catalog)
         and plans.adds_no_more(mission, way, plan, :offer) {
       plans.adds_no_more(mission, plan, way, :offer)
     }
   } by {
-    plans.trimmed_plan_works(mission, way, offer, all)
-    prove works_within(mission, plans.trimmed(way, all), offer, pool)
+    plans.trimmed_plan_works(mission, way, offers, all)
+    prove works_within(mission, plans.trimmed(way, all), offers, pool)
   }
 }
