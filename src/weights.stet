@@ -1,0 +1,99 @@
+// What a plan weighs, and the lightest lots that would stock it. Totals are i128s, as in
+// stock.stet.
+import ../missions { Item, Kg, Mission }
+import ./plans { Plan }
+import ./stock
+
+// What's on site or in the shipment adds nothing. Nor does an item that gives no weight, which a
+// mission only allows if there's no limit.
+pub spec fn kg_of(mission: Mission, id: Int) -> Int {
+  claim result >= 0
+
+  if mission.items.get(id) is some(item) and item.source is :offer | :catalog {
+    item.kg else 0
+  } else {
+    0
+  }
+}
+
+// Each item counts once, however many others it serves.
+pub spec fn weight_of(mission: Mission, plan: [Size]) -> Int {
+  range_list(0, mission.items.size).sum(id => if plan.has(id) { kg_of(mission, id) } else { 0 })
+}
+
+pub spec fn is_within(mission: Mission, plan: [Size], limit: Kg?) -> Bool {
+  if limit is some(most) { weight_of(mission, plan) <= most }
+}
+
+pub fn added_kg(mission: Mission, id: Size) -> Kg {
+  claim result == kg_of(mission, id)
+
+  item = mission.items[id]
+  if item.source.is_in_hand { 0 } else { item.kg else 0 }
+}
+
+pub fn weigh(mission: Mission, plan: [Size]) -> i128 {
+  claim result == weight_of(mission, plan)
+
+  var total: i128 = 0
+  for id in 0..mission.items.size {
+    if plan.has(id) { total += added_kg(mission, id) }
+  }
+
+  total
+}
+
+pub fn fits(mission: Mission, plan: [Size], limit: Kg?) -> Bool {
+  claim result == is_within(mission, plan, limit)
+
+  most = limit else return true
+  weigh(mission, plan) <= most
+}
+
+// Some lots of one consumable, and their totals.
+pub data Pick { lots: List<Size> = [], units: i128 = 0, kg: i128 = 0 }
+
+// The lightest lots that make up what `given` lacks of a consumable, or none if no lots would.
+// `kgs` has the weight of each item that may be added.
+pub fn lightest_lots(
+  mission: Mission,
+  given: [Size],
+  consumable: Str,
+  kgs: Map<Size, i128>,
+) -> Pick? {
+  var picks: List<Pick> = [Pick {}]
+  for id in 0..mission.items.size {
+    units = units_added(mission, given, consumable, id)
+    if units == 0 { continue }
+    kg = kgs.get(id) else continue
+    more = picks.map(pick => Pick {
+      lots: pick.lots + [id],
+      units: pick.units + units,
+      kg: pick.kg + kg,
+    })
+
+    picks = worthwhile(picks + more)
+  }
+
+  count = stock.balance(mission, given, consumable)
+  picks.filter(pick => count.in_date + pick.units >= count.wanted).min_by(pick => pick.kg)
+}
+
+// How much more of the consumable would be in date, if this item joined `given`.
+pub fn units_added(mission: Mission, given: [Size], consumable: Str, id: Size) -> Int {
+  item = mission.items[id]
+  lot = item.lot else return 0
+  is_new = lot.consumable == consumable and not item.source.is_in_hand and not given.has(id)
+  if is_new and not stock.has_expired(item, mission.trip) { lot.units } else { 0 }
+}
+
+// Drops each pick for which another has as many units and is no heavier.
+fn worthwhile(picks: [Pick]) -> List<Pick> {
+  var kept = List<Pick>()
+  for pick in picks.sorted_by(each => (each.kg, -each.units)) {
+    is_beaten = kept.last() is some(other) and other.kg <= pick.kg and other.units >= pick.units
+    if not is_beaten { kept.push(pick) }
+  }
+
+  kept
+}
