@@ -58,7 +58,7 @@ pub spec fn is_justified(mission: Mission, offer: Size, verdict: Verdict) -> Boo
       and adds_only(mission, plan, offer, additions)
       and are_additions(mission, plan, offer, additions)
       and are_all_needed(mission, offer, additions)
-      and plans.is_lean(mission, plan, [offer])
+      and plans.is_lean(mission, plan, [offer], none)
     :declined(_) => every plan: Plan { not makes_work(mission, plan, offer) }
   }
 }

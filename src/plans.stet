@@ -2,8 +2,9 @@
 part proofs/plans
 
 import ./loads { Connection }
-import ../missions { Item, Mission, Source, Usage }
+import ../missions { Item, Kg, Mission, Source, Usage }
 import ./stock
+import ./weights
 
 // Positions in a mission's items, in an order in which they can be set up. A plan for one offer
 // ends with it. Of the lots, it lists only those to be added, since those in hand always count.
@@ -60,6 +61,10 @@ pub spec fn works_within(mission: Mission, plan: [Size], offers: [Size], pool: [
   runs_all(mission, plan, offers) and every id in plan { pool.has(id) }
 }
 
+pub spec fn carries(mission: Mission, plan: [Size], offers: [Size], limit: Kg?) -> Bool {
+  runs_all(mission, plan, offers) and weights.is_within(mission, plan, limit)
+}
+
 // Whatever `way` takes from this source, `plan` takes too.
 pub spec fn adds_no_more(mission: Mission, way: [Size], plan: [Size], source: Source) -> Bool {
   every id in way {
@@ -67,10 +72,11 @@ pub spec fn adds_no_more(mission: Mission, way: [Size], plan: [Size], source: So
   }
 }
 
-// Nothing from the catalog can be dropped, whichever offers are taken, and then no offer can be.
-pub spec fn is_lean(mission: Mission, plan: [Size], offers: [Size]) -> Bool {
+// Nothing from the catalog can be dropped, whichever offers are taken within the limit, and then no
+// offer can be.
+pub spec fn is_lean(mission: Mission, plan: [Size], offers: [Size], limit: Kg?) -> Bool {
   every way: Plan {
-    if runs_all(mission, way, offers) and adds_no_more(mission, way, plan, :catalog) {
+    if carries(mission, way, offers, limit) and adds_no_more(mission, way, plan, :catalog) {
       adds_no_more(mission, plan, way, :catalog)
         and if adds_no_more(mission, way, plan, :offer) { adds_no_more(mission, plan, way, :offer) }
     }

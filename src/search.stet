@@ -1,13 +1,14 @@
 // Chooses among the ways to make some offers work. It's proved to miss none, but the plans that it
 // finds aren't trusted until they're checked: see plans.is_sound.
-part proofs/search
+part lightening, proofs/search
 
 import ./budgets { Budget, Stores }
 import ./chains { Chains, Progress }
 import ./loads
-import ../missions { Mission, Source }
-import ./plans { Plan, Setup, has_all, makes_work, runs_all, works_within }
+import ../missions { Kg, Mission, Source }
+import ./plans { Plan, Setup, carries, has_all, makes_work, runs_all, works_within }
 import ./stock
+import ./weights
 import ./wiring
 
 pub type Search { pub readonly mission: read Mission, pub readonly chains: Chains, stores: Stores }
@@ -19,43 +20,83 @@ pub fn Search.new(mission: Mission) -> Search {
   Search { mission, chains: Chains(mission.items), stores: Stores(mission) }
 }
 
-// Returns a plan from which no addition can be dropped, or none if the offers can't all work.
-pub fn Search.leanest_plan(self, offers: [Size]) -> Setup? {
+// Returns a plan from which no addition can be dropped, or none if the offers can't all work within
+// the limit.
+pub fn Search.leanest_plan(self, offers: [Size], limit: Kg? = none) -> Setup? {
   claim if result is none {
-    every plan: Plan { not runs_all(@mission, plan, offers) }
+    every plan: Plan { not carries(@mission, plan, offers, limit) }
   }
 
-  claim if result is some(setup) { plans.is_lean(@mission, setup.plan, offers) }
+  claim if result is some(setup) { plans.is_lean(@mission, setup.plan, offers, limit) }
+
+  all = @candidates(offers)
+  var setup = try @first_plan(all, offers, limit), pool = copy all
+
+  // The catalog is thinned out first, while every other offer can still stand in for it.
+  @thin_out(:catalog, edit pool, edit setup, offers, limit)
+  spec wider = pool
+  spec first = setup.plan
+  @thin_out(:offer, edit pool, edit setup, offers, limit)
+  proof thinned_plan_is_lean(self, all, wider, first, pool, setup.plan, offers, limit)
+  setup
+}
+
+// `all` has every item that could help.
+fn Search.first_plan(self, all: [Size], offers: [Size], limit: Kg?) -> Setup? {
+  proved require has_all(all, offers) and plans.is_self_contained(@mission, all)
+  claim if result is none {
+    every plan: Plan { not carries(@mission, plan, offers, limit) }
+  }
+
+  claim if result is some(setup) {
+    has_all(setup.plan, offers) and every id in setup.plan { all.has(id) }
+  }
 
   if offers.any(offer => stock.has_expired(@mission.items[offer], @mission.trip)) { return none }
 
-  all = @candidates(offers)
   prove every way: Plan {
-    if runs_all(@mission, way, offers) {
-      works_within(@mission, plans.trimmed(way, all), offers, all)
+    if carries(@mission, way, offers, limit) {
+      @fits_within(plans.trimmed(way, all), offers, limit, all)
     }
   } by {
     plans.trimmed_plan_works(@mission, way, offers, all)
   }
 
-  var setup = try @find_plan(all, offers), pool = copy all
+  @find_plan_within(all, offers, limit)
+}
 
-  // The catalog is thinned out first, while every other offer can still stand in for it.
-  @thin_out(:catalog, edit pool, edit setup, offers)
-  spec wider = pool
-  spec first = setup.plan
-  @thin_out(:offer, edit pool, edit setup, offers)
-  proof thinned_plan_is_lean(self, all, wider, first, pool, setup.plan, offers)
-  setup
+// The preferred plan is kept if the weight allows.
+fn Search.find_plan_within(self, pool: [Size], offers: [Size], limit: Kg?) -> Setup? {
+  claim if result is none {
+    every plan: Plan { not @fits_within(plan, offers, limit, pool) }
+  }
+
+  claim if result is some(setup) {
+    has_all(setup.plan, offers) and every id in setup.plan { pool.has(id) }
+  }
+
+  preferred = try @find_plan(pool, offers)
+  if limit is some(most) and not weights.fits(@mission, preferred.plan, most) {
+    @find_light_plan(pool, offers, most)
+  } else {
+    preferred
+  }
 }
 
 // Drops from the plan whatever it can spare from this source, and from the pool all that's unused.
-fn Search.thin_out(self, source: Source, edit pool: List<Size>, edit setup: Setup, offers: [Size]) {
+fn Search.thin_out(
+  self,
+  source: Source,
+  edit pool: List<Size>,
+  edit setup: Setup,
+  offers: [Size],
+  limit: Kg?,
+) {
   proved require has_all(setup.plan, offers) and every id in setup.plan { pool.has(id) }
   claim has_all(setup.plan, offers) and @is_thinned(source, old pool, pool, setup.plan)
   claim every id in pool { setup.plan.has(id) or not @is_from(source, id) }
   claim every id in setup.plan {
-    offers.has(id) or not @is_from(source, id) or @is_essential(pool, offers, id)
+    offers.has(id) or not @is_from(source, id) or @is_essential(pool, offers, limit, id)
   }
 
   additions = setup.plan.filter(id => not offers.has(id) and @mission.items[id].source == source)
@@ -67,14 +108,14 @@ fn Search.thin_out(self, source: Source, edit pool: List<Size>, edit setup: Setu
       offers.has(id)
         or not @is_from(source, id)
         or additions[at..].has(id)
-        or @is_essential(pool, offers, id)
+        or @is_essential(pool, offers, limit, id)
     }
 
-    setup = @plan_without(addition, pool, offers) else continue
+    setup = @plan_without(addition, pool, offers, limit) else continue
     spec wider = pool
     pool = @without_unused(source, pool, setup.plan)
     prove every id in setup.plan {
-      if @is_essential(wider, offers, id) { @is_essential(pool, offers, id) }
+      if @is_essential(wider, offers, limit, id) { @is_essential(pool, offers, limit, id) }
     }
   }
 }
@@ -87,13 +128,13 @@ fn Search.without_unused(self, source: Source, pool: [Size], plan: [Size]) -> Li
   pool.filter(id => @mission.items[id].source != source or plan.has(id))
 }
 
-fn Search.plan_without(self, left_out: Size, pool: [Size], offers: [Size]) -> Setup? {
-  claim if result is none { @is_essential(pool, offers, left_out) }
+fn Search.plan_without(self, left_out: Size, pool: [Size], offers: [Size], limit: Kg?) -> Setup? {
+  claim if result is none { @is_essential(pool, offers, limit, left_out) }
   claim if result is some(setup) {
     has_all(setup.plan, offers) and every id in setup.plan { pool.has(id) and id != left_out }
   }
 
-  @find_plan(pool.filter(id => id != left_out), offers)
+  @find_plan_within(pool.filter(id => id != left_out), offers, limit)
 }
 
 // The other offers that every plan for this one has. `plan` is any one of those plans.
@@ -128,7 +169,7 @@ fn Search.works_without(self, left_out: Size, pool: [Size], offer: Size) -> Bool
     plans.trimmed_plan_works(@mission, way, [offer], pool)
   }
 
-  setup = @plan_without(left_out, pool, [offer]) else return false
+  setup = @plan_without(left_out, pool, [offer], none) else return false
   if not @is_sound(setup, offer) { panic("the search only proposes sound plans") }
   true
 }

@@ -1,6 +1,6 @@
 import random { Rng }
-import ../missions { Item }
-import ./samples { gear, lot, mission_of, using }
+import ../missions { Item, Kg }
+import ./samples { drawing, gear, giving, lot, mission_of, socket, using, weighing }
 import ../screening
 import ../supplies { Name, Positive }
 
@@ -123,4 +123,49 @@ test "several offers share one plan, and count on a lot that's among them" {
   expect planner.leanest_plan([0, 1])?.plan == [2, 3, 4, 0, 1]
   expect planner.leanest_plan([0, 3])?.plan == [3, 4, 0]
   expect planner.leanest_plan([])?.plan == []
+}
+
+// What's added to the first item, within this weight.
+fn additions(items: [Item], limit: Kg) -> List<Size>? {
+  mission = mission_of(items)
+  setup = try Search(mission).leanest_plan([0], limit)
+  expect plans.is_sound(mission, setup, 0)
+  setup.plan.filter(id => id != 0 and not items[id].source.is_in_hand).sorted()
+}
+
+test "an offer is added before the catalog, where the weight allows" {
+  items = [
+    weighing(gear("Ventilator", :offer, needs: "regulator"), 20),
+    weighing(gear("Old regulator", :offer, "regulator"), 8),
+    weighing(gear("New regulator", :catalog, "regulator"), 2),
+  ]
+
+  expect additions(items, 28) == [1] and additions(items, 22) == [2]
+  expect additions(items, 21) is none
+}
+
+test "a heavier accessory is added if it spares the lots that a lighter one would need" {
+  items = [
+    gear("Tower", :offer, needs: "light"),
+    weighing(using(gear("Torch", :offer, "light"), 4, "cell"), 1),
+    weighing(gear("Lamp", :catalog, "light"), 4),
+    weighing(lot("Crate", :offer, 9, "cell"), 9),
+    weighing(lot("Pack", :offer, 2, "cell"), 2),
+    weighing(lot("Other pack", :offer, 2, "cell"), 2),
+  ]
+
+  expect additions(items, 5) == [1, 4, 5] and additions(items, 4) == [2]
+  expect additions(items, 3) is none
+}
+
+test "one large transformer is added if it's lighter than the two small ones that would do" {
+  transformers = [("Small", 500, 4), ("Other small", 500, 4), ("Large", 1000, 7)].map(each => {
+    adapter = drawing(weighing(gear(Name(each.0), :catalog), each.2), 0)
+    giving(adapter, each.1, "type B")
+  })
+
+  tower = drawing(drawing(gear("Tower", :offer), 500, "type B"), 500, "type B")
+  items = [tower] + transformers + [socket("Socket", 1000)]
+  expect additions(items, 8) == [1, 2] and additions(items, 7) == [3]
+  expect additions(items, 6) is none
 }

@@ -26,6 +26,7 @@ pub spec fn trimmed(plan: [Size], ids: [Size]) -> [Size] {
 pub proof fn trimmed_plan_works(mission: Mission, plan: [Size], offers: [Size], ids: [Size]) {
   require runs_all(mission, plan, offers), is_self_contained(mission, ids), has_all(ids, offers)
   claim works_within(mission, trimmed(plan, ids), offers, ids)
+  claim weights.weight_of(mission, trimmed(plan, ids)) <= weights.weight_of(mission, plan)
 
   rest = trimmed(plan, ids)
   trimmed_plan_is_traced(mission, plan, ids)

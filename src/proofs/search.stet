@@ -259,10 +259,14 @@ spec fn Search.is_from(self, source: Source, id: Size) -> Bool {
   id < @mission.items.size and @mission.items[id].source == source
 }
 
-// Every plan from the pool has this item.
-spec fn Search.is_essential(self, pool: [Size], offers: [Size], id: Size) -> Bool {
+spec fn Search.fits_within(self, plan: [Size], offers: [Size], limit: Kg?, pool: [Size]) -> Bool {
+  works_within(@mission, plan, offers, pool) and weights.is_within(@mission, plan, limit)
+}
+
+// Every plan from the pool that's within the limit has this item.
+spec fn Search.is_essential(self, pool: [Size], offers: [Size], limit: Kg?, id: Size) -> Bool {
   every way: Plan {
-    if works_within(@mission, way, offers, pool) { way.has(id) }
+    if @fits_within(way, offers, limit, pool) { way.has(id) }
   }
 }
 
@@ -288,6 +292,7 @@ proof fn thinned_plan_is_lean(
   pool: [Size],
   plan: [Size],
   offers: [Size],
+  limit: Kg?,
 ) {
   spec mission = planner.mission
 
@@ -296,33 +301,37 @@ proof fn thinned_plan_is_lean(
     planner.is_thinned(:offer, wider, pool, plan)
   require every id in wider { first.has(id) or not planner.is_from(:catalog, id) }
   require every id in first {
-    offers.has(id) or not planner.is_from(:catalog, id) or planner.is_essential(wider, offers, id)
+    offers.has(id)
+      or not planner.is_from(:catalog, id)
+      or planner.is_essential(wider, offers, limit, id)
   }
 
   require every id in plan {
-    offers.has(id) or not planner.is_from(:offer, id) or planner.is_essential(pool, offers, id)
+    offers.has(id)
+      or not planner.is_from(:offer, id)
+      or planner.is_essential(pool, offers, limit, id)
   }
 
-  claim plans.is_lean(mission, plan, offers)
+  claim plans.is_lean(mission, plan, offers, limit)
 
   prove every way: Plan {
-    if runs_all(mission, way, offers) and plans.adds_no_more(mission, way, plan, :catalog) {
+    if carries(mission, way, offers, limit) and plans.adds_no_more(mission, way, plan, :catalog) {
       plans.adds_no_more(mission, plan, way, :catalog)
     }
   } by {
     // A rival plan may have unrelated items, so it's trimmed to the candidates first.
     plans.trimmed_plan_works(mission, way, offers, all)
-    prove works_within(mission, plans.trimmed(way, all), offers, wider)
+    prove planner.fits_within(plans.trimmed(way, all), offers, limit, wider)
   }
 
   prove every way: Plan {
-    if runs_all(mission, way, offers)
+    if carries(mission, way, offers, limit)
         and plans.adds_no_more(mission, way, plan, :catalog)
         and plans.adds_no_more(mission, way, plan, :offer) {
       plans.adds_no_more(mission, plan, way, :offer)
     }
   } by {
     plans.trimmed_plan_works(mission, way, offers, all)
-    prove works_within(mission, plans.trimmed(way, all), offers, pool)
+    prove planner.fits_within(plans.trimmed(way, all), offers, limit, pool)
   }
 }

@@ -1,0 +1,122 @@
+// Looks for a plan that's within a limit on weight. find_plan knows nothing of weight, so this asks
+// it about pools of the lightest items, and tries an item both in and out where that isn't enough.
+part of search
+
+// The plans that draw only on `pool`, and have every item in `aboard`.
+data Cargo { pool: List<Size>, aboard: List<Size> }
+
+// Each of a cargo's plans has some weight for certain. `prices` has what each item weighs beyond
+// that, and `left` is how much of it they can carry. They each have one item from every group.
+data Estimate { left: i128, prices: Map<Size, i128>, groups: List<List<Size>> = [] }
+
+type Weighing = fits(Setup) | too_heavy | turns_on(Size)
+
+// Returns a plan within the limit that lists only items in the pool, or none if there isn't one.
+fn Search.find_light_plan(self, pool: [Size], offers: [Size], limit: Kg) -> Setup? {
+  var pending: List<Cargo> = [Cargo { pool: copy pool, aboard: copy offers }]
+  while pending.pop() is some(cargo) {
+    match @weigh_up(cargo, offers, limit) {
+      :fits(setup) => return setup
+      :too_heavy => {}
+      :turns_on(item) => {
+        pending.push(Cargo { ..cargo, pool: cargo.pool.filter(id => id != item) })
+        pending.push(Cargo { ..cargo, aboard: cargo.aboard + [item] })
+      }
+    }
+  }
+
+  none
+}
+
+fn Search.weigh_up(self, cargo: Cargo, offers: [Size], limit: Kg) -> Weighing {
+  estimate = @estimate(cargo, offers, limit) else return :too_heavy
+  affordable = cargo.pool.filter(id => estimate.prices[id] <= estimate.left)
+  lightest = affordable.filter(id => estimate.prices[id] == 0 or @is_lot(id))
+  found = @find_plan(lightest, offers) else @find_plan(affordable, offers) else return :too_heavy
+  setup = @with_lightest_lots(found, cargo, offers)
+  if weights.fits(@mission, setup.plan, limit) { return :fits(setup) }
+
+  extras = setup.plan.filter(id => not lightest.has(id) and not @is_lot(id))
+  :turns_on(
+    if extras.is_empty() {
+      @underestimated(setup.plan, cargo, estimate)
+    } else {
+      @missing_item(lightest, extras, offers)
+    }
+  )
+}
+
+fn Search.is_lot(self, id: Size) -> Bool { @mission.items[id].lot is not none }
+
+// Returns none if all of the cargo's plans are sure to be too heavy. Beyond what's aboard, they
+// need lots for it, and one item of each bottleneck, which is counted as must_overspend counts it.
+fn Search.estimate(self, cargo: Cargo, offers: [Size], limit: Kg) -> Estimate? {
+  var left = limit - weights.weigh(@mission, cargo.aboard)
+  var prices = @kgs(cargo.pool, cargo.aboard)
+  for consumable in @mission.consumables_used(cargo.aboard) {
+    pick = try weights.lightest_lots(@mission, cargo.aboard, consumable, prices)
+    left -= pick.kg
+    for id in cargo.pool {
+      if weights.units_added(@mission, cargo.aboard, consumable, id) > 0 { prices[id] = 0 }
+    }
+  }
+
+  var groups = List<List<Size>>()
+  while left >= 0 {
+    free = prices.filter_map((id, price) => if price == 0 { id } else { none })
+    group = @chains.bottleneck(cargo.pool, free, offers)
+      else return Estimate { left, prices, groups }
+    if group.is_empty() { return none }
+    left -= take_off_cheapest(edit prices, group)
+    groups.push(group)
+  }
+
+  none
+}
+
+// What each item in the pool would add to the weight of those aboard.
+fn Search.kgs(self, pool: [Size], aboard: [Size]) -> Map<Size, i128> {
+  var kgs = Map<Size, i128>()
+  for id in pool {
+    kgs[id] = if aboard.has(id) { 0 } else { weights.added_kg(@mission, id) }
+  }
+
+  kgs
+}
+
+// find_plan adds the lots that come first, whatever they weigh.
+fn Search.with_lightest_lots(self, setup: Setup, cargo: Cargo, offers: [Size]) -> Setup {
+  chain = setup.plan.filter(id => offers.has(id) or not @is_lot(id))
+  kgs = @kgs(cargo.pool, chain)
+  lots = @mission.consumables_used(chain).flat_map(consumable => {
+    pick =
+      weights.lightest_lots(@mission, chain, consumable, kgs) else panic("the plan has enough lots")
+    pick.lots
+  })
+
+  Setup { ..setup, plan: lots + chain }
+}
+
+// An item that makes a plan of the lightest items weigh more than was estimated. It's one of
+// several from a group, as transformers may be, or else it needs lots that weren't counted.
+fn Search.underestimated(self, plan: [Size], cargo: Cargo, estimate: Estimate) -> Size {
+  repeats =
+    estimate.groups.map(group => group.filter(id => plan.has(id))).filter(ids => ids.size > 1)
+  repeats.flat_map(ids => ids).max_by(id => weights.added_kg(@mission, id))
+    else plan.first_where(id => not cargo.aboard.has(id) and not @mission.items[id].uses.is_empty())
+    else panic("any other plan weighs no more than the estimate")
+}
+
+// The lightest items only work with some of the extras. This finds one that makes the difference,
+// since trying the others both ways would only multiply the work. Outlets are the likeliest.
+fn Search.missing_item(self, lightest: [Size], extras: [Size], offers: [Size]) -> Size {
+  var pool = copy lightest
+  likeliest_first =
+    extras.sorted_by(id => @mission.items[id].provides.all(each => each.watts() == 0))
+  for id in likeliest_first {
+    pool.push(id)
+    if @find_plan(pool, offers) is not none { return id }
+  }
+
+  panic("the plan has only the lightest items and the extras")
+}
