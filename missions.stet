@@ -124,6 +124,8 @@ pub fn Item.meets(self, need: Need) -> Bool {
   @provides.any(supply => supply.meets(need))
 }
 
+pub fn Item.gives_power(self) -> Bool { @provides.any(supply => supply is :power(_)) }
+
 pub fn Item.uses_up(self, consumable: Str) -> Bool {
   @uses.any(usage => usage.consumable == consumable)
 }

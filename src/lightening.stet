@@ -111,8 +111,7 @@ fn Search.underestimated(self, plan: [Size], cargo: Cargo, estimate: Estimate) -
 // since trying the others both ways would only multiply the work. Outlets are the likeliest.
 fn Search.missing_item(self, lightest: [Size], extras: [Size], offers: [Size]) -> Size {
   var pool = copy lightest
-  likeliest_first =
-    extras.sorted_by(id => @mission.items[id].provides.all(each => each.watts() == 0))
+  likeliest_first = extras.sorted_by(id => not @mission.items[id].gives_power())
   for id in likeliest_first {
     pool.push(id)
     if @find_plan(pool, offers) is not none { return id }

@@ -105,6 +105,18 @@ pub fn is_sound(mission: Mission, setup: Setup, offer: Size) -> Bool {
     and loads.are_sound(mission, setup.plan, setup.connections)
 }
 
+pub fn is_sound_load(mission: Mission, setup: Setup, offers: [Size], limit: Kg?) -> Bool {
+  claim result
+    == (carries(mission, setup.plan, offers, limit)
+      and loads.is_plugged_in(mission, setup.plan, setup.connections))
+
+  offers.all(offer => setup.plan.has(offer))
+    and traces_every_need(mission, setup.plan)
+    and has_stock(mission, setup.plan)
+    and loads.are_sound(mission, setup.plan, setup.connections)
+    and weights.fits(mission, setup.plan, limit)
+}
+
 pub fn traces_every_need(mission: Mission, plan: [Size]) -> Bool {
   claim result == is_traced(mission, plan)
 

@@ -1,4 +1,5 @@
-// Says why an offer can't be made to work, even with every other offer and the whole catalog.
+// Says why an offer can't be made to work, or several can't together, even with every other offer
+// and the whole catalog.
 import big { Nat }
 import graph
 import ./chains { Chains, Progress }
@@ -35,48 +36,75 @@ pub fn why_declined(mission: Mission, chains: Chains, offer: Size) -> List<Reaso
   if stock.has_expired(mission.items[offer], mission.trip) { return [:expired] }
 
   // If there are chains, they all overload an outlet or run short, and the preferred one stands for
-  // them.
+  // them. No outlet is blamed if the search finds a way to plug in the whole of it.
   progress = chains.start_up(chains.upstream([offer]))
   if chains.trace(progress, [offer]) is some(chain) {
-    return overloads(mission, chains, chain, offer) + shortages(mission, chain)
+    has_power = wiring.find(mission, chains, chain, [offer])?.plan.size == chain.size
+    overloads = if has_power { [] } else { plug_in(mission, chain, chain).overloads }
+    return overloads + shortages(mission, chain)
   }
 
   blocked = unmet_needs(chains, progress, offer)
   blocked.map(each => Reason.unmet(each)) + circles(blocked) + shortages(mission, [offer])
 }
 
-// The outlets that the chain overloads, if each need takes the first that has room, or else the
-// first that meets it. There are none if the search finds a way to plug in the whole chain.
-fn overloads(mission: Mission, chains: Chains, chain: [Size], offer: Size) -> List<Reason> {
+// Each of the offers has to work alone, and there has to be no plan for them all.
+pub fn why_they_clash(mission: Mission, chains: Chains, offers: [Size]) -> List<Reason> {
   proved require chains.describes(mission.items)
 
-  if wiring.find(mission, chains, chain, [offer])?.plan.size == chain.size { return [] }
+  // What gives power is set up first, so that no outlet is blamed while a later one stands idle.
+  working = chains.start_up(chains.upstream(offers)).working
+  early = chains.start_up(working.filter(id => mission.items[id].gives_power())).working
+  way = plug_in(mission, early + working.filter(id => not early.has(id)), offers)
 
-  // It goes back from the offer, so that an item's loads are all known before it's plugged in.
-  var outlets = chain.flat_map(id => unloaded_outlets(mission, id))
-  for step, user in reverse chain {
+  // With enough stock, it can only be power that they lack, and there's no need to search again.
+  short = shortages(mission, way.chain)
+  if not short.is_empty() and wiring.find(mission, chains, working, offers) is some(powered) {
+    return shortages(mission, powered.plan)
+  }
+
+  way.overloads + short
+}
+
+// One way of setting up some items: all that it relies on, and the outlets that it overloads.
+data Way { chain: List<Size>, overloads: List<Reason> }
+
+// Gives each need the first supply before it in `order` that has room, or else the first that meets
+// it. It goes back from the end, so that an item's loads are all known before it's plugged in.
+fn plug_in(mission: Mission, order: [Size], wanted: [Size]) -> Way {
+  var outlets = order.flat_map(id => unloaded_outlets(mission, id)), relied_on = Set.of(wanted)
+  for step, user in reverse order {
+    if not relied_on.has(user) { continue }
     var carried = Nat.zero()
     for outlet in outlets {
       if outlet.provider == user { carried = carried.add(outlet.wanted) }
     }
 
-    earlier = Set.of(chain[..step])
+    earlier = Set.of(order[..step])
     for need in mission.items[user].needs {
-      :power(power) = need else continue
-      watts = carried.add(Nat.from_u64(u64(power.watts)))
+      watts = if need is :power(power) {
+        carried.add(Nat.from_u64(u64(power.watts)))
+      } else {
+        Nat.zero()
+      }
+
       options = List
         .filled_by(outlets.size, at => at)
         .filter(at => earlier.has(outlets[at].provider) and outlets[at].meets(mission, need))
       chosen = options.first_where(at => outlets[at].has_room_for(watts)) else options[0]
       outlets[chosen].wanted = outlets[chosen].wanted.add(watts)
       outlets[chosen].users.push_unique(user)
+      relied_on.add(outlets[chosen].provider)
     }
   }
 
-  outlets
-    .filter(outlet => not outlet.has_room_for(Nat.zero()))
-    .sorted_by(outlet => (outlet.provider, outlet.supply))
-    .map(outlet => :overload(OutletLoad { ..outlet, users: outlet.users.sorted() }))
+  Way {
+    chain: order.filter(id => relied_on.has(id)),
+    overloads: outlets
+      .filter(outlet => not outlet.has_room_for(Nat.zero()))
+      .sorted_by(outlet => (outlet.provider, outlet.supply))
+      .map(outlet => :overload(OutletLoad { ..outlet, users: outlet.users.sorted() })),
+  }
 }
 
 fn unloaded_outlets(mission: Mission, provider: Size) -> List<OutletLoad> {

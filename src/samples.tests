@@ -10,6 +10,10 @@ pub fn mission_of(items: [Item]) -> Mission {
   Mission { trip: Trip { start: march(1), end: march(10) }, items: copy items }
 }
 
+pub fn limited(take mission: Mission, spare_kg: Kg) -> Mission {
+  Mission { ..mission, trip: Trip { ..mission.trip, spare_kg } }
+}
+
 fn names_in(words: Str) -> List<Name> {
   words.words().map(word => Name.of(word) else panic("a word is a name"))
 }
@@ -27,6 +31,8 @@ pub fn gear(name: Name, source: Source, provides: Str = "", needs: Str = "") -> 
 pub fn using(take item: Item, units: Positive, consumable: Name) -> Item {
   Item { ..item, uses: item.uses + [Usage { consumable, units }] }
 }
+
+pub fn wanted(take item: Item, priority: Positive) -> Item { Item { ..item, priority } }
 
 pub fn weighing(take item: Item, kg: Kg) -> Item { Item { ..item, kg } }
 

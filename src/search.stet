@@ -41,6 +41,18 @@ pub fn Search.leanest_plan(self, offers: [Size], limit: Kg? = none) -> Setup? {
   setup
 }
 
+// Whether one plan can run all of the offers within the limit. It counts only if it passes a check.
+pub fn Search.can_carry(self, offers: [Size], limit: Kg?) -> Bool {
+  claim result == any plan: Plan { carries(@mission, plan, offers, limit) }
+
+  setup = @first_plan(@candidates(offers), offers, limit) else return false
+  if not plans.is_sound_load(@mission, setup, offers, limit) {
+    panic("the search only proposes sound plans")
+  }
+
+  true
+}
+
 // `all` has every item that could help.
 fn Search.first_plan(self, all: [Size], offers: [Size], limit: Kg?) -> Setup? {
   proved require has_all(all, offers) and plans.is_self_contained(@mission, all)
