@@ -1,9 +1,10 @@
-// Words a screening for the logistics team.
+// Words a screening, or a packing list, for the logistics team.
 pub module
 
 import ./missions { Mission }
+import ./packing_lists { Choice, PackingList }
 import ./src/reasons { OutletLoad, Reason, Unmet }
-import ./screening { Finding, Screening }
+import ./screening { Connection, Finding, Screening }
 import ./src/stock { Balance, Shortage }
 import ./supplies { Need, Span }
 
@@ -12,7 +13,9 @@ pub fn write(mission: Mission, outcome: Screening, shows_trace: Bool = false) ->
   var lines = List<Text>()
   for finding in outcome.findings {
     lines += verdict_lines(mission, finding)
-    if shows_trace { lines += indented(trace_lines(mission, finding)) }
+    if shows_trace {
+      lines += indented(trace_lines(mission, finding.verdict.plan(), finding.connections))
+    }
   }
 
   together = outcome.findings.filter(finding => not finding.only_with.is_empty()).map(finding => {
@@ -22,9 +25,29 @@ pub fn write(mission: Mission, outcome: Screening, shows_trace: Bool = false) ->
   lines += section("Only work together", together)
   shortages = outcome.shortages.map(shortage => shortage_text(mission, shortage))
   lines += section("If every usable offer is taken", shortages)
-  own_shortages = outcome.own_shortages.map(shortage => shortage_text(mission, shortage))
-  lines += section("Our own equipment runs short", own_shortages)
-  lines.map(line => "{line}\n").join("")
+  text_of(lines + own_shortage_section(mission, outcome.own_shortages))
+}
+
+// With `shows_trace`, it also says what meets each need of the whole load.
+pub fn write_packing_list(mission: Mission, list: PackingList, shows_trace: Bool = false) -> Text {
+  var lines = list.choices.flat_map(choice => choice_lines(mission, choice))
+  lines += section("Also take", list.additions.map(id => name_and_source(mission, id)))
+  lines += section("Not needed", list.not_needed.map(id => "{mission.items[id].name}"))
+  if shows_trace {
+    lines += section("Set up", trace_lines(mission, list.plan, list.connections))
+  }
+
+  if list.kg is some(kg) and mission.trip.spare_kg is some(spare_kg) {
+    lines += ["", "Weight: {kg} kg of {spare_kg} kg"]
+  }
+
+  text_of(lines + own_shortage_section(mission, list.own_shortages))
+}
+
+fn text_of(lines: [Text]) -> Text { lines.map(line => "{line}\n").join("") }
+
+fn own_shortage_section(mission: Mission, shortages: [Shortage]) -> List<Text> {
+  section("Our own equipment runs short", shortages.map(each => shortage_text(mission, each)))
 }
 
 fn section(title: Str, lines: [Text]) -> List<Text> {
@@ -39,20 +62,32 @@ fn verdict_lines(mission: Mission, finding: Finding) -> List<Text> {
     :usable(_) => ["{name}: usable"]
     :usable_with(additions, _) => ["{name}: usable with additions"]
       + indented(additions.map(id => "add {name_and_source(mission, id)}"))
-    :declined(causes) =>
-      ["{name}: declined"] + indented(causes.map(cause => reason_text(mission, cause)))
+    :declined(causes) => ["{name}: declined"] + reason_lines(mission, causes)
   }
 }
 
-// Goes from the offer back to the things that need nothing.
-fn trace_lines(mission: Mission, finding: Finding) -> List<Text> {
-  lines = finding.connections.map(connection => {
+fn choice_lines(mission: Mission, choice: Choice) -> List<Text> {
+  name = mission.items[choice.offer].name
+  match choice.decision {
+    :taken => ["{name}: take"]
+    :declined(causes) => ["{name}: leave, declined"] + reason_lines(mission, causes)
+    :clashes(causes) => ["{name}: leave, clashes with those taken"] + reason_lines(mission, causes)
+    :too_heavy => ["{name}: leave, too heavy"]
+  }
+}
+
+fn reason_lines(mission: Mission, causes: [Reason]) -> List<Text> {
+  indented(causes.map(cause => reason_text(mission, cause)))
+}
+
+// Goes from the offers back to the things that need nothing.
+fn trace_lines(mission: Mission, plan: [Size], connections: [Connection]) -> List<Text> {
+  lines = connections.map(connection => {
     item = mission.items[connection.user]
     provider = name_and_source(mission, connection.provider)
     "{item.name} gets {need_text(item.needs[connection.need])} from {provider}"
   })
 
-  plan = finding.verdict.plan()
   lines + mission.consumables_used(plan).map(consumable => {
     "{consumable}: {balance_text(mission, stock.balance(mission, plan, consumable))}"
   })

@@ -1,16 +1,18 @@
-// The command: reads a mission, and prints a verdict on each offer.
+// The command: reads a mission, and prints a verdict on each offer, or a packing list.
 import cli
 import io
 import json
 import screening
 import system
 import screening/missions { LookAlike, MissingWeight, Mission, RepeatedName }
+import screening/packing_lists
 import screening/report
 
 // Screens the equipment that a surgical mission is offered.
 data Options {
   file: cli.File?,  // the mission, as JSON (standard input if it's left out)
   trace: Bool,      // show what meets each need
+  pack: Bool,       // print a packing list in place of the report
 }
 
 Options is cli.Cli { file as "FILE" }
@@ -42,7 +44,12 @@ fn main() -> u8 {
     }
   }
 
-  text = report.write(mission, screening.screen(mission), options.trace)
+  text = if options.pack {
+    report.write_packing_list(mission, packing_lists.choose(mission), options.trace)
+  } else {
+    report.write(mission, screening.screen(mission), options.trace)
+  }
+
   io.with_stdout(print => print(text)) catch e {
     return complain(lost_output, "the report is incomplete: {e}")
   }

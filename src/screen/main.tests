@@ -110,3 +110,44 @@ test "a stray space doesn't give an offer the filters that our own pump needs" w
       == refusal(`"filter" looks the same in "Our pump" and "Pump", but is typed differently`)
   })
 }
+
+fn with_no_spare_kg(fields: Str) -> Text {
+  with_items(`{"name": "Pump", ` + fields + "}").replace(`"end"`, `"spare_kg": 0, "end"`)
+}
+
+test "--pack prints a packing list in place of the report" with scenarios {
+  mission = with_no_spare_kg(`"source": "offer", "kg": 4`)
+  with_tool(() => {
+    expect run_command("--pack", input: mission)
+      == CommandResult { stdout: "\nNot needed:\n  Pump\n\nWeight: 0 kg of 0 kg\n" }
+    expect run_command("", input: mission) == CommandResult { stdout: "Pump: usable\n" }
+  })
+}
+
+test "a bad weight or priority is refused, with or without --pack" with scenarios {
+  flags = each("", "--pack")
+  (fields, message) = each(
+    (`"source": "offer"`, `"Pump" has to give kg, since the trip has spare_kg`),
+    (`"source": "offer", "kg": -1`, `"items[0].kg": must be at least 0`),
+    (`"source": "offer", "kg": 4, "priority": 0`, `"items[0].priority": must be at least 1`),
+    (
+      `"source": "catalog", "kg": 4, "priority": 1`,
+      `"items[0]": only an offer can have a priority`,
+    ),
+  )
+
+  with_tool(() => {
+    expect run_command(flags, input: with_no_spare_kg(fields)) == refusal(message)
+  })
+}
+
+test "--pack with --trace says how to set the load up" with scenarios {
+  items = `
+    {"name": "Surgeon", "source": "site", "provides": [{"skill": "ortho"}]},
+    {"name": "Saw", "source": "offer", "priority": 1, "needs": [{"skill": "ortho"}]}
+    `
+  with_tool(() => {
+    expect run_command("--pack --trace", input: with_items(items)).stdout
+      == "Saw: take\n\nSet up:\n  Saw gets skill \"ortho\" from Surgeon (site)\n"
+  })
+}
