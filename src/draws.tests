@@ -2,7 +2,9 @@
 import random { Rng }
 import time { Date }
 import ../missions { Item, Lot, Mission, Source, Trip, Usage }
-import ./samples { drawing, gear, giving, lot, march, mission_of, using }
+import ./samples {
+  drawing, gear, giving, limited, lot, march, mission_of, socket, using, wanted, weighing,
+}
 import ../supplies { GasNeed, GasOutlet, Name, Need, PowerNeed, PowerOutlet, Span, Supply, Watts }
 
 const accessories: List<Text> = ["a", "b", "c"]
@@ -297,4 +299,50 @@ pub fn batch(kind: Kind, number: Int) -> List<Mission> {
     :varied_tight => varied_tight_mission(edit rng)
     :powered => powered_mission(edit rng)
   })
+}
+
+// Machines compete for sockets and transformers that are often alike, and sometimes nearly so.
+fn crowded_mission(edit rng: Rng) -> Mission {
+  (socket_watts, transformer_watts, own) = (rng.between(4, 9), rng.between(3, 6), rng.below(2))
+  var items =
+    List.filled_by(2, id => socket("Socket {id}", socket_watts + pick(edit rng, [0, 0, 1])))
+  for id in 0..rng.between(2, 3) {
+    needs = if rng.chance(0.1) { "a" } else { "" }
+    transformer =
+      gear("Transformer {id}", pick(edit rng, [:shipment, :offer, :catalog]), needs: needs)
+    watts = transformer_watts + pick(edit rng, [0, 0, 0, 1])
+    items.push(giving(drawing(transformer, own), watts, "type F"))
+  }
+
+  for id in 0..5 {
+    provides = if rng.chance(0.25) { "a" } else { "" }
+    machine = gear("Machine {id}", :offer, provides, if rng.chance(0.15) { "a" } else { "" })
+    items.push(drawing(machine, rng.between(1, 5), pick(edit rng, ["type G", "type F"])))
+  }
+
+  rng.shuffle(edit items)
+  mission_of(items)
+}
+
+// Most offers become wanted, often with ties, and most trips get too little weight for them all.
+fn with_random_wishes(edit rng: Rng, mission: Mission) -> Mission {
+  items = mission.items.map(item => {
+    weighed = weighing(item, pick(edit rng, [0, 1, 2, 2, 3, 5]))
+    if item.source == :offer and rng.chance(0.7) {
+      wanted(weighed, rng.between(1, 4))
+    } else {
+      weighed
+    }
+  })
+
+  wished = Mission { trip: mission.trip, items }
+  if rng.chance(0.7) { limited(wished, rng.below(16)) } else { wished }
+}
+
+// A quarter of a batch of each kind, and some crowded missions: 3,200 in all the batches.
+pub fn packing_batch(number: Int) -> List<Mission> {
+  var rng = random.new(number)
+  drawn = Kind.all.flat_map(kind => copy batch(kind, number)[..kind.count / 4])
+  crowded = List.filled_by(400 - drawn.size, _ => crowded_mission(edit rng))
+  (drawn + crowded).map(mission => with_random_wishes(edit rng, mission))
 }

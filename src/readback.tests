@@ -4,6 +4,7 @@ import ../missions { Mission }
 import ./model as models {
   Model, Outlet, Plug, drawn_by, fits, has, overloaded, providers_of, set_of,
 }
+import ../packing_lists { Choice }
 import ./reasons { Reason }
 import ../screening { Connection, Finding }
 import ./stock { Shortage }
@@ -160,8 +161,7 @@ fn expect_true_loads(mission: Mission, connections: [Connection]) {
 }
 
 // Every need of the plan has a line, and then every consumable that it uses. The model judges them.
-fn expect_trace(mission: Mission, lines: [Text], finding: Finding) {
-  plan = finding.verdict.plan()
+fn expect_trace(mission: Mission, lines: [Text], plan: [Size], connections: [Connection]) {
   var at = 0, described = 0
   for id in reverse plan {
     described |= 1 << id
@@ -174,14 +174,14 @@ fn expect_trace(mission: Mission, lines: [Text], finding: Finding) {
       // Its own lines are still to come, so following the lines never leads in a circle.
       expect plan.has(provider) and not has(described, provider)
 
-      connection = finding.connections[at]
+      connection = connections[at]
       expect (connection.user, connection.need, connection.provider) == (id, position, provider)
       at += 1
     }
   }
 
-  expect finding.connections.size == at
-  expect_true_loads(mission, finding.connections)
+  expect connections.size == at
+  expect_true_loads(mission, connections)
 
   expected = Model(mission).counts(set_of(plan)).map((consumable, count) => {
     "{consumable}: {count_words(mission, count.wanted, count.in_date, count.expired)}"
@@ -190,10 +190,11 @@ fn expect_trace(mission: Mission, lines: [Text], finding: Finding) {
   expect lines[at..].sorted() == expected.sorted()
 }
 
-// What the model finds short among the items in hand, in the order that they first use it.
-fn own_shortage_lines(mission: Mission) -> List<Text> {
+// What the model finds short among the items in hand, in the order that they first use it. The
+// lots in `added` count too.
+fn own_shortage_lines(mission: Mission, added: Int = 0) -> List<Text> {
   model = Model(mission)
-  short = model.shortages(model.in_hand)
+  short = model.shortages(model.in_hand | added)
   ours = mission.items.filter(item => item.source is :site | :shipment)
   Set.of(ours.flat_map(item => item.uses.map(usage => usage.consumable))).filter_map(consumable => {
     count = try short.get(consumable)
@@ -212,7 +213,12 @@ fn expect_faithful_report(mission: Mission) {
     expect_verdict(mission, blocks[at], finding)
     shared_size = blocks[at].lines.size
     expect Block { ..traced[at], lines: copy traced[at].lines[..shared_size] } == blocks[at]
-    expect_trace(mission, traced[at].lines[shared_size..], finding)
+    expect_trace(
+      mission,
+      traced[at].lines[shared_size..],
+      finding.verdict.plan(),
+      finding.connections,
+    )
   }
 
   var notes = copy blocks[outcome.findings.size..]
@@ -248,4 +254,58 @@ test "the report says what the screening found, and its trace is true" {
   for mission in draws.batch(each(Kind.all), each(0..draws.batches)) {
     expect_faithful_report(mission)
   }
+}
+
+fn expect_choice(mission: Mission, block: Block, choice: Choice) {
+  (words, causes) = match choice.decision {
+    :taken => ("take", List<Reason>())
+    :declined(found) => ("leave, declined", found)
+    :clashes(found) => ("leave, clashes with those taken", found)
+    :too_heavy => ("leave, too heavy", List<Reason>())
+  }
+
+  expect block.title == "{mission.items[choice.offer].name}: {words}"
+  expect block.lines.size == causes.size
+  for at, cause in causes { expect_reason(mission, block.lines[at], cause) }
+}
+
+fn expect_faithful_list(mission: Mission) {
+  list = packing_lists.choose(mission)
+  text = report.write_packing_list(mission, list, shows_trace: true)
+  blocks = blocks_in(text)
+  for at, choice in list.choices { expect_choice(mission, blocks[at], choice) }
+
+  trace = blocks.first_where(block => block.title == "Set up:")?.lines else []
+  expect_trace(mission, trace, list.plan, list.connections)
+  expect blocks_in(report.write_packing_list(mission, list))
+    == blocks.filter(block => block.title != "Set up:")
+
+  items = mission.items
+  lots = set_of(list.plan.filter(id => items[id].lot is not none))
+  var sections: List<Block> = [
+    Block {
+      title: "Also take:",
+      lines: list.additions.map(id => "{items[id].name} ({items[id].source.name})"),
+    },
+    Block { title: "Not needed:", lines: list.not_needed.map(id => "{items[id].name}") },
+    Block { title: "Set up:", lines: trace },
+  ]
+  sections.retain(block => block.lines != [])
+  if mission.trip.spare_kg is some(spare_kg) {
+    sections.push(Block { title: "Weight: {list.kg else -1} kg of {spare_kg} kg" })
+  }
+
+  own = own_shortage_lines(mission, lots)
+  if own != [] {
+    sections.push(Block { title: "Our own equipment runs short:", lines: own })
+  }
+
+  expect blocks[list.choices.size..] == sections
+  expect text.lines().count(line => line.is_empty()) == sections.size
+  expect sections.all(block => text.contains("\n{block.title}\n"))
+}
+
+test "the packing list says what was chosen, and its trace is true" {
+  set_time_limit(120s)
+  for mission in draws.packing_batch(each(0..draws.batches)) { expect_faithful_list(mission) }
 }

@@ -1,6 +1,7 @@
 // Checks on drawn missions that each reason for declining is true, and that none is left out.
 import ./draws { Kind }
 import ./model as models { Model, Plug, counts_in, has, load_on, overloaded, set_of, set_where }
+import ../packing_lists
 import ../screening
 
 // Returns the items that can't start up and that this one waits for, directly or through others.
@@ -54,9 +55,9 @@ fn expect_circles(model: Model, offer: Size, named: [List<Size>]) {
   expect named.map(ids => set_of(ids)).sorted() == expected.keys().sorted()
 }
 
-// Whether the set starts up, and has only the offer and items that meet a need of another member.
-fn is_chain(model: Model, set: Int, offer: Size) -> Bool {
-  var relied_on = 1 << offer
+// Whether the set starts up, and has only the offers and items that meet a need of another member.
+fn is_chain(model: Model, set: Int, offers: Int) -> Bool {
+  var relied_on = offers
   for id, needs in model.providers {
     for providers in needs {
       if has(set, id) { relied_on |= providers & set & ~(1 << id) }
@@ -79,25 +80,21 @@ fn overloads_of(plugs: [Plug]) -> List<OutletLoad> {
   })
 }
 
-// The overloads and shortages are those of one real chain, plugged in one way, or of the offer
-// alone if it has none. Every lot counts.
-fn expect_shortages(
-  mission: Mission,
-  model: Model,
-  offer: Size,
-  named: [Shortage],
-  outlets: [OutletLoad],
-) {
+// The overloads and shortages are those of one real chain, plugged in one way, or of the
+// offers alone if they have none. Every lot counts.
+fn expect_shortages(mission: Mission, model: Model, offers: Int, causes: [Reason]) {
+  short = causes.filter_map(cause => if cause is :short(shortage) { shortage } else { none })
+  outlets = causes.filter_map(cause => if cause is :overload(overload) { overload } else { none })
   lots = set_where(mission.items, item => item.lot is not none)
-  found = counts_in(named)
-  if has(model.started(model.everything()), offer) {
-    chains = model.sets_where(set => is_chain(model, set, offer))
+  found = counts_in(short)
+  if (model.started(model.everything()) & offers) == offers {
+    chains = model.sets_where(set => is_chain(model, set, offers))
     expect chains.any(
       chain => model.shortages(chain | lots) == found
         and model.can_plug_in(chain, _ => true, plugs => overloads_of(plugs) == outlets)
     )
   } else {
-    expect model.shortages((1 << offer) | lots) == found and outlets.is_empty()
+    expect model.shortages(offers | lots) == found and outlets.is_empty()
   }
 }
 
@@ -117,9 +114,7 @@ fn expect_true_reasons(mission: Mission, offer: Size, causes: [Reason]) {
     none
   }))
 
-  short = causes.filter_map(cause => if cause is :short(shortage) { shortage } else { none })
-  outlets = causes.filter_map(cause => if cause is :overload(overload) { overload } else { none })
-  expect_shortages(mission, model, offer, short, outlets)
+  expect_shortages(mission, model, 1 << offer, causes)
 }
 
 fn kind_of(reason: Reason) -> Text {
@@ -147,4 +142,22 @@ test "the reasons for declining are true and complete" {
   }
 
   expect seen.size == 7
+}
+
+test "a clash has the overloads, and then the shortages, of one way of setting them all up" {
+  set_time_limit(120s)
+  var seen = Set<Text>()
+  for mission in draws.packing_batch(each(0..draws.batches)) {
+    var taken = 0
+    for choice in packing_lists.choose(mission).choices {
+      if choice.decision is :taken { taken |= 1 << choice.offer }
+      :clashes(causes) = choice.decision else continue
+      kinds = causes.map(kind_of)
+      expect not kinds.is_empty() and kinds.is_sorted()
+      expect_shortages(mission, Model(mission), taken | (1 << choice.offer), causes)
+      seen.extend(kinds)
+    }
+  }
+
+  expect seen.keys().sorted() == ["overload", "short"]
 }
