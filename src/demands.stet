@@ -121,7 +121,8 @@ fn overflow(grid: Grid, choices: [List<Size>], hops: [Hop]) -> Bool {
     demands.push(demand_of(grid, hops, inlets))
   }
 
-  demands.sort_by(demand => (-demand.load.outlets.size, demand.load.watts))
+  // The hardest loads are the large ones with few places to go.
+  demands.sort_by(each => (each.load.watts / (each.load.outlets.size + 1), each.load.watts))
 
   proof plans_meet_demands(grid, hops, limits, choices, demands)
   not packing.can_pack(demands.map(demand => demand.load), limits)

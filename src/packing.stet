@@ -27,29 +27,68 @@ pub fn can_pack(loads: [Load], rooms: [i128]) -> Bool {
   claim if not result { not packs(loads, rooms) }
   claim terminates
 
+  for cluster in clusters(loads) {
+    var notes = Notes {}
+    if not place_all(loads_on(loads, cluster), cluster.map(at => rooms[at]), [], edit notes) {
+      return false
+    }
+  }
+
+  true
+}
+
+// Groups the outlets so that no load has a choice between groups. Each is packed by itself, or else
+// one's spare watts would hide another's lack of them.
+fn clusters(loads: [Load]) -> List<List<Size>> {
+  var found = List<List<Size>>()
+  for load in loads {
+    joined = found.filter(cluster => load.outlets.any(outlet => cluster.has(outlet)))
+    found.retain(cluster => not joined.has(cluster))
+    found.push(Set.of(joined.flat_map(cluster => cluster) + load.outlets).keys())
+  }
+
+  found
+}
+
+// The loads that have to go into this cluster, with their outlets as positions in it.
+fn loads_on(loads: [Load], cluster: [Size]) -> List<Load> {
+  loads.filter(load => load.outlets.all(outlet => cluster.has(outlet))).map(load => {
+    Load { ..load, outlets: load.outlets.filter_map(outlet => cluster.find(outlet)) }
+  })
+}
+
+// `fills` has the answers of best_fill so far, by the number of loads and the room.
+data Notes { has_backtracked: Bool = false, fills: Map<(Size, i128), i128> = Map() }
+
+// The last load is known to lead nowhere in the outlets that are `ruled_out`.
+fn place_all(loads: [Load], rooms: [i128], ruled_out: [Size], edit notes: Notes) -> Bool {
   load = loads.last() else return true
   rest = loads[..loads.size - 1]
-  var tried = List<Size>()
+  var tried = copy ruled_out, is_counted = false
   for outlet in load.outlets {
-    invariant every done in tried {
-      is_dead_end(rest, rooms, done, load.watts) and done < rooms.size
-    }
-
-    if load.watts > rooms[outlet] { continue }
+    if load.watts > rooms[outlet] or tried.has(outlet) { continue }
     if tried.first_where(other => are_alike(rest, rooms, other, outlet)) is some(twin) {
       proof twins_fail_alike(rest, rooms, twin, outlet, load.watts)
+      tried.push(outlet)
       continue
     }
 
     // Most loads fit at the first try, and so don't pay for the count.
-    if tried.size == 1 and is_too_much(loads, rooms) { return false }
+    if notes.has_backtracked and not is_counted {
+      if is_too_much(loads, rooms, edit notes) { return false }
+      is_counted = true
+    }
 
     var left = copy rooms
     left[outlet] -= load.watts
 
+    // An equal load would only repeat what this one has tried, with the two changing places.
+    repeats = if rest.last() == load { tried[..] } else { tried[..0] }
+
     // allow(deep-input): It only goes as deep as one plan has power needs.
-    if can_pack(rest, left) { return true }
+    if place_all(rest, left, repeats, edit notes) { return true }
     tried.push(outlet)
+    notes.has_backtracked = true
   }
 
   false
@@ -66,7 +105,7 @@ fn are_alike(loads: [Load], rooms: [i128], a: Size, b: Size) -> Bool {
 
 // Whether counting shows that the hardest few loads can't fit, for any number of them. Watts show
 // that 1,600 W won't go into 900 W. Whole loads show that three of 600 W won't go into two 1,000s.
-fn is_too_much(loads: [Load], rooms: [i128]) -> Bool {
+fn is_too_much(loads: [Load], rooms: [i128], edit notes: Notes) -> Bool {
   claim if result { not packs(loads, rooms) }
 
   var usable = List.filled(rooms.size, i128(0))
@@ -89,7 +128,27 @@ fn is_too_much(loads: [Load], rooms: [i128]) -> Bool {
     }
   }
 
-  false
+  var filled: i128 = 0
+  for room in usable { filled += best_fill(loads, room, edit notes) }
+  loads.sum(load => load.watts) > filled
+}
+
+// The most watts that some of these loads add up to, within this room. The rest of it is wasted.
+fn best_fill(loads: [Load], room: i128, edit notes: Notes) -> i128 {
+  load = loads.last() else return 0
+  if room <= 0 { return 0 }
+  if notes.fills.get((loads.size, room)) is some(known) { return known }
+
+  rest = loads[..loads.size - 1]
+  var best = if load.watts <= room {
+    load.watts + best_fill(rest, room - load.watts, edit notes)
+  } else {
+    0
+  }
+
+  if best < room { best = max(best, best_fill(rest, room, edit notes)) }
+  notes.fills[(loads.size, room)] = best
+  best
 }
 
 // Whether the loads have more whole units of this many watts than the rooms do.
