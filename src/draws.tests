@@ -302,7 +302,7 @@ pub fn batch(kind: Kind, number: Int) -> List<Mission> {
 }
 
 // Machines compete for sockets and transformers that are often alike, and sometimes nearly so.
-fn crowded_mission(edit rng: Rng) -> Mission {
+pub fn crowded_mission(edit rng: Rng) -> Mission {
   (socket_watts, transformer_watts, own) = (rng.between(4, 9), rng.between(3, 6), rng.below(2))
   var items =
     List.filled_by(2, id => socket("Socket {id}", socket_watts + pick(edit rng, [0, 0, 1])))

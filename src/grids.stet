@@ -14,6 +14,8 @@ pub data Outlet { owner: Size, supply: Size, room: i128 }
 // `watts` is what it's known to draw and hasn't yet been taken from an outlet's room.
 pub data Inlet { user: Size, need: Size, is_power: Bool, watts: i128, options: List<Size> }
 
+pub data Wire { inlet: Size, outlet: Size }
+
 // `sure` has the items that the plan is bound to have.
 pub data Grid { outlets: List<Outlet>, inlets: List<Inlet>, sure: List<Size> }
 

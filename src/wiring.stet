@@ -1,7 +1,8 @@
 // Looks for a way to plug some offers in, with no outlet overloaded. It leaves consumables aside.
 import ./chains { Chains }
+import ./crowds
 import ./demands
-import ./grids { Grid, Outlet }
+import ./grids { Grid, Outlet, Wire }
 import ./loads { Connection }
 import ../missions { Mission }
 import ./plans { Plan, Setup, has_all, works_within }
@@ -41,19 +42,33 @@ pub fn find(mission: Mission, chains: Chains, pool: [Size], offers: [Size]) -> S
       :connected(setup) => return setup
       :overloaded(wires) => {
         doubts = doubtful(grid, wires)
-        if demands.are_too_great(grid, groups, doubts.map(wire => wire.inlet)) { continue }
-
-        // The items are chosen before their outlets, so that their loads are known.
-        doubt = doubts.first_where(wire => not grid.inlets[wire.inlet].is_power)
-          else doubts.first()
-          else panic("a settled grid has room for every inlet that has only one option")
-        (taken, refused) = grid.split(doubt.inlet, doubt.outlet)
-        pending += [refused, taken]
+        pending += if offers.size > 1 {
+          crowds.narrow(grid, groups, first_doubt(grid, doubts))
+        } else {
+          narrow(grid, groups, doubts)
+        }
       }
     }
   }
 
   none
+}
+
+// Returns narrower grids that have all the plans between them, with the one to try first at the
+// end.
+fn narrow(grid: Grid, groups: [List<Size>], doubts: [Wire]) -> List<Grid> {
+  if demands.are_too_great(grid, groups, doubts.map(wire => wire.inlet)) { return [] }
+
+  doubt = first_doubt(grid, doubts)
+  (taken, refused) = grid.split(doubt.inlet, doubt.outlet)
+  [refused, taken]
+}
+
+// The items are chosen before their outlets, so that their loads are known.
+fn first_doubt(grid: Grid, doubts: [Wire]) -> Wire {
+  doubts.first_where(wire => not grid.inlets[wire.inlet].is_power)
+    else doubts.first()
+    else panic("a settled grid has room for every inlet that has only one option")
 }
 
 // Puts the items that can work in an order in which each inlet has an option before it.
@@ -74,8 +89,6 @@ fn start_up(grid: Grid, pool: [Size]) -> List<Size> {
 
   working.keys()
 }
-
-data Wire { inlet: Size, outlet: Size }
 
 // The last of the wires is the one that overloaded its outlet.
 type Attempt = connected(Setup) | overloaded(List<Wire>)

@@ -1,0 +1,102 @@
+import random { Rng }
+import ./chains { Chains }
+import ./draws
+import ./loads
+import ../missions { Item, Mission }
+import ./model as models { Model, overloaded, set_of }
+import ../packing_lists
+import ./samples {
+  drawing, gear, giving, limited, lot, mission_of, socket, using, wanted, weighing,
+}
+import ../supplies { Name, Positive, Watts }
+import ./wiring
+
+fn can_plug_in(mission: Mission, offers: [Size]) -> Bool {
+  setup = wiring.find(mission, Chains(mission.items), mission.ids_where(_ => true), offers)
+    else return false
+  expect offers.all(id => setup.plan.has(id))
+  expect loads.are_sound(mission, setup.plan, setup.connections)
+  true
+}
+
+test "finds a setup for just the groups of items that the model can plug in" {
+  set_time_limit(120s)
+  var rng = random.new(each(0..draws.batches)), found = 0
+  for _ in 0..100 {
+    mission = draws.crowded_mission(edit rng)
+    model = Model(mission)
+    sets = model.sets_where(
+      set => model.can_plug_in(set, plugs => overloaded(plugs).is_empty(), _ => true)
+    )
+
+    for _ in 0..10 {
+      offers = mission.ids_where(item => item.source == :offer).filter(_ => rng.chance(0.7))
+      is_found = can_plug_in(mission, offers)
+      expect is_found == sets.any(set => (set & set_of(offers)) == set_of(offers))
+      found += Int(is_found)
+    }
+  }
+
+  expect 200 < found < 800  // The draws reach both answers often.
+}
+
+fn transformers(count: Int, own: Watts, watts: Positive) -> List<Item> {
+  List.filled_by(count, at => {
+    giving(drawing(gear(Name("Transformer {at}"), :catalog), own), watts, "type B")
+  })
+}
+
+// Each machine needs a transformer to itself, and so two of them make 1,400 W.
+test "like sockets, transformers and machines aren't tried in every order" {
+  watts = each(1399, 1400)
+  machines = List.filled_by(12, at => drawing(gear(Name("Machine {at}"), :offer), 600, "type B"))
+  sockets = List.filled_by(6, at => socket(Name("Socket {at}"), watts))
+  spare = socket("Small socket", 699)
+  mission = mission_of(machines + sockets + [spare] + transformers(14, 100, 900))
+  expect can_plug_in(mission, mission.ids_where(item => item.source == :offer)) == (watts == 1400)
+}
+
+// It has 30 wanted offers, 6 sockets and 4 like transformers. Some offers need an accessory, of
+// which there are two makes, and some use filters.
+fn ordinary_mission(edit rng: Rng, percent_of_power: Int) -> Mission {
+  step = [1, 10, 50][rng.below(3)]
+  var items = List<Item>(), total = 0
+  for at in 0..30 {
+    watts = rng.between(100, 1000) / step * step
+    total += watts
+    part = if at % 3 == 0 { "part{at}" } else { "" }
+    machine = gear(Name("Machine {at}"), :offer, needs: part)
+    powered = drawing(machine, watts, if rng.chance(0.4) { "type B" } else { "type G" })
+    items.push(wanted(if at % 4 == 0 { using(powered, 20, "filter") } else { powered }, 1 + at % 7))
+    if part != "" {
+      items += [gear(Name("Old {part}"), :offer, part), gear(Name("New {part}"), :catalog, part)]
+    }
+  }
+
+  spread = [0, 30][rng.below(2)]
+  for at in 0..6 {
+    share = percent_of_power * rng.between(100 - spread, 100 + spread)
+    items.push(socket(Name("Socket {at}"), total * share / 60_000))
+    items.push(lot(Name("Filters {at}"), :catalog, rng.between(30, 50), "filter"))
+  }
+
+  adapters = transformers(4, [0, 50, 100][rng.below(3)], 30 * percent_of_power)
+  mission_of(
+    items.map(item => weighing(item, rng.between(1, if item.priority is none { 6 } else { 19 })))
+      + adapters.map(item => weighing(item, 8))
+  )
+}
+
+test "an ordinary mission, with power or weight for about half, is packed in good time" {
+  set_time_limit(120s)
+  var rng = random.new(each(0..8))
+  mission = match each("power", "weight", "both") {
+    "power" => ordinary_mission(edit rng, 50)
+    "weight" => limited(ordinary_mission(edit rng, 150), 190)
+    else => limited(ordinary_mission(edit rng, 50), 190)
+  }
+
+  expect 10
+    <= packing_lists.choose(mission).choices.count(choice => choice.decision is :taken)
+    <= 22
+}
