@@ -3,13 +3,17 @@
 // Once every adapter is plugged in, and every load has its adapter, the count in demands.stet is
 // exact, and the search never has to turn back. So those choices come first, whatever overloaded.
 // One offer's search keeps to the outlets that it prefers instead, since the report names them.
-import ./demands
+import ./demands { has_a_plan }
 import ./grids { Grid, Inlet, Wire }
 import ./twins
 
 // Returns narrower grids, with the one to try first at the end. If there's a plan, one of them has
 // one. `doubt` is the wire to settle if no choice is more pressing.
 pub fn narrow(grid: Grid, groups: [List<Size>], doubt: Wire) -> List<Grid> {
+  claim if has_a_plan(grid, groups) {
+    any each in result { has_a_plan(each, groups) }
+  }
+
   inlets = List.filled_by(grid.inlets.size, at => Size(at))
   cords = inlets.filter(at => grid.inlets[at].is_power and grid.sure.has(grid.inlets[at].user))
   if demands.are_too_great(grid, groups, cords) { return [] }

@@ -15,6 +15,11 @@ pub spec fn has_one_of_each(plan: [Size], groups: [List<Size>]) -> Bool {
   }
 }
 
+// Some plan that has one of each group can still be plugged in.
+pub spec fn has_a_plan(grid: Grid, groups: [List<Size>]) -> Bool {
+  any plan: Plan { grid.allows(plan) and has_one_of_each(plan, groups) }
+}
+
 // Groups of items that draw power. Every plan from the pool has at least one of each.
 pub fn unavoidable_users(
   mission: Mission,

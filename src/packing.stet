@@ -29,7 +29,15 @@ pub fn can_pack(loads: [Load], rooms: [i128]) -> Bool {
 
   for cluster in clusters(loads) {
     var notes = Notes {}
-    if not place_all(loads_on(loads, cluster), cluster.map(at => rooms[at]), [], edit notes) {
+    its_loads = loads_on(loads, cluster)
+    if not place_all(
+      its_loads,
+      cluster.map(at => rooms[at]),
+      [],
+      edit notes,
+      proof_only(its_loads),
+    ) {
+      proof cluster_is_packed(loads, rooms, cluster, cluster.map(at => rooms[at]))
       return false
     }
   }
@@ -52,20 +60,43 @@ fn clusters(loads: [Load]) -> List<List<Size>> {
 
 // The loads that have to go into this cluster, with their outlets as positions in it.
 fn loads_on(loads: [Load], cluster: [Size]) -> List<Load> {
-  loads.filter(load => load.outlets.all(outlet => cluster.has(outlet))).map(load => {
-    Load { ..load, outlets: load.outlets.filter_map(outlet => cluster.find(outlet)) }
-  })
+  claim result == renumbered(loads, cluster)
+
+  var found = List<Load>()
+  for at, load in loads {
+    invariant found == renumbered(loads[..at], cluster)
+
+    if load.outlets.all(outlet => cluster.has(outlet)) {
+      found.push(Load { ..load, outlets: load.outlets.filter_map(outlet => cluster.find(outlet)) })
+    }
+  }
+
+  found
 }
 
 // `fills` has the answers of best_fill so far, by the number of loads and the room.
 data Notes { has_backtracked: Bool = false, fills: Map<(Size, i128), i128> = Map() }
 
 // The last load is known to lead nowhere in the outlets that are `ruled_out`.
-fn place_all(loads: [Load], rooms: [i128], ruled_out: [Size], edit notes: Notes) -> Bool {
+fn place_all(
+  loads: [Load],
+  rooms: [i128],
+  ruled_out: [Size],
+  edit notes: Notes,
+  all: ProofOnly<[Load]>,
+) -> Bool {
+  proved require notes.are_for(all, loads) and are_dead_ends(loads, rooms, ruled_out)
+  claim notes.are_for(all, loads) and if not result { not packs(loads, rooms) }
+  claim terminates
+  decreases loads.size
+
   load = loads.last() else return true
   rest = loads[..loads.size - 1]
   var tried = copy ruled_out, is_counted = false
-  for outlet in load.outlets {
+  for at, outlet in load.outlets {
+    invariant notes.are_for(all, loads) and are_dead_ends(loads, rooms, tried)
+    invariant are_dead_ends(loads, rooms, load.outlets[..at])
+
     if load.watts > rooms[outlet] or tried.has(outlet) { continue }
     if tried.first_where(other => are_alike(rest, rooms, other, outlet)) is some(twin) {
       proof twins_fail_alike(rest, rooms, twin, outlet, load.watts)
@@ -75,7 +106,7 @@ fn place_all(loads: [Load], rooms: [i128], ruled_out: [Size], edit notes: Notes)
 
     // Most loads fit at the first try, and so don't pay for the count.
     if notes.has_backtracked and not is_counted {
-      if is_too_much(loads, rooms, edit notes) { return false }
+      if is_too_much(loads, rooms, edit notes, all) { return false }
       is_counted = true
     }
 
@@ -84,9 +115,12 @@ fn place_all(loads: [Load], rooms: [i128], ruled_out: [Size], edit notes: Notes)
 
     // An equal load would only repeat what this one has tried, with the two changing places.
     repeats = if rest.last() == load { tried[..] } else { tried[..0] }
+    prove are_dead_ends(rest, left, repeats) by {
+      if rest.last() == load { equal_loads_change_places(loads, rooms, tried, outlet) }
+    }
 
     // allow(deep-input): It only goes as deep as one plan has power needs.
-    if place_all(rest, left, repeats, edit notes) { return true }
+    if place_all(rest, left, repeats, edit notes, all) { return true }
     tried.push(outlet)
     notes.has_backtracked = true
   }
@@ -105,8 +139,9 @@ fn are_alike(loads: [Load], rooms: [i128], a: Size, b: Size) -> Bool {
 
 // Whether counting shows that the hardest few loads can't fit, for any number of them. Watts show
 // that 1,600 W won't go into 900 W. Whole loads show that three of 600 W won't go into two 1,000s.
-fn is_too_much(loads: [Load], rooms: [i128], edit notes: Notes) -> Bool {
-  claim if result { not packs(loads, rooms) }
+fn is_too_much(loads: [Load], rooms: [i128], edit notes: Notes, all: ProofOnly<[Load]>) -> Bool {
+  proved require notes.are_for(all, loads)
+  claim notes.are_for(all, loads) and if result { not packs(loads, rooms) }
 
   var usable = List.filled(rooms.size, i128(0))
   for at, load in reverse loads {
@@ -129,24 +164,37 @@ fn is_too_much(loads: [Load], rooms: [i128], edit notes: Notes) -> Bool {
   }
 
   var filled: i128 = 0
-  for room in usable { filled += best_fill(loads, room, edit notes) }
+  for at, room in usable {
+    invariant notes.are_for(all, loads) and filled == usable[..at].sum(each => fill(loads, each))
+
+    filled += best_fill(loads, room, edit notes, all)
+  }
+
+  proof packed_loads_fill_rooms(loads, rooms, usable)
   loads.sum(load => load.watts) > filled
 }
 
 // The most watts that some of these loads add up to, within this room. The rest of it is wasted.
-fn best_fill(loads: [Load], room: i128, edit notes: Notes) -> i128 {
+fn best_fill(loads: [Load], room: i128, edit notes: Notes, all: ProofOnly<[Load]>) -> i128 {
+  proved require notes.are_for(all, loads)
+  claim notes.are_for(all, loads) and result == fill(loads, room)
+  claim terminates
+  decreases loads.size
+
   load = loads.last() else return 0
   if room <= 0 { return 0 }
   if notes.fills.get((loads.size, room)) is some(known) { return known }
 
   rest = loads[..loads.size - 1]
+
+  // allow(deep-input): It goes no deeper than place_all.
   var best = if load.watts <= room {
-    load.watts + best_fill(rest, room - load.watts, edit notes)
+    load.watts + best_fill(rest, room - load.watts, edit notes, all)
   } else {
     0
   }
 
-  if best < room { best = max(best, best_fill(rest, room, edit notes)) }
+  if best < room { best = max(best, best_fill(rest, room, edit notes, all)) }
   notes.fills[(loads.size, room)] = best
   best
 }

@@ -1,7 +1,7 @@
 // Looks for a way to plug some offers in, with no outlet overloaded. It leaves consumables aside.
 import ./chains { Chains }
 import ./crowds
-import ./demands
+import ./demands { has_a_plan }
 import ./grids { Grid, Outlet, Wire }
 import ./loads { Connection }
 import ../missions { Mission }
@@ -31,7 +31,7 @@ pub fn find(mission: Mission, chains: Chains, pool: [Size], offers: [Size]) -> S
   while pending.pop() is some(next) {
     invariant every plan: Plan {
       if works_within(mission, plan, offers, pool) {
-        any each in pending { each.allows(plan) }
+        any each in pending { has_a_plan(each, groups) }
       }
     }
 
@@ -54,9 +54,13 @@ pub fn find(mission: Mission, chains: Chains, pool: [Size], offers: [Size]) -> S
   none
 }
 
-// Returns narrower grids that have all the plans between them, with the one to try first at the
-// end.
+// Returns narrower grids, with the one to try first at the end. If there's a plan, one of them has
+// one.
 fn narrow(grid: Grid, groups: [List<Size>], doubts: [Wire]) -> List<Grid> {
+  claim if has_a_plan(grid, groups) {
+    any each in result { has_a_plan(each, groups) }
+  }
+
   if demands.are_too_great(grid, groups, doubts.map(wire => wire.inlet)) { return [] }
 
   doubt = first_doubt(grid, doubts)

@@ -6,6 +6,72 @@ spec fn is_dead_end(rest: [Load], rooms: [i128], outlet: Size, watts: Int) -> Bo
   not (outlet < rooms.size and watts <= rooms[outlet] and packs(rest, less(rooms, outlet, watts)))
 }
 
+spec fn are_dead_ends(loads: [Load], rooms: [i128], outlets: [Size]) -> Bool {
+  if loads.last() is some(load) {
+    every outlet in outlets {
+      is_dead_end(loads[..loads.size - 1], rooms, outlet, load.watts)
+    }
+  }
+}
+
+// If the second of two equal loads could use an outlet, so could the first.
+proof fn equal_loads_change_places(loads: [Load], rooms: [i128], tried: [Size], outlet: Size) {
+  require loads.size >= 2, loads[loads.size - 2] == loads[loads.size - 1]
+
+  spec load = loads[loads.size - 1]
+
+  require are_dead_ends(loads, rooms, tried), load.outlets.has(outlet)
+  require outlet < rooms.size, load.watts <= rooms[outlet]
+
+  claim are_dead_ends(loads[..loads.size - 1], less(rooms, outlet, load.watts), tried)
+
+  left = less(rooms, outlet, load.watts)
+  prove every other in tried {
+    is_dead_end(loads[..loads.size - 2], left, other, load.watts)
+  } by {
+    if other < rooms.size and load.watts <= left[other] {
+      prove less(left, other, load.watts)
+        == less(less(rooms, other, load.watts), outlet, load.watts)
+      prove not packs(loads[..loads.size - 1], less(rooms, other, load.watts))
+      prove is_dead_end(loads[..loads.size - 2], less(rooms, other, load.watts), outlet, load.watts)
+    }
+  }
+}
+
+spec fn renumbered(loads: [Load], cluster: [Size]) -> [Load] {
+  load = loads.last() else return []
+  rest = renumbered(loads[..loads.size - 1], cluster)
+  if Size.of(cluster.size) is not none and every outlet in load.outlets { cluster.has(outlet) } {
+    rest + [Load { ..load, outlets: load.outlets.filter_map(outlet => cluster.find(outlet)) }]
+  } else {
+    rest
+  }
+}
+
+// `own` has the cluster's rooms, or more where a load from outside has taken some.
+proof fn cluster_is_packed(loads: [Load], rooms: [i128], cluster: [Size], own: [i128]) {
+  require own.size == cluster.size
+  require every at, outlet in cluster {
+    if outlet < rooms.size and cluster.find(outlet) == at { rooms[outlet] <= own[at] }
+  }
+
+  claim if packs(loads, rooms) { packs(renumbered(loads, cluster), own) }
+  decreases loads.size
+
+  if loads.last() is some(load) {
+    rest = loads[..loads.size - 1]
+    if load.outlets.first_where(each => not is_dead_end(rest, rooms, each, load.watts))
+        is some(outlet) {
+      left = less(rooms, outlet, load.watts)
+      cluster_is_packed(rest, left, cluster, own)
+      if cluster.find(outlet) is some(at) {
+        cluster_is_packed(rest, left, cluster, less(own, at, load.watts))
+        prove load.outlets.filter_map(each => cluster.find(each)).has(at)
+      }
+    }
+  }
+}
+
 spec fn cant_tell_apart(loads: [Load], a: Size, b: Size) -> Bool {
   every load in loads { load.outlets.has(a) == load.outlets.has(b) }
 }
@@ -77,6 +143,50 @@ proof fn packed_loads_are_few(loads: [Load], rooms: [i128], usable: [i128], from
       left = less(usable, outlet, load.watts)
       packed_loads_are_few(rest, less(rooms, outlet, load.watts), left, from, unit)
       parts_have_no_more_units(usable[outlet], load.watts, unit)
+    }
+  }
+}
+
+spec fn fill(loads: [Load], room: Int) -> Int {
+  claim 0 <= result <= max(room, 0)
+
+  load = loads.last() else return 0
+  if room <= 0 { return 0 }
+  rest = loads[..loads.size - 1]
+  max(
+    fill(rest, room),
+    if load.watts <= room { load.watts + fill(rest, room - load.watts) } else { 0 },
+  )
+}
+
+// The notes are about `all` the loads, of which these are the first few.
+spec fn Notes.are_for(self, all: [Load], loads: [Load]) -> Bool {
+  loads.size <= all.size
+    and loads == all[..loads.size]
+    and every key, watts in @fills { key.0 <= all.size and watts == fill(all[..key.0], key.1) }
+}
+
+proof fn packed_loads_fill_rooms(loads: [Load], rooms: [i128], usable: [i128]) {
+  require has_all_usable(loads, rooms, usable)
+  claim if packs(loads, rooms) {
+    loads.sum(load => load.watts) <= usable.sum(room => fill(loads, room))
+  }
+
+  decreases loads.size
+
+  if loads.last() is some(load) {
+    rest = loads[..loads.size - 1]
+    if load.outlets.first_where(each => not is_dead_end(rest, rooms, each, load.watts))
+        is some(outlet) {
+      packed_loads_fill_rooms(
+        rest,
+        less(rooms, outlet, load.watts),
+        less(usable, outlet, load.watts),
+      )
+      sum_le(usable.without(outlet), room => fill(rest, room), room => fill(loads, room))
+      sum_without(usable, outlet, room => fill(rest, room))
+      sum_without(usable, outlet, room => fill(loads, room))
+      sum_with(usable, outlet, i128(usable[outlet] - load.watts), room => fill(rest, room))
     }
   }
 }
