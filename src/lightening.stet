@@ -13,8 +13,21 @@ type Weighing = fits(Setup) | too_heavy | turns_on(Size)
 
 // Returns a plan within the limit that lists only items in the pool, or none if there isn't one.
 fn Search.find_light_plan(self, pool: [Size], offers: [Size], limit: Kg) -> Setup? {
+  claim if result is none {
+    every plan: Plan { not @fits_within(plan, offers, limit, pool) }
+  }
+
+  claim if result is some(setup) { has_all(setup.plan, offers) and has_all(pool, setup.plan) }
+
   var pending: List<Cargo> = [Cargo { pool: copy pool, aboard: copy offers }]
   while pending.pop() is some(cargo) {
+    invariant every each in pending { has_all(pool, each.pool) }
+    invariant every plan: Plan {
+      if @fits_within(plan, offers, limit, pool) {
+        any each in pending { @is_in(each, plan, offers, limit) }
+      }
+    }
+
     match @weigh_up(cargo, offers, limit) {
       :fits(setup) => return setup
       :too_heavy => {}
@@ -29,8 +42,22 @@ fn Search.find_light_plan(self, pool: [Size], offers: [Size], limit: Kg) -> Setu
 }
 
 fn Search.weigh_up(self, cargo: Cargo, offers: [Size], limit: Kg) -> Weighing {
+  claim if result is :too_heavy {
+    every plan: Plan { not @is_in(cargo, plan, offers, limit) }
+  }
+
+  claim if result is :fits(setup) {
+    has_all(setup.plan, offers) and has_all(cargo.pool, setup.plan)
+  }
+
   estimate = @estimate(cargo, offers, limit) else return :too_heavy
   affordable = cargo.pool.filter(id => estimate.prices[id] <= estimate.left)
+  prove every plan: Plan {
+    if @is_in(cargo, plan, offers, limit) { works_within(@mission, plan, offers, affordable) }
+  } by {
+    price_is_part_of_bill(self, estimate.prices, plan)
+  }
+
   lightest = affordable.filter(id => estimate.prices[id] == 0 or @is_lot(id))
   found = @find_plan(lightest, offers) else @find_plan(affordable, offers) else return :too_heavy
   setup = @with_lightest_lots(found, cargo, offers)
@@ -51,31 +78,109 @@ fn Search.is_lot(self, id: Size) -> Bool { @mission.items[id].lot is not none }
 // Returns none if all of the cargo's plans are sure to be too heavy. Beyond what's aboard, they
 // need lots for it, and one item of each bottleneck, which is counted as must_overspend counts it.
 fn Search.estimate(self, cargo: Cargo, offers: [Size], limit: Kg) -> Estimate? {
-  var left = limit - weights.weigh(@mission, cargo.aboard)
-  var prices = @kgs(cargo.pool, cargo.aboard)
-  for consumable in @mission.consumables_used(cargo.aboard) {
-    pick = try weights.lightest_lots(@mission, cargo.aboard, consumable, prices)
-    left -= pick.kg
-    for id in cargo.pool {
-      if weights.units_added(@mission, cargo.aboard, consumable, id) > 0 { prices[id] = 0 }
+  claim if result is some(found) { are_prices_for(found.prices, cargo.pool) }
+  claim every plan: Plan {
+    if @is_in(cargo, plan, offers, limit) {
+      result is some(found) and @bill(found.prices, plan) <= found.left
     }
   }
 
-  var groups = List<List<Size>>()
-  while left >= 0 {
-    free = prices.filter_map((id, price) => if price == 0 { id } else { none })
-    group = @chains.bottleneck(cargo.pool, free, offers)
-      else return Estimate { left, prices, groups }
+  var estimate = try @estimate_with_lots(cargo, proof_only(offers), limit)
+  while estimate.left >= 0 {
+    invariant are_prices_for(estimate.prices, cargo.pool)
+    invariant every plan: Plan {
+      if @is_in(cargo, plan, offers, limit) { @bill(estimate.prices, plan) <= estimate.left }
+    }
+
+    free = estimate.prices.filter_map((id, price) => if price == 0 { id } else { none })
+    group = @chains.bottleneck(cargo.pool, free, offers) else return estimate
+    proof bottleneck_is_needed(self, cargo.pool, offers, group)
     if group.is_empty() { return none }
-    left -= take_off_cheapest(edit prices, group)
-    groups.push(group)
+
+    spec before = estimate.prices
+    cheapest = take_off_cheapest(edit estimate.prices, group)
+    prove every plan: Plan {
+      if @is_in(cargo, plan, offers, limit) {
+        @bill(estimate.prices, plan) <= @bill(before, plan) - cheapest
+      }
+    } by {
+      discount_lowers_bill(self, cargo.pool, group, before, estimate.prices, cheapest, plan, offers)
+    }
+
+    estimate.left -= cheapest
+    estimate.groups.push(group)
+  }
+
+  prove every plan: Plan {
+    if @is_in(cargo, plan, offers, limit) { @bill(estimate.prices, plan) >= 0 }
+  } by {
+    price_is_part_of_bill(self, estimate.prices, plan)
   }
 
   none
 }
 
+// Counts what's aboard, and the lightest lots for it. Its other lots are then free.
+fn Search.estimate_with_lots(
+  self,
+  cargo: Cargo,
+  offers: ProofOnly<[Size]>,
+  limit: Kg,
+) -> Estimate? {
+  claim if result is some(found) { are_prices_for(found.prices, cargo.pool) }
+  claim every plan: Plan {
+    if @is_in(cargo, plan, offers, limit) {
+      result is some(found) and @bill(found.prices, plan) <= found.left
+    }
+  }
+
+  var left = limit - weights.weigh(@mission, cargo.aboard)
+  var prices = @kgs(cargo.pool, cargo.aboard)
+  prove every plan: Plan {
+    if @is_in(cargo, plan, offers, limit) { @bill(prices, plan) <= left }
+  } by {
+    weight_is_shared_out(self, cargo, prices, plan)
+  }
+
+  for consumable in @mission.consumables_used(cargo.aboard) {
+    invariant are_prices_for(prices, cargo.pool)
+    invariant every plan: Plan {
+      if @is_in(cargo, plan, offers, limit) { @bill(prices, plan) <= left }
+    }
+
+    prove every plan: Plan {
+      if @is_in(cargo, plan, offers, limit) {
+        stock.total_wanted(@mission, plan, consumable)
+          <= stock.total_in_date(@mission, plan, consumable)
+      }
+    }
+
+    spec before = prices
+    pick = try weights.lightest_lots(@mission, cargo.aboard, consumable, prices)
+    for id in 0..@mission.items.size {
+      invariant @is_waived(before, prices, cargo.aboard, consumable, id)
+
+      if prices.has(id) and weights.units_added(@mission, cargo.aboard, consumable, id) > 0 {
+        prices[id] = 0
+      }
+    }
+
+    prove every plan: Plan {
+      if @is_in(cargo, plan, offers, limit) { @bill(prices, plan) <= @bill(before, plan) - pick.kg }
+    } by {
+      waiver_lowers_bill(self, before, prices, cargo.aboard, consumable, plan)
+    }
+
+    left -= pick.kg
+  }
+
+  Estimate { left, prices }
+}
+
 // What each item in the pool would add to the weight of those aboard.
 fn Search.kgs(self, pool: [Size], aboard: [Size]) -> Map<Size, i128> {
+  claim @are_kgs(result, pool, aboard)
+
   var kgs = Map<Size, i128>()
   for id in pool {
     kgs[id] = if aboard.has(id) { 0 } else { weights.added_kg(@mission, id) }
@@ -86,6 +191,9 @@ fn Search.kgs(self, pool: [Size], aboard: [Size]) -> Map<Size, i128> {
 
 // find_plan adds the lots that come first, whatever they weigh.
 fn Search.with_lightest_lots(self, setup: Setup, cargo: Cargo, offers: [Size]) -> Setup {
+  proved require has_all(setup.plan, offers) and has_all(cargo.pool, setup.plan)
+  claim has_all(result.plan, offers) and has_all(cargo.pool, result.plan)
+
   chain = setup.plan.filter(id => offers.has(id) or not @is_lot(id))
   kgs = @kgs(cargo.pool, chain)
   lots = @mission.consumables_used(chain).flat_map(consumable => {

@@ -1,6 +1,6 @@
 // Chooses among the ways to make some offers work. It's proved to miss none, but the plans that it
 // finds aren't trusted until they're checked: see plans.is_sound.
-part lightening, proofs/search
+part lightening, proofs/lightening, proofs/search
 
 import ./budgets { Budget, Stores }
 import ./chains { Chains, Progress }
@@ -478,7 +478,7 @@ fn Search.must_overspend(self, branch: Branch, offers: [Size], shelves: [Size]) 
     prove every plan: Plan {
       if @holds(branch, plan, offers) { @bill(prices, plan) <= @bill(before, plan) - cheapest }
     } by {
-      discount_lowers_bill(self, branch, choices, before, prices, cheapest, plan, offers)
+      discount_lowers_bill(self, branch.pool, choices, before, prices, cheapest, plan, offers)
     }
 
     left -= cheapest

@@ -1,5 +1,7 @@
-// What a plan weighs, and the lightest lots that would stock it. Totals are i128s, as in
-// stock.stet.
+// What a plan weighs, and the lightest lots that would stock it. Totals are i128s, so any Int is a
+// safe weight.
+part proofs/weights
+
 import ../missions { Item, Kg, Mission }
 import ./plans { Plan }
 import ./stock
@@ -61,8 +63,32 @@ pub fn lightest_lots(
   consumable: Str,
   kgs: Map<Size, i128>,
 ) -> Pick? {
+  claim if result is some(pick) {
+    every id in pick.lots { kgs.has(id) }
+  }
+
+  claim every plan: Plan {
+    if plans.has_all(plan, given)
+        and (every id in plan { kgs.has(id) })
+        and stock.total_wanted(mission, plan, consumable)
+          <= stock.total_in_date(mission, plan, consumable) {
+      result is some(pick)
+        and pick.kg <= kg_of_lots(mission, given, consumable, kgs, plan, mission.items.size)
+    }
+  }
+
   var picks: List<Pick> = [Pick {}]
   for id in 0..mission.items.size {
+    invariant every pick in picks {
+      every each in pick.lots { kgs.has(each) }
+    }
+
+    invariant every plan: Plan {
+      if every each in plan { kgs.has(each) } {
+        can_match(picks, mission, given, consumable, kgs, plan, id)
+      }
+    }
+
     units = units_added(mission, given, consumable, id)
     if units == 0 { continue }
     kg = kgs.get(id) else continue
@@ -76,11 +102,23 @@ pub fn lightest_lots(
   }
 
   count = stock.balance(mission, given, consumable)
+  prove every plan: Plan {
+    if plans.has_all(plan, given) {
+      count.wanted <= stock.total_wanted(mission, plan, consumable)
+        and stock.total_in_date(mission, plan, consumable)
+          == count.in_date + units_of_lots(mission, given, consumable, plan, mission.items.size)
+    }
+  } by {
+    lots_make_up_the_rest(mission, given, consumable, plan)
+  }
+
   picks.filter(pick => count.in_date + pick.units >= count.wanted).min_by(pick => pick.kg)
 }
 
 // How much more of the consumable would be in date, if this item joined `given`.
 pub fn units_added(mission: Mission, given: [Size], consumable: Str, id: Size) -> Int {
+  claim result == new_units(mission, given, consumable, id)
+
   item = mission.items[id]
   lot = item.lot else return 0
   is_new = lot.consumable == consumable and not item.source.is_in_hand and not given.has(id)
@@ -89,6 +127,9 @@ pub fn units_added(mission: Mission, given: [Size], consumable: Str, id: Size) -
 
 // Drops each pick for which another has as many units and is no heavier.
 fn worthwhile(picks: [Pick]) -> List<Pick> {
+  claim every pick in result { picks.has(pick) }
+  claim every pick in picks { has_one_as_good(result, pick.units, pick.kg) }
+
   var kept = List<Pick>()
   for pick in picks.sorted_by(each => (each.kg, -each.units)) {
     is_beaten = kept.last() is some(other) and other.kg <= pick.kg and other.units >= pick.units

@@ -202,7 +202,7 @@ spec fn is_discounted(
 
 proof fn discount_lowers_bill(
   planner: Search,
-  branch: Branch,
+  pool: [Size],
   choices: [Size],
   before: Map<Size, i128>,
   after: Map<Size, i128>,
@@ -210,12 +210,12 @@ proof fn discount_lowers_bill(
   plan: [Size],
   offers: [Size],
 ) {
-  require planner.holds(branch, plan, offers),
-    planner.chains.is_bottleneck(branch.pool, offers, choices)
+  require works_within(planner.mission, plan, offers, pool),
+    planner.chains.is_bottleneck(pool, offers, choices)
   require is_discounted(before, after, choices, amount), amount >= 0
   claim planner.bill(after, plan) <= planner.bill(before, plan) - amount
 
-  chains.plans_pass_bottleneck(planner.chains, planner.mission, branch.pool, offers, choices, plan)
+  chains.plans_pass_bottleneck(planner.chains, planner.mission, pool, offers, choices, plan)
   if choices.find_where(id => plan.has(id)) is some(at) {
     ids = range_list(0, planner.mission.items.size)
     chosen = choices[at]

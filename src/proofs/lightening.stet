@@ -1,0 +1,71 @@
+// The terms and lemmas behind the claims in lightening.stet. As in search.stet, a plan that works
+// is always in some cargo that's still to be tried.
+part of search
+
+spec fn Search.is_in(self, cargo: Cargo, plan: [Size], offers: [Size], limit: Kg) -> Bool {
+  @fits_within(plan, offers, limit, cargo.pool) and has_all(plan, cargo.aboard)
+}
+
+spec fn Search.are_kgs(self, kgs: Map<Size, i128>, pool: [Size], aboard: [Size]) -> Bool {
+  are_prices_for(kgs, pool) and every id, kg in kgs {
+    pool.has(id) and kg == if aboard.has(id) { 0 } else { weights.kg_of(@mission, id) }
+  }
+}
+
+proof fn weight_is_shared_out(planner: Search, cargo: Cargo, kgs: Map<Size, i128>, plan: [Size]) {
+  require planner.are_kgs(kgs, cargo.pool, cargo.aboard)
+  require has_all(plan, cargo.aboard), has_all(cargo.pool, plan)
+  claim weights.weight_of(planner.mission, plan)
+    == weights.weight_of(planner.mission, cargo.aboard) + planner.bill(kgs, plan)
+}
+
+spec fn Search.is_waived(
+  self,
+  before: Map<Size, i128>,
+  after: Map<Size, i128>,
+  aboard: [Size],
+  consumable: Str,
+  count: Int,
+) -> Bool {
+  every id: Size {
+    after.has(id) == before.has(id)
+      and (after.get(id) else 0)
+        == if id < count and weights.new_units(@mission, aboard, consumable, id) > 0 {
+          0
+        } else {
+          before.get(id) else 0
+        }
+  }
+}
+
+proof fn waiver_lowers_bill(
+  planner: Search,
+  before: Map<Size, i128>,
+  after: Map<Size, i128>,
+  aboard: [Size],
+  consumable: Str,
+  plan: [Size],
+) {
+  spec count = planner.mission.items.size
+
+  require planner.is_waived(before, after, aboard, consumable, count)
+
+  claim planner.bill(before, plan)
+    == planner.bill(after, plan)
+      + weights.kg_of_lots(planner.mission, aboard, consumable, before, plan, count)
+}
+
+proof fn price_is_part_of_bill(planner: Search, prices: Map<Size, i128>, plan: [Size]) {
+  require every _, price in prices { price >= 0 }, plans.is_in_mission(planner.mission, plan)
+  claim planner.bill(prices, plan) >= 0
+  claim every id in plan { (prices.get(id) else 0) <= planner.bill(prices, plan) }
+
+  prove every id in plan { (prices.get(id) else 0) <= planner.bill(prices, plan) } by {
+    sum_differs_at(
+      range_list(0, planner.mission.items.size),
+      id,
+      each => charge(prices, plan, each),
+      each => if each == id { 0 } else { charge(prices, plan, each) },
+    )
+  }
+}
