@@ -166,6 +166,8 @@ pub fn Mission.ids_where(self, is_wanted: fn(Item) -> Bool) -> List<Size> {
     result.has(id) == (id < @items.size and is_wanted(@items[id]))
   }
 
+  claim result.all_distinct(id => id)
+
   var ids = List<Size>()
   for id, item in @items {
     if is_wanted(item) { ids.push(id) }

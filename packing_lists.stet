@@ -1,9 +1,11 @@
 // The library's second entry point: chooses which of the wanted offers to take, and what to add.
 pub module
 
+part src/proofs/packing_lists
+
 import ./src/loads
 import ./missions { Kg, Mission }
-import ./src/plans { Setup }
+import ./src/plans { Setup, carries, has_all }
 import ./src/reasons
 import ./src/search { Search }
 import ./src/stock
@@ -35,15 +37,111 @@ pub data PackingList {
   own_shortages: List<Shortage>,  // What the equipment in hand lacks, even with the load's lots.
 }
 
+pub spec fn taken_in(choices: [Choice]) -> [Size] {
+  choices.filter(choice => choice.decision is :taken).map(choice => choice.offer)
+}
+
+// Some load that works has all of these offers, and is within the limit.
+spec fn can_go(mission: Mission, offers: [Size], limit: Kg?) -> Bool {
+  any plan: Plan { carries(mission, plan, offers, limit) }
+}
+
+// What a line of the list promises to the team. `taken` has the offers taken before it.
+pub spec fn is_justified(mission: Mission, taken: [Size], choice: Choice) -> Bool {
+  together = taken + [choice.offer]
+  match choice.decision {
+    :taken => can_go(mission, together, mission.trip.spare_kg)
+    :declined(_) => not can_go(mission, [choice.offer], none)
+    :clashes(_) => can_go(mission, [choice.offer], none) and not can_go(mission, together, none)
+    :too_heavy =>
+      can_go(mission, together, none) and not can_go(mission, together, mission.trip.spare_kg)
+  }
+}
+
+spec fn priority_of(mission: Mission, id: Size) -> Int? {
+  mission.items.get(id)?.priority.map(each => Int(each))
+}
+
+// They're all the wanted offers, each once, by priority and then in the mission's order.
+spec fn are_the_wanted(mission: Mission, offers: [Size]) -> Bool {
+  (every id: Size { offers.has(id) == (priority_of(mission, id) is not none) })
+    and every at in 1..offers.size {
+      priority_of(mission, offers[at - 1]) is some(first)
+        and priority_of(mission, offers[at]) is some(second)
+        and (first < second or (first == second and offers[at - 1] < offers[at]))
+    }
+}
+
+spec fn is_in_load(list: PackingList, id: Int) -> Bool {
+  taken_in(list.choices).has(id) or list.additions.has(id)
+}
+
+spec fn has_only_the_load(mission: Mission, list: PackingList, plan: [Size]) -> Bool {
+  every id in plan {
+    is_in_load(list, id)
+      or (id < mission.items.size and mission.items[id].source is :site | :shipment)
+  }
+}
+
+// The additions are just what the plan has from offers and the catalog, beyond the offers taken.
+spec fn lists_its_additions(mission: Mission, list: PackingList) -> Bool {
+  every id: Size {
+    list.additions.has(id)
+      == (list.plan.has(id)
+        and id < mission.items.size
+        and mission.items[id].source is :offer | :catalog
+        and not taken_in(list.choices).has(id))
+  }
+}
+
+// What the team would find on putting the listed items on the scales.
+spec fn kg_on_scales(mission: Mission, list: PackingList) -> Int {
+  range_list(0, mission.items.size)
+    .sum(id => if is_in_load(list, id) { mission.items[id].kg else 0 } else { 0 })
+}
+
 pub fn choose(mission: Mission) -> PackingList {
-  planner = Search(mission)
-  var choices = List<Choice>(), taken = List<Size>()
-  for offer in wanted_offers(mission) {
-    decision = decide(planner, taken, offer)
-    if decision is :taken { taken.push(offer) }
-    choices.push(Choice { offer, decision })
+  spec spare_kg = mission.trip.spare_kg
+
+  claim are_the_wanted(mission, result.choices.map(choice => choice.offer))
+  claim every at, choice in result.choices {
+    is_justified(mission, taken_in(result.choices[..at]), choice)
   }
 
+  // Everything on the list works at the same time, with nothing but what's in hand.
+  claim carries(mission, result.plan, taken_in(result.choices), spare_kg)
+  claim loads.is_plugged_in(mission, result.plan, result.connections)
+  claim lists_its_additions(mission, result)
+
+  // It never weighs more than we can carry, and no item's weight is unknown.
+  claim if spare_kg is some(most) {
+    result.kg is some(kg) and kg == kg_on_scales(mission, result) and kg <= most
+  }
+
+  claim if spare_kg is not none {
+    every id, item in mission.items { item.kg is not none or not is_in_load(result, id) }
+  }
+
+  // No offer that's left could still join those taken, or is brought in as an addition.
+  claim every choice in result.choices {
+    choice.decision is :taken or every way: Plan {
+      if carries(mission, way, taken_in(result.choices), spare_kg) { not way.has(choice.offer) }
+    }
+  }
+
+  // Nothing is added that the load would work without, and offers come before the catalog.
+  claim every way: Plan {
+    if carries(mission, way, taken_in(result.choices), none)
+        and has_only_the_load(mission, result, way) {
+      has_all(way, result.additions)
+    }
+  }
+
+  claim plans.is_lean(mission, result.plan, taken_in(result.choices), spare_kg)
+
+  planner = Search(mission)
+  choices = choices_for(planner, wanted_offers(mission))
+  taken = choices.filter(choice => choice.decision is :taken).map(choice => choice.offer)
   limit = mission.trip.spare_kg
   setup = planner.leanest_plan(taken, limit) else panic("the offers taken have a plan")
   if not plans.is_sound_load(mission, setup, taken, limit) {
@@ -59,17 +157,69 @@ pub fn choose(mission: Mission) -> PackingList {
     .filter(id => not plan.has(id))
   kg = if limit is none { none } else { some(Kg(weights.weigh(mission, plan))) }
   own_shortages = stock.shortages(mission, mission.ids_where(item => item.source.is_in_hand) + plan)
-  PackingList { choices, additions, not_needed, plan, connections, kg, own_shortages }
+  list = PackingList { choices, additions, not_needed, plan, connections, kg, own_shortages }
+
+  prove lists_its_additions(mission, list)
+  prove every id in taken {
+    id < mission.items.size and mission.items[id].source == :offer
+  }
+
+  prove kg_on_scales(mission, list) == weights.weight_of(mission, list.plan)
+  prove every at, choice in list.choices {
+    choice.decision is :taken or every way: Plan {
+      if carries(mission, way, taken, limit) { not way.has(choice.offer) }
+    }
+  } by {
+    if choice.decision is not :taken { left_offers_stay_left(mission, list.choices, at) }
+  }
+
+  prove every way: Plan {
+    if carries(mission, way, taken, none) and has_only_the_load(mission, list, way) {
+      has_all(way, list.additions)
+    }
+  } by {
+    lean_load_needs_all(mission, list, way)
+  }
+
+  list
 }
 
 fn wanted_offers(mission: Mission) -> List<Size> {
-  mission
+  claim are_the_wanted(mission, result)
+
+  offers = mission
     .ids_where(item => item.priority is not none)
     .sorted_by(id => (mission.items[id].priority else panic("it's wanted"), id))
+  prove offers.all_distinct(id => id)
+  prove every at in 1..offers.size { offers[at - 1] != offers[at] }
+  offers
+}
+
+fn choices_for(planner: Search, offers: [Size]) -> List<Choice> {
+  claim result.map(choice => choice.offer) == offers
+  claim every at, choice in result {
+    is_justified(planner.mission, taken_in(result[..at]), choice)
+  }
+
+  var choices = List<Choice>(), taken = List<Size>()
+  for done, offer in offers {
+    invariant choices.map(choice => choice.offer) == offers[..done] and taken == taken_in(choices)
+    invariant every at, choice in choices {
+      is_justified(planner.mission, taken_in(choices[..at]), choice)
+    }
+
+    decision = decide(planner, taken, offer)
+    if decision is :taken { taken.push(offer) }
+    choices.push(Choice { offer, decision })
+  }
+
+  choices
 }
 
 // Each question is asked afresh, so those taken may be plugged in or added to in any way.
 fn decide(planner: Search, taken: [Size], offer: Size) -> Decision {
+  claim is_justified(planner.mission, taken, Choice { offer, decision: result })
+
   mission = planner.mission
   if not planner.can_carry([offer], none) {
     return :declined(reasons.why_declined(mission, planner.chains, offer))

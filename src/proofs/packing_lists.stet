@@ -1,0 +1,44 @@
+// The lemmas behind the claims in packing_lists.stet.
+part of packing_lists
+
+// What couldn't go with those taken before it can't go with more of them either.
+proof fn left_offers_stay_left(mission: Mission, choices: [Choice], at: Int) {
+  require 0 <= at < choices.size, choices[at].decision is not :taken
+  require is_justified(mission, taken_in(choices[..at]), choices[at])
+  claim every way: Plan {
+    if carries(mission, way, taken_in(choices), mission.trip.spare_kg) {
+      not way.has(choices[at].offer)
+    }
+  }
+
+  prove every id in taken_in(choices[..at]) { taken_in(choices).has(id) }
+  prove every way: Plan {
+    if carries(mission, way, taken_in(choices), mission.trip.spare_kg) {
+      not way.has(choices[at].offer)
+    }
+  } by {
+    if way.has(choices[at].offer) {
+      together = taken_in(choices[..at]) + [choices[at].offer]
+      prove carries(mission, way, together, mission.trip.spare_kg)
+      prove carries(mission, way, together, none)
+        and carries(mission, way, [choices[at].offer], none)
+    }
+  }
+}
+
+// Part of a load is no heavier than the whole, so the limit is no reason to keep an addition.
+proof fn lean_load_needs_all(mission: Mission, list: PackingList, way: [Size]) {
+  spec taken = taken_in(list.choices)
+  spec limit = mission.trip.spare_kg
+
+  require carries(mission, list.plan, taken, limit), plans.is_lean(mission, list.plan, taken, limit)
+  require lists_its_additions(mission, list)
+  require carries(mission, way, taken, none), has_only_the_load(mission, list, way)
+
+  claim has_all(way, list.additions)
+
+  prove weights.weight_of(mission, way) <= weights.weight_of(mission, list.plan)
+  prove carries(mission, way, taken, limit)
+  prove plans.adds_no_more(mission, way, list.plan, :catalog)
+  prove plans.adds_no_more(mission, way, list.plan, :offer)
+}
