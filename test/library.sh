@@ -79,3 +79,37 @@ Transformer: 300 W from Plug adapter
 Plug adapter: 300 W from Theatre sockets
 0 of our own run short
 TEXT
+
+cp "$library/examples/packing.json" src/
+cat > src/main.stet <<'STET'
+import mission/screening/missions
+import mission/screening/packing_lists { Choice, OutletLoad }
+import mission/screening/report
+
+const example: Str = embed "packing.json"
+
+fn main() {
+  mission = missions.parse(example)
+  list = packing_lists.choose(mission)
+  for Choice { offer, decision } in list.choices {
+    Console.print(match decision {
+      :taken => "{offer} taken"
+      :clashes([:overload(OutletLoad { wanted, .. })]) => "{offer} would make it {wanted} W"
+      :declined(_) | :clashes(_) | :too_heavy => "{offer} left"
+    })
+  }
+
+  Console.print("{list.additions} added, {list.not_needed} not needed, {list.kg else 0} kg")
+  Console.print(report.write_packing_list(mission, list).lines()[0])
+}
+STET
+
+stet run src/main.stet > out
+diff - out <<'TEXT'
+1 taken
+2 would make it 1100 W
+3 taken
+4 left
+[6] added, [5] not needed, 30 kg
+Ventilator: take
+TEXT

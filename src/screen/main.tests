@@ -151,3 +151,36 @@ test "--pack with --trace says how to set the load up" with scenarios {
       == "Saw: take\n\nSet up:\n  Saw gets skill \"ortho\" from Surgeon (site)\n"
   })
 }
+
+const packing_example: Str = embed "../../examples/packing.json"
+
+test "the example packing list" with scenarios {
+  with_tool(() => {
+    expect run_command("--pack", input: packing_example) == CommandResult {
+      stdout: """
+        Ventilator: take
+        Warmer: leave, clashes with those taken
+          not enough power from Socket for Ventilator, Warmer: 1100 W needed, 1000 W provided
+        Monitor: take
+        Drill: leave, too heavy
+
+        Also take:
+          New regulator (catalog)
+
+        Not needed:
+          Old regulator
+
+        Weight: 30 kg of 30 kg
+
+        """,
+    }
+  })
+}
+
+test "a damaged mission is packed or refused, and never crashes" (position: u16, new_byte: u8) {
+  var input = copy packing_example.bytes
+  input[Int(position) % input.size] = new_byte
+  mission = missions.parse(input) catch _ { return }
+  list = packing_lists.choose(mission)
+  expect not report.write_packing_list(mission, list, shows_trace: true).is_empty()
+}
