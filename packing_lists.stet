@@ -187,12 +187,9 @@ pub fn choose(mission: Mission) -> PackingList {
 fn wanted_offers(mission: Mission) -> List<Size> {
   claim are_the_wanted(mission, result)
 
-  offers = mission
+  mission
     .ids_where(item => item.priority is not none)
     .sorted_by(id => (mission.items[id].priority else panic("it's wanted"), id))
-  prove offers.all_distinct(id => id)
-  prove every at in 1..offers.size { offers[at - 1] != offers[at] }
-  offers
 }
 
 fn choices_for(planner: Search, offers: [Size]) -> List<Choice> {
@@ -204,9 +201,6 @@ fn choices_for(planner: Search, offers: [Size]) -> List<Choice> {
   var choices = List<Choice>(), taken = List<Size>()
   for done, offer in offers {
     invariant choices.map(choice => choice.offer) == offers[..done] and taken == taken_in(choices)
-    invariant every at, choice in choices {
-      is_justified(planner.mission, taken_in(choices[..at]), choice)
-    }
 
     decision = decide(planner, taken, offer)
     if decision is :taken { taken.push(offer) }

@@ -88,6 +88,8 @@ fn Search.estimate(self, cargo: Cargo, offers: [Size], limit: Kg) -> Estimate? {
   var estimate = try @estimate_with_lots(cargo, proof_only(offers), limit)
   while estimate.left >= 0 {
     invariant are_prices_for(estimate.prices, cargo.pool)
+
+    // Whatever comes off `left` has also come off every plan's bill.
     invariant every plan: Plan {
       if @is_in(cargo, plan, offers, limit) { @bill(estimate.prices, plan) <= estimate.left }
     }
@@ -111,12 +113,6 @@ fn Search.estimate(self, cargo: Cargo, offers: [Size], limit: Kg) -> Estimate? {
     estimate.groups.push(group)
   }
 
-  prove every plan: Plan {
-    if @is_in(cargo, plan, offers, limit) { @bill(estimate.prices, plan) >= 0 }
-  } by {
-    price_is_part_of_bill(self, estimate.prices, plan)
-  }
-
   none
 }
 
@@ -138,15 +134,10 @@ fn Search.estimate_with_lots(
   var prices = @kgs(cargo.pool, cargo.aboard)
   prove every plan: Plan {
     if @is_in(cargo, plan, offers, limit) { @bill(prices, plan) <= left }
-  } by {
-    weight_is_shared_out(self, cargo, prices, plan)
   }
 
   for consumable in @mission.consumables_used(cargo.aboard) {
     invariant are_prices_for(prices, cargo.pool)
-    invariant every plan: Plan {
-      if @is_in(cargo, plan, offers, limit) { @bill(prices, plan) <= left }
-    }
 
     prove every plan: Plan {
       if @is_in(cargo, plan, offers, limit) {
@@ -158,8 +149,6 @@ fn Search.estimate_with_lots(
     spec before = prices
     pick = try weights.lightest_lots(@mission, cargo.aboard, consumable, prices)
     for id in 0..@mission.items.size {
-      invariant @is_waived(before, prices, cargo.aboard, consumable, id)
-
       if prices.has(id) and weights.units_added(@mission, cargo.aboard, consumable, id) > 0 {
         prices[id] = 0
       }

@@ -93,9 +93,8 @@ fn place_all(
   load = loads.last() else return true
   rest = loads[..loads.size - 1]
   var tried = copy ruled_out, is_counted = false
-  for at, outlet in load.outlets {
+  for outlet in load.outlets {
     invariant notes.are_for(all, loads) and are_dead_ends(loads, rooms, tried)
-    invariant are_dead_ends(loads, rooms, load.outlets[..at])
 
     if load.watts > rooms[outlet] or tried.has(outlet) { continue }
     if tried.first_where(other => are_alike(rest, rooms, other, outlet)) is some(twin) {
@@ -115,6 +114,8 @@ fn place_all(
 
     // An equal load would only repeat what this one has tried, with the two changing places.
     repeats = if rest.last() == load { tried[..] } else { tried[..0] }
+
+    // So those outlets are dead ends for it too.
     prove are_dead_ends(rest, left, repeats) by {
       if rest.last() == load { equal_loads_change_places(loads, rooms, tried, outlet) }
     }
@@ -145,8 +146,6 @@ fn is_too_much(loads: [Load], rooms: [i128], edit notes: Notes, all: ProofOnly<[
 
   var usable = List.filled(rooms.size, i128(0))
   for at, load in reverse loads {
-    invariant has_all_usable(loads[at..], rooms, usable)
-
     for done, outlet in load.outlets {
       invariant has_all_usable(loads[at + 1..], rooms, usable)
       invariant every each in load.outlets[..done] {

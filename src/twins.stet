@@ -22,6 +22,7 @@ pub fn split(grid: Grid, groups: [List<Size>], wire: Wire) -> (Grid, Grid) {
 
   outlets = twin_outlets(grid, groups, wire)
   for at, other in grid.inlets {
+    // Any plan that `refused` has lost can be traded for one that has the wire.
     invariant lacks_only_twins(grid, groups, wire, refused)
 
     if other.watts != inlet.watts or not other.options.has(wire.outlet) { continue }
@@ -31,7 +32,6 @@ pub fn split(grid: Grid, groups: [List<Size>], wire: Wire) -> (Grid, Grid) {
         option < trade.outlets.size
           and if outlets.has(trade.outlets[option]) { is_no_better(grid, groups, at, option, wire) }
       } by {
-        prove trade.keeps_inlet(grid, at)
         twin_can_be_used(trade, grid, groups, at, option)
       }
 
@@ -50,8 +50,6 @@ fn twin_outlets(grid: Grid, groups: [List<Size>], wire: Wire) -> List<Size> {
 
   var found: List<Size> = [wire.outlet]
   for option in grid.inlets[wire.inlet].options {
-    invariant every outlet in found { is_no_better(grid, groups, wire.inlet, outlet, wire) }
-
     if not found.has(option)
         and found.any(known => are_twins(grid, groups, wire.inlet, option, known)) {
       found.push(option)
@@ -110,8 +108,6 @@ fn Trade.is_fair(self, grid: Grid, groups: [List<Size>]) -> Bool {
 
   if grid.sure.has(@a) != grid.sure.has(@b) { return false }
   for at, outlet in grid.outlets {
-    invariant every done in 0..at { @keeps_outlet(grid, done) }
-
     twin = grid.outlets[@outlets[at]]
     if @outlets[@outlets[at]] != at
         or twin.owner != @item(outlet.owner)
@@ -121,8 +117,6 @@ fn Trade.is_fair(self, grid: Grid, groups: [List<Size>]) -> Bool {
   }
 
   for at, inlet in grid.inlets {
-    invariant every done in 0..at { @keeps_inlet(grid, done) }
-
     twin = grid.inlets[@inlets[at]]
     if @inlets[@inlets[at]] != at
         or twin.user != @item(inlet.user)

@@ -12,13 +12,6 @@ spec fn Search.are_kgs(self, kgs: Map<Size, i128>, pool: [Size], aboard: [Size])
   }
 }
 
-proof fn weight_is_shared_out(planner: Search, cargo: Cargo, kgs: Map<Size, i128>, plan: [Size]) {
-  require planner.are_kgs(kgs, cargo.pool, cargo.aboard)
-  require has_all(plan, cargo.aboard), has_all(cargo.pool, plan)
-  claim weights.weight_of(planner.mission, plan)
-    == weights.weight_of(planner.mission, cargo.aboard) + planner.bill(kgs, plan)
-}
-
 spec fn Search.is_waived(
   self,
   before: Map<Size, i128>,

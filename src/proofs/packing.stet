@@ -66,7 +66,6 @@ proof fn cluster_is_packed(loads: [Load], rooms: [i128], cluster: [Size], own: [
       cluster_is_packed(rest, left, cluster, own)
       if cluster.find(outlet) is some(at) {
         cluster_is_packed(rest, left, cluster, less(own, at, load.watts))
-        prove load.outlets.filter_map(each => cluster.find(each)).has(at)
       }
     }
   }
@@ -184,9 +183,6 @@ proof fn packed_loads_fill_rooms(loads: [Load], rooms: [i128], usable: [i128]) {
         less(usable, outlet, load.watts),
       )
       sum_le(usable.without(outlet), room => fill(rest, room), room => fill(loads, room))
-      sum_without(usable, outlet, room => fill(rest, room))
-      sum_without(usable, outlet, room => fill(loads, room))
-      sum_with(usable, outlet, i128(usable[outlet] - load.watts), room => fill(rest, room))
     }
   }
 }

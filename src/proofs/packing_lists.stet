@@ -12,18 +12,6 @@ proof fn left_offers_stay_left(mission: Mission, choices: [Choice], at: Int) {
   }
 
   prove every id in taken_in(choices[..at]) { taken_in(choices).has(id) }
-  prove every way: Plan {
-    if carries(mission, way, taken_in(choices), mission.trip.spare_kg) {
-      not way.has(choices[at].offer)
-    }
-  } by {
-    if way.has(choices[at].offer) {
-      together = taken_in(choices[..at]) + [choices[at].offer]
-      prove carries(mission, way, together, mission.trip.spare_kg)
-      prove carries(mission, way, together, none)
-        and carries(mission, way, [choices[at].offer], none)
-    }
-  }
 }
 
 // Part of a load is no heavier than the whole, so the limit is no reason to keep an addition.

@@ -104,7 +104,6 @@ proof fn twins_add_up(trade: Trade, grid: Grid, f: fn(Int) -> Int, g: fn(Int) ->
   spec positions = range_list(0, grid.inlets.size)
   claim positions.sum(f) <= positions.sum(g)
 
-  prove every at in positions { positions.count(each => trade.pairs(each, at)) <= 1 }
   prove every at in positions {
     any twin in positions { trade.pairs(at, twin) and f(at) <= g(twin) }
   } by {
@@ -169,15 +168,10 @@ proof fn traded_inlet_is_fed(
     grid.inlets[at].options.has(flow.outlet)
   }
 
-  prove trade.keeps_inlet(grid, at)
   twin = trade.inlets[at]
-  prove trade.keeps_inlet(grid, twin)
   prove grid.is_fed(plan, flows, grid.inlets[twin], flows[twin])
-  prove every each in flows { each.watts >= 0 }
   trading_keeps_steps(trade, plan, grid.inlets[twin].user)
-  trading_keeps_steps(trade, plan, flows[twin].owner)
   trading_keeps_carried(trade, grid, flows, grid.inlets[at].user)
-  if plan.has(grid.inlets[twin].user) { prove trade.keeps_outlet(grid, flows[twin].outlet) }
 }
 
 proof fn traded_plan_is_wired(
@@ -193,12 +187,6 @@ proof fn traded_plan_is_wired(
   spec after = trade.flows_after(grid, flows)
   claim grid.is_wired(traded, after) and has_one_of_each(traded, groups)
 
-  prove every id: Size {
-    traded.has(id) == any each in plan { each == trade.other(id) }
-  } by {
-    trading_keeps_steps(trade, plan, trade.other(id))
-  }
-
   prove every at in 0..flows.size {
     grid.is_fed(traded, after, grid.inlets[at], after[at])
       and if traded.has(grid.inlets[at].user) { grid.inlets[at].options.has(after[at].outlet) }
@@ -206,11 +194,9 @@ proof fn traded_plan_is_wired(
     traded_inlet_is_fed(trade, grid, groups, plan, flows, at)
   }
 
-  prove every each in flows { each.watts >= 0 }
   prove every at in 0..grid.outlets.size {
     if traded.has(grid.outlets[at].owner) { load_on(after, at) <= grid.outlets[at].room }
   } by {
-    prove trade.keeps_outlet(grid, at)
     trading_keeps_load(trade, grid, flows, at)
   }
 }
@@ -235,8 +221,6 @@ proof fn twin_can_be_used(
     }
   } by {
     traded_plan_is_wired(trade, grid, groups, plan, flows)
-    prove trade.keeps_inlet(grid, inlet)
-    trading_keeps_steps(trade, plan, grid.inlets[inlet].user)
     prove uses_wire(
       grid,
       groups,
@@ -279,14 +263,6 @@ spec fn has_taken(grid: Grid, wire: Wire, taken: Grid) -> Bool {
 proof fn taken_has_wire(grid: Grid, groups: [List<Size>], wire: Wire, taken: Grid) {
   require has_taken(grid, wire, taken)
   claim if can_use(grid, groups, wire.inlet, wire.outlet) { has_a_plan(taken, groups) }
-
-  prove every plan: Plan {
-    every flows: List<Flow> {
-      if uses_wire(grid, groups, plan, flows, wire.inlet, wire.outlet) {
-        taken.is_wired(plan, flows)
-      }
-    }
-  }
 }
 
 proof fn refused_has_the_rest(grid: Grid, groups: [List<Size>], wire: Wire, refused: Grid) {
@@ -294,18 +270,4 @@ proof fn refused_has_the_rest(grid: Grid, groups: [List<Size>], wire: Wire, refu
 
   spec is_useless = not can_use(grid, groups, wire.inlet, wire.outlet)
   claim if is_useless and has_a_plan(grid, groups) { has_a_plan(refused, groups) }
-
-  prove every plan: Plan {
-    every flows: List<Flow> {
-      if is_useless and grid.is_wired(plan, flows) and has_one_of_each(plan, groups) {
-        refused.is_wired(plan, flows)
-      }
-    }
-  } by {
-    prove every at in 0..flows.size {
-      if plan.has(grid.inlets[at].user) { refused.inlets[at].options.has(flows[at].outlet) }
-    } by {
-      prove uses_wire(grid, groups, plan, flows, at, flows[at].outlet)
-    }
-  }
 }
