@@ -69,8 +69,8 @@ None.
   and is never listed as an addition.
 - The lines under a clash are those of one way of setting up the offer and those taken before it:
   its overloaded outlets, and then its shortages, counting every lot. Each need takes the first
-  outlet that has room, or else the first that meets it. No outlet is blamed if they can all be
-  plugged in.
+  outlet that has room, or else the first that meets it. If that way runs short, and the search
+  finds one that can be plugged in, just that one's shortages are given.
 - A load's additions come from offers before the catalog, where the weight allows. None can be
   dropped, but a lighter or shorter list may exist.
 - Nothing is added just because our own equipment runs short. That warning counts the load's lots.

@@ -3,7 +3,7 @@
 A library, with a small command, that decides whether medical equipment offered to a surgical
 mission would work at the host hospital. It follows chains of adapters and accessories, adds up
 the loads on each outlet, checks consumables against the trip dates, and calls each offer usable,
-usable with additions or declined.
+usable with additions or declined. It can also [choose what to take](#choosing-what-to-take).
 
     stet build src/screen/main.stet -o tmp/screen
     tmp/screen examples/mission.json
@@ -35,7 +35,8 @@ report couldn't be written. If its reader closes the pipe, it ends by SIGPIPE, l
 ## Describing a mission
 A mission is JSON, with a `trip` and a list of `items`, as in
 [examples/mission.json](examples/mission.json). The trip has a `start` and an `end`. Consumables
-have to last until the end, or until a later `required_date` if you give one.
+have to last until the end, or until a later `required_date` if you give one. Its `spare_kg`, if it
+has one, is what you can carry beyond the shipment.
 
 An item is a machine, an adapter, a wall socket, a person or a lot of consumables.
 
@@ -47,6 +48,8 @@ An item is a machine, an adapter, a wall socket, a person or a lot of consumable
 | `provides` | What it gives to other items, once it works. |
 | `uses` | Consumables, each with `units` for the trip, `per_day`, or both: `[{"consumable": "filter", "per_day": 2}]`. |
 | `lot` | In place of the three above: `{"consumable": "filter", "units": 40, "expires": "2028-06-30"}`. |
+| `priority` | On an offer only, from 1 up. It marks the offer as wanted, and 1 goes first. |
+| `kg` | Its weight, as a whole number. If the trip has `spare_kg`, every offer and catalog item has to give it. |
 
 `needs` and `provides` are lists of these:
 
@@ -64,9 +67,49 @@ declined:
 
     not enough power from Socket for Tower, Light: 1600 W needed, 900 W provided
 
-**Only one offer's plan is counted.** Everything in that plan is taken to run at once, and nothing
-outside it counts, whether it's ours or another offer. So list the watts that an outlet has *to
-spare*, after the theatre's lights and whatever else will be running.
+**The report counts only one offer's plan.** Everything in that plan is taken to run at once, and
+nothing outside it counts, whether it's ours or another offer. So list the watts that an outlet has
+*to spare*, after the theatre's lights and whatever else will be running.
+
+## Choosing what to take
+`--pack` prints a packing list in place of the report. Priorities and weights matter only here.
+
+    tmp/screen --pack examples/packing.json
+
+```text
+Ventilator: take
+Warmer: leave, clashes with those taken
+  not enough power from Socket for Ventilator, Warmer: 1100 W needed, 1000 W provided
+Monitor: take
+Drill: leave, too heavy
+
+Also take:
+  New regulator (catalog)
+
+Not needed:
+  Old regulator
+
+Weight: 30 kg of 30 kg
+```
+
+A *load* is a set of offers and catalog items. It works if one plan has all of it running, and fits
+if it weighs no more than `spare_kg`. A shared item counts once, and what's on site or in the
+shipment adds no weight.
+
+It goes through the wanted offers by priority, with ties in the mission's order, and takes each if
+some load that works and fits has it and all those taken before it. Those may be plugged in
+differently, or given other additions, but are never dropped. An offer without a priority is only
+taken as an addition. A wanted offer is left as:
+- `declined`, if the report declines it, with the same reasons.
+- `clashes with those taken`, if no load of any weight works with them all. The lines under it are
+  those of one way of setting them up, so another way may fall short by less.
+- `too heavy`, otherwise.
+
+`--trace` adds "Set up", which says what meets each need of the load. "Our own equipment runs short"
+is as in the report, but counts the load's lots too.
+
+**The whole load is taken to run at once,** even machines that would take turns. And **one accessory
+serves any number of machines,** so describe a part that can't be shared as a consumable.
 
 ## Using the library
 Add it to your project with `stet add THIS_FOLDER mission/screening`.
@@ -84,9 +127,13 @@ You can also build a `Mission` in code, which panics on anything that `parse` wo
 `report.write` words the result as the command does. A finding's `connections` say what each need in
 its plan was counted against, and the screening's `own_shortages` what our own equipment lacks.
 
-The four modules at the top are public. Start reading at screening.stet. src/plans.stet,
-src/loads.stet and src/stock.stet say what it means for an offer to work. src/search.stet looks for
-a way, and has src/wiring.stet choose the outlets.
+`packing_lists.choose(mission)` returns the packing list as data, and `report.write_packing_list`
+words it.
+
+The five modules at the top are public. Start reading at screening.stet, and then
+packing_lists.stet. src/plans.stet, src/loads.stet, src/stock.stet and src/weights.stet say what it
+means for offers to work and fit. src/search.stet looks for a way, and has src/wiring.stet choose
+the outlets and src/lightening.stet keep to the weight.
 
 ## How sure it is
 A *plan* for an offer is a list of items that ends with the offer. It *works* when:
@@ -99,7 +146,9 @@ A *plan* for an offer is a list of items that ends with the offer. It *works* wh
 to pass them, or the program stops. It's proved that only a plan that works can pass, and only with
 connections that meet all its needs and overload nothing. It's also proved that no offer is called
 usable, with or without additions, unless its plan and the finding's connections passed, and that
-the same goes for a plan which shows that one offer can do without another.
+the same goes for a plan which shows that one offer can do without another. A packing list's
+plan has to pass too, with all the offers taken and within `spare_kg`. So everything on the list
+works at the same time, and the listed items never weigh more than you can carry.
 
 **Proved,** for any mission on which `screen` returns:
 - Every offer gets exactly one verdict, and is declined only if no plan for it works.
@@ -120,9 +169,20 @@ the same goes for a plan which shows that one offer can do without another.
   Equipment that has enough of a consumable always has a lot of it that's good through that date.
 - A supply meets a need exactly when its kind, ratings, connector and name fit.
 
-The proofs start from a `Mission` and end at a `Screening`, so they don't cover reading the JSON or
-writing the report. They don't say that the search finishes, or that it never stops at a failed
-check. The claims are on `screen` in screening.stet, and most of the lemmas are in src/proofs/.
+**Proved,** for any mission on which `choose` returns:
+- Each wanted offer gets exactly one line, by priority and then in the mission's order.
+- An offer is taken exactly when some load that works and fits has it and those taken before it.
+- One that's left is called declined if no load that works has it. Otherwise it clashes if none has
+  it and those taken before it, and else is too heavy. It couldn't join the final load either.
+- The additions are just the plan's other offers and catalog items. The offers taken can't work with
+  only some of them. Nor could other offers spare one from the catalog within the weight, unless
+  something else from the catalog took its place.
+- If there's a `spare_kg`, every listed item gives its weight, and the list's weight is their sum.
+
+The proofs start from a `Mission` and end at a `Screening` or a `PackingList`, so they don't cover
+reading the JSON or writing the text. They don't say that the search finishes, or that it never
+stops at a failed check. The claims are on `screen` and `choose`, and most of the lemmas are in
+src/proofs/.
 
 **Only tested.** The tests draw 8,000 missions of up to 11 items. Some have only accessories and
 one-off use. Others have every kind of need, daily use, required dates and consumables that are
@@ -135,6 +195,15 @@ tries every set of items, plugged in every way, checks the verdicts on them agai
 - A finding has exactly one connection for each need in its plan, with exactly the watts it draws.
 - The printed verdicts, additions, reasons and notes say what the screening found, and each line of
   `--trace` is true. Our own shortages are in order of first use.
+
+The packing list is checked against the same model on 3,200 missions with priorities and weights,
+about 1,200 of which have sockets and transformers that are alike or nearly so. That covers its
+choices again, and also that:
+- It declines just the wanted offers that the report does, for the same reasons.
+- A clash has at least one line, and its lines are those of one real way of setting them all up.
+- "Also take" is in the mission's order, and "Not needed", "Set up" and "Our own equipment runs
+  short" are right. The text says what was chosen.
+- Priorities and weights change nothing in the report.
 
 Reading the JSON, refusing names that look the same, the command's exit codes, using the library
 from another project, and which chain's reasons are given when none works are tested by examples.
@@ -153,3 +222,19 @@ exact and has no time limit, so even a small mission can take far longer:
   each other. Dozens of adapters that lead both ways between plug types make it likelier.
 - Generators that share scarce fuel are tried in combination. Fifteen of them can take 2 seconds.
 - A chain of 1,000 offers, each of which needs the next, takes a minute or more.
+
+The packing list is exact too. A generated mission with 30 wanted offers, 6 sockets and 4 like
+transformers, and power or weight for about half, usually takes under 0.1 s. Of 4,000 of them, five
+took over a second, and the slowest took 5. It can be slow wherever the report can, since a load is
+like one offer with many parts, and also here:
+- Filling many outlets to the last few watts gets steeply harder with size. 100 wanted offers on 20
+  sockets can take 5 seconds, and 300 on 60 over a minute.
+- More adapters give more ways to plug a load in. With 10 transformers in place of 4, about 1
+  mission in 20 takes over 5 seconds, and more do if weight is short too. With two outlets on each
+  of the 4, or some plug adapters beside them, fewer than 1 in 100 do.
+- Accessories that come in several makes can each double the time, if power is short and they draw
+  some, or weight is short and they use consumables.
+- Rarely, 40 items that mostly need each other, with adapters that lead both ways, take over a
+  minute.
+- Each wanted offer starts a new search. 300 that each need an accessory take 4 seconds if weight is
+  short, and 1,000 that need nothing take one.

@@ -1,7 +1,7 @@
 // Steers the search for a wiring when many offers compete for the same outlets.
 //
 // Once every adapter is plugged in, and every load has its adapter, the count in demands.stet is
-// exact, and the search never has to turn back. So those choices come first, whatever overloaded.
+// nearly exact, and the search seldom turns back. So those choices come first, whatever overloaded.
 // One offer's search keeps to the outlets that it prefers instead, since the report names them.
 import ./demands { has_a_plan }
 import ./grids { Grid, Inlet, Wire }

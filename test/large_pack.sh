@@ -1,8 +1,8 @@
 #!/bin/sh
 set -e
-# Packs from 200 wanted offers, far more than any real mission has, and checks the count of each line.
-# Each machine needs a probe, of which the offered one weighs 3 kg and the catalog's 1 kg, and every
-# tenth needs one of the 10 transformers to itself. The weight is enough for 150 machines.
+# Packs from 200 wanted offers, far more than any real mission has, and checks the count of each
+# line. Each machine needs a probe, of which the offered one weighs 3 kg and the catalog's 1 kg, and
+# every tenth needs one of the 10 transformers to itself. The weight is enough for 150 machines.
 
 folder=$(mktemp -d)
 trap 'rm -rf "$folder"' EXIT
