@@ -131,7 +131,11 @@ fn worthwhile(picks: [Pick]) -> List<Pick> {
   claim every pick in picks { has_one_as_good(result, pick.units, pick.kg) }
 
   var kept = List<Pick>()
-  for pick in picks.sorted_by(each => (each.kg, -each.units)) {
+  sorted = picks.sorted_by(each => (each.kg, -each.units))
+  for at, pick in sorted {
+    // The order only makes it drop more. A pick is dropped for one that's kept, whatever it is.
+    invariant every done in sorted[..at] { has_one_as_good(kept, done.units, done.kg) }
+
     is_beaten = kept.last() is some(other) and other.kg <= pick.kg and other.units >= pick.units
     if not is_beaten { kept.push(pick) }
   }

@@ -15,7 +15,7 @@ proof fn left_offers_stay_left(mission: Mission, choices: [Choice], at: Int) {
 }
 
 // Part of a load is no heavier than the whole, so the limit is no reason to keep an addition.
-proof fn lean_load_needs_all(mission: Mission, list: PackingList, way: [Size]) {
+proof fn lean_load_needs_all(mission: Mission, list: PackingList, way: Plan) {
   spec taken = taken_in(list.choices)
   spec limit = mission.trip.spare_kg
 
@@ -25,8 +25,22 @@ proof fn lean_load_needs_all(mission: Mission, list: PackingList, way: [Size]) {
 
   claim has_all(way, list.additions)
 
+  // The rival is part of the plan, apart from what's in hand, and so it fits too.
+  prove every id in way {
+    list.plan.has(id) or mission.items[id].source is :site | :shipment
+  }
+
   prove weights.weight_of(mission, way) <= weights.weight_of(mission, list.plan)
   prove carries(mission, way, taken, limit)
+
+  // It adds no more from either source, so a lean plan adds no more than it does.
   prove plans.adds_no_more(mission, way, list.plan, :catalog)
   prove plans.adds_no_more(mission, way, list.plan, :offer)
+  prove plans.adds_no_more(mission, list.plan, way, :catalog)
+  prove plans.adds_no_more(mission, list.plan, way, :offer)
+
+  // And each addition is from one of the two.
+  prove every id in list.additions {
+    list.plan.has(id) and id < mission.items.size and mission.items[id].source is :offer | :catalog
+  }
 }
