@@ -17,6 +17,9 @@ None.
 9. Everything on the packing list works at the same time, and never weighs more than we can carry.
 10. We never leave a wanted offer that could have gone with those taken before it.
 11. Nothing is added to the packing list that the load would work without.
+12. We're never told to buy more boxes of a lot than are available. Rules 5, 6, 10 and 11 take each
+    available box as an addition of its own.
+13. A mission that doesn't give `available` gets the answers that it got before there was one.
 
 ## Other rules
 - Another offer isn't "in the shipment", since the team may not take it. An offer that relies on
@@ -37,8 +40,10 @@ None.
 - Daily use counts both the first and the last day of the trip, even with a later required date.
 - Equipment on site or in the shipment has its consumables set aside, whether or not it works, in
   case it's mended. So an offer can be declined for want of them.
-- A lot has no needs of its own, and is added whole. Consumables that come with a machine are a
-  separate offer. An offered lot is usable if it's in date, even if nothing uses it.
+- A lot has no needs of its own, and is added in whole boxes. Consumables that come with a machine
+  are a separate offer. An offered lot is usable if it's in date, even if nothing uses it.
+- Where several catalog lots would do, boxes come from the earlier ones in the mission first, if the
+  weight allows. No box can be dropped, but fewer boxes of another lot may do.
 - Names of connectors, gases, accessories, skills and consumables match only if spelled exactly alike.
   A misspelling that can be seen, such as "Filter" for "filter", isn't refused.
 - Ratings are whole numbers, so a mission with a 3.7 V battery is refused.
@@ -47,8 +52,9 @@ None.
   shorter list may exist.
 - Needing one of several offers, or an offer that the catalog could replace, isn't "only working
   together". Two offers that each need the other are a circle, and are both declined.
-- The warning about taking every offer counts just the listed additions. Two offers may list the
-  same lot and be called short, though the catalog has a second.
+- The warning about taking every offer counts just the listed additions, and of each lot the most
+  boxes that any one offer lists. Two offers may list the same lot and be called short, though the
+  catalog has more boxes of it, or a second lot.
 - If an offer has chains but none works, the reasons are those of the preferred one, plugged in one
   way: its overloaded outlets, in the mission's order, and then its shortages. A need that no outlet
   meets even by its own watts is an unmet need.
@@ -68,12 +74,12 @@ None.
 - An earlier offer may rely on a wanted offer that comes later. That one is then taken in its turn,
   and is never listed as an addition.
 - The lines under a clash are those of one way of setting up the offer and those taken before it:
-  its overloaded outlets, and then its shortages, counting every lot. Each need takes the first
-  outlet that has room, or else the first that meets it. If that way runs short, and the search
-  finds one that can be plugged in, just that one's shortages are given.
+  its overloaded outlets, and then its shortages, counting every available box. Each need takes the
+  first outlet that has room, or else the first that meets it. If that way runs short, and the
+  search finds one that can be plugged in, just that one's shortages are given.
 - A load's additions come from offers before the catalog, where the weight allows. None can be
   dropped, but a lighter or shorter list may exist.
-- Nothing is added just because our own equipment runs short. That warning counts the load's lots.
+- Nothing is added just because our own equipment runs short. That warning counts the load's boxes.
 - "Not needed" has every offer that has no priority and isn't added, even one that's declined.
 - With no wanted offers, the packing list starts with its first section's blank line, or is empty.
 - `kg` is allowed, and ignored, on site, in the shipment, or if the trip has no `spare_kg`.
