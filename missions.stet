@@ -22,6 +22,8 @@ pub data Usage { consumable: Name, units: Units = 0, per_day: Units = 0 }
 // The expiry date has no default, so that a lot whose date nobody checked can't count as in date.
 pub data Lot { consumable: Name, units: Positive, expires: Date }
 
+pub type Boxes = Int where 1 <= it <= 100
+
 // Where an item comes from, with the one that we'd rather rely on first. The catalog is what the
 // team could buy, borrow or arrange.
 pub table Source | is_in_hand: Bool {
@@ -33,6 +35,7 @@ pub table Source | is_in_hand: Bool {
 
 // A machine, an adapter, a wall socket, a person or a lot of consumables. A lot has no needs, which
 // is what keeps consumables out of circles. An offer with a `priority` is wanted, and 1 goes first.
+// A catalog lot may say how many boxes are `available`, and the rest of it describes one box.
 pub data Item {
   name: Name,
   source: Source,
@@ -42,10 +45,13 @@ pub data Item {
   lot: Lot? = none,
   priority: Positive? = none,
   kg: Kg? = none,
+  available: Boxes? = none,
 }
   where lot is none or (provides.is_empty() and needs.is_empty() and uses.is_empty()),
     "a lot can't have provides, needs or uses",
-    priority is none or source == :offer, "only an offer can have a priority"
+    priority is none or source == :offer, "only an offer can have a priority",
+    available is none or (source == :catalog and lot is not none),
+    "only a catalog lot can give available"
 
 // The rest of the library refers to an item by its position in `items`.
 pub data Mission { trip: Trip, items: List<Item> }
@@ -123,6 +129,9 @@ pub fn Item.meets(self, need: Need) -> Bool {
 
   @provides.any(supply => supply.meets(need))
 }
+
+// There's one of everything but a catalog lot that says otherwise.
+pub fn Item.boxes_available(self) -> Boxes { @available else 1 }
 
 pub fn Item.gives_power(self) -> Bool { @provides.any(supply => supply is :power(_)) }
 

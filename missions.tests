@@ -104,6 +104,14 @@ test "with spare_kg, names the first offer or catalog item that gives no weight"
   expect parse(with_spare_kg("30", items)) fails MissingWeight { name: "Saw" }
 }
 
+const box: Str = `"lot": {"consumable": "pad", "units": 25, "expires": "2029-01-31"}`
+
+test "a catalog lot has from 1 to 100 boxes, and 1 if it doesn't say" {
+  (field, boxes) = each(("", 1), (`"available": 1, `, 1), (`"available": 100, `, 100))
+  mission = parse(with_items(`{"name": "Pads", "source": "catalog", ` + field + box + "}"))
+  expect mission.items[0].boxes_available() == boxes
+}
+
 // Ways to type "câble plat" that nobody could tell from it, or from each other, in a report.
 const disguises: List<Text> = [
   "câble plat",

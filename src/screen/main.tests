@@ -184,3 +184,32 @@ test "a damaged mission is packed or refused, and never crashes" (position: u16,
   list = packing_lists.choose(mission)
   expect not report.write_packing_list(mission, list, shows_trace: true).is_empty()
 }
+
+const circuits: Str = `"lot": {"consumable": "circuit", "units": 25, "expires": "2029-01-31"}`
+
+test "a count of boxes that isn't a whole number from 1 to 100 is refused" with scenarios {
+  (count, message) =
+    each(("0", "must be 1 to 100"), ("101", "must be 1 to 100"), ("1.5", "must be a whole number"))
+
+  box = `{"name": "Box", "source": "catalog", "available": ` + count + ", " + circuits + "}"
+  flags = each("", "--pack")
+  with_tool(() => {
+    expect run_command(flags, input: with_items(box)) == refusal(`"items[0].available": ` + message)
+  })
+}
+
+test "only a catalog lot may give available, even as 1" with scenarios {
+  (source, fields) = each(
+    ("site", circuits),
+    ("shipment", circuits),
+    ("offer", circuits),
+    ("offer", `"priority": 1, "uses": [{"consumable": "circuit", "per_day": 10}]`),
+    ("catalog", `"provides": [{"accessory": "hose"}]`),
+  )
+
+  item = `{"name": "Item", "available": 1, "source": "` + source + `", ` + fields + "}"
+  with_tool(() => {
+    expect run_command("", input: with_items(item))
+      == refusal(`"items[0]": only a catalog lot can give available`)
+  })
+}
