@@ -7,7 +7,8 @@ import ./stock
 import ./weights
 
 // Positions in a mission's items, in an order in which they can be set up. A plan for one offer
-// ends with it. Of the lots, it lists only those to be added, since those in hand always count.
+// ends with it. Of the lots, it lists only those to be added, once for each box, since those in
+// hand always count.
 pub type Plan = List<Size>
 
 // A plan, and what meets each of its needs.

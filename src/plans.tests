@@ -1,4 +1,4 @@
-import ./samples { gear, lot, mission_of, using }
+import ./samples { boxed, gear, lot, mission_of, using }
 
 // Checks the plan with every need connected to all that meets it, so it can only fail for itself.
 fn passes(mission: Mission, plan: Plan, offer: Size) -> Bool {
@@ -53,4 +53,15 @@ test "a plan needs enough stock, and gains nothing by listing a lot twice" {
   expect not passes(mission, [0, 0, 3], 3)
   expect not passes(mission, [0, 2, 3], 3)
   expect not passes(mission, [0, 1, 2, 3], 3)
+}
+
+test "a plan may list a lot once for each box that's available" {
+  available = each(2, 3)
+  mission = mission_of([
+    boxed(lot("Box", :catalog, 5, "filter"), available),
+    using(gear("Pump", :offer), 11, "filter"),
+  ])
+
+  expect not passes(mission, [0, 0, 1], 1)
+  expect passes(mission, [0, 0, 0, 1], 1) == (available == 3)
 }

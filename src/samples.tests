@@ -1,6 +1,6 @@
 // Builds small missions for the other tests.
 import time { Date }
-import ../missions { Item, Kg, Lot, Mission, Source, Trip, Usage }
+import ../missions { Boxes, Item, Kg, Lot, Mission, Source, Trip, Usage }
 import ../supplies { Name, Need, Positive, PowerNeed, PowerOutlet, Span, Watts }
 
 pub fn march(day: Int) -> Date { Date.of(2027, 3, day) else panic("March has 31 days") }
@@ -35,6 +35,8 @@ pub fn using(take item: Item, units: Positive, consumable: Name) -> Item {
 pub fn wanted(take item: Item, priority: Positive) -> Item { Item { ..item, priority } }
 
 pub fn weighing(take item: Item, kg: Kg) -> Item { Item { ..item, kg } }
+
+pub fn boxed(take item: Item, available: Boxes) -> Item { Item { ..item, available } }
 
 // Adds an outlet that gives 230 V at 50 Hz.
 pub fn giving(take item: Item, watts: Positive, connector: Name = "type G") -> Item {

@@ -1,6 +1,7 @@
 // Counts consumables against the trip's dates. Totals are i128s, so any Int is a safe quantity.
 import time
 import ../missions { Item, Mission, Trip, Usage }
+import ./tallies { boxes_in, count_boxes }
 
 // Whether this is a lot that expires before the required date.
 pub fn has_expired(item: Item, trip: Trip) -> Bool {
@@ -34,12 +35,13 @@ pub fn units_wanted(item: Item, trip: Trip, consumable: Str) -> i128 {
   total
 }
 
+// What one box of it holds.
 pub spec fn in_date_in(item: Item, trip: Trip, consumable: Str) -> Int {
   lot = item.lot else return 0
   if lot.consumable == consumable and not has_expired(item, trip) { lot.units } else { 0 }
 }
 
-// What's on site or packed counts whether or not the plan lists it, and each item counts once.
+// What's on site or packed counts whether or not the plan lists it.
 pub spec fn is_counted(mission: Mission, plan: [Size], id: Int) -> Bool {
   0 <= id < mission.items.size and (mission.items[id].source is :site | :shipment or plan.has(id))
 }
@@ -57,7 +59,7 @@ pub spec fn total_wanted(mission: Mission, plan: [Size], consumable: Str) -> Int
 pub spec fn total_in_date(mission: Mission, plan: [Size], consumable: Str) -> Int {
   range_list(0, mission.items.size).sum(id => {
     if is_counted(mission, plan, id) {
-      in_date_in(mission.items[id], mission.trip, consumable)
+      in_date_in(mission.items[id], mission.trip, consumable) * boxes_in(mission, plan, id)
     } else {
       0
     }
@@ -70,7 +72,7 @@ spec fn total_expired(mission: Mission, plan: [Size], consumable: Str) -> Int {
         and mission.items[id].lot is some(lot)
         and lot.consumable == consumable
         and has_expired(mission.items[id], mission.trip) {
-      lot.units
+      lot.units * boxes_in(mission, plan, id)
     } else {
       0
     }
@@ -96,11 +98,8 @@ pub fn balance(mission: Mission, plan: [Size], consumable: Str) -> Balance {
     if not item.source.is_in_hand and not plan.has(id) { continue }
     total.wanted += wanted
     if item.lot is some(lot) and lot.consumable == consumable {
-      if has_expired(item, mission.trip) {
-        total.expired += lot.units
-      } else {
-        total.in_date += lot.units
-      }
+      units = i128(lot.units) * count_boxes(mission, plan, id)
+      if has_expired(item, mission.trip) { total.expired += units } else { total.in_date += units }
     }
   }
 

@@ -1,5 +1,5 @@
 import ../missions { Usage }
-import ./samples { gear, lot, march, mission_of, using }
+import ./samples { boxed, gear, lot, march, mission_of, using }
 
 test "a lot counts in full if it lasts to the trip's last day, and otherwise not at all" {
   mission = mission_of([
@@ -32,4 +32,16 @@ test "totals may be larger than any one quantity" {
   ])
 
   expect balance(mission, [], "filter").wanted == i128(most) * 2
+}
+
+test "each box that a plan adds counts, whether it's in date or not" {
+  most = Int.max_value()
+  mission = mission_of([
+    boxed(lot("Filters", :catalog, most, "filter"), 3),
+    boxed(lot("Old filters", :catalog, 7, "filter", expires: 9), 3),
+  ])
+
+  expect balance(mission, [], "filter") == Balance { consumable: "filter" }
+  expect balance(mission, [0, 1, 0, 1, 1, 1], "filter")
+    == Balance { consumable: "filter", in_date: i128(most) * 2, expired: 21 }
 }

@@ -5,6 +5,7 @@ part proofs/weights
 import ../missions { Item, Kg, Mission }
 import ./plans { Plan }
 import ./stock
+import ./tallies { boxes_in, count_boxes }
 
 // What's on site or in the shipment adds nothing. Nor does an item that gives no weight, which a
 // mission only allows if there's no limit.
@@ -18,9 +19,10 @@ pub spec fn kg_of(mission: Mission, id: Int) -> Int {
   }
 }
 
-// Each item counts once, however many others it serves.
+// Each item, and each box of a lot, counts once, however many others it serves.
 pub spec fn weight_of(mission: Mission, plan: [Size]) -> Int {
-  range_list(0, mission.items.size).sum(id => if plan.has(id) { kg_of(mission, id) } else { 0 })
+  range_list(0, mission.items.size)
+    .sum(id => if plan.has(id) { kg_of(mission, id) * boxes_in(mission, plan, id) } else { 0 })
 }
 
 pub spec fn is_within(mission: Mission, plan: [Size], limit: Kg?) -> Bool {
@@ -39,7 +41,9 @@ pub fn weigh(mission: Mission, plan: [Size]) -> i128 {
 
   var total: i128 = 0
   for id in 0..mission.items.size {
-    if plan.has(id) { total += added_kg(mission, id) }
+    if plan.has(id) {
+      total += i128(added_kg(mission, id)) * count_boxes(mission, plan, id)
+    }
   }
 
   total

@@ -1,5 +1,5 @@
 import random
-import ./samples { gear, lot, mission_of, using, weighing }
+import ./samples { boxed, gear, lot, mission_of, using, weighing }
 import ../supplies { Name }
 
 test "only what has to be carried adds weight, and each item once" {
@@ -18,6 +18,12 @@ test "weights that no Int could add up are added exactly" {
   most = Int.max_value()
   mission = mission_of([weighing(gear("A", :offer), most), weighing(gear("B", :offer), most)])
   expect fits(mission, [0], most) and not fits(mission, [0, 1], most)
+}
+
+test "each box adds its weight" {
+  kg = each(3, Int.max_value())
+  mission = mission_of([boxed(weighing(lot("Pads", :catalog, 5, "pad"), kg), 100)])
+  expect weigh(mission, [0]) == kg and weigh(mission, [0, 0, 0]) == i128(kg) * 3
 }
 
 test "the lightest lots are as light as any set of them that's enough" {

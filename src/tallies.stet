@@ -1,0 +1,44 @@
+// Counts boxes. A plan lists a lot once for each box that it adds.
+import ../missions { Boxes, Mission }
+
+// The number of boxes of some lots. There's one of any other item.
+pub type Tally = Map<Size, Boxes>
+
+pub fn boxes_on(tally: Tally, id: Size) -> Boxes { tally.get(id) else 1 }
+
+// How many times the item counts, if it's in the plan or in hand. Listing it more often than it's
+// available gains nothing, and anything but a catalog lot counts just once.
+pub spec fn boxes_in(mission: Mission, plan: [Size], id: Int) -> Int {
+  claim 1 <= result <= 100
+
+  item = mission.items.get(id) else return 1
+  max(1, min(plan.count(each => each == id), item.available else 1))
+}
+
+pub fn count_boxes(mission: Mission, plan: [Size], id: Size) -> Boxes {
+  claim result == boxes_in(mission, plan, id)
+
+  available = mission.items[id].available else return 1
+  max(1, min(plan.count(each => each == id), available))
+}
+
+// Has just the lots of which the plan adds more than one box.
+pub fn of_plan(mission: Mission, plan: [Size]) -> Tally {
+  claim every id: Size { boxes_on(result, id) == boxes_in(mission, plan, id) }
+
+  var tally = Tally()
+  for id in plan {
+    if tally.has(id) { continue }
+    boxes = count_boxes(mission, plan, id)
+    if boxes > 1 { tally[id] = boxes }
+  }
+
+  tally
+}
+
+// Every box that's available, as a plan would list it.
+pub fn every_box(mission: Mission) -> List<Size> {
+  mission
+    .ids_where(item => item.lot is not none)
+    .flat_map(id => List.filled(mission.items[id].boxes_available(), id))
+}
