@@ -4,11 +4,13 @@ part proofs/budgets
 import ../missions { Mission }
 import ./plans
 import ./stock
+import ./tallies { Tally, boxes_on }
 
 // `spare` is what's in hand and in date, less what the equipment in hand uses, and may be negative.
 // `lots` are those in date that could be added, offers first.
 data Shelf { consumable: Text, spare: i128, lots: List<Addable> }
 
+// `units` is what one box holds.
 data Addable { id: Size, units: Int }
 data Cost { shelf: Size, units: i128 }
 
@@ -120,8 +122,8 @@ pub fn Stores.lots_for(self, equipment: [Size]) -> List<Size> {
   @shelves_used(equipment).flat_map(shelf => @shelves[shelf].lots.map(lot => lot.id))
 }
 
-// The lots in the pool that make up what the spare stock and the chain's own lots don't cover.
-pub fn Stores.lots_to_add(self, chain: [Size], pool: [Size]) -> List<Size> {
+// The boxes in the pool that make up what the spare stock and the chain's own lots don't cover.
+pub fn Stores.lots_to_add(self, chain: [Size], pool: [Size], quota: Tally) -> List<Size> {
   claim every id in result { pool.has(id) }
 
   var added = List<Size>()
@@ -131,8 +133,9 @@ pub fn Stores.lots_to_add(self, chain: [Size], pool: [Size]) -> List<Size> {
     var missing = chain.sum(id => @cost(id, shelf)) - @shelves[shelf].spare - brought
     for lot in lots {
       if missing > 0 and pool.has(lot.id) and not chain.has(lot.id) {
-        added.push(lot.id)
-        missing -= lot.units
+        boxes = Int(min((missing - 1) / lot.units + 1, boxes_on(quota, lot.id)))
+        added.grow_by(boxes, lot.id)
+        missing -= i128(lot.units) * boxes
       }
     }
   }
@@ -146,27 +149,31 @@ pub fn Stores.has_stock(self, mission: Mission, plan: [Size]) -> Bool {
 
   if plan.any(id => stock.has_expired(mission.items[id], mission.trip)) { return false }
 
-  budget = Budget(self, plan)
+  quota = tallies.of_plan(mission, plan)
+  budget = Budget(self, plan, quota)
   if not budget.overspent_by(self, plan).is_empty() { return false }
-  proof afforded_plan_is_stocked(self, mission, budget, plan)
+  proof afforded_plan_is_stocked(self, mission, budget, plan, quota)
   true
 }
 
 // What's left to spend from each shelf that the pool's equipment uses.
 pub type Budget { pub readonly left: Map<Size, i128> }
 
-// It starts with the spare stock, and the lots in the pool.
-pub fn Budget.new(stores: Stores, pool: [Size]) -> Budget {
-  claim result.is_new(stores, pool)
+// It starts with the spare stock, and the quota's boxes of each lot in the pool.
+pub fn Budget.new(stores: Stores, pool: [Size], quota: Tally) -> Budget {
+  claim result.is_new(stores, pool, quota)
 
   members = Set.of(pool)
   var left = Map<Size, i128>()
   for position in stores.shelves_used(pool) {
-    invariant every done, units in left { stores.is_stock_in(pool, done, units) }
+    invariant every done, units in left { stores.is_stock_in(pool, quota, done, units) }
 
     shelf = stores.shelves[position]
-    left[position] =
-      shelf.spare + shelf.lots.sum(lot => if members.has(lot.id) { i128(lot.units) } else { 0 })
+    left[position] = shelf.spare + shelf.lots.sum(lot => if members.has(lot.id) {
+      i128(lot.units) * boxes_on(quota, lot.id)
+    } else {
+      0
+    })
   }
 
   Budget { left }

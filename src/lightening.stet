@@ -2,8 +2,8 @@
 // it about pools of the lightest items, and tries an item both in and out where that isn't enough.
 part of search
 
-// The plans that draw only on `pool`, and have every item in `aboard`.
-data Cargo { pool: List<Size>, aboard: List<Size> }
+// The plans that draw only on `pool`, keep to `quota`, and have every item in `aboard`.
+data Cargo { pool: List<Size>, quota: Tally, aboard: List<Size> }
 
 // Each of a cargo's plans has some weight for certain. `prices` has what each item weighs beyond
 // that, and `left` is how much of it they can carry. They each have one item from every group.
@@ -11,19 +11,19 @@ data Estimate { left: i128, prices: Map<Size, i128>, groups: List<List<Size>> = 
 
 type Weighing = fits(Setup) | too_heavy | turns_on(Size)
 
-// Returns a plan within the limit that lists only items in the pool, or none if there isn't one.
-fn Search.find_light_plan(self, pool: [Size], offers: [Size], limit: Kg) -> Setup? {
+// Returns a plan from the pool that's within the quota and the limit, or none if there isn't one.
+fn Search.find_light_plan(self, pool: [Size], quota: Tally, offers: [Size], limit: Kg) -> Setup? {
   claim if result is none {
-    every plan: Plan { not @fits_within(plan, offers, limit, pool) }
+    every plan: Plan { not @fits_within(plan, offers, limit, pool, quota) }
   }
 
-  claim if result is some(setup) { has_all(setup.plan, offers) and has_all(pool, setup.plan) }
+  claim if result is some(setup) { @is_drawn_from(setup.plan, offers, pool, quota) }
 
-  var pending: List<Cargo> = [Cargo { pool: copy pool, aboard: copy offers }]
+  var pending: List<Cargo> = [Cargo { pool: copy pool, quota, aboard: copy offers }]
   while pending.pop() is some(cargo) {
-    invariant every each in pending { has_all(pool, each.pool) }
+    invariant every each in pending { has_all(pool, each.pool) and identical(each.quota, quota) }
     invariant every plan: Plan {
-      if @fits_within(plan, offers, limit, pool) {
+      if @fits_within(plan, offers, limit, pool, quota) {
         any each in pending { @is_in(each, plan, offers, limit) }
       }
     }
@@ -46,20 +46,20 @@ fn Search.weigh_up(self, cargo: Cargo, offers: [Size], limit: Kg) -> Weighing {
     every plan: Plan { not @is_in(cargo, plan, offers, limit) }
   }
 
-  claim if result is :fits(setup) {
-    has_all(setup.plan, offers) and has_all(cargo.pool, setup.plan)
-  }
+  claim if result is :fits(setup) { @is_drawn_from(setup.plan, offers, cargo.pool, cargo.quota) }
 
   estimate = @estimate(cargo, offers, limit) else return :too_heavy
   affordable = cargo.pool.filter(id => estimate.prices[id] <= estimate.left)
   prove every plan: Plan {
-    if @is_in(cargo, plan, offers, limit) { works_within(@mission, plan, offers, affordable) }
+    if @is_in(cargo, plan, offers, limit) { @works_from(plan, offers, affordable, cargo.quota) }
   } by {
     price_is_part_of_bill(self, estimate.prices, plan)
   }
 
   lightest = affordable.filter(id => estimate.prices[id] == 0 or @is_lot(id))
-  found = @find_plan(lightest, offers) else @find_plan(affordable, offers) else return :too_heavy
+  found = @find_plan(lightest, cargo.quota, offers)
+    else @find_plan(affordable, cargo.quota, offers)
+    else return :too_heavy
   setup = @with_lightest_lots(found, cargo, offers)
   if weights.fits(@mission, setup.plan, limit) { return :fits(setup) }
 
@@ -68,7 +68,7 @@ fn Search.weigh_up(self, cargo: Cargo, offers: [Size], limit: Kg) -> Weighing {
     if extras.is_empty() {
       @underestimated(setup.plan, cargo, estimate)
     } else {
-      @missing_item(lightest, extras, offers)
+      @missing_item(lightest, extras, cargo.quota, offers)
     }
   )
 }
@@ -206,12 +206,18 @@ fn Search.underestimated(self, plan: [Size], cargo: Cargo, estimate: Estimate) -
 
 // The lightest items only work with some of the extras. This finds one that makes the difference,
 // since trying the others both ways would only multiply the work. Outlets are the likeliest.
-fn Search.missing_item(self, lightest: [Size], extras: [Size], offers: [Size]) -> Size {
+fn Search.missing_item(
+  self,
+  lightest: [Size],
+  extras: [Size],
+  quota: Tally,
+  offers: [Size],
+) -> Size {
   var pool = copy lightest
   likeliest_first = extras.sorted_by(id => not @mission.items[id].gives_power())
   for id in likeliest_first {
     pool.push(id)
-    if @find_plan(pool, offers) is not none { return id }
+    if @find_plan(pool, quota, offers) is not none { return id }
   }
 
   panic("the plan has only the lightest items and the extras")

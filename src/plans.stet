@@ -4,6 +4,7 @@ part proofs/plans
 import ./loads { Connection }
 import ../missions { Item, Kg, Mission, Source, Usage }
 import ./stock
+import ./tallies { boxes_in }
 import ./weights
 
 // Positions in a mission's items, in an order in which they can be set up. A plan for one offer
@@ -66,15 +67,17 @@ pub spec fn carries(mission: Mission, plan: [Size], offers: [Size], limit: Kg?) 
   runs_all(mission, plan, offers) and weights.is_within(mission, plan, limit)
 }
 
-// Whatever `way` takes from this source, `plan` takes too.
+// Whatever `way` takes from this source, `plan` takes too, and as many boxes of it.
 pub spec fn adds_no_more(mission: Mission, way: [Size], plan: [Size], source: Source) -> Bool {
   every id in way {
-    if id < mission.items.size and mission.items[id].source == source { plan.has(id) }
+    if id < mission.items.size and mission.items[id].source == source {
+      plan.has(id) and boxes_in(mission, way, id) <= boxes_in(mission, plan, id)
+    }
   }
 }
 
-// Nothing from the catalog can be dropped, whichever offers are taken within the limit, and then no
-// offer can be.
+// No item or box from the catalog can be dropped, whichever offers are taken within the limit, and
+// then no offer can be.
 pub spec fn is_lean(mission: Mission, plan: [Size], offers: [Size], limit: Kg?) -> Bool {
   every way: Plan {
     if carries(mission, way, offers, limit) and adds_no_more(mission, way, plan, :catalog) {

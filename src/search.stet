@@ -8,21 +8,34 @@ import ./loads
 import ../missions { Kg, Mission, Source }
 import ./plans { Plan, Setup, carries, has_all, makes_work, runs_all, works_within }
 import ./stock
+import ./tallies { Tally, boxes_in, count_boxes, keeps_to }
 import ./weights
 import ./wiring
 
-pub type Search { pub readonly mission: read Mission, pub readonly chains: Chains, stores: Stores }
+pub type Search {
+  pub readonly mission: read Mission,
+  pub readonly chains: Chains,
+  stores: Stores,
+  available: Tally,
+}
   claim @chains.describes(@mission.items) and @stores.describes(@mission)
+  claim every plan: Plan { keeps_to(@mission, plan, @available) }
 
 pub fn Search.new(mission: Mission) -> Search {
   claim identical(result.mission, mission)
 
-  Search { mission, chains: Chains(mission.items), stores: Stores(mission) }
+  Search {
+    mission,
+    chains: Chains(mission.items),
+    stores: Stores(mission),
+    available: tallies.available(mission),
+  }
 }
 
-// Returns a plan from which no addition can be dropped, or none if the offers can't all work within
-// the limit.
+// Returns a plan from which no addition or box can be dropped, or none if the offers can't all work
+// within the limit.
 pub fn Search.leanest_plan(self, offers: [Size], limit: Kg? = none) -> Setup? {
+  require offers.all(id => @mission.items[id].available is none)
   claim if result is none {
     every plan: Plan { not carries(@mission, plan, offers, limit) }
   }
@@ -68,28 +81,26 @@ fn Search.first_plan(self, all: [Size], offers: [Size], limit: Kg?) -> Setup? {
 
   prove every way: Plan {
     if carries(@mission, way, offers, limit) {
-      @fits_within(plans.trimmed(way, all), offers, limit, all)
+      @fits_within(plans.trimmed(way, all), offers, limit, all, @available)
     }
   } by {
     plans.trimmed_plan_works(@mission, way, offers, all)
   }
 
-  @find_plan_within(all, offers, limit)
+  @find_plan_within(all, @available, offers, limit)
 }
 
 // The preferred plan is kept if the weight allows.
-fn Search.find_plan_within(self, pool: [Size], offers: [Size], limit: Kg?) -> Setup? {
+fn Search.find_plan_within(self, pool: [Size], quota: Tally, offers: [Size], limit: Kg?) -> Setup? {
   claim if result is none {
-    every plan: Plan { not @fits_within(plan, offers, limit, pool) }
+    every plan: Plan { not @fits_within(plan, offers, limit, pool, quota) }
   }
 
-  claim if result is some(setup) {
-    has_all(setup.plan, offers) and every id in setup.plan { pool.has(id) }
-  }
+  claim if result is some(setup) { @is_drawn_from(setup.plan, offers, pool, quota) }
 
-  preferred = try @find_plan(pool, offers)
+  preferred = try @find_plan(pool, quota, offers)
   if limit is some(most) and not weights.fits(@mission, preferred.plan, most) {
-    @find_light_plan(pool, offers, most)
+    @find_light_plan(pool, quota, offers, most)
   } else {
     preferred
   }
@@ -106,30 +117,77 @@ fn Search.thin_out(
 ) {
   proved require has_all(setup.plan, offers) and every id in setup.plan { pool.has(id) }
   claim has_all(setup.plan, offers) and @is_thinned(source, old pool, pool, setup.plan)
+  claim @has_no_more_boxes(setup.plan, old setup.plan)
   claim every id in pool { setup.plan.has(id) or not @is_from(source, id) }
   claim every id in setup.plan {
-    offers.has(id) or not @is_from(source, id) or @is_essential(pool, offers, limit, id)
+    offers.has(id) or not @is_from(source, id) or @is_essential(pool, setup.plan, offers, limit, id)
   }
 
-  additions = setup.plan.filter(id => not offers.has(id) and @mission.items[id].source == source)
+  additions = Set.of(setup.plan)
+    .keys()
+    .filter(id => not offers.has(id) and @mission.items[id].source == source)
   pool = @without_unused(source, pool, setup.plan)
   for at, addition in additions {
     invariant has_all(setup.plan, offers) and @is_thinned(source, old pool, pool, setup.plan)
+    invariant @has_no_more_boxes(setup.plan, old setup.plan)
     invariant every id in pool { setup.plan.has(id) or not @is_from(source, id) }
     invariant every id in setup.plan {
       offers.has(id)
         or not @is_from(source, id)
         or additions[at..].has(id)
-        or @is_essential(pool, offers, limit, id)
+        or @is_essential(pool, setup.plan, offers, limit, id)
     }
 
-    setup = @plan_without(addition, pool, offers, limit) else continue
     spec wider = pool
+    spec before = setup.plan
+    setup = @plan_without(addition, pool, tallies.of_plan(@mission, setup.plan), offers, limit)
+      else @with_fewest_boxes(addition, setup, pool, offers, limit)
     pool = @without_unused(source, pool, setup.plan)
     prove every id in setup.plan {
-      if @is_essential(wider, offers, limit, id) { @is_essential(pool, offers, limit, id) }
+      if @is_essential(wider, before, offers, limit, id) {
+        @is_essential(pool, setup.plan, offers, limit, id)
+      }
     }
   }
+}
+
+// The plan can't do without this item. If it has several boxes of it, this spares all that it can,
+// and takes no more of any other lot. One fewer is tried first, since that usually fails.
+fn Search.with_fewest_boxes(
+  self,
+  lot: Size,
+  setup: Setup,
+  pool: [Size],
+  offers: [Size],
+  limit: Kg?,
+) -> Setup {
+  proved require has_all(setup.plan, offers) and has_all(pool, setup.plan)
+  proved require @needs_boxes(pool, setup.plan, offers, limit, lot, 1)
+  claim has_all(result.plan, offers) and has_all(pool, result.plan)
+  claim @has_no_more_boxes(result.plan, setup.plan)
+    and @is_essential(pool, result.plan, offers, limit, lot)
+
+  var best = copy setup, needed = 1
+  var most = count_boxes(@mission, best.plan, lot) - 1
+  while needed <= most {
+    invariant has_all(best.plan, offers) and has_all(pool, best.plan)
+    invariant @has_no_more_boxes(best.plan, setup.plan)
+      and @needs_boxes(pool, best.plan, offers, limit, lot, needed)
+    invariant most < boxes_in(@mission, best.plan, lot)
+    invariant needed <= most or needed >= boxes_in(@mission, best.plan, lot)
+
+    var quota = tallies.of_plan(@mission, best.plan)
+    quota[lot] = most
+    if @find_plan_within(pool, quota, offers, limit) is some(leaner) {
+      best = leaner
+    } else {
+      needed = most + 1
+    }
+
+    most = (needed + count_boxes(@mission, best.plan, lot) - 1) / 2
+  }
+
+  best
 }
 
 fn Search.without_unused(self, source: Source, pool: [Size], plan: [Size]) -> List<Size> {
@@ -140,13 +198,25 @@ fn Search.without_unused(self, source: Source, pool: [Size], plan: [Size]) -> Li
   pool.filter(id => @mission.items[id].source != source or plan.has(id))
 }
 
-fn Search.plan_without(self, left_out: Size, pool: [Size], offers: [Size], limit: Kg?) -> Setup? {
-  claim if result is none { @is_essential(pool, offers, limit, left_out) }
-  claim if result is some(setup) {
-    has_all(setup.plan, offers) and every id in setup.plan { pool.has(id) and id != left_out }
+fn Search.plan_without(
+  self,
+  left_out: Size,
+  pool: [Size],
+  quota: Tally,
+  offers: [Size],
+  limit: Kg?,
+) -> Setup? {
+  claim if result is none {
+    every way: Plan {
+      if @fits_within(way, offers, limit, pool, quota) { way.has(left_out) }
+    }
   }
 
-  @find_plan_within(pool.filter(id => id != left_out), offers, limit)
+  claim if result is some(setup) {
+    @is_drawn_from(setup.plan, offers, pool, quota) and not setup.plan.has(left_out)
+  }
+
+  @find_plan_within(pool.filter(id => id != left_out), quota, offers, limit)
 }
 
 // The other offers that every plan for this one has. `plan` is any one of those plans.
@@ -181,7 +251,7 @@ fn Search.works_without(self, left_out: Size, pool: [Size], offer: Size) -> Bool
     plans.trimmed_plan_works(@mission, way, [offer], pool)
   }
 
-  setup = @plan_without(left_out, pool, [offer], none) else return false
+  setup = @plan_without(left_out, pool, @available, [offer], none) else return false
   if not @is_sound(setup, offer) { panic("the search only proposes sound plans") }
   true
 }
@@ -210,21 +280,20 @@ fn Search.candidates(self, offers: [Size]) -> List<Size> {
 // The plans that draw only on `pool`, and have every item in `paid`. `budget` is what's left.
 data Branch { pool: List<Size>, paid: List<Size>, budget: Budget }
 
-// Returns a plan that lists only items in the pool, or none if there isn't one.
-fn Search.find_plan(self, pool: [Size], offers: [Size]) -> Setup? {
+// Returns a plan that lists only items in the pool, and no more boxes than the quota, or none if
+// there isn't one.
+fn Search.find_plan(self, pool: [Size], quota: Tally, offers: [Size]) -> Setup? {
   claim if result is none {
-    every plan: Plan { not works_within(@mission, plan, offers, pool) }
+    every plan: Plan { not @works_from(plan, offers, pool, quota) }
   }
 
-  claim if result is some(setup) {
-    has_all(setup.plan, offers) and every id in setup.plan { pool.has(id) }
-  }
+  claim if result is some(setup) { @is_drawn_from(setup.plan, offers, pool, quota) }
 
-  budget = Budget(@stores, pool)
+  budget = Budget(@stores, pool, quota)
   prove every plan: Plan {
-    if works_within(@mission, plan, offers, pool) { budget.covers(@stores, plan, []) }
+    if @works_from(plan, offers, pool, quota) { budget.covers(@stores, plan, []) }
   } by {
-    budgets.new_budget_covers(@stores, @mission, budget, pool, plan)
+    budgets.new_budget_covers(@stores, @mission, budget, pool, quota, plan)
   }
 
   root = try @pay_for_all(Branch { pool: copy pool, paid: [], budget }, offers)
@@ -232,13 +301,13 @@ fn Search.find_plan(self, pool: [Size], offers: [Size]) -> Setup? {
   while branches.pop() is some(branch) {
     invariant are_within(branches, pool)
     invariant every plan: Plan {
-      if works_within(@mission, plan, offers, pool) { @any_holds(branches, plan, offers) }
+      if @works_from(plan, offers, pool, quota) { @any_holds(branches, plan, offers) }
     }
 
     match @explore(branch, budget, edit scarce, offers) {
       :chain(chain) => return Setup {
         ..chain,
-        plan: @stores.lots_to_add(chain.plan, pool) + chain.plan,
+        plan: @stores.lots_to_add(chain.plan, pool, quota) + chain.plan,
       }
       :smaller(smaller) => branches += smaller.reversed()
     }

@@ -1,6 +1,6 @@
 import random { Rng }
 import ../missions { Item, Kg }
-import ./samples { drawing, gear, giving, lot, mission_of, socket, using, weighing }
+import ./samples { boxed, drawing, gear, giving, lot, mission_of, socket, using, weighing }
 import ../screening
 import ../supplies { Name, Positive }
 
@@ -123,6 +123,36 @@ test "several offers share one plan, and count on a lot that's among them" {
   expect planner.leanest_plan([0, 1])?.plan == [2, 3, 4, 0, 1]
   expect planner.leanest_plan([0, 3])?.plan == [3, 4, 0]
   expect planner.leanest_plan([])?.plan == []
+}
+
+fn plan_for_first(items: [Item]) -> Plan? { Search(mission_of(items)).leanest_plan([0])?.plan }
+
+test "a plan has just enough boxes, if that many are available" {
+  units = each(1..=31)
+  plan = plan_for_first([
+    using(gear("Pump", :offer), units, "filter"),
+    boxed(lot("Box", :catalog, 5, "filter"), 6),
+  ])
+
+  expect plan == if units > 30 { none } else { some(List.filled(units.ceil_div(5), Size(1)) + [0]) }
+}
+
+test "small boxes are spared once a large one has to be added" {
+  small = each(0..=100)
+  expect plan_for_first([
+    using(gear("Pump", :offer), 500 + small, "filter"),
+    boxed(lot("Small box", :catalog, 1, "filter"), 100),
+    lot("Large box", :catalog, 500, "filter"),
+  ]) == List.filled(small, Size(1)) + [2, 0]
+}
+
+test "boxes are spared by adding an offer that uses less" {
+  expect plan_for_first([
+    gear("Tower", :offer, needs: "light"),
+    using(gear("Old lamp", :offer, "light"), 90, "cell"),
+    using(gear("New lamp", :offer, "light"), 21, "cell"),
+    boxed(lot("Cells", :catalog, 10, "cell"), 100),
+  ]) == [3, 3, 3, 2, 0]
 }
 
 // What's added to the first item, within this weight.

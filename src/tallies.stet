@@ -18,13 +18,17 @@ pub spec fn boxes_in(mission: Mission, plan: [Size], id: Int) -> Int {
 pub fn count_boxes(mission: Mission, plan: [Size], id: Size) -> Boxes {
   claim result == boxes_in(mission, plan, id)
 
-  available = mission.items[id].available else return 1
-  max(1, min(plan.count(each => each == id), available))
+  most = mission.items[id].available else return 1
+  max(1, min(plan.count(each => each == id), most))
+}
+
+pub spec fn is_tally_of(mission: Mission, plan: [Size], tally: Tally) -> Bool {
+  every id: Size { boxes_on(tally, id) == boxes_in(mission, plan, id) }
 }
 
 // Has just the lots of which the plan adds more than one box.
 pub fn of_plan(mission: Mission, plan: [Size]) -> Tally {
-  claim every id: Size { boxes_on(result, id) == boxes_in(mission, plan, id) }
+  claim is_tally_of(mission, plan, result)
 
   var tally = Tally()
   for id in plan {
@@ -34,6 +38,24 @@ pub fn of_plan(mission: Mission, plan: [Size]) -> Tally {
   }
 
   tally
+}
+
+pub fn available(mission: Mission) -> Tally {
+  claim every id: Size {
+    boxes_on(result, id) == (mission.items.get(id)?.available else 1)
+  }
+
+  var tally = Tally()
+  for id, item in mission.items {
+    if item.available is some(boxes) { tally[id] = boxes }
+  }
+
+  tally
+}
+
+// The plan has no more boxes of any lot than the quota does.
+pub spec fn keeps_to(mission: Mission, plan: [Size], quota: Tally) -> Bool {
+  every id: Size { boxes_in(mission, plan, id) <= boxes_on(quota, id) }
 }
 
 // Every box that's available, as a plan would list it.

@@ -22,6 +22,17 @@ pub spec fn extra_stock(mission: Mission, id: Int, consumable: Str) -> Int {
   }
 }
 
+// What the plan's boxes of this item bring.
+spec fn brought_by(mission: Mission, plan: [Size], id: Int, consumable: Str) -> Int {
+  claim result >= 0
+
+  if plan.has(id) {
+    extra_stock(mission, id, consumable) * tallies.boxes_in(mission, plan, id)
+  } else {
+    0
+  }
+}
+
 // They're the lots that could be added among the first `count` items, each listed once.
 spec fn are_lots_of(mission: Mission, consumable: Str, lots: [Addable], count: Int) -> Bool {
   lots.all_distinct(lot => lot.id)
@@ -76,16 +87,17 @@ pub spec fn Stores.price(self, id: Int, shelf: Size) -> Int {
   if 0 <= id < @costs.size { price_in(@costs[id], shelf) } else { 0 }
 }
 
-spec fn units_in(lots: [Addable], pool: [Size]) -> Int {
-  lots.sum(lot => if pool.has(lot.id) { lot.units } else { 0 })
+spec fn units_in(lots: [Addable], pool: [Size], quota: Tally) -> Int {
+  lots.sum(lot => if pool.has(lot.id) { lot.units * boxes_on(quota, lot.id) } else { 0 })
 }
 
-spec fn Stores.is_stock_in(self, pool: [Size], shelf: Size, units: Int) -> Bool {
-  shelf < @shelves.size and units == @shelves[shelf].spare + units_in(@shelves[shelf].lots, pool)
+spec fn Stores.is_stock_in(self, pool: [Size], quota: Tally, shelf: Size, units: Int) -> Bool {
+  shelf < @shelves.size
+    and units == @shelves[shelf].spare + units_in(@shelves[shelf].lots, pool, quota)
 }
 
-pub spec fn Budget.is_new(self, stores: Stores, pool: [Size]) -> Bool {
-  every shelf, units in @left { stores.is_stock_in(pool, shelf, units) }
+pub spec fn Budget.is_new(self, stores: Stores, pool: [Size], quota: Tally) -> Bool {
+  every shelf, units in @left { stores.is_stock_in(pool, quota, shelf, units) }
 }
 
 pub spec fn Budget.is_after(self, before: Budget, stores: Stores, ids: [Size]) -> Bool {
@@ -131,27 +143,45 @@ pub proof fn prices_are_positive(stores: Stores, mission: Mission) {
 }
 
 // The lots that a plan adds, among the first `count` items, are on the shelf and in the pool.
-proof fn lots_are_shelved(mission: Mission, shelf: Shelf, plan: [Size], pool: [Size], count: Size) {
+proof fn lots_are_shelved(
+  mission: Mission,
+  shelf: Shelf,
+  plan: [Size],
+  pool: [Size],
+  quota: Tally,
+  count: Size,
+) {
   require are_lots_of(mission, shelf.consumable, shelf.lots, mission.items.size),
     count <= mission.items.size
-  require every id in plan { pool.has(id) }
-  claim range_list(0, count)
-      .sum(id => if plan.has(id) { extra_stock(mission, id, shelf.consumable) } else { 0 })
-    <= shelf.lots.sum(lot => if pool.has(lot.id) and lot.id < count { lot.units } else { 0 })
+  require every id in plan { pool.has(id) }, tallies.keeps_to(mission, plan, quota)
+  claim range_list(0, count).sum(id => brought_by(mission, plan, id, shelf.consumable))
+    <= shelf.lots.sum(lot => if pool.has(lot.id) and lot.id < count {
+      lot.units * boxes_on(quota, lot.id)
+    } else {
+      0
+    })
 
   if count > 0 {
     last = count - 1
-    lots_are_shelved(mission, shelf, plan, pool, last)
+    lots_are_shelved(mission, shelf, plan, pool, quota, last)
   }
 }
 
-proof fn shelf_covers_plan(stores: Stores, mission: Mission, pool: [Size], plan: [Size], at: Size) {
+proof fn shelf_covers_plan(
+  stores: Stores,
+  mission: Mission,
+  pool: [Size],
+  quota: Tally,
+  plan: [Size],
+  at: Size,
+) {
   require stores.describes(mission),
     plans.is_stocked(mission, plan),
     every id in plan { pool.has(id) }
+  require tallies.keeps_to(mission, plan, quota)
   require at < stores.shelves.size, stores.draws_on(plan, at)
   claim stores.owed(plan, [], at)
-    <= stores.shelves[at].spare + units_in(stores.shelves[at].lots, pool)
+    <= stores.shelves[at].spare + units_in(stores.shelves[at].lots, pool, quota)
 
   shelf = stores.shelves[at]
   ids = range_list(0, mission.items.size)
@@ -166,7 +196,7 @@ proof fn shelf_covers_plan(stores: Stores, mission: Mission, pool: [Size], plan:
   prove stores.owed(plan, [], at)
     == ids.sum(id => if plan.has(id) { extra_use(mission, id, shelf.consumable) } else { 0 })
   totals_split(mission, plan, shelf.consumable)
-  lots_are_shelved(mission, shelf, plan, pool, mission.items.size)
+  lots_are_shelved(mission, shelf, plan, pool, quota, mission.items.size)
 }
 
 proof fn totals_split(mission: Mission, plan: [Size], consumable: Str) {
@@ -176,25 +206,27 @@ proof fn totals_split(mission: Mission, plan: [Size], consumable: Str) {
       + ids.sum(id => if plan.has(id) { extra_use(mission, id, consumable) } else { 0 })
   claim stock.total_in_date(mission, plan, consumable)
     == stock.total_in_date(mission, [], consumable)
-      + ids.sum(id => if plan.has(id) { extra_stock(mission, id, consumable) } else { 0 })
+      + ids.sum(id => brought_by(mission, plan, id, consumable))
 }
 
-// A pool's budget covers every plan from that pool that has enough stock.
+// A pool's budget covers every plan from that pool that has enough stock within the quota.
 pub proof fn new_budget_covers(
   stores: Stores,
   mission: Mission,
   budget: Budget,
   pool: [Size],
+  quota: Tally,
   plan: [Size],
 ) {
-  require stores.describes(mission), budget.is_new(stores, pool)
+  require stores.describes(mission), budget.is_new(stores, pool, quota)
+  require tallies.keeps_to(mission, plan, quota)
   require plans.is_stocked(mission, plan), every id in plan { pool.has(id) }
   claim budget.covers(stores, plan, [])
 
   prove every shelf, left in budget.left {
     if stores.draws_on(plan, shelf) { stores.owed(plan, [], shelf) <= left }
   } by {
-    shelf_covers_plan(stores, mission, pool, plan, shelf)
+    shelf_covers_plan(stores, mission, pool, quota, plan, shelf)
   }
 }
 
@@ -332,30 +364,36 @@ proof fn debt_is_at_most_prices(stores: Stores, mission: Mission, plan: [Size], 
 }
 
 spec fn stock_among(mission: Mission, consumable: Str, plan: [Size], lots: [Addable]) -> Int {
-  range_list(0, mission.items.size).sum(id => if plan.has(id) and any lot in lots { lot.id == id } {
-    extra_stock(mission, id, consumable)
+  range_list(0, mission.items.size).sum(id => if any lot in lots { lot.id == id } {
+    brought_by(mission, plan, id, consumable)
   } else {
     0
   })
 }
 
-proof fn lots_count_once(mission: Mission, consumable: Str, plan: [Size], lots: [Addable]) {
-  require are_lots_of(mission, consumable, lots, 0)
-  claim units_in(lots, plan) == stock_among(mission, consumable, plan, lots)
+proof fn lots_count_once(
+  mission: Mission,
+  consumable: Str,
+  plan: [Size],
+  quota: Tally,
+  lots: [Addable],
+) {
+  require are_lots_of(mission, consumable, lots, 0), tallies.is_tally_of(mission, plan, quota)
+  claim units_in(lots, plan, quota) == stock_among(mission, consumable, plan, lots)
 
   if lots.last() is some(last) {
     others = lots[..lots.size - 1]
-    lots_count_once(mission, consumable, plan, others)
+    lots_count_once(mission, consumable, plan, quota, others)
     sum_differs_at(
       range_list(0, mission.items.size),
       last.id,
-      id => if plan.has(id) and any lot in lots { lot.id == id } {
-        extra_stock(mission, id, consumable)
+      id => if any lot in lots { lot.id == id } {
+        brought_by(mission, plan, id, consumable)
       } else {
         0
       },
-      id => if plan.has(id) and any lot in others { lot.id == id } {
-        extra_stock(mission, id, consumable)
+      id => if any lot in others { lot.id == id } {
+        brought_by(mission, plan, id, consumable)
       } else {
         0
       },
@@ -368,10 +406,12 @@ proof fn afforded_shelf_is_enough(
   mission: Mission,
   budget: Budget,
   plan: [Size],
+  quota: Tally,
   at: Size,
 ) {
   require stores.describes(mission), plans.is_in_mission(mission, plan)
-  require budget.is_new(stores, plan), budget.is_enough_for(stores, plan)
+  require tallies.is_tally_of(mission, plan, quota)
+  require budget.is_new(stores, plan, quota), budget.is_enough_for(stores, plan)
   require at < stores.shelves.size, stores.draws_on(plan, at)
 
   spec consumable = stores.shelves[at].consumable
@@ -388,15 +428,22 @@ proof fn afforded_shelf_is_enough(
   prove stores.owed(plan, [], at)
     == ids.sum(id => if plan.has(id) { extra_use(mission, id, consumable) } else { 0 })
   debt_is_at_most_prices(stores, mission, plan, at)
-  lots_count_once(mission, consumable, plan, stores.shelves[at].lots)
+  lots_count_once(mission, consumable, plan, quota, stores.shelves[at].lots)
   prove stock_among(mission, consumable, plan, stores.shelves[at].lots)
-    <= ids.sum(id => if plan.has(id) { extra_stock(mission, id, consumable) } else { 0 })
+    <= ids.sum(id => brought_by(mission, plan, id, consumable))
   totals_split(mission, plan, consumable)
 }
 
-proof fn afforded_plan_is_stocked(stores: Stores, mission: Mission, budget: Budget, plan: [Size]) {
+proof fn afforded_plan_is_stocked(
+  stores: Stores,
+  mission: Mission,
+  budget: Budget,
+  plan: [Size],
+  quota: Tally,
+) {
   require stores.describes(mission), plans.is_in_mission(mission, plan)
-  require budget.is_new(stores, plan), budget.is_enough_for(stores, plan)
+  require tallies.is_tally_of(mission, plan, quota)
+  require budget.is_new(stores, plan, quota), budget.is_enough_for(stores, plan)
   require every id in plan { not stock.has_expired(mission.items[id], mission.trip) }
   claim plans.is_stocked(mission, plan)
 
@@ -406,6 +453,6 @@ proof fn afforded_plan_is_stocked(stores: Stores, mission: Mission, budget: Budg
         <= stock.total_in_date(mission, plan, shelf.consumable)
     }
   } by {
-    afforded_shelf_is_enough(stores, mission, budget, plan, at)
+    afforded_shelf_is_enough(stores, mission, budget, plan, quota, at)
   }
 }

@@ -3,7 +3,7 @@
 part of search
 
 spec fn Search.is_in(self, cargo: Cargo, plan: [Size], offers: [Size], limit: Kg) -> Bool {
-  @fits_within(plan, offers, limit, cargo.pool) and has_all(plan, cargo.aboard)
+  @fits_within(plan, offers, limit, cargo.pool, cargo.quota) and has_all(plan, cargo.aboard)
 }
 
 spec fn Search.are_kgs(self, kgs: Map<Size, i128>, pool: [Size], aboard: [Size]) -> Bool {

@@ -259,15 +259,75 @@ spec fn Search.is_from(self, source: Source, id: Size) -> Bool {
   id < @mission.items.size and @mission.items[id].source == source
 }
 
-spec fn Search.fits_within(self, plan: [Size], offers: [Size], limit: Kg?, pool: [Size]) -> Bool {
-  works_within(@mission, plan, offers, pool) and weights.is_within(@mission, plan, limit)
+spec fn Search.is_drawn_from(
+  self,
+  plan: [Size],
+  offers: [Size],
+  pool: [Size],
+  quota: Tally,
+) -> Bool {
+  has_all(plan, offers) and has_all(pool, plan) and keeps_to(@mission, plan, quota)
 }
 
-// Every plan from the pool that's within the limit has this item.
-spec fn Search.is_essential(self, pool: [Size], offers: [Size], limit: Kg?, id: Size) -> Bool {
+spec fn Search.works_from(self, plan: [Size], offers: [Size], pool: [Size], quota: Tally) -> Bool {
+  works_within(@mission, plan, offers, pool) and keeps_to(@mission, plan, quota)
+}
+
+spec fn Search.fits_within(
+  self,
+  plan: [Size],
+  offers: [Size],
+  limit: Kg?,
+  pool: [Size],
+  quota: Tally,
+) -> Bool {
+  @works_from(plan, offers, pool, quota) and weights.is_within(@mission, plan, limit)
+}
+
+spec fn Search.has_no_more_boxes(self, way: [Size], plan: [Size]) -> Bool {
+  every id: Size { boxes_in(@mission, way, id) <= boxes_in(@mission, plan, id) }
+}
+
+// A way from the pool that's within the limit, and has no more boxes than the plan.
+spec fn Search.is_rival(
+  self,
+  way: [Size],
+  pool: [Size],
+  plan: [Size],
+  offers: [Size],
+  limit: Kg?,
+) -> Bool {
+  works_within(@mission, way, offers, pool)
+    and weights.is_within(@mission, way, limit)
+    and @has_no_more_boxes(way, plan)
+}
+
+// Every rival has this item, and at least this many boxes of it.
+spec fn Search.needs_boxes(
+  self,
+  pool: [Size],
+  plan: [Size],
+  offers: [Size],
+  limit: Kg?,
+  id: Size,
+  boxes: Int,
+) -> Bool {
   every way: Plan {
-    if @fits_within(way, offers, limit, pool) { way.has(id) }
+    if @is_rival(way, pool, plan, offers, limit) {
+      way.has(id) and boxes_in(@mission, way, id) >= boxes
+    }
   }
+}
+
+spec fn Search.is_essential(
+  self,
+  pool: [Size],
+  plan: [Size],
+  offers: [Size],
+  limit: Kg?,
+  id: Size,
+) -> Bool {
+  @needs_boxes(pool, plan, offers, limit, id, boxes_in(@mission, plan, id))
 }
 
 // The pool still has the plan, and has lost only items from this source.
@@ -297,19 +357,24 @@ proof fn thinned_plan_is_lean(
   spec mission = planner.mission
 
   require plans.is_self_contained(mission, all), has_all(plan, offers)
+  require every id in offers {
+    id < mission.items.size and mission.items[id].available is none
+  }
+
+  require planner.has_no_more_boxes(plan, first)
   require planner.is_thinned(:catalog, all, wider, first),
     planner.is_thinned(:offer, wider, pool, plan)
   require every id in wider { first.has(id) or not planner.is_from(:catalog, id) }
   require every id in first {
     offers.has(id)
       or not planner.is_from(:catalog, id)
-      or planner.is_essential(wider, offers, limit, id)
+      or planner.is_essential(wider, first, offers, limit, id)
   }
 
   require every id in plan {
     offers.has(id)
       or not planner.is_from(:offer, id)
-      or planner.is_essential(pool, offers, limit, id)
+      or planner.is_essential(pool, plan, offers, limit, id)
   }
 
   claim plans.is_lean(mission, plan, offers, limit)
@@ -321,7 +386,7 @@ proof fn thinned_plan_is_lean(
   } by {
     // A rival plan may have unrelated items, so it's trimmed to the candidates first.
     plans.trimmed_plan_works(mission, way, offers, all)
-    prove planner.fits_within(plans.trimmed(way, all), offers, limit, wider)
+    prove planner.is_rival(plans.trimmed(way, all), wider, first, offers, limit)
   }
 
   prove every way: Plan {
@@ -332,6 +397,6 @@ proof fn thinned_plan_is_lean(
     }
   } by {
     plans.trimmed_plan_works(mission, way, offers, all)
-    prove planner.fits_within(plans.trimmed(way, all), offers, limit, pool)
+    prove planner.is_rival(plans.trimmed(way, all), pool, plan, offers, limit)
   }
 }
