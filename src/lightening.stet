@@ -147,7 +147,7 @@ fn Search.estimate_with_lots(
     }
 
     spec before = prices
-    pick = try weights.lightest_lots(@mission, cargo.aboard, consumable, prices)
+    pick = try weights.lightest_lots(@mission, cargo.aboard, consumable, prices, cargo.quota)
     for id in 0..@mission.items.size {
       if prices.has(id) and weights.units_added(@mission, cargo.aboard, consumable, id) > 0 {
         prices[id] = 0
@@ -186,8 +186,8 @@ fn Search.with_lightest_lots(self, setup: Setup, cargo: Cargo, offers: [Size]) -
   chain = setup.plan.filter(id => offers.has(id) or not @is_lot(id))
   kgs = @kgs(cargo.pool, chain)
   lots = @mission.consumables_used(chain).flat_map(consumable => {
-    pick =
-      weights.lightest_lots(@mission, chain, consumable, kgs) else panic("the plan has enough lots")
+    pick = weights.lightest_lots(@mission, chain, consumable, kgs, cargo.quota)
+      else panic("the plan has enough lots")
     pick.lots
   })
 

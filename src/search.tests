@@ -199,3 +199,14 @@ test "one large transformer is added if it's lighter than the two small ones tha
   expect additions(items, 8) == [1, 2] and additions(items, 7) == [3]
   expect additions(items, 6) is none
 }
+
+test "boxes come from a later lot, or from several, if that's what the weight allows" {
+  items = [
+    using(gear("Pump", :offer), 70, "filter"),
+    boxed(weighing(lot("Crate", :catalog, 30, "filter"), 5), 100),
+    boxed(weighing(lot("Pack", :catalog, 10, "filter"), 2), 100),
+  ]
+
+  expect additions(items, 15) == [1, 1, 1] and additions(items, 12) == [1, 1, 2]
+  expect additions(items, 11) is none
+}

@@ -5,7 +5,7 @@ part proofs/weights
 import ../missions { Item, Kg, Mission }
 import ./plans { Plan }
 import ./stock
-import ./tallies { boxes_in, count_boxes }
+import ./tallies { Tally, boxes_in, boxes_on, count_boxes, keeps_to }
 
 // What's on site or in the shipment adds nothing. Nor does an item that gives no weight, which a
 // mission only allows if there's no limit.
@@ -56,17 +56,19 @@ pub fn fits(mission: Mission, plan: [Size], limit: Kg?) -> Bool {
   weigh(mission, plan) <= most
 }
 
-// Some lots of one consumable, and their totals.
+// Some boxes of one consumable, listed as a plan would, and their totals.
 pub data Pick { lots: List<Size> = [], units: i128 = 0, kg: i128 = 0 }
 
-// The lightest lots that make up what `given` lacks of a consumable, or none if no lots would.
-// `kgs` has the weight of each item that may be added.
+// The lightest boxes that make up what `given` lacks of a consumable, or none if none would. `kgs`
+// has the weight of each item that may be added, and `quota` how many boxes of it.
 pub fn lightest_lots(
   mission: Mission,
   given: [Size],
   consumable: Str,
   kgs: Map<Size, i128>,
+  quota: Tally,
 ) -> Pick? {
+  require given.all(id => mission.items[id].available is none)
   claim if result is some(pick) {
     every id in pick.lots { kgs.has(id) }
   }
@@ -74,6 +76,7 @@ pub fn lightest_lots(
   claim every plan: Plan {
     if plans.has_all(plan, given)
         and (every id in plan { kgs.has(id) })
+        and keeps_to(mission, plan, quota)
         and stock.total_wanted(mission, plan, consumable)
           <= stock.total_in_date(mission, plan, consumable) {
       result is some(pick)
@@ -88,7 +91,7 @@ pub fn lightest_lots(
     }
 
     invariant every plan: Plan {
-      if every each in plan { kgs.has(each) } {
+      if (every each in plan { kgs.has(each) }) and keeps_to(mission, plan, quota) {
         can_match(picks, mission, given, consumable, kgs, plan, id)
       }
     }
@@ -96,13 +99,15 @@ pub fn lightest_lots(
     units = units_added(mission, given, consumable, id)
     if units == 0 { continue }
     kg = kgs.get(id) else continue
-    more = picks.map(pick => Pick {
-      lots: pick.lots + [id],
-      units: pick.units + units,
-      kg: pick.kg + kg,
-    })
+    for _ in 0..boxes_on(quota, id) {
+      more = picks.map(pick => Pick {
+        lots: pick.lots + [id],
+        units: pick.units + units,
+        kg: pick.kg + kg,
+      })
 
-    picks = worthwhile(picks + more)
+      picks = worthwhile(picks + more)
+    }
   }
 
   count = stock.balance(mission, given, consumable)
@@ -119,7 +124,7 @@ pub fn lightest_lots(
   picks.filter(pick => count.in_date + pick.units >= count.wanted).min_by(pick => pick.kg)
 }
 
-// How much more of the consumable would be in date, if this item joined `given`.
+// How much more of the consumable would be in date, if one box of this item joined `given`.
 pub fn units_added(mission: Mission, given: [Size], consumable: Str, id: Size) -> Int {
   claim result == new_units(mission, given, consumable, id)
 

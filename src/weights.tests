@@ -1,4 +1,5 @@
 import random
+import ../missions { Boxes }
 import ./samples { boxed, gear, lot, mission_of, using, weighing }
 import ../supplies { Name }
 
@@ -41,8 +42,38 @@ test "the lightest lots are as light as any set of them that's enough" {
       .filled_by(64, set => ids.filter(id => (set & (1 << id)) != 0))
       .filter(set => not stock.balance(mission, set + [6], "pad").is_short())
 
-    pick = lightest_lots(mission, [6], "pad", Map.of(ids, id => (id, weigh(mission, [id]))))
+    pick =
+      lightest_lots(mission, [6], "pad", Map.of(ids, id => (id, weigh(mission, [id]))), Tally())
     expect pick?.kg == enough.map(set => weigh(mission, set)).min()
+    if pick is some(found) {
+      expect enough.has(found.lots) and weigh(mission, found.lots) == found.kg
+      stocked += 1
+    }
+  }
+
+  expect 100 < stocked < 280  // The draws reach both answers often.
+}
+
+test "the lightest boxes are as light as any count of each that's enough, and keep to the quota" {
+  var rng = random.new(1), stocked = 0
+  for _ in 0..300 {
+    lots = List.filled_by(3, id => {
+      box = lot(Name("Box {id}"), :catalog, rng.between(1, 9), "pad", rng.between(9, 19))
+      boxed(weighing(box, rng.below(6)), 9)
+    })
+
+    mission = mission_of(lots + [using(gear("Unit", :offer), rng.between(1, 100), "pad")])
+    ids = mission.ids_where(item => item.source == :catalog)
+    quota = Map.of(ids, id => (id, Boxes(rng.between(1, 9))))
+    var ways: List<List<Size>> = [[]]
+    for id in ids {
+      ways =
+        ways.flat_map(way => List.filled_by(quota[id] + 1, boxes => way + List.filled(boxes, id)))
+    }
+
+    enough = ways.filter(way => not stock.balance(mission, way + [3], "pad").is_short())
+    pick = lightest_lots(mission, [3], "pad", Map.of(ids, id => (id, weigh(mission, [id]))), quota)
+    expect pick?.kg == enough.map(way => weigh(mission, way)).min()
     if pick is some(found) {
       expect enough.has(found.lots) and weigh(mission, found.lots) == found.kg
       stocked += 1
