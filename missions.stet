@@ -130,9 +130,6 @@ pub fn Item.meets(self, need: Need) -> Bool {
   @provides.any(supply => supply.meets(need))
 }
 
-// There's one of everything but a catalog lot that says otherwise.
-pub fn Item.boxes_available(self) -> Boxes { @available else 1 }
-
 pub fn Item.gives_power(self) -> Bool { @provides.any(supply => supply is :power(_)) }
 
 pub fn Item.uses_up(self, consumable: Str) -> Bool {

@@ -106,10 +106,10 @@ test "with spare_kg, names the first offer or catalog item that gives no weight"
 
 const box: Str = `"lot": {"consumable": "pad", "units": 25, "expires": "2029-01-31"}`
 
-test "a catalog lot has from 1 to 100 boxes, and 1 if it doesn't say" {
-  (field, boxes) = each(("", 1), (`"available": 1, `, 1), (`"available": 100, `, 100))
-  mission = parse(with_items(`{"name": "Pads", "source": "catalog", ` + field + box + "}"))
-  expect mission.items[0].boxes_available() == boxes
+test "a catalog lot may have from 1 to 100 boxes" {
+  boxes = each(1, 100)
+  pads = `{"name": "Pads", "source": "catalog", "available": *, ` + box + "}"
+  expect parse(with_items(pads.replace("*", "{boxes}"))).items[0].available == boxes
 }
 
 // Ways to type "câble plat" that nobody could tell from it, or from each other, in a report.

@@ -9,6 +9,7 @@ import ./src/plans { Setup, carries, has_all }
 import ./src/reasons
 import ./src/search { Search }
 import ./src/stock
+import ./src/tallies { boxes_in, boxes_on }
 import ./src/weights
 
 // The parts of a PackingList that are declared in private modules. A Screening has the same ones.
@@ -19,6 +20,7 @@ pub type Unmet = reasons.Unmet
 pub type OutletLoad = reasons.OutletLoad
 pub type Shortage = stock.Shortage
 pub type Balance = stock.Balance
+pub type Tally = tallies.Tally
 
 // `declined` has the screening's reasons. `clashes` has the overloads, and then the shortages, of
 // one way of setting it up with those taken before it.
@@ -35,6 +37,7 @@ pub data PackingList {
   connections: List<Connection>,  // What meets each need in the plan.
   kg: Kg?,                        // What the load weighs, if the trip has a `spare_kg`.
   own_shortages: List<Shortage>,  // What the equipment in hand lacks, even with the load's lots.
+  boxes: Tally = Map(),           // The count for each addition that's more than one box.
 }
 
 pub spec fn taken_in(choices: [Choice]) -> [Size] {
@@ -77,9 +80,15 @@ spec fn is_in_load(list: PackingList, id: Int) -> Bool {
 }
 
 spec fn has_only_the_load(mission: Mission, list: PackingList, plan: [Size]) -> Bool {
-  every id in plan {
+  tallies.keeps_to(mission, plan, list.boxes) and every id in plan {
     is_in_load(list, id)
       or (id < mission.items.size and mission.items[id].source is :site | :shipment)
+  }
+}
+
+spec fn has_every_addition(mission: Mission, list: PackingList, plan: [Size]) -> Bool {
+  every id in list.additions {
+    plan.has(id) and boxes_in(mission, plan, id) == boxes_on(list.boxes, id)
   }
 }
 
@@ -96,8 +105,11 @@ spec fn lists_its_additions(mission: Mission, list: PackingList) -> Bool {
 
 // What the team would find on putting the listed items on the scales.
 spec fn kg_on_scales(mission: Mission, list: PackingList) -> Int {
-  range_list(0, mission.items.size)
-    .sum(id => if is_in_load(list, id) { mission.items[id].kg else 0 } else { 0 })
+  range_list(0, mission.items.size).sum(id => if is_in_load(list, id) {
+    (mission.items[id].kg else 0) * boxes_on(list.boxes, Size(id))
+  } else {
+    0
+  })
 }
 
 pub fn choose(mission: Mission) -> PackingList {
@@ -112,6 +124,10 @@ pub fn choose(mission: Mission) -> PackingList {
   claim carries(mission, result.plan, taken_in(result.choices), spare_kg)
   claim loads.is_plugged_in(mission, result.plan, result.connections)
   claim lists_its_additions(mission, result)
+
+  // The boxes to buy are those that the plan counts on, and the supplier has that many.
+  claim tallies.is_tally_of(mission, result.plan, result.boxes)
+    and tallies.is_available(mission, result.boxes)
 
   // It never weighs more than we can carry, and no item's weight is unknown.
   claim if spare_kg is some(most) {
@@ -129,11 +145,11 @@ pub fn choose(mission: Mission) -> PackingList {
     }
   }
 
-  // Nothing is added that the load would work without, and offers come before the catalog.
+  // No item or box is added that the load would work without, and offers come before the catalog.
   claim every way: Plan {
     if carries(mission, way, taken_in(result.choices), none)
         and has_only_the_load(mission, result, way) {
-      has_all(way, result.additions)
+      has_every_addition(mission, result, way)
     }
   }
 
@@ -157,7 +173,8 @@ pub fn choose(mission: Mission) -> PackingList {
     .filter(id => not plan.has(id))
   kg = if limit is none { none } else { some(Kg(weights.weigh(mission, plan))) }
   own_shortages = stock.shortages(mission, mission.ids_where(item => item.source.is_in_hand) + plan)
-  list = PackingList { choices, additions, not_needed, plan, connections, kg, own_shortages }
+  boxes = tallies.of_plan(mission, plan)
+  list = PackingList { choices, additions, not_needed, plan, connections, kg, own_shortages, boxes }
 
   prove lists_its_additions(mission, list)
   prove every id in taken {
@@ -175,7 +192,7 @@ pub fn choose(mission: Mission) -> PackingList {
 
   prove every way: Plan {
     if carries(mission, way, taken, none) and has_only_the_load(mission, list, way) {
-      has_all(way, list.additions)
+      has_every_addition(mission, list, way)
     }
   } by {
     lean_load_needs_all(mission, list, way)

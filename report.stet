@@ -7,6 +7,7 @@ import ./src/reasons { OutletLoad, Reason, Unmet }
 import ./screening { Connection, Finding, Screening }
 import ./src/stock { Balance, Shortage }
 import ./supplies { Need, Span }
+import ./src/tallies { Tally, boxes_on }
 
 // With `shows_trace`, it also says what meets each need of an offer that isn't declined.
 pub fn write(mission: Mission, outcome: Screening, shows_trace: Bool = false) -> Text {
@@ -31,7 +32,7 @@ pub fn write(mission: Mission, outcome: Screening, shows_trace: Bool = false) ->
 // With `shows_trace`, it also says what meets each need of the whole load.
 pub fn write_packing_list(mission: Mission, list: PackingList, shows_trace: Bool = false) -> Text {
   var lines = list.choices.flat_map(choice => choice_lines(mission, choice))
-  lines += section("Also take", list.additions.map(id => name_and_source(mission, id)))
+  lines += section("Also take", list.additions.map(id => addition_text(mission, id, list.boxes)))
   lines += section("Not needed", list.not_needed.map(id => "{mission.items[id].name}"))
   if shows_trace {
     lines += section("Set up", trace_lines(mission, list.plan, list.connections))
@@ -61,7 +62,7 @@ fn verdict_lines(mission: Mission, finding: Finding) -> List<Text> {
   match finding.verdict {
     :usable(_) => ["{name}: usable"]
     :usable_with(additions, _) => ["{name}: usable with additions"]
-      + indented(additions.map(id => "add {name_and_source(mission, id)}"))
+      + indented(additions.map(id => "add {addition_text(mission, id, finding.boxes)}"))
     :declined(causes) => ["{name}: declined"] + reason_lines(mission, causes)
   }
 }
@@ -149,6 +150,11 @@ fn need_text(need: Need) -> Text {
 
 fn span_text(span: Span) -> Text {
   if span.min == span.max { "{span.min}" } else { "{span.min}-{span.max}" }
+}
+
+fn addition_text(mission: Mission, id: Size, tally: Tally) -> Text {
+  boxes = boxes_on(tally, id)
+  name_and_source(mission, id) + if boxes > 1 { " x{boxes}" } else { "" }
 }
 
 fn name_and_source(mission: Mission, id: Size) -> Text {

@@ -6,6 +6,7 @@ import ./chains { Chains, Progress }
 import ../missions { Mission }
 import ./stock { Shortage }
 import ../supplies { Need, Watts }
+import ./tallies
 import ./wiring
 
 // A need that nothing working meets. `providers` would meet it, but have unmet needs of their own.
@@ -128,10 +129,9 @@ fn OutletLoad.has_room_for(self, watts: Nat) -> Bool {
   @wanted.add(watts).compare(Nat.from_u64(u64(@provided))) <= 0
 }
 
-// What this equipment would be short of, even with every lot there is.
+// What this equipment would be short of, even with every box of every lot.
 fn shortages(mission: Mission, equipment: [Size]) -> List<Reason> {
-  lots = mission.ids_where(item => item.lot is not none)
-  stock.shortages(mission, equipment + lots).map(shortage => :short(shortage))
+  stock.shortages(mission, equipment + tallies.every_box(mission)).map(shortage => :short(shortage))
 }
 
 // The offer's unmet needs, then those of the items that could have met them, and so on.

@@ -8,7 +8,7 @@ import ./loads
 import ../missions { Kg, Mission, Source }
 import ./plans { Plan, Setup, carries, has_all, makes_work, runs_all, works_within }
 import ./stock
-import ./tallies { Tally, boxes_in, count_boxes, keeps_to }
+import ./tallies { Tally, boxes_in, count_boxes, has_no_more_boxes, keeps_to }
 import ./weights
 import ./wiring
 
@@ -117,7 +117,7 @@ fn Search.thin_out(
 ) {
   proved require has_all(setup.plan, offers) and every id in setup.plan { pool.has(id) }
   claim has_all(setup.plan, offers) and @is_thinned(source, old pool, pool, setup.plan)
-  claim @has_no_more_boxes(setup.plan, old setup.plan)
+  claim has_no_more_boxes(@mission, setup.plan, old setup.plan)
   claim every id in pool { setup.plan.has(id) or not @is_from(source, id) }
   claim every id in setup.plan {
     offers.has(id) or not @is_from(source, id) or @is_essential(pool, setup.plan, offers, limit, id)
@@ -129,7 +129,7 @@ fn Search.thin_out(
   pool = @without_unused(source, pool, setup.plan)
   for at, addition in additions {
     invariant has_all(setup.plan, offers) and @is_thinned(source, old pool, pool, setup.plan)
-    invariant @has_no_more_boxes(setup.plan, old setup.plan)
+    invariant has_no_more_boxes(@mission, setup.plan, old setup.plan)
     invariant every id in pool { setup.plan.has(id) or not @is_from(source, id) }
     invariant every id in setup.plan {
       offers.has(id)
@@ -164,14 +164,14 @@ fn Search.with_fewest_boxes(
   proved require has_all(setup.plan, offers) and has_all(pool, setup.plan)
   proved require @needs_boxes(pool, setup.plan, offers, limit, lot, 1)
   claim has_all(result.plan, offers) and has_all(pool, result.plan)
-  claim @has_no_more_boxes(result.plan, setup.plan)
+  claim has_no_more_boxes(@mission, result.plan, setup.plan)
     and @is_essential(pool, result.plan, offers, limit, lot)
 
   var best = copy setup, needed = 1
   var most = count_boxes(@mission, best.plan, lot) - 1
   while needed <= most {
     invariant has_all(best.plan, offers) and has_all(pool, best.plan)
-    invariant @has_no_more_boxes(best.plan, setup.plan)
+    invariant has_no_more_boxes(@mission, best.plan, setup.plan)
       and @needs_boxes(pool, best.plan, offers, limit, lot, needed)
     invariant most < boxes_in(@mission, best.plan, lot)
     invariant needed <= most or needed >= boxes_in(@mission, best.plan, lot)

@@ -53,6 +53,14 @@ pub fn available(mission: Mission) -> Tally {
   tally
 }
 
+pub spec fn is_available(mission: Mission, tally: Tally) -> Bool {
+  every id, boxes in tally { boxes <= (mission.items.get(id)?.available else 1) }
+}
+
+pub spec fn has_no_more_boxes(mission: Mission, way: [Size], plan: [Size]) -> Bool {
+  every id: Size { boxes_in(mission, way, id) <= boxes_in(mission, plan, id) }
+}
+
 // The plan has no more boxes of any lot than the quota does.
 pub spec fn keeps_to(mission: Mission, plan: [Size], quota: Tally) -> Bool {
   every id: Size { boxes_in(mission, plan, id) <= boxes_on(quota, id) }
@@ -60,7 +68,16 @@ pub spec fn keeps_to(mission: Mission, plan: [Size], quota: Tally) -> Bool {
 
 // Every box that's available, as a plan would list it.
 pub fn every_box(mission: Mission) -> List<Size> {
-  mission
-    .ids_where(item => item.lot is not none)
-    .flat_map(id => List.filled(mission.items[id].boxes_available(), id))
+  spelled_out(mission.ids_where(item => item.lot is not none), available(mission))
+}
+
+// Lists each of the items once for each of its boxes.
+pub fn spelled_out(ids: [Size], tally: Tally) -> List<Size> {
+  claim every id: Size {
+    result.count(each => each == id) == if ids.has(id) { boxes_on(tally, id) } else { 0 }
+  }
+
+  var plan = List<Size>()
+  for id in Set.of(ids) { plan.grow_by(boxes_on(tally, id), id) }
+  plan
 }

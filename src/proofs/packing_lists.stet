@@ -20,10 +20,10 @@ proof fn lean_load_needs_all(mission: Mission, list: PackingList, way: Plan) {
   spec limit = mission.trip.spare_kg
 
   require carries(mission, list.plan, taken, limit), plans.is_lean(mission, list.plan, taken, limit)
-  require lists_its_additions(mission, list)
+  require lists_its_additions(mission, list), tallies.is_tally_of(mission, list.plan, list.boxes)
   require carries(mission, way, taken, none), has_only_the_load(mission, list, way)
 
-  claim has_all(way, list.additions)
+  claim has_every_addition(mission, list, way)
 
   // The rival is part of the plan, apart from what's in hand, and so it fits too.
   prove every id in way {

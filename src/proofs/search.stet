@@ -284,10 +284,6 @@ spec fn Search.fits_within(
   @works_from(plan, offers, pool, quota) and weights.is_within(@mission, plan, limit)
 }
 
-spec fn Search.has_no_more_boxes(self, way: [Size], plan: [Size]) -> Bool {
-  every id: Size { boxes_in(@mission, way, id) <= boxes_in(@mission, plan, id) }
-}
-
 // A way from the pool that's within the limit, and has no more boxes than the plan.
 spec fn Search.is_rival(
   self,
@@ -299,7 +295,7 @@ spec fn Search.is_rival(
 ) -> Bool {
   works_within(@mission, way, offers, pool)
     and weights.is_within(@mission, way, limit)
-    and @has_no_more_boxes(way, plan)
+    and has_no_more_boxes(@mission, way, plan)
 }
 
 // Every rival has this item, and at least this many boxes of it.
@@ -361,7 +357,7 @@ proof fn thinned_plan_is_lean(
     id < mission.items.size and mission.items[id].available is none
   }
 
-  require planner.has_no_more_boxes(plan, first)
+  require has_no_more_boxes(mission, plan, first)
   require planner.is_thinned(:catalog, all, wider, first),
     planner.is_thinned(:offer, wider, pool, plan)
   require every id in wider { first.has(id) or not planner.is_from(:catalog, id) }
