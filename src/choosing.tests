@@ -2,7 +2,7 @@
 // choosing among them are written from NOTES.md and README.md.
 import ./draws
 import ../missions { Item, Mission, Trip }
-import ./model as models { Model, has, set_from, set_of, set_where }
+import ./model as models { Model, has, set_added, set_from, set_of_boxes, set_where, unboxed }
 import ../packing_lists { Decision }
 import ../screening
 
@@ -27,7 +27,7 @@ fn word_for(decision: Decision) -> Text {
 
 // Returns the decisions that it came across.
 fn expect_agreement(mission: Mission) -> List<Text> {
-  items = mission.items
+  items = unboxed(mission)
   model = Model(mission)
   working = model.sets_where(set => model.all_work(set)).map(set => set & ~model.in_hand)
   fitting = working.filter(load => kg_of(load, items) <= (mission.trip.spare_kg else 1000))
@@ -52,10 +52,11 @@ fn expect_agreement(mission: Mission) -> List<Text> {
   list = packing_lists.choose(mission)
   expect list.choices.map(choice => (choice.offer, word_for(choice.decision))) == expected
 
-  added = set_of(list.additions)
+  added = set_added(mission, list.additions, list.boxes)
   load = taken | added
   expect list.additions.is_sorted() and (added & taken) == 0 and fitting.has(load)
-  expect model.all_work(set_of(list.plan)) and (set_of(list.plan) & ~model.in_hand) == load
+  planned = set_of_boxes(mission, list.plan)
+  expect model.all_work(planned) and (planned & ~model.in_hand) == load
   expect list.kg == mission.trip.spare_kg.map(_ => kg_of(load, items))
 
   catalog = set_from(items, [:catalog])

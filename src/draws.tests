@@ -1,9 +1,9 @@
 // Draws small missions at random, for the tests that compare the library with the model.
 import random { Rng }
 import time { Date }
-import ../missions { Item, Lot, Mission, Source, Trip, Usage }
+import ../missions { Boxes, Item, Lot, Mission, Source, Trip, Usage }
 import ./samples {
-  drawing, gear, giving, limited, lot, march, mission_of, socket, using, wanted, weighing,
+  boxed, drawing, gear, giving, limited, lot, march, mission_of, socket, using, wanted, weighing,
 }
 import ../supplies { GasNeed, GasOutlet, Name, Need, PowerNeed, PowerOutlet, Span, Supply, Watts }
 
@@ -279,15 +279,39 @@ fn powered_mission(edit rng: Rng) -> Mission {
   mission_of(items)
 }
 
+// Two offers and their accessories draw on a few small lots, which often have just too few boxes.
+// There are at most 11 items, even if each box counts as one.
+fn boxed_mission(edit rng: Rng) -> Mission {
+  var items = List.filled_by(2, id => {
+    device = gear("Device {id}", :offer, needs: pick(edit rng, ["", "a", "a"]))
+    using(device, rng.between(1, 6), consumables[rng.below(id + 1)])
+  })
+
+  for id in 0..2 {
+    accessory = gear("item {id}", pick(edit rng, Source.all), "a")
+    items.push(with_random_uses(edit rng, accessory, 45))
+  }
+
+  items.push(lot("Bag", pick(edit rng, [:shipment, :offer, :offer]), rng.between(1, 4), "fuel"))
+  for id, available in pick<List<Boxes>>(edit rng, [[3, 3], [4, 2], [1, 5], [2, 2, 2], [6]]) {
+    (consumable, expires) = (consumables[rng.below(id + 1) % 2], last_day - 1 + rng.below(9))
+    items.push(boxed(lot("lot {id}", :catalog, rng.between(1, 4), consumable, expires), available))
+  }
+
+  rng.shuffle(edit items)
+  mission_of(items)
+}
+
 pub table Kind | count: Int {
   plain        | 250
   tight        | 150
   varied       | 250
   varied_tight | 150
   powered      | 200
+  boxed        | 200
 }
 
-// There are 8,000 missions in all. They come in batches, so that tests can run side by side.
+// There are 9,600 missions in all. They come in batches, so that tests can run side by side.
 pub const batches = 8
 
 pub fn batch(kind: Kind, number: Int) -> List<Mission> {
@@ -298,6 +322,7 @@ pub fn batch(kind: Kind, number: Int) -> List<Mission> {
     :varied => varied_mission(edit rng)
     :varied_tight => varied_tight_mission(edit rng)
     :powered => powered_mission(edit rng)
+    :boxed => boxed_mission(edit rng)
   })
 }
 
@@ -339,10 +364,13 @@ fn with_random_wishes(edit rng: Rng, mission: Mission) -> Mission {
   if rng.chance(0.7) { limited(wished, rng.below(16)) } else { wished }
 }
 
-// A quarter of a batch of each kind, and some crowded missions: 3,200 in all the batches.
+// A quarter of a batch of each kind, some crowded missions, and a whole batch with boxes: 4,800 in
+// all the batches.
 pub fn packing_batch(number: Int) -> List<Mission> {
   var rng = random.new(number)
-  drawn = Kind.all.flat_map(kind => copy batch(kind, number)[..kind.count / 4])
+  drawn = Kind.all
+    .filter(kind => kind != :boxed)
+    .flat_map(kind => copy batch(kind, number)[..kind.count / 4])
   crowded = List.filled_by(400 - drawn.size, _ => crowded_mission(edit rng))
-  (drawn + crowded).map(mission => with_random_wishes(edit rng, mission))
+  (drawn + crowded + batch(:boxed, number)).map(mission => with_random_wishes(edit rng, mission))
 }

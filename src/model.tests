@@ -1,7 +1,7 @@
 // Compares the screening with a model that tries every set of items, and every way to plug it in.
 // The model is written from SPEC.md and NOTES.md, and calls nothing of the library's.
 import ./draws { Kind }
-import ../missions { Item, Mission, Source, Trip }
+import ../missions { Boxes, Item, Mission, Source, Trip }
 import ../screening { Finding }
 import ./stock { Balance, Shortage }
 import ../supplies { Need, Supply }
@@ -12,6 +12,38 @@ pub fn has(set: Int, id: Int) -> Bool { (set & (1 << id)) != 0 }
 pub fn set_of(ids: [Size]) -> Int {
   expect Set.of(ids).size == ids.size
   ids.sum(id => 1 << id)
+}
+
+// To the model, each box is an item of its own. A lot's first box keeps its position, and the rest
+// come after the mission's items. This gives the lot that each position stands for.
+fn originals(mission: Mission) -> List<Size> {
+  var ids = List.filled_by(mission.items.size, id => Size(id))
+  for id, item in mission.items { ids.grow_by((item.available else 1) - 1, id) }
+  ids
+}
+
+pub fn unboxed(mission: Mission) -> List<Item> {
+  originals(mission).map(id => Item { ..mission.items[id], available: none })
+}
+
+// A lot is listed once for each box. It fails the test if there aren't that many.
+pub fn set_of_boxes(mission: Mission, ids: [Size]) -> Int {
+  var set = 0
+  for position, id in originals(mission) {
+    if originals(mission)[..position].count(each => each == id) < ids.count(each => each == id) {
+      set |= 1 << position
+    }
+  }
+
+  expect u64(set).count_ones() == ids.size
+  set
+}
+
+// Each addition is named once, and has a count only if it's several boxes.
+pub fn set_added(mission: Mission, additions: [Size], boxes: Map<Size, Boxes>) -> Int {
+  expect Set.of(additions).size == additions.size
+  expect boxes.all((id, count) => additions.has(id) and count > 1)
+  set_of_boxes(mission, additions.flat_map(id => List.filled(boxes.get(id) else 1, id)))
 }
 
 pub fn set_where(items: [Item], is_wanted: fn(Item) -> Bool) -> Int {
@@ -56,13 +88,13 @@ data Ledger { consumable: Text, wanted: List<Int>, in_date: List<Int>, expired: 
 
 fn Ledger.new(mission: Mission, consumable: Str) -> Ledger {
   days = mission.trip.start.through(mission.trip.end)
-  wanted = mission.items.map(item => {
+  wanted = unboxed(mission).map(item => {
     uses = item.uses.filter(usage => usage.consumable == consumable)
     uses.sum(usage => usage.units) + days.sum(_ => uses.sum(usage => usage.per_day))
   })
 
   var ledger = Ledger { consumable, wanted, in_date: [], expired: [] }
-  for item in mission.items {
+  for item in unboxed(mission) {
     units = if item.lot is some(box) and box.consumable == consumable { box.units } else { 0 }
     ledger.in_date.push(if is_out_of_date(item, mission.trip) { 0 } else { units })
     ledger.expired.push(if is_out_of_date(item, mission.trip) { units } else { 0 })
@@ -136,13 +168,14 @@ pub data Model {
 }
 
 pub fn Model.new(mission: Mission) -> Model {
-  consumables = Set.of(mission.items.flat_map(item => item.uses.map(usage => usage.consumable)))
+  items = unboxed(mission)
+  consumables = Set.of(items.flat_map(item => item.uses.map(usage => usage.consumable)))
   Model {
-    in_hand: set_from(mission.items, [:site, :shipment]),
-    out_of_date: set_where(mission.items, item => is_out_of_date(item, mission.trip)),
-    providers: mission.items.map(item => item.needs.map(need => providers_of(need, mission.items))),
+    in_hand: set_from(items, [:site, :shipment]),
+    out_of_date: set_where(items, item => is_out_of_date(item, mission.trip)),
+    providers: items.map(item => item.needs.map(need => providers_of(need, items))),
     ledgers: consumables.map(consumable => Ledger(mission, consumable)),
-    cords: cords_of(mission.items),
+    cords: cords_of(items),
   }
 }
 
@@ -248,7 +281,8 @@ pub fn Model.sets_where(self, is_wanted: fn(Int) -> Bool) -> List<Int> {
   List.filled_by(1 << @providers.size, set => set).filter(is_wanted)
 }
 
-fn expect_finding(finding: Finding, items: [Item], working_sets: [Int]) {
+fn expect_finding(finding: Finding, mission: Mission, working_sets: [Int]) {
+  items = unboxed(mission)
   offers = set_from(items, [:offer]) & ~(1 << finding.offer)
   catalog = set_from(items, [:catalog])
 
@@ -258,7 +292,8 @@ fn expect_finding(finding: Finding, items: [Item], working_sets: [Int]) {
     :declined(reasons) => expect ways.is_empty() and not reasons.is_empty()
     :usable(_) => expect ways.has(0)
     :usable_with(additions, _) => {
-      added = set_of(additions)
+      added = set_added(mission, additions, finding.boxes)
+      expect added == set_of_boxes(mission, finding.verdict.plan()) & (offers | catalog)
       expect added != 0 and ways.has(added)
       expect not ways.any(way => way != added and (way & added) == way)
       expect not ways.any(
@@ -280,9 +315,11 @@ fn expect_agreement(mission: Mission) {
   outcome = screening.screen(mission)
   var taken = 0
   for finding in outcome.findings {
-    expect_finding(finding, mission.items, working_sets)
+    expect_finding(finding, mission, working_sets)
     if finding.verdict is not :declined(_) { taken |= 1 << finding.offer }
-    if finding.verdict is :usable_with(additions, _) { taken |= set_of(additions) }
+    if finding.verdict is :usable_with(additions, _) {
+      taken |= set_added(mission, additions, finding.boxes)
+    }
   }
 
   expect counts_in(outcome.shortages) == model.shortages(taken)
@@ -336,6 +373,25 @@ test "the powered missions reach overloads, shared outlets, loaded adapters and 
   }
 
   expect seen.size == 4 and seen.all((_, count) => count >= 3)
+}
+
+test "the boxed missions reach some, all and too few of a lot's boxes, and boxes beside other lots" {
+  var seen = Map<Text, Int>()
+  for mission in draws.batch(:boxed, 0) {
+    for finding in screening.screen(mission).findings {
+      if finding.verdict is :declined([:short(_), ..]) { seen.increment("too few") }
+
+      lots = finding.verdict.plan().filter(id => mission.items[id].lot is not none)
+      for id, boxes in finding.boxes {
+        seen.increment(if mission.items[id].available == boxes { "all" } else { "some" })
+        for other in lots.filter(each => each != id) {
+          seen.increment(mission.items[other].source.name)
+        }
+      }
+    }
+  }
+
+  expect seen.size == 5 and seen.all((_, count) => count >= 10)
 }
 
 fn features_of(item: Item, trip: Trip) -> List<Text> {

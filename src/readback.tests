@@ -2,7 +2,7 @@
 import ./draws { Kind }
 import ../missions { Mission }
 import ./model as models {
-  Model, Outlet, Plug, drawn_by, fits, has, overloaded, providers_of, set_of,
+  Model, Outlet, Plug, drawn_by, fits, has, overloaded, providers_of, set_of_boxes,
 }
 import ../packing_lists { Choice }
 import ./reasons { Reason }
@@ -56,6 +56,15 @@ fn sourced_id_of(mission: Mission, text: Str) -> Size {
   id = id_of(mission, parts[0])
   expect parts[1] == mission.items[id].source.name
   id
+}
+
+// Reads "name (source)", which may end with a count of boxes.
+fn addition_of(mission: Mission, text: Str) -> (Size, Int) {
+  (name, count) = text.cut_text(") x")
+  digits = count else return (sourced_id_of(mission, text), 1)
+  boxes = digits.to_int() else panic("'{digits}' isn't a count")
+  expect boxes > 1
+  (sourced_id_of(mission, "{name})"), boxes)
 }
 
 fn span_words(span: Span) -> Text {
@@ -130,9 +139,10 @@ fn expect_verdict(mission: Mission, block: Block, finding: Finding) {
   expect id_of(mission, parts[0]) == finding.offer
   match finding.verdict {
     :usable(_) => expect parts[1] == "usable" and block.lines == []
-    :usable_with(additions, _) => {
+    :usable_with(additions, plan) => {
       expect parts[1] == "usable with additions"
-      expect block.lines.map(line => sourced_id_of(mission, blanks(line, "add *")[0])) == additions
+      expect block.lines.map(line => addition_of(mission, blanks(line, "add *")[0]))
+        == additions.map(id => (id, plan.count(each => each == id)))
     }
     :declined(causes) => {
       expect parts[1] == "declined" and block.lines.size == causes.size
@@ -183,7 +193,7 @@ fn expect_trace(mission: Mission, lines: [Text], plan: [Size], connections: [Con
   expect connections.size == at
   expect_true_loads(mission, connections)
 
-  expected = Model(mission).counts(set_of(plan)).map((consumable, count) => {
+  expected = Model(mission).counts(set_of_boxes(mission, plan)).map((consumable, count) => {
     "{consumable}: {count_words(mission, count.wanted, count.in_date, count.expired)}"
   })
 
@@ -281,11 +291,14 @@ fn expect_faithful_list(mission: Mission) {
     == blocks.filter(block => block.title != "Set up:")
 
   items = mission.items
-  lots = set_of(list.plan.filter(id => items[id].lot is not none))
+  lots = set_of_boxes(mission, list.plan.filter(id => items[id].lot is not none))
   var sections: List<Block> = [
     Block {
       title: "Also take:",
-      lines: list.additions.map(id => "{items[id].name} ({items[id].source.name})"),
+      lines: list.additions.map(id => {
+        boxes = list.plan.count(each => each == id)
+        "{items[id].name} ({items[id].source.name})" + if boxes == 1 { "" } else { " x{boxes}" }
+      }),
     },
     Block { title: "Not needed:", lines: list.not_needed.map(id => "{items[id].name}") },
     Block { title: "Set up:", lines: trace },

@@ -85,7 +85,7 @@ fn overloads_of(plugs: [Plug]) -> List<OutletLoad> {
 fn expect_shortages(mission: Mission, model: Model, offers: Int, causes: [Reason]) {
   short = causes.filter_map(cause => if cause is :short(shortage) { shortage } else { none })
   outlets = causes.filter_map(cause => if cause is :overload(overload) { overload } else { none })
-  lots = set_where(mission.items, item => item.lot is not none)
+  lots = set_where(models.unboxed(mission), item => item.lot is not none)
   found = counts_in(short)
   if (model.started(model.everything()) & offers) == offers {
     chains = model.sets_where(set => is_chain(model, set, offers))
