@@ -1,7 +1,7 @@
 // The search's view of consumables, which saves it from counting the whole mission at every try.
 part proofs/budgets
 
-import ../missions { Mission }
+import ../missions { Boxes, Mission }
 import ./plans
 import ./stock
 import ./tallies { Tally, boxes_on }
@@ -123,18 +123,18 @@ pub fn Stores.lots_for(self, equipment: [Size]) -> List<Size> {
 }
 
 // The boxes in the pool that make up what the spare stock and the chain's own lots don't cover.
-pub fn Stores.lots_to_add(self, chain: [Size], pool: [Size], quota: Tally) -> List<Size> {
-  claim every id in result { pool.has(id) }
+pub fn Stores.lots_to_add(self, chain: [Size], pool: [Size], quota: Tally) -> Tally {
+  claim every id, boxes in result { pool.has(id) and boxes <= boxes_on(quota, id) }
 
-  var added = List<Size>()
+  var added = Tally()
   for shelf in @shelves_used(chain) {
     lots = @shelves[shelf].lots
     brought = lots.sum(lot => if chain.has(lot.id) { i128(lot.units) } else { 0 })
     var missing = chain.sum(id => @cost(id, shelf)) - @shelves[shelf].spare - brought
     for lot in lots {
       if missing > 0 and pool.has(lot.id) and not chain.has(lot.id) {
-        boxes = Int(min((missing - 1) / lot.units + 1, boxes_on(quota, lot.id)))
-        added.grow_by(boxes, lot.id)
+        boxes = Boxes(min((missing - 1) / lot.units + 1, boxes_on(quota, lot.id)))
+        added[lot.id] = boxes
         missing -= i128(lot.units) * boxes
       }
     }

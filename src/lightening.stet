@@ -181,17 +181,18 @@ fn Search.kgs(self, pool: [Size], aboard: [Size]) -> Map<Size, i128> {
 // find_plan adds the lots that come first, whatever they weigh.
 fn Search.with_lightest_lots(self, setup: Setup, cargo: Cargo, offers: [Size]) -> Setup {
   proved require has_all(setup.plan, offers) and has_all(cargo.pool, setup.plan)
-  claim has_all(result.plan, offers) and has_all(cargo.pool, result.plan)
+  claim @is_drawn_from(result.plan, offers, cargo.pool, cargo.quota)
 
   chain = setup.plan.filter(id => offers.has(id) or not @is_lot(id))
   kgs = @kgs(cargo.pool, chain)
-  lots = @mission.consumables_used(chain).flat_map(consumable => {
+  var boxes = Tally()
+  for consumable in @mission.consumables_used(chain) {
     pick = weights.lightest_lots(@mission, chain, consumable, kgs, cargo.quota)
       else panic("the plan has enough lots")
-    pick.lots
-  })
+    for lot, count in pick.boxes { boxes[lot] = count }
+  }
 
-  Setup { ..setup, plan: lots + chain }
+  Setup { ..setup, plan: tallies.spelled_out(boxes.keys() + chain, boxes) }
 }
 
 // An item that makes a plan of the lightest items weigh more than was estimated. It's one of

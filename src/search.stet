@@ -305,9 +305,9 @@ fn Search.find_plan(self, pool: [Size], quota: Tally, offers: [Size]) -> Setup? 
     }
 
     match @explore(branch, budget, edit scarce, offers) {
-      :chain(chain) => return Setup {
-        ..chain,
-        plan: @stores.lots_to_add(chain.plan, pool, quota) + chain.plan,
+      :chain(chain) => {
+        boxes = @stores.lots_to_add(chain.plan, pool, quota)
+        return Setup { ..chain, plan: tallies.spelled_out(boxes.keys() + chain.plan, boxes) }
       }
       :smaller(smaller) => branches += smaller.reversed()
     }

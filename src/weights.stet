@@ -2,7 +2,7 @@
 // safe weight.
 part proofs/weights
 
-import ../missions { Item, Kg, Mission }
+import ../missions { Boxes, Item, Kg, Mission }
 import ./plans { Plan }
 import ./stock
 import ./tallies { Tally, boxes_in, boxes_on, count_boxes, keeps_to }
@@ -56,8 +56,14 @@ pub fn fits(mission: Mission, plan: [Size], limit: Kg?) -> Bool {
   weigh(mission, plan) <= most
 }
 
-// Some boxes of one consumable, listed as a plan would, and their totals.
-pub data Pick { lots: List<Size> = [], units: i128 = 0, kg: i128 = 0 }
+// What some boxes of one consumable hold and weigh.
+data Haul { units: i128 = 0, kg: i128 = 0 }
+
+// A lot whose boxes were tried with each of the hauls from the lots before it.
+data Step { lot: Size, box: Haul, before: List<Haul> }
+
+// How many boxes to take of each of some lots, and what they weigh.
+pub data Pick { boxes: Tally, kg: i128 }
 
 // The lightest boxes that make up what `given` lacks of a consumable, or none if none would. `kgs`
 // has the weight of each item that may be added, and `quota` how many boxes of it.
@@ -70,7 +76,7 @@ pub fn lightest_lots(
 ) -> Pick? {
   require given.all(id => mission.items[id].available is none)
   claim if result is some(pick) {
-    every id in pick.lots { kgs.has(id) }
+    every id, boxes in pick.boxes { kgs.has(id) and boxes <= boxes_on(quota, id) }
   }
 
   claim every plan: Plan {
@@ -84,33 +90,29 @@ pub fn lightest_lots(
     }
   }
 
-  var picks: List<Pick> = [Pick {}]
+  count = stock.balance(mission, given, consumable)
+  missing = count.wanted - count.in_date
+  var hauls: List<Haul> = [Haul {}], steps = List<Step>()
   for id in 0..mission.items.size {
-    invariant every pick in picks {
-      every each in pick.lots { kgs.has(each) }
-    }
-
+    invariant every step in steps { kgs.has(step.lot) }
     invariant every plan: Plan {
       if (every each in plan { kgs.has(each) }) and keeps_to(mission, plan, quota) {
-        can_match(picks, mission, given, consumable, kgs, plan, id)
+        has_one_as_good(
+          hauls,
+          units_of_lots(mission, given, consumable, plan, id),
+          kg_of_lots(mission, given, consumable, kgs, plan, id),
+          missing,
+        )
       }
     }
 
     units = units_added(mission, given, consumable, id)
     if units == 0 { continue }
-    kg = kgs.get(id) else continue
-    for _ in 0..boxes_on(quota, id) {
-      more = picks.map(pick => Pick {
-        lots: pick.lots + [id],
-        units: pick.units + units,
-        kg: pick.kg + kg,
-      })
-
-      picks = worthwhile(picks + more)
-    }
+    box = Haul { units, kg: kgs.get(id) else continue }
+    more = with_boxes(hauls, box, boxes_on(quota, id), missing)
+    steps.push(Step { lot: id, box, before: replace(edit hauls, more) })
   }
 
-  count = stock.balance(mission, given, consumable)
   prove every plan: Plan {
     if plans.has_all(plan, given) {
       count.wanted <= stock.total_wanted(mission, plan, consumable)
@@ -121,7 +123,8 @@ pub fn lightest_lots(
     lots_make_up_the_rest(mission, given, consumable, plan)
   }
 
-  picks.filter(pick => count.in_date + pick.units >= count.wanted).min_by(pick => pick.kg)
+  lightest = try hauls.filter(haul => haul.units >= missing).min_by(haul => haul.kg)
+  Pick { boxes: retrace(steps, lightest, quota), kg: lightest.kg }
 }
 
 // How much more of the consumable would be in date, if one box of this item joined `given`.
@@ -134,20 +137,72 @@ pub fn units_added(mission: Mission, given: [Size], consumable: Str, id: Size) -
   if is_new and not stock.has_expired(item, mission.trip) { lot.units } else { 0 }
 }
 
-// Drops each pick for which another has as many units and is no heavier.
-fn worthwhile(picks: [Pick]) -> List<Pick> {
-  claim every pick in result { picks.has(pick) }
-  claim every pick in picks { has_one_as_good(result, pick.units, pick.kg) }
+fn Haul.plus(self, box: Haul, boxes: Int) -> Haul {
+  Haul { units: @units + box.units * boxes, kg: @kg + box.kg * boxes }
+}
 
-  var kept = List<Pick>()
-  sorted = picks.sorted_by(each => (each.kg, -each.units))
-  for at, pick in sorted {
-    // The order only makes it drop more. A pick is dropped for one that's kept, whatever it is.
-    invariant every done in sorted[..at] { has_one_as_good(kept, done.units, done.kg) }
+// The worthwhile hauls with up to `most` more boxes. Those are tried in bundles of 1, 2, 4 and so
+// on, from which any count can be made.
+fn with_boxes(hauls: [Haul], box: Haul, most: Boxes, missing: i128) -> List<Haul> {
+  claim can_match(result, hauls, box, most, missing)
 
-    is_beaten = kept.last() is some(other) and other.kg <= pick.kg and other.units >= pick.units
-    if not is_beaten { kept.push(pick) }
+  var found = copy hauls, tried = 0
+  while tried < most {
+    invariant 0 <= tried <= most and can_match(found, hauls, box, tried, missing)
+
+    bundle = min(tried + 1, most - tried)
+    found = worthwhile(found, found.map(haul => haul.plus(box, bundle)), missing)
+    tried += bundle
+  }
+
+  found
+}
+
+// Merges two lists that have the lightest first. It drops each haul for which another is no
+// heavier, and has as many units or else all that are missing.
+fn worthwhile(first: [Haul], second: [Haul], missing: i128) -> List<Haul> {
+  claim matches_all(result, first, missing) and matches_all(result, second, missing)
+
+  var kept = List<Haul>(), a = 0, b = 0
+  while a < first.size or b < second.size {
+    // The order only makes it drop more. A haul is dropped for one that's kept, whatever it is.
+    invariant 0 <= a <= first.size and matches_all(kept, first[..a], missing)
+    invariant 0 <= b <= second.size and matches_all(kept, second[..b], missing)
+
+    is_first = b == second.size
+      or (a < first.size and (first[a].kg, -first[a].units) <= (second[b].kg, -second[b].units))
+    haul = if is_first { first[a] } else { second[b] }
+    if is_first { a += 1 } else { b += 1 }
+
+    is_beaten =
+      kept.last() is some(other) and other.kg <= haul.kg and other.units >= min(haul.units, missing)
+    if not is_beaten { kept.push(haul) }
   }
 
   kept
+}
+
+// Finds the boxes that made up a haul, with as few of the later lots as it can.
+fn retrace(steps: [Step], whole: Haul, quota: Tally) -> Tally {
+  claim every id, boxes in result {
+    boxes <= boxes_on(quota, id) and any step in steps { step.lot == id }
+  }
+
+  var picked = List<(Size, Boxes)>(), rest = whole
+  for step in reverse steps {
+    var boxes = 0
+    while not step.came_after(rest) {
+      if boxes >= boxes_on(quota, step.lot) { panic("every haul comes from an earlier one") }
+      rest = rest.plus(step.box, -1)
+      boxes += 1
+    }
+
+    if boxes > 0 { picked.push((step.lot, boxes)) }
+  }
+
+  Map.of_pairs(picked.reversed())
+}
+
+fn Step.came_after(self, haul: Haul) -> Bool {
+  @before.get(@before.partition_point(each => each.kg < haul.kg)) == haul
 }

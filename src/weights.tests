@@ -46,7 +46,8 @@ test "the lightest lots are as light as any set of them that's enough" {
       lightest_lots(mission, [6], "pad", Map.of(ids, id => (id, weigh(mission, [id]))), Tally())
     expect pick?.kg == enough.map(set => weigh(mission, set)).min()
     if pick is some(found) {
-      expect enough.has(found.lots) and weigh(mission, found.lots) == found.kg
+      picked = tallies.spelled_out(found.boxes.keys(), found.boxes)
+      expect enough.has(picked) and weigh(mission, picked) == found.kg
       stocked += 1
     }
   }
@@ -75,7 +76,8 @@ test "the lightest boxes are as light as any count of each that's enough, and ke
     pick = lightest_lots(mission, [3], "pad", Map.of(ids, id => (id, weigh(mission, [id]))), quota)
     expect pick?.kg == enough.map(way => weigh(mission, way)).min()
     if pick is some(found) {
-      expect enough.has(found.lots) and weigh(mission, found.lots) == found.kg
+      picked = tallies.spelled_out(found.boxes.keys(), found.boxes)
+      expect enough.has(picked) and weigh(mission, picked) == found.kg
       stocked += 1
     }
   }

@@ -19,8 +19,11 @@ spec fn units_of_lots(
   plan: [Size],
   count: Int,
 ) -> Int {
-  range_list(0, count)
-    .sum(id => if plan.has(id) { new_units(mission, given, consumable, id) } else { 0 })
+  range_list(0, count).sum(id => if plan.has(id) {
+    new_units(mission, given, consumable, id) * boxes_in(mission, plan, id)
+  } else {
+    0
+  })
 }
 
 pub spec fn kg_of_lots(
@@ -33,36 +36,37 @@ pub spec fn kg_of_lots(
 ) -> Int {
   range_list(0, count).sum(id => {
     if plan.has(id) and new_units(mission, given, consumable, id) > 0 {
-      kgs.get(id) else 0
+      (kgs.get(id) else 0) * boxes_in(mission, plan, id)
     } else {
       0
     }
   })
 }
 
-spec fn has_one_as_good(picks: [Pick], units: Int, kg: Int) -> Bool {
-  any pick in picks { pick.units >= units and pick.kg <= kg }
+// Units beyond those that are missing are worth nothing.
+spec fn has_one_as_good(hauls: [Haul], units: Int, kg: Int, missing: Int) -> Bool {
+  any haul in hauls { haul.units >= min(units, missing) and haul.kg <= kg }
 }
 
-// For the lots that the plan has among the first `count` items, some pick is as good.
-spec fn can_match(
-  picks: [Pick],
-  mission: Mission,
-  given: [Size],
-  consumable: Str,
-  kgs: Map<Size, i128>,
-  plan: [Size],
-  count: Int,
-) -> Bool {
-  has_one_as_good(
-    picks,
-    units_of_lots(mission, given, consumable, plan, count),
-    kg_of_lots(mission, given, consumable, kgs, plan, count),
-  )
+spec fn matches_all(hauls: [Haul], others: [Haul], missing: Int) -> Bool {
+  every other in others { has_one_as_good(hauls, other.units, other.kg, missing) }
+}
+
+// For each of the others with up to `most` more boxes, one of the hauls is as good.
+spec fn can_match(hauls: [Haul], others: [Haul], box: Haul, most: Int, missing: Int) -> Bool {
+  every other in others {
+    every boxes in 0..=most {
+      has_one_as_good(hauls, other.units + box.units * boxes, other.kg + box.kg * boxes, missing)
+    }
+  }
 }
 
 proof fn lots_make_up_the_rest(mission: Mission, given: [Size], consumable: Str, plan: [Size]) {
   require plans.has_all(plan, given)
+  require every id in given {
+    id < mission.items.size and mission.items[id].available is none
+  }
+
   claim stock.total_wanted(mission, given, consumable)
     <= stock.total_wanted(mission, plan, consumable)
   claim stock.total_in_date(mission, plan, consumable)
