@@ -151,7 +151,17 @@ pub fn screen(mission: Mission) -> Screening {
   }
 
   listed = findings.flat_map(finding => finding.verdict.plan())
-  taken = tallies.spelled_out(listed, most_boxes(findings))
+  most = most_boxes(findings)
+  taken = tallies.spelled_out(listed, most)
+  prove every finding in findings {
+    tallies.is_tally_of(mission, finding.verdict.plan(), finding.boxes)
+  }
+
+  prove every id: Size { boxes_in(mission, taken, id) == boxes_on(most, id) } by {
+    prove boxes_on(most, id) <= (mission.items.get(id)?.available else 1)
+    prove boxes_on(most, id) == 1 or listed.has(id)
+  }
+
   shortages = stock.shortages(mission, taken)
   prove is_all_taken(mission, findings, taken)
 

@@ -123,6 +123,7 @@ fn Search.estimate_with_lots(
   offers: ProofOnly<[Size]>,
   limit: Kg,
 ) -> Estimate? {
+  require tallies.are_single(@mission, cargo.aboard)
   claim if result is some(found) { are_prices_for(found.prices, cargo.pool) }
   claim every plan: Plan {
     if @is_in(cargo, plan, offers, limit) {
@@ -133,11 +134,14 @@ fn Search.estimate_with_lots(
   var left = limit - weights.weigh(@mission, cargo.aboard)
   var prices = @kgs(cargo.pool, cargo.aboard)
   prove every plan: Plan {
-    if @is_in(cargo, plan, offers, limit) { @bill(prices, plan) <= left }
+    if @is_in(cargo, plan, offers, limit) { @freight(prices, plan) <= left }
   }
 
   for consumable in @mission.consumables_used(cargo.aboard) {
     invariant are_prices_for(prices, cargo.pool)
+    invariant every plan: Plan {
+      if @is_in(cargo, plan, offers, limit) { @freight(prices, plan) <= left }
+    }
 
     prove every plan: Plan {
       if @is_in(cargo, plan, offers, limit) {
@@ -155,14 +159,17 @@ fn Search.estimate_with_lots(
     }
 
     prove every plan: Plan {
-      if @is_in(cargo, plan, offers, limit) { @bill(prices, plan) <= @bill(before, plan) - pick.kg }
+      if @is_in(cargo, plan, offers, limit) {
+        @freight(prices, plan) <= @freight(before, plan) - pick.kg
+      }
     } by {
-      waiver_lowers_bill(self, before, prices, cargo.aboard, consumable, plan)
+      waiver_lowers_freight(self, before, prices, cargo.aboard, consumable, plan)
     }
 
     left -= pick.kg
   }
 
+  prove every plan: Plan { @bill(prices, plan) <= @freight(prices, plan) }
   Estimate { left, prices }
 }
 
@@ -187,6 +194,10 @@ fn Search.with_lightest_lots(self, setup: Setup, cargo: Cargo, offers: [Size]) -
   kgs = @kgs(cargo.pool, chain)
   var boxes = Tally()
   for consumable in @mission.consumables_used(chain) {
+    invariant every lot, count in boxes {
+      cargo.pool.has(lot) and count <= boxes_on(cargo.quota, lot)
+    }
+
     pick = weights.lightest_lots(@mission, chain, consumable, kgs, cargo.quota)
       else panic("the plan has enough lots")
     for lot, count in pick.boxes { boxes[lot] = count }

@@ -8,7 +8,7 @@ import ./loads
 import ../missions { Kg, Mission, Source }
 import ./plans { Plan, Setup, carries, has_all, makes_work, runs_all, works_within }
 import ./stock
-import ./tallies { Tally, boxes_in, count_boxes, has_no_more_boxes, keeps_to }
+import ./tallies { Tally, boxes_in, boxes_on, count_boxes, has_no_more_boxes, keeps_to }
 import ./weights
 import ./wiring
 
@@ -35,7 +35,7 @@ pub fn Search.new(mission: Mission) -> Search {
 // Returns a plan from which no addition or box can be dropped, or none if the offers can't all work
 // within the limit.
 pub fn Search.leanest_plan(self, offers: [Size], limit: Kg? = none) -> Setup? {
-  require offers.all(id => @mission.items[id].available is none)
+  require tallies.are_single(@mission, offers)
   claim if result is none {
     every plan: Plan { not carries(@mission, plan, offers, limit) }
   }
@@ -173,8 +173,12 @@ fn Search.with_fewest_boxes(
     invariant has_all(best.plan, offers) and has_all(pool, best.plan)
     invariant has_no_more_boxes(@mission, best.plan, setup.plan)
       and @needs_boxes(pool, best.plan, offers, limit, lot, needed)
-    invariant most < boxes_in(@mission, best.plan, lot)
-    invariant needed <= most or needed >= boxes_in(@mission, best.plan, lot)
+    invariant needed >= 1
+    invariant if needed < boxes_in(@mission, best.plan, lot) {
+      needed <= most < boxes_in(@mission, best.plan, lot)
+    } else {
+      most < needed
+    }
 
     var quota = tallies.of_plan(@mission, best.plan)
     quota[lot] = most

@@ -196,9 +196,11 @@ pub proof fn enough_means_a_good_lot(mission: Mission, plan: [Size], user: Size,
   }
 }
 
-// The order of a list of items, and any repeats in it, make no difference to what runs short.
+// The order of a list of items makes no difference to what runs short, nor do repeats that aren't
+// boxes.
 pub proof fn only_members_matter(mission: Mission, a: [Size], b: [Size], found: [Shortage]) {
   require every id in a { b.has(id) }, every id in b { a.has(id) }
+  require every id: Size { boxes_in(mission, a, id) == boxes_in(mission, b, id) }
   require are_the_shortages(mission, a, found)
   claim are_the_shortages(mission, b, found)
 

@@ -22,6 +22,15 @@ pub fn count_boxes(mission: Mission, plan: [Size], id: Size) -> Boxes {
   max(1, min(plan.count(each => each == id), most))
 }
 
+// None of these items comes in several boxes, as no offer or equipment does.
+pub fn are_single(mission: Mission, ids: [Size]) -> Bool {
+  claim result == every id in ids {
+    id < mission.items.size and mission.items[id].available is none
+  }
+
+  ids.all(id => id < mission.items.size and mission.items[id].available is none)
+}
+
 pub spec fn is_tally_of(mission: Mission, plan: [Size], tally: Tally) -> Bool {
   every id: Size { boxes_on(tally, id) == boxes_in(mission, plan, id) }
 }
@@ -73,6 +82,7 @@ pub fn every_box(mission: Mission) -> List<Size> {
 
 // Lists each of the items once for each of its boxes.
 pub fn spelled_out(ids: [Size], tally: Tally) -> List<Size> {
+  claim every id: Size { result.has(id) == ids.has(id) }
   claim every id: Size {
     result.count(each => each == id) == if ids.has(id) { boxes_on(tally, id) } else { 0 }
   }

@@ -74,7 +74,7 @@ pub fn lightest_lots(
   kgs: Map<Size, i128>,
   quota: Tally,
 ) -> Pick? {
-  require given.all(id => mission.items[id].available is none)
+  require tallies.are_single(mission, given)
   claim if result is some(pick) {
     every id, boxes in pick.boxes { kgs.has(id) and boxes <= boxes_on(quota, id) }
   }
@@ -110,6 +110,37 @@ pub fn lightest_lots(
     if units == 0 { continue }
     box = Haul { units, kg: kgs.get(id) else continue }
     more = with_boxes(hauls, box, boxes_on(quota, id), missing)
+    prove every plan: Plan {
+      if keeps_to(mission, plan, quota)
+          and has_one_as_good(
+            hauls,
+            units_of_lots(mission, given, consumable, plan, id),
+            kg_of_lots(mission, given, consumable, kgs, plan, id),
+            missing,
+          ) {
+        has_one_as_good(
+          more,
+          units_of_lots(mission, given, consumable, plan, id + 1),
+          kg_of_lots(mission, given, consumable, kgs, plan, id + 1),
+          missing,
+        )
+      }
+    } by {
+      one_more_lot(
+        mission,
+        given,
+        consumable,
+        kgs,
+        plan,
+        id,
+        hauls,
+        more,
+        box,
+        boxes_on(quota, id),
+        missing,
+      )
+    }
+
     steps.push(Step { lot: id, box, before: replace(edit hauls, more) })
   }
 
@@ -144,6 +175,7 @@ fn Haul.plus(self, box: Haul, boxes: Int) -> Haul {
 // The worthwhile hauls with up to `most` more boxes. Those are tried in bundles of 1, 2, 4 and so
 // on, from which any count can be made.
 fn with_boxes(hauls: [Haul], box: Haul, most: Boxes, missing: i128) -> List<Haul> {
+  proved require box.units >= 0
   claim can_match(result, hauls, box, most, missing)
 
   var found = copy hauls, tried = 0
@@ -190,8 +222,14 @@ fn retrace(steps: [Step], whole: Haul, quota: Tally) -> Tally {
 
   var picked = List<(Size, Boxes)>(), rest = whole
   for step in reverse steps {
+    invariant every pair in picked {
+      pair.1 <= boxes_on(quota, pair.0) and any each in steps { each.lot == pair.0 }
+    }
+
     var boxes = 0
     while not step.came_after(rest) {
+      invariant 0 <= boxes <= boxes_on(quota, step.lot)
+
       if boxes >= boxes_on(quota, step.lot) { panic("every haul comes from an earlier one") }
       rest = rest.plus(step.box, -1)
       boxes += 1

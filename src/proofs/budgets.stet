@@ -26,7 +26,7 @@ pub spec fn extra_stock(mission: Mission, id: Int, consumable: Str) -> Int {
 spec fn brought_by(mission: Mission, plan: [Size], id: Int, consumable: Str) -> Int {
   claim result >= 0
 
-  if plan.has(id) {
+  if 0 <= id < mission.items.size and plan.has(id) {
     extra_stock(mission, id, consumable) * tallies.boxes_in(mission, plan, id)
   } else {
     0

@@ -31,7 +31,13 @@ spec fn Search.is_waived(
   }
 }
 
-proof fn waiver_lowers_bill(
+// Like a bill, but it charges for each box.
+spec fn Search.freight(self, prices: Map<Size, i128>, plan: [Size]) -> Int {
+  range_list(0, @mission.items.size)
+    .sum(id => charge(prices, plan, id) * boxes_in(@mission, plan, id))
+}
+
+proof fn waiver_lowers_freight(
   planner: Search,
   before: Map<Size, i128>,
   after: Map<Size, i128>,
@@ -43,8 +49,8 @@ proof fn waiver_lowers_bill(
 
   require planner.is_waived(before, after, aboard, consumable, count)
 
-  claim planner.bill(before, plan)
-    == planner.bill(after, plan)
+  claim planner.freight(before, plan)
+    == planner.freight(after, plan)
       + weights.kg_of_lots(planner.mission, aboard, consumable, before, plan, count)
 }
 

@@ -19,6 +19,9 @@ pub spec fn could_serve(mission: Mission, helper: Item, user: Item) -> Bool {
 pub spec fn trimmed(plan: [Size], ids: [Size]) -> [Size] {
   claim every id in result { plan.has(id) and ids.has(id) }
   claim every id in plan { result.has(id) or not ids.has(id) }
+  claim every id: Size {
+    result.count(each => each == id) == if ids.has(id) { plan.count(each => each == id) } else { 0 }
+  }
 
   plan.filter(id => ids.has(id))
 }
@@ -26,6 +29,11 @@ pub spec fn trimmed(plan: [Size], ids: [Size]) -> [Size] {
 pub proof fn trimmed_plan_works(mission: Mission, plan: [Size], offers: [Size], ids: [Size]) {
   require runs_all(mission, plan, offers), is_self_contained(mission, ids), has_all(ids, offers)
   claim works_within(mission, trimmed(plan, ids), offers, ids)
+  claim every id in trimmed(plan, ids) {
+    boxes_in(mission, trimmed(plan, ids), id) == boxes_in(mission, plan, id)
+  }
+
+  claim tallies.has_no_more_boxes(mission, trimmed(plan, ids), plan)
   claim weights.weight_of(mission, trimmed(plan, ids)) <= weights.weight_of(mission, plan)
 
   rest = trimmed(plan, ids)

@@ -383,6 +383,15 @@ proof fn thinned_plan_is_lean(
     // A rival plan may have unrelated items, so it's trimmed to the candidates first.
     plans.trimmed_plan_works(mission, way, offers, all)
     prove planner.is_rival(plans.trimmed(way, all), wider, first, offers, limit)
+    prove every id in plan {
+      if planner.is_from(:catalog, id) { first.has(id) }
+    }
+
+    prove every id in plan {
+      if planner.is_from(:catalog, id) {
+        way.has(id) and boxes_in(mission, plan, id) <= boxes_in(mission, way, id)
+      }
+    }
   }
 
   prove every way: Plan {

@@ -61,6 +61,41 @@ spec fn can_match(hauls: [Haul], others: [Haul], box: Haul, most: Int, missing: 
   }
 }
 
+proof fn one_more_lot(
+  mission: Mission,
+  given: [Size],
+  consumable: Str,
+  kgs: Map<Size, i128>,
+  plan: [Size],
+  id: Size,
+  before: [Haul],
+  after: [Haul],
+  box: Haul,
+  most: Int,
+  missing: Int,
+) {
+  spec units = units_of_lots(mission, given, consumable, plan, id)
+  spec kg = kg_of_lots(mission, given, consumable, kgs, plan, id)
+
+  require box.units == new_units(mission, given, consumable, id) > 0, kgs.get(id) == box.kg
+  require boxes_in(mission, plan, id) <= most, can_match(after, before, box, most, missing)
+  require has_one_as_good(before, units, kg, missing)
+
+  claim has_one_as_good(
+    after,
+    units_of_lots(mission, given, consumable, plan, id + 1),
+    kg_of_lots(mission, given, consumable, kgs, plan, id + 1),
+    missing,
+  )
+
+  boxes = if plan.has(id) { boxes_in(mission, plan, id) } else { 0 }
+  prove units_of_lots(mission, given, consumable, plan, id + 1) == units + box.units * boxes
+  prove kg_of_lots(mission, given, consumable, kgs, plan, id + 1) == kg + box.kg * boxes
+  prove every haul in before {
+    has_one_as_good(after, haul.units + box.units * boxes, haul.kg + box.kg * boxes, missing)
+  }
+}
+
 proof fn lots_make_up_the_rest(mission: Mission, given: [Size], consumable: Str, plan: [Size]) {
   require plans.has_all(plan, given)
   require every id in given {
