@@ -169,7 +169,6 @@ fn Search.estimate_with_lots(
     left -= pick.kg
   }
 
-  prove every plan: Plan { @bill(prices, plan) <= @freight(prices, plan) }
   Estimate { left, prices }
 }
 

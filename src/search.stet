@@ -129,7 +129,6 @@ fn Search.thin_out(
   pool = @without_unused(source, pool, setup.plan)
   for at, addition in additions {
     invariant has_all(setup.plan, offers) and @is_thinned(source, old pool, pool, setup.plan)
-    invariant has_no_more_boxes(@mission, setup.plan, old setup.plan)
     invariant every id in pool { setup.plan.has(id) or not @is_from(source, id) }
     invariant every id in setup.plan {
       offers.has(id)

@@ -199,6 +199,8 @@ fn worthwhile(first: [Haul], second: [Haul], missing: i128) -> List<Haul> {
   while a < first.size or b < second.size {
     // The order only makes it drop more. A haul is dropped for one that's kept, whatever it is.
     invariant 0 <= a <= first.size and matches_all(kept, first[..a], missing)
+
+    // The same goes for the second list.
     invariant 0 <= b <= second.size and matches_all(kept, second[..b], missing)
 
     is_first = b == second.size

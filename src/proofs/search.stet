@@ -403,5 +403,10 @@ proof fn thinned_plan_is_lean(
   } by {
     plans.trimmed_plan_works(mission, way, offers, all)
     prove planner.is_rival(plans.trimmed(way, all), pool, plan, offers, limit)
+
+    // So it has each of the plan's offers, and there's just one of any offer.
+    prove every id in plan {
+      if planner.is_from(:offer, id) { way.has(id) and boxes_in(mission, plan, id) == 1 }
+    }
   }
 }
