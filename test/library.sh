@@ -80,6 +80,29 @@ Plug adapter: 300 W from Theatre sockets
 0 of our own run short
 TEXT
 
+cp "$library/examples/boxes.json" src/
+cat > src/main.stet <<'STET'
+import mission/screening
+import mission/screening/missions
+import mission/screening/packing_lists
+
+const example: Str = embed "boxes.json"
+
+fn main() {
+  mission = missions.parse(example)
+  for finding in screening.screen(mission).findings {
+    :usable_with(additions, _) = finding.verdict else continue
+    Console.print("{additions.map(id => finding.boxes.get(id) else 1)}")
+  }
+
+  list = packing_lists.choose(mission)
+  for id in list.additions { Console.print("{list.boxes.get(id) else 1} {mission.items[id].name}") }
+}
+STET
+
+stet run src/main.stet > out
+printf '[2]\n[3]\n7 Box of circuits\n' | diff - out
+
 cp "$library/examples/packing.json" src/
 cat > src/main.stet <<'STET'
 import mission/screening/missions
