@@ -42,8 +42,9 @@ None.
   case it's mended. So an offer can be declined for want of them.
 - A lot has no needs of its own, and is added in whole boxes. Consumables that come with a machine
   are a separate offer. An offered lot is usable if it's in date, even if nothing uses it.
-- Where several catalog lots would do, boxes come from the earlier ones in the mission first, if the
-  weight allows. No box can be dropped, but fewer boxes of another lot may do.
+- Where several catalog lots would do, boxes are taken in the mission's order until there are enough,
+  and any that can then be spared are dropped. If those are too heavy, the lightest that would do
+  are taken. So fewer boxes of another lot may have done.
 - Names of connectors, gases, accessories, skills and consumables match only if spelled exactly alike.
   A misspelling that can be seen, such as "Filter" for "filter", isn't refused.
 - Ratings are whole numbers, so a mission with a 3.7 V battery is refused.

@@ -50,6 +50,7 @@ An item is a machine, an adapter, a wall socket, a person or a lot of consumable
 | `lot` | In place of the three above: `{"consumable": "filter", "units": 40, "expires": "2028-06-30"}`. |
 | `priority` | On an offer only, from 1 up. It marks the offer as wanted, and 1 goes first. |
 | `kg` | Its weight, as a whole number. If the trip has `spare_kg`, every offer and catalog item has to give it. |
+| `available` | On a catalog lot only: how many [boxes](#boxes) of it can be bought, from 1 to 100. It's 1 if it's left out. |
 
 `needs` and `provides` are lists of these:
 
@@ -58,6 +59,32 @@ An item is a machine, an adapter, a wall socket, a person or a lot of consumable
 | `power` | `{"power": {"volts": 230, "hertz": 50, "watts": 3000, "connector": "type G"}}` | `volts` is `{"min": 220, "max": 240}`, and `hertz` is a list. 0 Hz is DC. |
 | `gas` | `{"gas": {"gas": "oxygen", "kpa": 400, "connector": "DISS"}}` | `kpa` is `{"min": 280, "max": 600}`. |
 | `connector`, `accessory`, `skill` | `{"skill": "anaesthesia"}` | The same. |
+
+### Boxes
+If a catalog lot gives `available`, the rest of its entry, including `kg`, describes one box. A
+mission is refused if any other item gives it, even as 1.
+
+    {"name": "Box of circuits", "source": "catalog", "available": 7,
+     "lot": {"consumable": "circuit", "units": 25, "expires": "2029-01-31"}}
+
+Boxes are added whole, and each is an addition like any other, so offers come first. A lot gets one
+line, in the report and on the packing list, which ends with the count if it's more than one box:
+
+    tmp/screen examples/boxes.json
+
+```text
+Ventilator: usable with additions
+  add Box of circuits (catalog) x2
+Anaesthesia machine: usable with additions
+  add Box of circuits (catalog) x3
+
+If every usable offer is taken:
+  not enough circuit for Ventilator, Anaesthesia machine: 220 needed, 125 in date
+```
+
+Offers share boxes, so that warning counts the most that any one offer lists. To learn how many to
+buy for them all, use `--pack`, which here says `x7`. The shortages under a declined offer or a clash
+count every box that's available, and `--trace` counts just those that are added.
 
 ### Power
 A need's `watts` is the item's own draw, which is 0 for a plain plug adapter. Each power need is
@@ -106,7 +133,7 @@ taken as an addition. A wanted offer is left as:
 - `too heavy`, otherwise.
 
 `--trace` adds "Set up", which says what meets each need of the load. "Our own equipment runs short"
-is as in the report, but counts the load's lots too.
+is as in the report, but counts the load's lots and boxes too.
 
 **The whole load is taken to run at once,** even machines that would take turns. And **one accessory
 serves any number of machines,** so describe a part that can't be shared as a consumable.
@@ -130,17 +157,22 @@ its plan was counted against, and the screening's `own_shortages` what our own e
 `packing_lists.choose(mission)` returns the packing list as data, and `report.write_packing_list`
 words it.
 
+A list of additions names each lot once. The finding's or the packing list's `boxes` has the count
+for each that's more than one box, so buy `boxes.get(id) else 1` of an addition. A plan lists a lot
+once for each box.
+
 The five modules at the top are public. Start reading at screening.stet, and then
-packing_lists.stet. src/plans.stet, src/loads.stet, src/stock.stet and src/weights.stet say what it
-means for offers to work and fit. src/search.stet looks for a way, and has src/wiring.stet choose
-the outlets and src/lightening.stet keep to the weight.
+packing_lists.stet. src/plans.stet, src/loads.stet, src/stock.stet, src/tallies.stet and
+src/weights.stet say what it means for offers to work and fit. src/search.stet looks for a way, and
+has src/wiring.stet choose the outlets and src/lightening.stet keep to the weight.
 
 ## How sure it is
 A *plan* for an offer is a list of items that ends with the offer. It *works* when:
 - Every need of every item in it is met by an earlier item.
 - It can be plugged in, each power need into one outlet of an earlier item, with none overloaded.
 - It has no expired lot, and there's enough in date of each consumable that it uses, for it and for
-  the equipment on site and in the shipment together.
+  the equipment on site and in the shipment together. It may count on any number of a lot's boxes,
+  up to those that are available.
 
 **Checked on every call.** The search proposes plans and their connections, and a separate check has
 to pass them, or the program stops. It's proved that only a plan that works can pass, and only with
@@ -155,17 +187,18 @@ works at the same time, and the listed items never weigh more than you can carry
 - A verdict's plan has only the offer, items on site or in the shipment, and the listed additions.
 - An offer that's usable with additions lists at least one. Each is in its plan, and is another
   offer or comes from the catalog.
-- The offer can't work with only some of its additions. Nor could taking other offers spare one of
-  those from the catalog, unless something else from the catalog took its place.
+- A finding's count of boxes is what its plan counts on, and never more than are available.
+- The offer can't work with only some of its additions, or fewer of their boxes. Nor could taking
+  other offers spare an item or a box from the catalog, unless another took its place.
 - An offer is said not to work without another exactly when it can be made to work, and every plan
   that works has that other offer.
 - "If every usable offer is taken" has just the consumables that those offers' plans use and would
-  run out of, with the right counts and users.
+  run out of, with the right counts and users. Of each lot it counts the most boxes in any one plan.
 - "Our own equipment runs short" has just the consumables that the equipment on site and in the
   shipment would run out of, with the right counts and users.
 - No plan that works draws more watts in all than its items that need no power can give.
 - No plan that works has any item from a group that can only satisfy each other.
-- A lot that expires before the required date counts as zero units, and no lot counts twice.
+- A lot that expires before the required date counts as zero units, and no box counts twice.
   Equipment that has enough of a consumable always has a lot of it that's good through that date.
 - A supply meets a need exactly when its kind, ratings, connector and name fit.
 
@@ -174,31 +207,36 @@ works at the same time, and the listed items never weigh more than you can carry
 - An offer is taken exactly when some load that works and fits has it and those taken before it.
 - One that's left is called declined if no load that works has it. Otherwise it clashes if none has
   it and those taken before it, and else is too heavy. It couldn't join the final load either.
-- The additions are just the plan's other offers and catalog items. The offers taken can't work with
-  only some of them. Nor could other offers spare one from the catalog within the weight, unless
-  something else from the catalog took its place.
-- If there's a `spare_kg`, every listed item gives its weight, and the list's weight is their sum.
+- The additions are just the plan's other offers and catalog items. The count of boxes is what the
+  plan counts on, and never more than are available.
+- The offers taken can't work with only some of the additions, or fewer of their boxes. Nor could
+  other offers spare an item or a box from the catalog within the weight, unless another took its
+  place.
+- If there's a `spare_kg`, every listed item gives its weight, and the list's weight is their sum,
+  counting each box.
 
 The proofs start from a `Mission` and end at a `Screening` or a `PackingList`, so they don't cover
 reading the JSON or writing the text. They don't say that the search finishes, or that it never
 stops at a failed check. The claims are on `screen` and `choose`, and most of the lemmas are in
 src/proofs/.
 
-**Only tested.** The tests draw 8,000 missions of up to 11 items. Some have only accessories and
+**Only tested.** The tests draw 9,600 missions of up to 11 items. Some have only accessories and
 one-off use. Others have every kind of need, daily use, required dates and consumables that are
-listed twice, and 1,600 have sockets, adapters and generators with barely enough watts. A model that
-tries every set of items, plugged in every way, checks the verdicts on them again, and also that:
-- The search finishes, its plans pass the check, and no list names anything twice.
+listed twice. 1,600 have sockets, adapters and generators with barely enough watts, and 1,600 have
+lots of several boxes. A model that tries every set of items and boxes, plugged in every way, checks
+the verdicts on them again, and also that:
+- The search finishes, and its plans pass the check. A plan lists a lot once for each box, and no
+  other list names anything twice.
 - Each reason for declining is true, and no unmet need or circle is left out. The overloads and
   shortages have the right counts and users for some real chain, plugged in one way, or for the
-  offer alone if it has no chain.
+  offer alone if it has no chain. They count every available box.
 - A finding has exactly one connection for each need in its plan, with exactly the watts it draws.
 - The printed verdicts, additions, reasons and notes say what the screening found, and each line of
   `--trace` is true. Our own shortages are in order of first use.
 
-The packing list is checked against the same model on 3,200 missions with priorities and weights,
-about 1,200 of which have sockets and transformers that are alike or nearly so. That covers its
-choices again, and also that:
+The packing list is checked against the same model on 4,800 missions with priorities and weights.
+About 1,200 of those have sockets and transformers that are alike or nearly so, and 1,600 have
+boxes. That covers its choices again, and also that:
 - It declines just the wanted offers that the report does, for the same reasons.
 - A clash has at least one line, and its lines are those of one real way of setting them all up.
 - "Also take" is in the mission's order, and "Not needed", "Set up" and "Our own equipment runs
@@ -238,3 +276,12 @@ like one offer with many parts, and also here:
   minute.
 - Each wanted offer starts a new search. 300 that each need an accessory take 4 seconds if weight is
   short, and 1,000 that need nothing take one.
+
+With 100 boxes of each of ten lots, and 30 wanted offers, the report takes about 10 ms and the
+packing list usually under 0.1 s. Of 1,500 such missions, eight took over a second to pack, and the
+slowest, whose outlets were nearly full, took 38. Boxes make it likelier that accessories compete
+for weight, as above:
+- With 15 accessories in up to three makes that all use consumables, 1 mission in 7 takes over a
+  second, and about 1 in 100 over 7.
+- If each machine has its own accessory, in two such makes, and weight is short, 20 machines take a
+  second or several, and 30 take far longer.
