@@ -174,30 +174,33 @@ A *plan* for an offer is a list of items that ends with the offer. It *works* wh
   the equipment on site and in the shipment together. It may count on any number of a lot's boxes,
   up to those that are available.
 
-**Checked on every call.** The search proposes plans and their connections, and a separate check has
-to pass them, or the program stops. It's proved that only a plan that works can pass, and only with
-connections that meet all its needs and overload nothing. It's also proved that no offer is called
-usable, with or without additions, unless its plan and the finding's connections passed, and that
-the same goes for a plan which shows that one offer can do without another. A packing list's
-plan has to pass too, with all the offers taken and within `spare_kg`. So everything on the list
-works at the same time, and the listed items never weigh more than you can carry.
+A packing list has one plan for all the offers taken. **Only what's in a plan counts as drawing
+power.** A machine of ours, on site or in the shipment, is in a plan only if the offers rely on it.
+So nothing below says that an outlet can run our own machines as well, even with `--pack`.
+
+**Checked on every call.** A search proposes each plan and how to plug it in. A separate check has
+to pass them, or the program stops. It's proved that the check passes only what works, and that
+these are never said without it:
+- An offer is usable, with or without additions, when it's connected as its finding says.
+- One offer can do without another.
+- Everything on a packing list works at the same time, and weighs no more than you can carry.
 
 **Proved,** for any mission on which `screen` returns:
 - Every offer gets exactly one verdict, and is declined only if no plan for it works.
 - A verdict's plan has only the offer, items on site or in the shipment, and the listed additions.
 - An offer that's usable with additions lists at least one. Each is in its plan, and is another
   offer or comes from the catalog.
-- A finding's count of boxes is what its plan counts on, and never more than are available.
-- The offer can't work with only some of its additions, or fewer of their boxes. Nor could taking
-  other offers spare an item or a box from the catalog, unless another took its place.
+- You're told to buy just the boxes that the plan counts on, and never more than are available.
+- No addition or box can be dropped from the list and leave the offer working.
+- Offers come first: you couldn't drop a catalog item or box just by taking other offers.
 - An offer is said not to work without another exactly when it can be made to work, and every plan
   that works has that other offer.
 - "If every usable offer is taken" has just the consumables that those offers' plans use and would
   run out of, with the right counts and users. Of each lot it counts the most boxes in any one plan.
 - "Our own equipment runs short" has just the consumables that the equipment on site and in the
   shipment would run out of, with the right counts and users.
-- No plan that works draws more watts in all than its items that need no power can give.
-- No plan that works has any item from a group that can only satisfy each other.
+- Adapters make no power: no plan that works draws more than its sockets and generators give.
+- No plan that works relies on items that can only meet each other's needs in a circle.
 - A lot that expires before the required date counts as zero units, and no box counts twice.
   Equipment that has enough of a consumable always has a lot of it that's good through that date.
 - A supply meets a need exactly when its kind, ratings, connector and name fit.
@@ -205,20 +208,23 @@ works at the same time, and the listed items never weigh more than you can carry
 **Proved,** for any mission on which `choose` returns:
 - Each wanted offer gets exactly one line, by priority and then in the mission's order.
 - An offer is taken exactly when some load that works and fits has it and those taken before it.
-- One that's left is called declined if no load that works has it. Otherwise it clashes if none has
-  it and those taken before it, and else is too heavy. It couldn't join the final load either.
-- The additions are just the plan's other offers and catalog items. The count of boxes is what the
-  plan counts on, and never more than are available.
-- The offers taken can't work with only some of the additions, or fewer of their boxes. Nor could
-  other offers spare an item or a box from the catalog within the weight, unless another took its
-  place.
+- One that's left is rightly called [declined, clashing or too heavy](#choosing-what-to-take). It
+  couldn't join the final load either.
+- The additions are just the plan's other offers and catalog items. You're told to buy just the
+  boxes that the plan counts on, and never more than are available.
+- No addition or box can be dropped from the list and leave the offers taken working.
+- Offers come first: you couldn't drop a catalog item or box just by taking other offers, and stay
+  within the weight.
 - If there's a `spare_kg`, every listed item gives its weight, and the list's weight is their sum,
   counting each box.
 
+A list of additions needn't be the shortest or the lightest. You may be told to buy 100 small boxes
+where one large box would do.
+
 The proofs start from a `Mission` and end at a `Screening` or a `PackingList`, so they don't cover
-reading the JSON or writing the text. They don't say that the search finishes, or that it never
-stops at a failed check. The claims are on `screen` and `choose`, and most of the lemmas are in
-src/proofs/.
+reading the JSON or writing the text. Nor do they cover the reasons and numbers given under a
+decline or a clash. They don't say that the search finishes, or that it never stops at a failed
+check. The claims are on `screen` and `choose`, and most of the lemmas are in src/proofs/.
 
 **Only tested.** The tests draw 9,600 missions of up to 11 items. Some have only accessories and
 one-off use. Others have every kind of need, daily use, required dates and consumables that are
@@ -245,8 +251,9 @@ boxes. That covers its choices again, and also that:
 
 Reading the JSON, refusing names that look the same, the command's exit codes, using the library
 from another project, and which chain's reasons are given when none works are tested by examples.
-That plentiful consumables don't slow the search is tested on drawn missions of about 100 items, and
-that rows of sockets, parts and adapters don't is tested by examples.
+That plentiful consumables don't slow the search is tested on drawn missions of about 100 items,
+without `available`. Plentiful boxes can slow it. That rows of sockets, parts and adapters don't is
+tested by examples.
 
 **Speed.** A generated mission of 500 items takes about 30 ms, and one of 5,000 about a second. With
 60 adapters and 25 sockets among them, 500 items usually take under a second. But the search is
