@@ -111,6 +111,49 @@ test "a stray space doesn't give an offer the filters that our own pump needs" w
   })
 }
 
+// Our pump needs all 20 units of the lot, which an offer wants too.
+fn two_pumps(ours: Str, theirs: Str) -> Text {
+  with_items(
+    `
+      {"name": "Our pump", "source": "shipment", "uses": [{"consumable": "OURS", "units": 20}]},
+      {"name": "Filters", "source": "site",
+       "lot": {"consumable": "THEIRS", "units": 20, "expires": "2029-01-31"}},
+      {"name": "Pump", "source": "offer", "uses": [{"consumable": "THEIRS", "units": 20}]}
+      `
+      .replace("OURS", ours)
+      .replace("THEIRS", theirs)
+  )
+}
+
+test "a micro sign, a ligature or a dash doesn't give our own filters away" with scenarios {
+  (ours, theirs) = each(
+    ("0.2 \u{3bc}m filter", "0.2 \u{b5}m filter"),
+    ("filter", "\u{fb01}lter"),
+    ("3-0 suture", "3\u{2013}0 suture"),
+  )
+
+  with_tool(() => {
+    expect run_command("", input: two_pumps(ours, theirs)) == refusal(
+      "\"{ours}\" looks the same in \"Our pump\" and \"Filters\", but is typed differently"
+    )
+  })
+}
+
+test "a slip in capitals isn't caught, and a micro sign matches itself" with scenarios {
+  micro = "0.2 \u{b5}m filter"
+  with_tool(() => {
+    expect run_command("", input: two_pumps("Filter", "filter")).stdout == """
+      Pump: usable
+
+      Our own equipment runs short:
+        not enough Filter for Our pump: 20 needed, 0 in date
+
+      """
+    expect run_command("", input: two_pumps(micro, micro)).stdout
+      == "Pump: declined\n  not enough {micro} for Our pump, Pump: 40 needed, 20 in date\n"
+  })
+}
+
 fn with_no_spare_kg(fields: Str) -> Text {
   with_items(`{"name": "Pump", ` + fields + "}").replace(`"end"`, `"spare_kg": 0, "end"`)
 }
