@@ -1,3 +1,6 @@
+import unicode
+import ./src/samples { chars_with }
+
 fn with_items(items: Str) -> Text {
   `{"trip": {"start": "2027-03-01", "end": "2027-03-10"}, "items": [` + items + "]}"
 }
@@ -169,4 +172,44 @@ test "two other names are accepted exactly when they match, or a reader can see 
         == (first == second or plainly_different.has(second))
     }
   }
+}
+
+// Whether two spellings are refused as items' names. They have to fare the same as consumables'.
+fn are_refused(first: Str, second: Str) -> Bool {
+  is_refused = not is_accepted("\"name\": \"{first}\"", "\"name\": \"{second}\"")
+  lot = `"name": "A", ` + places[0].replace("*", first)
+  user = `"name": "B", ` + places[1].replace("*", second)
+  expect is_accepted(lot, user) == not is_refused
+  is_refused
+}
+
+test "any character looks the same as its compatibility form" {
+  set_time_limit(120s)
+  var count = 0
+  for char in chars_with("Changes_When_NFKC_Casefolded") {
+    plain = unicode.nfkc("a{char}b")
+    if plain == "a{char}b" { continue }
+    expect are_refused("a{char}b", plain.replace(`\`, `\\`).replace(`"`, `\"`))
+    count += 1
+  }
+
+  expect count > 4000
+}
+
+test "any two hyphens or dashes look the same, even among other disguises" {
+  dashes = chars_with("Pd") + ['\u{2043}', '\u{2053}', '\u{207b}', '\u{208b}', '\u{2212}']
+  for first in dashes {
+    for second in dashes {
+      expect first == second or are_refused("3{first}0", "3{second}0")
+    }
+
+    expect are_refused("3{first}0 \u{fb01}l de soie", "\u{ff13}-0  fil de\u{200b} soie ")
+  }
+}
+
+test "capitals, other alphabets and other marks still tell names apart" {
+  expect not are_refused(
+    "3-0 silk",
+    each("3-0 Silk", "3-0 s\u{456}lk", "3_0 silk", "3 0 silk", "30 silk", "3--0 silk"),
+  )
 }

@@ -1,3 +1,5 @@
+import ./src/samples { chars_with }
+
 fn wall() -> PowerOutlet {
   PowerOutlet { volts: 230, hertz: 50, watts: 2000, connector: "G" }
 }
@@ -34,18 +36,6 @@ test "a name only meets a need of its own kind and spelling" {
 test "a name is one line, and isn't blank" {
   expect is_name("Bloc opératoire")
   expect not is_name(each("", "  ", "Monitor\nDrill: usable"))
-}
-
-fn chars_with(property: Str) -> List<Char> {
-  ranges = unicode.property_ranges(property) else panic("Unicode has {property}")
-  var chars = List<Char>()
-  for range in ranges.chunks(2) {
-    for code in range[0]..=range[1] {
-      chars.push(Char.of(u32(code)) else panic("it's a character"))
-    }
-  }
-
-  chars
 }
 
 test "a name can't start with any character that leaves no mark" {

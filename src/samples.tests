@@ -1,5 +1,6 @@
 // Builds small missions for the other tests.
 import time { Date }
+import unicode
 import ../missions { Boxes, Item, Kg, Lot, Mission, Source, Trip, Usage }
 import ../supplies { Name, Need, Positive, PowerNeed, PowerOutlet, Span, Watts }
 
@@ -61,4 +62,17 @@ pub fn lot(
   expires: Int = 31,
 ) -> Item {
   Item { name, source, lot: Lot { consumable, units, expires: march(expires) } }
+}
+
+// The characters that have this Unicode property.
+pub fn chars_with(property: Str) -> List<Char> {
+  ranges = unicode.property_ranges(property) else panic("Unicode has {property}")
+  var chars = List<Char>()
+  for range in ranges.chunks(2) {
+    for code in range[0]..=range[1] {
+      chars.push(Char.of(u32(code)) else panic("it's a character"))
+    }
+  }
+
+  chars
 }
