@@ -19,7 +19,9 @@ None.
 11. Nothing is added to the packing list that the load would work without.
 12. We're never told to buy more boxes of a lot than are available. Rules 5, 6, 10 and 11 take each
     available box as an addition of its own.
-13. A mission that doesn't give `available` gets the answers that it got before there was one.
+13. A mission that doesn't give `available` gets the verdicts, and has the same wanted offers
+    taken, as before there was one, unless rule 14 refuses it.
+14. No mission is screened with two names that look the same but are typed differently.
 
 ## Other rules
 - Another offer isn't "in the shipment", since the team may not take it. An offer that relies on
@@ -65,8 +67,10 @@ None.
 - A name has to start with a visible character, and can't have control characters or marks that
   change the direction of text.
 - Two names look the same if they differ only in invisible characters, in the kind or number of
-  spaces between or after their words, or in how an accent is typed. No two items' names may look
-  the same. Any two other names that look the same have to be typed alike.
+  spaces between or after their words, in how an accent is typed, in Unicode's compatibility forms
+  (NFKC), or in the kind of hyphen or dash. A minus sign counts as a dash, and a soft hyphen as
+  invisible. No two items' names may look the same. Any two other names that look the same have to
+  be typed alike. The refusal gives the first one's spelling.
 - A mission with an unknown field, or a name that breaks these rules, is refused whole.
 - Our own equipment's shortages are in order of its first use of each consumable. With no offers,
   the report has only that section, after its usual blank line, or else is empty.

@@ -60,6 +60,13 @@ An item is a machine, an adapter, a wall socket, a person or a lot of consumable
 | `gas` | `{"gas": {"gas": "oxygen", "kpa": 400, "connector": "DISS"}}` | `kpa` is `{"min": 280, "max": 600}`. |
 | `connector`, `accessory`, `skill` | `{"skill": "anaesthesia"}` | The same. |
 
+### Names
+Names match only if they're spelled exactly alike, so a mission is refused if two look the same but
+are typed differently. That covers invisible characters, spaces, how an accent is typed, the kind of
+hyphen or dash, and Unicode's compatibility forms (NFKC), such as a micro sign for a Greek mu.
+**A slip in capitals, or a like letter from another alphabet, isn't caught.** If our pump uses
+"Filter" and the lot is of "filter", an offer may be given the whole lot.
+
 ### Boxes
 If a catalog lot gives `available`, the rest of its entry, including `kg`, describes one box. A
 mission is refused if any other item gives it, even as 1.

@@ -3,7 +3,7 @@ pub module
 
 import json { Json }
 import time { Date }
-import ./supplies { Name, Need, Positive, Supply, appearance }
+import ./supplies { Name, Need, Positive, Supply, appearance, likeness }
 
 pub type Kg = Int where it >= 0
 
@@ -91,10 +91,10 @@ fn missing_weight(trip: Trip, items: [Item]) -> MissingWeight? {
 }
 
 fn repeated_name(items: [Item]) -> RepeatedName? {
-  var seen = Set<Text>()
-  for item in items {
-    name = appearance(item.name)
-    if not seen.add(name) { return RepeatedName { name } }
+  var first_uses = Map<Text, Size>()
+  for id, item in items {
+    first = first_uses.get_or_insert(likeness(item.name), id)
+    if first != id { return RepeatedName { name: appearance(items[first].name) } }
   }
 
   none
@@ -104,9 +104,9 @@ fn look_alike(items: [Item]) -> LookAlike? {
   var first_uses = Map<Text, (Name, Size)>()
   for id, item in items {
     for spelling in item.names_mentioned() {
-      name = appearance(spelling)
-      (first_spelling, first) = first_uses.get_or_insert(name, (spelling, id))
+      (first_spelling, first) = first_uses.get_or_insert(likeness(spelling), (spelling, id))
       if spelling != first_spelling {
+        name = appearance(first_spelling)
         return LookAlike { name, first_item: items[first].name, second_item: item.name }
       }
     }

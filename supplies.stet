@@ -33,6 +33,25 @@ pub fn appearance(name: Str) -> Text {
   unicode.nfc(visible.words().list().join(" "))
 }
 
+// Two names look the same if this is equal. It also leaves out what a reader could see only by
+// looking closely: a compatibility form, such as a micro sign or a ligature, or the kind of dash.
+pub fn likeness(name: Str) -> Text {
+  var plain = ""
+  for char in unicode.nfkc(name).chars {
+    plain.push_char(if is_dash(char) { '-' } else { char })
+  }
+
+  appearance(plain)
+}
+
+// Unicode's dashes include its hyphens and minus signs, but not this one.
+const hyphen_bullet = '\u{2043}'
+const dash_ranges: List<Int> = unicode.property_ranges("Dash") else panic("Unicode has dashes")
+
+fn is_dash(char: Char) -> Bool {
+  char == hyphen_bullet or dash_ranges.chunks(2).any(range => range[0] <= Int(char) <= range[1])
+}
+
 pub type Positive = Int where it >= 1
 pub type Watts = Int where it >= 0
 pub type Hertz = Int where it >= 0  // Direct current is 0.
