@@ -234,4 +234,22 @@ test "no outlet is blamed for a clash if they could all be plugged in" {
     """
 }
 
+test "a generator's fuel isn't blamed for a clash if a socket would do" {
+  expect list_for([
+    using(giving(gear("Generator", :site), 3000), 50, "fuel"),
+    socket("Socket", 1000),
+    lot("Filters", :shipment, 10, "filter"),
+    using(machine("Pump", 1, 300), 10, "filter"),
+    using(machine("Suction", 2, 300), 10, "filter"),
+  ]) == """
+    Pump: take
+    Suction: leave, clashes with those taken
+      not enough filter for Pump, Suction: 20 needed, 10 in date
+
+    Our own equipment runs short:
+      not enough fuel for Generator: 50 needed, 0 in date
+
+    """
+}
+
 test "with nothing offered, the list is empty" { expect list_for([socket("Socket", 1000)]) == "" }

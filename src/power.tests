@@ -161,6 +161,41 @@ test "no outlet is blamed if the chain can be plugged in, and only runs short" {
     """
 }
 
+test "a generator's fuel is only blamed if no socket would do" {
+  generator = using(giving(gear("Generator", :site), 3000), 50, "fuel")
+  pump = using(drawing(gear("Pump", :offer), 600), 1, "filter")
+  expect report_on([generator, socket("Socket", 1000), pump]) == """
+    Pump: declined
+      not enough filter for Pump: 1 needed, 0 in date
+
+    Our own equipment runs short:
+      not enough fuel for Generator: 50 needed, 0 in date
+
+    """
+  expect report_on([generator, socket("Socket", 500), pump]) == """
+    Pump: declined
+      not enough fuel for Generator: 50 needed, 0 in date
+      not enough filter for Pump: 1 needed, 0 in date
+
+    Our own equipment runs short:
+      not enough fuel for Generator: 50 needed, 0 in date
+
+    """
+}
+
+test "a small socket isn't blamed while a large one stands idle" {
+  expect report_on([
+    socket("Small socket", 900),
+    socket("Large socket", 3000),
+    light(:site, 500),
+    using(drawing(gear("Tower", :offer, needs: "light"), 600), 1, "filter"),
+  ]) == """
+    Tower: declined
+      not enough filter for Tower: 1 needed, 0 in date
+
+    """
+}
+
 test "a load that's doubled by each of many adapters is given exactly" {
   most = Int.max_value()
   adapters = List.filled_by(130, at => {
