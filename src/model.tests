@@ -84,7 +84,7 @@ pub fn is_out_of_date(item: Item, trip: Trip) -> Bool {
 }
 
 // What each item wants of one consumable, and what it has in date and out of date.
-data Ledger { consumable: Text, wanted: List<Int>, in_date: List<Int>, expired: List<Int> }
+pub data Ledger { consumable: Text, wanted: List<Int>, in_date: List<Int>, expired: List<Int> }
 
 fn Ledger.new(mission: Mission, consumable: Str) -> Ledger {
   days = mission.trip.start.through(mission.trip.end)

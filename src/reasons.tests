@@ -1,4 +1,5 @@
-// Checks on drawn missions that each reason for declining is true, and that none is left out.
+// Checks on drawn missions that each reason for declining is true, that none is left out, and that
+// mending the others wouldn't do away with it.
 import ./draws { Kind }
 import ./model as models { Model, Plug, counts_in, has, load_on, overloaded, set_of, set_where }
 import ../packing_lists
@@ -98,6 +99,25 @@ fn expect_shortages(mission: Mission, model: Model, offers: Int, causes: [Reason
   }
 }
 
+// No set of items would run the offers, given all it wants of the consumables on the other lines.
+fn expect_no_needless_line(model: Model, offers: Int, causes: [Reason]) {
+  for cause in causes.filter(each => each is :overload(_) | :short(_)) {
+    others = causes.filter_map(each => if each != cause and each is :short(shortage) {
+      shortage.balance.consumable
+    } else {
+      none
+    })
+
+    mended = Model {
+      ..model,
+      ledgers: model.ledgers.filter(ledger => not others.has(ledger.consumable)),
+    }
+
+    expect others.is_empty()
+      or mended.sets_where(set => (set & offers) == offers and mended.all_work(set)).is_empty()
+  }
+}
+
 fn expect_true_reasons(mission: Mission, offer: Size, causes: [Reason]) {
   model = Model(mission)
   expect not causes.is_empty()
@@ -115,6 +135,7 @@ fn expect_true_reasons(mission: Mission, offer: Size, causes: [Reason]) {
   }))
 
   expect_shortages(mission, model, 1 << offer, causes)
+  expect_no_needless_line(model, 1 << offer, causes)
 }
 
 fn kind_of(reason: Reason) -> Text {
@@ -154,7 +175,9 @@ test "a clash has the overloads, and then the shortages, of one way of setting t
       :clashes(causes) = choice.decision else continue
       kinds = causes.map(kind_of)
       expect not kinds.is_empty() and kinds.is_sorted()
-      expect_shortages(mission, Model(mission), taken | (1 << choice.offer), causes)
+      (model, offers) = (Model(mission), taken | (1 << choice.offer))
+      expect_shortages(mission, model, offers, causes)
+      expect_no_needless_line(model, offers, causes)
       seen.extend(kinds)
     }
   }
