@@ -22,6 +22,9 @@ None.
 13. A mission that doesn't give `available` gets the verdicts, and has the same wanted offers
     taken, as before there was one, unless rule 14 refuses it.
 14. No mission is screened with two names that look the same but are typed differently.
+15. We're never told of a shortage or an overload that mending the other shortages named would do
+    away with. That is, enough of the consumables on the other lines wouldn't make the offer work
+    or, under a clash, make it work with those taken before it, at any weight.
 
 ## Other rules
 - Another offer isn't "in the shipment", since the team may not take it. An offer that relies on
@@ -63,6 +66,8 @@ None.
   meets even by its own watts is an unmet need.
 - For those reasons, each need takes the chain's first outlet that has room, or else the first that
   meets it. No outlet is blamed if the search finds another way to plug in the whole chain.
+- If the lines under a decline or a clash would break rule 15, they give way to the shortages of a
+  chain that the other lines' consumables would make work, until no line can be spared.
 - Additions are listed in an order in which they can be set up, with lots first.
 - A name has to start with a visible character, and can't have control characters or marks that
   change the direction of text.

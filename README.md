@@ -28,6 +28,10 @@ Only work together:
 If the equipment on site and in the shipment uses more of a consumable than is in date there, the
 report ends with a section "Our own equipment runs short". That changes no verdict.
 
+The overloads and shortages under a declined offer are those of one real way of setting it up. None
+is given if enough of the consumables on the other lines would make the offer work. But **there may
+be another way to mend it,** and an overload may only show once an unmet need is met.
+
 `--trace` also names the provider that each need was counted against. With no file, the command
 reads standard input. It exits with 0 whatever the verdicts are, 2 for bad input, and 3 if the
 report couldn't be written. If its reader closes the pipe, it ends by SIGPIPE, like other commands.
@@ -136,7 +140,8 @@ differently, or given other additions, but are never dropped. An offer without a
 taken as an addition. A wanted offer is left as:
 - `declined`, if the report declines it, with the same reasons.
 - `clashes with those taken`, if no load of any weight works with them all. The lines under it are
-  those of one way of setting them up, so another way may fall short by less.
+  those of one way of setting them up, so another way may fall short by less. As under a decline,
+  none is given if enough of the consumables on the other lines would make them all work.
 - `too heavy`, otherwise.
 
 `--trace` adds "Set up", which says what meets each need of the load. "Our own equipment runs short"
@@ -242,7 +247,8 @@ the verdicts on them again, and also that:
   other list names anything twice.
 - Each reason for declining is true, and no unmet need or circle is left out. The overloads and
   shortages have the right counts and users for some real chain, plugged in one way, or for the
-  offer alone if it has no chain. They count every available box.
+  offer alone if it has no chain. They count every available box, and enough of the consumables on
+  the other lines would do away with none of them.
 - A finding has exactly one connection for each need in its plan, with exactly the watts it draws.
 - The printed verdicts, additions, reasons and notes say what the screening found, and each line of
   `--trace` is true. Our own shortages are in order of first use.
@@ -252,6 +258,7 @@ About 1,200 of those have sockets and transformers that are alike or nearly so, 
 boxes. That covers its choices again, and also that:
 - It declines just the wanted offers that the report does, for the same reasons.
 - A clash has at least one line, and its lines are those of one real way of setting them all up.
+  Enough of the consumables on the other lines would do away with none of them.
 - "Also take" is in the mission's order, and "Not needed", "Set up" and "Our own equipment runs
   short" are right. The text says what was chosen.
 - Priorities and weights change nothing in the report.

@@ -232,13 +232,11 @@ fn decide(planner: Search, taken: [Size], offer: Size) -> Decision {
   claim is_justified(planner.mission, taken, Choice { offer, decision: result })
 
   mission = planner.mission
-  if not planner.can_carry([offer], none) {
-    return :declined(reasons.why_declined(mission, planner.chains, offer))
-  }
+  if not planner.can_carry([offer], none) { return :declined(reasons.why_declined(planner, offer)) }
 
   offers = copy taken + [offer]
   if not planner.can_carry(offers, none) {
-    return :clashes(reasons.why_they_clash(mission, planner.chains, offers))
+    return :clashes(reasons.why_they_clash(planner, offers))
   }
 
   limit = mission.trip.spare_kg

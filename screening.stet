@@ -196,10 +196,8 @@ fn judge(planner: Search, offer: Size) -> Finding {
   claim tallies.is_tally_of(planner.mission, result.verdict.plan(), result.boxes)
 
   mission = planner.mission
-  setup = planner.leanest_plan([offer]) else return Finding {
-    offer,
-    verdict: :declined(reasons.why_declined(mission, planner.chains, offer)),
-  }
+  setup = planner.leanest_plan([offer])
+    else return Finding { offer, verdict: :declined(reasons.why_declined(planner, offer)) }
 
   if not plans.is_sound(mission, setup, offer) { panic("the search only proposes sound plans") }
 

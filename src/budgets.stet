@@ -179,6 +179,18 @@ pub fn Budget.new(stores: Stores, pool: [Size], quota: Tally) -> Budget {
   Budget { left }
 }
 
+// The same budget, but with all that the pool could use of these consumables.
+pub fn Budget.with_plenty(self, stores: Stores, pool: [Size], consumables: [Text]) -> Budget {
+  var rich = copy self
+  for shelf, _ in @left {
+    if consumables.has(stores.shelves[shelf].consumable) {
+      rich.left[shelf] = pool.sum(id => stores.cost(id, shelf))
+    }
+  }
+
+  rich
+}
+
 pub fn Budget.left_on(self, shelf: Size) -> i128 {
   claim @left.get(shelf) == result
 

@@ -4,6 +4,8 @@ import big { Nat }
 import graph
 import ./chains { Chains, Progress }
 import ../missions { Mission }
+import ./plans { Plan }
+import ./search { Search }
 import ./stock { Shortage }
 import ../supplies { Need, Watts }
 import ./tallies
@@ -31,9 +33,9 @@ pub type Reason =
   | short(Shortage)
 
 // The offer has to be one for which there's no plan.
-pub fn why_declined(mission: Mission, chains: Chains, offer: Size) -> List<Reason> {
-  proved require chains.describes(mission.items)
-
+pub fn why_declined(planner: Search, offer: Size) -> List<Reason> {
+  mission = planner.mission
+  chains = planner.chains
   if stock.has_expired(mission.items[offer], mission.trip) { return [:expired] }
 
   // If there are chains, they all overload an outlet or run short, and the preferred one stands for
@@ -42,7 +44,7 @@ pub fn why_declined(mission: Mission, chains: Chains, offer: Size) -> List<Reaso
   if chains.trace(progress, [offer]) is some(chain) {
     has_power = wiring.find(mission, chains, chain, [offer])?.plan.size == chain.size
     overloads = if has_power { [] } else { plug_in(mission, chain, chain).overloads }
-    return overloads + shortages(mission, chain)
+    return without_needless(planner, [offer], overloads + shortages(mission, chain))
   }
 
   blocked = unmet_needs(chains, progress, offer)
@@ -50,8 +52,9 @@ pub fn why_declined(mission: Mission, chains: Chains, offer: Size) -> List<Reaso
 }
 
 // Each of the offers has to work alone, and there has to be no plan for them all.
-pub fn why_they_clash(mission: Mission, chains: Chains, offers: [Size]) -> List<Reason> {
-  proved require chains.describes(mission.items)
+pub fn why_they_clash(planner: Search, offers: [Size]) -> List<Reason> {
+  mission = planner.mission
+  chains = planner.chains
 
   // What gives power is set up first, so that no outlet is blamed while a later one stands idle.
   working = chains.start_up(chains.upstream(offers)).working
@@ -61,10 +64,39 @@ pub fn why_they_clash(mission: Mission, chains: Chains, offers: [Size]) -> List<
   // With enough stock, it can only be power that they lack, and there's no need to search again.
   short = shortages(mission, way.chain)
   if not short.is_empty() and wiring.find(mission, chains, working, offers) is some(powered) {
-    return shortages(mission, powered.plan)
+    return without_needless(planner, offers, shortages(mission, powered.plan))
   }
 
+  // No amount of stock would get them plugged in, so none of these lines is needless.
   way.overloads + short
+}
+
+// If enough of the consumables on the other lines would make the offers work, a line is needless.
+// The way that would then work takes this one's place, and has fewer lines, which are all
+// shortages.
+fn without_needless(planner: Search, offers: [Size], take first: List<Reason>) -> List<Reason> {
+  var lines = first
+  while chain_that_spares_a_line(planner, offers, lines) is some(chain) {
+    lines = shortages(planner.mission, chain)
+  }
+
+  lines
+}
+
+fn chain_that_spares_a_line(planner: Search, offers: [Size], lines: [Reason]) -> Plan? {
+  named = lines.filter_map(consumable_named)
+  for spared in Set.of(lines.map(consumable_named)) {
+    others = named.filter(consumable => spared != consumable)
+    if not others.is_empty() and planner.chain_given_plenty(offers, others) is some(chain) {
+      return chain
+    }
+  }
+
+  none
+}
+
+fn consumable_named(line: Reason) -> Text? {
+  if line is :short(shortage) { shortage.balance.consumable } else { none }
 }
 
 // One way of setting up some items: all that it relies on, and the outlets that it overloads.

@@ -299,19 +299,38 @@ fn Search.find_plan(self, pool: [Size], quota: Tally, offers: [Size]) -> Setup? 
     budgets.new_budget_covers(@stores, @mission, budget, pool, quota, plan)
   }
 
-  root = try @pay_for_all(Branch { pool: copy pool, paid: [], budget }, offers)
+  chain = try @find_chain(Branch { pool: copy pool, paid: [], budget }, offers)
+  boxes = @stores.lots_to_add(chain.plan, pool, quota)
+  Setup { ..chain, plan: tallies.spelled_out(boxes.keys() + chain.plan, boxes) }
+}
+
+// The equipment that would run the offers at any weight, if there were enough of these consumables.
+pub fn Search.chain_given_plenty(self, offers: [Size], consumables: [Text]) -> Plan? {
+  pool = @candidates(offers)
+  budget = Budget(@stores, pool, @available).with_plenty(@stores, pool, consumables)
+  @find_chain(Branch { pool, paid: [], budget }, offers)?.plan
+}
+
+// Returns a chain that the branch's budget is enough for, without the lots that would stock it.
+fn Search.find_chain(self, whole: Branch, offers: [Size]) -> Setup? {
+  claim if result is none {
+    every plan: Plan { not @holds(whole, plan, offers) }
+  }
+
+  claim if result is some(chain) {
+    has_all(chain.plan, offers) and has_all(whole.pool, chain.plan)
+  }
+
+  root = try @pay_for_all(whole, offers)
   var branches: List<Branch> = [root], scarce = List<Size>()
   while branches.pop() is some(branch) {
-    invariant are_within(branches, pool)
+    invariant are_within(branches, whole.pool)
     invariant every plan: Plan {
-      if @works_from(plan, offers, pool, quota) { @any_holds(branches, plan, offers) }
+      if @holds(whole, plan, offers) { @any_holds(branches, plan, offers) }
     }
 
-    match @explore(branch, budget, edit scarce, offers) {
-      :chain(chain) => {
-        boxes = @stores.lots_to_add(chain.plan, pool, quota)
-        return Setup { ..chain, plan: tallies.spelled_out(boxes.keys() + chain.plan, boxes) }
-      }
+    match @explore(branch, whole.budget, edit scarce, offers) {
+      :chain(chain) => return chain
       :smaller(smaller) => branches += smaller.reversed()
     }
   }
