@@ -6,7 +6,7 @@ import ../missions { Item, Mission }
 import ./model as models { Model, overloaded, set_of }
 import ../packing_lists
 import ./samples {
-  drawing, gear, giving, limited, lot, mission_of, socket, using, wanted, weighing,
+  drawing, gear, giving, limited, lot, mission_of, reordered, socket, using, wanted, weighing,
 }
 import ../supplies { Name, Positive, Watts }
 import ./wiring
@@ -99,4 +99,37 @@ test "an ordinary mission, with power or weight for about half, is packed in goo
   expect 10
     <= packing_lists.choose(mission).choices.count(choice => choice.decision is :taken)
     <= 22
+}
+
+// Sockets, four like transformers, and then machines, which are given as in "630G 200B".
+fn theatre(sockets: [Positive], own: Watts, watts: Positive, machines: Str) -> List<Item> {
+  var items = List.filled_by(sockets.size, at => socket(Name("Socket {at}"), sockets[at]))
+    + transformers(4, own, watts)
+  for at, word in machines.words().list() {
+    drawn = word[..word.size - 1].to_int() else panic("a machine starts with its watts")
+    machine = gear(Name("Machine {at}"), :offer)
+    items.push(wanted(drawing(machine, Watts(drawn), Name("type {word[word.size - 1..]}")), 1))
+  }
+
+  items
+}
+
+test "30 machines that all fit on six large sockets are taken, in any order" {
+  items = theatre([3000, 3000, 3000, 3000, 3000, 3000], 10, 1500, `
+    630G 560G 460G 200B 990G 320G 940G 300G 750G 100G 650B 510B 420G 960B 290G
+    550G 180B 310G 410B 440B 780B 270G 960G 620G 710B 900G 990G 290G 870B 920G
+    `)
+
+  list = packing_lists.choose(mission_of(reordered(items, each(0..6))))
+  expect list.choices.count(choice => choice.decision is :taken) == 30 and list.additions.size == 4
+}
+
+test "30 machines that all fit on six unequal sockets are taken, in any order" {
+  items = theatre([3000, 1000, 2000, 1000, 2000, 1000], 50, 2000, `
+    250G 260G 700B 750B 60G 200G 950G 230B 80G 260G 240G 260B 750G 130G 160G
+    190G 500B 60B 270G 190G 1000B 110G 70B 350B 30B 170G 70G 140G 900G 70G
+    `)
+
+  list = packing_lists.choose(mission_of(reordered(items, each(0..6))))
+  expect list.choices.count(choice => choice.decision is :taken) == 30
 }

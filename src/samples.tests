@@ -1,4 +1,5 @@
 // Builds small missions for the other tests.
+import random
 import time { Date }
 import unicode
 import ../missions { Boxes, Item, Kg, Lot, Mission, Source, Trip, Usage }
@@ -75,4 +76,11 @@ pub fn chars_with(property: Str) -> List<Char> {
   }
 
   chars
+}
+
+// Order 0 is the one given, and any other is a shuffle.
+pub fn reordered(items: [Item], order: Int) -> List<Item> {
+  var shuffled = copy items, rng = random.new(order)
+  if order != 0 { rng.shuffle(edit shuffled) }
+  shuffled
 }
