@@ -133,3 +133,38 @@ test "30 machines that all fit on six unequal sockets are taken, in any order" {
   list = packing_lists.choose(mission_of(reordered(items, each(0..6))))
   expect list.choices.count(choice => choice.decision is :taken) == 30
 }
+
+// Plugs `count` machines in at random, and gives each socket and transformer the next round number
+// of watts above its load. The rest of the 30 come last, and each draws more than is left in all.
+fn planted_theatre(edit rng: Rng, count: Int) -> List<Item> {
+  own = [0, 10, 50][rng.below(3)]
+  homes = rng.sample([0, 1, 2, 3, 4, 5], 4)
+  var loads = List.filled_by(6, at => own * homes.count(home => home == at))
+  var carried = List.filled(4, 0), words = List<Text>()
+  for _ in 0..count {
+    watts = 10 * rng.between(10, 100)
+    if rng.chance(0.35) {
+      transformer = carried.find_min_by(each => each) else panic("there are four")
+      carried[transformer] += watts
+      loads[homes[transformer]] += watts
+      words.push("{watts}B")
+    } else {
+      loads[loads.find_min_by(each => each) else panic("there are six")] += watts
+      words.push("{watts}G")
+    }
+  }
+
+  sockets = loads.map(load => Positive((load + 1).round_up(100)))
+  for _ in count..30 { words.push("{sockets.sum() - loads.sum() + 4 * own + 10}G") }
+  most = carried.max() else panic("there are four")
+  theatre(sockets, own, (most + 1).round_up(100), words.join(" "))
+}
+
+test "machines that fit are taken in good time, with power for half of them or for all" {
+  var rng = random.new(each(0..8))
+  for count in [15, 20, 25, 28, 30, 30, 30, 30] {
+    list = packing_lists.choose(mission_of(planted_theatre(edit rng, count)))
+    expect list.choices.map(choice => choice.decision is :taken)
+      == List.filled_by(30, at => at < count)
+  }
+}
