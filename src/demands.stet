@@ -6,8 +6,9 @@ import ./chains { Chains }
 import ./grids { Flow, Grid }
 import ./loads { step_of }
 import ../missions { Mission }
-import ./packing { Load }
+import ./packing { Load, Room }
 import ./plans { Plan, has_all }
+import ../supplies { Watts }
 
 pub spec fn has_one_of_each(plan: [Size], groups: [List<Size>]) -> Bool {
   every group in groups {
@@ -130,7 +131,11 @@ fn overflow(grid: Grid, choices: [List<Size>], hops: [Hop]) -> Bool {
   demands.sort_by(each => (each.load.watts / (each.load.outlets.size + 1), each.load.watts))
 
   proof plans_meet_demands(grid, hops, limits, choices, demands)
-  not packing.can_pack(demands.map(demand => demand.load), limits)
+  packing.pack(demands.map(demand => demand.load), plain_rooms(limits), Int.max_value()) is :too_much
+}
+
+fn plain_rooms(limits: [i128]) -> List<Room> {
+  limits.map(limit => Room { watts: Watts(max(limit, 0)), ways: [Watts(max(limit, 0))] })
 }
 
 // The room in each outlet, and then that in each cord.
@@ -200,7 +205,7 @@ fn demand_of(grid: Grid, hops: [Hop], inlets: [Size]) -> Demand {
     }
   }
 
-  demand = Demand { inlets: copy inlets, load: Load { watts, outlets: limits.keys() } }
+  demand = Demand { inlets: copy inlets, load: Load { watts: Watts(watts), outlets: limits.keys() } }
   prove has_routes(grid, hops, demand, reached, limits)
   demand
 }

@@ -1,26 +1,64 @@
 import random
 
-fn fits_some_way(loads: [Load], rooms: [i128]) -> Bool {
-  load = loads.first() else return rooms.all(room => room >= 0)
-  load.outlets.any(outlet => {
-    var left = copy rooms
-    left[outlet] -= load.watts
-    fits_some_way(loads[1..], left)
-  })
+fn can_pack(loads: [Load], rooms: [Room]) -> Bool {
+  match pack(loads, rooms, Int.max_value()) {
+    :packed(spots) => {
+      expect are_borne(loads, rooms, spots)
+      true
+    }
+    :too_much => false
+    :undecided => panic("it has all the patience that it needs")
+  }
 }
 
-test "agrees with trying every outlet for every load" {
+fn plain_room(watts: Int) -> Room { Room { watts, ways: [watts] } }
+
+// Whether the first few loads can take these spots.
+fn are_borne(loads: [Load], rooms: [Room], spots: [Spot]) -> Bool {
+  var wholes = rooms.map(room => Int(room.watts))
+  var ways = rooms.map(room => room.ways.map(watts => Int(watts)))
+  for at, spot in spots {
+    load = loads[at]
+    if not load.outlets.has(spot.outlet) or load.is_adapted == (spot.way == 0) { return false }
+    wholes[spot.outlet] -= load.watts
+    ways[spot.outlet][spot.way] -= load.watts
+  }
+
+  (wholes + ways.flat_map(each => each)).all(left => left >= 0)
+}
+
+fn fits_some_way(loads: [Load], rooms: [Room], spots: [Spot] = []) -> Bool {
+  if not are_borne(loads, rooms, spots) { return false }
+  load = loads.get(spots.size) else return true
+  for outlet in load.outlets {
+    for way in 0..rooms[outlet].ways.size {
+      if fits_some_way(loads, rooms, spots + [Spot { outlet, way }]) { return true }
+    }
+  }
+
+  false
+}
+
+test "agrees with trying every outlet and adapter for every load" {
+  set_time_limit(120s)
   var rng = random.new(1), fitted = 0
   outlets: List<Size> = [0, 1, 2]
 
   // The second kind of draw often has separate clusters, and the third has runs of equal loads.
   (lightest, heaviest, chance) = each((1, 6, 0.85), (1, 6, 0.6), (3, 4, 1.0))
+  adapted = each(0.0, 0.4)
   for _ in 0..3000 {
-    rooms = outlets.map(_ => i128(rng.between(5, 8)))
+    rooms = outlets.map(_ => {
+      var room = plain_room(rng.between(5, 8))
+      for _ in 0..rng.below(3) { room.ways.push(rng.between(4, 6)) }
+      room
+    })
+
     loads = List.filled_by(rng.between(3, 6), _ => {
       Load {
         watts: rng.between(lightest, heaviest),
         outlets: outlets.filter(_ => rng.chance(chance)),
+        is_adapted: rng.chance(adapted),
       }
     })
 
@@ -31,14 +69,21 @@ test "agrees with trying every outlet for every load" {
   expect 500 < fitted < 2500  // The draws reach both answers often.
 }
 
-// The rest of these would take hours if every way were tried.
-
-fn loads_of(watts: [Int], outlets: [Size]) -> List<Load> {
-  watts.map(each => Load { watts: each, outlets: copy outlets })
+fn loads_of(watts: [Int], outlets: [Size], is_adapted: Bool = false) -> List<Load> {
+  watts.map(each => Load { watts: each, outlets: copy outlets, is_adapted })
 }
 
+test "with no patience, it only packs what fits at the first try" {
+  rooms = [10, 10].map(plain_room)
+  expect pack(loads_of([4, 4, 6, 6], [0, 1]), rooms, 0) is :packed(_)
+  expect pack(loads_of([6, 6, 4, 4], [0, 1]), rooms, 0) is :undecided
+  expect pack(loads_of([6, 6, 4, 4], [0, 1]), rooms, 10) is :packed(_)
+}
+
+// The rest of these would take hours if every way were tried.
+
 test "watts that no loads add up to are known to be wasted" {
-  rooms = List.filled_by(6, at => i128(1509 + 10 * at))
+  rooms = List.filled_by(6, at => plain_room(1509 + 10 * at))
   watts = List.filled_by(23, at => 280 + 10 * at) + [each(180, 190)]
   expect can_pack(loads_of(watts.sorted(), [0, 1, 2, 3, 4, 5]), rooms) == (watts.sum() == 9150)
 }
@@ -46,6 +91,15 @@ test "watts that no loads add up to are known to be wasted" {
 test "a cluster that can't be packed isn't tried again for each way of packing another" {
   last = each(2, 4)
   easy = loads_of(List.filled_by(20, at => 10 + at), [2, 3, 4, 5])
-  rooms: List<i128> = [10, 10, 900, 901, 902, 903]
+  rooms = [10, 10, 900, 901, 902, 903].map(plain_room)
   expect can_pack(loads_of([last, 7, 7], [0, 1]) + easy, rooms) == (last == 2)
+}
+
+test "too little room on the adapters is noticed while the direct loads are being placed" {
+  last = each(400, 401)
+  outlets: List<Size> = [0, 1, 2]
+  rooms = List.filled_by(3, at => Room { watts: 3000 + at, ways: [3000 + at, 1000] })
+  adapted = loads_of([last, 500, 500, 600, 1000], outlets, is_adapted: true)
+  direct = loads_of(List.filled_by(30, at => 10 + at), outlets)
+  expect can_pack(adapted + direct, rooms) == (last == 400)
 }

@@ -323,14 +323,14 @@ spec fn Routes.has_room(self, demands: [Demand], rooms: [i128], demand: Demand) 
 proof fn placed_demands_pack(routes: Routes, demands: [Demand], rooms: [i128]) {
   require every demand in demands { routes.has_room(demands, rooms, demand) }
 
-  claim packing.packs(demands.map(demand => demand.load), rooms)
+  claim packing.packs(demands.map(demand => demand.load), plain_rooms(rooms))
   decreases demands.size
 
   if demands.last() is some(last) {
     others = demands[..demands.size - 1]
     place = routes.place(last)
 
-    placed_demands_pack(routes, others, packing.less(rooms, place, last.load.watts))
+    placed_demands_pack(routes, others, rooms.with_item_at(place, i128(rooms[place] - last.load.watts)))
   }
 }
 
@@ -400,7 +400,7 @@ proof fn plans_meet_demands(
   require every demand in demands { is_demand(grid, hops, demand) and choices.has(demand.inlets) }
   require every at: Size { demands.count(demand => demand.inlets.has(at)) <= 1 }
 
-  spec can_pack = packing.packs(demands.map(demand => demand.load), limits)
+  spec can_pack = packing.packs(demands.map(demand => demand.load), plain_rooms(limits))
   claim every plan: Plan {
     if grid.allows(plan) and has_an_inlet_of_each(grid, plan, choices) { can_pack }
   }
@@ -422,7 +422,7 @@ proof fn wired_plan_packs(routes: Routes, limits: [i128], demands: [Demand]) {
   }
 
   require every at: Size { demands.count(demand => demand.inlets.has(at)) <= 1 }
-  claim packing.packs(demands.map(demand => demand.load), limits)
+  claim packing.packs(demands.map(demand => demand.load), plain_rooms(limits))
 
   prove every demand in demands { routes.has_room(demands, limits, demand) } by {
     demand_is_placed(routes, limits, demands, demand)

@@ -1,39 +1,65 @@
 // The terms and lemmas behind the claims in packing.stet.
 part of packing
 
-// A load of this size either doesn't fit in the outlet, or leaves no way to pack the rest.
-spec fn is_dead_end(rest: [Load], rooms: [i128], outlet: Size, watts: Int) -> Bool {
-  not (outlet < rooms.size and watts <= rooms[outlet] and packs(rest, less(rooms, outlet, watts)))
+pub spec fn Room.can_give(self, way: Int, watts: Int) -> Bool {
+  0 <= way < @ways.size and 0 <= watts <= @watts and watts <= @ways[way]
 }
 
-spec fn are_dead_ends(loads: [Load], rooms: [i128], outlets: [Size]) -> Bool {
-  if loads.last() is some(load) {
-    every outlet in outlets {
-      is_dead_end(loads[..loads.size - 1], rooms, outlet, load.watts)
+pub spec fn Room.after(self, way: Int, watts: Int) -> Room {
+  claim result.ways.size == @ways.size
+  claim if @can_give(way, watts) {
+    result.watts == @watts - watts and every at in 0..@ways.size {
+      result.ways[at] == min(@watts - watts, @ways[at] - if at == way { watts } else { 0 })
     }
+  }
+
+  if not @can_give(way, watts) { return self }
+  left = Watts(@watts - watts)
+  Room {
+    watts: left,
+    ways: @ways.with_item_at(way, Watts(@ways[way] - watts)).map(each => Watts(min(left, each))),
   }
 }
 
-// If the second of two equal loads could use an outlet, so could the first.
-proof fn equal_loads_change_places(loads: [Load], rooms: [i128], tried: [Size], outlet: Size) {
+// The load either doesn't fit in the spot, or leaves no way to pack the rest.
+spec fn is_dead_end(rest: [Load], rooms: [Room], load: Load, spot: Spot) -> Bool {
+  not (takes(rooms, load, spot) and packs(rest, less(rooms, spot, load.watts)))
+}
+
+spec fn are_dead_ends(loads: [Load], rooms: [Room], spots: [Spot]) -> Bool {
+  if loads.last() is some(load) {
+    every spot in spots { is_dead_end(loads[..loads.size - 1], rooms, load, spot) }
+  }
+}
+
+proof fn spots_change_places(rooms: [Room], a: Spot, b: Spot, watts: Int) {
+  require has_room(rooms, a, watts), has_room(less(rooms, a, watts), b, watts)
+  claim has_room(rooms, b, watts) and has_room(less(rooms, b, watts), a, watts)
+  claim less(less(rooms, a, watts), b, watts) == less(less(rooms, b, watts), a, watts)
+
+  if a.outlet == b.outlet {
+    room = rooms[a.outlet]
+    prove room.after(a.way, watts).after(b.way, watts).ways
+      == room.after(b.way, watts).after(a.way, watts).ways
+  }
+}
+
+// If the second of two equal loads could use a spot, so could the first.
+proof fn equal_loads_change_places(loads: [Load], rooms: [Room], tried: [Spot], spot: Spot) {
   require loads.size >= 2, loads[loads.size - 2] == loads[loads.size - 1]
 
   spec load = loads[loads.size - 1]
 
-  require are_dead_ends(loads, rooms, tried), load.outlets.has(outlet)
-  require outlet < rooms.size, load.watts <= rooms[outlet]
+  require are_dead_ends(loads, rooms, tried), takes(rooms, load, spot)
 
-  claim are_dead_ends(loads[..loads.size - 1], less(rooms, outlet, load.watts), tried)
+  claim are_dead_ends(loads[..loads.size - 1], less(rooms, spot, load.watts), tried)
 
-  left = less(rooms, outlet, load.watts)
-  prove every other in tried {
-    is_dead_end(loads[..loads.size - 2], left, other, load.watts)
-  } by {
-    if other < rooms.size and load.watts <= left[other] {
-      prove less(left, other, load.watts)
-        == less(less(rooms, other, load.watts), outlet, load.watts)
+  left = less(rooms, spot, load.watts)
+  prove every other in tried { is_dead_end(loads[..loads.size - 2], left, load, other) } by {
+    if takes(left, load, other) {
+      spots_change_places(rooms, spot, other, load.watts)
       prove not packs(loads[..loads.size - 1], less(rooms, other, load.watts))
-      prove is_dead_end(loads[..loads.size - 2], less(rooms, other, load.watts), outlet, load.watts)
+      prove is_dead_end(loads[..loads.size - 2], less(rooms, other, load.watts), load, spot)
     }
   }
 }
@@ -48,24 +74,38 @@ spec fn renumbered(loads: [Load], cluster: [Size]) -> [Load] {
   }
 }
 
-// `own` has the cluster's rooms, or more where a load from outside has taken some.
-proof fn cluster_is_packed(loads: [Load], rooms: [i128], cluster: [Size], own: [i128]) {
-  require own.size == cluster.size
-  require every at, outlet in cluster {
-    if outlet < rooms.size and cluster.find(outlet) == at { rooms[outlet] <= own[at] }
-  }
+spec fn Room.is_within(self, other: Room) -> Bool {
+  @watts <= other.watts
+    and @ways.size == other.ways.size
+    and every way in 0..@ways.size { @ways[way] <= other.ways[way] }
+}
 
+// `own` has the cluster's rooms, or more where a load from outside has taken some.
+spec fn are_rooms_of(rooms: [Room], cluster: [Size], own: [Room]) -> Bool {
+  own.size == cluster.size and every at, outlet in cluster {
+    if outlet < rooms.size and cluster.find(outlet) == at { rooms[outlet].is_within(own[at]) }
+  }
+}
+
+proof fn cluster_is_packed(loads: [Load], rooms: [Room], cluster: [Size], own: [Room]) {
+  require are_rooms_of(rooms, cluster, own), Size.of(cluster.size) is not none
   claim if packs(loads, rooms) { packs(renumbered(loads, cluster), own) }
   decreases loads.size
 
   if loads.last() is some(load) {
     rest = loads[..loads.size - 1]
-    if load.outlets.first_where(each => not is_dead_end(rest, rooms, each, load.watts))
-        is some(outlet) {
-      left = less(rooms, outlet, load.watts)
+    prove every spot: Spot {
+      if not is_dead_end(rest, rooms, load, spot) { packs(renumbered(loads, cluster), own) }
+    } by {
+      left = less(rooms, spot, load.watts)
       cluster_is_packed(rest, left, cluster, own)
-      if cluster.find(outlet) is some(at) {
-        cluster_is_packed(rest, left, cluster, less(own, at, load.watts))
+      if cluster.find(spot.outlet) is some(at) {
+        mine = Spot { ..spot, outlet: at }
+        prove has_room(own, mine, load.watts)
+        cluster_is_packed(rest, left, cluster, less(own, mine, load.watts))
+        if every outlet in load.outlets { cluster.has(outlet) } {
+          prove renumbered(loads, cluster).last() is some(last) and takes(own, last, mine)
+        }
       }
     }
   }
@@ -75,11 +115,25 @@ spec fn cant_tell_apart(loads: [Load], a: Size, b: Size) -> Bool {
   every load in loads { load.outlets.has(a) == load.outlets.has(b) }
 }
 
-spec fn swapped(outlet: Int, a: Int, b: Int) -> Int {
-  if outlet == a { b } else if outlet == b { a } else { outlet }
+// They're two like adapters on one outlet, or the same way into two like outlets.
+spec fn are_twins(loads: [Load], rooms: [Room], a: Spot, b: Spot) -> Bool {
+  a.outlet < rooms.size
+    and b.outlet < rooms.size
+    and if a.outlet == b.outlet {
+      ways = rooms[a.outlet].ways
+      a.way < ways.size and b.way < ways.size and ways[a.way] == ways[b.way]
+    } else {
+      a.way == b.way
+        and rooms[a.outlet] == rooms[b.outlet]
+        and cant_tell_apart(loads, a.outlet, b.outlet)
+    }
 }
 
-proof fn swapping_keeps_packing(loads: [Load], rooms: [i128], other: [i128], a: Size, b: Size) {
+spec fn swapped(at: Int, a: Int, b: Int) -> Int {
+  if at == a { b } else if at == b { a } else { at }
+}
+
+proof fn swapping_outlets(loads: [Load], rooms: [Room], other: [Room], a: Size, b: Size) {
   require cant_tell_apart(loads, a, b), a < rooms.size, b < rooms.size, other.size == rooms.size
   require every outlet in 0..rooms.size { other[outlet] == rooms[swapped(outlet, a, b)] }
   claim if packs(loads, rooms) { packs(loads, other) }
@@ -87,13 +141,59 @@ proof fn swapping_keeps_packing(loads: [Load], rooms: [i128], other: [i128], a: 
 
   if loads.last() is some(load) {
     rest = loads[..loads.size - 1]
-    if load.outlets.first_where(each => not is_dead_end(rest, rooms, each, load.watts))
-        is some(outlet) {
-      twin = swapped(outlet, a, b)
-      swapping_keeps_packing(
+    prove every spot: Spot {
+      if not is_dead_end(rest, rooms, load, spot) { packs(loads, other) }
+    } by {
+      twin = Spot { ..spot, outlet: Size(swapped(spot.outlet, a, b)) }
+      prove takes(other, load, twin)
+      swapping_outlets(rest, less(rooms, spot, load.watts), less(other, twin, load.watts), a, b)
+    }
+  }
+}
+
+// The rooms are the same, but for two ways into one outlet that have changed places.
+spec fn has_swapped_ways(rooms: [Room], other: [Room], outlet: Size, a: Size, b: Size) -> Bool {
+  other.size == rooms.size
+    and outlet < rooms.size
+    and (every at in 0..rooms.size { at == outlet or other[at] == rooms[at] })
+    and other[outlet].watts == rooms[outlet].watts
+    and other[outlet].ways.size == rooms[outlet].ways.size
+    and a < rooms[outlet].ways.size
+    and b < rooms[outlet].ways.size
+    and every way in 0..rooms[outlet].ways.size {
+      other[outlet].ways[way] == rooms[outlet].ways[swapped(way, a, b)]
+    }
+}
+
+proof fn swapping_ways(
+  loads: [Load],
+  rooms: [Room],
+  other: [Room],
+  outlet: Size,
+  a: Size,
+  b: Size,
+) {
+  require has_swapped_ways(rooms, other, outlet, a, b), (a > 0) == (b > 0)
+  claim if packs(loads, rooms) { packs(loads, other) }
+  decreases loads.size
+
+  if loads.last() is some(load) {
+    rest = loads[..loads.size - 1]
+    prove every spot: Spot {
+      if not is_dead_end(rest, rooms, load, spot) { packs(loads, other) }
+    } by {
+      twin = if spot.outlet == outlet {
+        Spot { outlet, way: Size(swapped(spot.way, a, b)) }
+      } else {
+        spot
+      }
+
+      prove takes(other, load, twin)
+      swapping_ways(
         rest,
-        less(rooms, outlet, load.watts),
+        less(rooms, spot, load.watts),
         less(other, twin, load.watts),
+        outlet,
         a,
         b,
       )
@@ -101,88 +201,262 @@ proof fn swapping_keeps_packing(loads: [Load], rooms: [i128], other: [i128], a: 
   }
 }
 
-proof fn twins_fail_alike(rest: [Load], rooms: [i128], a: Size, b: Size, watts: Int) {
-  require cant_tell_apart(rest, a, b), a < rooms.size, b < rooms.size, rooms[a] == rooms[b]
-  require is_dead_end(rest, rooms, a, watts)
-  claim is_dead_end(rest, rooms, b, watts)
+proof fn twins_fail_alike(rest: [Load], rooms: [Room], load: Load, a: Spot, b: Spot) {
+  require are_twins(rest, rooms, a, b), takes(rooms, load, a), takes(rooms, load, b)
+  require is_dead_end(rest, rooms, load, a)
+  claim is_dead_end(rest, rooms, load, b)
 
-  swapping_keeps_packing(rest, less(rooms, b, watts), less(rooms, a, watts), a, b)
-}
-
-// `usable` has the room of every outlet that one of these loads could go into.
-spec fn has_all_usable(loads: [Load], rooms: [i128], usable: [i128]) -> Bool {
-  usable.size == rooms.size and (every room in usable { room >= 0 }) and every load in loads {
-    every outlet in load.outlets {
-      if outlet < rooms.size and load.watts <= rooms[outlet] { rooms[outlet] <= usable[outlet] }
-    }
+  after_a = less(rooms, a, load.watts)
+  after_b = less(rooms, b, load.watts)
+  if a.outlet == b.outlet {
+    swapping_ways(rest, after_b, after_a, a.outlet, a.way, b.way)
+  } else {
+    swapping_outlets(rest, after_b, after_a, a.outlet, b.outlet)
   }
 }
 
-spec fn units_wanted(loads: [Load], unit: Int) -> Int {
-  loads.sum(load => load.watts / max(unit, 1))
-}
-
-spec fn units_in(rooms: [i128], unit: Int) -> Int { rooms.sum(room => room / max(unit, 1)) }
-
-proof fn parts_have_no_more_units(whole: Int, some_of_it: Int, unit: Int) {
-  require 0 <= some_of_it <= whole, unit >= 1
-  claim some_of_it / unit + (whole - some_of_it) / unit <= whole / unit
-}
-
-proof fn packed_loads_are_few(loads: [Load], rooms: [i128], usable: [i128], from: Int, unit: Int) {
-  require 0 <= from <= loads.size, unit >= 1, has_all_usable(loads[from..], rooms, usable)
-  claim if packs(loads, rooms) { units_wanted(loads[from..], unit) <= units_in(usable, unit) }
-  decreases loads.size
-
-  if from < loads.size {
-    load = loads[loads.size - 1]
-    rest = loads[..loads.size - 1]
-    if load.outlets.first_where(each => not is_dead_end(rest, rooms, each, load.watts))
-        is some(outlet) {
-      left = less(usable, outlet, load.watts)
-      packed_loads_are_few(rest, less(rooms, outlet, load.watts), left, from, unit)
-      parts_have_no_more_units(usable[outlet], load.watts, unit)
-    }
+// `usable` has the same outlets as `rooms`, with at least their watts.
+spec fn are_opened(rooms: [Room], usable: [Room]) -> Bool {
+  usable.size == rooms.size and every at in 0..rooms.size {
+    rooms[at].watts <= usable[at].watts and rooms[at].ways.size == usable[at].ways.size
   }
 }
 
-spec fn fill(loads: [Load], room: Int) -> Int {
+spec fn is_open(rooms: [Room], usable: [Room], spot: Spot) -> Bool {
+  has_room(rooms, spot, 0)
+    and has_room(usable, spot, 0)
+    and rooms[spot.outlet].ways[spot.way] <= usable[spot.outlet].ways[spot.way]
+}
+
+spec fn is_usable_by(load: Load, rooms: [Room], usable: [Room]) -> Bool {
+  every spot: Spot {
+    if takes(rooms, load, spot) { is_open(rooms, usable, spot) }
+  }
+}
+
+// `usable` has the room of every way that one of these loads could take.
+spec fn has_all_usable(loads: [Load], among: Among, rooms: [Room], usable: [Room]) -> Bool {
+  are_opened(rooms, usable) and every load in loads {
+    if among.has(load) { is_usable_by(load, rooms, usable) }
+  }
+}
+
+spec fn fill(loads: [Load], among: Among, room: Int) -> Int {
   claim 0 <= result <= max(room, 0)
 
   load = loads.last() else return 0
   if room <= 0 { return 0 }
   rest = loads[..loads.size - 1]
   max(
-    fill(rest, room),
-    if load.watts <= room { load.watts + fill(rest, room - load.watts) } else { 0 },
+    fill(rest, among, room),
+    if among.has(load) and load.watts <= room {
+      load.watts + fill(rest, among, room - load.watts)
+    } else {
+      0
+    },
   )
 }
 
 // The notes are about `all` the loads, of which these are the first few.
 spec fn Notes.are_for(self, all: [Load], loads: [Load]) -> Bool {
-  loads.size <= all.size
-    and loads == all[..loads.size]
-    and every key, watts in @fills { key.0 <= all.size and watts == fill(all[..key.0], key.1) }
+  loads.size <= all.size and loads == all[..loads.size] and every key, watts in @fills {
+    key.0 <= all.size and watts == fill(all[..key.0], key.1, key.2)
+  }
 }
 
-proof fn packed_loads_fill_rooms(loads: [Load], rooms: [i128], usable: [i128]) {
-  require has_all_usable(loads, rooms, usable)
-  claim if packs(loads, rooms) {
-    loads.sum(load => load.watts) <= usable.sum(room => fill(loads, room))
-  }
+// Loads and rooms are counted in whole units of some watts, or by the watts that could fill them.
+spec type Measure = units(Positive) | fill
 
+spec fn Measure.of_load(self, load: Load) -> Int {
+  if self is :units(unit) { load.watts / unit } else { load.watts }
+}
+
+spec fn Measure.of_room(self, loads: [Load], among: Among, watts: Int) -> Int {
+  claim result >= 0
+
+  if self is :units(unit) { max(watts, 0) / unit } else { fill(loads, among, watts) }
+}
+
+spec fn Measure.total(self, loads: [Load], among: Among) -> Int {
+  loads.sum(load => if among.has(load) { @of_load(load) } else { 0 })
+}
+
+spec fn Measure.by_way(self, loads: [Load], room: Room, way: Int) -> Int {
+  claim result >= 0
+
+  if 0 <= way < room.ways.size { @of_room(loads, users_of(way), room.ways[way]) } else { 0 }
+}
+
+spec fn Measure.capacity(self, loads: [Load], among: Among, room: Room) -> Int {
+  claim result >= 0
+
+  min(
+    @of_room(loads, among, room.watts),
+    range_list(0, room.ways.size).sum(way => @by_way(loads, room, way)),
+  )
+}
+
+proof fn more_room_fills_more(loads: [Load], among: Among, small: Int, large: Int) {
+  require small <= large
+  claim fill(loads, among, small) <= fill(loads, among, large)
   decreases loads.size
 
   if loads.last() is some(load) {
+    more_room_fills_more(loads[..loads.size - 1], among, small, large)
+    more_room_fills_more(loads[..loads.size - 1], among, small - load.watts, large - load.watts)
+  }
+}
+
+proof fn parts_have_no_more_units(whole: Int, first: Int, second: Int, unit: Int) {
+  require first >= 0, second >= 0, first + second <= whole, unit >= 1
+  claim first / unit + second / unit <= whole / unit
+}
+
+// `left` is what the other loads have, of a room that was `whole`.
+proof fn room_is_shared(measure: Measure, loads: [Load], among: Among, left: Int, whole: Int) {
+  require loads.size > 0, 0 <= left <= whole
+
+  spec load = loads[loads.size - 1]
+  spec for_rest = measure.of_room(loads[..loads.size - 1], among, left)
+  claim for_rest <= measure.of_room(loads, among, whole)
+  claim if among.has(load) and left + load.watts <= whole {
+    measure.of_load(load) + for_rest <= measure.of_room(loads, among, whole)
+  }
+
+  rest = loads[..loads.size - 1]
+  more_room_fills_more(rest, among, left, whole)
+  if measure is :units(unit) { parts_have_no_more_units(whole, left, 0, unit) }
+  if left + load.watts <= whole {
+    more_room_fills_more(rest, among, left, whole - load.watts)
+    if measure is :units(unit) { parts_have_no_more_units(whole, left, load.watts, unit) }
+  }
+}
+
+proof fn fewer_loads_fill_less(measure: Measure, loads: [Load], among: Among, room: Room) {
+  require loads.size > 0
+  claim measure.capacity(loads[..loads.size - 1], among, room)
+    <= measure.capacity(loads, among, room)
+
+  rest = loads[..loads.size - 1]
+  ways = range_list(0, room.ways.size)
+  sum_le(ways, way => measure.by_way(rest, room, way), way => measure.by_way(loads, room, way))
+}
+
+proof fn load_uses_capacity(measure: Measure, loads: [Load], among: Among, room: Room, way: Size) {
+  require loads.size > 0
+
+  spec load = loads[loads.size - 1]
+
+  require among.has(load), load.is_adapted == (way > 0), room.can_give(way, load.watts)
+
+  claim measure.of_load(load)
+      + measure.capacity(loads[..loads.size - 1], among, room.after(way, load.watts))
+    <= measure.capacity(loads, among, room)
+
+  rest = loads[..loads.size - 1]
+  left = room.after(way, load.watts)
+  ways = range_list(0, room.ways.size)
+  room_is_shared(measure, loads, among, left.watts, room.watts)
+  prove every at in ways {
+    measure.by_way(rest, left, at) + (if at == way { measure.of_load(load) } else { 0 })
+      <= measure.by_way(loads, room, at)
+  } by {
+    room_is_shared(measure, loads, users_of(at), left.ways[at], room.ways[at])
+  }
+
+  sum_differs_at(
+    ways,
+    way,
+    at => measure.by_way(rest, left, at),
+    at => measure.by_way(rest, left, at) + if at == way { measure.of_load(load) } else { 0 },
+  )
+  sum_le(
+    ways,
+    at => measure.by_way(rest, left, at) + if at == way { measure.of_load(load) } else { 0 },
+    at => measure.by_way(loads, room, at),
+  )
+}
+
+// The loads from a position on are no more than the usable rooms can bear, by either measure.
+proof fn packed_loads_are_borne(
+  loads: [Load],
+  among: Among,
+  rooms: [Room],
+  usable: [Room],
+  from: Int,
+  measure: Measure,
+) {
+  require 0 <= from <= loads.size, has_all_usable(loads[from..], among, rooms, usable)
+
+  spec is_borne = measure.total(loads[from..], among)
+    <= usable.sum(room => measure.capacity(loads[from..], among, room))
+  claim if packs(loads, rooms) { is_borne }
+
+  decreases loads.size
+
+  if from < loads.size {
+    load = loads[loads.size - 1]
     rest = loads[..loads.size - 1]
-    if load.outlets.first_where(each => not is_dead_end(rest, rooms, each, load.watts))
-        is some(outlet) {
-      packed_loads_fill_rooms(
-        rest,
-        less(rooms, outlet, load.watts),
-        less(usable, outlet, load.watts),
-      )
-      sum_le(usable.without(outlet), room => fill(rest, room), room => fill(loads, room))
+    counted = loads[from..]
+    prove every spot: Spot {
+      if not is_dead_end(rest, rooms, load, spot) { is_borne }
+    } by {
+      left = if among.has(load) { less(usable, spot, load.watts) } else { usable }
+      rest_is_usable(counted, among, rooms, usable, spot)
+      prove rest[from..] == counted[..counted.size - 1]
+      packed_loads_are_borne(rest, among, less(rooms, spot, load.watts), left, from, measure)
+      last_load_is_borne(measure, counted, among, usable, spot)
     }
+  }
+}
+
+proof fn rest_is_usable(loads: [Load], among: Among, rooms: [Room], usable: [Room], spot: Spot) {
+  require loads.size > 0, has_all_usable(loads, among, rooms, usable)
+
+  spec load = loads[loads.size - 1]
+
+  require takes(rooms, load, spot)
+
+  claim if among.has(load) { takes(usable, load, spot) }
+  claim has_all_usable(
+    loads[..loads.size - 1],
+    among,
+    less(rooms, spot, load.watts),
+    if among.has(load) { less(usable, spot, load.watts) } else { usable },
+  )
+}
+
+proof fn last_load_is_borne(
+  measure: Measure,
+  loads: [Load],
+  among: Among,
+  usable: [Room],
+  spot: Spot,
+) {
+  require loads.size > 0
+
+  spec load = loads[loads.size - 1]
+  spec rest = loads[..loads.size - 1]
+  spec left = if among.has(load) { less(usable, spot, load.watts) } else { usable }
+
+  require if among.has(load) { takes(usable, load, spot) }
+  require measure.total(rest, among) <= left.sum(room => measure.capacity(rest, among, room))
+
+  claim measure.total(loads, among) <= usable.sum(room => measure.capacity(loads, among, room))
+
+  others = if among.has(load) { usable.without(spot.outlet) } else { usable }
+  prove every room in others {
+    measure.capacity(rest, among, room) <= measure.capacity(loads, among, room)
+  } by {
+    fewer_loads_fill_less(measure, loads, among, room)
+  }
+
+  sum_le(
+    others,
+    room => measure.capacity(rest, among, room),
+    room => measure.capacity(loads, among, room),
+  )
+  if among.has(load) {
+    load_uses_capacity(measure, loads, among, usable[spot.outlet], spot.way)
   }
 }
