@@ -1,45 +1,58 @@
 // Steers the search for a wiring when many offers compete for the same outlets.
 //
-// Once every adapter is plugged in, and every load has its adapter, the count in demands.stet is
-// nearly exact, and the search seldom turns back. So those choices come first, whatever overloaded.
+// Once every adapter is plugged in, the count in demands.stet is nearly exact, and the wires that
+// it suggests usually work. So the adapters come first, whatever overloaded, and then those wires.
 // One offer's search keeps to the outlets that it prefers instead, since the report names them.
 import ./demands { has_a_plan }
 import ./grids { Grid, Inlet, Wire }
 import ./twins
 
+// The power needs of all the items that the plan is bound to have.
+pub fn cords(grid: Grid) -> List<Size> {
+  List
+    .filled_by(grid.inlets.size, at => Size(at))
+    .filter(at => grid.inlets[at].is_power and grid.sure.has(grid.inlets[at].user))
+}
+
 // Returns narrower grids, with the one to try first at the end. If there's a plan, one of them has
-// one. `doubt` is the wire to settle if no choice is more pressing.
-pub fn narrow(grid: Grid, groups: [List<Size>], doubt: Wire) -> List<Grid> {
+// one. `doubt` is the wire to settle if no choice is more pressing, and `hints` are those that the
+// count found room for.
+pub fn narrow(grid: Grid, groups: [List<Size>], doubt: Wire, hints: [Wire]) -> List<Grid> {
   claim if has_a_plan(grid, groups) {
     any each in result { has_a_plan(each, groups) }
   }
 
-  inlets = List.filled_by(grid.inlets.size, at => Size(at))
-  cords = inlets.filter(at => grid.inlets[at].is_power and grid.sure.has(grid.inlets[at].user))
-  if demands.are_too_great(grid, groups, cords) { return [] }
-
-  (taken, refused) = twins.split(grid, groups, most_pressing(grid, inlets) else doubt)
-  [refused, taken]
-}
-
-fn most_pressing(grid: Grid, inlets: [Size]) -> Wire? {
   feeds = grid.feeds()
+  inlets = List.filled_by(grid.inlets.size, at => Size(at))
   open =
     inlets.filter(at => grid.sure.has(grid.inlets[at].user) and grid.inlets[at].options.size > 1)
-
-  // An adapter that draws power of its own is placed, or ruled out, before anything is known to
-  // need it. Until then its draw isn't counted.
-  adapters = adapters_for(grid, feeds, inlets)
-  cord = open.first_where(at => adapters.has(at))
-    else adapters_for(grid, feeds, open).first_where(at => {
-      grid.inlets[at].watts > 0 and not grid.sure.has(grid.inlets[at].user)
-    })
-
-  if cord is some(inlet) {
-    return Wire { inlet, outlet: least_used(grid, grid.inlets[inlet]) }
+  if loose_adapter(grid, feeds, inlets, open) is some(inlet) {
+    wire = Wire { inlet, outlet: least_used(grid, grid.inlets[inlet]) }
+    (taken, refused) = twins.split(grid, groups, wire)
+    return [refused, taken]
   }
 
-  // Next come the needs that a powered item could meet: the largest loads, and then accessories.
+  (taken, refused) = twins.split(grid, groups, most_pressing(grid, feeds, open) else doubt)
+  var guess = copy grid
+  for hint in hints { guess.inlets[hint.inlet].options = [hint.outlet] }
+  if guess == grid { [refused, taken] } else { [refused, taken, guess] }
+}
+
+// The cord of an adapter that has yet to be plugged in. One that draws power of its own, or can't
+// pass on all that it could get, is placed or ruled out before anything is known to need it. Until
+// then, that isn't counted.
+fn loose_adapter(grid: Grid, feeds: [Size?], inlets: [Size], open: [Size]) -> Size? {
+  adapters = adapters_for(grid, feeds, inlets)
+  open.first_where(at => adapters.has(at)) else adapters_for(grid, feeds, open).first_where(at => {
+    cord = grid.inlets[at]
+    is_narrow =
+      grid.outlets.any(outlet => outlet.owner == cord.user and outlet.room < grid.spare_watts(cord))
+    not grid.sure.has(cord.user) and (cord.watts > 0 or is_narrow)
+  })
+}
+
+// The needs that a powered item could meet come next: the largest loads, and then accessories.
+fn most_pressing(grid: Grid, feeds: [Size?], open: [Size]) -> Wire? {
   inlet = try open
     .filter(at => grid.inlets[at].options.any(option => feeds[option] is not none))
     .max_by(at => (grid.inlets[at].is_power, grid.inlets[at].watts))

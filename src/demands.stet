@@ -1,12 +1,13 @@
 // Rules out a grid whose loads are too much for its outlets, whichever adapters they go through.
-// Without this, the search would try every route for every load before it gave up.
+// Without this, the search would try every route for every load before it gave up. Once the
+// adapters are plugged in, the count is usually exact, and says where each load can go.
 part proofs/demands
 
 import ./chains { Chains }
-import ./grids { Flow, Grid }
+import ./grids { Flow, Grid, Wire }
 import ./loads { step_of }
 import ../missions { Mission }
-import ./packing { Load, Room }
+import ./packing { Load, Room, Spot }
 import ./plans { Plan, has_all }
 import ../supplies { Watts }
 
@@ -67,56 +68,109 @@ pub fn unavoidable_users(
 // case it's counted against one of a list of limits.
 type Hop = onward(Size) | limit(Size)
 
+// `hopeful` has a wire for each inlet that the count found a place for.
+pub type Outlook = too_great | undecided | hopeful(List<Wire>)
+
 // Whether the loads that the plan can't avoid are too much for the sources of power, or on the way
-// there for the adapters among which one of the `suspects`, which are inlets, has to choose.
-pub fn are_too_great(grid: Grid, groups: [List<Size>], suspects: [Size]) -> Bool {
-  claim if result {
+// there for the adapters among which one of the `suspects`, which are inlets, has to choose. It's
+// undecided if a packing needs more patience.
+pub fn outlook(grid: Grid, groups: [List<Size>], suspects: [Size], patience: Int) -> Outlook {
+  claim if result is :too_great {
     every plan: Plan { not (grid.allows(plan) and has_one_of_each(plan, groups)) }
   }
 
   choices = unavoidable_inlets(grid, groups)
-  feeds = grid.feeds()
-  if overflow(grid, choices, hops_to(grid, feeds, [], false)) { return true }
-
-  layers =
-    Set.of(suspects.map(at => grid.inlets[at].options.filter(option => feeds[option] is not none)))
-  for layer in layers {
-    for is_by_cord in [false, true] {
-      if not layer.is_empty() and overflow(grid, choices, hops_to(grid, feeds, layer, is_by_cord)) {
-        return true
-      }
+  var most_wires = List<Wire>(), is_decided = true
+  for view in views_of(grid, suspects) {
+    match count_up(grid, choices, view, patience) {
+      :too_great => return :too_great
+      :undecided => is_decided = false
+      :hopeful(wires) => if wires.size > most_wires.size { most_wires = wires }
     }
   }
 
-  false
+  if is_decided { :hopeful(most_wires) } else { :undecided }
 }
 
-// Loads go on through every adapter's outlet but those in `layer`. There they count against the
-// outlet, or else against the adapter's cord, which all of its outlets share.
-fn hops_to(grid: Grid, feeds: [Size?], layer: [Size], is_by_cord: Bool) -> List<Hop> {
-  proved require grid.are_feeds(feeds)
-  claim are_hops(grid, result)
+// One way of counting the loads. It's about `layer`, the adapters' outlets that some inlet has to
+// choose among. What counts against a limit also counts against that limit's entry in `sources`,
+// which is the outlet that its adapter is known to be plugged into, or else is the limit itself.
+data View { layer: List<Size>, hops: List<Hop>, sources: List<Size> }
 
-  List.filled_by(feeds.size, outlet => match feeds[outlet] {
-    some(feed) if not layer.has(outlet) => :onward(feed)
+fn views_of(grid: Grid, suspects: [Size]) -> List<View> {
+  claim every view in result { view.is_true_of(grid) }
+
+  feeds = grid.feeds()
+  layers =
+    Set.of(suspects.map(at => grid.inlets[at].options.filter(option => feeds[option] is not none)))
+  var views = List<View>()
+  for layer in layers {
+    if layer.is_empty() { continue }
+    views.push_unique(View(grid, feeds, layer, settled_outlets(grid, feeds, layer), false))
+    views.push_unique(View(grid, feeds, layer, layer, false))
+    if Set.of(layer.map(outlet => feeds[outlet])).size < layer.size {
+      views.push_unique(View(grid, feeds, layer, layer, true))
+    }
+  }
+
+  if views.is_empty() { views.push(View(grid, feeds, [], [], false)) }
+  views
+}
+
+// The outlets in the layer whose adapters are plugged into a source that no other could yet join.
+fn settled_outlets(grid: Grid, feeds: [Size?], layer: [Size]) -> List<Size> {
+  in_doubt = layer
+    .filter_map(outlet => feeds[outlet])
+    .filter(feed => grid.inlets[feed].options.size > 1)
+    .flat_map(feed => grid.inlets[feed].options)
+  layer.filter(
+    outlet => source_behind(grid, feeds, outlet) is some(source) and not in_doubt.has(source)
+  )
+}
+
+// The source of power that this outlet's adapter is bound to be plugged straight into.
+fn source_behind(grid: Grid, feeds: [Size?], outlet: Size) -> Size? {
+  feed = try feeds[outlet]
+  [source] = grid.inlets[feed].options else return none
+  if feeds[source] is none { source } else { none }
+}
+
+// Loads go on through every adapter's outlet but those in `stops`. There they count against the
+// outlet, or else against the adapter's cord, which all of its outlets share.
+fn View.new(grid: Grid, feeds: [Size?], layer: [Size], stops: [Size], is_by_cord: Bool) -> View {
+  proved require grid.are_feeds(feeds)
+  claim result.is_true_of(grid)
+
+  hops: List<Hop> = List.filled_by(feeds.size, outlet => match feeds[outlet] {
+    some(feed) if not stops.has(outlet) => :onward(feed)
     some(feed) if is_by_cord => :limit(grid.outlets.size + feed)
     else => :limit(outlet)
   })
+
+  sources: List<Size> = List.filled_by(grid.outlets.size + grid.inlets.size, limit => {
+    if limit < feeds.size and source_behind(grid, feeds, limit) is some(source) {
+      source
+    } else {
+      limit
+    }
+  })
+
+  View { layer: copy layer, hops, sources }
 }
 
-// A plan that has one of these inlets draws at least this load.
-data Demand { inlets: List<Size>, load: Load }
+// A plan that has one of these inlets draws at least this load, which ends against one of `ends`.
+// The load's outlets are the sources of those limits.
+data Demand { inlets: List<Size>, ends: List<Size>, load: Load }
 
-fn overflow(grid: Grid, choices: [List<Size>], hops: [Hop]) -> Bool {
-  proved require are_apart(choices) and are_hops(grid, hops)
+fn count_up(grid: Grid, choices: [List<Size>], view: View, patience: Int) -> Outlook {
+  proved require are_apart(choices) and view.is_true_of(grid)
   proved require every inlets in choices { draw_something(grid, inlets) }
-  claim if result {
+  claim if result is :too_great {
     every plan: Plan {
       not (grid.allows(plan) and has_an_inlet_of_each(grid, plan, choices))
     }
   }
 
-  limits = limits_of(grid)
   var demands = List<Demand>()
   for at, inlets in choices {
     invariant every inlet: Size {
@@ -124,18 +178,79 @@ fn overflow(grid: Grid, choices: [List<Size>], hops: [Hop]) -> Bool {
         == choices[..at].count(each => each.has(inlet))
     }
 
-    demands.push(demand_of(grid, hops, inlets))
+    demands.push(demand_of(grid, view, inlets))
   }
 
-  // The hardest loads are the large ones with few places to go.
-  demands.sort_by(each => (each.load.watts / (each.load.outlets.size + 1), each.load.watts))
+  ways = ways_into(view, demands)
+  rooms = rooms_of(grid, ways)
+  has_adapted = demands.any(demand => demand.load.is_adapted)
 
-  proof plans_meet_demands(grid, hops, limits, choices, demands)
-  packing.pack(demands.map(demand => demand.load), plain_rooms(limits), Int.max_value()) is :too_much
+  // A shortage that either kind of load has among its own is only found quickly if that kind is
+  // placed first. With no adapters there's no other order to try, and so no point in giving up.
+  for is_adapted_first in [true, false] {
+    // The hardest loads are the large ones with few places to go.
+    var ordered = copy demands
+    ordered.sort_by(each => {
+      load = each.load
+      (load.is_adapted == is_adapted_first, load.watts / (load.outlets.size + 1), load.watts)
+    })
+
+    proof plans_meet_demands(grid, view, ways, rooms, choices, ordered)
+    loads = ordered.map(demand => demand.load)
+    match packing.pack(loads, rooms, if has_adapted { patience } else { Int.max_value() }) {
+      :too_much => return :too_great
+      :packed(spots) => return :hopeful(wires_for(grid, ordered, ways, spots))
+      :undecided => if loads.all(load => load.is_adapted) { break }
+    }
+  }
+
+  :undecided
 }
 
-fn plain_rooms(limits: [i128]) -> List<Room> {
-  limits.map(limit => Room { watts: Watts(max(limit, 0)), ways: [Watts(max(limit, 0))] })
+// For each limit, the limit itself and then the adapted loads' ends of which it's the source.
+fn ways_into(view: View, demands: [Demand]) -> List<List<Size>> {
+  proved require every demand in demands {
+    every end in demand.ends {
+      view.sources.get(end) is some(source) and source < view.sources.size
+    }
+  }
+
+  claim are_ways_for(view, demands, result)
+
+  ends =
+    Set.of(demands.filter(demand => demand.load.is_adapted).flat_map(demand => demand.ends)).keys()
+  List.filled_by(
+    view.sources.size,
+    limit => [Size(limit)] + ends.filter(end => view.sources[end] == limit),
+  )
+}
+
+fn rooms_of(grid: Grid, ways: [List<Size>]) -> List<Room> {
+  claim any limits: List<i128> {
+    are_limits_of(grid, limits) and are_rooms_for(limits, ways, result)
+  }
+
+  limits = limits_of(grid)
+  rooms = ways.map(into => Room {
+    watts: Watts(max(limits[into[0]], 0)),
+    ways: into.map(limit => Watts(max(limits[limit], 0))),
+  })
+
+  prove are_rooms_for(limits, ways, rooms)
+  rooms
+}
+
+// A spot only makes a wire if the load is one inlet's, and that can go straight to the outlet.
+fn wires_for(grid: Grid, demands: [Demand], ways: [List<Size>], spots: [Spot]) -> List<Wire> {
+  var wires = List<Wire>()
+  for at, demand in demands {
+    outlet = ways[spots[at].outlet][spots[at].way]
+    if demand.inlets is [inlet] and grid.inlets[inlet].options.has(outlet) {
+      wires.push(Wire { inlet, outlet })
+    }
+  }
+
+  wires
 }
 
 // The room in each outlet, and then that in each cord.
@@ -175,10 +290,11 @@ fn unavoidable_inlets(grid: Grid, groups: [List<Size>]) -> List<List<Size>> {
 }
 
 // The least that any of these inlets draws, and the limits that it could end up against.
-fn demand_of(grid: Grid, hops: [Hop], inlets: [Size]) -> Demand {
+fn demand_of(grid: Grid, view: View, inlets: [Size]) -> Demand {
   proved require draw_something(grid, inlets)
-  claim result.inlets == inlets and is_demand(grid, hops, result)
+  claim result.inlets == inlets and is_demand(grid, view, result)
 
+  hops = view.hops
   watts = inlets.map(at => grid.inlets[at].watts).min() else panic("a group has an item")
   var reached = Set.of(inlets), pending = copy inlets, limits = Set<Size>()
   while pending.pop() is some(at) {
@@ -205,7 +321,14 @@ fn demand_of(grid: Grid, hops: [Hop], inlets: [Size]) -> Demand {
     }
   }
 
-  demand = Demand { inlets: copy inlets, load: Load { watts: Watts(watts), outlets: limits.keys() } }
+  ends = limits.keys()
+  load = Load {
+    watts: Watts(watts),
+    outlets: Set.of(ends.map(end => view.sources[end])).keys(),
+    is_adapted: reached.any(at => grid.inlets[at].options.any(option => view.layer.has(option))),
+  }
+
+  demand = Demand { inlets: copy inlets, ends, load }
   prove has_routes(grid, hops, demand, reached, limits)
   demand
 }

@@ -27,26 +27,44 @@ pub fn find(mission: Mission, chains: Chains, pool: [Size], offers: [Size]) -> S
   // The first attempt usually works, and so isn't kept waiting for these.
   whole.drop_detours()
   groups = demands.unavoidable_users(mission, chains, pool, offers)
-  var pending: List<Grid> = [whole]
+  is_crowd = offers.size > 1
+  var pending: List<Trial> = [Trial { grid: whole, patience: first_patience }]
   while pending.pop() is some(next) {
     invariant every plan: Plan {
       if works_within(mission, plan, offers, pool) {
-        any each in pending { has_a_plan(each, groups) }
+        any each in pending { has_a_plan(each.grid, groups) }
       }
     }
 
-    var grid = next
+    var grid = next.grid
     if not grid.settle() { continue }
 
-    match attempt(mission, grid, pool, offers) {
+    doubts = match attempt(mission, grid, pool, offers) {
       :connected(setup) => return setup
-      :overloaded(wires) => {
-        doubts = doubtful(grid, wires)
-        pending += if offers.size > 1 {
-          crowds.narrow(grid, groups, first_doubt(grid, doubts))
+      :overloaded(wires) => doubtful(grid, wires)
+    }
+
+    suspects = if is_crowd { crowds.cords(grid) } else { doubts.map(wire => wire.inlet) }
+    match demands.outlook(grid, groups, suspects, next.patience) {
+      :too_great => {}
+
+      // A crowd's other grids go first, since one of them may be far easier.
+      :undecided => {
+        pending.insert(if is_crowd { 0 } else { pending.size }, Trial {
+          grid,
+          patience: next.patience * 3,
+        })
+      }
+      :hopeful(hints) => {
+        doubt = first_doubt(grid, doubts)
+        narrower: List<Grid> = if is_crowd {
+          crowds.narrow(grid, groups, doubt, hints)
         } else {
-          narrow(grid, groups, doubts)
+          (taken, refused) = grid.split(doubt.inlet, doubt.outlet)
+          [refused, taken]
         }
+
+        pending += narrower.map(each => Trial { grid: each, patience: next.patience })
       }
     }
   }
@@ -54,19 +72,12 @@ pub fn find(mission: Mission, chains: Chains, pool: [Size], offers: [Size]) -> S
   none
 }
 
-// Returns narrower grids, with the one to try first at the end. If there's a plan, one of them has
-// one.
-fn narrow(grid: Grid, groups: [List<Size>], doubts: [Wire]) -> List<Grid> {
-  claim if has_a_plan(grid, groups) {
-    any each in result { has_a_plan(each, groups) }
-  }
+// A grid that's still to be tried. If its loads can't be counted with this much patience, they're
+// counted again with more, so it changes how long the search takes but never whether there's a
+// plan.
+data Trial { grid: Grid, patience: Int }
 
-  if demands.are_too_great(grid, groups, doubts.map(wire => wire.inlet)) { return [] }
-
-  doubt = first_doubt(grid, doubts)
-  (taken, refused) = grid.split(doubt.inlet, doubt.outlet)
-  [refused, taken]
-}
+const first_patience = 100
 
 // The items are chosen before their outlets, so that their loads are known.
 fn first_doubt(grid: Grid, doubts: [Wire]) -> Wire {

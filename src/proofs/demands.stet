@@ -44,6 +44,67 @@ spec fn are_hops(grid: Grid, hops: [Hop]) -> Bool {
   hops.size == grid.outlets.size and every at in 0..hops.size { is_hop(grid, at, hops[at]) }
 }
 
+// The limit is its own source, or is the outlet of an adapter that can only be plugged into that.
+spec fn View.has_source(self, grid: Grid, limit: Int) -> Bool {
+  0 <= limit < @sources.size
+    and (@sources[limit] == limit
+      or (limit < grid.outlets.size
+        and @hops.get(@sources[limit]) == :limit(@sources[limit])
+        and @sources.get(@sources[limit]) == @sources[limit]
+        and any feed in 0..grid.inlets.size { feeds_from(grid, feed, limit, @sources[limit]) }))
+}
+
+spec fn feeds_from(grid: Grid, feed: Int, outlet: Int, source: Int) -> Bool {
+  0 <= outlet < grid.outlets.size
+    and grid.powers(feed, grid.outlets[outlet].owner)
+    and every option in grid.inlets[feed].options { option == source }
+}
+
+spec fn View.is_true_of(self, grid: Grid) -> Bool {
+  are_hops(grid, @hops)
+    and @sources.size == grid.outlets.size + grid.inlets.size
+    and every limit in 0..@sources.size { @has_source(grid, limit) }
+}
+
+spec fn View.source_of(self, limit: Int) -> Int {
+  if @sources.get(limit) is some(source) { source } else { -1 }
+}
+
+spec fn are_ways_for(view: View, demands: [Demand], ways: [List<Size>]) -> Bool {
+  ways.size == view.sources.size
+    and (every limit, into in ways { into.size > 0 and into[0] == limit })
+    and every demand in demands {
+      if demand.load.is_adapted {
+        every end in demand.ends { way_for(view, ways, end) > 0 }
+      }
+    }
+}
+
+// The adapter's way into its source that stands for this limit, or else 0.
+spec fn way_for(view: View, ways: [List<Size>], end: Int) -> Int {
+  claim result >= 0
+  claim if result > 0 {
+    ways.get(view.source_of(end)) is some(into) and into.get(result) is some(limit) and limit == end
+  }
+
+  if ways.get(view.source_of(end)) is some(into)
+      and into.size > 0
+      and into[1..].find_where(limit => limit == end) is some(at) {
+    at + 1
+  } else {
+    0
+  }
+}
+
+spec fn are_rooms_for(limits: [i128], ways: [List<Size>], rooms: [Room]) -> Bool {
+  rooms.size == ways.size and every at, room in rooms {
+    room.ways.size == ways[at].size
+      and room.ways.size > 0
+      and room.watts == room.ways[0]
+      and every way, limit in ways[at] { limit < limits.size and limits[limit] <= room.ways[way] }
+  }
+}
+
 spec fn are_limits_of(grid: Grid, limits: [i128]) -> Bool {
   limits.size == grid.outlets.size + grid.inlets.size
     and (every at in 0..grid.outlets.size { limits[at] == grid.outlets[at].room })
@@ -93,16 +154,22 @@ spec fn has_routes(
     and (every at in reached {
       is_followed(grid, hops, at, demand.load.watts, reached, limits)
     })
-    and every limit in limits { demand.load.outlets.has(limit) }
+    and every limit in limits { demand.ends.has(limit) }
 }
 
-spec fn is_demand(grid: Grid, hops: [Hop], demand: Demand) -> Bool {
-  demand.load.watts > 0
-    and (every at in demand.inlets {
-      at < grid.inlets.size and demand.load.watts <= grid.inlets[at].watts
+spec fn is_drawn(grid: Grid, demand: Demand) -> Bool {
+  demand.load.watts > 0 and every at in demand.inlets {
+    at < grid.inlets.size and demand.load.watts <= grid.inlets[at].watts
+  }
+}
+
+spec fn is_demand(grid: Grid, view: View, demand: Demand) -> Bool {
+  is_drawn(grid, demand)
+    and (every end in demand.ends {
+      end < view.sources.size and demand.load.outlets.has(view.sources[end])
     })
     and any reached: Set<Size> {
-      any limits: Set<Size> { has_routes(grid, hops, demand, reached, limits) }
+      any limits: Set<Size> { has_routes(grid, view.hops, demand, reached, limits) }
     }
 }
 
@@ -181,7 +248,7 @@ proof fn end_is_reached(
   require reached.has(at),
     is_used(routes.grid, routes.plan, at),
     demand.load.watts <= routes.drawn(at)
-  claim demand.load.outlets.has(routes.end(at))
+  claim demand.ends.has(routes.end(at))
   decreases routes.step(at)
 
   grids.flow_is_carried(routes.grid, routes.plan, routes.flows, at)
@@ -312,59 +379,8 @@ spec fn Routes.placed_at(self, demands: [Demand], limit: Int) -> Int {
   demands.sum(demand => if @place(demand) == limit { demand.load.watts } else { 0 })
 }
 
-// The demand's place is one of its own limits, and has room for all that's placed there.
-spec fn Routes.has_room(self, demands: [Demand], rooms: [i128], demand: Demand) -> Bool {
-  place = @place(demand)
-  0 <= place < rooms.size
-    and (any outlet in demand.load.outlets { outlet == place })
-    and @placed_at(demands, place) <= rooms[place]
-}
-
-proof fn placed_demands_pack(routes: Routes, demands: [Demand], rooms: [i128]) {
-  require every demand in demands { routes.has_room(demands, rooms, demand) }
-
-  claim packing.packs(demands.map(demand => demand.load), plain_rooms(rooms))
-  decreases demands.size
-
-  if demands.last() is some(last) {
-    others = demands[..demands.size - 1]
-    place = routes.place(last)
-
-    placed_demands_pack(routes, others, rooms.with_item_at(place, i128(rooms[place] - last.load.watts)))
-  }
-}
-
-proof fn demand_is_placed(routes: Routes, limits: [i128], demands: [Demand], demand: Demand) {
-  require routes.are_valid(), are_limits_of(routes.grid, limits), demands.has(demand)
-  require every each in demands { is_demand(routes.grid, routes.hops, each) }
-  require every at: Size { demands.count(each => each.inlets.has(at)) <= 1 }
-  require any at in demand.inlets { is_used(routes.grid, routes.plan, at) }
-
-  spec place = routes.place(demand)
-  claim routes.has_room(demands, limits, demand)
-
-  if demand.inlets.first_where(each => is_used(routes.grid, routes.plan, each)) is some(at) {
-    grids.flow_is_carried(routes.grid, routes.plan, routes.flows, at)
-    prove every reached: Set<Size> {
-      every ends: Set<Size> {
-        if has_routes(routes.grid, routes.hops, demand, reached, ends) {
-          demand.load.outlets.has(place)
-        }
-      }
-    } by {
-      end_is_reached(routes, demand, reached, ends, at)
-    }
-
-    prove demand.load.outlets.has(place)
-    demands_are_own_draws(routes, demands, place)
-    loads_arrive(routes, place)
-    limit_holds(routes, limits, place)
-    prove demand.load.watts <= routes.placed_at(demands, place)
-  }
-}
-
 proof fn demands_are_own_draws(routes: Routes, demands: [Demand], limit: Size) {
-  require routes.are_valid(), every each in demands { is_demand(routes.grid, routes.hops, each) }
+  require routes.are_valid(), every each in demands { is_drawn(routes.grid, each) }
   require every at: Size { demands.count(each => each.inlets.has(at)) <= 1 }
   claim routes.placed_at(demands, limit) <= routes.ending_at(limit)
 
@@ -389,44 +405,280 @@ proof fn demands_are_own_draws(routes: Routes, demands: [Demand], limit: Size) {
   )
 }
 
+// The limit has room for all the demands that are placed there.
+proof fn place_holds(routes: Routes, limits: [i128], demands: [Demand], limit: Size) {
+  require routes.are_valid(), are_limits_of(routes.grid, limits)
+  require every each in demands { is_drawn(routes.grid, each) }
+  require every at: Size { demands.count(each => each.inlets.has(at)) <= 1 }
+  claim routes.placed_at(demands, limit) <= 0
+    or (limit < limits.size and routes.placed_at(demands, limit) <= limits[limit])
+
+  demands_are_own_draws(routes, demands, limit)
+  loads_arrive(routes, limit)
+  limit_holds(routes, limits, limit)
+}
+
+proof fn place_is_an_end(routes: Routes, view: View, demand: Demand) {
+  require routes.are_valid(), routes.hops == view.hops, is_demand(routes.grid, view, demand)
+  require any at in demand.inlets { is_used(routes.grid, routes.plan, at) }
+  claim demand.ends.has(routes.place(demand))
+
+  if demand.inlets.first_where(each => is_used(routes.grid, routes.plan, each)) is some(at) {
+    grids.flow_is_carried(routes.grid, routes.plan, routes.flows, at)
+    prove every reached: Set<Size> {
+      every ends: Set<Size> {
+        if has_routes(routes.grid, routes.hops, demand, reached, ends) {
+          demand.ends.has(routes.place(demand))
+        }
+      }
+    } by {
+      end_is_reached(routes, demand, reached, ends, at)
+    }
+  }
+}
+
+// The hop that takes a load on past a limit, to that limit's source.
+spec fn View.hop_to_source(self, grid: Grid, outlet: Int) -> Hop {
+  hop = @hops.get(outlet) else return :limit(0)
+  if hop is :limit(limit)
+      and @source_of(limit) != limit
+      and range_list(0, grid.inlets.size)
+          .first_where(feed => feeds_from(grid, feed, limit, @source_of(limit)))
+        is some(found)
+      and Size.of(found) is some(feed) {
+    :onward(feed)
+  } else {
+    hop
+  }
+}
+
+// `far` is the same plan as `near`, but with each load followed to the source of its limit.
+spec fn View.leads_on(self, near: Routes, far: Routes) -> Bool {
+  near.are_valid()
+    and far.are_valid()
+    and @is_true_of(near.grid)
+    and near.hops == @hops
+    and far.grid == near.grid
+    and far.plan == near.plan
+    and far.flows == near.flows
+    and every outlet, hop in @hops {
+      if hop is :limit(limit) and @source_of(limit) != limit {
+        limit == outlet
+          and far.hops[outlet] is :onward(feed)
+          and feeds_from(near.grid, feed, outlet, @source_of(limit))
+      } else {
+        far.hops[outlet] == hop
+      }
+    }
+}
+
+proof fn end_leads_to_source(view: View, near: Routes, far: Routes, at: Size) {
+  require view.leads_on(near, far), is_used(near.grid, near.plan, at)
+  claim far.end(at) == view.source_of(near.end(at))
+  decreases near.step(at)
+
+  grids.flow_is_carried(near.grid, near.plan, near.flows, at)
+  outlet = near.flows[at].outlet
+  if near.hops[outlet] is :onward(feed) {
+    end_leads_to_source(view, near, far, feed)
+  } else if far.hops[outlet] is :onward(feed) {
+    prove near.end(at) == outlet and view.has_source(near.grid, outlet)
+    prove is_used(near.grid, near.plan, feed) and near.flows[feed].outlet == view.source_of(outlet)
+    prove far.end(feed) == view.source_of(outlet)
+  }
+}
+
+// Where a plan puts each demand, in the terms of packing.stet.
+spec data Layout { view: View, ways: List<List<Size>>, routes: Routes }
+
+spec fn Layout.outlet(self, demand: Demand) -> Int { @view.source_of(@routes.place(demand)) }
+
+spec fn Layout.way(self, demand: Demand) -> Int {
+  if demand.load.is_adapted { way_for(@view, @ways, @routes.place(demand)) } else { 0 }
+}
+
+spec fn Layout.on_outlet(self, demands: [Demand], outlet: Int) -> Int {
+  demands.sum(demand => if @outlet(demand) == outlet { demand.load.watts } else { 0 })
+}
+
+spec fn Layout.on_way(self, demands: [Demand], outlet: Int, way: Int) -> Int {
+  demands.sum(demand => if @outlet(demand) == outlet and @way(demand) == way {
+    demand.load.watts
+  } else {
+    0
+  })
+}
+
+// The demand's spot is one that it could take, and has room for all that's put there.
+spec fn Layout.has_room(self, demands: [Demand], rooms: [Room], demand: Demand) -> Bool {
+  outlet = @outlet(demand)
+  way = @way(demand)
+  0 <= outlet < rooms.size
+    and (any each in demand.load.outlets { each == outlet })
+    and 0 <= way < rooms[outlet].ways.size
+    and demand.load.is_adapted == (way > 0)
+    and @on_outlet(demands, outlet) <= rooms[outlet].watts
+    and @on_way(demands, outlet, way) <= rooms[outlet].ways[way]
+}
+
+proof fn way_bears_no_more(layout: Layout, demands: [Demand], outlet: Int, way: Int) {
+  claim 0 <= layout.on_way(demands, outlet, way) <= layout.on_outlet(demands, outlet)
+}
+
+proof fn placed_demands_pack(layout: Layout, demands: [Demand], rooms: [Room]) {
+  require every demand in demands { layout.has_room(demands, rooms, demand) }
+  claim packing.packs(demands.map(demand => demand.load), rooms)
+  decreases demands.size
+
+  if demands.last() is some(last) {
+    others = demands[..demands.size - 1]
+    prove layout.has_room(demands, rooms, last)
+    spot = Spot { outlet: Size(layout.outlet(last)), way: Size(layout.way(last)) }
+    way_bears_no_more(layout, others, spot.outlet, spot.way)
+    prove packing.takes(rooms, last.load, spot)
+
+    left = packing.less(rooms, spot, last.load.watts)
+    prove every demand in others { layout.has_room(others, left, demand) } by {
+      prove layout.has_room(demands, rooms, demand)
+      way_bears_no_more(layout, others, layout.outlet(demand), layout.way(demand))
+    }
+
+    placed_demands_pack(layout, others, left)
+  }
+}
+
+spec fn Layout.is_for(self, far: Routes, demands: [Demand]) -> Bool {
+  @view.leads_on(@routes, far)
+    and are_ways_for(@view, demands, @ways)
+    and (every at: Size { demands.count(demand => demand.inlets.has(at)) <= 1 })
+    and every demand in demands {
+      is_demand(@routes.grid, @view, demand)
+        and any at in demand.inlets { is_used(@routes.grid, @routes.plan, at) }
+    }
+}
+
+proof fn outlet_is_far_place(layout: Layout, far: Routes, demands: [Demand], outlet: Int) {
+  require layout.is_for(far, demands)
+  claim layout.on_outlet(demands, outlet) == far.placed_at(demands, outlet)
+
+  prove every demand in demands { layout.outlet(demand) == far.place(demand) } by {
+    if demand.inlets.first_where(each => is_used(far.grid, far.plan, each)) is some(at) {
+      end_leads_to_source(layout.view, layout.routes, far, at)
+    }
+  }
+}
+
+proof fn demand_is_placed(
+  layout: Layout,
+  far: Routes,
+  limits: [i128],
+  rooms: [Room],
+  demands: [Demand],
+  demand: Demand,
+) {
+  require layout.is_for(far, demands), demands.has(demand)
+  require are_limits_of(far.grid, limits), are_rooms_for(limits, layout.ways, rooms)
+  claim layout.has_room(demands, rooms, demand)
+
+  place = layout.routes.place(demand)
+  outlet = layout.outlet(demand)
+  way = layout.way(demand)
+  place_is_an_end(layout.routes, layout.view, demand)
+  prove layout.view.has_source(far.grid, place)
+  prove 0 <= outlet < rooms.size and 0 <= way < rooms[outlet].ways.size
+
+  outlet_is_far_place(layout, far, demands, outlet)
+  place_holds(far, limits, demands, outlet)
+  prove layout.on_outlet(demands, outlet) <= rooms[outlet].watts
+
+  way_bears_no_more(layout, demands, outlet, way)
+  if way > 0 {
+    place_holds(layout.routes, limits, demands, place)
+    sum_le(
+      demands,
+      each => if layout.outlet(each) == outlet and layout.way(each) == way {
+        each.load.watts
+      } else {
+        0
+      },
+      each => if layout.routes.place(each) == place { each.load.watts } else { 0 },
+    )
+  }
+}
+
 proof fn plans_meet_demands(
   grid: Grid,
-  hops: [Hop],
-  limits: [i128],
+  view: View,
+  ways: [List<Size>],
+  rooms: [Room],
   choices: [List<Size>],
   demands: [Demand],
 ) {
-  require are_hops(grid, hops), are_limits_of(grid, limits)
-  require every demand in demands { is_demand(grid, hops, demand) and choices.has(demand.inlets) }
+  require view.is_true_of(grid), are_ways_for(view, demands, ways)
+  require any limits: List<i128> {
+    are_limits_of(grid, limits) and are_rooms_for(limits, ways, rooms)
+  }
+
+  require every demand in demands { is_demand(grid, view, demand) and choices.has(demand.inlets) }
   require every at: Size { demands.count(demand => demand.inlets.has(at)) <= 1 }
 
-  spec can_pack = packing.packs(demands.map(demand => demand.load), plain_rooms(limits))
+  spec can_pack = packing.packs(demands.map(demand => demand.load), rooms)
   claim every plan: Plan {
     if grid.allows(plan) and has_an_inlet_of_each(grid, plan, choices) { can_pack }
   }
 
   prove every plan: Plan {
     every flows: List<Flow> {
-      if grid.is_wired(plan, flows) and has_an_inlet_of_each(grid, plan, choices) { can_pack }
+      every limits: List<i128> {
+        if grid.is_wired(plan, flows)
+            and has_an_inlet_of_each(grid, plan, choices)
+            and are_limits_of(grid, limits)
+            and are_rooms_for(limits, ways, rooms) {
+          can_pack
+        }
+      }
     }
   } by {
-    wired_plan_packs(Routes { grid, hops, plan, flows }, limits, demands)
+    layout = Layout { view, ways, routes: Routes { grid, hops: view.hops, plan, flows } }
+    far = Routes {
+      ..layout.routes,
+      hops: range_list(0, view.hops.size).map(outlet => view.hop_to_source(grid, outlet)),
+    }
+
+    hops_lead_on(view, layout.routes, far)
+    prove every demand in demands { layout.has_room(demands, rooms, demand) } by {
+      demand_is_placed(layout, far, limits, rooms, demands, demand)
+    }
+
+    placed_demands_pack(layout, demands, rooms)
   }
 }
 
-proof fn wired_plan_packs(routes: Routes, limits: [i128], demands: [Demand]) {
-  require routes.are_valid(), are_limits_of(routes.grid, limits)
-  require every demand in demands {
-    is_demand(routes.grid, routes.hops, demand)
-      and any at in demand.inlets { is_used(routes.grid, routes.plan, at) }
+proof fn hops_lead_on(view: View, near: Routes, far: Routes) {
+  require near.are_valid(), view.is_true_of(near.grid), near.hops == view.hops
+  require far.grid == near.grid,
+    far.plan == near.plan,
+    far.flows == near.flows,
+    far.hops.size == view.hops.size
+  require every outlet in 0..far.hops.size {
+    far.hops[outlet] == view.hop_to_source(near.grid, outlet)
   }
 
-  require every at: Size { demands.count(demand => demand.inlets.has(at)) <= 1 }
-  claim packing.packs(demands.map(demand => demand.load), plain_rooms(limits))
+  claim view.leads_on(near, far)
 
-  prove every demand in demands { routes.has_room(demands, limits, demand) } by {
-    demand_is_placed(routes, limits, demands, demand)
+  prove every outlet, hop in view.hops {
+    if hop is :limit(limit) and view.source_of(limit) != limit {
+      limit == outlet
+        and far.hops[outlet] is :onward(feed)
+        and feeds_from(near.grid, feed, outlet, view.source_of(limit))
+    }
+  } by {
+    prove is_hop(near.grid, outlet, hop)
+    if hop is :limit(limit) {
+      prove view.has_source(near.grid, limit)
+      prove every feed in 0..near.grid.inlets.size {
+        range_list(0, near.grid.inlets.size)[feed] == feed
+      }
+    }
   }
-
-  placed_demands_pack(routes, demands, limits)
 }
