@@ -6,7 +6,7 @@ import ../missions { Item, Mission }
 import ./model as models { Model, overloaded, set_of }
 import ../packing_lists
 import ./samples {
-  drawing, gear, giving, limited, lot, mission_of, reordered, socket, using, wanted, weighing,
+  drawing, gear, giving, limited, lot, mission_of, reordered, socket, transformers, using, wanted, weighing,
 }
 import ../supplies { Name, Positive, Watts }
 import ./wiring
@@ -38,12 +38,6 @@ test "finds a setup for just the groups of items that the model can plug in" {
   }
 
   expect 200 < found < 800  // The draws reach both answers often.
-}
-
-fn transformers(count: Int, own: Watts, watts: Positive) -> List<Item> {
-  List.filled_by(count, at => {
-    giving(drawing(gear(Name("Transformer {at}"), :catalog), own), watts, "type B")
-  })
 }
 
 // Each machine needs a transformer to itself, and so two of them make 1,400 W.

@@ -54,6 +54,13 @@ pub fn drawing(take item: Item, watts: Watts, connector: Name = "type G") -> Ite
 
 pub fn socket(name: Name, watts: Positive) -> Item { giving(gear(name, :site), watts) }
 
+// Copies from the catalog, which turn type G into type B.
+pub fn transformers(count: Int, own: Watts, watts: Positive) -> List<Item> {
+  List.filled_by(count, at => {
+    giving(drawing(gear(Name("Transformer {at}"), :catalog), own), watts, "type B")
+  })
+}
+
 // `expires` is a day in March.
 pub fn lot(
   name: Name,
