@@ -1,4 +1,5 @@
 // Packs missions in which weight is short, and trying every set of additions would take hours.
+import random
 import ../missions { Item, Kg }
 import ../packing_lists
 import ../report
@@ -40,4 +41,38 @@ test "sixteen like transformers aren't tried in every combination" {
   expect_taken(14, items, lines)
   expect lines.count(line => line.starts_with("  Transformer")) == 6
   expect lines.last() == "Weight: 188 kg of 192 kg"
+}
+
+// The most machines that these outlets can run, for each number of transformers up to `copies`.
+fn most_machines(outlets: [Positive], copies: Int, own: Int, given: Int, watts: Int) -> List<Int> {
+  var most = List.filled(copies + 1, 0)
+  for outlet in outlets {
+    before = copy most
+    for count in 0..=copies {
+      for here in 0..=count {
+        held = min(here * (given / watts), (outlet - here * own) / watts)
+        most[count] = max(most[count], before[count - here] + held)
+      }
+    }
+  }
+
+  most
+}
+
+test "like machines get as few of many like transformers as they can do with, in good time" {
+  var rng = random.new(each(0..12))
+  outlets: List<Positive> =
+    List.filled_by(rng.between(4, 7), _ => Positive(1000 * rng.between(2, 3)))
+  (copies, own, given) = (rng.between(16, 30), 10 * rng.below(4), 500 * rng.between(2, 4))
+  watts = 50 * rng.between(6, 16)
+  most = most_machines(outlets, copies, own, given, watts)
+
+  // The weight is 1 kg short of what all the machines that there's power for would come to.
+  count = min(most[copies], 30)
+  fewest = most.find_where(each => each >= count) else panic("all the copies are enough")
+  items = [wall(outlets)]
+    + machines_on_type_b(count, watts)
+    + transformers(copies, own, given).map(item => weighing(item, 8))
+  shuffled = reordered(items, rng.below(3))
+  expect_taken(count - 1, shuffled, lines_within(10 * count + 8 * fewest - 1, shuffled))
 }
