@@ -6,7 +6,8 @@ import ../missions { Item, Mission }
 import ./model as models { Model, overloaded, set_of }
 import ../packing_lists
 import ./samples {
-  drawing, gear, giving, limited, lot, mission_of, reordered, socket, transformers, using, wanted, weighing,
+  drawing, gear, giving, limited, lot, mission_of, reordered, socket, transformers, using, wanted,
+  weighing,
 }
 import ../supplies { Name, Positive, Watts }
 import ./wiring

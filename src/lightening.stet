@@ -22,9 +22,10 @@ fn Search.find_light_plan(self, pool: [Size], quota: Tally, offers: [Size], limi
   var pending: List<Cargo> = [Cargo { pool: copy pool, quota, aboard: copy offers }]
   while pending.pop() is some(cargo) {
     invariant every each in pending { has_all(pool, each.pool) and identical(each.quota, quota) }
+    invariant every each in pending { has_all(each.aboard, offers) }
     invariant every plan: Plan {
       if @fits_within(plan, offers, limit, pool, quota) {
-        any each in pending { @is_in(each, plan, offers, limit) }
+        any each in pending { @has_a_plan(each, offers, limit) }
       }
     }
 
@@ -32,13 +33,56 @@ fn Search.find_light_plan(self, pool: [Size], quota: Tally, offers: [Size], limi
       :fits(setup) => return setup
       :too_heavy => {}
       :turns_on(item) => {
-        pending.push(Cargo { ..cargo, pool: cargo.pool.filter(id => id != item) })
-        pending.push(Cargo { ..cargo, aboard: cargo.aboard + [item] })
+        (taken, refused) = @split_cargo(cargo, item, proof_only(offers), proof_only(limit))
+        pending.push(refused)
+        pending.push(taken)
       }
     }
   }
 
   none
+}
+
+// Returns the cargo that has the item aboard, and the one that has neither it nor any further copy
+// of it. A plan that has such a copy is lost, but the first cargo has one that's just as good.
+fn Search.split_cargo(
+  self,
+  cargo: Cargo,
+  item: Size,
+  offers: ProofOnly<[Size]>,
+  limit: ProofOnly<Kg>,
+) -> (Cargo, Cargo) {
+  proved require cargo.pool.has(item) and has_all(cargo.aboard, offers)
+  claim is_part_of(result.0, cargo) and is_part_of(result.1, cargo)
+  claim if @has_a_plan(cargo, offers, limit) {
+    @has_a_plan(result.0, offers, limit) or @has_a_plan(result.1, offers, limit)
+  }
+
+  spares = @spare_copies(cargo, item)
+  taken = Cargo { ..cargo, aboard: cargo.aboard + [item] }
+  refused = Cargo { ..cargo, pool: cargo.pool.filter(id => id != item and not spares.has(id)) }
+  prove every plan: Plan {
+    if @is_in(cargo, plan, offers, limit) {
+      @has_a_plan(taken, offers, limit) or @is_in(refused, plan, offers, limit)
+    }
+  } by {
+    if plan.has(item) {
+      prove @is_in(taken, plan, offers, limit)
+    } else if spares.first_where(id => plan.has(id)) is some(spare) {
+      item_replaces_copy(self, cargo, taken, plan, item, spare, offers, limit)
+    }
+  }
+
+  (taken, refused)
+}
+
+// The item's copies that are in the pool, and aren't aboard.
+fn Search.spare_copies(self, cargo: Cargo, item: Size) -> List<Size> {
+  claim every id in result {
+    cargo.pool.has(id) and not cargo.aboard.has(id) and copies.are_alike(@mission, item, id)
+  }
+
+  cargo.pool.filter(id => copies.are_copies(@mission, item, id) and not cargo.aboard.has(id))
 }
 
 fn Search.weigh_up(self, cargo: Cargo, offers: [Size], limit: Kg) -> Weighing {
@@ -48,7 +92,20 @@ fn Search.weigh_up(self, cargo: Cargo, offers: [Size], limit: Kg) -> Weighing {
 
   claim if result is :fits(setup) { @is_drawn_from(setup.plan, offers, cargo.pool, cargo.quota) }
 
+  claim if result is :turns_on(item) { cargo.pool.has(item) }
+
   estimate = @estimate(cargo, offers, limit) else return :too_heavy
+
+  // Once one transformer of a make is aboard, their number is settled first, from the most down.
+  // Counting up would take a search for each that's too few, at every step.
+  for id in cargo.aboard {
+    if not offers.has(id)
+        and @mission.items[id].gives_power()
+        and @spare_copies(cargo, id).first() is some(spare) {
+      return :turns_on(spare)
+    }
+  }
+
   affordable = cargo.pool.filter(id => estimate.prices[id] <= estimate.left)
   prove every plan: Plan {
     if @is_in(cargo, plan, offers, limit) { @works_from(plan, offers, affordable, cargo.quota) }
@@ -208,6 +265,8 @@ fn Search.with_lightest_lots(self, setup: Setup, cargo: Cargo, offers: [Size]) -
 // An item that makes a plan of the lightest items weigh more than was estimated. It's one of
 // several from a group, as transformers may be, or else it needs lots that weren't counted.
 fn Search.underestimated(self, plan: [Size], cargo: Cargo, estimate: Estimate) -> Size {
+  claim plan.has(result)
+
   repeats =
     estimate.groups.map(group => group.filter(id => plan.has(id))).filter(ids => ids.size > 1)
   repeats.flat_map(ids => ids).max_by(id => weights.added_kg(@mission, id))
@@ -224,6 +283,8 @@ fn Search.missing_item(
   quota: Tally,
   offers: [Size],
 ) -> Size {
+  claim extras.has(result)
+
   var pool = copy lightest
   likeliest_first = extras.sorted_by(id => not @mission.items[id].gives_power())
   for id in likeliest_first {

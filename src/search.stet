@@ -4,6 +4,7 @@ part lightening, proofs/lightening, proofs/search
 
 import ./budgets { Budget, Stores }
 import ./chains { Chains, Progress }
+import ./copies
 import ./loads
 import ../missions { Kg, Mission, Source }
 import ./plans { Plan, Setup, carries, has_all, makes_work, runs_all, works_within }

@@ -6,6 +6,37 @@ spec fn Search.is_in(self, cargo: Cargo, plan: [Size], offers: [Size], limit: Kg
   @fits_within(plan, offers, limit, cargo.pool, cargo.quota) and has_all(plan, cargo.aboard)
 }
 
+spec fn Search.has_a_plan(self, cargo: Cargo, offers: [Size], limit: Kg) -> Bool {
+  any plan: Plan { @is_in(cargo, plan, offers, limit) }
+}
+
+spec fn is_part_of(smaller: Cargo, cargo: Cargo) -> Bool {
+  has_all(cargo.pool, smaller.pool)
+    and has_all(smaller.aboard, cargo.aboard)
+    and identical(smaller.quota, cargo.quota)
+}
+
+proof fn item_replaces_copy(
+  planner: Search,
+  cargo: Cargo,
+  taken: Cargo,
+  plan: [Size],
+  item: Size,
+  spare: Size,
+  offers: [Size],
+  limit: Kg,
+) {
+  require planner.is_in(cargo, plan, offers, limit), plan.has(spare), not plan.has(item)
+  require copies.are_alike(planner.mission, item, spare), not cargo.aboard.has(spare)
+  require cargo.pool.has(item), has_all(cargo.aboard, offers)
+  require taken.pool == cargo.pool,
+    identical(taken.quota, cargo.quota),
+    taken.aboard == cargo.aboard + [item]
+  claim planner.is_in(taken, copies.swapped(plan, item, spare), offers, limit)
+
+  copies.swapped_plan_works(planner.mission, plan, item, spare)
+}
+
 spec fn Search.are_kgs(self, kgs: Map<Size, i128>, pool: [Size], aboard: [Size]) -> Bool {
   are_prices_for(kgs, pool) and every id, kg in kgs {
     pool.has(id) and kg == if aboard.has(id) { 0 } else { weights.kg_of(@mission, id) }
