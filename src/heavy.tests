@@ -1,10 +1,10 @@
 // Packs missions in which weight is short, and trying every set of additions would take hours.
 import random
-import ../missions { Item, Kg }
+import ../missions { Item, Kg, Usage }
 import ../packing_lists
 import ../report
 import ./samples {
-  drawing, gear, giving, limited, mission_of, reordered, transformers, wanted, weighing,
+  boxed, drawing, gear, giving, limited, lot, mission_of, reordered, transformers, wanted, weighing,
 }
 import ../supplies { Name, Positive, Watts }
 
@@ -75,4 +75,37 @@ test "like machines get as few of many like transformers as they can do with, in
     + transformers(copies, own, given).map(item => weighing(item, 8))
   shuffled = reordered(items, rng.below(3))
   expect_taken(count - 1, shuffled, lines_within(10 * count + 8 * fewest - 1, shuffled))
+}
+
+// A make of probe, with what it weighs and uses.
+data Make { kg: Kg, per_day: Positive, consumable: Name = "cover" }
+
+// A machine of 10 kg, and then each make of the probe that it needs.
+fn machine_with_probes(number: Int, makes: [Make]) -> List<Item> {
+  machine = gear(Name("Machine {number}"), :offer, needs: "probe{number}")
+  probes = List.filled_by(makes.size, at => {
+    Make { kg, per_day, consumable } = makes[at]
+    probe = gear(Name("Probe {number} {["A", "B"][at]}"), :catalog, "probe{number}")
+    Item { ..probe, kg, uses: [Usage { consumable, per_day }] }
+  })
+
+  [weighing(wanted(machine, 1), 10)] + probes
+}
+
+test "probes in two makes that use boxed covers aren't tried in every combination" {
+  light = Make { kg: 1, per_day: 1 }
+  (count, spare_kg, makes, kg) = each(
+    (20, 239, [light, light], 228),
+    (30, 359, [light, light], 348),
+    (20, 259, [Make { kg: 1, per_day: 2 }, Make { kg: 2, per_day: 1 }], 247),
+  )
+
+  given = List.filled_by(count, at => machine_with_probes(at, makes)).flat_map(each => each)
+    + [weighing(boxed(lot("Covers", :catalog, 10, "cover"), 100), 1)]
+  items = reordered(given, each(0..4))
+  lines = lines_within(spare_kg, items)
+  expect_taken(count - 1, items, lines)
+  expect lines.count(line => line.starts_with("  Probe")) == count - 1
+  expect makes[0] != light or lines.has("  Covers (catalog) x{count - 1}")
+  expect lines.last() == "Weight: {kg} kg of {spare_kg} kg"
 }
