@@ -109,3 +109,40 @@ test "probes in two makes that use boxed covers aren't tried in every combinatio
   expect makes[0] != light or lines.has("  Covers (catalog) x{count - 1}")
   expect lines.last() == "Weight: {kg} kg of {spare_kg} kg"
 }
+
+// The least that a probe for each machine can weigh, with its boxes of covers and of gel.
+fn least_kg(machines: [List<Make>], units: Int, box_kg: Int) -> Int {
+  var lightest = Map.of_pairs([((0, 0), 0)])
+  for makes in machines {
+    var next = Map<(Int, Int), Int>()
+    for (covers, gel), kg in lightest {
+      for make in makes {
+        used = 10 * make.per_day
+        key = if make.consumable == "cover" { (covers + used, gel) } else { (covers, gel + used) }
+        next[key] = min(next.get(key) else Int.max_value(), kg + make.kg)
+      }
+    }
+
+    lightest = next
+  }
+
+  lightest.map((used, kg) => kg + box_kg * (used.0.ceil_div(units) + used.1.ceil_div(units))).min()
+    else panic("there's a way")
+}
+
+test "the last of 30 machines is taken just when the lightest probes and boxes fit, in good time" {
+  var rng = random.new(each(0..8))
+  (units, box_kg) = ([12, 25, 50][rng.below(3)], rng.between(1, 5))
+  consumables: List<Name> = if rng.chance(0.5) { ["cover"] } else { ["cover", "gel"] }
+  machines = List.filled_by(30, _ => List.filled_by(2, _ => {
+    consumable = consumables[rng.below(consumables.size)]
+    Make { kg: rng.between(1, 3), per_day: rng.between(1, 3), consumable }
+  }))
+
+  given = List.filled_by(30, at => machine_with_probes(at, machines[at])).flat_map(each => each)
+    + consumables.map(name => weighing(boxed(lot(name, :catalog, units, name), 100), box_kg))
+  items = reordered(given, rng.below(3))
+  lacking = each(0, 1)
+  lines = lines_within(300 + least_kg(machines, units, box_kg) - lacking, items)
+  expect_taken(30 - lacking, items, lines)
+}
