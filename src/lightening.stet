@@ -113,7 +113,16 @@ fn Search.weigh_up(self, cargo: Cargo, offers: [Size], limit: Kg) -> Weighing {
     price_is_part_of_bill(self, estimate.prices, plan)
   }
 
-  lightest = affordable.filter(id => estimate.prices[id] == 0 or @is_lot(id))
+  // The estimate only counts the lots for what's aboard.
+  lightest = if affordable.any(id => @could_need_lots(cargo, id)) {
+    light = thrift.light_pool(
+      @mission, @chains, affordable, cargo.aboard, cargo.quota, offers, limit,
+    ) else return :too_heavy
+    affordable.filter(id => light.has(id))
+  } else {
+    affordable.filter(id => estimate.prices[id] == 0 or @is_lot(id))
+  }
+
   found = @find_plan(lightest, cargo.quota, offers)
     else @find_plan(affordable, cargo.quota, offers)
     else return :too_heavy
@@ -131,6 +140,10 @@ fn Search.weigh_up(self, cargo: Cargo, offers: [Size], limit: Kg) -> Weighing {
 }
 
 fn Search.is_lot(self, id: Size) -> Bool { @mission.items[id].lot is not none }
+
+fn Search.could_need_lots(self, cargo: Cargo, id: Size) -> Bool {
+  not @mission.items[id].uses.is_empty() and not cargo.aboard.has(id)
+}
 
 // Returns none if all of the cargo's plans are sure to be too heavy. Beyond what's aboard, they
 // need lots for it, and one item of each bottleneck, which is counted as must_overspend counts it.
@@ -270,8 +283,18 @@ fn Search.underestimated(self, plan: [Size], cargo: Cargo, estimate: Estimate) -
   repeats =
     estimate.groups.map(group => group.filter(id => plan.has(id))).filter(ids => ids.size > 1)
   repeats.flat_map(ids => ids).max_by(id => weights.added_kg(@mission, id))
-    else plan.first_where(id => not cargo.aboard.has(id) and not @mission.items[id].uses.is_empty())
+    else plan.first_where(id => @shares_our_shortage(cargo, id))
     else panic("any other plan weighs no more than the estimate")
+}
+
+// Whether the item uses something that our own equipment is short of, and that nothing aboard uses.
+// A load that has it has to make up that shortage too.
+fn Search.shares_our_shortage(self, cargo: Cargo, id: Size) -> Bool {
+  used = @mission.consumables_used(cargo.aboard)
+  @mission.items[id].uses.any(usage => {
+    not used.has(usage.consumable)
+      and stock.balance(@mission, cargo.aboard, usage.consumable).is_short()
+  })
 }
 
 // The lightest items only work with some of the extras. This finds one that makes the difference,

@@ -10,6 +10,7 @@ import ../missions { Kg, Mission, Source }
 import ./plans { Plan, Setup, carries, has_all, makes_work, runs_all, works_within }
 import ./stock
 import ./tallies { Tally, boxes_in, boxes_on, count_boxes, has_no_more_boxes, keeps_to }
+import ./thrift
 import ./weights
 import ./wiring
 
