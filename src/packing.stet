@@ -79,6 +79,7 @@ pub fn pack(loads: [Load], rooms: [Room], patience: Int) -> Packing {
 fn clusters(loads: [Load]) -> List<List<Size>> {
   var found = List<List<Size>>()
   for load in loads {
+    if found.any(cluster => load.is_within(cluster)) { continue }
     joined = found.filter(cluster => load.outlets.any(outlet => cluster.has(outlet)))
     found.retain(cluster => not joined.has(cluster))
     found.push(Set.of(joined.flat_map(cluster => cluster) + load.outlets).keys())

@@ -94,6 +94,7 @@ fn start_up(grid: Grid, pool: [Size]) -> List<Size> {
   while working.size != before {
     before = working.size
     for id in pool {
+      if working.has(id) { continue }
       is_ready = grid.inlets.all(
         inlet => inlet.user != id
           or inlet.options.any(option => working.has(grid.outlets[option].owner))
