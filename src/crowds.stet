@@ -38,17 +38,12 @@ pub fn narrow(grid: Grid, groups: [List<Size>], doubt: Wire, hints: [Wire]) -> L
   if guess == grid { [refused, taken] } else { [refused, taken, guess] }
 }
 
-// The cord of an adapter that has yet to be plugged in. One that draws power of its own, or can't
-// pass on all that it could get, is placed or ruled out before anything is known to need it. Until
-// then, that isn't counted.
+// The cord of an adapter that has yet to be plugged in. Each is placed, or ruled out, before
+// anything is known to need it. Until then the count leaves out its draw, and where its loads go.
 fn loose_adapter(grid: Grid, feeds: [Size?], inlets: [Size], open: [Size]) -> Size? {
   adapters = adapters_for(grid, feeds, inlets)
-  open.first_where(at => adapters.has(at)) else adapters_for(grid, feeds, open).first_where(at => {
-    cord = grid.inlets[at]
-    is_narrow =
-      grid.outlets.any(outlet => outlet.owner == cord.user and outlet.room < grid.spare_watts(cord))
-    not grid.sure.has(cord.user) and (cord.watts > 0 or is_narrow)
-  })
+  open.first_where(at => adapters.has(at))
+    else adapters_for(grid, feeds, open).first_where(at => not grid.sure.has(grid.inlets[at].user))
 }
 
 // The needs that a powered item could meet come next: the largest loads, and then accessories.

@@ -96,10 +96,16 @@ test "an ordinary mission, with power or weight for about half, is packed in goo
     <= 22
 }
 
-// Sockets, four like transformers, and then machines, which are given as in "630G 200B".
-fn theatre(sockets: [Positive], own: Watts, watts: Positive, machines: Str) -> List<Item> {
+// Sockets, like transformers, and then machines, which are given as in "630G 200B".
+fn theatre(
+  sockets: [Positive],
+  own: Watts,
+  watts: Positive,
+  machines: Str,
+  copies: Int = 4,
+) -> List<Item> {
   var items = List.filled_by(sockets.size, at => socket(Name("Socket {at}"), sockets[at]))
-    + transformers(4, own, watts)
+    + transformers(copies, own, watts)
   for at, word in machines.words().list() {
     drawn = word[..word.size - 1].to_int() else panic("a machine starts with its watts")
     machine = gear(Name("Machine {at}"), :offer)
@@ -127,6 +133,25 @@ test "30 machines that all fit on six unequal sockets are taken, in any order" {
 
   list = packing_lists.choose(mission_of(reordered(items, each(0..6))))
   expect list.choices.count(choice => choice.decision is :taken) == 30
+}
+
+fn count_taken(items: [Item]) -> Int {
+  packing_lists.choose(mission_of(items)).choices.count(choice => choice.decision is :taken)
+}
+
+test "sockets are filled exactly, without trying every way to share out far too many transformers" {
+  machines = "100B 180B 200B 310B 330B 350B 410B 420B 430B 510B 580B 610B 780B 910B 940B 940B"
+  expect count_taken(theatre([2000, 2000, 2000, 2000], 0, 1500, machines, copies: 29)) == 16
+}
+
+// Two sockets have no transformer, and the machines that go straight in can't fill both of them.
+test "transformers that draw nothing are plugged in before their loads are shared out" {
+  items = theatre([1500, 1500, 1500, 1500, 1500, 1500], 0, 1500, `
+    100G 1200B 1200G 120B 140B 140B 160B 160G 170B 190B 250B 270B 290B 30B 400G 50B 60B
+    700G 750B 750G 800B 80G 950G
+    `)
+
+  expect count_taken(items) == 22
 }
 
 // Plugs `count` machines in at random, and gives each socket and transformer the next round number

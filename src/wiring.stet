@@ -28,15 +28,15 @@ pub fn find(mission: Mission, chains: Chains, pool: [Size], offers: [Size]) -> S
   whole.drop_detours()
   groups = demands.unavoidable_users(mission, chains, pool, offers)
   is_crowd = offers.size > 1
-  var pending: List<Trial> = [Trial { grid: whole, patience: first_patience }]
+  var pending: List<Grid> = [whole], patience = first_patience
   while pending.pop() is some(next) {
     invariant every plan: Plan {
       if works_within(mission, plan, offers, pool) {
-        any each in pending { has_a_plan(each.grid, groups) }
+        any each in pending { has_a_plan(each, groups) }
       }
     }
 
-    var grid = next.grid
+    var grid = next
     if not grid.settle() { continue }
 
     doubts = match attempt(mission, grid, pool, offers) {
@@ -45,26 +45,25 @@ pub fn find(mission: Mission, chains: Chains, pool: [Size], offers: [Size]) -> S
     }
 
     suspects = if is_crowd { crowds.cords(grid) } else { doubts.map(wire => wire.inlet) }
-    match demands.outlook(grid, groups, suspects, next.patience) {
+    match demands.outlook(grid, groups, suspects, patience) {
       :too_great => {}
 
-      // A crowd's other grids go first, since one of them may be far easier.
+      // A crowd's other grids go first, since one of them may be far easier. The more of them there
+      // are, the more slowly the patience grows, so that each gets its turn before it's much
+      // larger.
       :undecided => {
-        pending.insert(if is_crowd { 0 } else { pending.size }, Trial {
-          grid,
-          patience: next.patience * 3,
-        })
+        ahead = if is_crowd { pending.size } else { 0 }
+        pending.insert(pending.size - ahead, grid)
+        patience += 1 + 2 * patience / (ahead + 1)
       }
       :hopeful(hints) => {
         doubt = first_doubt(grid, doubts)
-        narrower: List<Grid> = if is_crowd {
+        pending += if is_crowd {
           crowds.narrow(grid, groups, doubt, hints)
         } else {
           (taken, refused) = grid.split(doubt.inlet, doubt.outlet)
           [refused, taken]
         }
-
-        pending += narrower.map(each => Trial { grid: each, patience: next.patience })
       }
     }
   }
@@ -72,11 +71,7 @@ pub fn find(mission: Mission, chains: Chains, pool: [Size], offers: [Size]) -> S
   none
 }
 
-// A grid that's still to be tried. If its loads can't be counted with this much patience, they're
-// counted again with more, so it changes how long the search takes but never whether there's a
-// plan.
-data Trial { grid: Grid, patience: Int }
-
+// Patience changes how long the search takes, but never whether it finds a plan.
 const first_patience = 100
 
 // The items are chosen before their outlets, so that their loads are known.
