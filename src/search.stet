@@ -139,6 +139,19 @@ fn Search.thin_out(
         or @is_essential(pool, setup.plan, offers, limit, id)
     }
 
+    invariant every id in additions[..at] {
+      not setup.plan.has(id) or @is_essential(pool, setup.plan, offers, limit, id)
+    }
+
+    // If the plan couldn't spare one copy, it can't spare the next.
+    if setup.plan.has(addition)
+        and additions[..at].first_where(
+          id => setup.plan.has(id) and copies.are_copies(@mission, id, addition)
+        ) is some(kept) {
+      proof copy_is_essential(self, pool, setup.plan, offers, limit, kept, addition)
+      continue
+    }
+
     spec wider = pool
     spec before = setup.plan
     setup = @plan_without(addition, pool, tallies.of_plan(@mission, setup.plan), offers, limit)

@@ -326,6 +326,30 @@ spec fn Search.is_essential(
   @needs_boxes(pool, plan, offers, limit, id, boxes_in(@mission, plan, id))
 }
 
+// A rival that did without this item would do without its copy, once the two had changed places.
+proof fn copy_is_essential(
+  planner: Search,
+  pool: [Size],
+  plan: [Size],
+  offers: [Size],
+  limit: Kg?,
+  kept: Size,
+  item: Size,
+) {
+  require copies.are_alike(planner.mission, kept, item), pool.has(kept), pool.has(item)
+  require not offers.has(kept),
+    not offers.has(item),
+    planner.is_essential(pool, plan, offers, limit, kept)
+  claim planner.is_essential(pool, plan, offers, limit, item)
+
+  prove every way: Plan {
+    if planner.is_rival(way, pool, plan, offers, limit) { way.has(item) }
+  } by {
+    copies.swapped_plan_works(planner.mission, way, kept, item)
+    prove planner.is_rival(copies.swapped(way, kept, item), pool, plan, offers, limit)
+  }
+}
+
 // The pool still has the plan, and has lost only items from this source.
 spec fn Search.is_thinned(
   self,
