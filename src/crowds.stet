@@ -38,12 +38,18 @@ pub fn narrow(grid: Grid, groups: [List<Size>], doubt: Wire, hints: [Wire]) -> L
   if guess == grid { [refused, taken] } else { [refused, taken, guess] }
 }
 
-// The cord of an adapter that has yet to be plugged in. Each is placed, or ruled out, before
-// anything is known to need it. Until then the count leaves out its draw, and where its loads go.
+// The cord of an adapter that has yet to be plugged in. It's placed, or ruled out, before anything
+// is known to need it, since until then the count leaves out its draw and where its loads go. But
+// one that costs nothing and could go into another adapter waits: those have too many ways to go.
 fn loose_adapter(grid: Grid, feeds: [Size?], inlets: [Size], open: [Size]) -> Size? {
   adapters = adapters_for(grid, feeds, inlets)
-  open.first_where(at => adapters.has(at))
-    else adapters_for(grid, feeds, open).first_where(at => not grid.sure.has(grid.inlets[at].user))
+  open.first_where(at => adapters.has(at)) else adapters_for(grid, feeds, open).first_where(at => {
+    cord = grid.inlets[at]
+    is_direct = cord.options.all(option => feeds[option] is none)
+    is_narrow =
+      grid.outlets.any(outlet => outlet.owner == cord.user and outlet.room < grid.spare_watts(cord))
+    not grid.sure.has(cord.user) and (is_direct or cord.watts > 0 or is_narrow)
+  })
 }
 
 // The needs that a powered item could meet come next: the largest loads, and then accessories.
