@@ -176,7 +176,8 @@ once for each box.
 The five modules at the top are public. Start reading at screening.stet, and then
 packing_lists.stet. src/plans.stet, src/loads.stet, src/stock.stet, src/tallies.stet and
 src/weights.stet say what it means for offers to work and fit. src/search.stet looks for a way, and
-has src/wiring.stet choose the outlets and src/lightening.stet keep to the weight.
+has src/wiring.stet choose the outlets and src/lightening.stet keep to the weight. src/reasons.stet
+says why there's none.
 
 ## How sure it is
 A *plan* for an offer is a list of items that ends with the offer. It *works* when:
@@ -263,46 +264,60 @@ boxes. That covers its choices again, and also that:
   short" are right. The text says what was chosen.
 - Priorities and weights change nothing in the report.
 
-Reading the JSON, refusing names that look the same, the command's exit codes, using the library
-from another project, and which chain's reasons are given when none works are tested by examples.
+Refusing names that look the same is tested on drawn names, and on every compatibility form and dash
+in Unicode. Reading the JSON, the command's exit codes, using the library from another project, and
+which chain's reasons are given when none works are tested by examples.
+
 That plentiful consumables don't slow the search is tested on drawn missions of about 100 items,
-without `available`. Plentiful boxes can slow it. That rows of sockets, parts and adapters don't is
+without `available`. Plentiful boxes can slow it. The three ordinary shapes below are tested on
+drawn missions whose answers are known. That rows of sockets, parts and adapters don't slow it is
 tested by examples.
 
-**Speed.** A generated mission of 500 items takes about 30 ms, and one of 5,000 about a second. With
-60 adapters and 25 sockets among them, 500 items usually take under a second. But the search is
-exact and has no time limit, so even a small mission can take far longer:
+## Speed
+The search is exact and has no time limit, so even a small mission can take very long. **30 machines
+on six nearly full sockets can take many minutes to pack,** if their watts aren't round. The worst
+that we've timed took 18 minutes. All these times were measured in January 2027, on drawn missions,
+and another of the same shape may be slower.
+
+**The packing list,** on three ordinary shapes, with up to 30 wanted machines and round watts:
+
+| Shape | Drawn | Usually | Over 1 s | Slowest |
+|-|-|-|-|-|
+| 6 sockets and 4 like transformers, with power or weight for half or for all | 9,000 | 0.02 s | 8 | 4.5 s |
+| 10 to 30 like transformers, and weight is short | 2,500 | 0.1 s | 4 | 2.6 s |
+| Accessories in two or three makes that use up to three boxed consumables, and weight is short | 1,800 | 0.02 s | none | 1 s |
+
+It can be slow wherever the report can, since a load is like one offer with many parts, and also
+here:
+- Filling sockets to the last few watts, with watts that aren't round. With 30 machines on six
+  sockets, from 1 mission in 1,000 to 1 in 10 takes over 10 seconds, by how the watts are drawn.
+  It's worst if they're all just over a round number, and can then take many minutes, as above.
+- Filling many outlets, even with round watts. 100 wanted offers on 20 sockets usually take 0.1 s,
+  but 1 mission in 10 takes 20 seconds or more. Six missions of 300 on 60 took 4 seconds each.
+- More adapters give more ways to plug a load in. With 10 transformers in place of 4, the slowest of
+  400 missions took 1.5 seconds. With plug adapters, strips or two outlets on each transformer, the
+  slowest of 300 took 6.
+- With 25 machines that mostly need each other, and 12 adapters that lead both ways, about 1 mission
+  in 5 takes over 20 seconds.
+- Accessories that use many different boxed consumables, if weight is short. With ten consumables,
+  or one for each machine, 1 mission in 20 takes over a second, and the slowest of 400 took 19.
+- Each wanted offer starts a new search. 300 that each need an accessory take 5 seconds if weight is
+  short, or 13 if the accessories use a consumable. 1,000 that need nothing take one.
+
+With 100 boxes of each of ten lots that the machines use, the slowest of 500 missions took 1.5
+seconds.
+
+**The report** on 500 items takes about 50 ms. With 60 adapters and 25 sockets among them it's
+usually under a second, but 1 mission in 30 took over 20. 5,000 items take from under a second, if
+their chains are short, to over 20 seconds. Finding the reasons for a decline takes further
+searches, and so is slow where these are:
 - If an offer has many needs, and their providers compete for two or more scarce consumables, each
-  further need can double the time. With two providers each, 20 such needs can take 4 seconds, and
-  24 (52 items in all) over a minute.
+  further need can double the time. With two providers each, 20 such needs take 7 seconds, and 24
+  (51 items in all) over two minutes.
 - If an offer has many powered parts and only just has, or lacks, the power for them, there can be
-  too many ways to plug them in. Eight parts that each need a transformer, with twelve transformers
-  and seven sockets to choose from, take over a minute. So, rarely, can 25 items that mostly need
-  each other. Dozens of adapters that lead both ways between plug types make it likelier.
-- Generators that share scarce fuel are tried in combination. Fifteen of them can take 2 seconds.
-- A chain of 1,000 offers, each of which needs the next, takes a minute or more.
-
-The packing list is exact too. A generated mission with 30 wanted offers, 6 sockets and 4 like
-transformers, and power or weight for about half, usually takes under 0.1 s. Of 4,000 of them, five
-took over a second, and the slowest took 5. It can be slow wherever the report can, since a load is
-like one offer with many parts, and also here:
-- Filling many outlets to the last few watts gets steeply harder with size. 100 wanted offers on 20
-  sockets can take 5 seconds, and 300 on 60 over a minute.
-- More adapters give more ways to plug a load in. With 10 transformers in place of 4, about 1
-  mission in 20 takes over 5 seconds, and more do if weight is short too. With two outlets on each
-  of the 4, or some plug adapters beside them, fewer than 1 in 100 do.
-- Accessories that come in several makes can each double the time, if power is short and they draw
-  some, or weight is short and they use consumables.
-- Rarely, 40 items that mostly need each other, with adapters that lead both ways, take over a
-  minute.
-- Each wanted offer starts a new search. 300 that each need an accessory take 4 seconds if weight is
-  short, and 1,000 that need nothing take one.
-
-With 100 boxes of each of ten lots, and 30 wanted offers, the report takes about 10 ms and the
-packing list usually under 0.1 s. Of 1,500 such missions, eight took over a second to pack, and the
-slowest, whose outlets were nearly full, took 38. Boxes make it likelier that accessories compete
-for weight, as above:
-- With 15 accessories in up to three makes that all use consumables, 1 mission in 7 takes over a
-  second, and about 1 in 100 over 7.
-- If each machine has its own accessory, in two such makes, and weight is short, 20 machines take a
-  second or several, and 30 take far longer.
+  too many ways to plug them in. With eight parts that each need a transformer, and twelve
+  transformers and seven sockets to choose from, 3 missions in 10 take over 20 seconds. So, rarely,
+  can 25 items that mostly need each other. Dozens of adapters that lead both ways between plug
+  types make it likelier.
+- Generators that share scarce fuel are tried in combination. Fifteen of them take half a second.
+- A chain of 1,000 offers, each of which needs the next, takes over two minutes.
