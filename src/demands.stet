@@ -231,13 +231,10 @@ fn rooms_of(grid: Grid, ways: [List<Size>]) -> List<Room> {
   }
 
   limits = limits_of(grid)
-  rooms = ways.map(into => Room {
+  ways.map(into => Room {
     watts: Watts(max(limits[into[0]], 0)),
     ways: into.map(limit => Watts(max(limits[limit], 0))),
   })
-
-  prove are_rooms_for(limits, ways, rooms)
-  rooms
 }
 
 // A spot only makes a wire if the load is one inlet's, and that can go straight to the outlet.

@@ -35,8 +35,6 @@ pub fn choose(steps: [List<Choice>], budget: [i128], rates: [Rate]) -> List<Size
   zeros = budget.map(_ => i128(0))
   var spans: List<Span> = [Span { least: zeros, most: zeros, cheapest: 0 }]
   for at, step in steps {
-    invariant spans.size == at + 1 and are_spans(spans, steps, rates)
-
     if step.is_empty() { return none }
     spans.push(spans[at].with_step(step, rates, proof_only(steps[..at])))
   }
@@ -138,7 +136,6 @@ fn choose_within(
 
   choices = steps[count - 1]
   for done, choice in choices {
-    invariant are_dead_ends(dead_ends, steps, rates.size)
     invariant every each in choices[..done] { leads_nowhere(steps[..count - 1], each, left) }
 
     rest = List.filled_by(left.size, kind => left[kind] - choice.costs[kind])

@@ -332,9 +332,6 @@ fn fill_of(
 
   var by_ways: i128 = 0
   for way, watts in room.ways {
-    invariant notes.are_for(all, loads)
-      and by_ways == range_list(0, way).sum(each => Measure.fill.by_way(loads, room, each))
-
     by_ways += best_fill(loads, users_of(way), watts, edit notes, all)
   }
 

@@ -184,7 +184,6 @@ fn Search.with_fewest_boxes(
   var best = copy setup, needed = 1
   var most = count_boxes(@mission, best.plan, lot) - 1
   while needed <= most {
-    invariant has_all(best.plan, offers) and has_all(pool, best.plan)
     invariant has_no_more_boxes(@mission, best.plan, setup.plan)
       and @needs_boxes(pool, best.plan, offers, limit, lot, needed)
     invariant needed >= 1

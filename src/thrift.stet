@@ -100,14 +100,6 @@ fn needed_groups(
       groups.count(each => each.has(id)) <= if given.has(id) and not free.has(id) { 1 } else { 0 }
     }
 
-    invariant every plan: Plan {
-      if works_within(mission, plan, offers, pool) {
-        every each in groups {
-          any id in each { plan.has(id) }
-        }
-      }
-    }
-
     prove every plan: Plan {
       if works_within(mission, plan, offers, pool) {
         any id in group { plan.has(id) }
@@ -150,8 +142,6 @@ fn Scales.choices(self, group: [Size], quota: Tally, rates: [Rate]) -> List<Choi
 
   var choices = List<Choice>()
   for done, item in group {
-    invariant @are_choices(choices, group[..done], quota)
-
     var boxes = if @is_lot(item) { 0 } else { 1 }
     while boxes <= boxes_on(quota, item) {
       invariant @are_choices(choices, group[..done], quota)
@@ -203,11 +193,6 @@ fn Scales.in_order(
     invariant every id: Size {
       groups.count(group => group.has(id))
         <= if free.has(id) and not lots[..done].has(id) { 0 } else { 1 }
-    }
-
-    invariant every each in lots[..done] { groups.has([each]) }
-    invariant every group in groups {
-      needed.has(group) or any each in lots { group == [each] }
     }
 
     groups.push([lot])

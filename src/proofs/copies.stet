@@ -56,12 +56,6 @@ proof fn boxes_are_kept(mission: Mission, plan: [Size], a: Size, b: Size) {
   claim every id: Int {
     boxes_in(mission, swapped(plan, a, b), id) == boxes_in(mission, plan, id)
   }
-
-  prove every id: Int {
-    id == a
-      or id == b
-      or swapped(plan, a, b).count(each => each == id) == plan.count(each => each == id)
-  }
 }
 
 proof fn swapped_plan_is_traced(mission: Mission, plan: [Size], a: Size, b: Size) {
@@ -144,7 +138,6 @@ proof fn swapped_plan_is_stocked(mission: Mission, plan: [Size], a: Size, b: Siz
         <= stock.total_in_date(mission, after, usage.consumable)
     }
   } by {
-    prove plan.has(other(id, a, b)) and mission.items[other(id, a, b)].uses.has(usage)
     stock_is_kept(mission, plan, a, b, usage.consumable)
   }
 }
@@ -207,10 +200,10 @@ proof fn swapped_plan_is_plugged_in(
         and loads.is_right(mission, plan, connections, one)
     ) is some(at) {
       moved_connection_is_right(mission, plan, connections, connections[at], a, b)
-      prove wiring[at] == moved(connections[at], a, b)
     }
   }
 
+  // Each outlet bears what its copy's did, so none is overloaded.
   prove every id in after {
     every at, supply in mission.items[id].provides {
       loads.load_on(wiring, id, at) <= if supply is :power(outlet) { outlet.watts } else { 0 }

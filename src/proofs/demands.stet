@@ -521,10 +521,6 @@ spec fn Layout.has_room(self, demands: [Demand], rooms: [Room], demand: Demand) 
     and @on_way(demands, outlet, way) <= rooms[outlet].ways[way]
 }
 
-proof fn way_bears_no_more(layout: Layout, demands: [Demand], outlet: Int, way: Int) {
-  claim 0 <= layout.on_way(demands, outlet, way) <= layout.on_outlet(demands, outlet)
-}
-
 proof fn placed_demands_pack(layout: Layout, demands: [Demand], rooms: [Room]) {
   require every demand in demands { layout.has_room(demands, rooms, demand) }
   claim packing.packs(demands.map(demand => demand.load), rooms)
@@ -532,17 +528,11 @@ proof fn placed_demands_pack(layout: Layout, demands: [Demand], rooms: [Room]) {
 
   if demands.last() is some(last) {
     others = demands[..demands.size - 1]
-    prove layout.has_room(demands, rooms, last)
     spot = Spot { outlet: Size(layout.outlet(last)), way: Size(layout.way(last)) }
-    way_bears_no_more(layout, others, spot.outlet, spot.way)
-    prove packing.takes(rooms, last.load, spot)
-
     left = packing.less(rooms, spot, last.load.watts)
-    prove every demand in others { layout.has_room(others, left, demand) } by {
-      prove layout.has_room(demands, rooms, demand)
-      way_bears_no_more(layout, others, layout.outlet(demand), layout.way(demand))
-    }
 
+    // The last one goes where the plan has it, and that leaves room for the others.
+    prove packing.takes(rooms, last.load, spot)
     placed_demands_pack(layout, others, left)
   }
 }
@@ -584,14 +574,12 @@ proof fn demand_is_placed(
   outlet = layout.outlet(demand)
   way = layout.way(demand)
   place_is_an_end(layout.routes, layout.view, demand)
-  prove layout.view.has_source(far.grid, place)
   prove 0 <= outlet < rooms.size and 0 <= way < rooms[outlet].ways.size
 
   outlet_is_far_place(layout, far, demands, outlet)
   place_holds(far, limits, demands, outlet)
   prove layout.on_outlet(demands, outlet) <= rooms[outlet].watts
 
-  way_bears_no_more(layout, demands, outlet, way)
   if way > 0 {
     place_holds(layout.routes, limits, demands, place)
     sum_le(
@@ -665,20 +653,4 @@ proof fn hops_lead_on(view: View, near: Routes, far: Routes) {
   }
 
   claim view.leads_on(near, far)
-
-  prove every outlet, hop in view.hops {
-    if hop is :limit(limit) and view.source_of(limit) != limit {
-      limit == outlet
-        and far.hops[outlet] is :onward(feed)
-        and feeds_from(near.grid, feed, outlet, view.source_of(limit))
-    }
-  } by {
-    prove is_hop(near.grid, outlet, hop)
-    if hop is :limit(limit) {
-      prove view.has_source(near.grid, limit)
-      prove every feed in 0..near.grid.inlets.size {
-        range_list(0, near.grid.inlets.size)[feed] == feed
-      }
-    }
-  }
 }

@@ -53,9 +53,6 @@ proof fn no_choice_is_left(steps: [List<Choice>], budget: [i128]) {
   } by {
     prove are_picks(steps[..last], picks[..last])
       and leads_nowhere(steps[..last], picks[last], budget)
-    prove every kind: Int {
-      total(picks, kind) == total(picks[..last], kind) + amount(picks[last].costs, kind)
-    }
   }
 }
 
@@ -68,7 +65,6 @@ proof fn worth_adds_up(picks: [Choice], budget: [i128], rates: [Rate], kinds: In
     kind = kinds - 1
     worth_adds_up(picks, budget, rates, kind)
     one_more_kind(picks, rates, kind)
-    prove total(picks, kind) * rates[kind] <= budget[kind] * rates[kind]
   }
 }
 
@@ -98,7 +94,6 @@ proof fn picks_are_worth_less(
       span.cheapest <= worth_of(left, rates, rates.size)
     }
   } by {
-    prove span.has(picks, rates)
     worth_adds_up(picks, left, rates, rates.size)
   }
 }

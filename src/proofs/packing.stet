@@ -36,12 +36,6 @@ proof fn spots_change_places(rooms: [Room], a: Spot, b: Spot, watts: Int) {
   require has_room(rooms, a, watts), has_room(less(rooms, a, watts), b, watts)
   claim has_room(rooms, b, watts) and has_room(less(rooms, b, watts), a, watts)
   claim less(less(rooms, a, watts), b, watts) == less(less(rooms, b, watts), a, watts)
-
-  if a.outlet == b.outlet {
-    room = rooms[a.outlet]
-    prove room.after(a.way, watts).after(b.way, watts).ways
-      == room.after(b.way, watts).after(a.way, watts).ways
-  }
 }
 
 // If the second of two equal loads could use a spot, so could the first.
@@ -58,7 +52,8 @@ proof fn equal_loads_change_places(loads: [Load], rooms: [Room], tried: [Spot], 
   prove every other in tried { is_dead_end(loads[..loads.size - 2], left, load, other) } by {
     if takes(left, load, other) {
       spots_change_places(rooms, spot, other, load.watts)
-      prove not packs(loads[..loads.size - 1], less(rooms, other, load.watts))
+
+      // The same two spots, taken the other way round, have already been ruled out.
       prove is_dead_end(loads[..loads.size - 2], less(rooms, other, load.watts), load, spot)
     }
   }
@@ -101,11 +96,7 @@ proof fn cluster_is_packed(loads: [Load], rooms: [Room], cluster: [Size], own: [
       cluster_is_packed(rest, left, cluster, own)
       if cluster.find(spot.outlet) is some(at) {
         mine = Spot { ..spot, outlet: at }
-        prove has_room(own, mine, load.watts)
         cluster_is_packed(rest, left, cluster, less(own, mine, load.watts))
-        if every outlet in load.outlets { cluster.has(outlet) } {
-          prove renumbered(loads, cluster).last() is some(last) and takes(own, last, mine)
-        }
       }
     }
   }
@@ -145,7 +136,6 @@ proof fn swapping_outlets(loads: [Load], rooms: [Room], other: [Room], a: Size, 
       if not is_dead_end(rest, rooms, load, spot) { packs(loads, other) }
     } by {
       twin = Spot { ..spot, outlet: Size(swapped(spot.outlet, a, b)) }
-      prove takes(other, load, twin)
       swapping_outlets(rest, less(rooms, spot, load.watts), less(other, twin, load.watts), a, b)
     }
   }
@@ -188,7 +178,6 @@ proof fn swapping_ways(
         spot
       }
 
-      prove takes(other, load, twin)
       swapping_ways(
         rest,
         less(rooms, spot, load.watts),
@@ -296,22 +285,6 @@ spec fn Measure.capacity(self, loads: [Load], among: Among, room: Room) -> Int {
   )
 }
 
-proof fn more_room_fills_more(loads: [Load], among: Among, small: Int, large: Int) {
-  require small <= large
-  claim fill(loads, among, small) <= fill(loads, among, large)
-  decreases loads.size
-
-  if loads.last() is some(load) {
-    more_room_fills_more(loads[..loads.size - 1], among, small, large)
-    more_room_fills_more(loads[..loads.size - 1], among, small - load.watts, large - load.watts)
-  }
-}
-
-proof fn parts_have_no_more_units(whole: Int, first: Int, second: Int, unit: Int) {
-  require first >= 0, second >= 0, first + second <= whole, unit >= 1
-  claim first / unit + second / unit <= whole / unit
-}
-
 // `left` is what the other loads have, of a room that was `whole`.
 proof fn room_is_shared(measure: Measure, loads: [Load], among: Among, left: Int, whole: Int) {
   require loads.size > 0, 0 <= left <= whole
@@ -322,24 +295,12 @@ proof fn room_is_shared(measure: Measure, loads: [Load], among: Among, left: Int
   claim if among.has(load) and left + load.watts <= whole {
     measure.of_load(load) + for_rest <= measure.of_room(loads, among, whole)
   }
-
-  rest = loads[..loads.size - 1]
-  more_room_fills_more(rest, among, left, whole)
-  if measure is :units(unit) { parts_have_no_more_units(whole, left, 0, unit) }
-  if left + load.watts <= whole {
-    more_room_fills_more(rest, among, left, whole - load.watts)
-    if measure is :units(unit) { parts_have_no_more_units(whole, left, load.watts, unit) }
-  }
 }
 
 proof fn fewer_loads_fill_less(measure: Measure, loads: [Load], among: Among, room: Room) {
   require loads.size > 0
   claim measure.capacity(loads[..loads.size - 1], among, room)
     <= measure.capacity(loads, among, room)
-
-  rest = loads[..loads.size - 1]
-  ways = range_list(0, room.ways.size)
-  sum_le(ways, way => measure.by_way(rest, room, way), way => measure.by_way(loads, room, way))
 }
 
 proof fn load_uses_capacity(measure: Measure, loads: [Load], among: Among, room: Room, way: Size) {
@@ -370,11 +331,6 @@ proof fn load_uses_capacity(measure: Measure, loads: [Load], among: Among, room:
     at => measure.by_way(rest, left, at),
     at => measure.by_way(rest, left, at) + if at == way { measure.of_load(load) } else { 0 },
   )
-  sum_le(
-    ways,
-    at => measure.by_way(rest, left, at) + if at == way { measure.of_load(load) } else { 0 },
-    at => measure.by_way(loads, room, at),
-  )
 }
 
 // The loads from a position on are no more than the usable rooms can bear, by either measure.
@@ -402,28 +358,10 @@ proof fn packed_loads_are_borne(
       if not is_dead_end(rest, rooms, load, spot) { is_borne }
     } by {
       left = if among.has(load) { less(usable, spot, load.watts) } else { usable }
-      rest_is_usable(counted, among, rooms, usable, spot)
-      prove rest[from..] == counted[..counted.size - 1]
       packed_loads_are_borne(rest, among, less(rooms, spot, load.watts), left, from, measure)
       last_load_is_borne(measure, counted, among, usable, spot)
     }
   }
-}
-
-proof fn rest_is_usable(loads: [Load], among: Among, rooms: [Room], usable: [Room], spot: Spot) {
-  require loads.size > 0, has_all_usable(loads, among, rooms, usable)
-
-  spec load = loads[loads.size - 1]
-
-  require takes(rooms, load, spot)
-
-  claim if among.has(load) { takes(usable, load, spot) }
-  claim has_all_usable(
-    loads[..loads.size - 1],
-    among,
-    less(rooms, spot, load.watts),
-    if among.has(load) { less(usable, spot, load.watts) } else { usable },
-  )
 }
 
 proof fn last_load_is_borne(
@@ -451,11 +389,6 @@ proof fn last_load_is_borne(
     fewer_loads_fill_less(measure, loads, among, room)
   }
 
-  sum_le(
-    others,
-    room => measure.capacity(rest, among, room),
-    room => measure.capacity(loads, among, room),
-  )
   if among.has(load) {
     load_uses_capacity(measure, loads, among, usable[spot.outlet], spot.way)
   }

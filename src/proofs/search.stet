@@ -426,6 +426,8 @@ proof fn thinned_plan_is_lean(
     }
   } by {
     plans.trimmed_plan_works(mission, way, offers, all)
+    prove has_all(pool, plans.trimmed(way, all))
+    prove has_no_more_boxes(mission, plans.trimmed(way, all), plan)
     prove planner.is_rival(plans.trimmed(way, all), pool, plan, offers, limit)
 
     // So it has each of the plan's offers, and there's just one of any offer.

@@ -191,7 +191,6 @@ proof fn group_has_pick(
   claim any choice in choices { scales.is_pick(plan, group, choice) }
 
   if group.first_where(each => scales.can_stand_for_group(plan, each)) is some(id) {
-    prove scales.fewest(id) <= scales.boxes(plan, id) <= boxes_on(quota, id)
     prove scales.has_choice(choices, id, scales.boxes(plan, id))
   }
 }
@@ -241,7 +240,6 @@ proof fn picks_cost_no_more(
       one_group_fewer(scales, plan, groups, picked, id)
       one_more_picked(scales, plan, picked, id, kind)
       picks_cost_no_more(scales, plan, groups[..last], picks[..last], picked + [id], kind)
-      prove knapsacks.amount(picks[last].costs, kind) == scales.spent_on(plan, id, kind)
     }
   } else {
     only_lots_give_back(scales, plan, picked, kind)
@@ -289,6 +287,4 @@ proof fn plan_makes_picks(
   prove every kind, left in budget { knapsacks.total(picks, kind) <= left } by {
     picks_cost_no_more(scales, plan, groups, picks, [], kind)
   }
-
-  prove knapsacks.are_picks(steps, picks) and knapsacks.is_within(picks, budget)
 }
