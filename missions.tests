@@ -1,5 +1,5 @@
 import unicode
-import ./src/samples { chars_with }
+import ./src/tests/samples { chars_with }
 
 fn with_items(items: Str) -> Text {
   `{"trip": {"start": "2027-03-01", "end": "2027-03-10"}, "items": [` + items + "]}"

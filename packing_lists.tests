@@ -1,5 +1,5 @@
 import ./missions { Item }
-import ./src/samples { drawing, gear, limited, mission_of, socket, wanted, weighing }
+import ./src/tests/samples { drawing, gear, limited, mission_of, socket, wanted, weighing }
 import ./supplies { Name, Positive, Watts }
 
 fn machine(name: Name, priority: Positive, watts: Watts) -> Item {

@@ -1,5 +1,5 @@
 import ./missions { Item, Usage }
-import ./src/samples { gear, lot, mission_of, using }
+import ./src/tests/samples { gear, lot, mission_of, using }
 
 fn report_on(items: [Item]) -> Text {
   mission = mission_of(items)

@@ -1,5 +1,5 @@
 import ./missions { Item }
-import ./src/samples { gear, lot, mission_of, using }
+import ./src/tests/samples { gear, lot, mission_of, using }
 
 // The verdict on the first offer.
 fn verdict_on(items: [Item]) -> Verdict { screen(mission_of(items)).findings[0].verdict }

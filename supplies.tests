@@ -1,4 +1,4 @@
-import ./src/samples { chars_with }
+import ./src/tests/samples { chars_with }
 
 fn wall() -> PowerOutlet {
   PowerOutlet { volts: 230, hertz: 50, watts: 2000, connector: "G" }

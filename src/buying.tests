@@ -2,7 +2,7 @@
 import ../missions { Boxes, Item, Mission, Usage }
 import ../packing_lists
 import ../report
-import ./samples { boxed, gear, limited, lot, mission_of, wanted, weighing }
+import ./tests/samples { boxed, gear, limited, lot, mission_of, wanted, weighing }
 import ../screening
 import ../supplies { Name, Positive }
 

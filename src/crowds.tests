@@ -1,11 +1,11 @@
 import random { Rng }
 import ./chains { Chains }
-import ./draws
+import ./tests/random_missions
 import ./loads
 import ../missions { Item, Mission }
-import ./model as models { Model, overloaded, set_of }
+import ./tests/model as models { Model, overloaded, set_of }
 import ../packing_lists
-import ./samples {
+import ./tests/samples {
   drawing, gear, giving, limited, lot, mission_of, reordered, socket, transformers, using, wanted,
   weighing,
 }
@@ -22,9 +22,9 @@ fn can_plug_in(mission: Mission, offers: [Size]) -> Bool {
 
 test "finds a setup for just the groups of items that the model can plug in" {
   set_time_limit(120s)
-  var rng = random.new(each(0..draws.batches)), found = 0
+  var rng = random.new(each(0..random_missions.batches)), found = 0
   for _ in 0..100 {
-    mission = draws.crowded_mission(edit rng)
+    mission = random_missions.crowded_mission(edit rng)
     model = Model(mission)
     sets = model.sets_where(
       set => model.can_plug_in(set, plugs => overloaded(plugs).is_empty(), _ => true)

@@ -3,7 +3,7 @@ import random
 import ../missions { Item, Kg, Usage }
 import ../packing_lists
 import ../report
-import ./samples {
+import ./tests/samples {
   boxed, drawing, gear, giving, limited, lot, mission_of, reordered, transformers, wanted, weighing,
 }
 import ../supplies { Name, Positive, Watts }

@@ -1,5 +1,5 @@
 import ../missions { Item }
-import ./samples { drawing, gear, giving, mission_of, socket }
+import ./tests/samples { drawing, gear, giving, mission_of, socket }
 import ../supplies { Positive }
 
 // The lamp goes through the adapter, which has two cords.

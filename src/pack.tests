@@ -2,7 +2,7 @@
 import ../missions { Item, Kg, Mission, Source, Usage }
 import ../packing_lists
 import ../report
-import ./samples {
+import ./tests/samples {
   drawing, gear, giving, limited, lot, mission_of, socket, using, wanted, weighing,
 }
 import ../screening

@@ -1,4 +1,4 @@
-import ./samples { boxed, gear, lot, mission_of, using }
+import ./tests/samples { boxed, gear, lot, mission_of, using }
 
 // Checks the plan with every need connected to all that meets it, so it can only fail for itself.
 fn passes(mission: Mission, plan: Plan, offer: Size) -> Bool {

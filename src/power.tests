@@ -1,7 +1,7 @@
 // Reads the reports on missions whose outlets could be overloaded.
 import ../missions { Item, Source, Usage }
 import ../report
-import ./samples { drawing, gear, giving, lot, mission_of, socket, using }
+import ./tests/samples { drawing, gear, giving, lot, mission_of, socket, using }
 import ../screening
 import ../supplies { Watts }
 

@@ -1,6 +1,6 @@
 import random { Rng }
 import ../missions { Item, Kg }
-import ./samples { boxed, drawing, gear, giving, lot, mission_of, socket, using, weighing }
+import ./tests/samples { boxed, drawing, gear, giving, lot, mission_of, socket, using, weighing }
 import ../screening
 import ../supplies { Name, Positive }
 

@@ -1,5 +1,5 @@
 import ../missions { Usage }
-import ./samples { boxed, gear, lot, march, mission_of, using }
+import ./tests/samples { boxed, gear, lot, march, mission_of, using }
 
 test "a lot counts in full if it lasts to the trip's last day, and otherwise not at all" {
   mission = mission_of([

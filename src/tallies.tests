@@ -1,4 +1,4 @@
-import ./samples { boxed, gear, lot, mission_of }
+import ./tests/samples { boxed, gear, lot, mission_of }
 
 fn stores() -> Mission {
   mission_of([

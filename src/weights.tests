@@ -1,6 +1,6 @@
 import random
 import ../missions { Boxes }
-import ./samples { boxed, gear, lot, mission_of, using, weighing }
+import ./tests/samples { boxed, gear, lot, mission_of, using, weighing }
 import ../supplies { Name }
 
 test "only what has to be carried adds weight, and each item once" {

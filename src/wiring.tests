@@ -1,7 +1,7 @@
-import ./draws
+import ./tests/random_missions
 import ../missions { Item }
-import ./model as models { Model, has, overloaded }
-import ./samples { drawing, gear, giving, mission_of, socket }
+import ./tests/model as models { Model, has, overloaded }
+import ./tests/samples { drawing, gear, giving, mission_of, socket }
 import ../supplies { Name, Positive, Watts }
 
 // The plan for the last item, if there is one, after a check of its connections.
@@ -47,7 +47,7 @@ test "an outlet can't power the accessory that its own item needs" {
 
 test "finds a setup for just the items that the model can plug in" {
   set_time_limit(120s)
-  for mission in draws.batch(:powered, each(0..draws.batches)) {
+  for mission in random_missions.batch(:powered, each(0..random_missions.batches)) {
     model = Model(mission)
     sets = model.sets_where(
       set => model.can_plug_in(set, plugs => overloaded(plugs).is_empty(), _ => true)

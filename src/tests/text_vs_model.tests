@@ -1,15 +1,15 @@
 // Reads the reports on drawn missions as the team would, and checks what they say.
-import ./draws { Kind }
-import ../missions { Mission }
+import ./random_missions { Kind }
+import ../../missions { Mission }
 import ./model as models {
   Model, Outlet, Plug, drawn_by, fits, has, overloaded, providers_of, set_of_boxes,
 }
-import ../packing_lists { Choice }
-import ./reasons { Reason }
-import ../screening { Connection, Finding }
-import ./stock { Shortage }
-import ../supplies { Need, Span }
-import ../report
+import ../../packing_lists { Choice }
+import ../reasons { Reason }
+import ../../screening { Connection, Finding }
+import ../stock { Shortage }
+import ../../supplies { Need, Span }
+import ../../report
 
 // A line at the margin, and the indented lines below it.
 data Block { title: Text, lines: List<Text> = [] }
@@ -261,7 +261,7 @@ fn expect_faithful_report(mission: Mission) {
 
 test "the report says what the screening found, and its trace is true" {
   set_time_limit(120s)
-  for mission in draws.batch(each(Kind.all), each(0..draws.batches)) {
+  for mission in random_missions.batch(each(Kind.all), each(0..random_missions.batches)) {
     expect_faithful_report(mission)
   }
 }
@@ -320,5 +320,7 @@ fn expect_faithful_list(mission: Mission) {
 
 test "the packing list says what was chosen, and its trace is true" {
   set_time_limit(120s)
-  for mission in draws.packing_batch(each(0..draws.batches)) { expect_faithful_list(mission) }
+  for mission in random_missions.packing_batch(each(0..random_missions.batches)) {
+    expect_faithful_list(mission)
+  }
 }

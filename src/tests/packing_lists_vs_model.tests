@@ -1,10 +1,10 @@
 // Compares the packing list with the model, which knows every load that works. The rules for
 // choosing among them are written from NOTES.md and README.md.
-import ./draws
-import ../missions { Item, Mission, Trip }
+import ./random_missions
+import ../../missions { Item, Mission, Trip }
 import ./model as models { Model, has, set_added, set_from, set_of_boxes, set_where, unboxed }
-import ../packing_lists { Decision }
-import ../screening
+import ../../packing_lists { Decision }
+import ../../screening
 
 fn includes(set: Int, part: Int) -> Bool { (set & part) == part }
 
@@ -74,7 +74,7 @@ fn expect_agreement(mission: Mission) -> List<Text> {
 test "agrees with trying every load" {
   set_time_limit(120s)
   var seen = Map<Text, Int>()
-  for mission in draws.packing_batch(each(0..draws.batches)) {
+  for mission in random_missions.packing_batch(each(0..random_missions.batches)) {
     for word in expect_agreement(mission) { seen.increment(word) }
   }
 
@@ -82,7 +82,7 @@ test "agrees with trying every load" {
 }
 
 test "an offer is left as declined just when the report declines it, and for the same reasons" {
-  for mission in draws.packing_batch(each(0..draws.batches)) {
+  for mission in random_missions.packing_batch(each(0..random_missions.batches)) {
     findings = screening.screen(mission).findings
     for choice in packing_lists.choose(mission).choices {
       finding = findings.first_where(each => each.offer == choice.offer) else panic("it's an offer")
@@ -96,7 +96,7 @@ test "an offer is left as declined just when the report declines it, and for the
 }
 
 test "priorities and weights change nothing in the report" {
-  for mission in draws.packing_batch(each(0..draws.batches)) {
+  for mission in random_missions.packing_batch(each(0..random_missions.batches)) {
     plain = Mission {
       trip: Trip { ..mission.trip, spare_kg: none },
       items: mission.items.map(item => Item { ..item, priority: none, kg: none }),

@@ -1,9 +1,13 @@
 // Checks on drawn missions that each reason for declining is true, that none is left out, and that
 // mending the others wouldn't do away with it.
-import ./draws { Kind }
+import big { Nat }
+import ../../missions { Mission }
+import ./random_missions { Kind }
 import ./model as models { Model, Plug, counts_in, has, load_on, overloaded, set_of, set_where }
-import ../packing_lists
-import ../screening
+import ../../packing_lists
+import ../reasons { OutletLoad, Reason, Unmet }
+import ../../screening
+import ../../supplies { Need }
 
 // Returns the items that can't start up and that this one waits for, directly or through others.
 fn waited_for(model: Model, id: Int) -> Int {
@@ -150,10 +154,10 @@ fn kind_of(reason: Reason) -> Text {
 
 test "the reasons for declining are true and complete" {
   set_time_limit(120s)
-  number = each(0..draws.batches)
+  number = each(0..random_missions.batches)
   var seen = Set<Text>()
   for kind in Kind.all {
-    for mission in draws.batch(kind, number) {
+    for mission in random_missions.batch(kind, number) {
       for finding in screening.screen(mission).findings {
         :declined(causes) = finding.verdict else continue
         expect_true_reasons(mission, finding.offer, causes)
@@ -168,7 +172,7 @@ test "the reasons for declining are true and complete" {
 test "a clash has the overloads, and then the shortages, of one way of setting them all up" {
   set_time_limit(120s)
   var seen = Set<Text>()
-  for mission in draws.packing_batch(each(0..draws.batches)) {
+  for mission in random_missions.packing_batch(each(0..random_missions.batches)) {
     var taken = 0
     for choice in packing_lists.choose(mission).choices {
       if choice.decision is :taken { taken |= 1 << choice.offer }

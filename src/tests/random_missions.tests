@@ -1,11 +1,14 @@
 // Draws small missions at random, for the tests that compare the library with the model.
 import random { Rng }
 import time { Date }
-import ../missions { Boxes, Item, Lot, Mission, Source, Trip, Usage }
+import ../../missions { Boxes, Item, Lot, Mission, Source, Trip, Usage }
 import ./samples {
   boxed, drawing, gear, giving, limited, lot, march, mission_of, socket, using, wanted, weighing,
 }
-import ../supplies { GasNeed, GasOutlet, Name, Need, PowerNeed, PowerOutlet, Span, Supply, Watts }
+import ../../screening
+import ../../supplies {
+  GasNeed, GasOutlet, Name, Need, PowerNeed, PowerOutlet, Span, Supply, Watts,
+}
 
 const accessories: List<Text> = ["a", "b", "c"]
 const consumables: List<Name> = ["fuel", "filter"]
@@ -373,4 +376,89 @@ pub fn packing_batch(number: Int) -> List<Mission> {
     .flat_map(kind => copy batch(kind, number)[..kind.count / 4])
   crowded = List.filled_by(400 - drawn.size, _ => crowded_mission(edit rng))
   (drawn + crowded + batch(:boxed, number)).map(mission => with_random_wishes(edit rng, mission))
+}
+
+// A model only checks the cases that are drawn, so this fails if the draws stop reaching one.
+test "the varied missions reach every verdict, and rely on every kind of need and of use" {
+  var seen = Map<Text, Int>()
+  for mission in batch(each(:varied, :varied_tight), 0) {
+    for finding in screening.screen(mission).findings {
+      seen.increment(match finding.verdict {
+        :usable(_) => "usable"
+        :usable_with(_, _) => if finding.only_with.is_empty() { "additions" } else { "together" }
+        :declined(_) => "declined"
+      })
+
+      for id in finding.verdict.plan() {
+        for feature in features_of(mission.items[id], mission.trip) { seen.increment(feature) }
+      }
+    }
+  }
+
+  expect seen.size == 12 and seen.all((_, count) => count >= 3)
+}
+
+test "the powered missions reach overloads, shared outlets, loaded adapters and doubled loads" {
+  var seen = Map<Text, Int>()
+  for mission in batch(:powered, 0) {
+    for finding in screening.screen(mission).findings {
+      if finding.verdict is :declined([:overload(_), ..]) { seen.increment("overload") }
+
+      cords = finding.connections.filter(each => each.watts > 0)
+      for cord in cords {
+        if cords.count(other => (other.provider, other.supply) == (cord.provider, cord.supply))
+            > 1 {
+          seen.increment("shared")
+        }
+
+        if cords.any(other => other.provider == cord.user) {
+          seen.increment(
+            if cords.count(other => other.user == cord.user) > 1 { "doubled" } else { "passed on" }
+          )
+        }
+      }
+    }
+  }
+
+  expect seen.size == 4 and seen.all((_, count) => count >= 3)
+}
+
+test "the boxed missions reach some, all and too few of a lot's boxes, and boxes beside other lots" {
+  var seen = Map<Text, Int>()
+  for mission in batch(:boxed, 0) {
+    for finding in screening.screen(mission).findings {
+      if finding.verdict is :declined([:short(_), ..]) { seen.increment("too few") }
+
+      lots = finding.verdict.plan().filter(id => mission.items[id].lot is not none)
+      for id, boxes in finding.boxes {
+        seen.increment(if mission.items[id].available == boxes { "all" } else { "some" })
+        for other in lots.filter(each => each != id) {
+          seen.increment(mission.items[other].source.name)
+        }
+      }
+    }
+  }
+
+  expect seen.size == 5 and seen.all((_, count) => count >= 10)
+}
+
+fn features_of(item: Item, trip: Trip) -> List<Text> {
+  var found: List<Text> = item.needs.map(need => match need {
+    :power(_) => "power"
+    :gas(_) => "gas"
+    :connector(_) => "connector"
+    :accessory(_) => "accessory"
+    :skill(_) => "skill"
+  })
+
+  if item.uses.any(usage => usage.per_day > 0) { found.push("daily use") }
+  if Set.of(item.uses.map(usage => usage.consumable)).size < item.uses.size {
+    found.push("repeated use")
+  }
+
+  if item.lot is not none and trip.required_date is some(date) and date > trip.end {
+    found.push("later date")
+  }
+
+  found
 }

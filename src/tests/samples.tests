@@ -2,8 +2,8 @@
 import random
 import time { Date }
 import unicode
-import ../missions { Boxes, Item, Kg, Lot, Mission, Source, Trip, Usage }
-import ../supplies { Name, Need, Positive, PowerNeed, PowerOutlet, Span, Watts }
+import ../../missions { Boxes, Item, Kg, Lot, Mission, Source, Trip, Usage }
+import ../../supplies { Name, Need, Positive, PowerNeed, PowerOutlet, Span, Watts }
 
 pub fn march(day: Int) -> Date { Date.of(2027, 3, day) else panic("March has 31 days") }
 

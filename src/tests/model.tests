@@ -1,10 +1,9 @@
-// Compares the screening with a model that tries every set of items, and every way to plug it in.
-// The model is written from SPEC.md and NOTES.md, and calls nothing of the library's.
-import ./draws { Kind }
-import ../missions { Boxes, Item, Mission, Source, Trip }
-import ../screening { Finding }
-import ./stock { Balance, Shortage }
-import ../supplies { Need, Supply }
+// A slow model of the rules, which tries every set of items and every way to plug it in. It's
+// written from SPEC.md and NOTES.md, and calls nothing of the library's. The files that end in
+// _vs_model compare the library with it.
+import ../../missions { Boxes, Item, Mission, Source, Trip }
+import ../stock { Balance, Shortage }
+import ../../supplies { Need, Supply }
 
 // A set of items has a bit for each position.
 pub fn has(set: Int, id: Int) -> Bool { (set & (1 << id)) != 0 }
@@ -279,138 +278,4 @@ pub fn Model.all_work(self, set: Int) -> Bool {
 
 pub fn Model.sets_where(self, is_wanted: fn(Int) -> Bool) -> List<Int> {
   List.filled_by(1 << @providers.size, set => set).filter(is_wanted)
-}
-
-fn expect_finding(finding: Finding, mission: Mission, working_sets: [Int]) {
-  items = unboxed(mission)
-  offers = set_from(items, [:offer]) & ~(1 << finding.offer)
-  catalog = set_from(items, [:catalog])
-
-  // What each way of making the offer work would add.
-  ways = working_sets.filter(set => has(set, finding.offer)).map(set => set & (offers | catalog))
-  match finding.verdict {
-    :declined(reasons) => expect ways.is_empty() and not reasons.is_empty()
-    :usable(_) => expect ways.has(0)
-    :usable_with(additions, _) => {
-      added = set_added(mission, additions, finding.boxes)
-      expect added == set_of_boxes(mission, finding.verdict.plan()) & (offers | catalog)
-      expect added != 0 and ways.has(added)
-      expect not ways.any(way => way != added and (way & added) == way)
-      expect not ways.any(
-        way => (way & catalog) != (added & catalog) and (way & catalog & ~added) == 0
-      )
-    }
-  }
-
-  partners = set_of(finding.only_with)
-  for id in 0..items.size {
-    expect has(partners, id)
-      == (has(offers, id) and not ways.is_empty() and ways.all(way => has(way, id)))
-  }
-}
-
-fn expect_agreement(mission: Mission) {
-  model = Model(mission)
-  working_sets = model.sets_where(set => model.all_work(set))
-  outcome = screening.screen(mission)
-  var taken = 0
-  for finding in outcome.findings {
-    expect_finding(finding, mission, working_sets)
-    if finding.verdict is not :declined(_) { taken |= 1 << finding.offer }
-    if finding.verdict is :usable_with(additions, _) {
-      taken |= set_added(mission, additions, finding.boxes)
-    }
-  }
-
-  expect counts_in(outcome.shortages) == model.shortages(taken)
-}
-
-test "agrees with trying every set of items" {
-  set_time_limit(120s)
-  for mission in draws.batch(each(Kind.all), each(0..draws.batches)) { expect_agreement(mission) }
-}
-
-// A model only checks the cases that are drawn, so this fails if the draws stop reaching one.
-test "the varied missions reach every verdict, and rely on every kind of need and of use" {
-  var seen = Map<Text, Int>()
-  for mission in draws.batch(each(:varied, :varied_tight), 0) {
-    for finding in screening.screen(mission).findings {
-      seen.increment(match finding.verdict {
-        :usable(_) => "usable"
-        :usable_with(_, _) => if finding.only_with.is_empty() { "additions" } else { "together" }
-        :declined(_) => "declined"
-      })
-
-      for id in finding.verdict.plan() {
-        for feature in features_of(mission.items[id], mission.trip) { seen.increment(feature) }
-      }
-    }
-  }
-
-  expect seen.size == 12 and seen.all((_, count) => count >= 3)
-}
-
-test "the powered missions reach overloads, shared outlets, loaded adapters and doubled loads" {
-  var seen = Map<Text, Int>()
-  for mission in draws.batch(:powered, 0) {
-    for finding in screening.screen(mission).findings {
-      if finding.verdict is :declined([:overload(_), ..]) { seen.increment("overload") }
-
-      cords = finding.connections.filter(each => each.watts > 0)
-      for cord in cords {
-        if cords.count(other => (other.provider, other.supply) == (cord.provider, cord.supply))
-            > 1 {
-          seen.increment("shared")
-        }
-
-        if cords.any(other => other.provider == cord.user) {
-          seen.increment(
-            if cords.count(other => other.user == cord.user) > 1 { "doubled" } else { "passed on" }
-          )
-        }
-      }
-    }
-  }
-
-  expect seen.size == 4 and seen.all((_, count) => count >= 3)
-}
-
-test "the boxed missions reach some, all and too few of a lot's boxes, and boxes beside other lots" {
-  var seen = Map<Text, Int>()
-  for mission in draws.batch(:boxed, 0) {
-    for finding in screening.screen(mission).findings {
-      if finding.verdict is :declined([:short(_), ..]) { seen.increment("too few") }
-
-      lots = finding.verdict.plan().filter(id => mission.items[id].lot is not none)
-      for id, boxes in finding.boxes {
-        seen.increment(if mission.items[id].available == boxes { "all" } else { "some" })
-        for other in lots.filter(each => each != id) {
-          seen.increment(mission.items[other].source.name)
-        }
-      }
-    }
-  }
-
-  expect seen.size == 5 and seen.all((_, count) => count >= 10)
-}
-
-fn features_of(item: Item, trip: Trip) -> List<Text> {
-  var found: List<Text> = item.needs.map(need => match need {
-    :power(_) => "power"
-    :gas(_) => "gas"
-    :connector(_) => "connector"
-    :accessory(_) => "accessory"
-    :skill(_) => "skill"
-  })
-
-  if item.uses.any(usage => usage.per_day > 0) { found.push("daily use") }
-  if Set.of(item.uses.map(usage => usage.consumable)).size < item.uses.size {
-    found.push("repeated use")
-  }
-
-  if item.lot is not none and trip.required_date is some(date) and date > trip.end {
-    found.push("later date")
-  }
-
-  found
 }
