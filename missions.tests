@@ -1,9 +1,5 @@
 import unicode
-import ./src/tests/samples { chars_with }
-
-fn with_items(items: Str) -> Text {
-  `{"trip": {"start": "2027-03-01", "end": "2027-03-10"}, "items": [` + items + "]}"
-}
+import ./src/tests/samples { chars_with, with_items, with_spare_kg }
 
 test "reads items, whose lists may be left out" {
   mission = parse(with_items(`{"name": "Saw", "source": "offer", "needs": [{"skill": "ortho"}]}`))
@@ -69,10 +65,6 @@ test "refuses consumables that are half described, and a lot that's also equipme
   expect parse(with_items(`{"name": "Saw", "source": "offer", ` + fields + "}")) fails json.Error {
     ..,
   }
-}
-
-fn with_spare_kg(spare_kg: Str, items: Str) -> Text {
-  with_items(items).replace(`"end"`, `"spare_kg": ` + spare_kg + `, "end"`)
 }
 
 test "reads a priority and weights, which may be 0" {

@@ -1,10 +1,4 @@
-import ./missions { Item }
-import ./src/tests/samples { drawing, gear, limited, mission_of, socket, wanted, weighing }
-import ./supplies { Name, Positive, Watts }
-
-fn machine(name: Name, priority: Positive, watts: Watts) -> Item {
-  wanted(drawing(gear(name, :offer), watts), priority)
-}
+import ./src/tests/samples { gear, limited, machine, mission_of, socket, wanted, weighing }
 
 test "offers are chosen by priority, and then in the mission's order" {
   list = choose(mission_of([

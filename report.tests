@@ -1,10 +1,5 @@
-import ./missions { Item, Usage }
-import ./src/tests/samples { gear, lot, mission_of, using }
-
-fn report_on(items: [Item]) -> Text {
-  mission = mission_of(items)
-  write(mission, screening.screen(mission))
-}
+import ./src/tests/printed { report_on }
+import ./src/tests/samples { gear, lot, using, using_daily }
 
 test "lists each addition with its source, and the offers that only work together" {
   expect report_on([
@@ -115,11 +110,10 @@ test "warns of offers that count on the same stock, leaving out any that's decli
 }
 
 test "warns that our own equipment runs short, though an offer is given a lot that's named alike" {
-  daily = [Usage { consumable: "Filter", per_day: 2 }, Usage { consumable: "filter", per_day: 2 }]
   expect report_on([
-    Item { name: "Our pump", source: :shipment, uses: [daily[0]] },
+    using_daily(gear("Our pump", :shipment), 2, "Filter"),
     lot("Filters", :shipment, 20, "filter"),
-    Item { name: "Suction", source: :offer, uses: [daily[1]] },
+    using_daily(gear("Suction", :offer), 2, "filter"),
   ]) == """
     Suction: usable
 

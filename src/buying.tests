@@ -1,30 +1,12 @@
 // Reads the reports and packing lists for missions that need several boxes of a lot.
-import ../missions { Boxes, Item, Mission, Usage }
+import ../missions { Boxes, Item }
 import ../packing_lists
-import ../report
-import ./tests/samples { boxed, gear, limited, lot, mission_of, wanted, weighing }
+import ./tests/printed { list_for, list_within, report_on }
+import ./tests/samples { boxed, gear, lot, mission_of, using_daily, wanted, weighing }
 import ../screening
-import ../supplies { Name, Positive }
+import ../supplies { Positive }
 
-fn report_on(items: [Item], shows_trace: Bool = false) -> Text {
-  mission = mission_of(items)
-  report.write(mission, screening.screen(mission), shows_trace)
-}
-
-fn list_for(mission: Mission) -> Text {
-  report.write_packing_list(mission, packing_lists.choose(mission))
-}
-
-fn machine(
-  name: Name,
-  priority: Positive,
-  per_day: Positive,
-  consumable: Name = "circuit",
-) -> Item {
-  wanted(Item { name, source: :offer, uses: [Usage { consumable, per_day }] }, priority)
-}
-
-fn theatre(
+fn ventilator_and_circuits(
   packed: Positive = 50,
   per_day: Positive = 10,
   available: Boxes = 6,
@@ -32,14 +14,14 @@ fn theatre(
 ) -> List<Item> {
   [
     lot("Packed circuits", :shipment, packed, "circuit"),
-    machine("Ventilator", 1, per_day),
+    wanted(using_daily(gear("Ventilator", :offer), per_day, "circuit"), 1),
     boxed(lot("Box of circuits", :catalog, 25, "circuit", expires), available),
   ]
 }
 
 test "a lot gets one line, with a count if it's more than one box, and the trace counts just those" {
   (packed, count, in_date) = each((50, " x2", 100), (49, " x3", 124), (75, "", 100))
-  expect report_on(theatre(packed), shows_trace: true) == """
+  expect report_on(ventilator_and_circuits(packed), shows_trace: true) == """
     Ventilator: usable with additions
       add Box of circuits (catalog){count}
       circuit: 100 needed, {in_date} in date
@@ -48,9 +30,9 @@ test "a lot gets one line, with a count if it's more than one box, and the trace
 }
 
 test "an offer may take every box, and is declined if that isn't enough" {
-  expect report_on(theatre(per_day: 20))
+  expect report_on(ventilator_and_circuits(per_day: 20))
     == "Ventilator: usable with additions\n  add Box of circuits (catalog) x6\n"
-  expect report_on(theatre(per_day: 21)) == """
+  expect report_on(ventilator_and_circuits(per_day: 21)) == """
     Ventilator: declined
       not enough circuit for Ventilator: 210 needed, 200 in date
 
@@ -58,7 +40,7 @@ test "an offer may take every box, and is declined if that isn't enough" {
 }
 
 test "every box of an expiring lot counts as expiring" {
-  expect report_on(theatre(expires: 9)) == """
+  expect report_on(ventilator_and_circuits(expires: 9)) == """
     Ventilator: declined
       not enough circuit for Ventilator: 100 needed, 50 in date, 150 expiring before 2027-03-10
 
@@ -66,21 +48,23 @@ test "every box of an expiring lot counts as expiring" {
 }
 
 test "an offered lot comes before a box" {
-  expect report_on(theatre() + [lot("Donated circuits", :offer, 30, "circuit")]) == """
-    Ventilator: usable with additions
-      add Donated circuits (offer)
-      add Box of circuits (catalog)
-    Donated circuits: usable
+  expect report_on(ventilator_and_circuits() + [lot("Donated circuits", :offer, 30, "circuit")])
+    == """
+      Ventilator: usable with additions
+        add Donated circuits (offer)
+        add Box of circuits (catalog)
+      Donated circuits: usable
 
-    """
+      """
 }
 
-fn two_machines(available: Boxes) -> List<Item> {
-  theatre(available: available) + [machine("Anaesthesia machine", 2, 12)]
+fn sharing_circuits(available: Boxes) -> List<Item> {
+  ventilator_and_circuits(available: available)
+    + [wanted(using_daily(gear("Anaesthesia machine", :offer), 12, "circuit"), 2)]
 }
 
 test "offers share boxes, so taking them all counts the most that one lists" {
-  expect report_on(two_machines(6)) == """
+  expect report_on(sharing_circuits(6)) == """
     Ventilator: usable with additions
       add Box of circuits (catalog) x2
     Anaesthesia machine: usable with additions
@@ -93,7 +77,7 @@ test "offers share boxes, so taking them all counts the most that one lists" {
 }
 
 test "a clash counts every box, and one more box ends it" {
-  expect list_for(mission_of(two_machines(6))) == """
+  expect list_for(sharing_circuits(6)) == """
     Ventilator: take
     Anaesthesia machine: leave, clashes with those taken
       not enough circuit for Ventilator, Anaesthesia machine: 220 needed, 200 in date
@@ -102,7 +86,7 @@ test "a clash counts every box, and one more box ends it" {
       Box of circuits (catalog) x2
 
     """
-  expect list_for(mission_of(two_machines(7))) == """
+  expect list_for(sharing_circuits(7)) == """
     Ventilator: take
     Anaesthesia machine: take
 
@@ -114,8 +98,8 @@ test "a clash counts every box, and one more box ends it" {
 
 test "an offer's boxes make up what our own equipment lacks too" {
   items = [
-    Item { ..gear("Our pump", :shipment), uses: [Usage { consumable: "filter", per_day: 2 }] },
-    machine("Donated pump", 1, 1, "filter"),
+    using_daily(gear("Our pump", :shipment), 2, "filter"),
+    wanted(using_daily(gear("Donated pump", :offer), 1, "filter"), 1),
     boxed(lot("Filters", :catalog, 8, "filter"), 100),
   ]
 
@@ -127,13 +111,13 @@ test "an offer's boxes make up what our own equipment lacks too" {
       not enough filter for Our pump: 20 needed, 0 in date
 
     """
-  expect list_for(mission_of(items)) == "Donated pump: take\n\nAlso take:\n  Filters (catalog) x4\n"
+  expect list_for(items) == "Donated pump: take\n\nAlso take:\n  Filters (catalog) x4\n"
 }
 
 test "each box counts towards the weight" {
-  mission = mission_of(two_machines(7).map(item => weighing(item, 3)))
-  expect list_for(limited(mission, 27)).ends_with(" x7\n\nWeight: 27 kg of 27 kg\n")
-  expect list_for(limited(mission, 26)) == """
+  items = sharing_circuits(7).map(item => weighing(item, 3))
+  expect list_within(27, items).ends_with(" x7\n\nWeight: 27 kg of 27 kg\n")
+  expect list_within(26, items) == """
     Ventilator: take
     Anaesthesia machine: leave, too heavy
 
@@ -146,7 +130,7 @@ test "each box counts towards the weight" {
 }
 
 test "a caller gets each lot once, and its count as data" {
-  mission = mission_of(two_machines(7))
+  mission = mission_of(sharing_circuits(7))
   finding = screening.screen(mission).findings[0]
   expect finding.verdict == :usable_with([2], [2, 2, 1]) and finding.boxes == Map.of_pairs([(2, 2)])
 

@@ -6,8 +6,8 @@ import ../missions { Item, Mission }
 import ./tests/model as models { Model, overloaded, set_of }
 import ../packing_lists
 import ./tests/samples {
-  drawing, gear, giving, limited, lot, mission_of, reordered, socket, transformers, using, wanted,
-  weighing,
+  drawing, gear, giving, limited, lot, machine, mission_of, reordered, socket, transformers, using,
+  wanted, weighing,
 }
 import ../supplies { Name, Positive, Watts }
 import ./wiring
@@ -60,8 +60,8 @@ fn ordinary_mission(edit rng: Rng, percent_of_power: Int) -> Mission {
     watts = rng.between(100, 1000) / step * step
     total += watts
     part = if at % 3 == 0 { "part{at}" } else { "" }
-    machine = gear(Name("Machine {at}"), :offer, needs: part)
-    powered = drawing(machine, watts, if rng.chance(0.4) { "type B" } else { "type G" })
+    offer = gear(Name("Machine {at}"), :offer, needs: part)
+    powered = drawing(offer, watts, if rng.chance(0.4) { "type B" } else { "type G" })
     items.push(wanted(if at % 4 == 0 { using(powered, 20, "filter") } else { powered }, 1 + at % 7))
     if part != "" {
       items += [gear(Name("Old {part}"), :offer, part), gear(Name("New {part}"), :catalog, part)]
@@ -108,8 +108,8 @@ fn theatre(
     + transformers(copies, own, watts)
   for at, word in machines.words().list() {
     drawn = word[..word.size - 1].to_int() else panic("a machine starts with its watts")
-    machine = gear(Name("Machine {at}"), :offer)
-    items.push(wanted(drawing(machine, Watts(drawn), Name("type {word[word.size - 1..]}")), 1))
+    connector = Name("type {word[word.size - 1..]}")
+    items.push(machine(Name("Machine {at}"), 1, Watts(drawn), connector))
   }
 
   items

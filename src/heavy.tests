@@ -1,22 +1,20 @@
 // Packs missions in which weight is short, and trying every set of additions would take hours.
 import random
-import ../missions { Item, Kg, Usage }
-import ../packing_lists
-import ../report
+import ../missions { Item, Kg }
+import ./tests/printed { list_within }
 import ./tests/samples {
-  boxed, drawing, gear, giving, limited, lot, mission_of, reordered, transformers, wanted, weighing,
+  boxed, gear, giving, lot, machine, reordered, transformers, using_daily, wanted, weighing,
 }
 import ../supplies { Name, Positive, Watts }
 
 fn lines_within(spare_kg: Kg, items: [Item]) -> List<Text> {
-  mission = limited(mission_of(items), spare_kg)
-  report.write_packing_list(mission, packing_lists.choose(mission)).lines().map(line => Text(line))
+  list_within(spare_kg, items).lines().map(line => Text(line))
 }
 
 // The first few machines in the mission's order are taken, and the rest are too heavy.
 fn expect_taken(count: Int, items: [Item], lines: [Text]) {
-  for at, machine in items.filter(item => item.priority is not none) {
-    expect lines[at] == "{machine.name}: {if at < count { "take" } else { "leave, too heavy" }}"
+  for at, offer in items.filter(item => item.priority is not none) {
+    expect lines[at] == "{offer.name}: {if at < count { "take" } else { "leave, too heavy" }}"
   }
 }
 
@@ -27,9 +25,7 @@ fn wall(outlets: [Positive]) -> Item {
 }
 
 fn machines_on_type_b(count: Int, watts: Watts) -> List<Item> {
-  List.filled_by(count, at => {
-    weighing(wanted(drawing(gear(Name("Machine {at}"), :offer), watts, "type B"), 1), 10)
-  })
+  List.filled_by(count, at => weighing(machine(Name("Machine {at}"), 1, watts, "type B"), 10))
 }
 
 test "sixteen like transformers aren't tried in every combination" {
@@ -82,14 +78,14 @@ data Make { kg: Kg, per_day: Positive, consumable: Name = "cover" }
 
 // A machine of 10 kg, and then each make of the probe that it needs.
 fn machine_with_probes(number: Int, makes: [Make]) -> List<Item> {
-  machine = gear(Name("Machine {number}"), :offer, needs: "probe{number}")
+  offer = gear(Name("Machine {number}"), :offer, needs: "probe{number}")
   probes = List.filled_by(makes.size, at => {
     Make { kg, per_day, consumable } = makes[at]
     probe = gear(Name("Probe {number} {["A", "B"][at]}"), :catalog, "probe{number}")
-    Item { ..probe, kg, uses: [Usage { consumable, per_day }] }
+    weighing(using_daily(probe, per_day, consumable), kg)
   })
 
-  [weighing(wanted(machine, 1), 10)] + probes
+  [weighing(wanted(offer, 1), 10)] + probes
 }
 
 test "probes in two makes that use boxed covers aren't tried in every combination" {

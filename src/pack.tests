@@ -1,37 +1,12 @@
 // Reads the packing lists for some missions that the team described.
-import ../missions { Item, Kg, Mission, Source, Usage }
-import ../packing_lists
-import ../report
+import ../missions { Item }
+import ./tests/printed { list_for, list_within, report_on }
 import ./tests/samples {
-  drawing, gear, giving, limited, lot, mission_of, socket, using, wanted, weighing,
+  drawing, gear, giving, lot, machine, socket, using, using_daily, wanted, weighing,
 }
-import ../screening
-import ../supplies { Name, Need, Positive, Watts }
+import ../supplies { Need, Positive }
 
-fn written(mission: Mission, shows_trace: Bool = false) -> Text {
-  report.write_packing_list(mission, packing_lists.choose(mission), shows_trace)
-}
-
-fn list_for(items: [Item]) -> Text { written(mission_of(items)) }
-
-fn list_within(spare_kg: Kg, items: [Item]) -> Text {
-  written(limited(mission_of(items), spare_kg))
-}
-
-fn report_on(items: [Item]) -> Text {
-  mission = mission_of(items)
-  report.write(mission, screening.screen(mission))
-}
-
-fn machine(name: Name, priority: Positive, watts: Watts, connector: Name = "type G") -> Item {
-  wanted(drawing(gear(name, :offer), watts, connector), priority)
-}
-
-fn using_daily(take item: Item, per_day: Positive, consumable: Name) -> Item {
-  Item { ..item, uses: [Usage { consumable, per_day }] }
-}
-
-fn theatre(warmer_priority: Positive) -> List<Item> {
+fn on_one_socket(warmer_priority: Positive) -> List<Item> {
   [
     socket("Socket", 1000),
     machine("Warmer", warmer_priority, 600),
@@ -41,21 +16,22 @@ fn theatre(warmer_priority: Positive) -> List<Item> {
 }
 
 test "offers that are each usable can clash over a socket" {
-  expect list_for(theatre(2)) == """
+  expect list_for(on_one_socket(2)) == """
     Diathermy: take
     Warmer: leave, clashes with those taken
       not enough power from Socket for Warmer, Diathermy: 1300 W needed, 1000 W provided
     Suction: take
 
     """
-  expect list_for(theatre(1)) == """
+  expect list_for(on_one_socket(1)) == """
     Warmer: take
     Diathermy: leave, clashes with those taken
       not enough power from Socket for Warmer, Diathermy: 1300 W needed, 1000 W provided
     Suction: take
 
     """
-  expect report_on(theatre(each(1, 2))) == "Warmer: usable\nDiathermy: usable\nSuction: usable\n"
+  expect report_on(on_one_socket(each(1, 2)))
+    == "Warmer: usable\nDiathermy: usable\nSuction: usable\n"
 }
 
 test "offers can clash over a consumable" {
@@ -161,7 +137,7 @@ test "a shared item counts once, and one that's wanted is taken in its turn" {
 test "an earlier offer is plugged in elsewhere to make room" {
   sockets: List<Item> = [socket("Socket", 1000), socket("Spare socket", 600)]
   items = sockets + [machine("Monitor", 1, 500), machine("Autoclave", 2, 900)]
-  expect written(mission_of(items), shows_trace: true) == """
+  expect list_for(items, shows_trace: true) == """
     Monitor: take
     Autoclave: take
 

@@ -1,14 +1,8 @@
 // Reads the reports on missions whose outlets could be overloaded.
-import ../missions { Item, Source, Usage }
-import ../report
-import ./tests/samples { drawing, gear, giving, lot, mission_of, socket, using }
-import ../screening
+import ../missions { Item, Source }
+import ./tests/printed { report_on }
+import ./tests/samples { drawing, gear, giving, lot, socket, using, using_daily }
 import ../supplies { Watts }
-
-fn report_on(items: [Item], shows_trace: Bool = false) -> Text {
-  mission = mission_of(items)
-  report.write(mission, screening.screen(mission), shows_trace)
-}
 
 fn tower() -> Item { drawing(gear("Tower", :offer, needs: "light"), 800) }
 
@@ -106,12 +100,11 @@ test "a need is never split between outlets" {
 }
 
 test "fuel is added for a generator that has to take some of the load" {
-  diesel = Usage { consumable: "diesel", per_day: 10 }
   expect report_on([
     socket("Socket", 900),
     tower(),
     light(),
-    giving(Item { name: "Generator", source: :site, uses: [diesel] }, 800),
+    giving(using_daily(gear("Generator", :site), 10, "diesel"), 800),
     lot("Tank", :site, 50, "diesel"),
     lot("Drum", :catalog, 50, "diesel"),
   ]) == """

@@ -4,9 +4,7 @@ set -e
 # Each of 2,000 machines needs an adapter from the catalog, a probe that's another offer, and
 # filters. Every fourth machine's filters expire on the trip.
 
-folder=$(mktemp -d)
-trap 'rm -rf "$folder"' EXIT
-cd "$folder"
+. "$(dirname "$0")/helpers.sh"
 
 awk 'BEGIN {
   print "{\"trip\": {\"start\": \"2027-03-01\", \"end\": \"2027-03-10\"}, \"items\": ["
@@ -30,11 +28,6 @@ awk 'BEGIN {
 }' > mission.json
 
 "$PROGRAM" mission.json > out
-
-expect_count() {
-  count=$(grep -c -- "$2" out || true)
-  [ "$count" = "$1" ] || { echo "expected $1 lines with '$2', but got $count"; exit 1; }
-}
 
 expect_count 2000 '^Probe .*: usable$'
 expect_count 1500 '^Machine .*: usable with additions$'

@@ -5,9 +5,7 @@ set -e
 # together (15,500 pads) are enough for 38. The weight is enough for the 500 largest boxes (9,000
 # pads), which stock 22.
 
-folder=$(mktemp -d)
-trap 'rm -rf "$folder"' EXIT
-cd "$folder"
+. "$(dirname "$0")/helpers.sh"
 
 awk 'BEGIN {
   print "{\"trip\": {\"start\": \"2027-03-01\", \"end\": \"2027-03-10\", \"spare_kg\": 500}, \"items\": ["
@@ -21,11 +19,6 @@ awk 'BEGIN {
     print i == 10 ? "]}" : ","
   }
 }' > mission.json
-
-expect_count() {
-  count=$(grep -c -- "$2" out || true)
-  [ "$count" = "$1" ] || { echo "expected $1 lines with '$2', but got $count"; exit 1; }
-}
 
 "$PROGRAM" mission.json > out
 expect_count 40 '^  add Lot 1 (catalog) x37$'

@@ -4,19 +4,9 @@ set -e
 # line. Each machine needs a probe, of which the offered one weighs 3 kg and the catalog's 1 kg, and
 # every tenth needs one of the 10 transformers to itself. The weight is enough for 150 machines.
 
-folder=$(mktemp -d)
-trap 'rm -rf "$folder"' EXIT
-cd "$folder"
+. "$(dirname "$0")/helpers.sh"
 
-awk '
-function outlet(watts, plug) {
-  return "{\"power\": {\"volts\": 230, \"hertz\": 50, \"watts\": " watts ", \"connector\": \"" plug "\"}}"
-}
-function need(watts, plug) {
-  return "{\"power\": {\"volts\": {\"min\": 220, \"max\": 240}, \"hertz\": [50], " \
-    "\"watts\": " watts ", \"connector\": \"" plug "\"}}"
-}
-BEGIN {
+awk "$power_functions"'BEGIN {
   print "{\"trip\": {\"start\": \"2027-03-01\", \"end\": \"2027-03-10\", \"spare_kg\": 752}, \"items\": ["
   item = "{\"name\": \"%s %d\", \"source\": \"%s\", %s\"needs\": [%s], \"provides\": [%s]}%s\n"
   for (i = 0; i < 200; i++) {
@@ -33,11 +23,6 @@ BEGIN {
 }' > mission.json
 
 "$PROGRAM" --pack mission.json > out
-
-expect_count() {
-  count=$(grep -c -- "$2" out || true)
-  [ "$count" = "$1" ] || { echo "expected $1 lines with '$2', but got $count"; exit 1; }
-}
 
 expect_count 150 '^Machine .*: take$'
 expect_count 10 '^Machine .*0: leave, clashes with those taken$'

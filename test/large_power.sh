@@ -4,19 +4,9 @@ set -e
 # machines needs a transformer from the catalog, and a light that's another offer. Only one socket
 # is large enough for either of them, and every fourth light draws a watt too much.
 
-folder=$(mktemp -d)
-trap 'rm -rf "$folder"' EXIT
-cd "$folder"
+. "$(dirname "$0")/helpers.sh"
 
-awk '
-function outlet(watts, plug) {
-  return "{\"power\": {\"volts\": 230, \"hertz\": 50, \"watts\": " watts ", \"connector\": \"" plug "\"}}"
-}
-function need(watts, plug) {
-  return "{\"power\": {\"volts\": {\"min\": 220, \"max\": 240}, \"hertz\": [50], " \
-    "\"watts\": " watts ", \"connector\": \"" plug "\"}}"
-}
-BEGIN {
+awk "$power_functions"'BEGIN {
   print "{\"trip\": {\"start\": \"2027-03-01\", \"end\": \"2027-03-10\"}, \"items\": ["
   item = "{\"name\": \"%s %d\", \"source\": \"%s\", \"needs\": [%s], \"provides\": [%s]}%s\n"
   for (i = 0; i < 2000; i++) {
@@ -31,11 +21,6 @@ BEGIN {
 }' > mission.json
 
 "$PROGRAM" mission.json > out
-
-expect_count() {
-  count=$(grep -c -- "$2" out || true)
-  [ "$count" = "$1" ] || { echo "expected $1 lines with '$2', but got $count"; exit 1; }
-}
 
 expect_count 2000 '^Light .*: usable$'
 expect_count 1500 '^Machine .*: usable with additions$'

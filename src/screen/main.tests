@@ -1,9 +1,6 @@
 // These tests run the real main on a simulated machine.
 import server/scenarios { CommandResult, run_command }
-
-fn with_items(items: Str) -> Text {
-  `{"trip": {"start": "2027-03-01", "end": "2027-03-10"}, "items": [` + items + "]}"
-}
+import ../tests/samples { with_items, with_spare_kg }
 
 fn with_tool(scene: fn()) {
   mission = with_items(`{"name": "Retractor", "source": "offer"}`)
@@ -30,7 +27,7 @@ test "bad input ends with 2, and says what's wrong" with scenarios {
     saw = `{"name": "Saw", "source": "offer"}`
     expect run_command("", input: with_items("{saw}, {saw}"))
       == refusal(`two items are named "Saw"`)
-    expect run_command("", input: with_items(saw).replace(`"end"`, `"spare_kg": 0, "end"`))
+    expect run_command("", input: with_spare_kg("0", saw))
       == refusal(`"Saw" has to give kg, since the trip has spare_kg`)
   })
 }
@@ -154,9 +151,7 @@ test "a slip in capitals isn't caught, and a micro sign matches itself" with sce
   })
 }
 
-fn with_no_spare_kg(fields: Str) -> Text {
-  with_items(`{"name": "Pump", ` + fields + "}").replace(`"end"`, `"spare_kg": 0, "end"`)
-}
+fn with_no_spare_kg(fields: Str) -> Text { with_spare_kg("0", `{"name": "Pump", ` + fields + "}") }
 
 test "--pack prints a packing list in place of the report" with scenarios {
   mission = with_no_spare_kg(`"source": "offer", "kg": 4`)

@@ -16,6 +16,15 @@ pub fn limited(take mission: Mission, spare_kg: Kg) -> Mission {
   Mission { ..mission, trip: Trip { ..mission.trip, spare_kg } }
 }
 
+// The same trip as JSON. `items` are JSON objects, separated by commas.
+pub fn with_items(items: Str) -> Text {
+  `{"trip": {"start": "2027-03-01", "end": "2027-03-10"}, "items": [` + items + "]}"
+}
+
+pub fn with_spare_kg(spare_kg: Str, items: Str) -> Text {
+  with_items(items).replace(`"end"`, `"spare_kg": ` + spare_kg + `, "end"`)
+}
+
 fn names_in(words: Str) -> List<Name> {
   words.words().map(word => Name.of(word) else panic("a word is a name"))
 }
@@ -32,6 +41,10 @@ pub fn gear(name: Name, source: Source, provides: Str = "", needs: Str = "") -> 
 
 pub fn using(take item: Item, units: Positive, consumable: Name) -> Item {
   Item { ..item, uses: item.uses + [Usage { consumable, units }] }
+}
+
+pub fn using_daily(take item: Item, per_day: Positive, consumable: Name) -> Item {
+  Item { ..item, uses: item.uses + [Usage { consumable, per_day }] }
 }
 
 pub fn wanted(take item: Item, priority: Positive) -> Item { Item { ..item, priority } }
@@ -53,6 +66,11 @@ pub fn drawing(take item: Item, watts: Watts, connector: Name = "type G") -> Ite
 }
 
 pub fn socket(name: Name, watts: Positive) -> Item { giving(gear(name, :site), watts) }
+
+// A wanted offer that needs only power.
+pub fn machine(name: Name, priority: Positive, watts: Watts, connector: Name = "type G") -> Item {
+  wanted(drawing(gear(name, :offer), watts, connector), priority)
+}
 
 // Copies from the catalog, which turn type G into type B.
 pub fn transformers(count: Int, own: Watts, watts: Positive) -> List<Item> {
