@@ -1,3 +1,4 @@
+// Examples of verdicts, as data. Those of the report's text are in report.tests.
 import ./missions { Item }
 import ./src/tests/samples { gear, lot, mission_of, using }
 

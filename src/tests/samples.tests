@@ -90,6 +90,25 @@ pub fn lot(
   Item { name, source, lot: Lot { consumable, units, expires: march(expires) } }
 }
 
+// The ventilator has some circuits packed, and more come in boxes of 25.
+pub fn ventilator_and_circuits(
+  packed: Positive = 50,
+  per_day: Positive = 10,
+  available: Boxes = 6,
+  expires: Int = 31,
+) -> List<Item> {
+  [
+    lot("Packed circuits", :shipment, packed, "circuit"),
+    wanted(using_daily(gear("Ventilator", :offer), per_day, "circuit"), 1),
+    boxed(lot("Box of circuits", :catalog, 25, "circuit", expires), available),
+  ]
+}
+
+pub fn sharing_circuits(available: Boxes) -> List<Item> {
+  ventilator_and_circuits(available: available)
+    + [wanted(using_daily(gear("Anaesthesia machine", :offer), 12, "circuit"), 2)]
+}
+
 // The characters that have this Unicode property.
 pub fn chars_with(property: Str) -> List<Char> {
   ranges = unicode.property_ranges(property) else panic("Unicode has {property}")
