@@ -1,8 +1,9 @@
-import ./tests/random_missions
+import random
 import ../missions { Item }
-import ./tests/model as models { Model, has, overloaded }
-import ./tests/samples { drawing, gear, giving, mission_of, socket }
 import ../supplies { Name, Positive, Watts }
+import ./tests/model as models { Model, has, overloaded, set_of }
+import ./tests/random_missions
+import ./tests/samples { drawing, gear, giving, mission_of, socket, transformers }
 
 // The plan for the last item, if there is one, after a check of its connections.
 fn plan_for(items: [Item]) -> List<Size>? {
@@ -61,6 +62,35 @@ test "finds a setup for just the items that the model can plug in" {
       }
     }
   }
+}
+
+fn can_plug_in(mission: Mission, offers: [Size]) -> Bool {
+  setup =
+    find(mission, Chains(mission.items), mission.ids_where(_ => true), offers) else return false
+  expect offers.all(id => setup.plan.has(id))
+  expect loads.are_sound(mission, setup.plan, setup.connections)
+  true
+}
+
+test "finds a setup for just the groups of items that the model can plug in" {
+  set_time_limit(120s)
+  var rng = random.new(each(0..random_missions.batches)), found = 0
+  for _ in 0..100 {
+    mission = random_missions.crowded_mission(edit rng)
+    model = Model(mission)
+    sets = model.sets_where(
+      set => model.can_plug_in(set, plugs => overloaded(plugs).is_empty(), _ => true)
+    )
+
+    for _ in 0..10 {
+      offers = mission.ids_where(item => item.source == :offer).filter(_ => rng.chance(0.7))
+      is_found = can_plug_in(mission, offers)
+      expect is_found == sets.any(set => (set & set_of(offers)) == set_of(offers))
+      found += Int(is_found)
+    }
+  }
+
+  expect 200 < found < 800  // The draws reach both answers often.
 }
 
 // The rest of these would take hours if every way were tried. Each has a case that only just fits.
@@ -147,4 +177,14 @@ test "a power strip's outlets all share its cord" {
   strips = adapters(5, "type G", "type B", 2000, outlets: 4)
   expect works(sockets(12, 1000) + strips + device(List.filled(count, Watts(400)), "type B"))
     == (count == 10)
+}
+
+// Each machine needs a transformer to itself, and so two of them make 1,400 W.
+test "like sockets, transformers and machines aren't tried in every order" {
+  watts = each(1399, 1400)
+  machines = List.filled_by(12, at => drawing(gear(Name("Machine {at}"), :offer), 600, "type B"))
+  sockets = List.filled_by(6, at => socket(Name("Socket {at}"), watts))
+  spare = socket("Small socket", 699)
+  mission = mission_of(machines + sockets + [spare] + transformers(14, 100, 900))
+  expect can_plug_in(mission, mission.ids_where(item => item.source == :offer)) == (watts == 1400)
 }
