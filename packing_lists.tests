@@ -1,12 +1,12 @@
 // Examples of packing lists, as data and as they're printed.
-import ./missions { Item }
+import ./missions { Item, Source }
 import ./src/tests/printed { list_for, list_within, report_on }
 import ./src/tests/samples {
   boxed, drawing, gear, giving, limited, lot, machine, mission_of, sharing_circuits, socket, using,
   using_daily, wanted, weighing,
 }
 import ./screening
-import ./supplies { Need, Positive }
+import ./supplies { Name, Need, Positive }
 
 // The order of choosing
 
@@ -206,6 +206,21 @@ test "a caller gets each lot once, and its count as data" {
 
 // The lines under a clash
 
+test "a clash over both power and a consumable has a line for each" {
+  expect list_for([
+    socket("Socket", 1000),
+    lot("Pads", :shipment, 10, "pad"),
+    using(machine("Diathermy", 1, 700), 6, "pad"),
+    using(machine("Warmer", 2, 600), 6, "pad"),
+  ]) == """
+    Diathermy: take
+    Warmer: leave, clashes with those taken
+      not enough power from Socket for Diathermy, Warmer: 1300 W needed, 1000 W provided
+      not enough pad for Diathermy, Warmer: 12 needed, 10 in date
+
+    """
+}
+
 test "no outlet is blamed for a clash if they could all be plugged in" {
   expect list_for([
     socket("Socket", 1000),
@@ -349,6 +364,68 @@ test "a shared item counts once, and one that's wanted is taken in its turn" {
       Screen
 
     Weight: 12 kg of 12 kg
+
+    """
+}
+
+fn transformer(name: Name, source: Source) -> Item {
+  weighing(giving(drawing(gear(name, source), 10), 1000, "type B", volts: 120), 8)
+}
+
+fn on_120_volts(name: Name, priority: Positive) -> Item {
+  weighing(wanted(drawing(gear(name, :offer), 600, "type B", volts: 120), priority), 10)
+}
+
+test "an offered transformer comes before its copies in the catalog" {
+  items = [
+    socket("Socket", 3000),
+    transformer("New A", :catalog),
+    transformer("New B", :catalog),
+    transformer("Old", :offer),
+    on_120_volts("Pump", 1),
+    on_120_volts("Warmer", 2),
+  ]
+
+  expect list_within(35, items) == """
+    Pump: take
+    Warmer: leave, too heavy
+
+    Also take:
+      Old (offer)
+
+    Weight: 18 kg of 35 kg
+
+    """
+  expect list_within(36, items) == """
+    Pump: take
+    Warmer: take
+
+    Also take:
+      New A (catalog)
+      Old (offer)
+
+    Weight: 36 kg of 36 kg
+
+    """
+}
+
+test "a light accessory is passed over if it would bring boxes for our own shortage" {
+  expect list_within(13, [
+    using(gear("Our pump", :shipment), 20, "filter"),
+    wanted(weighing(gear("Monitor", :offer, needs: "probe"), 10), 1),
+    weighing(using(gear("Light probe", :catalog, "probe"), 1, "filter"), 1),
+    weighing(gear("Heavy probe", :catalog, "probe"), 3),
+    weighing(boxed(lot("Filters", :catalog, 10, "filter"), 5), 1),
+  ]) == """
+    Monitor: take
+
+    Also take:
+      Heavy probe (catalog)
+
+    Weight: 13 kg of 13 kg
+
+    Our own equipment runs short:
+      not enough filter for Our pump: 20 needed, 0 in date
 
     """
 }

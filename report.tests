@@ -390,6 +390,27 @@ test "a small socket isn't blamed while a large one stands idle" {
     """
 }
 
+test "an overload only shows once the unmet needs are met" {
+  lit = drawing(gear("Tower", :offer, needs: "light"), 600)
+  items = [
+    socket("Socket", 900),
+    light(:site, 500),
+    Item { ..lit, needs: lit.needs + [:skill("laparoscopy")] },
+  ]
+  expect report_on(items) == """
+    Tower: declined
+      Tower needs skill "laparoscopy", which nothing provides
+
+    """
+
+  surgeon = Item { name: "Surgeon", source: :site, provides: [:skill("laparoscopy")] }
+  expect report_on(items + [surgeon]) == """
+    Tower: declined
+      not enough power from Socket for Light, Tower: 1100 W needed, 900 W provided
+
+    """
+}
+
 test "a load that's doubled by each of many adapters is given exactly" {
   most = Int.max_value()
   adapters = List.filled_by(130, at => {

@@ -1,5 +1,5 @@
-# What the large*.sh scripts share. It isn't a test, so it has no #! line. A script that reads it
-# is left in a folder of its own, which is removed when the script ends.
+# What the scripts share. It isn't a test, so it doesn't start with #!. A script that reads it is
+# left in a folder of its own, which is removed when the script ends.
 
 folder=$(mktemp -d)
 trap 'rm -rf "$folder"' EXIT

@@ -4,9 +4,7 @@ set -e
 # Then it does the rest of what README.md says that a caller can.
 
 library=$(cd "$(dirname "$0")/.." && pwd)
-project=$(mktemp -d)
-trap 'rm -rf "$project"' EXIT
-cd "$project"
+. "$library/test/helpers.sh"
 
 stet new . tool empty > /dev/null
 stet add "$library" mission/screening

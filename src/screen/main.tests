@@ -95,6 +95,15 @@ test "two offers that print alike aren't given two verdicts" with scenarios {
   })
 }
 
+test "two items whose names differ by a dash are refused, in the first one's spelling"
+    with scenarios {
+  arms = `{"name": "C\u2013arm", "source": "offer"}, {"name": "C-arm", "source": "site"}`
+  with_tool(() => {
+    expect run_command("", input: with_items(arms))
+      == refusal("two items are named \"C\u{2013}arm\"")
+  })
+}
+
 test "a stray space doesn't give an offer the filters that our own pump needs" with scenarios {
   items = `
     {"name": "Our pump", "source": "site", "uses": [{"consumable": "filter ", "units": 6}]},
@@ -187,6 +196,37 @@ test "--pack with --trace says how to set the load up" with scenarios {
   with_tool(() => {
     expect run_command("--pack --trace", input: with_items(items)).stdout
       == "Saw: take\n\nSet up:\n  Saw gets skill \"ortho\" from Surgeon (site)\n"
+  })
+}
+
+test "a later required date and a need for direct current, with and without --pack" with scenarios {
+  items = `
+    {"name": "Sutures", "source": "offer", "priority": 1,
+     "lot": {"consumable": "suture", "units": 50, "expires": "2027-03-31"}},
+    {"name": "Gloves", "source": "offer", "priority": 2,
+     "lot": {"consumable": "glove", "units": 50, "expires": "2027-04-01"}},
+    {"name": "Headlamp", "source": "offer", "needs": [{"power":
+     {"volts": {"min": 12, "max": 12}, "hertz": [0], "watts": 60, "connector": "barrel"}}]}
+    `
+  mission = with_items(items).replace(`"end"`, `"required_date": "2027-04-01", "end"`)
+  with_tool(() => {
+    expect run_command("", input: mission).stdout == """
+      Sutures: declined
+        expires before 2027-04-01
+      Gloves: usable
+      Headlamp: declined
+        Headlamp needs power (12 V, DC, 60 W, barrel), which nothing provides
+
+      """
+    expect run_command("--pack", input: mission).stdout == """
+      Sutures: leave, declined
+        expires before 2027-04-01
+      Gloves: take
+
+      Not needed:
+        Headlamp
+
+      """
   })
 }
 

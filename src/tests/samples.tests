@@ -53,15 +53,26 @@ pub fn weighing(take item: Item, kg: Kg) -> Item { Item { ..item, kg } }
 
 pub fn boxed(take item: Item, available: Boxes) -> Item { Item { ..item, available } }
 
-// Adds an outlet that gives 230 V at 50 Hz.
-pub fn giving(take item: Item, watts: Positive, connector: Name = "type G") -> Item {
-  outlet = PowerOutlet { volts: 230, hertz: 50, watts, connector }
+// Adds an outlet that gives 50 Hz.
+pub fn giving(
+  take item: Item,
+  watts: Positive,
+  connector: Name = "type G",
+  volts: Positive = 230,
+) -> Item {
+  outlet = PowerOutlet { volts, hertz: 50, watts, connector }
   Item { ..item, provides: item.provides + [:power(outlet)] }
 }
 
-// Adds a need for 220-240 V at 50 Hz, before the item's other needs.
-pub fn drawing(take item: Item, watts: Watts, connector: Name = "type G") -> Item {
-  need = PowerNeed { volts: Span { min: 220, max: 240 }, hertz: [50], watts, connector }
+// Adds a need for 50 Hz, within 10 V of `volts`, before the item's other needs.
+pub fn drawing(
+  take item: Item,
+  watts: Watts,
+  connector: Name = "type G",
+  volts: Positive = 230,
+) -> Item {
+  span = Span { min: volts - 10, max: volts + 10 }
+  need = PowerNeed { volts: span, hertz: [50], watts, connector }
   Item { ..item, needs: [Need.power(need)] + item.needs }
 }
 
