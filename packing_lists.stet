@@ -3,7 +3,7 @@ pub module
 
 part src/proofs/packing_lists
 
-import ./src/loads
+import ./src/power
 import ./missions { Kg, Mission }
 import ./src/plans { Setup, carries, has_all }
 import ./src/reasons
@@ -14,7 +14,7 @@ import ./src/weights
 
 // The parts of a PackingList that are declared in private modules. A Screening has the same ones.
 pub type Plan = plans.Plan
-pub type Connection = loads.Connection
+pub type Connection = power.Connection
 pub type Reason = reasons.Reason
 pub type Unmet = reasons.Unmet
 pub type OutletLoad = reasons.OutletLoad
@@ -122,7 +122,7 @@ pub fn choose(mission: Mission) -> PackingList {
 
   // Everything on the list works at the same time, with nothing but what's in hand.
   claim carries(mission, result.plan, taken_in(result.choices), spare_kg)
-  claim loads.is_plugged_in(mission, result.plan, result.connections)
+  claim power.is_plugged_in(mission, result.plan, result.connections)
   claim lists_its_additions(mission, result)
 
   // The boxes to buy are those that the plan counts on, and the supplier has that many.

@@ -1,7 +1,7 @@
 // The library's entry point: gives a verdict on each of a mission's offers.
 pub module
 
-import ./src/loads
+import ./src/power
 import ./missions { Mission }
 import ./src/plans { Setup, makes_work }
 import ./src/reasons
@@ -11,7 +11,7 @@ import ./src/tallies { boxes_in, boxes_on }
 
 // The parts of a Screening that are declared in private modules.
 pub type Plan = plans.Plan
-pub type Connection = loads.Connection
+pub type Connection = power.Connection
 pub type Reason = reasons.Reason
 pub type Unmet = reasons.Unmet
 pub type OutletLoad = reasons.OutletLoad
@@ -120,7 +120,7 @@ pub fn screen(mission: Mission) -> Screening {
   claim every finding in result.findings { is_justified(mission, finding.offer, finding.verdict) }
   claim every finding in result.findings { names_its_partners(mission, finding) }
   claim every finding in result.findings {
-    loads.is_plugged_in(mission, finding.verdict.plan(), finding.connections)
+    power.is_plugged_in(mission, finding.verdict.plan(), finding.connections)
   }
 
   // The boxes to buy are those that the plan counts on, and the supplier has that many.
@@ -192,7 +192,7 @@ fn most_boxes(findings: [Finding]) -> Tally {
 fn judge(planner: Search, offer: Size) -> Finding {
   claim result.offer == offer and is_justified(planner.mission, offer, result.verdict)
   claim names_its_partners(planner.mission, result)
-  claim loads.is_plugged_in(planner.mission, result.verdict.plan(), result.connections)
+  claim power.is_plugged_in(planner.mission, result.verdict.plan(), result.connections)
   claim tallies.is_tally_of(planner.mission, result.verdict.plan(), result.boxes)
 
   mission = planner.mission

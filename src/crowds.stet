@@ -1,11 +1,12 @@
 // Steers the search for a wiring when many offers compete for the same outlets.
 //
-// Once every adapter is plugged in, the count in demands.stet is nearly exact, and the wires that
-// it suggests usually work. So the adapters come first, whatever overloaded, and then those wires.
-// One offer's search keeps to the outlets that it prefers instead, since the report names them.
-import ./demands { has_a_plan }
+// Once every adapter is plugged in, the count in power_demands.stet is nearly exact, and the wires
+// that it suggests usually work. So the adapters come first, whatever overloaded, and then those
+// wires. One offer's search keeps to the outlets that it prefers instead, since the report names
+// them.
+import ./power_demands { has_a_plan }
 import ./grids { Grid, Inlet, Wire }
-import ./twins
+import ./equivalent_wires
 
 // The power needs of all the items that the plan is bound to have.
 pub fn cords(grid: Grid) -> List<Size> {
@@ -28,18 +29,19 @@ pub fn narrow(grid: Grid, groups: [List<Size>], doubt: Wire, hints: [Wire]) -> L
     inlets.filter(at => grid.sure.has(grid.inlets[at].user) and grid.inlets[at].options.size > 1)
   if loose_adapter(grid, feeds, inlets, open) is some(inlet) {
     wire = Wire { inlet, outlet: least_used(grid, grid.inlets[inlet]) }
-    (taken, refused) = twins.split(grid, groups, wire)
+    (taken, refused) = equivalent_wires.split(grid, groups, wire)
     return [refused, taken]
   }
 
-  (taken, refused) = twins.split(grid, groups, most_pressing(grid, feeds, open) else doubt)
+  (taken, refused) =
+    equivalent_wires.split(grid, groups, most_pressing(grid, feeds, open) else doubt)
   var guess = copy grid
   for hint in hints { guess.inlets[hint.inlet].options = [hint.outlet] }
   if guess == grid { [refused, taken] } else { [refused, taken, guess] }
 }
 
 // The cord of an adapter that has yet to be plugged in. It's placed, or ruled out, before anything
-// is known to need it, since until then the count leaves out its draw and where its loads go. But
+// is known to need it, since until then the count leaves out its own draw and those it bears. But
 // one that costs nothing and could go into another adapter waits: those have too many ways to go.
 fn loose_adapter(grid: Grid, feeds: [Size?], inlets: [Size], open: [Size]) -> Size? {
   adapters = adapters_for(grid, feeds, inlets)
@@ -52,7 +54,7 @@ fn loose_adapter(grid: Grid, feeds: [Size?], inlets: [Size], open: [Size]) -> Si
   })
 }
 
-// The needs that a powered item could meet come next: the largest loads, and then accessories.
+// The needs that a powered item could meet come next: the largest draws, and then accessories.
 fn most_pressing(grid: Grid, feeds: [Size?], open: [Size]) -> Wire? {
   inlet = try open
     .filter(at => grid.inlets[at].options.any(option => feeds[option] is not none))
@@ -67,7 +69,7 @@ fn adapters_for(grid: Grid, feeds: [Size?], inlets: [Size]) -> List<Size> {
     .flat_map(at => grid.inlets[at].options.filter_map(option => feeds[option]))
 }
 
-// Adapters are spread over the sockets, so that each has room for its loads.
+// Adapters are spread over the sockets, so that each has room for its draws.
 fn least_used(grid: Grid, cord: Inlet) -> Size {
   cord.options.min_by(option => {
     (grid.inlets.count(inlet => inlet.options == [option]), -grid.outlets[option].room)

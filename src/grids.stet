@@ -1,7 +1,7 @@
 // The ways that are still open to connect a pool of items, and what follows from each choice.
 part proofs/grids
 
-import ./loads { Connection, step_of }
+import ./power { Connection, step_of }
 import ../missions { Mission }
 import ./plans { Plan, has_all }
 import ../supplies { Need }
@@ -33,7 +33,7 @@ pub spec fn Grid.keeps(self, before: Grid) -> Bool {
 
 pub fn Grid.new(mission: Mission, pool: [Size], offers: [Size]) -> Grid {
   claim every plan: Plan {
-    if loads.can_be_plugged_in(mission, plan)
+    if power.can_be_plugged_in(mission, plan)
         and has_all(plan, offers)
         and every id in plan { pool.has(id) } {
       result.allows(plan)
@@ -45,7 +45,7 @@ pub fn Grid.new(mission: Mission, pool: [Size], offers: [Size]) -> Grid {
   grid = Grid { outlets, inlets: inlets_of(mission, members, outlets), sure: copy offers }
   prove every plan: Plan {
     every connections: List<Connection> {
-      if loads.is_plugged_in(mission, plan, connections)
+      if power.is_plugged_in(mission, plan, connections)
           and has_all(plan, offers)
           and every id in plan { pool.has(id) } {
         grid.allows(plan)

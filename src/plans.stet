@@ -1,7 +1,7 @@
 // What it takes for offers to work. A search proposes a plan, and the check here decides.
 part proofs/plans
 
-import ./loads { Connection }
+import ./power { Connection }
 import ../missions { Item, Kg, Mission, Source, Usage }
 import ./stock
 import ./tallies { boxes_in }
@@ -48,7 +48,7 @@ pub spec fn runs_all(mission: Mission, plan: [Size], offers: [Size]) -> Bool {
   has_all(plan, offers)
     and is_traced(mission, plan)
     and is_stocked(mission, plan)
-    and loads.can_be_plugged_in(mission, plan)
+    and power.can_be_plugged_in(mission, plan)
 }
 
 pub spec fn makes_work(mission: Mission, plan: [Size], offer: Int) -> Bool {
@@ -56,7 +56,7 @@ pub spec fn makes_work(mission: Mission, plan: [Size], offer: Int) -> Bool {
     and plan[plan.size - 1] == offer
     and is_traced(mission, plan)
     and is_stocked(mission, plan)
-    and loads.can_be_plugged_in(mission, plan)
+    and power.can_be_plugged_in(mission, plan)
 }
 
 pub spec fn works_within(mission: Mission, plan: [Size], offers: [Size], pool: [Size]) -> Bool {
@@ -101,24 +101,24 @@ pub spec fn depends_on(mission: Mission, offer: Size, other: Size) -> Bool {
 pub fn is_sound(mission: Mission, setup: Setup, offer: Size) -> Bool {
   claim result
     == (makes_work(mission, setup.plan, offer)
-      and loads.is_plugged_in(mission, setup.plan, setup.connections))
+      and power.is_plugged_in(mission, setup.plan, setup.connections))
 
   setup.plan.last() == offer
     and traces_every_need(mission, setup.plan)
     and has_stock(mission, setup.plan)
-    and loads.are_sound(mission, setup.plan, setup.connections)
+    and power.are_sound(mission, setup.plan, setup.connections)
 }
 
 pub fn is_sound_load(mission: Mission, setup: Setup, offers: [Size], limit: Kg?) -> Bool {
   claim result
     == (carries(mission, setup.plan, offers, limit)
-      and loads.is_plugged_in(mission, setup.plan, setup.connections))
+      and power.is_plugged_in(mission, setup.plan, setup.connections))
 
   offers.all(offer => setup.plan.has(offer))
     and traces_every_need(mission, setup.plan)
     and has_stock(mission, setup.plan)
-    and loads.are_sound(mission, setup.plan, setup.connections)
-    and weights.fits(mission, setup.plan, limit)
+    and power.are_sound(mission, setup.plan, setup.connections)
+    and weights.is_light_enough(mission, setup.plan, limit)
 }
 
 pub fn traces_every_need(mission: Mission, plan: [Size]) -> Bool {

@@ -16,7 +16,7 @@ pub data Unmet { need: Need, needed_by: List<Size>, providers: List<Size> }
 
 // What an outlet is asked for, and what it has. `supply` is its position in the provider's
 // `provides`, and `users` are plugged straight into it. `wanted` can be of any size, since each
-// adapter that has two cords doubles a load.
+// adapter that has two cords doubles a draw.
 pub data OutletLoad {
   provider: Size,
   supply: Size,
@@ -103,9 +103,9 @@ fn consumable_named(line: Reason) -> Text? {
 data Way { chain: List<Size>, overloads: List<Reason> }
 
 // Gives each need the first supply before it in `order` that has room, or else the first that meets
-// it. It goes back from the end, so that an item's loads are all known before it's plugged in.
+// it. It goes back from the end, so that an item's draws are all known before it's plugged in.
 fn plug_in(mission: Mission, order: [Size], wanted: [Size]) -> Way {
-  var outlets = order.flat_map(id => unloaded_outlets(mission, id)), relied_on = Set.of(wanted)
+  var outlets = order.flat_map(id => idle_outlets(mission, id)), relied_on = Set.of(wanted)
   for step, user in reverse order {
     if not relied_on.has(user) { continue }
     var carried = Nat.zero()
@@ -140,7 +140,7 @@ fn plug_in(mission: Mission, order: [Size], wanted: [Size]) -> Way {
   }
 }
 
-fn unloaded_outlets(mission: Mission, provider: Size) -> List<OutletLoad> {
+fn idle_outlets(mission: Mission, provider: Size) -> List<OutletLoad> {
   supplies = mission.items[provider].provides
   List.filled_by(supplies.size, supply => {
     OutletLoad {

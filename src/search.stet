@@ -1,16 +1,16 @@
 // Chooses among the ways to make some offers work. It's proved to miss none, but the plans that it
 // finds aren't trusted until they're checked: see plans.is_sound.
-part lightening, proofs/lightening, proofs/search
+part weight_search, proofs/weight_search, proofs/search
 
-import ./budgets { Budget, Stores }
+import ./stock_budgets { Budget, Stores }
 import ./chains { Chains, Progress }
-import ./copies
-import ./loads
+import ./identical_items
+import ./power
 import ../missions { Kg, Mission, Source }
 import ./plans { Plan, Setup, carries, has_all, makes_work, runs_all, works_within }
 import ./stock
 import ./tallies { Tally, boxes_in, boxes_on, count_boxes, has_no_more_boxes, keeps_to }
-import ./thrift
+import ./light_accessories
 import ./weights
 import ./wiring
 
@@ -101,7 +101,7 @@ fn Search.find_plan_within(self, pool: [Size], quota: Tally, offers: [Size], lim
   claim if result is some(setup) { @is_drawn_from(setup.plan, offers, pool, quota) }
 
   preferred = try @find_plan(pool, quota, offers)
-  if limit is some(most) and not weights.fits(@mission, preferred.plan, most) {
+  if limit is some(most) and not weights.is_light_enough(@mission, preferred.plan, most) {
     @find_light_plan(pool, quota, offers, most)
   } else {
     preferred
@@ -146,7 +146,7 @@ fn Search.thin_out(
     // If the plan couldn't spare one copy, it can't spare the next.
     if setup.plan.has(addition)
         and additions[..at].first_where(
-          id => setup.plan.has(id) and copies.are_copies(@mission, id, addition)
+          id => setup.plan.has(id) and identical_items.are_copies(@mission, id, addition)
         ) is some(kept) {
       proof copy_is_essential(self, pool, setup.plan, offers, limit, kept, addition)
       continue
@@ -281,7 +281,7 @@ fn Search.is_sound(self, setup: Setup, offer: Size) -> Bool {
   setup.plan.last() == offer
     and plans.traces_every_need(@mission, setup.plan)
     and @stores.has_stock(@mission, setup.plan)
-    and loads.are_sound(@mission, setup.plan, setup.connections)
+    and power.are_sound(@mission, setup.plan, setup.connections)
 }
 
 // Every item that a plan for these offers could list.
@@ -310,7 +310,7 @@ fn Search.find_plan(self, pool: [Size], quota: Tally, offers: [Size]) -> Setup? 
   prove every plan: Plan {
     if @works_from(plan, offers, pool, quota) { budget.covers(@stores, plan, []) }
   } by {
-    budgets.new_budget_covers(@stores, @mission, budget, pool, quota, plan)
+    stock_budgets.new_budget_covers(@stores, @mission, budget, pool, quota, plan)
   }
 
   chain = try @find_chain(Branch { pool: copy pool, paid: [], budget }, offers)
@@ -370,7 +370,7 @@ fn Search.pay_for_all(self, whole: Branch, offers: [Size]) -> Branch? {
     prove every plan: Plan {
       if @holds(branch, plan, offers) { branch.budget.has_room_for(@stores, offer) }
     } by {
-      budgets.cover_has_room(@stores, @mission, branch.budget, plan, branch.paid, offer)
+      stock_budgets.cover_has_room(@stores, @mission, branch.budget, plan, branch.paid, offer)
     }
 
     if not branch.budget.affords(@stores, offer) { return none }
@@ -379,7 +379,7 @@ fn Search.pay_for_all(self, whole: Branch, offers: [Size]) -> Branch? {
     prove every plan: Plan {
       if @holds(branch, plan, offers) { rest.covers(@stores, plan, branch.paid + [offer]) }
     } by {
-      budgets.cover_survives_paying(
+      stock_budgets.cover_survives_paying(
         @stores, @mission, branch.budget, rest, plan, branch.paid, offer,
       )
     }
@@ -428,7 +428,7 @@ fn Search.explore(
   }
 
   chain = @powered_chain(progress, offers) else return :smaller([])
-  if @fits(chain.plan, budget, edit scarce) { return :chain(chain) }
+  if @is_within_budget(chain.plan, budget, edit scarce) { return :chain(chain) }
   if @is_hopeless(narrowed, scarce, offers) { return :smaller([]) }
 
   free = narrowed.pool.filter(id => branch.paid.has(id) or @stores.cost_of_all(id, scarce) == 0)
@@ -441,7 +441,11 @@ fn Search.explore(
     else return :smaller(@split(narrowed, @power_bottleneck(narrowed.pool, free, offers), offers))
 
   // This chain can only run short of a shelf that isn't yet known to be scarce, so the retries end.
-  if @fits(thrifty.plan, budget, edit scarce) { :chain(thrifty) } else { :smaller([narrowed]) }
+  if @is_within_budget(thrifty.plan, budget, edit scarce) {
+    :chain(thrifty)
+  } else {
+    :smaller([narrowed])
+  }
 }
 
 // A chain of working items that can be plugged in. The preferred one usually can.
@@ -492,7 +496,7 @@ fn Search.power_bottleneck(self, pool: [Size], given: [Size], offers: [Size]) ->
 }
 
 // Whether the budget is enough for the chain. Each shelf that isn't is added to `scarce`.
-fn Search.fits(self, chain: [Size], budget: Budget, edit scarce: List<Size>) -> Bool {
+fn Search.is_within_budget(self, chain: [Size], budget: Budget, edit scarce: List<Size>) -> Bool {
   short = budget.overspent_by(@stores, chain)
   for shelf in short { scarce.push_unique(shelf) }
   short.is_empty()
@@ -597,7 +601,7 @@ fn Search.prices(self, branch: Branch, shelves: [Size]) -> Map<Size, i128> {
   claim are_prices_for(result, branch.pool)
   claim every id, price in result { price == @unpaid(branch, shelves, id) }
 
-  proof budgets.prices_are_positive(@stores, @mission)
+  proof stock_budgets.prices_are_positive(@stores, @mission)
   var prices = Map<Size, i128>()
   for id in branch.pool {
     prices[id] = if branch.paid.has(id) { 0 } else { @stores.cost_of_all(id, shelves) }

@@ -49,7 +49,7 @@ pub fn weigh(mission: Mission, plan: [Size]) -> i128 {
   total
 }
 
-pub fn fits(mission: Mission, plan: [Size], limit: Kg?) -> Bool {
+pub fn is_light_enough(mission: Mission, plan: [Size], limit: Kg?) -> Bool {
   claim result == is_within(mission, plan, limit)
 
   most = limit else return true

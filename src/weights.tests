@@ -12,13 +12,15 @@ test "only what has to be carried adds weight, and each item once" {
   ])
 
   expect weigh(mission, [0, 1, 3, 2, 3]) == 12
-  expect fits(mission, [2, 3], 12) and not fits(mission, [2, 3], 11) and fits(mission, [2, 3], none)
+  expect is_light_enough(mission, [2, 3], 12)
+    and not is_light_enough(mission, [2, 3], 11)
+    and is_light_enough(mission, [2, 3], none)
 }
 
 test "weights that no Int could add up are added exactly" {
   most = Int.max_value()
   mission = mission_of([weighing(gear("A", :offer), most), weighing(gear("B", :offer), most)])
-  expect fits(mission, [0], most) and not fits(mission, [0, 1], most)
+  expect is_light_enough(mission, [0], most) and not is_light_enough(mission, [0, 1], most)
 }
 
 test "each box adds its weight" {

@@ -1,9 +1,9 @@
 // Looks for a way to plug some offers in, with no outlet overloaded. It leaves consumables aside.
 import ./chains { Chains }
 import ./crowds
-import ./demands { has_a_plan }
+import ./power_demands { has_a_plan }
 import ./grids { Grid, Outlet, Wire }
-import ./loads { Connection }
+import ./power { Connection }
 import ../missions { Mission }
 import ./plans { Plan, Setup, has_all, works_within }
 import ../supplies { Watts }
@@ -26,7 +26,7 @@ pub fn find(mission: Mission, chains: Chains, pool: [Size], offers: [Size]) -> S
 
   // The first attempt usually works, and so isn't kept waiting for these.
   whole.drop_detours()
-  groups = demands.unavoidable_users(mission, chains, pool, offers)
+  groups = power_demands.unavoidable_users(mission, chains, pool, offers)
   is_crowd = offers.size > 1
   var pending: List<Grid> = [whole], patience = first_patience
   while pending.pop() is some(next) {
@@ -45,7 +45,7 @@ pub fn find(mission: Mission, chains: Chains, pool: [Size], offers: [Size]) -> S
     }
 
     suspects = if is_crowd { crowds.cords(grid) } else { doubts.map(wire => wire.inlet) }
-    match demands.outlook(grid, groups, suspects, patience) {
+    match power_demands.outlook(grid, groups, suspects, patience) {
       :too_great => {}
 
       // A crowd's other grids go first, since one of them may be far easier. The more of them there
@@ -74,7 +74,7 @@ pub fn find(mission: Mission, chains: Chains, pool: [Size], offers: [Size]) -> S
 // Patience changes how long the search takes, but never whether it finds a plan.
 const first_patience = 100
 
-// The items are chosen before their outlets, so that their loads are known.
+// The items are chosen before their outlets, so that their draws are known.
 fn first_doubt(grid: Grid, doubts: [Wire]) -> Wire {
   doubts.first_where(wire => not grid.inlets[wire.inlet].is_power)
     else doubts.first()
@@ -105,7 +105,7 @@ fn start_up(grid: Grid, pool: [Size]) -> List<Size> {
 type Attempt = connected(Setup) | overloaded(List<Wire>)
 
 // Gives each inlet its first option that has room. It goes back from the offers, so that an item's
-// loads are all known before it's plugged in.
+// draws are all known before it's plugged in.
 fn attempt(mission: Mission, grid: Grid, pool: [Size], offers: [Size]) -> Attempt {
   claim if result is :connected(setup) {
     has_all(setup.plan, offers) and every id in setup.plan { pool.has(id) }
@@ -120,10 +120,15 @@ fn attempt(mission: Mission, grid: Grid, pool: [Size], offers: [Size]) -> Attemp
   var wires = List<Wire>(), connections = List<Connection>()
   for user in reverse order {
     _ = earlier.swap_remove(user)
-    load = carried.get(user) else continue
+    passed_on = carried.get(user) else continue
     for at, inlet in grid.inlets {
       if inlet.user != user { continue }
-      watts = if inlet.is_power { load + mission.items[user].needs[inlet.need].watts() } else { 0 }
+      watts = if inlet.is_power {
+        passed_on + mission.items[user].needs[inlet.need].watts()
+      } else {
+        0
+      }
+
       options = inlet.options.filter(option => earlier.has(grid.outlets[option].owner))
       outlet = options.first_where(option => watts <= rooms[option]) else options[0]
       wires.push(Wire { inlet: at, outlet })
@@ -154,7 +159,7 @@ fn doubtful(grid: Grid, wires: [Wire]) -> List<Wire> {
     inlet = grid.inlets[wire.inlet]
     owner = grid.outlets[wire.outlet].owner
 
-    // A wire matters if it adds to the load, or brings in an item that does.
+    // A wire matters if it adds to the draw, or brings in an item that does.
     if wire.outlet == overloaded
         or (users.has(owner) and (inlet.is_power or not grid.sure.has(owner))) {
       users.add(inlet.user)

@@ -9,7 +9,7 @@ import ./tests/samples { drawing, gear, giving, mission_of, socket, transformers
 fn plan_for(items: [Item]) -> List<Size>? {
   mission = mission_of(items)
   setup = try find(mission, Chains(mission.items), mission.ids_where(_ => true), [items.size - 1])
-  expect loads.are_sound(mission, setup.plan, setup.connections)
+  expect power.are_sound(mission, setup.plan, setup.connections)
   setup.plan
 }
 
@@ -58,7 +58,7 @@ test "finds a setup for just the items that the model can plug in" {
       setup = find(mission, Chains(mission.items), pool, [id])
       expect (setup is not none) == sets.any(set => has(set, id))
       if setup is some(found) {
-        expect found.plan.last() == id and loads.are_sound(mission, found.plan, found.connections)
+        expect found.plan.last() == id and power.are_sound(mission, found.plan, found.connections)
       }
     }
   }
@@ -68,7 +68,7 @@ fn can_plug_in(mission: Mission, offers: [Size]) -> Bool {
   setup =
     find(mission, Chains(mission.items), mission.ids_where(_ => true), offers) else return false
   expect offers.all(id => setup.plan.has(id))
-  expect loads.are_sound(mission, setup.plan, setup.connections)
+  expect power.are_sound(mission, setup.plan, setup.connections)
   true
 }
 

@@ -5,7 +5,7 @@ part of grids
 // The outlet that an inlet uses, its owner, and what the inlet draws beyond what's been passed on.
 pub spec data Flow { outlet: Int, owner: Int, watts: Int }
 
-pub spec fn load_on(flows: [Flow], outlet: Int) -> Int {
+pub spec fn draw_on(flows: [Flow], outlet: Int) -> Int {
   flows.sum(flow => if flow.outlet == outlet { flow.watts } else { 0 })
 }
 
@@ -33,7 +33,7 @@ pub spec fn Grid.bears(self, plan: [Size], flows: [Flow]) -> Bool {
     and (every id in @sure { plan.has(id) })
     and (every at in 0..flows.size { @is_fed(plan, flows, @inlets[at], flows[at]) })
     and every at in 0..@outlets.size {
-      if plan.has(@outlets[at].owner) { load_on(flows, at) <= @outlets[at].room }
+      if plan.has(@outlets[at].owner) { draw_on(flows, at) <= @outlets[at].room }
     }
 }
 
@@ -59,12 +59,12 @@ pub spec fn Grid.is_all_spare(self, inlet: Inlet, watts: Int) -> Bool {
   }
 }
 
-// An inlet's draw is part of its outlet's load, which is part of what the outlet's item carries.
+// An inlet's draw is part of what its outlet gives, which is part of what that item carries.
 pub proof fn flow_is_carried(grid: Grid, plan: [Size], flows: [Flow], at: Int) {
   require grid.bears(plan, flows), 0 <= at < flows.size, plan.has(grid.inlets[at].user)
-  claim grid.inlets[at].watts <= flows[at].watts <= load_on(flows, flows[at].outlet)
-  claim load_on(flows, flows[at].outlet) <= grid.outlets[flows[at].outlet].room
-  claim load_on(flows, flows[at].outlet) <= carried_by(flows, flows[at].owner)
+  claim grid.inlets[at].watts <= flows[at].watts <= draw_on(flows, flows[at].outlet)
+  claim draw_on(flows, flows[at].outlet) <= grid.outlets[flows[at].outlet].room
+  claim draw_on(flows, flows[at].outlet) <= carried_by(flows, flows[at].owner)
 
   prove every flow in flows { flow.watts >= 0 }
 }
@@ -149,7 +149,7 @@ spec fn Grid.flow_of(
 ) -> Flow {
   if plan.has(inlet.user)
       and connections.first_where(
-        each => is_for(inlet, each) and loads.is_right(mission, plan, connections, each)
+        each => is_for(inlet, each) and power.is_right(mission, plan, connections, each)
       ) is some(one)
       and @outlets.find_where(each => each.owner == one.provider and each.supply == one.supply)
         is some(outlet) {
@@ -174,7 +174,7 @@ spec fn Grid.is_flow_for(
       and @outlets[flow.outlet].owner == flow.owner
       and any one in connections {
         is_for(inlet, one)
-          and loads.is_right(mission, plan, connections, one)
+          and power.is_right(mission, plan, connections, one)
           and one.provider == flow.owner
           and one.supply == @outlets[flow.outlet].supply
           and one.watts == flow.watts
@@ -193,7 +193,7 @@ proof fn connections_make_flows(
 ) {
   require are_outlets_of(mission, members, grid.outlets),
     are_inlets_of(mission, grid.outlets, grid.inlets)
-  require loads.is_plugged_in(mission, plan, connections)
+  require power.is_plugged_in(mission, plan, connections)
   require every id in plan { members.has(id) }, every id in grid.sure { plan.has(id) }
   claim grid.allows(plan)
 
@@ -208,13 +208,13 @@ proof fn connections_make_flows(
     grid.is_fed(plan, flows, grid.inlets[at], flows[at])
       and if plan.has(grid.inlets[at].user) { grid.inlets[at].options.has(flows[at].outlet) }
   } by {
-    flows_add_no_load(grid, mission, plan, connections, flows, grid.inlets[at].user, 0)
+    flows_add_no_draw(grid, mission, plan, connections, flows, grid.inlets[at].user, 0)
   }
 
   prove every at in 0..grid.outlets.size {
-    if plan.has(grid.outlets[at].owner) { load_on(flows, at) <= grid.outlets[at].room }
+    if plan.has(grid.outlets[at].owner) { draw_on(flows, at) <= grid.outlets[at].room }
   } by {
-    flows_add_no_load(grid, mission, plan, connections, flows, 0, at)
+    flows_add_no_draw(grid, mission, plan, connections, flows, 0, at)
   }
 }
 
@@ -227,7 +227,7 @@ proof fn flow_is_found(
   inlet: Inlet,
 ) {
   require are_outlets_of(mission, members, grid.outlets), is_inlet_of(mission, grid.outlets, inlet)
-  require loads.is_plugged_in(mission, plan, connections), every id in plan { members.has(id) }
+  require power.is_plugged_in(mission, plan, connections), every id in plan { members.has(id) }
   claim grid.is_flow_for(
     mission,
     plan,
@@ -237,17 +237,17 @@ proof fn flow_is_found(
   )
 
   if plan.has(inlet.user) {
-    prove loads.is_met(mission, plan, connections, inlet.user, inlet.need)
+    prove power.is_met(mission, plan, connections, inlet.user, inlet.need)
 
     if connections.first_where(
-      each => is_for(inlet, each) and loads.is_right(mission, plan, connections, each)
+      each => is_for(inlet, each) and power.is_right(mission, plan, connections, each)
     ) is some(one) {
       prove has_outlet(grid.outlets, one.provider, one.supply)
     }
   }
 }
 
-proof fn flows_add_no_load(
+proof fn flows_add_no_draw(
   grid: Grid,
   mission: Mission,
   plan: [Size],
@@ -262,9 +262,9 @@ proof fn flows_add_no_load(
     grid.is_flow_for(mission, plan, connections, grid.inlets[at], flows[at])
   }
 
-  claim carried_by(flows, id) <= loads.carried_by(connections, id)
+  claim carried_by(flows, id) <= power.carried_by(connections, id)
   claim if grid.outlets.get(outlet) is some(one) {
-    load_on(flows, outlet) <= loads.load_on(connections, one.owner, one.supply)
+    draw_on(flows, outlet) <= power.draw_on(connections, one.owner, one.supply)
   }
 
   positions = range_list(0, flows.size)
@@ -387,21 +387,21 @@ spec fn Grid.are_limits(self, rooms: [i128]) -> Bool {
     and every at in 0..rooms.size { @is_limit(@outlets[at], rooms, rooms[at]) }
 }
 
-proof fn load_is_limited(grid: Grid, plan: [Size], flows: [Flow], rooms: [i128], outlet: Int) {
+proof fn draw_is_limited(grid: Grid, plan: [Size], flows: [Flow], rooms: [i128], outlet: Int) {
   require grid.is_wired(plan, flows), grid.are_limits(rooms)
   require 0 <= outlet < rooms.size, plan.has(grid.outlets[outlet].owner)
-  claim load_on(flows, outlet) <= rooms[outlet]
+  claim draw_on(flows, outlet) <= rooms[outlet]
   decreases step_of(plan, grid.outlets[outlet].owner)
 
   prove every at, inlet in grid.inlets {
     if inlet.user == grid.outlets[outlet].owner {
       inlet.options.has(flows[at].outlet)
-        and inlet.watts + (if inlet.is_power { load_on(flows, outlet) } else { 0 })
+        and inlet.watts + (if inlet.is_power { draw_on(flows, outlet) } else { 0 })
           <= rooms[flows[at].outlet]
     }
   } by {
     flow_is_carried(grid, plan, flows, at)
-    load_is_limited(grid, plan, flows, rooms, flows[at].outlet)
+    draw_is_limited(grid, plan, flows, rooms, flows[at].outlet)
   }
 }
 
@@ -422,14 +422,14 @@ proof fn limits_keep_plans(before: Grid, after: Grid, rooms: [i128]) {
     }
   } by {
     prove every at in 0..rooms.size {
-      if plan.has(before.outlets[at].owner) { load_on(flows, at) <= rooms[at] }
+      if plan.has(before.outlets[at].owner) { draw_on(flows, at) <= rooms[at] }
     } by {
-      load_is_limited(before, plan, flows, rooms, at)
+      draw_is_limited(before, plan, flows, rooms, at)
     }
   }
 }
 
-// Behind this outlet, the inlet's load could only go to one of its own options or another detour.
+// Behind this outlet, the inlet's draw could only go to one of its own options or another detour.
 spec fn Grid.is_detour(self, inlet: Inlet, is_useful: [Bool], outlet: Int) -> Bool {
   0 <= outlet < @outlets.size and any feed in @inlets {
     feed.user == @outlets[outlet].owner

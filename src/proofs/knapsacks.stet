@@ -6,40 +6,40 @@ spec fn worth_of(amounts: [i128], rates: [Rate], kinds: Int) -> Int {
   range_list(0, kinds).sum(kind => amount(amounts, kind) * (rates.get(kind) else 0))
 }
 
-spec fn Span.has(self, picks: [Choice], rates: [Rate]) -> Bool {
+spec fn Bounds.has(self, picks: [Alternative], rates: [Rate]) -> Bool {
   @cheapest <= picks.sum(pick => worth_of(pick.costs, rates, rates.size))
     and every kind in 0..rates.size {
       amount(@least, kind) <= total(picks, kind) <= amount(@most, kind)
     }
 }
 
-spec fn Span.bounds(self, steps: [List<Choice>], rates: [Rate]) -> Bool {
-  @least.size == rates.size and @most.size == rates.size and every picks: List<Choice> {
+spec fn Bounds.hold_for(self, steps: [List<Alternative>], rates: [Rate]) -> Bool {
+  @least.size == rates.size and @most.size == rates.size and every picks: List<Alternative> {
     if are_picks(steps, picks) { @has(picks, rates) }
   }
 }
 
-// Each span is that of the steps before its position.
-spec fn are_spans(spans: [Span], steps: [List<Choice>], rates: [Rate]) -> Bool {
-  every at, span in spans { at <= steps.size and span.bounds(steps[..at], rates) }
+// Each of the bounds is for the steps before its position.
+spec fn are_bounds(all_bounds: [Bounds], steps: [List<Alternative>], rates: [Rate]) -> Bool {
+  every at, bounds in all_bounds { at <= steps.size and bounds.hold_for(steps[..at], rates) }
 }
 
-spec fn are_dead_ends(dead_ends: DeadEnds, steps: [List<Choice>], kinds: Int) -> Bool {
+spec fn are_dead_ends(dead_ends: DeadEnds, steps: [List<Alternative>], kinds: Int) -> Bool {
   every key, budget in dead_ends {
     key.0 <= steps.size and budget.size == kinds and not can_afford(steps[..key.0], budget)
   }
 }
 
 // The earlier steps can't be afforded with what this choice would leave.
-spec fn leads_nowhere(earlier: [List<Choice>], choice: Choice, budget: [i128]) -> Bool {
-  every picks: List<Choice> {
+spec fn leads_nowhere(earlier: [List<Alternative>], choice: Alternative, budget: [i128]) -> Bool {
+  every picks: List<Alternative> {
     not (are_picks(earlier, picks) and every kind in 0..budget.size {
       total(picks, kind) + amount(choice.costs, kind) <= budget[kind]
     })
   }
 }
 
-proof fn no_choice_is_left(steps: [List<Choice>], budget: [i128]) {
+proof fn no_choice_is_left(steps: [List<Alternative>], budget: [i128]) {
   require steps.size > 0
 
   spec last = steps.size - 1
@@ -48,7 +48,7 @@ proof fn no_choice_is_left(steps: [List<Choice>], budget: [i128]) {
 
   claim not can_afford(steps, budget)
 
-  prove every picks: List<Choice> {
+  prove every picks: List<Alternative> {
     if are_picks(steps, picks) { not is_within(picks, budget) }
   } by {
     prove are_picks(steps[..last], picks[..last])
@@ -56,7 +56,7 @@ proof fn no_choice_is_left(steps: [List<Choice>], budget: [i128]) {
   }
 }
 
-proof fn worth_adds_up(picks: [Choice], budget: [i128], rates: [Rate], kinds: Int) {
+proof fn worth_adds_up(picks: [Alternative], budget: [i128], rates: [Rate], kinds: Int) {
   require is_within(picks, budget), 0 <= kinds <= budget.size, budget.size == rates.size
   claim picks.sum(pick => worth_of(pick.costs, rates, kinds)) <= worth_of(budget, rates, kinds)
   decreases kinds
@@ -68,7 +68,7 @@ proof fn worth_adds_up(picks: [Choice], budget: [i128], rates: [Rate], kinds: In
   }
 }
 
-proof fn one_more_kind(picks: [Choice], rates: [Rate], kind: Int) {
+proof fn one_more_kind(picks: [Alternative], rates: [Rate], kind: Int) {
   require 0 <= kind < rates.size
   claim picks.sum(pick => worth_of(pick.costs, rates, kind + 1))
     == picks.sum(pick => worth_of(pick.costs, rates, kind)) + total(picks, kind) * rates[kind]
@@ -79,19 +79,19 @@ proof fn one_more_kind(picks: [Choice], rates: [Rate], kind: Int) {
 
 // `left` is the budget, less what the steps couldn't spend.
 proof fn picks_are_worth_less(
-  steps: [List<Choice>],
-  span: Span,
+  steps: [List<Alternative>],
+  bounds: Bounds,
   budget: [i128],
   left: [i128],
   rates: [Rate],
 ) {
-  require span.bounds(steps, rates), budget.size == rates.size, left.size == rates.size
-  require every kind in 0..left.size { left[kind] == min(budget[kind], span.most[kind]) }
-  claim if can_afford(steps, budget) { span.cheapest <= worth_of(left, rates, rates.size) }
+  require bounds.hold_for(steps, rates), budget.size == rates.size, left.size == rates.size
+  require every kind in 0..left.size { left[kind] == min(budget[kind], bounds.most[kind]) }
+  claim if can_afford(steps, budget) { bounds.cheapest <= worth_of(left, rates, rates.size) }
 
-  prove every picks: List<Choice> {
+  prove every picks: List<Alternative> {
     if are_picks(steps, picks) and is_within(picks, budget) {
-      span.cheapest <= worth_of(left, rates, rates.size)
+      bounds.cheapest <= worth_of(left, rates, rates.size)
     }
   } by {
     worth_adds_up(picks, left, rates, rates.size)

@@ -48,8 +48,8 @@ pub proof fn trimmed_plan_works(mission: Mission, plan: [Size], offers: [Size], 
   }
 
   prove every connections: List<Connection> {
-    if loads.is_plugged_in(mission, plan, connections) {
-      loads.is_plugged_in(mission, rest, connections)
+    if power.is_plugged_in(mission, plan, connections) {
+      power.is_plugged_in(mission, rest, connections)
     }
   } by {
     trimmed_plan_is_plugged_in(mission, plan, ids, connections)
@@ -95,20 +95,20 @@ proof fn trimmed_plan_is_traced(mission: Mission, plan: [Size], ids: [Size]) {
   }
 }
 
-// The connections of the items that are gone can stay, since they only add to the loads.
+// The connections of the items that are gone can stay, since they only add to the draws.
 proof fn trimmed_plan_is_plugged_in(
   mission: Mission,
   plan: [Size],
   ids: [Size],
   connections: [Connection],
 ) {
-  require loads.is_plugged_in(mission, plan, connections), is_self_contained(mission, ids)
-  claim loads.is_plugged_in(mission, trimmed(plan, ids), connections)
+  require power.is_plugged_in(mission, plan, connections), is_self_contained(mission, ids)
+  claim power.is_plugged_in(mission, trimmed(plan, ids), connections)
 
   rest = trimmed(plan, ids)
   prove every one in connections {
-    if ids.has(one.user) and loads.is_right(mission, plan, connections, one) {
-      loads.is_right(mission, rest, connections, one)
+    if ids.has(one.user) and power.is_right(mission, plan, connections, one) {
+      power.is_right(mission, rest, connections, one)
     }
   } by {
     trimming_keeps_order(plan, ids, one.provider, one.user)
@@ -116,18 +116,18 @@ proof fn trimmed_plan_is_plugged_in(
 
   prove every id in rest {
     every need in 0..mission.items[id].needs.size {
-      loads.is_met(mission, rest, connections, id, need)
+      power.is_met(mission, rest, connections, id, need)
     }
   } by {
-    prove loads.is_met(mission, plan, connections, id, need)
+    prove power.is_met(mission, plan, connections, id, need)
   }
 }
 
 proof fn trimming_keeps_order(plan: [Size], ids: [Size], first: Size, second: Size) {
-  require ids.has(first), ids.has(second), loads.step_of(plan, first) < loads.step_of(plan, second)
-  claim loads.step_of(trimmed(plan, ids), first) < loads.step_of(trimmed(plan, ids), second)
+  require ids.has(first), ids.has(second), power.step_of(plan, first) < power.step_of(plan, second)
+  claim power.step_of(trimmed(plan, ids), first) < power.step_of(trimmed(plan, ids), second)
 
-  split = loads.step_of(plan, first) + 1
+  split = power.step_of(plan, first) + 1
   early = trimmed(plan[..split], ids)
   prove early.has(first) and not early.has(second)
 }

@@ -38,7 +38,9 @@ proof fn narrowing_keeps_plan(
   prove every id in plan {
     if not branch.paid.has(id) { branch.budget.has_room_for(planner.stores, id) }
   } by {
-    budgets.cover_has_room(planner.stores, planner.mission, branch.budget, plan, branch.paid, id)
+    stock_budgets.cover_has_room(
+      planner.stores, planner.mission, branch.budget, plan, branch.paid, id,
+    )
   }
 
   chains.plans_start_up(planner.chains, planner.mission, affordable, working, plan)
@@ -98,7 +100,7 @@ proof fn splitting_keeps_plan(
   if choices.find_where(id => plan.has(id)) is some(at) {
     // That branch pays for the choice.
     prove planner.is_split(branch, choices, at, smaller[at])
-    budgets.cover_survives_paying(
+    stock_budgets.cover_survives_paying(
       planner.stores,
       planner.mission,
       branch.budget,
@@ -152,7 +154,7 @@ proof fn bill_fits_budget(
   prove every shelf in shelves {
     stores.owed(plan, branch.paid, shelf) <= (branch.budget.left.get(shelf) else 0)
   } by {
-    budgets.cover_holds_on(
+    stock_budgets.cover_holds_on(
       stores, planner.mission, branch.budget, branch.pool, plan, branch.paid, shelf,
     )
   }
@@ -239,7 +241,7 @@ proof fn candidates_are_enough(planner: Search, equipment: [Size], lots: [Size])
   claim plans.is_self_contained(planner.mission, equipment + lots)
 
   mission = planner.mission
-  budgets.only_lots_are_found(planner.stores, mission, equipment, lots)
+  stock_budgets.only_lots_are_found(planner.stores, mission, equipment, lots)
   prove every id in equipment {
     every other, item in mission.items {
       if plans.could_serve(mission, item, mission.items[id]) {
@@ -251,7 +253,7 @@ proof fn candidates_are_enough(planner: Search, equipment: [Size], lots: [Size])
     chains.no_provider_is_missed(planner.chains, mission, equipment, id, other)
 
     // The shelves have every such lot.
-    budgets.no_lot_is_missed(planner.stores, mission, equipment, lots, id, other)
+    stock_budgets.no_lot_is_missed(planner.stores, mission, equipment, lots, id, other)
   }
 }
 
@@ -336,7 +338,7 @@ proof fn copy_is_essential(
   kept: Size,
   item: Size,
 ) {
-  require copies.are_alike(planner.mission, kept, item), pool.has(kept), pool.has(item)
+  require identical_items.are_alike(planner.mission, kept, item), pool.has(kept), pool.has(item)
   require not offers.has(kept),
     not offers.has(item),
     planner.is_essential(pool, plan, offers, limit, kept)
@@ -345,8 +347,8 @@ proof fn copy_is_essential(
   prove every way: Plan {
     if planner.is_rival(way, pool, plan, offers, limit) { way.has(item) }
   } by {
-    copies.swapped_plan_works(planner.mission, way, kept, item)
-    prove planner.is_rival(copies.swapped(way, kept, item), pool, plan, offers, limit)
+    identical_items.swapped_plan_works(planner.mission, way, kept, item)
+    prove planner.is_rival(identical_items.swapped(way, kept, item), pool, plan, offers, limit)
   }
 }
 

@@ -1,10 +1,11 @@
-// Finds items that could trade places in a grid, as two unused transformers of one make could.
-// Without this, the search would try them in every order.
-part proofs/twins
+// Finds a wire's twins: the wires that it would become if two items or outlets traded places in a
+// grid, as two unused transformers of one make could. Without this, the search for a wiring would
+// try them in every order.
+part proofs/equivalent_wires
 
-import ./demands { has_a_plan, has_one_of_each }
-import ./grids { Flow, Grid, Wire, carried_by, load_on }
-import ./loads { step_of }
+import ./power_demands { has_a_plan, has_one_of_each }
+import ./grids { Flow, Grid, Wire, carried_by, draw_on }
+import ./power { step_of }
 import ./plans { Plan }
 
 // Items `a` and `b` trade places. The lists say which inlet and outlet each one becomes.

@@ -1,5 +1,5 @@
 // What it takes to plug a plan in with no outlet overloaded.
-part proofs/loads
+part proofs/power
 
 import ../missions { Mission }
 import ../supplies { Need, Watts }
@@ -8,7 +8,7 @@ import ../supplies { Need, Watts }
 // positions in their `needs` and `provides`. `watts` is what it draws, and is 0 unless it's power.
 pub data Connection { user: Size, need: Size, provider: Size, supply: Size, watts: Watts }
 
-pub spec fn load_on(connections: [Connection], provider: Int, supply: Int) -> Int {
+pub spec fn draw_on(connections: [Connection], provider: Int, supply: Int) -> Int {
   connections.sum(each => if each.provider == provider and each.supply == supply {
     each.watts
   } else {
@@ -16,7 +16,7 @@ pub spec fn load_on(connections: [Connection], provider: Int, supply: Int) -> In
   })
 }
 
-// The loads on all of the item's outlets.
+// The draws on all of the item's outlets.
 pub spec fn carried_by(connections: [Connection], id: Int) -> Int {
   connections.sum(each => if each.provider == id { each.watts } else { 0 })
 }
@@ -70,7 +70,7 @@ pub spec fn is_plugged_in(mission: Mission, plan: [Size], connections: [Connecti
         is_met(mission, plan, connections, id, need)
       })
       and every at, supply in mission.items[id].provides {
-        load_on(connections, id, at) <= if supply is :power(outlet) { outlet.watts } else { 0 }
+        draw_on(connections, id, at) <= if supply is :power(outlet) { outlet.watts } else { 0 }
       }
   }
 }
@@ -94,13 +94,13 @@ pub fn are_sound(mission: Mission, plan: [Size], connections: [Connection]) -> B
     }
 
     for at, supply in item.provides {
-      load = connections.sum(each => if each.provider == id and each.supply == at {
+      draw = connections.sum(each => if each.provider == id and each.supply == at {
         i128(each.watts)
       } else {
         0
       })
 
-      if load > supply.watts() { return false }
+      if draw > supply.watts() { return false }
     }
   }
 

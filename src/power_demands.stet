@@ -1,13 +1,13 @@
-// Rules out a grid whose loads are too much for its outlets, whichever adapters they go through.
-// Without this, the search would try every route for every load before it gave up. Once the
-// adapters are plugged in, the count is usually exact, and says where each load can go.
-part proofs/demands
+// Rules out a grid whose draws are too much for its outlets, whichever adapters they go through.
+// Without this, the search would try every route for every draw before it gave up. Once the
+// adapters are plugged in, the count is usually exact, and says where each draw can go.
+part proofs/power_demands
 
 import ./chains { Chains }
 import ./grids { Flow, Grid, Wire }
-import ./loads { step_of }
+import ./power { step_of }
 import ../missions { Mission }
-import ./packing { Load, Room, Spot }
+import ./outlet_sharing { Draw, Room, Spot }
 import ./plans { Plan, has_all }
 import ../supplies { Watts }
 
@@ -64,16 +64,16 @@ pub fn unavoidable_users(
   groups
 }
 
-// Where a load goes from an outlet: on to an inlet of the outlet's item, or no further, in which
+// Where a draw goes from an outlet: on to an inlet of the outlet's item, or no further, in which
 // case it's counted against one of a list of limits.
 type Hop = onward(Size) | limit(Size)
 
 // `hopeful` has a wire for each inlet that the count found a place for.
 pub type Outlook = too_great | undecided | hopeful(List<Wire>)
 
-// Whether the loads that the plan can't avoid are too much for the sources of power, or on the way
+// Whether the draws that the plan can't avoid are too much for the sources of power, or on the way
 // there for the adapters among which one of the `suspects`, which are inlets, has to choose. It's
-// undecided if a packing needs more patience.
+// undecided if the sharing needs more patience.
 pub fn outlook(grid: Grid, groups: [List<Size>], suspects: [Size], patience: Int) -> Outlook {
   claim if result is :too_great {
     every plan: Plan { not (grid.allows(plan) and has_one_of_each(plan, groups)) }
@@ -92,7 +92,7 @@ pub fn outlook(grid: Grid, groups: [List<Size>], suspects: [Size], patience: Int
   if is_decided { :hopeful(most_wires) } else { :undecided }
 }
 
-// One way of counting the loads. It's about `layer`, the adapters' outlets that some inlet has to
+// One way of counting the draws. It's about `layer`, the adapters' outlets that some inlet has to
 // choose among. What counts against a limit also counts against that limit's entry in `sources`,
 // which is the outlet that its adapter is known to be plugged into, or else is the limit itself.
 data View { layer: List<Size>, hops: List<Hop>, sources: List<Size> }
@@ -135,7 +135,7 @@ fn source_behind(grid: Grid, feeds: [Size?], outlet: Size) -> Size? {
   if feeds[source] is none { source } else { none }
 }
 
-// Loads go on through every adapter's outlet but those in `stops`. There they count against the
+// Draws go on through every adapter's outlet but those in `stops`. There they count against the
 // outlet, or else against the adapter's cord, which all of its outlets share.
 fn View.new(grid: Grid, feeds: [Size?], layer: [Size], stops: [Size], is_by_cord: Bool) -> View {
   proved require grid.are_feeds(feeds)
@@ -158,9 +158,9 @@ fn View.new(grid: Grid, feeds: [Size?], layer: [Size], stops: [Size], is_by_cord
   View { layer: copy layer, hops, sources }
 }
 
-// A plan that has one of these inlets draws at least this load, which ends against one of `ends`.
-// The load's outlets are the sources of those limits.
-data Demand { inlets: List<Size>, ends: List<Size>, load: Load }
+// A plan that has one of these inlets has at least this draw, which ends against one of `ends`.
+// The draw's outlets are the sources of those limits.
+data Demand { inlets: List<Size>, ends: List<Size>, draw: Draw }
 
 fn count_up(grid: Grid, choices: [List<Size>], view: View, patience: Int) -> Outlook {
   proved require are_apart(choices) and view.is_true_of(grid)
@@ -183,31 +183,35 @@ fn count_up(grid: Grid, choices: [List<Size>], view: View, patience: Int) -> Out
 
   ways = ways_into(view, demands)
   rooms = rooms_of(grid, ways)
-  has_adapted = demands.any(demand => demand.load.is_adapted)
+  has_adapted = demands.any(demand => demand.draw.is_adapted)
 
-  // A shortage that either kind of load has among its own is only found quickly if that kind is
+  // A shortage that either kind of draw has among its own is only found quickly if that kind is
   // placed first. With no adapters there's no other order to try, and so no point in giving up.
   for is_adapted_first in [true, false] {
-    // The hardest loads are the large ones with few places to go.
+    // The hardest draws are the large ones with few places to go.
     var ordered = copy demands
     ordered.sort_by(each => {
-      load = each.load
-      (load.is_adapted == is_adapted_first, load.watts / (load.outlets.size + 1), load.watts)
+      draw = each.draw
+      (draw.is_adapted == is_adapted_first, draw.watts / (draw.outlets.size + 1), draw.watts)
     })
 
     proof plans_meet_demands(grid, view, ways, rooms, choices, ordered)
-    loads = ordered.map(demand => demand.load)
-    match packing.pack(loads, rooms, if has_adapted { patience } else { Int.max_value() }) {
+    draws = ordered.map(demand => demand.draw)
+    match outlet_sharing.share_out(
+      draws,
+      rooms,
+      if has_adapted { patience } else { Int.max_value() },
+    ) {
       :too_much => return :too_great
-      :packed(spots) => return :hopeful(wires_for(grid, ordered, ways, spots))
-      :undecided => if loads.all(load => load.is_adapted) { break }
+      :placed(spots) => return :hopeful(wires_for(grid, ordered, ways, spots))
+      :undecided => if draws.all(draw => draw.is_adapted) { break }
     }
   }
 
   :undecided
 }
 
-// For each limit, the limit itself and then the adapted loads' ends of which it's the source.
+// For each limit, the limit itself and then the adapted draws' ends of which it's the source.
 fn ways_into(view: View, demands: [Demand]) -> List<List<Size>> {
   proved require every demand in demands {
     every end in demand.ends {
@@ -218,7 +222,7 @@ fn ways_into(view: View, demands: [Demand]) -> List<List<Size>> {
   claim are_ways_for(view, demands, result)
 
   ends =
-    Set.of(demands.filter(demand => demand.load.is_adapted).flat_map(demand => demand.ends)).keys()
+    Set.of(demands.filter(demand => demand.draw.is_adapted).flat_map(demand => demand.ends)).keys()
   List.filled_by(
     view.sources.size,
     limit => [Size(limit)] + ends.filter(end => view.sources[end] == limit),
@@ -237,7 +241,7 @@ fn rooms_of(grid: Grid, ways: [List<Size>]) -> List<Room> {
   })
 }
 
-// A spot only makes a wire if the load is one inlet's, and that can go straight to the outlet.
+// A spot only makes a wire if the draw is one inlet's, and that can go straight to the outlet.
 fn wires_for(grid: Grid, demands: [Demand], ways: [List<Size>], spots: [Spot]) -> List<Wire> {
   var wires = List<Wire>()
   for at, demand in demands {
@@ -319,13 +323,13 @@ fn demand_of(grid: Grid, view: View, inlets: [Size]) -> Demand {
   }
 
   ends = limits.keys()
-  load = Load {
+  draw = Draw {
     watts: Watts(watts),
     outlets: Set.of(ends.map(end => view.sources[end])).keys(),
     is_adapted: reached.any(at => grid.inlets[at].options.any(option => view.layer.has(option))),
   }
 
-  demand = Demand { inlets: copy inlets, ends, load }
+  demand = Demand { inlets: copy inlets, ends, draw }
   prove has_routes(grid, hops, demand, reached, limits)
   demand
 }

@@ -19,7 +19,7 @@ const cords: List<Connection> = [
   Connection { user: 1, need: 1, provider: 0, supply: 0, watts: 101 },
 ]
 
-test "each of an adapter's cords carries its whole load, up to the socket's watts" {
+test "each of an adapter's cords carries its whole draw, up to the socket's watts" {
   expect are_sound(ward(202), [0, 1, 2], cords)
   expect not are_sound(ward(201), [0, 1, 2], cords)
 }

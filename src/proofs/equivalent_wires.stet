@@ -1,6 +1,6 @@
-// The terms and lemmas behind the claims in twins.stet. The idea is that a fair trade turns one way
-// of plugging things in into another.
-part of twins
+// The terms and lemmas behind the claims in equivalent_wires.stet. The idea is that a fair trade
+// turns one way of plugging things in into another.
+part of equivalent_wires
 
 spec fn uses_wire(
   grid: Grid,
@@ -117,12 +117,12 @@ spec fn Trade.pairs(self, at: Int, twin: Int) -> Bool {
   @inlets.get(twin) is some(back) and back == at
 }
 
-proof fn trading_keeps_load(trade: Trade, grid: Grid, flows: [Flow], outlet: Int) {
+proof fn trading_keeps_draw(trade: Trade, grid: Grid, flows: [Flow], outlet: Int) {
   require every at in 0..grid.outlets.size { trade.keeps_outlet(grid, at) }
   require every at in 0..grid.inlets.size { trade.keeps_inlet(grid, at) }
   require flows.size == grid.inlets.size, every flow in flows { flow.watts >= 0 }
   require 0 <= outlet < grid.outlets.size
-  claim load_on(trade.flows_after(grid, flows), outlet) <= load_on(flows, trade.outlets[outlet])
+  claim draw_on(trade.flows_after(grid, flows), outlet) <= draw_on(flows, trade.outlets[outlet])
 
   after = trade.flows_after(grid, flows)
   twin = trade.outlets[outlet]
@@ -195,9 +195,9 @@ proof fn traded_plan_is_wired(
   }
 
   prove every at in 0..grid.outlets.size {
-    if traded.has(grid.outlets[at].owner) { load_on(after, at) <= grid.outlets[at].room }
+    if traded.has(grid.outlets[at].owner) { draw_on(after, at) <= grid.outlets[at].room }
   } by {
-    trading_keeps_load(trade, grid, flows, at)
+    trading_keeps_draw(trade, grid, flows, at)
   }
 }
 

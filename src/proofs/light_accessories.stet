@@ -1,6 +1,6 @@
-// The terms and lemmas behind the claims in thrift.stet. The idea is that a plan makes a choice
-// from each group, and that nothing else in it can have a negative cost.
-part of thrift
+// The terms and lemmas behind the claims in light_accessories.stet. The idea is that a plan makes a
+// choice from each group, and that nothing else in it can have a negative cost.
+part of light_accessories
 
 // What one of the item, or one box of it, adds to the load.
 spec fn Scales.cost(self, id: Int, kind: Int) -> Int {
@@ -20,11 +20,11 @@ spec fn Scales.fewest(self, id: Int) -> Int {
   if @mission.items.get(id) is some(item) and item.lot is not none { 0 } else { 1 }
 }
 
-spec fn Scales.has_choice(self, choices: [Choice], id: Int, boxes: Int) -> Bool {
+spec fn Scales.has_choice(self, choices: [Alternative], id: Int, boxes: Int) -> Bool {
   any choice in choices { @are_costs(choice.costs, id, boxes) }
 }
 
-spec fn Scales.are_choices(self, choices: [Choice], group: [Size], quota: Tally) -> Bool {
+spec fn Scales.are_choices(self, choices: [Alternative], group: [Size], quota: Tally) -> Bool {
   every id in group {
     every boxes in @fewest(id)..=boxes_on(quota, id) { @has_choice(choices, id, boxes) }
   }
@@ -173,7 +173,7 @@ proof fn one_group_fewer(
 }
 
 // The choice costs just what the plan spends on one item of the group.
-spec fn Scales.is_pick(self, plan: [Size], group: [Size], choice: Choice) -> Bool {
+spec fn Scales.is_pick(self, plan: [Size], group: [Size], choice: Alternative) -> Bool {
   any id in group {
     @can_stand_for_group(plan, id) and @are_costs(choice.costs, id, @boxes(plan, id))
   }
@@ -183,7 +183,7 @@ proof fn group_has_pick(
   scales: Scales,
   plan: [Size],
   group: [Size],
-  choices: [Choice],
+  choices: [Alternative],
   quota: Tally,
 ) {
   require scales.are_choices(choices, group, quota), keeps_to(scales.mission, plan, quota)
@@ -221,7 +221,7 @@ proof fn picks_cost_no_more(
   scales: Scales,
   plan: [Size],
   groups: [List<Size>],
-  picks: [Choice],
+  picks: [Alternative],
   picked: [Size],
   kind: Int,
 ) {
@@ -250,15 +250,15 @@ spec fn Scales.pick(
   self,
   plan: [Size],
   groups: [List<Size>],
-  steps: [List<Choice>],
+  steps: [List<Alternative>],
   at: Int,
-) -> Choice {
+) -> Alternative {
   if groups.get(at) is some(group)
       and steps.get(at) is some(step)
       and step.first_where(choice => @is_pick(plan, group, choice)) is some(found) {
     found
   } else {
-    Choice { item: 0, costs: [] }
+    Alternative { item: 0, costs: [] }
   }
 }
 
@@ -266,7 +266,7 @@ proof fn plan_makes_picks(
   scales: Scales,
   plan: [Size],
   groups: [List<Size>],
-  steps: [List<Choice>],
+  steps: [List<Alternative>],
   quota: Tally,
   budget: [i128],
 ) {

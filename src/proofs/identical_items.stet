@@ -1,5 +1,5 @@
 // Shows that a plan works just as well, and weighs the same, once two copies have changed places.
-part of copies
+part of identical_items
 
 pub spec fn are_alike(mission: Mission, a: Size, b: Size) -> Bool {
   first = mission.items.get(a) else return false
@@ -45,7 +45,7 @@ pub proof fn swapped_plan_works(mission: Mission, plan: [Size], a: Size, b: Size
     id => weights.kg_of(mission, id) * boxes_in(mission, plan, id),
   )
   prove every connections: List<Connection> {
-    if loads.is_plugged_in(mission, plan, connections) { loads.can_be_plugged_in(mission, after) }
+    if power.is_plugged_in(mission, plan, connections) { power.can_be_plugged_in(mission, after) }
   } by {
     swapped_plan_is_plugged_in(mission, plan, connections, a, b)
   }
@@ -146,10 +146,10 @@ spec fn moved(one: Connection, a: Size, b: Size) -> Connection {
   Connection { ..one, user: Size(other(one.user, a, b)), provider: Size(other(one.provider, a, b)) }
 }
 
-proof fn loads_are_kept(connections: [Connection], a: Size, b: Size, id: Int, supply: Int) {
+proof fn draws_are_kept(connections: [Connection], a: Size, b: Size, id: Int, supply: Int) {
   spec after = connections.map(one => moved(one, a, b))
-  claim loads.carried_by(after, other(id, a, b)) == loads.carried_by(connections, id)
-  claim loads.load_on(after, other(id, a, b), supply) == loads.load_on(connections, id, supply)
+  claim power.carried_by(after, other(id, a, b)) == power.carried_by(connections, id)
+  claim power.draw_on(after, other(id, a, b), supply) == power.draw_on(connections, id, supply)
 }
 
 proof fn steps_are_kept(plan: [Size], a: Size, b: Size, id: Int) {
@@ -164,8 +164,8 @@ proof fn moved_connection_is_right(
   a: Size,
   b: Size,
 ) {
-  require are_alike(mission, a, b), loads.is_right(mission, plan, connections, one)
-  claim loads.is_right(
+  require are_alike(mission, a, b), power.is_right(mission, plan, connections, one)
+  claim power.is_right(
     mission,
     swapped(plan, a, b),
     connections.map(each => moved(each, a, b)),
@@ -174,7 +174,7 @@ proof fn moved_connection_is_right(
 
   steps_are_kept(plan, a, b, one.user)
   steps_are_kept(plan, a, b, one.provider)
-  loads_are_kept(connections, a, b, one.user, 0)
+  draws_are_kept(connections, a, b, one.user, 0)
 }
 
 proof fn swapped_plan_is_plugged_in(
@@ -184,20 +184,20 @@ proof fn swapped_plan_is_plugged_in(
   a: Size,
   b: Size,
 ) {
-  require are_alike(mission, a, b), loads.is_plugged_in(mission, plan, connections)
+  require are_alike(mission, a, b), power.is_plugged_in(mission, plan, connections)
 
   spec after = swapped(plan, a, b)
   spec wiring = connections.map(one => moved(one, a, b))
-  claim loads.is_plugged_in(mission, after, wiring)
+  claim power.is_plugged_in(mission, after, wiring)
 
   prove every id in after {
-    every need in 0..mission.items[id].needs.size { loads.is_met(mission, after, wiring, id, need) }
+    every need in 0..mission.items[id].needs.size { power.is_met(mission, after, wiring, id, need) }
   } by {
-    prove loads.is_met(mission, plan, connections, other(id, a, b), need)
+    prove power.is_met(mission, plan, connections, other(id, a, b), need)
     if connections.find_where(
       one => one.user == other(id, a, b)
         and one.need == need
-        and loads.is_right(mission, plan, connections, one)
+        and power.is_right(mission, plan, connections, one)
     ) is some(at) {
       moved_connection_is_right(mission, plan, connections, connections[at], a, b)
     }
@@ -206,10 +206,10 @@ proof fn swapped_plan_is_plugged_in(
   // Each outlet bears what its copy's did, so none is overloaded.
   prove every id in after {
     every at, supply in mission.items[id].provides {
-      loads.load_on(wiring, id, at) <= if supply is :power(outlet) { outlet.watts } else { 0 }
+      power.draw_on(wiring, id, at) <= if supply is :power(outlet) { outlet.watts } else { 0 }
     }
   } by {
     prove plan.has(other(id, a, b)) and mission.items[other(id, a, b)].provides[at] == supply
-    loads_are_kept(connections, a, b, other(id, a, b), at)
+    draws_are_kept(connections, a, b, other(id, a, b), at)
   }
 }

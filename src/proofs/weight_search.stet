@@ -1,5 +1,5 @@
-// The terms and lemmas behind the claims in lightening.stet. As in search.stet, a plan that works
-// is always in some cargo that's still to be tried.
+// The terms and lemmas behind the claims in weight_search.stet. As in search.stet, a plan that
+// works is always in some cargo that's still to be tried.
 part of search
 
 spec fn Search.is_in(self, cargo: Cargo, plan: [Size], offers: [Size], limit: Kg) -> Bool {
@@ -27,14 +27,14 @@ proof fn item_replaces_copy(
   limit: Kg,
 ) {
   require planner.is_in(cargo, plan, offers, limit), plan.has(spare), not plan.has(item)
-  require copies.are_alike(planner.mission, item, spare), not cargo.aboard.has(spare)
+  require identical_items.are_alike(planner.mission, item, spare), not cargo.aboard.has(spare)
   require cargo.pool.has(item), has_all(cargo.aboard, offers)
   require taken.pool == cargo.pool,
     identical(taken.quota, cargo.quota),
     taken.aboard == cargo.aboard + [item]
-  claim planner.is_in(taken, copies.swapped(plan, item, spare), offers, limit)
+  claim planner.is_in(taken, identical_items.swapped(plan, item, spare), offers, limit)
 
-  copies.swapped_plan_works(planner.mission, plan, item, spare)
+  identical_items.swapped_plan_works(planner.mission, plan, item, spare)
 }
 
 spec fn Search.are_kgs(self, kgs: Map<Size, i128>, pool: [Size], aboard: [Size]) -> Bool {

@@ -1,8 +1,8 @@
 // Finds items that are copies of each other, which is how a mission says that a supplier has
-// plenty.
-part proofs/copies
+// plenty. The search then doesn't try them in every combination.
+part proofs/identical_items
 
-import ./loads { Connection, step_of }
+import ./power { Connection, step_of }
 import ../missions { Kg, Mission }
 import ./plans { Plan, runs_all }
 import ./stock

@@ -1,5 +1,5 @@
-// The terms and lemmas behind the claim in loads.stet that power never comes from nowhere.
-part of loads
+// The terms and lemmas behind the claim in power.stet that power never comes from nowhere.
+part of power
 
 spec fn in_use(mission: Mission, plan: [Size], connections: [Connection]) -> [Connection] {
   connections.filter(one => plan.has(one.user) and is_right(mission, plan, connections, one))
@@ -68,12 +68,12 @@ proof fn item_makes_no_more(mission: Mission, plan: [Size], connections: [Connec
     <= watts_made(mission, plan, id) + drawn_by(used, id)
 
   if plan.has(id) {
-    outlets_bound_load(mission, plan, connections, id)
-    needs_draw_load(mission, plan, connections, id)
+    outlets_bound_draw(mission, plan, connections, id)
+    needs_draw_enough(mission, plan, connections, id)
   }
 }
 
-proof fn outlets_bound_load(mission: Mission, plan: [Size], connections: [Connection], id: Size) {
+proof fn outlets_bound_draw(mission: Mission, plan: [Size], connections: [Connection], id: Size) {
   require is_plugged_in(mission, plan, connections), plan.has(id), id < mission.items.size
 
   spec used = in_use(mission, plan, connections)
@@ -86,19 +86,19 @@ proof fn outlets_bound_load(mission: Mission, plan: [Size], connections: [Connec
     each => each.supply,
     each => if each.provider == id { each.watts } else { 0 },
   )
-  prove range_list(0, supplies.size).sum(at => load_on(used, id, at)) == carried_by(used, id)
-  prove every at in 0..supplies.size { load_on(used, id, at) <= supplies[at].watts() } by {
-    prove load_on(used, id, at) <= load_on(connections, id, at)
+  prove range_list(0, supplies.size).sum(at => draw_on(used, id, at)) == carried_by(used, id)
+  prove every at in 0..supplies.size { draw_on(used, id, at) <= supplies[at].watts() } by {
+    prove draw_on(used, id, at) <= draw_on(connections, id, at)
   }
 
   sum_le(
     range_list(0, supplies.size),
-    at => load_on(used, id, at),
+    at => draw_on(used, id, at),
     at => supplies.get(at)?.watts() else 0,
   )
 }
 
-proof fn needs_draw_load(mission: Mission, plan: [Size], connections: [Connection], id: Size) {
+proof fn needs_draw_enough(mission: Mission, plan: [Size], connections: [Connection], id: Size) {
   require is_plugged_in(mission, plan, connections), plan.has(id), id < mission.items.size
 
   spec used = in_use(mission, plan, connections)
@@ -109,8 +109,8 @@ proof fn needs_draw_load(mission: Mission, plan: [Size], connections: [Connectio
 
   positions = range_list(0, needs.size)
   first = needs.find_where(need => need is :power(_)) else -1
-  load = carried_by(used, id)
-  prove load <= carried_by(connections, id)
+  draw = carried_by(used, id)
+  prove draw <= carried_by(connections, id)
   sum_by_key(
     used,
     needs.size,
@@ -118,7 +118,7 @@ proof fn needs_draw_load(mission: Mission, plan: [Size], connections: [Connectio
     each => if each.user == id { each.watts } else { 0 },
   )
   prove positions.sum(at => drawn_for(used, id, at)) == drawn_by(used, id)
-  prove every at in positions { least_for(needs, at, first, load) <= drawn_for(used, id, at) } by {
+  prove every at in positions { least_for(needs, at, first, draw) <= drawn_for(used, id, at) } by {
     prove is_met(mission, plan, connections, id, at)
     if connections.first_where(
       each => each.user == id and each.need == at and is_right(mission, plan, connections, each)
@@ -128,19 +128,19 @@ proof fn needs_draw_load(mission: Mission, plan: [Size], connections: [Connectio
     }
   }
 
-  sum_le(positions, at => least_for(needs, at, first, load), at => drawn_for(used, id, at))
+  sum_le(positions, at => least_for(needs, at, first, draw), at => drawn_for(used, id, at))
   prove positions.sum(at => least_for(needs, at, -1, 0)) == needs.sum(need => need.watts())
   if first >= 0 {
     sum_differs_at(
       positions,
       first,
-      at => least_for(needs, at, first, load),
+      at => least_for(needs, at, first, draw),
       at => least_for(needs, at, -1, 0),
     )
   }
 }
 
-// A need's own watts, and the item's load as well for its first power need.
-spec fn least_for(needs: [Need], at: Int, first: Int, load: Int) -> Int {
-  Int(needs.get(at)?.watts() else 0) + if at == first { load } else { 0 }
+// A need's own watts, and all that the item carries as well for its first power need.
+spec fn least_for(needs: [Need], at: Int, first: Int, draw: Int) -> Int {
+  Int(needs.get(at)?.watts() else 0) + if at == first { draw } else { 0 }
 }

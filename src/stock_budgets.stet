@@ -1,5 +1,5 @@
 // The search's view of consumables, which saves it from counting the whole mission at every try.
-part proofs/budgets
+part proofs/stock_budgets
 
 import ../missions { Boxes, Mission }
 import ./plans

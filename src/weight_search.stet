@@ -79,10 +79,14 @@ fn Search.split_cargo(
 // The item's copies that are in the pool, and aren't aboard.
 fn Search.spare_copies(self, cargo: Cargo, item: Size) -> List<Size> {
   claim every id in result {
-    cargo.pool.has(id) and not cargo.aboard.has(id) and copies.are_alike(@mission, item, id)
+    cargo.pool.has(id)
+      and not cargo.aboard.has(id)
+      and identical_items.are_alike(@mission, item, id)
   }
 
-  cargo.pool.filter(id => copies.are_copies(@mission, item, id) and not cargo.aboard.has(id))
+  cargo.pool.filter(
+    id => identical_items.are_copies(@mission, item, id) and not cargo.aboard.has(id)
+  )
 }
 
 fn Search.weigh_up(self, cargo: Cargo, offers: [Size], limit: Kg) -> Weighing {
@@ -115,7 +119,7 @@ fn Search.weigh_up(self, cargo: Cargo, offers: [Size], limit: Kg) -> Weighing {
 
   // The estimate only counts the lots for what's aboard.
   lightest = if affordable.any(id => @could_need_lots(cargo, id)) {
-    light = thrift.light_pool(
+    light = light_accessories.light_pool(
       @mission, @chains, affordable, cargo.aboard, cargo.quota, offers, limit,
     ) else return :too_heavy
     affordable.filter(id => light.has(id))
@@ -127,7 +131,7 @@ fn Search.weigh_up(self, cargo: Cargo, offers: [Size], limit: Kg) -> Weighing {
     else @find_plan(affordable, cargo.quota, offers)
     else return :too_heavy
   setup = @with_lightest_lots(found, cargo, offers)
-  if weights.fits(@mission, setup.plan, limit) { return :fits(setup) }
+  if weights.is_light_enough(@mission, setup.plan, limit) { return :fits(setup) }
 
   extras = setup.plan.filter(id => not lightest.has(id) and not @is_lot(id))
   :turns_on(

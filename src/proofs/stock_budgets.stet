@@ -1,5 +1,5 @@
-// The terms and lemmas behind the claims in budgets.stet.
-part of budgets
+// The terms and lemmas behind the claims in stock_budgets.stet.
+part of stock_budgets
 
 // What an item wants of a consumable, or brings of it, beyond what's counted for those in hand.
 spec fn extra_use(mission: Mission, id: Int, consumable: Str) -> Int {

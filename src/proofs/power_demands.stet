@@ -1,6 +1,6 @@
-// The terms and lemmas behind the claims in demands.stet. The idea is to follow each inlet of a
-// plan that's plugged in to the limit where it ends, which gives a way to pack the demands.
-part of demands
+// The terms and lemmas behind the claims in power_demands.stet. The idea is to follow each inlet of
+// a plan that's plugged in to the limit where it ends, which gives a way to place the demands.
+part of power_demands
 
 spec fn are_apart(choices: [List<Size>]) -> Bool {
   every at: Size { choices.count(inlets => inlets.has(at)) <= 1 }
@@ -74,7 +74,7 @@ spec fn are_ways_for(view: View, demands: [Demand], ways: [List<Size>]) -> Bool 
   ways.size == view.sources.size
     and (every limit, into in ways { into.size > 0 and into[0] == limit })
     and every demand in demands {
-      if demand.load.is_adapted {
+      if demand.draw.is_adapted {
         every end in demand.ends { way_for(view, ways, end) > 0 }
       }
     }
@@ -113,7 +113,7 @@ spec fn are_limits_of(grid: Grid, limits: [i128]) -> Bool {
     }
 }
 
-// The outlet has no room for this load, or passes it to one of these inlets or limits.
+// The outlet has no room for this draw, or passes it to one of these inlets or limits.
 spec fn stays_within(
   grid: Grid,
   hops: [Hop],
@@ -152,28 +152,28 @@ spec fn has_routes(
 ) -> Bool {
   (every at in demand.inlets { reached.has(at) })
     and (every at in reached {
-      is_followed(grid, hops, at, demand.load.watts, reached, limits)
+      is_followed(grid, hops, at, demand.draw.watts, reached, limits)
     })
     and every limit in limits { demand.ends.has(limit) }
 }
 
 spec fn is_drawn(grid: Grid, demand: Demand) -> Bool {
-  demand.load.watts > 0 and every at in demand.inlets {
-    at < grid.inlets.size and demand.load.watts <= grid.inlets[at].watts
+  demand.draw.watts > 0 and every at in demand.inlets {
+    at < grid.inlets.size and demand.draw.watts <= grid.inlets[at].watts
   }
 }
 
 spec fn is_demand(grid: Grid, view: View, demand: Demand) -> Bool {
   is_drawn(grid, demand)
     and (every end in demand.ends {
-      end < view.sources.size and demand.load.outlets.has(view.sources[end])
+      end < view.sources.size and demand.draw.outlets.has(view.sources[end])
     })
     and any reached: Set<Size> {
       any limits: Set<Size> { has_routes(grid, view.hops, demand, reached, limits) }
     }
 }
 
-// A plan that's plugged in, and where each of its outlets sends a load.
+// A plan that's plugged in, and where each of its outlets sends a draw.
 spec data Routes { grid: Grid, hops: List<Hop>, plan: List<Size>, flows: List<Flow> }
 
 spec fn Routes.are_valid(self) -> Bool { @grid.is_wired(@plan, @flows) and are_hops(@grid, @hops) }
@@ -184,7 +184,7 @@ spec fn Routes.step(self, at: Int) -> Int {
   if @grid.inlets.get(at) is some(inlet) { step_of(@plan, inlet.user) } else { 0 }
 }
 
-// The inlet that this one's load goes to next, or else -1.
+// The inlet that this one's draw goes to next, or else -1.
 spec fn Routes.next(self, at: Int) -> Int {
   if is_used(@grid, @plan, at)
       and @flows.get(at) is some(flow)
@@ -206,7 +206,7 @@ spec fn Routes.limit(self, at: Int) -> Int {
   }
 }
 
-// The limit that this inlet's load ends at, or -1 if the plan doesn't have the inlet.
+// The limit that this inlet's draw ends at, or -1 if the plan doesn't have the inlet.
 spec fn Routes.end(self, at: Int) -> Int {
   decreases @step(at)
 
@@ -224,7 +224,7 @@ spec fn Routes.own(self, at: Int) -> Int {
 spec fn Routes.inlets(self) -> [Int] { range_list(0, @flows.size) }
 
 // What's plugged straight into this limit, and what's passed to this inlet.
-spec fn Routes.load_at(self, limit: Int) -> Int {
+spec fn Routes.draw_at(self, limit: Int) -> Int {
   @inlets().sum(at => if @limit(at) == limit { @drawn(at) } else { 0 })
 }
 
@@ -232,7 +232,7 @@ spec fn Routes.passed_to(self, feed: Int) -> Int {
   @inlets().sum(at => if @next(at) == feed { @drawn(at) } else { 0 })
 }
 
-// The own draws of all the inlets whose loads end at this limit.
+// The own draws of all the inlets whose draws end at this limit.
 spec fn Routes.ending_at(self, limit: Int) -> Int {
   @inlets().sum(at => if @end(at) == limit { @own(at) } else { 0 })
 }
@@ -247,7 +247,7 @@ proof fn end_is_reached(
   require routes.are_valid(), has_routes(routes.grid, routes.hops, demand, reached, limits)
   require reached.has(at),
     is_used(routes.grid, routes.plan, at),
-    demand.load.watts <= routes.drawn(at)
+    demand.draw.watts <= routes.drawn(at)
   claim demand.ends.has(routes.end(at))
   decreases routes.step(at)
 
@@ -288,9 +288,9 @@ spec fn Routes.handed(self, from: Int, to: Int, limit: Int) -> Int {
 
 // The inlets that end at a limit pass on all that they draw, to each other or to the limit. So
 // nothing is lost on the way, and the limit bears the own draws of them all.
-proof fn loads_arrive(routes: Routes, limit: Size) {
+proof fn draws_arrive(routes: Routes, limit: Size) {
   require routes.are_valid()
-  claim routes.ending_at(limit) <= routes.load_at(limit)
+  claim routes.ending_at(limit) <= routes.draw_at(limit)
 
   all = routes.inlets()
   prove every from in all {
@@ -339,8 +339,8 @@ proof fn one_inlet_receives(routes: Routes, from: Int, limit: Int) {
 
 proof fn limit_holds(routes: Routes, limits: [i128], limit: Size) {
   require routes.are_valid(), are_limits_of(routes.grid, limits)
-  claim routes.load_at(limit) <= 0
-    or (limit < limits.size and routes.load_at(limit) <= limits[limit])
+  claim routes.draw_at(limit) <= 0
+    or (limit < limits.size and routes.draw_at(limit) <= limits[limit])
 
   grid = routes.grid
   if routes.inlets().first_where(each => routes.limit(each) == limit) is some(at) {
@@ -370,13 +370,13 @@ proof fn limit_holds(routes: Routes, limits: [i128], limit: Size) {
   }
 }
 
-// Where the load ends of the first of the demand's inlets that the plan has.
+// Where the draw ends of the first of the demand's inlets that the plan has.
 spec fn Routes.place(self, demand: Demand) -> Int {
   if demand.inlets.first_where(at => is_used(@grid, @plan, at)) is some(at) { @end(at) } else { -1 }
 }
 
 spec fn Routes.placed_at(self, demands: [Demand], limit: Int) -> Int {
-  demands.sum(demand => if @place(demand) == limit { demand.load.watts } else { 0 })
+  demands.sum(demand => if @place(demand) == limit { demand.draw.watts } else { 0 })
 }
 
 proof fn demands_are_own_draws(routes: Routes, demands: [Demand], limit: Size) {
@@ -387,12 +387,12 @@ proof fn demands_are_own_draws(routes: Routes, demands: [Demand], limit: Size) {
   prove every demand in demands {
     if routes.place(demand) == limit {
       any at in routes.inlets() {
-        demand.inlets.has(at) and routes.end(at) == limit and demand.load.watts <= routes.own(at)
+        demand.inlets.has(at) and routes.end(at) == limit and demand.draw.watts <= routes.own(at)
       }
     }
   } by {
     if demand.inlets.first_where(each => is_used(routes.grid, routes.plan, each)) is some(at) {
-      prove routes.inlets()[at] == at and demand.load.watts <= routes.own(at)
+      prove routes.inlets()[at] == at and demand.draw.watts <= routes.own(at)
     }
   }
 
@@ -400,7 +400,7 @@ proof fn demands_are_own_draws(routes: Routes, demands: [Demand], limit: Size) {
     demands,
     routes.inlets(),
     (demand, at) => Size.of(at) is some(inlet) and demand.inlets.has(inlet),
-    demand => if routes.place(demand) == limit { demand.load.watts } else { 0 },
+    demand => if routes.place(demand) == limit { demand.draw.watts } else { 0 },
     at => if routes.end(at) == limit { routes.own(at) } else { 0 },
   )
 }
@@ -414,7 +414,7 @@ proof fn place_holds(routes: Routes, limits: [i128], demands: [Demand], limit: S
     or (limit < limits.size and routes.placed_at(demands, limit) <= limits[limit])
 
   demands_are_own_draws(routes, demands, limit)
-  loads_arrive(routes, limit)
+  draws_arrive(routes, limit)
   limit_holds(routes, limits, limit)
 }
 
@@ -437,7 +437,7 @@ proof fn place_is_an_end(routes: Routes, view: View, demand: Demand) {
   }
 }
 
-// The hop that takes a load on past a limit, to that limit's source.
+// The hop that takes a draw on past a limit, to that limit's source.
 spec fn View.hop_to_source(self, grid: Grid, outlet: Int) -> Hop {
   hop = @hops.get(outlet) else return :limit(0)
   if hop is :limit(limit)
@@ -452,7 +452,7 @@ spec fn View.hop_to_source(self, grid: Grid, outlet: Int) -> Hop {
   }
 }
 
-// `far` is the same plan as `near`, but with each load followed to the source of its limit.
+// `far` is the same plan as `near`, but with each draw followed to the source of its limit.
 spec fn View.leads_on(self, near: Routes, far: Routes) -> Bool {
   near.are_valid()
     and far.are_valid()
@@ -488,22 +488,22 @@ proof fn end_leads_to_source(view: View, near: Routes, far: Routes, at: Size) {
   }
 }
 
-// Where a plan puts each demand, in the terms of packing.stet.
+// Where a plan puts each demand, in the terms of outlet_sharing.stet.
 spec data Layout { view: View, ways: List<List<Size>>, routes: Routes }
 
 spec fn Layout.outlet(self, demand: Demand) -> Int { @view.source_of(@routes.place(demand)) }
 
 spec fn Layout.way(self, demand: Demand) -> Int {
-  if demand.load.is_adapted { way_for(@view, @ways, @routes.place(demand)) } else { 0 }
+  if demand.draw.is_adapted { way_for(@view, @ways, @routes.place(demand)) } else { 0 }
 }
 
 spec fn Layout.on_outlet(self, demands: [Demand], outlet: Int) -> Int {
-  demands.sum(demand => if @outlet(demand) == outlet { demand.load.watts } else { 0 })
+  demands.sum(demand => if @outlet(demand) == outlet { demand.draw.watts } else { 0 })
 }
 
 spec fn Layout.on_way(self, demands: [Demand], outlet: Int, way: Int) -> Int {
   demands.sum(demand => if @outlet(demand) == outlet and @way(demand) == way {
-    demand.load.watts
+    demand.draw.watts
   } else {
     0
   })
@@ -514,26 +514,26 @@ spec fn Layout.has_room(self, demands: [Demand], rooms: [Room], demand: Demand) 
   outlet = @outlet(demand)
   way = @way(demand)
   0 <= outlet < rooms.size
-    and (any each in demand.load.outlets { each == outlet })
+    and (any each in demand.draw.outlets { each == outlet })
     and 0 <= way < rooms[outlet].ways.size
-    and demand.load.is_adapted == (way > 0)
+    and demand.draw.is_adapted == (way > 0)
     and @on_outlet(demands, outlet) <= rooms[outlet].watts
     and @on_way(demands, outlet, way) <= rooms[outlet].ways[way]
 }
 
-proof fn placed_demands_pack(layout: Layout, demands: [Demand], rooms: [Room]) {
+proof fn placed_demands_fit(layout: Layout, demands: [Demand], rooms: [Room]) {
   require every demand in demands { layout.has_room(demands, rooms, demand) }
-  claim packing.packs(demands.map(demand => demand.load), rooms)
+  claim outlet_sharing.can_be_shared(demands.map(demand => demand.draw), rooms)
   decreases demands.size
 
   if demands.last() is some(last) {
     others = demands[..demands.size - 1]
     spot = Spot { outlet: Size(layout.outlet(last)), way: Size(layout.way(last)) }
-    left = packing.less(rooms, spot, last.load.watts)
+    left = outlet_sharing.less(rooms, spot, last.draw.watts)
 
     // The last one goes where the plan has it, and that leaves room for the others.
-    prove packing.takes(rooms, last.load, spot)
-    placed_demands_pack(layout, others, left)
+    prove outlet_sharing.takes(rooms, last.draw, spot)
+    placed_demands_fit(layout, others, left)
   }
 }
 
@@ -585,11 +585,11 @@ proof fn demand_is_placed(
     sum_le(
       demands,
       each => if layout.outlet(each) == outlet and layout.way(each) == way {
-        each.load.watts
+        each.draw.watts
       } else {
         0
       },
-      each => if layout.routes.place(each) == place { each.load.watts } else { 0 },
+      each => if layout.routes.place(each) == place { each.draw.watts } else { 0 },
     )
   }
 }
@@ -610,9 +610,9 @@ proof fn plans_meet_demands(
   require every demand in demands { is_demand(grid, view, demand) and choices.has(demand.inlets) }
   require every at: Size { demands.count(demand => demand.inlets.has(at)) <= 1 }
 
-  spec can_pack = packing.packs(demands.map(demand => demand.load), rooms)
+  spec can_share = outlet_sharing.can_be_shared(demands.map(demand => demand.draw), rooms)
   claim every plan: Plan {
-    if grid.allows(plan) and has_an_inlet_of_each(grid, plan, choices) { can_pack }
+    if grid.allows(plan) and has_an_inlet_of_each(grid, plan, choices) { can_share }
   }
 
   prove every plan: Plan {
@@ -622,7 +622,7 @@ proof fn plans_meet_demands(
             and has_an_inlet_of_each(grid, plan, choices)
             and are_limits_of(grid, limits)
             and are_rooms_for(limits, ways, rooms) {
-          can_pack
+          can_share
         }
       }
     }
@@ -638,7 +638,7 @@ proof fn plans_meet_demands(
       demand_is_placed(layout, far, limits, rooms, demands, demand)
     }
 
-    placed_demands_pack(layout, demands, rooms)
+    placed_demands_fit(layout, demands, rooms)
   }
 }
 

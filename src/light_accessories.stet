@@ -1,9 +1,9 @@
 // Weighs a load's accessories together with the boxes that they'd use. A lighter make may use more,
 // and a box may serve several, so neither can be chosen by itself. It leaves power aside.
-part proofs/thrift
+part proofs/light_accessories
 
 import ./chains { Chains }
-import ./knapsacks { Amounts, Choice, Rate }
+import ./knapsacks { Amounts, Alternative, Rate }
 import ../missions { Kg, Mission }
 import ./plans { Plan, has_all, works_within }
 import ./stock
@@ -45,7 +45,7 @@ pub fn light_pool(
   groups = scales.in_order(needed, lots, proof_only(free))
   budget = scales.budget(limit)
   rates = scales.rates(needed, lots, quota, budget)
-  var steps = List<List<Choice>>()
+  var steps = List<List<Alternative>>()
   for at, group in groups {
     invariant steps.size == at
       and every done in 0..at { scales.are_choices(steps[done], groups[done], quota) }
@@ -137,17 +137,17 @@ fn Scales.costs(self, id: Size, boxes: Int) -> Amounts {
 }
 
 // One of the group's items, or any number of a lot's boxes.
-fn Scales.choices(self, group: [Size], quota: Tally, rates: [Rate]) -> List<Choice> {
+fn Scales.choices(self, group: [Size], quota: Tally, rates: [Rate]) -> List<Alternative> {
   claim @are_choices(result, group, quota)
 
-  var choices = List<Choice>()
+  var choices = List<Alternative>()
   for done, item in group {
     var boxes = if @is_lot(item) { 0 } else { 1 }
     while boxes <= boxes_on(quota, item) {
       invariant @are_choices(choices, group[..done], quota)
       invariant every fewer in @fewest(item)..boxes { @has_choice(choices, item, fewer) }
 
-      choices.push(Choice { item, costs: @costs(item, boxes) })
+      choices.push(Alternative { item, costs: @costs(item, boxes) })
       boxes += 1
     }
   }
