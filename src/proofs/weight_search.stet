@@ -1,5 +1,5 @@
-// The terms and lemmas behind the claims in weight_search.stet. As in search.stet, a plan that
-// works is always in some cargo that's still to be tried.
+// The terms and lemmas behind the claims in weight_search.stet. As in stock_search.stet, a plan
+// that works is always in some cargo that's still to be tried.
 part of search
 
 spec fn Search.is_in(self, cargo: Cargo, plan: [Size], offers: [Size], limit: Kg) -> Bool {
