@@ -6,6 +6,7 @@ import ./chains { Chains }
 import ./knapsacks { Amounts, Alternative, Rate }
 import ../missions { Kg, Mission }
 import ./plans { Plan, has_all, works_within }
+import ./questions { Question }
 import ./stock
 import ./tallies { Tally, boxes_in, boxes_on, keeps_to }
 import ./weights
@@ -19,23 +20,19 @@ data Scales { mission: read Mission, aboard: [Size], consumables: [Text] }
 pub fn light_pool(
   mission: Mission,
   links: Chains,
-  pool: [Size],
+  question: Question,
   aboard: [Size],
-  quota: Tally,
-  offers: [Size],
-  limit: Kg,
 ) -> List<Size>? {
   require tallies.are_single(mission, aboard)
   proved require links.describes(mission.items)
   claim if result is none {
     every plan: Plan {
-      not (works_within(mission, plan, offers, pool)
-        and has_all(plan, aboard)
-        and keeps_to(mission, plan, quota)
-        and weights.is_within(mission, plan, limit))
+      not (question.is_met(mission, plan) and has_all(plan, aboard))
     }
   }
 
+  Question { offers, pool, quota, .. } = question
+  limit = question.most_kg()
   consumables = mission.consumables_used(pool)
   scales = Scales { mission, aboard, consumables }
   lots = Set.of(pool).keys().filter(id => scales.is_lot(id))
@@ -54,10 +51,7 @@ pub fn light_pool(
   }
 
   prove every plan: Plan {
-    if works_within(mission, plan, offers, pool)
-        and has_all(plan, aboard)
-        and keeps_to(mission, plan, quota)
-        and weights.is_within(mission, plan, limit) {
+    if question.is_met(mission, plan) and has_all(plan, aboard) {
       knapsacks.can_afford(steps, budget)
     }
   } by {

@@ -9,6 +9,7 @@ import ./identical_items
 import ./power
 import ../missions { Kg, Mission, Source }
 import ./plans { Plan, Setup, carries, has_all, makes_work, runs_all, works_within }
+import ./questions { Question }
 import ./stock
 import ./tallies { Tally, boxes_in, boxes_on, count_boxes, has_no_more_boxes, keeps_to }
 import ./light_accessories
@@ -19,7 +20,7 @@ pub type Search {
   pub readonly mission: read Mission,
   pub readonly chains: Chains,
   stores: Stores,
-  available: Tally,
+  available: Frozen<Tally>,
 }
   claim @chains.describes(@mission.items) and @stores.describes(@mission)
   claim every plan: Plan { keeps_to(@mission, plan, @available) }
@@ -31,7 +32,7 @@ pub fn Search.new(mission: Mission) -> Search {
     mission,
     chains: Chains(mission.items),
     stores: Stores(mission),
-    available: tallies.available(mission),
+    available: Frozen.of(tallies.available(mission)),
   }
 }
 
@@ -45,15 +46,16 @@ pub fn Search.leanest_plan(self, offers: [Size], limit: Kg? = none) -> Setup? {
 
   claim if result is some(setup) { plans.is_lean(@mission, setup.plan, offers, limit) }
 
-  all = @candidates(offers)
-  var setup = try @first_plan(all, offers, limit), pool = copy all
+  var question = @open_question(offers, limit)
+  spec whole = question
+  var setup = try @first_plan(question)
 
   // The catalog is thinned out first, while every other offer can still stand in for it.
-  @thin_out(:catalog, edit pool, edit setup, offers, limit)
-  spec wider = pool
+  @thin_out(:catalog, edit question, edit setup)
+  spec wider = question
   spec first = setup.plan
-  @thin_out(:offer, edit pool, edit setup, offers, limit)
-  proof thinned_plan_is_lean(self, all, wider, first, pool, setup.plan, offers, limit)
+  @thin_out(:offer, edit question, edit setup)
+  proof thinned_plan_is_lean(self, whole.pool, wider, first, question, setup.plan)
   setup
 }
 
@@ -61,7 +63,7 @@ pub fn Search.leanest_plan(self, offers: [Size], limit: Kg? = none) -> Setup? {
 pub fn Search.can_carry(self, offers: [Size], limit: Kg?) -> Bool {
   claim result == any plan: Plan { carries(@mission, plan, offers, limit) }
 
-  setup = @first_plan(@candidates(offers), offers, limit) else return false
+  setup = @first_plan(@open_question(offers, limit)) else return false
   if not plans.is_sound_load(@mission, setup, offers, limit) {
     panic("the search only proposes sound plans")
   }
@@ -69,65 +71,43 @@ pub fn Search.can_carry(self, offers: [Size], limit: Kg?) -> Bool {
   true
 }
 
-// `all` has every item that could help.
-fn Search.first_plan(self, all: [Size], offers: [Size], limit: Kg?) -> Setup? {
-  proved require has_all(all, offers) and plans.is_self_contained(@mission, all)
+fn Search.first_plan(self, question: Question) -> Setup? {
+  proved require @is_open(question)
   claim if result is none {
-    every plan: Plan { not carries(@mission, plan, offers, limit) }
+    every plan: Plan { not carries(@mission, plan, question.offers, question.limit) }
   }
 
-  claim if result is some(setup) {
-    has_all(setup.plan, offers) and every id in setup.plan { all.has(id) }
-  }
+  claim if result is some(setup) { question.admits(@mission, setup.plan) }
 
-  if offers.any(offer => stock.has_expired(@mission.items[offer], @mission.trip)) { return none }
+  if question.offers.any(offer => stock.has_expired(@mission.items[offer], @mission.trip)) {
+    return none
+  }
 
   prove every way: Plan {
-    if carries(@mission, way, offers, limit) {
-      @fits_within(plans.trimmed(way, all), offers, limit, all, @available)
+    if carries(@mission, way, question.offers, question.limit) {
+      question.is_met(@mission, plans.trimmed(way, question.pool))
     }
   } by {
-    plans.trimmed_plan_works(@mission, way, offers, all)
+    plans.trimmed_plan_works(@mission, way, question.offers, question.pool)
   }
 
-  @find_plan_within(all, @available, offers, limit)
+  @find_plan(question)
 }
 
-// The preferred plan is kept if the weight allows.
-fn Search.find_plan_within(self, pool: [Size], quota: Tally, offers: [Size], limit: Kg?) -> Setup? {
+// Returns none if no plan meets the question. The preferred plan is kept if the weight allows.
+fn Search.find_plan(self, question: Question) -> Setup? {
   claim if result is none {
-    every plan: Plan { not @fits_within(plan, offers, limit, pool, quota) }
+    every plan: Plan { not question.is_met(@mission, plan) }
   }
 
-  claim if result is some(setup) { @is_drawn_from(setup.plan, offers, pool, quota) }
+  claim if result is some(setup) { question.admits(@mission, setup.plan) }
 
-  preferred = try @find_plan(pool, quota, offers)
-  if limit is some(most) and not weights.is_light_enough(@mission, preferred.plan, most) {
-    @find_light_plan(pool, quota, offers, most)
-  } else {
+  preferred = try @find_at_any_weight(question)
+  if weights.is_light_enough(@mission, preferred.plan, question.limit) {
     preferred
+  } else {
+    @find_light_plan(question)
   }
-}
-
-fn Search.plan_without(
-  self,
-  left_out: Size,
-  pool: [Size],
-  quota: Tally,
-  offers: [Size],
-  limit: Kg?,
-) -> Setup? {
-  claim if result is none {
-    every way: Plan {
-      if @fits_within(way, offers, limit, pool, quota) { way.has(left_out) }
-    }
-  }
-
-  claim if result is some(setup) {
-    @is_drawn_from(setup.plan, offers, pool, quota) and not setup.plan.has(left_out)
-  }
-
-  @find_plan_within(pool.filter(id => id != left_out), quota, offers, limit)
 }
 
 // The other offers that every plan for this one has. `plan` is any one of those plans.
@@ -135,7 +115,7 @@ pub fn Search.essential_offers(self, offer: Size, plan: [Size]) -> List<Size> {
   proved require makes_work(@mission, plan, offer)
   claim every id: Size { result.has(id) == plans.depends_on(@mission, offer, id) }
 
-  pool = @candidates([offer])
+  question = @open_question([offer], none)
   others = plan.filter(id => id != offer and @mission.items[id].source == :offer)
   var essential = List<Size>()
   for at, other in others {
@@ -143,26 +123,27 @@ pub fn Search.essential_offers(self, offer: Size, plan: [Size]) -> List<Size> {
       essential.has(id) or not plans.depends_on(@mission, offer, id)
     }
 
-    if not @works_without(other, pool, offer) { essential.push(other) }
+    if not @works_without(other, question, offer) { essential.push(other) }
   }
 
   essential
 }
 
 // A plan that does without the item counts only if it passes a check, as a verdict's plan has to.
-fn Search.works_without(self, left_out: Size, pool: [Size], offer: Size) -> Bool {
-  proved require pool.has(offer) and plans.is_self_contained(@mission, pool)
+fn Search.works_without(self, left_out: Size, question: Question, offer: Size) -> Bool {
+  proved require @is_open(question) and question.offers == [offer] and question.limit is none
   claim result == any way: Plan { makes_work(@mission, way, offer) and not way.has(left_out) }
 
+  narrower = question.without(left_out)
   prove every way: Plan {
-    if makes_work(@mission, way, offer) {
-      works_within(@mission, plans.trimmed(way, pool), [offer], pool)
+    if makes_work(@mission, way, offer) and not way.has(left_out) {
+      narrower.is_met(@mission, plans.trimmed(way, question.pool))
     }
   } by {
-    plans.trimmed_plan_works(@mission, way, [offer], pool)
+    plans.trimmed_plan_works(@mission, way, [offer], question.pool)
   }
 
-  setup = @plan_without(left_out, pool, @available, [offer], none) else return false
+  setup = @find_plan(narrower) else return false
   if not @is_sound(setup, offer) { panic("the search only proposes sound plans") }
   true
 }
@@ -180,17 +161,17 @@ fn Search.is_sound(self, setup: Setup, offer: Size) -> Bool {
 
 // The equipment that would run the offers at any weight, if there were enough of these consumables.
 pub fn Search.chain_given_plenty(self, offers: [Size], consumables: [Text]) -> Plan? {
-  pool = @candidates(offers)
+  pool = @open_question(offers, none).pool
   budget = Budget(@stores, pool, @available).with_plenty(@stores, pool, consumables)
   @find_chain(Branch { pool, paid: [], budget }, offers)?.plan
 }
 
-// Every item that a plan for these offers could list.
-fn Search.candidates(self, offers: [Size]) -> List<Size> {
-  claim has_all(result, offers) and plans.is_self_contained(@mission, result)
+// Its pool has every item that a plan for these offers could list, and its quota every box.
+fn Search.open_question(self, offers: [Size], limit: Kg?) -> Question {
+  claim @is_open(result) and result.offers == offers and result.limit == limit
 
   equipment = @chains.upstream(offers)
   lots = @stores.lots_for(equipment)
   proof candidates_are_enough(self, equipment, lots)
-  equipment + lots
+  Question { offers, pool: equipment + lots, quota: @available, limit }
 }

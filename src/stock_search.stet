@@ -5,24 +5,23 @@ part of search
 // The plans that draw only on `pool`, and have every item in `paid`. `budget` is what's left.
 data Branch { pool: List<Size>, paid: List<Size>, budget: Budget }
 
-// Returns a plan that lists only items in the pool, and no more boxes than the quota, or none if
-// there isn't one.
-fn Search.find_plan(self, pool: [Size], quota: Tally, offers: [Size]) -> Setup? {
+// Leaves the question's limit aside. Returns none if no plan meets the rest of it.
+fn Search.find_at_any_weight(self, question: Question) -> Setup? {
   claim if result is none {
-    every plan: Plan { not @works_from(plan, offers, pool, quota) }
+    every plan: Plan { not question.is_met_at_any_weight(@mission, plan) }
   }
 
-  claim if result is some(setup) { @is_drawn_from(setup.plan, offers, pool, quota) }
+  claim if result is some(setup) { question.admits(@mission, setup.plan) }
 
-  budget = Budget(@stores, pool, quota)
+  budget = Budget(@stores, question.pool, question.quota)
   prove every plan: Plan {
-    if @works_from(plan, offers, pool, quota) { budget.covers(@stores, plan, []) }
+    if question.is_met_at_any_weight(@mission, plan) { budget.covers(@stores, plan, []) }
   } by {
-    stock_budgets.new_budget_covers(@stores, @mission, budget, pool, quota, plan)
+    stock_budgets.new_budget_covers(@stores, @mission, budget, question.pool, question.quota, plan)
   }
 
-  chain = try @find_chain(Branch { pool: copy pool, paid: [], budget }, offers)
-  boxes = @stores.lots_to_add(chain.plan, pool, quota)
+  chain = try @find_chain(Branch { pool: question.pool, paid: [], budget }, question.offers)
+  boxes = @stores.lots_to_add(chain.plan, question.pool, question.quota)
   Setup { ..chain, plan: tallies.spelled_out(boxes.keys() + chain.plan, boxes) }
 }
 

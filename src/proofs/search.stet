@@ -22,27 +22,9 @@ proof fn candidates_are_enough(planner: Search, equipment: [Size], lots: [Size])
   }
 }
 
-spec fn Search.is_drawn_from(
-  self,
-  plan: [Size],
-  offers: [Size],
-  pool: [Size],
-  quota: Tally,
-) -> Bool {
-  has_all(plan, offers) and has_all(pool, plan) and keeps_to(@mission, plan, quota)
-}
-
-spec fn Search.works_from(self, plan: [Size], offers: [Size], pool: [Size], quota: Tally) -> Bool {
-  works_within(@mission, plan, offers, pool) and keeps_to(@mission, plan, quota)
-}
-
-spec fn Search.fits_within(
-  self,
-  plan: [Size],
-  offers: [Size],
-  limit: Kg?,
-  pool: [Size],
-  quota: Tally,
-) -> Bool {
-  @works_from(plan, offers, pool, quota) and weights.is_within(@mission, plan, limit)
+// The question rules out no item or box that could help its offers.
+spec fn Search.is_open(self, question: Question) -> Bool {
+  has_all(question.pool, question.offers)
+    and plans.is_self_contained(@mission, question.pool)
+    and every plan: Plan { keeps_to(@mission, plan, question.quota) }
 }

@@ -2,18 +2,21 @@
 // that works is always in some cargo that's still to be tried.
 part of search
 
-spec fn Search.is_in(self, cargo: Cargo, plan: [Size], offers: [Size], limit: Kg) -> Bool {
-  @fits_within(plan, offers, limit, cargo.pool, cargo.quota) and has_all(plan, cargo.aboard)
+spec fn Search.is_in(self, cargo: Cargo, plan: [Size]) -> Bool {
+  cargo.question.is_met(@mission, plan) and has_all(plan, cargo.aboard)
 }
 
-spec fn Search.has_a_plan(self, cargo: Cargo, offers: [Size], limit: Kg) -> Bool {
-  any plan: Plan { @is_in(cargo, plan, offers, limit) }
+spec fn Search.has_a_plan(self, cargo: Cargo) -> Bool {
+  any plan: Plan { @is_in(cargo, plan) }
 }
 
+// It's asked the same, but of fewer items and with more aboard.
 spec fn is_part_of(smaller: Cargo, cargo: Cargo) -> Bool {
-  has_all(cargo.pool, smaller.pool)
+  has_all(cargo.question.pool, smaller.question.pool)
     and has_all(smaller.aboard, cargo.aboard)
-    and identical(smaller.quota, cargo.quota)
+    and smaller.question.offers == cargo.question.offers
+    and identical(smaller.question.quota, cargo.question.quota)
+    and smaller.question.limit == cargo.question.limit
 }
 
 proof fn item_replaces_copy(
@@ -23,16 +26,12 @@ proof fn item_replaces_copy(
   plan: [Size],
   item: Size,
   spare: Size,
-  offers: [Size],
-  limit: Kg,
 ) {
-  require planner.is_in(cargo, plan, offers, limit), plan.has(spare), not plan.has(item)
+  require planner.is_in(cargo, plan), plan.has(spare), not plan.has(item)
   require identical_items.are_alike(planner.mission, item, spare), not cargo.aboard.has(spare)
-  require cargo.pool.has(item), has_all(cargo.aboard, offers)
-  require taken.pool == cargo.pool,
-    identical(taken.quota, cargo.quota),
-    taken.aboard == cargo.aboard + [item]
-  claim planner.is_in(taken, identical_items.swapped(plan, item, spare), offers, limit)
+  require cargo.question.pool.has(item), has_all(cargo.aboard, cargo.question.offers)
+  require identical(taken.question, cargo.question), taken.aboard == cargo.aboard + [item]
+  claim planner.is_in(taken, identical_items.swapped(plan, item, spare))
 
   identical_items.swapped_plan_works(planner.mission, plan, item, spare)
 }
