@@ -160,10 +160,6 @@ pub fn choose(mission: Mission) -> PackingList {
   taken = choices.filter(choice => choice.decision is :taken).map(choice => choice.offer)
   limit = mission.trip.spare_kg
   setup = planner.leanest_plan(taken, limit) else panic("the offers taken have a plan")
-  if not plans.is_sound_load(mission, setup, taken, limit) {
-    panic("the search only proposes sound plans")
-  }
-
   Setup { plan, connections } = setup
   additions = mission
     .ids_where(item => not item.source.is_in_hand)

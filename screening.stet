@@ -199,8 +199,6 @@ fn judge(planner: Search, offer: Size) -> Finding {
   setup = planner.leanest_plan([offer])
     else return Finding { offer, verdict: :declined(reasons.why_declined(planner, offer)) }
 
-  if not plans.is_sound(mission, setup, offer) { panic("the search only proposes sound plans") }
-
   Setup { plan, connections } = setup
   additions =
     Set.of(plan).keys().filter(id => id != offer and not mission.items[id].source.is_in_hand)

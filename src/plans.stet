@@ -4,6 +4,7 @@ part proofs/plans
 import ./power { Connection }
 import ../missions { Item, Kg, Mission, Source, Usage }
 import ./stock
+import ./stock_budgets { Stores }
 import ./tallies { boxes_in }
 import ./weights
 
@@ -98,51 +99,40 @@ pub spec fn depends_on(mission: Mission, offer: Size, other: Size) -> Bool {
     }
 }
 
-pub fn is_sound(mission: Mission, setup: Setup, offer: Size) -> Bool {
-  claim result
-    == (makes_work(mission, setup.plan, offer)
-      and power.is_plugged_in(mission, setup.plan, setup.connections))
-
-  setup.plan.last() == offer
-    and traces_every_need(mission, setup.plan)
-    and has_stock(mission, setup.plan)
-    and power.are_sound(mission, setup.plan, setup.connections)
+// The setup is a way to carry the offers, and is connected as it says.
+pub spec fn is_right(mission: Mission, setup: Setup, offers: [Size], limit: Kg?) -> Bool {
+  carries(mission, setup.plan, offers, limit)
+    and power.is_plugged_in(mission, setup.plan, setup.connections)
+    and if offers.size == 1 { makes_work(mission, setup.plan, offers[0]) }
 }
 
-pub fn is_sound_load(mission: Mission, setup: Setup, offers: [Size], limit: Kg?) -> Bool {
-  claim result
-    == (carries(mission, setup.plan, offers, limit)
-      and power.is_plugged_in(mission, setup.plan, setup.connections))
+// The one check on what the search proposes. It runs for each of an offer's additions, so it has
+// `stores` to save it from counting the whole mission's stock.
+pub fn is_sound(
+  mission: Mission,
+  stores: Stores,
+  setup: Setup,
+  offers: [Size],
+  limit: Kg?,
+) -> Bool {
+  proved require stores.describes(mission)
+  claim result == is_right(mission, setup, offers, limit)
 
   offers.all(offer => setup.plan.has(offer))
+    and (offers.size != 1 or setup.plan.last() == offers[0])
     and traces_every_need(mission, setup.plan)
-    and has_stock(mission, setup.plan)
+    and stores.has_stock(mission, setup.plan)
     and power.are_sound(mission, setup.plan, setup.connections)
     and weights.is_light_enough(mission, setup.plan, limit)
 }
 
-pub fn traces_every_need(mission: Mission, plan: [Size]) -> Bool {
+fn traces_every_need(mission: Mission, plan: [Size]) -> Bool {
   claim result == is_traced(mission, plan)
 
   if plan.any(id => id >= mission.items.size) { return false }
   for step, id in plan {
     for need in mission.items[id].needs {
       if not plan[..step].any(earlier => mission.items[earlier].meets(need)) { return false }
-    }
-  }
-
-  true
-}
-
-fn has_stock(mission: Mission, plan: [Size]) -> Bool {
-  require plan.all(id => id < mission.items.size)
-  claim result == is_stocked(mission, plan)
-
-  for id in plan {
-    item = mission.items[id]
-    if stock.has_expired(item, mission.trip) { return false }
-    for usage in item.uses {
-      if stock.balance(mission, plan, usage.consumable).is_short() { return false }
     }
   }
 

@@ -11,7 +11,7 @@ fn passes(mission: Mission, plan: Plan, offer: Size) -> Bool {
     }
   }
 
-  is_sound(mission, Setup { plan, connections }, offer)
+  is_sound(mission, Stores(mission), Setup { plan, connections }, [offer], none)
 }
 
 test "a plan has to trace every need to an earlier item, and end with the offer" {
@@ -25,6 +25,7 @@ test "a plan has to trace every need to an earlier item, and end with the offer"
   expect not passes(mission, [1, 2], 2)
   expect not passes(mission, [1, 0, 2], 2)
   expect not passes(mission, [0, 1], 2)
+  expect not passes(mission, [0, 1, 2, 0], 2)
   expect not passes(mission, [0, 1, 3, 2], 2)
   expect not passes(mission, [], 2)
 }

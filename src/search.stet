@@ -1,12 +1,11 @@
-// Chooses among the ways to make some offers work. It's proved to miss none, but the plans that it
-// finds aren't trusted until they're checked: see plans.is_sound.
+// Answers the callers' questions about the ways to make some offers work. Its parts are proved to
+// miss none, but the plans that they find aren't trusted until they pass Search.check.
 part plan_thinning, stock_search, weight_search
 part proofs/plan_thinning, proofs/search, proofs/stock_search, proofs/weight_search
 
 import ./stock_budgets { Budget, Stores }
 import ./chains { Chains, Progress }
 import ./identical_items
-import ./power
 import ../missions { Kg, Mission, Source }
 import ./plans { Plan, Setup, carries, has_all, makes_work, runs_all, works_within }
 import ./questions { Question }
@@ -44,6 +43,7 @@ pub fn Search.leanest_plan(self, offers: [Size], limit: Kg? = none) -> Setup? {
     every plan: Plan { not carries(@mission, plan, offers, limit) }
   }
 
+  claim if result is some(setup) { plans.is_right(@mission, setup, offers, limit) }
   claim if result is some(setup) { plans.is_lean(@mission, setup.plan, offers, limit) }
 
   var question = @open_question(offers, limit)
@@ -56,18 +56,17 @@ pub fn Search.leanest_plan(self, offers: [Size], limit: Kg? = none) -> Setup? {
   spec first = setup.plan
   @thin_out(:offer, edit question, edit setup)
   proof thinned_plan_is_lean(self, whole.pool, wider, first, question, setup.plan)
+  @check(setup, question)
   setup
 }
 
-// Whether one plan can run all of the offers within the limit. It counts only if it passes a check.
+// Whether one plan can run all of the offers within the limit.
 pub fn Search.can_carry(self, offers: [Size], limit: Kg?) -> Bool {
   claim result == any plan: Plan { carries(@mission, plan, offers, limit) }
 
-  setup = @first_plan(@open_question(offers, limit)) else return false
-  if not plans.is_sound_load(@mission, setup, offers, limit) {
-    panic("the search only proposes sound plans")
-  }
-
+  question = @open_question(offers, limit)
+  setup = @first_plan(question) else return false
+  @check(setup, question)
   true
 }
 
@@ -129,7 +128,6 @@ pub fn Search.essential_offers(self, offer: Size, plan: [Size]) -> List<Size> {
   essential
 }
 
-// A plan that does without the item counts only if it passes a check, as a verdict's plan has to.
 fn Search.works_without(self, left_out: Size, question: Question, offer: Size) -> Bool {
   proved require @is_open(question) and question.offers == [offer] and question.limit is none
   claim result == any way: Plan { makes_work(@mission, way, offer) and not way.has(left_out) }
@@ -144,19 +142,17 @@ fn Search.works_without(self, left_out: Size, question: Question, offer: Size) -
   }
 
   setup = @find_plan(narrower) else return false
-  if not @is_sound(setup, offer) { panic("the search only proposes sound plans") }
+  @check(setup, question)
   true
 }
 
-// Does the job of plans.is_sound without counting the whole mission, since it runs for each
-// addition.
-fn Search.is_sound(self, setup: Setup, offer: Size) -> Bool {
-  claim if result { makes_work(@mission, setup.plan, offer) }
+// No answer rests on a plan that hasn't been through here.
+fn Search.check(self, setup: Setup, question: Question) {
+  claim plans.is_right(@mission, setup, question.offers, question.limit)
 
-  setup.plan.last() == offer
-    and plans.traces_every_need(@mission, setup.plan)
-    and @stores.has_stock(@mission, setup.plan)
-    and power.are_sound(@mission, setup.plan, setup.connections)
+  if not plans.is_sound(@mission, @stores, setup, question.offers, question.limit) {
+    panic("the search only proposes sound plans")
+  }
 }
 
 // The equipment that would run the offers at any weight, if there were enough of these consumables.

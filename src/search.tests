@@ -16,7 +16,7 @@ test "a tangle of items that compete for fuel is screened in good time" {
   planner = Search(mission)
   for offer, item in tangle {
     if planner.leanest_plan([offer]) is some(setup) {
-      expect plans.is_sound(mission, setup, offer)
+      expect plans.is_sound(mission, planner.stores, setup, [offer], none)
     } else {
       expect not item.needs.is_empty()
     }
@@ -159,7 +159,7 @@ test "boxes are spared by adding an offer that uses less" {
 fn additions(items: [Item], limit: Kg) -> List<Size>? {
   mission = mission_of(items)
   setup = try Search(mission).leanest_plan([0], limit)
-  expect plans.is_sound(mission, setup, 0)
+  expect plans.is_sound(mission, Stores(mission), setup, [0], limit)
   setup.plan.filter(id => id != 0 and not items[id].source.is_in_hand).sorted()
 }
 

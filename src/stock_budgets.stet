@@ -145,15 +145,15 @@ pub fn Stores.lots_to_add(self, chain: [Size], pool: [Size], quota: Tally) -> Ta
 
 pub fn Stores.has_stock(self, mission: Mission, plan: [Size]) -> Bool {
   proved require @describes(mission) and plans.is_in_mission(mission, plan)
-  claim if result { plans.is_stocked(mission, plan) }
+  claim result == plans.is_stocked(mission, plan)
 
   if plan.any(id => stock.has_expired(mission.items[id], mission.trip)) { return false }
 
   quota = tallies.of_plan(mission, plan)
   budget = Budget(self, plan, quota)
-  if not budget.overspent_by(self, plan).is_empty() { return false }
-  proof afforded_plan_is_stocked(self, mission, budget, plan, quota)
-  true
+  members = Set.of(plan).keys()
+  proof budget_decides_stock(self, mission, budget, plan, members, quota)
+  budget.overspent_by(self, members).is_empty()
 }
 
 // What's left to spend from each shelf that the pool's equipment uses.
@@ -162,6 +162,9 @@ pub type Budget { pub readonly left: Map<Size, i128> }
 // It starts with the spare stock, and the quota's boxes of each lot in the pool.
 pub fn Budget.new(stores: Stores, pool: [Size], quota: Tally) -> Budget {
   claim result.is_new(stores, pool, quota)
+  claim every shelf: Size {
+    if stores.draws_on(pool, shelf) { result.left.has(shelf) }
+  }
 
   members = Set.of(pool)
   var left = Map<Size, i128>()
@@ -214,7 +217,7 @@ pub fn Budget.affords(self, stores: Stores, id: Size) -> Bool {
 
 // The shelves on which there isn't enough left for all of these items.
 pub fn Budget.overspent_by(self, stores: Stores, ids: [Size]) -> List<Size> {
-  claim if result.is_empty() { @is_enough_for(stores, ids) }
+  claim result.is_empty() == @is_enough_for(stores, ids)
 
   rest = @after(stores, ids)
   stores.shelves_used(ids).filter(shelf => rest.left_on(shelf) < 0)

@@ -350,16 +350,23 @@ spec fn Budget.is_enough_for(self, stores: Stores, ids: [Size]) -> Bool {
   }
 }
 
-proof fn debt_is_at_most_prices(stores: Stores, mission: Mission, plan: [Size], shelf: Size) {
-  require stores.describes(mission), plans.is_in_mission(mission, plan)
-  claim stores.owed(plan, [], shelf) <= plan.sum(id => stores.price(id, shelf))
+spec fn Budget.pays_for(self, stores: Stores, plan: [Size]) -> Bool {
+  every shelf: Size {
+    if stores.draws_on(plan, shelf) {
+      @left.get(shelf) is some(left) and stores.owed(plan, [], shelf) <= left
+    }
+  }
+}
 
-  prices_are_positive(stores, mission)
-  if plan.last() is some(last) {
-    others = plan[..plan.size - 1]
-    debt_is_at_most_prices(stores, mission, others, shelf)
-    paying_lowers_debt(stores, plan, [], last, shelf)
-    prove stores.owed(plan, [last], shelf) <= stores.owed(others, [], shelf)
+proof fn debt_is_sum_of_prices(stores: Stores, members: [Size], shelf: Size) {
+  require members.all_distinct(id => id), every id in members { id < stores.costs.size }
+  claim stores.owed(members, [], shelf) == members.sum(id => stores.price(id, shelf))
+
+  if members.last() is some(last) {
+    others = members[..members.size - 1]
+    debt_is_sum_of_prices(stores, others, shelf)
+    paying_lowers_debt(stores, members, [], last, shelf)
+    prove stores.owed(members, [last], shelf) == stores.owed(others, [], shelf)
   }
 }
 
@@ -411,7 +418,7 @@ proof fn afforded_shelf_is_enough(
 ) {
   require stores.describes(mission), plans.is_in_mission(mission, plan)
   require tallies.is_tally_of(mission, plan, quota)
-  require budget.is_new(stores, plan, quota), budget.is_enough_for(stores, plan)
+  require budget.is_new(stores, plan, quota), budget.pays_for(stores, plan)
   require at < stores.shelves.size, stores.draws_on(plan, at)
 
   spec consumable = stores.shelves[at].consumable
@@ -427,7 +434,6 @@ proof fn afforded_shelf_is_enough(
 
   prove stores.owed(plan, [], at)
     == ids.sum(id => if plan.has(id) { extra_use(mission, id, consumable) } else { 0 })
-  debt_is_at_most_prices(stores, mission, plan, at)
   lots_count_once(mission, consumable, plan, quota, stores.shelves[at].lots)
   prove stock_among(mission, consumable, plan, stores.shelves[at].lots)
     <= ids.sum(id => brought_by(mission, plan, id, consumable))
@@ -443,7 +449,7 @@ proof fn afforded_plan_is_stocked(
 ) {
   require stores.describes(mission), plans.is_in_mission(mission, plan)
   require tallies.is_tally_of(mission, plan, quota)
-  require budget.is_new(stores, plan, quota), budget.is_enough_for(stores, plan)
+  require budget.is_new(stores, plan, quota), budget.pays_for(stores, plan)
   require every id in plan { not stock.has_expired(mission.items[id], mission.trip) }
   claim plans.is_stocked(mission, plan)
 
@@ -454,5 +460,42 @@ proof fn afforded_plan_is_stocked(
     }
   } by {
     afforded_shelf_is_enough(stores, mission, budget, plan, quota, at)
+  }
+}
+
+// `members` has each of the plan's items once.
+proof fn budget_decides_stock(
+  stores: Stores,
+  mission: Mission,
+  budget: Budget,
+  plan: [Size],
+  members: [Size],
+  quota: Tally,
+) {
+  require stores.describes(mission), plans.is_in_mission(mission, plan)
+  require tallies.is_tally_of(mission, plan, quota), budget.is_new(stores, plan, quota)
+  require every shelf: Size {
+    if stores.draws_on(plan, shelf) { budget.left.has(shelf) }
+  }
+
+  require every id in plan { not stock.has_expired(mission.items[id], mission.trip) }
+  require members.all_distinct(id => id), plans.has_all(members, plan), plans.has_all(plan, members)
+  claim budget.is_enough_for(stores, members) == plans.is_stocked(mission, plan)
+
+  prove every shelf: Size {
+    stores.owed(plan, [], shelf) == members.sum(id => stores.price(id, shelf))
+  } by {
+    debt_is_sum_of_prices(stores, members, shelf)
+    prove stores.owed(plan, [], shelf) == stores.owed(members, [], shelf)
+  }
+
+  prove every shelf: Size {
+    stores.draws_on(plan, shelf) == stores.draws_on(members, shelf)
+  }
+
+  if budget.is_enough_for(stores, members) {
+    afforded_plan_is_stocked(stores, mission, budget, plan, quota)
+  } else if plans.is_stocked(mission, plan) {
+    new_budget_covers(stores, mission, budget, plan, quota, plan)
   }
 }
