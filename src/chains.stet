@@ -262,6 +262,47 @@ pub fn Chains.bottleneck(self, pool: [Size], given: [Size], offers: [Size]) -> L
   choices
 }
 
+// Takes one bottleneck after another, until the offers would work. So it returns groups of items
+// that aren't in `given`, with none in two groups, and every chain in the pool has one of each.
+// Returns none if there's no chain.
+pub fn Chains.needed_groups(
+  self,
+  mission: ProofOnly<Mission>,
+  pool: [Size],
+  given: [Size],
+  offers: [Size],
+) -> List<List<Size>>? {
+  proved require @describes(mission.items)
+  claim if result is some(groups) { are_apart(groups, given) }
+  claim every plan: Plan {
+    if plans.is_traced(mission, plan) and has_all(plan, offers) and has_all(pool, plan) {
+      result is some(groups) and has_one_of_each(plan, groups)
+    }
+  }
+
+  var counted = copy given, groups = List<List<Size>>()
+  while @bottleneck(pool, counted, offers) is some(group) {
+    invariant has_all(counted, given) and every id: Size {
+      groups.count(each => each.has(id))
+        <= if counted.has(id) and not given.has(id) { 1 } else { 0 }
+    }
+
+    prove every plan: Plan {
+      if plans.is_traced(mission, plan) and has_all(plan, offers) and has_all(pool, plan) {
+        any id in group { plan.has(id) }
+      }
+    } by {
+      plans_pass_bottleneck(self, mission, pool, offers, group, plan)
+    }
+
+    if group.is_empty() { return none }
+    counted += group
+    groups.push(group)
+  }
+
+  groups
+}
+
 // The providers in the pool of whichever of this item's unmet needs has the fewest.
 fn Chains.fewest_providers(self, progress: Progress, in_pool: Set<Size>, id: Size) -> List<Size> {
   claim every each in result { in_pool.has(each) }

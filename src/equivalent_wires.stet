@@ -3,7 +3,8 @@
 // try them in every order.
 part proofs/equivalent_wires
 
-import ./power_demands { has_a_plan, has_one_of_each }
+import ./chains { has_one_of_each }
+import ./power_demands { has_a_plan }
 import ./grids { Flow, Grid, Wire, carried_by, draw_on }
 import ./power { step_of }
 import ./plans { Plan }

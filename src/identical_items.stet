@@ -5,7 +5,7 @@ part proofs/identical_items
 import ./power { Connection, step_of }
 import ../missions { Kg, Mission }
 import ./plans { Plan, runs_all }
-import ./stock
+import ./stock { extra_use }
 import ./tallies { boxes_in }
 import ./weights
 

@@ -2,10 +2,10 @@
 // and a box may serve several, so neither can be chosen by itself. It leaves power aside.
 part proofs/light_accessories
 
-import ./chains { Chains }
+import ./chains { Chains, are_apart }
 import ./knapsacks { Amounts, Alternative, Rate }
 import ../missions { Kg, Mission }
-import ./plans { Plan, has_all, works_within }
+import ./plans { Plan, has_all }
 import ./questions { Question }
 import ./stock
 import ./tallies { Tally, boxes_in, boxes_on, keeps_to }
@@ -19,12 +19,12 @@ data Scales { mission: read Mission, aboard: [Size], consumables: [Text] }
 // each need that it counted. Returns none if all plans with what's aboard are sure to be too heavy.
 pub fn light_pool(
   mission: Mission,
-  links: Chains,
+  chains: Chains,
   question: Question,
   aboard: [Size],
 ) -> List<Size>? {
   require tallies.are_single(mission, aboard)
-  proved require links.describes(mission.items)
+  proved require chains.describes(mission.items)
   claim if result is none {
     every plan: Plan {
       not (question.is_met(mission, plan) and has_all(plan, aboard))
@@ -35,9 +35,9 @@ pub fn light_pool(
   limit = question.most_kg()
   consumables = mission.consumables_used(pool)
   scales = Scales { mission, aboard, consumables }
-  lots = Set.of(pool).keys().filter(id => scales.is_lot(id))
-  free = pool.filter(id => scales.is_lot(id) or scales.costs(id, 1).all(cost => cost == 0))
-  needed = try needed_groups(mission, links, pool, free, offers)
+  lots = Set.of(pool).keys().filter(id => stock.is_lot(mission, id))
+  free = pool.filter(id => stock.is_lot(mission, id) or scales.costs(id, 1).all(cost => cost == 0))
+  needed = try chains.needed_groups(proof_only(mission), pool, free, offers)
 
   groups = scales.in_order(needed, lots, proof_only(free))
   budget = scales.budget(limit)
@@ -69,49 +69,6 @@ pub fn light_pool(
   free + try knapsacks.choose(steps, budget, rates)
 }
 
-// Groups of items that aren't free, with none in two groups. Every plan has one of each. Returns
-// none if there's no plan.
-fn needed_groups(
-  mission: Mission,
-  links: Chains,
-  pool: [Size],
-  free: [Size],
-  offers: [Size],
-) -> List<List<Size>>? {
-  proved require links.describes(mission.items)
-  claim if result is some(groups) { are_apart(groups, free) }
-  claim every plan: Plan {
-    if works_within(mission, plan, offers, pool) {
-      result is some(groups) and every group in groups {
-        any id in group { plan.has(id) }
-      }
-    }
-  }
-
-  var given = copy free, groups = List<List<Size>>()
-  while links.bottleneck(pool, given, offers) is some(group) {
-    invariant has_all(given, free) and every id: Size {
-      groups.count(each => each.has(id)) <= if given.has(id) and not free.has(id) { 1 } else { 0 }
-    }
-
-    prove every plan: Plan {
-      if works_within(mission, plan, offers, pool) {
-        any id in group { plan.has(id) }
-      }
-    } by {
-      chains.plans_pass_bottleneck(links, mission, pool, offers, group, plan)
-    }
-
-    if group.is_empty() { return none }
-    given += group
-    groups.push(group)
-  }
-
-  groups
-}
-
-fn Scales.is_lot(self, id: Size) -> Bool { @mission.items[id].lot is not none }
-
 // What this many of the item would add to the load. A lot's cost in its own consumable is negative.
 fn Scales.costs(self, id: Size, boxes: Int) -> Amounts {
   claim @are_costs(result, id, boxes)
@@ -136,7 +93,7 @@ fn Scales.choices(self, group: [Size], quota: Tally, rates: [Rate]) -> List<Alte
 
   var choices = List<Alternative>()
   for done, item in group {
-    var boxes = if @is_lot(item) { 0 } else { 1 }
+    var boxes = if stock.is_lot(@mission, item) { 0 } else { 1 }
     while boxes <= boxes_on(quota, item) {
       invariant @are_choices(choices, group[..done], quota)
       invariant every fewer in @fewest(item)..boxes { @has_choice(choices, item, fewer) }
@@ -192,7 +149,7 @@ fn Scales.in_order(
     groups.push([lot])
   }
 
-  groups.sort_by(group => (-@first_kind(group), not @is_lot(group[0])))
+  groups.sort_by(group => (-@first_kind(group), not stock.is_lot(@mission, group[0])))
   groups
 }
 

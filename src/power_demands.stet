@@ -3,19 +3,13 @@
 // adapters are plugged in, the count is usually exact, and says where each draw can go.
 part proofs/power_demands
 
-import ./chains { Chains }
+import ./chains { Chains, has_one_of_each }
 import ./grids { Flow, Grid, Wire }
 import ./power { step_of }
 import ../missions { Mission }
 import ./outlet_sharing { Draw, Room, Spot }
 import ./plans { Plan, has_all }
 import ../supplies { Watts }
-
-pub spec fn has_one_of_each(plan: [Size], groups: [List<Size>]) -> Bool {
-  every group in groups {
-    any id in group { plan.has(id) }
-  }
-}
 
 // Some plan that has one of each group can still be plugged in.
 pub spec fn has_a_plan(grid: Grid, groups: [List<Size>]) -> Bool {
@@ -25,11 +19,11 @@ pub spec fn has_a_plan(grid: Grid, groups: [List<Size>]) -> Bool {
 // Groups of items that draw power. Every plan from the pool has at least one of each.
 pub fn unavoidable_users(
   mission: Mission,
-  links: Chains,
+  chains: Chains,
   pool: [Size],
   offers: [Size],
 ) -> List<List<Size>> {
-  proved require links.describes(mission.items)
+  proved require chains.describes(mission.items)
   claim every plan: Plan {
     if plans.is_traced(mission, plan)
         and has_all(plan, offers)
@@ -38,30 +32,10 @@ pub fn unavoidable_users(
     }
   }
 
-  var given =
+  given =
     pool.filter(id => offers.has(id) or not mission.items[id].needs.any(need => need is :power(_)))
-  var groups = List<List<Size>>()
-  while links.bottleneck(pool, given, offers) is some(group) {
-    if group.is_empty() { panic("the pool has a chain for the offers") }
-    given += group
-    groups.push(group)
-  }
-
-  prove every plan: Plan {
-    if plans.is_traced(mission, plan)
-        and has_all(plan, offers)
-        and every id in plan { pool.has(id) } {
-      has_one_of_each(plan, groups)
-    }
-  } by {
-    prove every group in groups {
-      any id in group { plan.has(id) }
-    } by {
-      chains.plans_pass_bottleneck(links, mission, pool, offers, group, plan)
-    }
-  }
-
-  groups
+  chains.needed_groups(proof_only(mission), pool, given, offers)
+    else panic("the pool has a chain for the offers")
 }
 
 // Where a draw goes from an outlet: on to an inlet of the outlet's item, or no further, in which

@@ -3,6 +3,8 @@ import time
 import ../missions { Item, Mission, Trip, Usage }
 import ./tallies { boxes_in, count_boxes }
 
+pub fn is_lot(mission: Mission, id: Size) -> Bool { mission.items[id].lot is not none }
+
 // Whether this is a lot that expires before the required date.
 pub fn has_expired(item: Item, trip: Trip) -> Bool {
   claim result
@@ -64,6 +66,27 @@ pub spec fn total_in_date(mission: Mission, plan: [Size], consumable: Str) -> In
       0
     }
   })
+}
+
+// What an item wants of a consumable, or brings of it, beyond what's counted for those in hand.
+pub spec fn extra_use(mission: Mission, id: Int, consumable: Str) -> Int {
+  claim result >= 0
+
+  if 0 <= id < mission.items.size and mission.items[id].source is :offer | :catalog {
+    wanted_by(mission.items[id], mission.trip, consumable)
+  } else {
+    0
+  }
+}
+
+pub spec fn extra_stock(mission: Mission, id: Int, consumable: Str) -> Int {
+  claim result >= 0
+
+  if 0 <= id < mission.items.size and mission.items[id].source is :offer | :catalog {
+    in_date_in(mission.items[id], mission.trip, consumable)
+  } else {
+    0
+  }
 }
 
 spec fn total_expired(mission: Mission, plan: [Size], consumable: Str) -> Int {

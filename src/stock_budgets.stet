@@ -3,7 +3,7 @@ part proofs/stock_budgets
 
 import ../missions { Boxes, Mission }
 import ./plans
-import ./stock
+import ./stock { extra_stock, extra_use }
 import ./tallies { Tally, boxes_on }
 
 // `spare` is what's in hand and in date, less what the equipment in hand uses, and may be negative.

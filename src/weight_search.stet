@@ -117,7 +117,7 @@ fn Search.weigh_up(self, cargo: Cargo) -> Weighing {
         else return :too_heavy
       affordable.pool.filter(id => light.has(id))
     } else {
-      affordable.pool.filter(id => estimate.prices[id] == 0 or @is_lot(id))
+      affordable.pool.filter(id => estimate.prices[id] == 0 or stock.is_lot(@mission, id))
     }
   )
 
@@ -125,7 +125,7 @@ fn Search.weigh_up(self, cargo: Cargo) -> Weighing {
   setup = @with_lightest_lots(found, question)
   if weights.is_light_enough(@mission, setup.plan, question.limit) { return :fits(setup) }
 
-  extras = setup.plan.filter(id => not lightest.pool.has(id) and not @is_lot(id))
+  extras = setup.plan.filter(id => not lightest.pool.has(id) and not stock.is_lot(@mission, id))
   :turns_on(
     if extras.is_empty() {
       @underestimated(setup.plan, cargo, estimate)
@@ -134,8 +134,6 @@ fn Search.weigh_up(self, cargo: Cargo) -> Weighing {
     }
   )
 }
-
-fn Search.is_lot(self, id: Size) -> Bool { @mission.items[id].lot is not none }
 
 fn Search.could_need_lots(self, cargo: Cargo, id: Size) -> Bool {
   not @mission.items[id].uses.is_empty() and not cargo.aboard.has(id)
@@ -253,7 +251,7 @@ fn Search.with_lightest_lots(self, setup: Setup, question: Question) -> Setup {
   proved require has_all(setup.plan, question.offers) and has_all(question.pool, setup.plan)
   claim question.admits(@mission, result.plan)
 
-  chain = setup.plan.filter(id => question.offers.has(id) or not @is_lot(id))
+  chain = setup.plan.filter(id => question.offers.has(id) or not stock.is_lot(@mission, id))
   kgs = @kgs(question.pool, chain)
   var boxes = Tally()
   for consumable in @mission.consumables_used(chain) {

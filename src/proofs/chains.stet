@@ -159,6 +159,19 @@ pub spec fn Chains.is_bottleneck(self, pool: [Size], offers: [Size], choices: [S
   any group: Set<Size> { @blocks(pool, offers, choices, group) }
 }
 
+// No item is in two groups, and those that are `left_out` are in none.
+pub spec fn are_apart(groups: [List<Size>], left_out: [Size]) -> Bool {
+  every id: Size {
+    groups.count(group => group.has(id)) <= if left_out.has(id) { 0 } else { 1 }
+  }
+}
+
+pub spec fn has_one_of_each(plan: [Size], groups: [List<Size>]) -> Bool {
+  every group in groups {
+    any id in group { plan.has(id) }
+  }
+}
+
 pub proof fn plans_pass_bottleneck(
   chains: Chains,
   mission: Mission,

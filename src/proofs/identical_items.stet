@@ -99,14 +99,6 @@ proof fn swapping_keeps_total(
   )
 }
 
-spec fn extra_use(mission: Mission, id: Int, consumable: Str) -> Int {
-  if mission.items.get(id) is some(item) and item.source is :offer | :catalog {
-    stock.wanted_by(item, mission.trip, consumable)
-  } else {
-    0
-  }
-}
-
 proof fn stock_is_kept(mission: Mission, plan: [Size], a: Size, b: Size, consumable: Str) {
   require are_alike(mission, a, b)
 

@@ -57,13 +57,6 @@ spec fn Scales.spent(self, plan: [Size], picked: [Size], kind: Int) -> Int {
     .sum(id => if picked.has(id) { 0 } else { @spent_on(plan, id, kind) })
 }
 
-// No item is in two groups, and those that are `left_out` are in none.
-spec fn are_apart(groups: [List<Size>], left_out: [Size]) -> Bool {
-  every id: Size {
-    groups.count(group => group.has(id)) <= if left_out.has(id) { 0 } else { 1 }
-  }
-}
-
 proof fn weight_is_spent(scales: Scales, plan: [Size]) {
   spec mission = scales.mission
 

@@ -1,27 +1,6 @@
 // The terms and lemmas behind the claims in stock_budgets.stet.
 part of stock_budgets
 
-// What an item wants of a consumable, or brings of it, beyond what's counted for those in hand.
-spec fn extra_use(mission: Mission, id: Int, consumable: Str) -> Int {
-  claim result >= 0
-
-  if 0 <= id < mission.items.size and mission.items[id].source is :offer | :catalog {
-    stock.wanted_by(mission.items[id], mission.trip, consumable)
-  } else {
-    0
-  }
-}
-
-pub spec fn extra_stock(mission: Mission, id: Int, consumable: Str) -> Int {
-  claim result >= 0
-
-  if 0 <= id < mission.items.size and mission.items[id].source is :offer | :catalog {
-    stock.in_date_in(mission.items[id], mission.trip, consumable)
-  } else {
-    0
-  }
-}
-
 // What the plan's boxes of this item bring.
 spec fn brought_by(mission: Mission, plan: [Size], id: Int, consumable: Str) -> Int {
   claim result >= 0
