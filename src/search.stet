@@ -1,7 +1,8 @@
 // Answers the callers' questions about the ways to make some offers work. Its parts are proved to
 // miss none, but the plans that they find aren't trusted until they pass Search.check.
-part plan_thinning, stock_search, weight_search
-part proofs/plan_thinning, proofs/search, proofs/stock_search, proofs/weight_search
+part plan_thinning, stock_search, weight_estimates, weight_search
+part proofs/plan_thinning, proofs/search, proofs/stock_search
+part proofs/weight_estimates, proofs/weight_search
 
 import ./stock_budgets { Budget, Stores }
 import ./chains { Chains, Progress }
