@@ -40,7 +40,7 @@ pub spec fn less(rooms: [Room], spot: Spot, watts: Int) -> [Room] {
   }
 }
 
-// `placed` has a spot for each draw.
+// `placed` has a spot for each draw. It's `undecided` if the patience ran out first.
 pub type Sharing = placed(List<Spot>) | too_much | undecided
 
 // The last draw is placed first, so it's quickest if that's the hardest one. It gives up on a group
@@ -54,25 +54,28 @@ pub fn share_out(draws: [Draw], rooms: [Room], patience: Int) -> Sharing {
     var notes = Notes { patience }
     its_draws = draws_on(draws, cluster)
     its_rooms = cluster.map(at => rooms[at])
-    if not place_all(its_draws, its_rooms, [], edit notes, proof_only(its_draws)) {
-      proof cluster_is_shared(draws, rooms, cluster, its_rooms)
-      return :too_much
-    }
-
-    if notes.patience < 0 {
-      is_decided = false
-      continue
-    }
-
-    for at, draw in reverse draws {
-      if draw.is_within(cluster) {
-        spot = notes.spots.pop() else panic("each of the cluster's draws was placed")
-        spots[at] = Spot { ..spot, outlet: cluster[spot.outlet] }
+    match place_all(its_draws, its_rooms, [], edit notes, proof_only(its_draws)) {
+      :placed(its_spots) => fill_in(edit spots, draws, cluster, its_spots)
+      :too_much => {
+        proof cluster_is_shared(draws, rooms, cluster, its_rooms)
+        return :too_much
       }
+      :undecided => is_decided = false
     }
   }
 
   if is_decided { :placed(spots) } else { :undecided }
+}
+
+// `own` has a spot for each of the cluster's draws, whose outlet is a position in the cluster.
+fn fill_in(edit spots: List<Spot>, draws: [Draw], cluster: [Size], take own: List<Spot>) {
+  var left = own
+  for at, draw in reverse draws {
+    if draw.is_within(cluster) {
+      spot = left.pop() else panic("each of the cluster's draws was placed")
+      spots[at] = Spot { ..spot, outlet: cluster[spot.outlet] }
+    }
+  }
 }
 
 // Groups the outlets so that no draw has a choice between groups. Each is shared by itself, or else
@@ -133,29 +136,27 @@ fn users_of(way: Int) -> Among {
   if way == 0 { :direct } else { :adapted }
 }
 
-// `fills` has the answers of best_fill so far. `spots` has those of the draws, once all are placed.
+// `fills` has the answers of best_fill so far.
 data Notes {
   patience: Int,
   has_backtracked: Bool = false,
   fills: Map<(Size, Among, Watts), Watts> = Map(),
-  spots: List<Spot> = [],
 }
 
-// The last draw is known to lead nowhere in the spots that are `ruled_out`. It also returns true if
-// its patience runs out.
+// The last draw is known to lead nowhere in the spots that are `ruled_out`.
 fn place_all(
   draws: [Draw],
   rooms: [Room],
   ruled_out: [Spot],
   edit notes: Notes,
   all: ProofOnly<[Draw]>,
-) -> Bool {
+) -> Sharing {
   proved require notes.are_for(all, draws) and are_dead_ends(draws, rooms, ruled_out)
-  claim notes.are_for(all, draws) and if not result { not can_be_shared(draws, rooms) }
+  claim notes.are_for(all, draws) and if result is :too_much { not can_be_shared(draws, rooms) }
   claim terminates
   decreases draws.size
 
-  draw = draws.last() else return true
+  draw = draws.last() else return :placed([])
   rest = draws[..draws.size - 1]
   var tried = copy ruled_out, is_counted = false
   spots = spots_for(draw, rooms)
@@ -172,10 +173,10 @@ fn place_all(
 
     // Most draws fit at the first try, and so don't pay for the count.
     if notes.has_backtracked and not is_counted {
-      if is_too_much(draws, rooms, edit notes, all) { return false }
+      if is_too_much(draws, rooms, edit notes, all) { return :too_much }
       is_counted = true
       notes.patience -= 1
-      if notes.patience < 0 { return true }
+      if notes.patience < 0 { return :undecided }
     }
 
     var left = copy rooms
@@ -190,16 +191,17 @@ fn place_all(
     }
 
     // allow(deep-input): It only goes as deep as one plan has power needs.
-    if place_all(rest, left, repeats, edit notes, all) {
-      notes.spots.push(spot)
-      return true
+    match place_all(rest, left, repeats, edit notes, all) {
+      :placed(placed) => return :placed(placed + [spot])
+      :undecided => return :undecided
+      :too_much => {}
     }
 
     tried.push(spot)
     notes.has_backtracked = true
   }
 
-  false
+  :too_much
 }
 
 fn spots_for(draw: Draw, rooms: [Room]) -> List<Spot> {

@@ -1,8 +1,10 @@
 // Looks for a way to plug some offers in, with no outlet overloaded. It leaves consumables aside.
+part multi_offer_wiring
+
 import ./chains { Chains }
-import ./crowds
+import ./equivalent_wires
 import ./power_demands { has_a_plan }
-import ./grids { Grid, Outlet, Wire }
+import ./grids { Grid, Inlet, Outlet, Wire }
 import ./power { Connection }
 import ../missions { Mission }
 import ./plans { Plan, Setup, has_all, works_within }
@@ -27,13 +29,33 @@ pub fn find(mission: Mission, chains: Chains, pool: [Size], offers: [Size]) -> S
   // The first attempt usually works, and so isn't kept waiting for these.
   whole.drop_detours()
   groups = power_demands.unavoidable_users(mission, chains, pool, offers)
-  is_crowd = offers.size > 1
+  if offers.size > 1 {
+    wire_several(mission, whole, groups, pool, offers)
+  } else {
+    wire_one(mission, whole, groups, pool, offers)
+  }
+}
+
+// The search for one offer. It keeps to the outlets that the offer prefers, since the report names
+// them, and only tries another for a wire that led to an overload.
+fn wire_one(
+  mission: Mission,
+  take whole: Grid,
+  groups: [List<Size>],
+  pool: [Size],
+  offers: [Size],
+) -> Setup? {
+  claim if result is some(setup) {
+    has_all(setup.plan, offers) and has_all(pool, setup.plan)
+  } else {
+    not has_a_plan(old whole, groups)
+  }
+
+  spec is_possible = has_a_plan(whole, groups)
   var pending: List<Grid> = [whole], patience = first_patience
   while pending.pop() is some(next) {
-    invariant every plan: Plan {
-      if works_within(mission, plan, offers, pool) {
-        any each in pending { has_a_plan(each, groups) }
-      }
+    invariant if is_possible {
+      any each in pending { has_a_plan(each, groups) }
     }
 
     var grid = next
@@ -44,26 +66,16 @@ pub fn find(mission: Mission, chains: Chains, pool: [Size], offers: [Size]) -> S
       :overloaded(wires) => doubtful(grid, wires)
     }
 
-    suspects = if is_crowd { crowds.cords(grid) } else { doubts.map(wire => wire.inlet) }
-    match power_demands.outlook(grid, groups, suspects, patience) {
+    match power_demands.outlook(grid, groups, doubts.map(wire => wire.inlet), patience) {
       :too_great => {}
-
-      // A crowd's other grids go first, since one of them may be far easier. The more of them there
-      // are, the more slowly the patience grows, so that each gets its turn before it's much
-      // larger.
       :undecided => {
-        ahead = if is_crowd { pending.size } else { 0 }
-        pending.insert(pending.size - ahead, grid)
-        patience += 1 + 2 * patience / (ahead + 1)
+        patience = more_patience(patience)
+        pending.push(grid)
       }
-      :hopeful(hints) => {
+      :hopeful(_) => {
         doubt = first_doubt(grid, doubts)
-        pending += if is_crowd {
-          crowds.narrow(grid, groups, doubt, hints)
-        } else {
-          (taken, refused) = grid.split(doubt.inlet, doubt.outlet)
-          [refused, taken]
-        }
+        (taken, refused) = grid.split(doubt.inlet, doubt.outlet)
+        pending += [refused, taken]
       }
     }
   }
@@ -71,8 +83,15 @@ pub fn find(mission: Mission, chains: Chains, pool: [Size], offers: [Size]) -> S
   none
 }
 
-// Patience changes how long the search takes, but never whether it finds a plan.
+// Patience is how long a count may go on before it's left undecided. It changes how long the search
+// takes, but never whether it finds a plan.
 const first_patience = 100
+
+// It triples if the undecided grid is tried again at once. The more grids there are `ahead` of that
+// one, the more slowly it grows, so that each gets its turn before it's much larger.
+fn more_patience(patience: Int, ahead: Size = 0) -> Int {
+  patience + 1 + 2 * patience / (ahead + 1)
+}
 
 // The items are chosen before their outlets, so that their draws are known.
 fn first_doubt(grid: Grid, doubts: [Wire]) -> Wire {

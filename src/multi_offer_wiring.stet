@@ -1,15 +1,55 @@
-// Steers the search for a wiring when many offers compete for the same outlets.
+// The search for a wiring when several offers compete for the same outlets.
 //
 // Once every adapter is plugged in, the count in power_demands.stet is nearly exact, and the wires
 // that it suggests usually work. So the adapters come first, whatever overloaded, and then those
-// wires. One offer's search keeps to the outlets that it prefers instead, since the report names
-// them.
-import ./power_demands { has_a_plan }
-import ./grids { Grid, Inlet, Wire }
-import ./equivalent_wires
+// wires.
+part of wiring
+
+fn wire_several(
+  mission: Mission,
+  take whole: Grid,
+  groups: [List<Size>],
+  pool: [Size],
+  offers: [Size],
+) -> Setup? {
+  claim if result is some(setup) {
+    has_all(setup.plan, offers) and has_all(pool, setup.plan)
+  } else {
+    not has_a_plan(old whole, groups)
+  }
+
+  spec is_possible = has_a_plan(whole, groups)
+  var pending: List<Grid> = [whole], patience = first_patience
+  while pending.pop() is some(next) {
+    invariant if is_possible {
+      any each in pending { has_a_plan(each, groups) }
+    }
+
+    var grid = next
+    if not grid.settle() { continue }
+
+    doubts = match attempt(mission, grid, pool, offers) {
+      :connected(setup) => return setup
+      :overloaded(wires) => doubtful(grid, wires)
+    }
+
+    match power_demands.outlook(grid, groups, cords(grid), patience) {
+      :too_great => {}
+
+      // The other grids go first, since one of them may be far easier.
+      :undecided => {
+        patience = more_patience(patience, ahead: pending.size)
+        pending.insert(0, grid)
+      }
+      :hopeful(hints) => pending += narrow(grid, groups, first_doubt(grid, doubts), hints)
+    }
+  }
+
+  none
+}
 
 // The power needs of all the items that the plan is bound to have.
-pub fn cords(grid: Grid) -> List<Size> {
+fn cords(grid: Grid) -> List<Size> {
   List
     .filled_by(grid.inlets.size, at => Size(at))
     .filter(at => grid.inlets[at].is_power and grid.sure.has(grid.inlets[at].user))
@@ -18,7 +58,7 @@ pub fn cords(grid: Grid) -> List<Size> {
 // Returns narrower grids, with the one to try first at the end. If there's a plan, one of them has
 // one. `doubt` is the wire to settle if no choice is more pressing, and `hints` are those that the
 // count found room for.
-pub fn narrow(grid: Grid, groups: [List<Size>], doubt: Wire, hints: [Wire]) -> List<Grid> {
+fn narrow(grid: Grid, groups: [List<Size>], doubt: Wire, hints: [Wire]) -> List<Grid> {
   claim if has_a_plan(grid, groups) {
     any each in result { has_a_plan(each, groups) }
   }
