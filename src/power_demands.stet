@@ -38,9 +38,12 @@ pub fn unavoidable_users(
     else panic("the pool has a chain for the offers")
 }
 
-// Where a draw goes from an outlet: on to an inlet of the outlet's item, or no further, in which
-// case it's counted against one of a list of limits.
-type Hop = onward(Size) | limit(Size)
+// What a draw is counted against: an outlet, or an adapter's cord, which is the inlet that all of
+// its outlets share.
+type Limit = outlet(Size) | cord(Size)
+
+// Where a draw goes from an outlet: on to an inlet of the outlet's item, or no further.
+type Hop = onward(Size) | limit(Limit)
 
 // `hopeful` has a wire for each inlet that the count found a place for.
 pub type Outlook = too_great | undecided | hopeful(List<Wire>)
@@ -67,9 +70,12 @@ pub fn outlook(grid: Grid, groups: [List<Size>], suspects: [Size], patience: Int
 }
 
 // One way of counting the draws. It's about `layer`, the adapters' outlets that some inlet has to
-// choose among. What counts against a limit also counts against that limit's entry in `sources`,
-// which is the outlet that its adapter is known to be plugged into, or else is the limit itself.
+// choose among. What counts against an outlet also counts against its entry in `sources`, which is
+// the outlet that its adapter is known to be plugged into, or else is the outlet itself.
 data View { layer: List<Size>, hops: List<Hop>, sources: List<Size> }
+
+// What a view counts a draw against, where it stops at an adapter.
+type Counting = by_outlet | by_cord
 
 fn views_of(grid: Grid, suspects: [Size]) -> List<View> {
   claim every view in result { view.is_true_of(grid) }
@@ -80,14 +86,14 @@ fn views_of(grid: Grid, suspects: [Size]) -> List<View> {
   var views = List<View>()
   for layer in layers {
     if layer.is_empty() { continue }
-    views.push_unique(View(grid, feeds, layer, settled_outlets(grid, feeds, layer), false))
-    views.push_unique(View(grid, feeds, layer, layer, false))
+    views.push_unique(View(grid, feeds, layer, settled_outlets(grid, feeds, layer), :by_outlet))
+    views.push_unique(View(grid, feeds, layer, layer, :by_outlet))
     if Set.of(layer.map(outlet => feeds[outlet])).size < layer.size {
-      views.push_unique(View(grid, feeds, layer, layer, true))
+      views.push_unique(View(grid, feeds, layer, layer, :by_cord))
     }
   }
 
-  if views.is_empty() { views.push(View(grid, feeds, [], [], false)) }
+  if views.is_empty() { views.push(View(grid, feeds, [], [], :by_outlet)) }
   views
 }
 
@@ -109,32 +115,32 @@ fn source_behind(grid: Grid, feeds: [Size?], outlet: Size) -> Size? {
   if feeds[source] is none { source } else { none }
 }
 
-// Draws go on through every adapter's outlet but those in `stops`. There they count against the
-// outlet, or else against the adapter's cord, which all of its outlets share.
-fn View.new(grid: Grid, feeds: [Size?], layer: [Size], stops: [Size], is_by_cord: Bool) -> View {
+// Draws go on through every adapter's outlet but those in `stops`.
+fn View.new(grid: Grid, feeds: [Size?], layer: [Size], stops: [Size], counting: Counting) -> View {
   proved require grid.are_feeds(feeds)
   claim result.is_true_of(grid)
 
   hops: List<Hop> = List.filled_by(feeds.size, outlet => match feeds[outlet] {
     some(feed) if not stops.has(outlet) => :onward(feed)
-    some(feed) if is_by_cord => :limit(grid.outlets.size + feed)
-    else => :limit(outlet)
+    some(feed) if counting == :by_cord => :limit(:cord(feed))
+    else => :limit(:outlet(outlet))
   })
 
-  sources: List<Size> = List.filled_by(grid.outlets.size + grid.inlets.size, limit => {
-    if limit < feeds.size and source_behind(grid, feeds, limit) is some(source) {
-      source
-    } else {
-      limit
-    }
-  })
+  sources: List<Size> =
+    List.filled_by(feeds.size, outlet => source_behind(grid, feeds, outlet) else outlet)
 
   View { layer: copy layer, hops, sources }
 }
 
+fn View.source_of(self, limit: Limit) -> Limit {
+  claim result == @source(limit)
+
+  if limit is :outlet(at) { :outlet(@sources[at]) } else { limit }
+}
+
 // A plan that has one of these inlets has at least this draw, which ends against one of `ends`.
-// The draw's outlets are the sources of those limits.
-data Demand { inlets: List<Size>, ends: List<Size>, draw: Draw }
+// The draw's outlets are the rooms for the sources of those limits.
+data Demand { inlets: List<Size>, ends: List<Limit>, draw: Draw }
 
 fn count_up(grid: Grid, choices: [List<Size>], view: View, patience: Int) -> Outlook {
   proved require are_apart(choices) and view.is_true_of(grid)
@@ -155,7 +161,7 @@ fn count_up(grid: Grid, choices: [List<Size>], view: View, patience: Int) -> Out
     demands.push(demand_of(grid, view, inlets))
   }
 
-  ways = ways_into(view, demands)
+  ways = ways_into(grid, view, demands)
   rooms = rooms_of(grid, ways)
   has_adapted = demands.any(demand => demand.draw.is_adapted)
 
@@ -185,54 +191,65 @@ fn count_up(grid: Grid, choices: [List<Size>], view: View, patience: Int) -> Out
   :undecided
 }
 
-// For each limit, the limit itself and then the adapted draws' ends of which it's the source.
-fn ways_into(view: View, demands: [Demand]) -> List<List<Size>> {
-  proved require every demand in demands {
-    every end in demand.ends {
-      view.sources.get(end) is some(source) and source < view.sources.size
-    }
+// outlet_sharing.stet is given a room for each of these limits, and refers to one by its position.
+fn all_limits(grid: Grid) -> List<Limit> {
+  claim result.size == grid.outlets.size + grid.inlets.size
+  claim every at, limit in result { limit.is_at(grid, at) }
+
+  outlets: List<Limit> = List.filled_by(grid.outlets.size, at => :outlet(at))
+  outlets + List.filled_by(grid.inlets.size, at => Limit.cord(at))
+}
+
+fn Limit.position(self, grid: Grid) -> Size {
+  claim result == @index(grid)
+
+  match self {
+    :outlet(at) => at
+    :cord(at) => grid.outlets.size + at
+  }
+}
+
+fn Limit.room(self, grid: Grid) -> Watts {
+  claim @is_within(grid, result)
+
+  watts = match self {
+    :outlet(at) => grid.outlets[at].room
+    :cord(at) => grid.spare_watts(grid.inlets[at])
   }
 
-  claim are_ways_for(view, demands, result)
+  Watts(max(watts, 0))
+}
+
+// For each limit, the limit itself and then the adapted draws' ends of which it's the source.
+fn ways_into(grid: Grid, view: View, demands: [Demand]) -> List<List<Limit>> {
+  proved require view.is_true_of(grid) and every demand in demands { is_demand(grid, view, demand) }
+  claim are_ways_for(grid, view, demands, result)
 
   ends =
     Set.of(demands.filter(demand => demand.draw.is_adapted).flat_map(demand => demand.ends)).keys()
-  List.filled_by(
-    view.sources.size,
-    limit => [Size(limit)] + ends.filter(end => view.sources[end] == limit),
-  )
+  all_limits(grid).map(limit => [limit] + ends.filter(end => view.source_of(end) == limit))
 }
 
-fn rooms_of(grid: Grid, ways: [List<Size>]) -> List<Room> {
-  claim any limits: List<i128> {
-    are_limits_of(grid, limits) and are_rooms_for(limits, ways, result)
-  }
+fn rooms_of(grid: Grid, ways: [List<Limit>]) -> List<Room> {
+  claim are_rooms_for(grid, ways, result)
 
-  limits = limits_of(grid)
-  ways.map(into => Room {
-    watts: Watts(max(limits[into[0]], 0)),
-    ways: into.map(limit => Watts(max(limits[limit], 0))),
+  ways.map(into => {
+    rooms = into.map(limit => limit.room(grid))
+    Room { watts: rooms[0], ways: rooms }
   })
 }
 
 // A spot only makes a wire if the draw is one inlet's, and that can go straight to the outlet.
-fn wires_for(grid: Grid, demands: [Demand], ways: [List<Size>], spots: [Spot]) -> List<Wire> {
+fn wires_for(grid: Grid, demands: [Demand], ways: [List<Limit>], spots: [Spot]) -> List<Wire> {
   var wires = List<Wire>()
   for at, demand in demands {
-    outlet = ways[spots[at].outlet][spots[at].way]
+    :outlet(outlet) = ways[spots[at].outlet][spots[at].way] else continue
     if demand.inlets is [inlet] and grid.inlets[inlet].options.has(outlet) {
       wires.push(Wire { inlet, outlet })
     }
   }
 
   wires
-}
-
-// The room in each outlet, and then that in each cord.
-fn limits_of(grid: Grid) -> List<i128> {
-  claim are_limits_of(grid, result)
-
-  grid.outlets.map(outlet => outlet.room) + grid.inlets.map(inlet => grid.spare_watts(inlet))
 }
 
 // Lists of inlets, with none in two lists. Every plan has an inlet from each.
@@ -266,12 +283,12 @@ fn unavoidable_inlets(grid: Grid, groups: [List<Size>]) -> List<List<Size>> {
 
 // The least that any of these inlets draws, and the limits that it could end up against.
 fn demand_of(grid: Grid, view: View, inlets: [Size]) -> Demand {
-  proved require draw_something(grid, inlets)
+  proved require draw_something(grid, inlets) and view.is_true_of(grid)
   claim result.inlets == inlets and is_demand(grid, view, result)
 
   hops = view.hops
   watts = inlets.map(at => grid.inlets[at].watts).min() else panic("a group has an item")
-  var reached = Set.of(inlets), pending = copy inlets, limits = Set<Size>()
+  var reached = Set.of(inlets), pending = copy inlets, limits = Set<Limit>()
   while pending.pop() is some(at) {
     invariant every each in inlets { reached.has(each) }
     invariant every each in reached {
@@ -299,7 +316,7 @@ fn demand_of(grid: Grid, view: View, inlets: [Size]) -> Demand {
   ends = limits.keys()
   draw = Draw {
     watts: Watts(watts),
-    outlets: Set.of(ends.map(end => view.sources[end])).keys(),
+    outlets: Set.of(ends.map(end => view.source_of(end).position(grid))).keys(),
     is_adapted: reached.any(at => grid.inlets[at].options.any(option => view.layer.has(option))),
   }
 

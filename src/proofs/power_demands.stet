@@ -32,11 +32,34 @@ spec fn is_unavoidable(grid: Grid, groups: [List<Size>], inlets: [Size]) -> Bool
     or any group in groups { stand_for(grid, inlets, group) }
 }
 
+spec fn Limit.index(self, grid: Grid) -> Int {
+  match self {
+    :outlet(at) => at
+    :cord(at) => grid.outlets.size + at
+  }
+}
+
+spec fn Limit.is_in(self, grid: Grid) -> Bool {
+  match self {
+    :outlet(at) => at < grid.outlets.size
+    :cord(at) => at < grid.inlets.size
+  }
+}
+
+spec fn Limit.is_at(self, grid: Grid, at: Int) -> Bool { @is_in(grid) and @index(grid) == at }
+
+// It has room for no more than these watts.
+spec fn Limit.is_within(self, grid: Grid, watts: Int) -> Bool {
+  match self {
+    :outlet(at) => at < grid.outlets.size and grid.outlets[at].room <= watts
+    :cord(at) => at < grid.inlets.size and grid.is_all_spare(grid.inlets[at], watts)
+  }
+}
+
 spec fn is_hop(grid: Grid, outlet: Int, hop: Hop) -> Bool {
   0 <= outlet < grid.outlets.size and match hop {
-    :onward(feed) => grid.powers(feed, grid.outlets[outlet].owner)
-    :limit(limit) =>
-      limit == outlet or grid.powers(limit - grid.outlets.size, grid.outlets[outlet].owner)
+    :onward(feed) | :limit(:cord(feed)) => grid.powers(feed, grid.outlets[outlet].owner)
+    :limit(:outlet(at)) => at == outlet
   }
 }
 
@@ -44,14 +67,13 @@ spec fn are_hops(grid: Grid, hops: [Hop]) -> Bool {
   hops.size == grid.outlets.size and every at in 0..hops.size { is_hop(grid, at, hops[at]) }
 }
 
-// The limit is its own source, or is the outlet of an adapter that can only be plugged into that.
-spec fn View.has_source(self, grid: Grid, limit: Int) -> Bool {
-  0 <= limit < @sources.size
-    and (@sources[limit] == limit
-      or (limit < grid.outlets.size
-        and @hops.get(@sources[limit]) == :limit(@sources[limit])
-        and @sources.get(@sources[limit]) == @sources[limit]
-        and any feed in 0..grid.inlets.size { feeds_from(grid, feed, limit, @sources[limit]) }))
+// The outlet is its own source, or is that of an adapter that can only be plugged into its source.
+spec fn View.has_source(self, grid: Grid, outlet: Int) -> Bool {
+  0 <= outlet < @sources.size
+    and (@sources[outlet] == outlet
+      or (@hops.get(@sources[outlet]) == :limit(:outlet(@sources[outlet]))
+        and @sources.get(@sources[outlet]) == @sources[outlet]
+        and any feed in 0..grid.inlets.size { feeds_from(grid, feed, outlet, @sources[outlet]) }))
 }
 
 spec fn feeds_from(grid: Grid, feed: Int, outlet: Int, source: Int) -> Bool {
@@ -62,32 +84,34 @@ spec fn feeds_from(grid: Grid, feed: Int, outlet: Int, source: Int) -> Bool {
 
 spec fn View.is_true_of(self, grid: Grid) -> Bool {
   are_hops(grid, @hops)
-    and @sources.size == grid.outlets.size + grid.inlets.size
-    and every limit in 0..@sources.size { @has_source(grid, limit) }
+    and @sources.size == grid.outlets.size
+    and every outlet in 0..@sources.size { @has_source(grid, outlet) }
 }
 
-spec fn View.source_of(self, limit: Int) -> Int {
-  if @sources.get(limit) is some(source) { source } else { -1 }
+spec fn View.source(self, limit: Limit) -> Limit {
+  if limit is :outlet(at) and @sources.get(at) is some(source) { :outlet(source) } else { limit }
 }
 
-spec fn are_ways_for(view: View, demands: [Demand], ways: [List<Size>]) -> Bool {
-  ways.size == view.sources.size
-    and (every limit, into in ways { into.size > 0 and into[0] == limit })
+spec fn are_ways_for(grid: Grid, view: View, demands: [Demand], ways: [List<Limit>]) -> Bool {
+  ways.size == grid.outlets.size + grid.inlets.size
+    and (every at, into in ways { into.size > 0 and into[0].is_at(grid, at) })
     and every demand in demands {
       if demand.draw.is_adapted {
-        every end in demand.ends { way_for(view, ways, end) > 0 }
+        every end in demand.ends { way_for(grid, view, ways, end) > 0 }
       }
     }
 }
 
 // The adapter's way into its source that stands for this limit, or else 0.
-spec fn way_for(view: View, ways: [List<Size>], end: Int) -> Int {
+spec fn way_for(grid: Grid, view: View, ways: [List<Limit>], end: Limit) -> Int {
   claim result >= 0
   claim if result > 0 {
-    ways.get(view.source_of(end)) is some(into) and into.get(result) is some(limit) and limit == end
+    ways.get(view.source(end).index(grid)) is some(into)
+      and into.get(result) is some(limit)
+      and limit == end
   }
 
-  if ways.get(view.source_of(end)) is some(into)
+  if ways.get(view.source(end).index(grid)) is some(into)
       and into.size > 0
       and into[1..].find_where(limit => limit == end) is some(at) {
     at + 1
@@ -96,21 +120,13 @@ spec fn way_for(view: View, ways: [List<Size>], end: Int) -> Int {
   }
 }
 
-spec fn are_rooms_for(limits: [i128], ways: [List<Size>], rooms: [Room]) -> Bool {
+spec fn are_rooms_for(grid: Grid, ways: [List<Limit>], rooms: [Room]) -> Bool {
   rooms.size == ways.size and every at, room in rooms {
     room.ways.size == ways[at].size
       and room.ways.size > 0
       and room.watts == room.ways[0]
-      and every way, limit in ways[at] { limit < limits.size and limits[limit] <= room.ways[way] }
+      and every way, limit in ways[at] { limit.is_within(grid, room.ways[way]) }
   }
-}
-
-spec fn are_limits_of(grid: Grid, limits: [i128]) -> Bool {
-  limits.size == grid.outlets.size + grid.inlets.size
-    and (every at in 0..grid.outlets.size { limits[at] == grid.outlets[at].room })
-    and every at in 0..grid.inlets.size {
-      grid.is_all_spare(grid.inlets[at], limits[grid.outlets.size + at])
-    }
 }
 
 // The outlet has no room for this draw, or passes it to one of these inlets or limits.
@@ -120,7 +136,7 @@ spec fn stays_within(
   outlet: Size,
   watts: Int,
   reached: Set<Size>,
-  limits: Set<Size>,
+  limits: Set<Limit>,
 ) -> Bool {
   outlet < grid.outlets.size
     and (grid.outlets[outlet].room < watts
@@ -136,7 +152,7 @@ spec fn is_followed(
   at: Size,
   watts: Int,
   reached: Set<Size>,
-  limits: Set<Size>,
+  limits: Set<Limit>,
 ) -> Bool {
   at < grid.inlets.size and every option in grid.inlets[at].options {
     stays_within(grid, hops, option, watts, reached, limits)
@@ -148,7 +164,7 @@ spec fn has_routes(
   hops: [Hop],
   demand: Demand,
   reached: Set<Size>,
-  limits: Set<Size>,
+  limits: Set<Limit>,
 ) -> Bool {
   (every at in demand.inlets { reached.has(at) })
     and (every at in reached {
@@ -166,10 +182,10 @@ spec fn is_drawn(grid: Grid, demand: Demand) -> Bool {
 spec fn is_demand(grid: Grid, view: View, demand: Demand) -> Bool {
   is_drawn(grid, demand)
     and (every end in demand.ends {
-      end < view.sources.size and demand.draw.outlets.has(view.sources[end])
+      end.is_in(grid) and any at in demand.draw.outlets { at == view.source(end).index(grid) }
     })
     and any reached: Set<Size> {
-      any limits: Set<Size> { has_routes(grid, view.hops, demand, reached, limits) }
+      any limits: Set<Limit> { has_routes(grid, view.hops, demand, reached, limits) }
     }
 }
 
@@ -195,19 +211,19 @@ spec fn Routes.next(self, at: Int) -> Int {
   }
 }
 
-// The limit that this inlet is plugged straight into, or else -1.
-spec fn Routes.limit(self, at: Int) -> Int {
+// The limit that this inlet is plugged straight into.
+spec fn Routes.limit(self, at: Int) -> Limit? {
   if is_used(@grid, @plan, at)
       and @flows.get(at) is some(flow)
       and @hops.get(flow.outlet) is some(:limit(limit)) {
     limit
   } else {
-    -1
+    none
   }
 }
 
-// The limit that this inlet's draw ends at, or -1 if the plan doesn't have the inlet.
-spec fn Routes.end(self, at: Int) -> Int {
+// The limit that this inlet's draw ends at, or none if the plan doesn't have the inlet.
+spec fn Routes.end(self, at: Int) -> Limit? {
   decreases @step(at)
 
   if @next(at) >= 0 and @step(@next(at)) < @step(at) { @end(@next(at)) } else { @limit(at) }
@@ -224,7 +240,7 @@ spec fn Routes.own(self, at: Int) -> Int {
 spec fn Routes.inlets(self) -> [Int] { range_list(0, @flows.size) }
 
 // What's plugged straight into this limit, and what's passed to this inlet.
-spec fn Routes.draw_at(self, limit: Int) -> Int {
+spec fn Routes.draw_at(self, limit: Limit) -> Int {
   @inlets().sum(at => if @limit(at) == limit { @drawn(at) } else { 0 })
 }
 
@@ -233,7 +249,7 @@ spec fn Routes.passed_to(self, feed: Int) -> Int {
 }
 
 // The own draws of all the inlets whose draws end at this limit.
-spec fn Routes.ending_at(self, limit: Int) -> Int {
+spec fn Routes.ending_at(self, limit: Limit) -> Int {
   @inlets().sum(at => if @end(at) == limit { @own(at) } else { 0 })
 }
 
@@ -241,14 +257,14 @@ proof fn end_is_reached(
   routes: Routes,
   demand: Demand,
   reached: Set<Size>,
-  limits: Set<Size>,
+  limits: Set<Limit>,
   at: Size,
 ) {
   require routes.are_valid(), has_routes(routes.grid, routes.hops, demand, reached, limits)
   require reached.has(at),
     is_used(routes.grid, routes.plan, at),
     demand.draw.watts <= routes.drawn(at)
-  claim demand.ends.has(routes.end(at))
+  claim routes.end(at) is some(end) and demand.ends.has(end)
   decreases routes.step(at)
 
   grids.flow_is_carried(routes.grid, routes.plan, routes.flows, at)
@@ -282,13 +298,13 @@ proof fn carried_by_position(routes: Routes, owner: Int) {
 }
 
 // What this inlet passes to another, if that one ends at the limit.
-spec fn Routes.handed(self, from: Int, to: Int, limit: Int) -> Int {
+spec fn Routes.handed(self, from: Int, to: Int, limit: Limit) -> Int {
   if @next(from) == to and @end(to) == limit { @drawn(from) } else { 0 }
 }
 
 // The inlets that end at a limit pass on all that they draw, to each other or to the limit. So
 // nothing is lost on the way, and the limit bears the own draws of them all.
-proof fn draws_arrive(routes: Routes, limit: Size) {
+proof fn draws_arrive(routes: Routes, limit: Limit) {
   require routes.are_valid()
   claim routes.ending_at(limit) <= routes.draw_at(limit)
 
@@ -320,15 +336,15 @@ proof fn draws_arrive(routes: Routes, limit: Size) {
   )
 }
 
-spec fn Routes.sent(self, at: Int, limit: Int) -> Int {
+spec fn Routes.sent(self, at: Int, limit: Limit) -> Int {
   if @next(at) >= 0 { @handed(at, @next(at), limit) } else { 0 }
 }
 
-spec fn Routes.received(self, at: Int, limit: Int) -> Int {
+spec fn Routes.received(self, at: Int, limit: Limit) -> Int {
   if @end(at) == limit { @passed_to(at) } else { 0 }
 }
 
-proof fn one_inlet_receives(routes: Routes, from: Int, limit: Int) {
+proof fn one_inlet_receives(routes: Routes, from: Int, limit: Limit) {
   require routes.are_valid()
   claim routes.inlets().sum(to => routes.handed(from, to, limit)) == routes.sent(from, limit)
 
@@ -337,26 +353,24 @@ proof fn one_inlet_receives(routes: Routes, from: Int, limit: Int) {
   }
 }
 
-proof fn limit_holds(routes: Routes, limits: [i128], limit: Size) {
-  require routes.are_valid(), are_limits_of(routes.grid, limits)
-  claim routes.draw_at(limit) <= 0
-    or (limit < limits.size and routes.draw_at(limit) <= limits[limit])
+proof fn limit_holds(routes: Routes, limit: Limit, watts: Watts) {
+  require routes.are_valid(), limit.is_within(routes.grid, watts)
+  claim routes.draw_at(limit) <= watts
 
   grid = routes.grid
   if routes.inlets().first_where(each => routes.limit(each) == limit) is some(at) {
     grids.flow_is_carried(grid, routes.plan, routes.flows, at)
-    if limit < grid.outlets.size {
+    if limit is :outlet(outlet) {
       sum_le(
         routes.inlets(),
         each => if routes.limit(each) == limit { routes.drawn(each) } else { 0 },
-        each => if routes.flows.get(each) is some(flow) and flow.outlet == limit {
+        each => if routes.flows.get(each) is some(flow) and flow.outlet == outlet {
           flow.watts
         } else {
           0
         },
       )
-    } else {
-      cord = limit - grid.outlets.size
+    } else if limit is :cord(cord) {
       owner = routes.flows[at].owner
       prove grid.powers(cord, owner)
       sum_le(
@@ -371,15 +385,19 @@ proof fn limit_holds(routes: Routes, limits: [i128], limit: Size) {
 }
 
 // Where the draw ends of the first of the demand's inlets that the plan has.
-spec fn Routes.place(self, demand: Demand) -> Int {
-  if demand.inlets.first_where(at => is_used(@grid, @plan, at)) is some(at) { @end(at) } else { -1 }
+spec fn Routes.place(self, demand: Demand) -> Limit? {
+  if demand.inlets.first_where(at => is_used(@grid, @plan, at)) is some(at) {
+    @end(at)
+  } else {
+    none
+  }
 }
 
-spec fn Routes.placed_at(self, demands: [Demand], limit: Int) -> Int {
+spec fn Routes.placed_at(self, demands: [Demand], limit: Limit) -> Int {
   demands.sum(demand => if @place(demand) == limit { demand.draw.watts } else { 0 })
 }
 
-proof fn demands_are_own_draws(routes: Routes, demands: [Demand], limit: Size) {
+proof fn demands_are_own_draws(routes: Routes, demands: [Demand], limit: Limit) {
   require routes.are_valid(), every each in demands { is_drawn(routes.grid, each) }
   require every at: Size { demands.count(each => each.inlets.has(at)) <= 1 }
   claim routes.placed_at(demands, limit) <= routes.ending_at(limit)
@@ -406,29 +424,28 @@ proof fn demands_are_own_draws(routes: Routes, demands: [Demand], limit: Size) {
 }
 
 // The limit has room for all the demands that are placed there.
-proof fn place_holds(routes: Routes, limits: [i128], demands: [Demand], limit: Size) {
-  require routes.are_valid(), are_limits_of(routes.grid, limits)
+proof fn place_holds(routes: Routes, demands: [Demand], limit: Limit, watts: Watts) {
+  require routes.are_valid(), limit.is_within(routes.grid, watts)
   require every each in demands { is_drawn(routes.grid, each) }
   require every at: Size { demands.count(each => each.inlets.has(at)) <= 1 }
-  claim routes.placed_at(demands, limit) <= 0
-    or (limit < limits.size and routes.placed_at(demands, limit) <= limits[limit])
+  claim routes.placed_at(demands, limit) <= watts
 
   demands_are_own_draws(routes, demands, limit)
   draws_arrive(routes, limit)
-  limit_holds(routes, limits, limit)
+  limit_holds(routes, limit, watts)
 }
 
 proof fn place_is_an_end(routes: Routes, view: View, demand: Demand) {
   require routes.are_valid(), routes.hops == view.hops, is_demand(routes.grid, view, demand)
   require any at in demand.inlets { is_used(routes.grid, routes.plan, at) }
-  claim demand.ends.has(routes.place(demand))
+  claim routes.place(demand) is some(end) and demand.ends.has(end)
 
   if demand.inlets.first_where(each => is_used(routes.grid, routes.plan, each)) is some(at) {
     grids.flow_is_carried(routes.grid, routes.plan, routes.flows, at)
     prove every reached: Set<Size> {
-      every ends: Set<Size> {
+      every ends: Set<Limit> {
         if has_routes(routes.grid, routes.hops, demand, reached, ends) {
-          demand.ends.has(routes.place(demand))
+          routes.place(demand) is some(end) and demand.ends.has(end)
         }
       }
     } by {
@@ -439,11 +456,11 @@ proof fn place_is_an_end(routes: Routes, view: View, demand: Demand) {
 
 // The hop that takes a draw on past a limit, to that limit's source.
 spec fn View.hop_to_source(self, grid: Grid, outlet: Int) -> Hop {
-  hop = @hops.get(outlet) else return :limit(0)
-  if hop is :limit(limit)
-      and @source_of(limit) != limit
-      and range_list(0, grid.inlets.size)
-          .first_where(feed => feeds_from(grid, feed, limit, @source_of(limit)))
+  hop = @hops.get(outlet) else return :onward(0)
+  if hop is :limit(:outlet(at))
+      and @sources.get(at) is some(source)
+      and source != at
+      and range_list(0, grid.inlets.size).first_where(feed => feeds_from(grid, feed, at, source))
         is some(found)
       and Size.of(found) is some(feed) {
     :onward(feed)
@@ -462,10 +479,8 @@ spec fn View.leads_on(self, near: Routes, far: Routes) -> Bool {
     and far.plan == near.plan
     and far.flows == near.flows
     and every outlet, hop in @hops {
-      if hop is :limit(limit) and @source_of(limit) != limit {
-        limit == outlet
-          and far.hops[outlet] is :onward(feed)
-          and feeds_from(near.grid, feed, outlet, @source_of(limit))
+      if hop is :limit(:outlet(_)) and @sources[outlet] != outlet {
+        far.hops[outlet] is :onward(feed) and feeds_from(near.grid, feed, outlet, @sources[outlet])
       } else {
         far.hops[outlet] == hop
       }
@@ -474,7 +489,7 @@ spec fn View.leads_on(self, near: Routes, far: Routes) -> Bool {
 
 proof fn end_leads_to_source(view: View, near: Routes, far: Routes, at: Size) {
   require view.leads_on(near, far), is_used(near.grid, near.plan, at)
-  claim far.end(at) == view.source_of(near.end(at))
+  claim near.end(at) is some(end) and end.is_in(near.grid) and far.end(at) == view.source(end)
   decreases near.step(at)
 
   grids.flow_is_carried(near.grid, near.plan, near.flows, at)
@@ -482,19 +497,25 @@ proof fn end_leads_to_source(view: View, near: Routes, far: Routes, at: Size) {
   if near.hops[outlet] is :onward(feed) {
     end_leads_to_source(view, near, far, feed)
   } else if far.hops[outlet] is :onward(feed) {
-    prove near.end(at) == outlet and view.has_source(near.grid, outlet)
-    prove is_used(near.grid, near.plan, feed) and near.flows[feed].outlet == view.source_of(outlet)
-    prove far.end(feed) == view.source_of(outlet)
+    prove near.end(at) == :outlet(outlet) and view.has_source(near.grid, outlet)
+    prove is_used(near.grid, near.plan, feed) and near.flows[feed].outlet == view.sources[outlet]
+    prove far.end(feed) == :outlet(view.sources[outlet])
   }
 }
 
 // Where a plan puts each demand, in the terms of outlet_sharing.stet.
-spec data Layout { view: View, ways: List<List<Size>>, routes: Routes }
+spec data Layout { view: View, ways: List<List<Limit>>, routes: Routes }
 
-spec fn Layout.outlet(self, demand: Demand) -> Int { @view.source_of(@routes.place(demand)) }
+spec fn Layout.outlet(self, demand: Demand) -> Int {
+  if @routes.place(demand) is some(end) { @view.source(end).index(@routes.grid) } else { -1 }
+}
 
 spec fn Layout.way(self, demand: Demand) -> Int {
-  if demand.draw.is_adapted { way_for(@view, @ways, @routes.place(demand)) } else { 0 }
+  if demand.draw.is_adapted and @routes.place(demand) is some(end) {
+    way_for(@routes.grid, @view, @ways, end)
+  } else {
+    0
+  }
 }
 
 spec fn Layout.on_outlet(self, demands: [Demand], outlet: Int) -> Int {
@@ -539,7 +560,7 @@ proof fn placed_demands_fit(layout: Layout, demands: [Demand], rooms: [Room]) {
 
 spec fn Layout.is_for(self, far: Routes, demands: [Demand]) -> Bool {
   @view.leads_on(@routes, far)
-    and are_ways_for(@view, demands, @ways)
+    and are_ways_for(@routes.grid, @view, demands, @ways)
     and (every at: Size { demands.count(demand => demand.inlets.has(at)) <= 1 })
     and every demand in demands {
       is_demand(@routes.grid, @view, demand)
@@ -547,11 +568,13 @@ spec fn Layout.is_for(self, far: Routes, demands: [Demand]) -> Bool {
     }
 }
 
-proof fn outlet_is_far_place(layout: Layout, far: Routes, demands: [Demand], outlet: Int) {
-  require layout.is_for(far, demands)
-  claim layout.on_outlet(demands, outlet) == far.placed_at(demands, outlet)
+proof fn outlet_is_far_place(layout: Layout, far: Routes, demands: [Demand], source: Limit) {
+  require layout.is_for(far, demands), source.is_in(far.grid)
+  claim layout.on_outlet(demands, source.index(far.grid)) == far.placed_at(demands, source)
 
-  prove every demand in demands { layout.outlet(demand) == far.place(demand) } by {
+  prove every demand in demands {
+    (layout.outlet(demand) == source.index(far.grid)) == (far.place(demand) == source)
+  } by {
     if demand.inlets.first_where(each => is_used(far.grid, far.plan, each)) is some(at) {
       end_leads_to_source(layout.view, layout.routes, far, at)
     }
@@ -561,27 +584,27 @@ proof fn outlet_is_far_place(layout: Layout, far: Routes, demands: [Demand], out
 proof fn demand_is_placed(
   layout: Layout,
   far: Routes,
-  limits: [i128],
   rooms: [Room],
   demands: [Demand],
   demand: Demand,
 ) {
   require layout.is_for(far, demands), demands.has(demand)
-  require are_limits_of(far.grid, limits), are_rooms_for(limits, layout.ways, rooms)
+  require are_rooms_for(far.grid, layout.ways, rooms)
   claim layout.has_room(demands, rooms, demand)
 
-  place = layout.routes.place(demand)
   outlet = layout.outlet(demand)
   way = layout.way(demand)
   place_is_an_end(layout.routes, layout.view, demand)
   prove 0 <= outlet < rooms.size and 0 <= way < rooms[outlet].ways.size
 
-  outlet_is_far_place(layout, far, demands, outlet)
-  place_holds(far, limits, demands, outlet)
+  source = layout.ways[outlet][0]
+  outlet_is_far_place(layout, far, demands, source)
+  place_holds(far, demands, source, rooms[outlet].watts)
   prove layout.on_outlet(demands, outlet) <= rooms[outlet].watts
 
   if way > 0 {
-    place_holds(layout.routes, limits, demands, place)
+    place = layout.ways[outlet][way]
+    place_holds(layout.routes, demands, place, rooms[outlet].ways[way])
     sum_le(
       demands,
       each => if layout.outlet(each) == outlet and layout.way(each) == way {
@@ -597,16 +620,14 @@ proof fn demand_is_placed(
 proof fn plans_meet_demands(
   grid: Grid,
   view: View,
-  ways: [List<Size>],
+  ways: [List<Limit>],
   rooms: [Room],
   choices: [List<Size>],
   demands: [Demand],
 ) {
-  require view.is_true_of(grid), are_ways_for(view, demands, ways)
-  require any limits: List<i128> {
-    are_limits_of(grid, limits) and are_rooms_for(limits, ways, rooms)
-  }
-
+  require view.is_true_of(grid),
+    are_ways_for(grid, view, demands, ways),
+    are_rooms_for(grid, ways, rooms)
   require every demand in demands { is_demand(grid, view, demand) and choices.has(demand.inlets) }
   require every at: Size { demands.count(demand => demand.inlets.has(at)) <= 1 }
 
@@ -617,14 +638,7 @@ proof fn plans_meet_demands(
 
   prove every plan: Plan {
     every flows: List<Flow> {
-      every limits: List<i128> {
-        if grid.is_wired(plan, flows)
-            and has_an_inlet_of_each(grid, plan, choices)
-            and are_limits_of(grid, limits)
-            and are_rooms_for(limits, ways, rooms) {
-          can_share
-        }
-      }
+      if grid.is_wired(plan, flows) and has_an_inlet_of_each(grid, plan, choices) { can_share }
     }
   } by {
     layout = Layout { view, ways, routes: Routes { grid, hops: view.hops, plan, flows } }
@@ -635,7 +649,7 @@ proof fn plans_meet_demands(
 
     hops_lead_on(view, layout.routes, far)
     prove every demand in demands { layout.has_room(demands, rooms, demand) } by {
-      demand_is_placed(layout, far, limits, rooms, demands, demand)
+      demand_is_placed(layout, far, rooms, demands, demand)
     }
 
     placed_demands_fit(layout, demands, rooms)
