@@ -225,9 +225,21 @@ fn ways_into(grid: Grid, view: View, demands: [Demand]) -> List<List<Limit>> {
   proved require view.is_true_of(grid) and every demand in demands { is_demand(grid, view, demand) }
   claim are_ways_for(grid, view, demands, result)
 
-  ends =
-    Set.of(demands.filter(demand => demand.draw.is_adapted).flat_map(demand => demand.ends)).keys()
-  all_limits(grid).map(limit => [limit] + ends.filter(end => view.source_of(end) == limit))
+  var ways: List<List<Limit>> = all_limits(grid).map(limit => [limit])
+  for at, demand in demands {
+    invariant are_ways_for(grid, view, demands[..at], ways)
+
+    if not demand.draw.is_adapted { continue }
+    for done, end in demand.ends {
+      invariant are_ways_for(grid, view, demands[..at], ways)
+      invariant every each in demand.ends[..done] { has_way(grid, view, ways, each) }
+
+      edit into = ways[view.source_of(end).position(grid)]
+      if not into[1..].has(end) { into.push(end) }
+    }
+  }
+
+  ways
 }
 
 fn rooms_of(grid: Grid, ways: [List<Limit>]) -> List<Room> {
@@ -288,32 +300,31 @@ fn demand_of(grid: Grid, view: View, inlets: [Size]) -> Demand {
 
   hops = view.hops
   watts = inlets.map(at => grid.inlets[at].watts).min() else panic("a group has an item")
-  var reached = Set.of(inlets), pending = copy inlets, limits = Set<Limit>()
+  var reached = Set.of(inlets), pending = copy inlets, ends = List<Limit>()
   while pending.pop() is some(at) {
     invariant every each in inlets { reached.has(each) }
     invariant every each in reached {
-      pending.has(each) or is_followed(grid, hops, each, watts, reached, limits)
+      pending.has(each) or is_followed(grid, hops, each, watts, reached, ends)
     }
 
     for done, option in grid.inlets[at].options {
       invariant every each in inlets { reached.has(each) }
       invariant every each in reached {
-        each == at or pending.has(each) or is_followed(grid, hops, each, watts, reached, limits)
+        each == at or pending.has(each) or is_followed(grid, hops, each, watts, reached, ends)
       }
 
       invariant every each in grid.inlets[at].options[..done] {
-        stays_within(grid, hops, each, watts, reached, limits)
+        stays_within(grid, hops, each, watts, reached, ends)
       }
 
       if grid.outlets[option].room < watts { continue }
       match hops[option] {
         :onward(feed) => chains.visit([feed], edit reached, edit pending)
-        :limit(limit) => _ = limits.add(limit)
+        :limit(limit) => ends.push(limit)
       }
     }
   }
 
-  ends = limits.keys()
   draw = Draw {
     watts: Watts(watts),
     outlets: Set.of(ends.map(end => view.source_of(end).position(grid))).keys(),
@@ -321,6 +332,6 @@ fn demand_of(grid: Grid, view: View, inlets: [Size]) -> Demand {
   }
 
   demand = Demand { inlets: copy inlets, ends, draw }
-  prove has_routes(grid, hops, demand, reached, limits)
+  prove has_routes(grid, hops, demand, reached)
   demand
 }

@@ -148,10 +148,12 @@ pub fn Stores.has_stock(self, mission: Mission, plan: [Size]) -> Bool {
   claim result == plans.is_stocked(mission, plan)
 
   if plan.any(id => stock.has_expired(mission.items[id], mission.trip)) { return false }
+  if plan.all(id => mission.items[id].uses.is_empty()) { return true }
 
   quota = tallies.of_plan(mission, plan)
   budget = Budget(self, plan, quota)
-  members = Set.of(plan).keys()
+  var members = plan.sorted()
+  members.dedup()
   proof budget_decides_stock(self, mission, budget, plan, members, quota)
   budget.overspent_by(self, members).is_empty()
 }

@@ -97,14 +97,19 @@ spec fn are_ways_for(grid: Grid, view: View, demands: [Demand], ways: [List<Limi
     and (every at, into in ways { into.size > 0 and into[0].is_at(grid, at) })
     and every demand in demands {
       if demand.draw.is_adapted {
-        every end in demand.ends { way_for(grid, view, ways, end) > 0 }
+        every end in demand.ends { has_way(grid, view, ways, end) }
       }
     }
 }
 
+spec fn has_way(grid: Grid, view: View, ways: [List<Limit>], end: Limit) -> Bool {
+  ways.get(view.source(end).index(grid)) is some(into)
+    and any way in 1..into.size { into[way] == end }
+}
+
 // The adapter's way into its source that stands for this limit, or else 0.
 spec fn way_for(grid: Grid, view: View, ways: [List<Limit>], end: Limit) -> Int {
-  claim result >= 0
+  claim result >= 0 and (result > 0) == has_way(grid, view, ways, end)
   claim if result > 0 {
     ways.get(view.source(end).index(grid)) is some(into)
       and into.get(result) is some(limit)
@@ -136,7 +141,7 @@ spec fn stays_within(
   outlet: Size,
   watts: Int,
   reached: Set<Size>,
-  limits: Set<Limit>,
+  limits: [Limit],
 ) -> Bool {
   outlet < grid.outlets.size
     and (grid.outlets[outlet].room < watts
@@ -152,25 +157,17 @@ spec fn is_followed(
   at: Size,
   watts: Int,
   reached: Set<Size>,
-  limits: Set<Limit>,
+  limits: [Limit],
 ) -> Bool {
   at < grid.inlets.size and every option in grid.inlets[at].options {
     stays_within(grid, hops, option, watts, reached, limits)
   }
 }
 
-spec fn has_routes(
-  grid: Grid,
-  hops: [Hop],
-  demand: Demand,
-  reached: Set<Size>,
-  limits: Set<Limit>,
-) -> Bool {
-  (every at in demand.inlets { reached.has(at) })
-    and (every at in reached {
-      is_followed(grid, hops, at, demand.draw.watts, reached, limits)
-    })
-    and every limit in limits { demand.ends.has(limit) }
+spec fn has_routes(grid: Grid, hops: [Hop], demand: Demand, reached: Set<Size>) -> Bool {
+  (every at in demand.inlets { reached.has(at) }) and every at in reached {
+    is_followed(grid, hops, at, demand.draw.watts, reached, demand.ends)
+  }
 }
 
 spec fn is_drawn(grid: Grid, demand: Demand) -> Bool {
@@ -184,9 +181,7 @@ spec fn is_demand(grid: Grid, view: View, demand: Demand) -> Bool {
     and (every end in demand.ends {
       end.is_in(grid) and any at in demand.draw.outlets { at == view.source(end).index(grid) }
     })
-    and any reached: Set<Size> {
-      any limits: Set<Limit> { has_routes(grid, view.hops, demand, reached, limits) }
-    }
+    and any reached: Set<Size> { has_routes(grid, view.hops, demand, reached) }
 }
 
 // A plan that's plugged in, and where each of its outlets sends a draw.
@@ -253,14 +248,8 @@ spec fn Routes.ending_at(self, limit: Limit) -> Int {
   @inlets().sum(at => if @end(at) == limit { @own(at) } else { 0 })
 }
 
-proof fn end_is_reached(
-  routes: Routes,
-  demand: Demand,
-  reached: Set<Size>,
-  limits: Set<Limit>,
-  at: Size,
-) {
-  require routes.are_valid(), has_routes(routes.grid, routes.hops, demand, reached, limits)
+proof fn end_is_reached(routes: Routes, demand: Demand, reached: Set<Size>, at: Size) {
+  require routes.are_valid(), has_routes(routes.grid, routes.hops, demand, reached)
   require reached.has(at),
     is_used(routes.grid, routes.plan, at),
     demand.draw.watts <= routes.drawn(at)
@@ -269,7 +258,7 @@ proof fn end_is_reached(
 
   grids.flow_is_carried(routes.grid, routes.plan, routes.flows, at)
   if routes.hops[routes.flows[at].outlet] is :onward(feed) {
-    end_is_reached(routes, demand, reached, limits, feed)
+    end_is_reached(routes, demand, reached, feed)
   }
 }
 
@@ -443,13 +432,11 @@ proof fn place_is_an_end(routes: Routes, view: View, demand: Demand) {
   if demand.inlets.first_where(each => is_used(routes.grid, routes.plan, each)) is some(at) {
     grids.flow_is_carried(routes.grid, routes.plan, routes.flows, at)
     prove every reached: Set<Size> {
-      every ends: Set<Limit> {
-        if has_routes(routes.grid, routes.hops, demand, reached, ends) {
-          routes.place(demand) is some(end) and demand.ends.has(end)
-        }
+      if has_routes(routes.grid, routes.hops, demand, reached) {
+        routes.place(demand) is some(end) and demand.ends.has(end)
       }
     } by {
-      end_is_reached(routes, demand, reached, ends, at)
+      end_is_reached(routes, demand, reached, at)
     }
   }
 }
