@@ -42,7 +42,8 @@ None.
       other lines' consumables would make work, until no line can be spared.
 
 ## Other rules
-- A mission with an unknown field is refused whole.
+- A mission with an unknown field is refused whole. So is one in which anything but a catalog lot
+  gives `available`, even as 1.
 - Ratings are whole numbers, so a mission with a 3.7 V battery is refused.
 - `kg` is allowed, and ignored, on site, in the shipment, or if the trip has no `spare_kg`.
 - A lot always has to give its expiry date, so goods that don't expire are given a far one.
@@ -58,7 +59,7 @@ None.
   would do are taken.
 - The report lists an offer's additions in an order in which they can be set up, with lots first.
 - "If every usable offer is taken" counts just the listed additions. So two offers that list the
-  same lot may be called short, though the catalog has a second lot.
+  same lot may be called short, though the catalog has more boxes of it, or a second lot.
 - An earlier offer may rely on a wanted offer that comes later. That one is then taken in its turn,
   and is never listed as an addition.
 - "Not needed" has every offer that has no priority and isn't added, even one that's declined.

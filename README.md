@@ -1,60 +1,58 @@
 # Donated equipment screening
 
-A library, with a small command, that decides whether medical equipment offered to a surgical
-mission would work at the host hospital. It follows chains of adapters and accessories, adds up
-the loads on each outlet, checks consumables against the trip dates, and calls each offer usable,
-usable with additions or declined. It can also [choose what to take](#choosing-what-to-take).
+A surgical mission is offered more equipment than it can use. This library, with its small command,
+tells the logistics team which offers would work at the host hospital. It follows each offer's needs
+for power, gas, accessories, consumables and trained staff, and calls the offer usable, usable with
+additions or declined. It can also [choose what to take](#choosing-what-to-take).
 
-    stet build src/screen/main.stet -o tmp/screen
-    tmp/screen examples/mission.json
+Run this from the project's folder to build the command and screen three offers:
 
-```text
-Suction pump: usable
-Ventilator: usable with additions
-  add Box of circuits (catalog)
-  add Regulator (catalog)
-Laparoscope: usable with additions
-  add Light cable (offer)
-Light cable: usable
-Centrifuge: declined
-  Centrifuge needs power (120 V, 60 Hz, 300 W, type B), which nothing provides
-Sutures: declined
-  expires before 2027-03-10
-
-Only work together:
-  Laparoscope can't work without Light cable
+```sh
+stet build src/screen/main.stet -o tmp/screen
+tmp/screen <<'JSON'
+{"trip": {"start": "2027-03-01", "end": "2027-03-10"},
+ "items": [
+  {"name": "Surgeon", "source": "site", "provides": [{"skill": "ortho"}]},
+  {"name": "Drill", "source": "offer", "needs": [{"skill": "ortho"}]},
+  {"name": "Pump", "source": "offer", "uses": [{"consumable": "filter", "per_day": 2}]},
+  {"name": "Scanner", "source": "offer", "needs": [{"accessory": "probe"}]},
+  {"name": "Filters", "source": "catalog", "available": 5,
+   "lot": {"consumable": "filter", "units": 10, "expires": "2029-01-31"}}]}
+JSON
 ```
 
-If the equipment on site and in the shipment uses more of a consumable than is in date there, the
-report ends with a section "Our own equipment runs short". That changes no verdict.
+```text
+Drill: usable
+Pump: usable with additions
+  add Filters (catalog) x2
+Scanner: declined
+  Scanner needs accessory "probe", which nothing provides
+```
 
-The overloads and shortages under a declined offer are those of one real way of setting it up. None
-is given if enough of the consumables on the other lines would make the offer work. But **there may
-be another way to mend it,** and an overload may only show once an unmet need is met.
-
-`--trace` also names the provider that each need was counted against. With no file, the command
-reads standard input. It exits with 0 whatever the verdicts are, 2 for bad input, and 3 if the
-report couldn't be written. If its reader closes the pipe, it ends by SIGPIPE, like other commands.
+The command reads the file that you name, such as the fuller
+[examples/mission.json](examples/mission.json), or else standard input. With `--trace` it also says
+what meets each need, and what's in date of each consumable with the boxes that are added. It exits
+with 0 whatever the verdicts are, with 2 for bad input, and with 3 if the report couldn't be
+written. If its reader closes the pipe, it ends by SIGPIPE, like other commands.
 
 ## Describing a mission
-A mission is JSON, with a `trip` and a list of `items`, as in
-[examples/mission.json](examples/mission.json). The trip has a `start` and an `end`. Consumables
-have to last until the end, or until a later `required_date` if you give one. Its `spare_kg`, if it
-has one, is what you can carry beyond the shipment.
+A mission is JSON, with a `trip` and a list of `items`. The trip has a `start` and an `end`.
+Consumables have to last until the end, or until a later `required_date` if you give one. The trip's
+`spare_kg`, if it has one, is what you can carry beyond the shipment.
 
 An item is a machine, an adapter, a wall socket, a person or a lot of consumables.
 
 | Field | Meaning |
 |-|-|
-| `name` | No two items may have the same one, or ones that look the same. |
+| `name` | No two items may have the same one. |
 | `source` | `site`, `shipment` (already packed), `offer` (to be screened) or `catalog` (could be bought or arranged). |
 | `needs` | What it must have in order to work. |
 | `provides` | What it gives to other items, once it works. |
-| `uses` | Consumables, each with `units` for the trip, `per_day`, or both: `[{"consumable": "filter", "per_day": 2}]`. |
-| `lot` | In place of the three above: `{"consumable": "filter", "units": 40, "expires": "2028-06-30"}`. |
+| `uses` | Consumables, each with `units` for the trip, `per_day`, or both. |
+| `lot` | In place of the three above: a `consumable`, its `units` and the date when it `expires`. |
 | `priority` | On an offer only, from 1 up. It marks the offer as wanted, and 1 goes first. |
 | `kg` | Its weight, as a whole number. If the trip has `spare_kg`, every offer and catalog item has to give it. |
-| `available` | On a catalog lot only: how many [boxes](#boxes) of it can be bought, from 1 to 100. It's 1 if it's left out. |
+| `available` | On a catalog lot only: how many boxes can be bought, from 1 (the default) to 100. Its `units` and `kg` are those of one box. |
 
 `needs` and `provides` are lists of these:
 
@@ -64,55 +62,44 @@ An item is a machine, an adapter, a wall socket, a person or a lot of consumable
 | `gas` | `{"gas": {"gas": "oxygen", "kpa": 400, "connector": "DISS"}}` | `kpa` is `{"min": 280, "max": 600}`. |
 | `connector`, `accessory`, `skill` | `{"skill": "anaesthesia"}` | The same. |
 
-### Names
-Names match only if they're spelled exactly alike, so a mission is refused if two look the same but
-are typed differently. That covers invisible characters, spaces, how an accent is typed, the kind of
-hyphen or dash, and Unicode's compatibility forms (NFKC), such as a micro sign for a Greek mu.
-**A slip in capitals, or a like letter from another alphabet, isn't caught.** If our pump uses
-"Filter" and the lot is of "filter", an offer may be given the whole lot.
+Each `power` entry in `provides` is one outlet. A need's `watts` is the item's own draw, which is 0
+for a plain plug adapter. The need goes into one outlet, and draws its own watts plus all that's
+plugged into its item. An outlet may be used up to its watts.
 
-### Boxes
-If a catalog lot gives `available`, the rest of its entry, including `kg`, describes one box. A
-mission is refused if any other item gives it, even as 1.
+Three things can mislead you as you write a mission:
+- **Only the items that the offers rely on draw power,** and they're all taken to run at once. Our
+  other machines aren't counted, even by `--pack`. So list the watts that an outlet has to spare.
+- **One accessory, connector, gas outlet or person serves any number of machines.** Describe a part
+  that can't be shared as a consumable.
+- **Names match only if they're spelled exactly alike.** A mission is refused if two look the same
+  but are typed differently, as with a dash for a hyphen. A slip in capitals, or a like letter from
+  another alphabet, isn't caught. If our pump uses "Filter" and the lot is of "filter", an offer may
+  be given the whole lot.
 
-    {"name": "Box of circuits", "source": "catalog", "available": 7,
-     "lot": {"consumable": "circuit", "units": 25, "expires": "2029-01-31"}}
+## Reading the report
+Each offer is judged as if it were the only one taken, whatever its priority or weight. Its
+additions are the other offers and catalog items that it needs, and a count such as `x2` is a number
+of whole boxes. **The list needn't be the shortest or the lightest,** here or on a packing list. You
+may be told to buy 100 small boxes where one large box would do.
 
-Boxes are added whole, and each is an addition like any other, so offers come first. A lot gets one
-line, in the report and on the packing list, which ends with the count if it's more than one box:
+A declined offer is followed by its reasons. Its overloads and shortages are those of one way of
+setting it up, with every available box. **There may be another way to mend it,** and an overload
+may only show once an unmet need is met.
 
-    tmp/screen examples/boxes.json
-
-```text
-Ventilator: usable with additions
-  add Box of circuits (catalog) x2
-Anaesthesia machine: usable with additions
-  add Box of circuits (catalog) x3
-
-If every usable offer is taken:
-  not enough circuit for Ventilator, Anaesthesia machine: 220 needed, 125 in date
-```
-
-Offers share boxes, so that warning counts the most that any one offer lists. To learn how many to
-buy for them all, use `--pack`, which here says `x7`. The shortages under a declined offer or a clash
-count every box that's available, and `--trace` counts just those that are added.
-
-### Power
-A need's `watts` is the item's own draw, which is 0 for a plain plug adapter. Each power need is
-plugged into one outlet, and draws its own watts plus all that's plugged into its item. An outlet's
-load may equal its watts, but not exceed them. If no way of plugging an offer in manages that, it's
-declined:
-
-    not enough power from Socket for Tower, Light: 1600 W needed, 900 W provided
-
-**The report counts only one offer's plan.** Everything in that plan is taken to run at once, and
-nothing outside it counts, whether it's ours or another offer. So list the watts that an outlet has
-*to spare*, after the theatre's lights and whatever else will be running.
+Up to three sections follow the verdicts, and change none of them:
+- "Only work together" names each offer that can't work without another.
+- "If every usable offer is taken" names the consumables that those offers would run out of. They
+  share boxes, so of each lot it counts the most that any one lists. Use `--pack` to learn how many
+  to buy for them all, or whether there's power for them all.
+- "Our own equipment runs short" names the consumables that the equipment on site and in the
+  shipment lacks.
 
 ## Choosing what to take
-`--pack` prints a packing list in place of the report. Priorities and weights matter only here.
+`--pack` prints a packing list in place of the report.
 
-    tmp/screen --pack examples/packing.json
+```sh
+tmp/screen --pack examples/packing.json
+```
 
 ```text
 Ventilator: take
@@ -130,25 +117,20 @@ Not needed:
 Weight: 30 kg of 30 kg
 ```
 
-A *load* is a set of offers and catalog items. It works if one plan has all of it running, and fits
-if it weighs no more than `spare_kg`. A shared item counts once, and what's on site or in the
-shipment adds no weight.
+A *load* is a set of offers and catalog items that we'd carry. It has to work all at once, even if
+its machines would take turns, and it fits if it weighs no more than `spare_kg`. A shared item
+counts once, and what's on site or in the shipment adds no weight.
 
-It goes through the wanted offers by priority, with ties in the mission's order, and takes each if
-some load that works and fits has it and all those taken before it. Those may be plugged in
-differently, or given other additions, but are never dropped. An offer without a priority is only
-taken as an addition. A wanted offer is left as:
+The wanted offers are decided by priority, with ties in the mission's order. Each is taken if some
+load that works and fits has it and all those taken before it. Those may be plugged in differently,
+or given other additions, but are never dropped. An offer without a priority is only taken as an
+addition. A wanted offer is left as:
 - `declined`, if the report declines it, with the same reasons.
-- `clashes with those taken`, if no load of any weight works with them all. The lines under it are
-  those of one way of setting them up, so another way may fall short by less. As under a decline,
-  none is given if enough of the consumables on the other lines would make them all work.
+- `clashes with those taken`, if no load of any weight works with them all. Read the lines under it
+  as you would a decline's.
 - `too heavy`, otherwise.
 
-`--trace` adds "Set up", which says what meets each need of the load. "Our own equipment runs short"
-is as in the report, but counts the load's lots and boxes too.
-
-**The whole load is taken to run at once,** even machines that would take turns. And **one accessory
-serves any number of machines,** so describe a part that can't be shared as a consumable.
+"Our own equipment runs short" counts the load's lots too, and `--trace` adds a section "Set up".
 
 ## Using the library
 Add it to your project with `stet add THIS_FOLDER mission/screening`.
@@ -162,162 +144,145 @@ fn usable_as_they_are(mission_json: Str) -> List<Text> {
   findings.map(finding => mission.items[finding.offer].name)
 }
 ```
-You can also build a `Mission` in code, which panics on anything that `parse` would refuse, and
-`report.write` words the result as the command does. A finding's `connections` say what each need in
-its plan was counted against, and the screening's `own_shortages` what our own equipment lacks.
+`packing_lists.choose(mission)` returns the packing list as data. `report.write` and
+`report.write_packing_list` word the results as the command does. You can also build a `Mission` in
+code, which panics on anything that `parse` would refuse.
 
-`packing_lists.choose(mission)` returns the packing list as data, and `report.write_packing_list`
-words it.
+A result's `connections` say what meets each need, and its `own_shortages` what our own equipment
+lacks. A list of additions names each lot once, so buy `boxes.get(id) else 1` of it, as for
+[examples/boxes.json](examples/boxes.json). A plan lists a lot once for each box.
 
-A list of additions names each lot once. The finding's or the packing list's `boxes` has the count
-for each that's more than one box, so buy `boxes.get(id) else 1` of an addition. A plan lists a lot
-once for each box.
-
-The five modules at the top are public. Start reading at screening.stet, and then
-packing_lists.stet. src/plans.stet, src/loads.stet, src/stock.stet, src/tallies.stet and
-src/weights.stet say what it means for offers to work and fit. src/search.stet looks for a way, and
-has src/wiring.stet choose the outlets and src/lightening.stet keep to the weight. src/reasons.stet
-says why there's none.
-
-## How sure it is
-A *plan* for an offer is a list of items that ends with the offer. It *works* when:
+## What is proved, and what is only tested
+A *plan* for an offer is a list of items that ends with the offer, and a packing list has one plan
+for all the offers taken. A plan *works* when:
 - Every need of every item in it is met by an earlier item.
-- It can be plugged in, each power need into one outlet of an earlier item, with none overloaded.
+- Each power need can go into one outlet of an earlier item, and the plan alone overloads none.
 - It has no expired lot, and there's enough in date of each consumable that it uses, for it and for
-  the equipment on site and in the shipment together. It may count on any number of a lot's boxes,
-  up to those that are available.
+  the equipment on site and in the shipment together.
 
-A packing list has one plan for all the offers taken. **Only what's in a plan counts as drawing
-power.** A machine of ours, on site or in the shipment, is in a plan only if the offers rely on it.
-So nothing below says that an outlet can run our own machines as well, even with `--pack`.
-
-**Checked on every call.** A search proposes each plan and how to plug it in. A separate check has
-to pass them, or the program stops. It's proved that the check passes only what works, and that
-these are never said without it:
+**Checked on every call.** A search proposes each plan, and the program stops unless a separate
+check passes it. It's proved that the check passes only what works, and that these are never said
+without it:
 - An offer is usable, with or without additions, when it's connected as its finding says.
 - One offer can do without another.
 - Everything on a packing list works at the same time, and weighs no more than you can carry.
 
-**Proved,** for any mission on which `screen` returns:
+**Proved,** for any mission on which `screen` or `choose` returns:
 - Every offer gets exactly one verdict, and is declined only if no plan for it works.
 - A verdict's plan has only the offer, items on site or in the shipment, and the listed additions.
-- An offer that's usable with additions lists at least one. Each is in its plan, and is another
-  offer or comes from the catalog.
-- You're told to buy just the boxes that the plan counts on, and never more than are available.
-- No addition or box can be dropped from the list and leave the offer working.
-- Offers come first: you couldn't drop a catalog item or box just by taking other offers.
+  An offer that's usable with additions lists at least one.
+- Each wanted offer gets exactly one line on the packing list, and is taken or left
+  [as described above](#choosing-what-to-take). One that's left couldn't join the final load either.
+- The additions are just the plan's other offers and catalog items. You're told to buy just the
+  boxes that the plan counts on, and never more than are available.
+- No addition or box can be dropped and leave the offers working.
+- Offers come first: you couldn't drop a catalog item or box just by taking other offers, unless
+  that would make a packing list too heavy.
+- If there's a `spare_kg`, every item on the packing list gives its weight, and the list's weight is
+  their sum, counting each box.
 - An offer is said not to work without another exactly when it can be made to work, and every plan
   that works has that other offer.
-- "If every usable offer is taken" has just the consumables that those offers' plans use and would
-  run out of, with the right counts and users. Of each lot it counts the most boxes in any one plan.
-- "Our own equipment runs short" has just the consumables that the equipment on site and in the
-  shipment would run out of, with the right counts and users.
-- Adapters make no power: no plan that works draws more than its sockets and generators give.
-- No plan that works relies on items that can only meet each other's needs in a circle.
+- The report's two warnings have just the consumables that would run out, with the right counts and
+  users.
+- No plan that works draws more than its sockets and generators give, or relies on items that can
+  only meet each other's needs in a circle.
 - A lot that expires before the required date counts as zero units, and no box counts twice.
   Equipment that has enough of a consumable always has a lot of it that's good through that date.
 - A supply meets a need exactly when its kind, ratings, connector and name fit.
 
-**Proved,** for any mission on which `choose` returns:
-- Each wanted offer gets exactly one line, by priority and then in the mission's order.
-- An offer is taken exactly when some load that works and fits has it and those taken before it.
-- One that's left is rightly called [declined, clashing or too heavy](#choosing-what-to-take). It
-  couldn't join the final load either.
-- The additions are just the plan's other offers and catalog items. You're told to buy just the
-  boxes that the plan counts on, and never more than are available.
-- No addition or box can be dropped from the list and leave the offers taken working.
-- Offers come first: you couldn't drop a catalog item or box just by taking other offers, and stay
-  within the weight.
-- If there's a `spare_kg`, every listed item gives its weight, and the list's weight is their sum,
-  counting each box.
-
-A list of additions needn't be the shortest or the lightest. You may be told to buy 100 small boxes
-where one large box would do.
-
-The proofs start from a `Mission` and end at a `Screening` or a `PackingList`, so they don't cover
-reading the JSON or writing the text. Nor do they cover the reasons and numbers given under a
-decline or a clash. They don't say that the search finishes, or that it never stops at a failed
-check. The claims are on `screen` and `choose`, and most of the lemmas are in src/proofs/.
-
-**Only tested.** The tests draw 9,600 missions of up to 11 items. Some have only accessories and
-one-off use. Others have every kind of need, daily use, required dates and consumables that are
-listed twice. 1,600 have sockets, adapters and generators with barely enough watts, and 1,600 have
-lots of several boxes. A model that tries every set of items and boxes, plugged in every way, checks
-the verdicts on them again, and also that:
-- The search finishes, and its plans pass the check. A plan lists a lot once for each box, and no
-  other list names anything twice.
-- Each reason for declining is true, and no unmet need or circle is left out. The overloads and
-  shortages have the right counts and users for some real chain, plugged in one way, or for the
-  offer alone if it has no chain. They count every available box, and enough of the consumables on
-  the other lines would do away with none of them.
-- A finding has exactly one connection for each need in its plan, with exactly the watts it draws.
-- The printed verdicts, additions, reasons and notes say what the screening found, and each line of
-  `--trace` is true. Our own shortages are in order of first use.
-
-The packing list is checked against the same model on 4,800 missions with priorities and weights.
-About 1,200 of those have sockets and transformers that are alike or nearly so, and 1,600 have
-boxes. That covers its choices again, and also that:
-- It declines just the wanted offers that the report does, for the same reasons.
-- A clash has at least one line, and its lines are those of one real way of setting them all up.
-  Enough of the consumables on the other lines would do away with none of them.
-- "Also take" is in the mission's order, and "Not needed", "Set up" and "Our own equipment runs
-  short" are right. The text says what was chosen.
+**Only tested.** A slow model tries every set of items and boxes, plugged in every way. It checks
+the report on 9,600 drawn missions of up to 11 items, and the packing list on 4,800. That covers the
+answers again, and also these, which aren't proved:
+- The search finishes, and its plans pass the check. Only a plan's boxes are ever listed twice.
+- The reasons under a decline or a clash are true, and no unmet need or circle is left out. No line
+  is given that enough of the consumables on the other lines would do away with.
+- Each need has exactly one connection, with exactly the watts that it draws.
+- The packing list declines offers for the report's reasons. "Also take" is in the mission's order,
+  and "Not needed" and the list's own shortages are right.
 - Priorities and weights change nothing in the report.
+- The printed text, with or without `--trace`, says what was found.
 
-Refusing names that look the same is tested on drawn names, and on every compatibility form and dash
-in Unicode. Reading the JSON, the command's exit codes, using the library from another project, and
-which chain's reasons are given when none works are tested by examples.
-
-That plentiful consumables don't slow the search is tested on drawn missions of about 100 items,
-without `available`. Plentiful boxes can slow it. The three ordinary shapes below are tested on
-drawn missions whose answers are known. That rows of sockets, parts and adapters don't slow it is
-tested by examples.
+Refusing names that look the same is tested on every compatibility form and dash in Unicode. Reading
+the JSON, the three exit codes, using the library from another project, and which way's reasons are
+given are tested by examples. Speed is tested on the three ordinary shapes below, on rows of
+sockets, parts and adapters, and on plentiful consumables that don't come in boxes.
 
 ## Speed
-The search is exact and has no time limit, so even a small mission can take very long. **30 machines
-on six nearly full sockets can take many minutes to pack,** if their watts aren't round. The worst
-that we've timed took 18 minutes. All these times were measured in January 2027, on drawn missions,
-and another of the same shape may be slower.
+The search is exact and has no time limit, so **even a small mission can take very long,** and one
+hard offer holds up the whole answer. These times were measured in January 2027, on drawn missions.
+Another of the same shape may be slower.
 
-**The packing list,** on three ordinary shapes, with up to 30 wanted machines and round watts:
+The report on 500 items takes about 50 ms. The packing list usually takes 0.1 s or less on three
+ordinary shapes, with up to 30 wanted machines and round watts:
 
-| Shape | Drawn | Usually | Over 1 s | Slowest |
-|-|-|-|-|-|
-| 6 sockets and 4 like transformers, with power or weight for half or for all | 9,000 | 0.02 s | 8 | 4.5 s |
-| 10 to 30 like transformers, and weight is short | 2,500 | 0.1 s | 4 | 2.6 s |
-| Accessories in two or three makes that use up to three boxed consumables, and weight is short | 1,800 | 0.02 s | none | 1 s |
+| Ordinary shape | Slowest |
+|-|-|
+| 6 sockets and 4 like transformers, with power or weight for half or for all | 4.5 s, of 9,000 |
+| 10 to 30 like transformers, and weight is short | 2.6 s, of 2,500 |
+| Accessories in two or three makes that use up to three boxed consumables, and weight is short | 1 s, of 1,800 |
 
-It can be slow wherever the report can, since a load is like one offer with many parts, and also
-here:
-- Filling sockets to the last few watts, with watts that aren't round. With 30 machines on six
-  sockets, from 1 mission in 1,000 to 1 in 10 takes over 10 seconds, by how the watts are drawn.
-  It's worst if they're all just over a round number, and can then take many minutes, as above.
-- Filling many outlets, even with round watts. 100 wanted offers on 20 sockets usually take 0.1 s,
-  but 1 mission in 10 takes 20 seconds or more. Six missions of 300 on 60 took 4 seconds each.
-- More adapters give more ways to plug a load in. With 10 transformers in place of 4, the slowest of
-  400 missions took 1.5 seconds. With plug adapters, strips or two outlets on each transformer, the
-  slowest of 300 took 6.
-- With 25 machines that mostly need each other, and 12 adapters that lead both ways, about 1 mission
-  in 5 takes over 20 seconds.
-- Accessories that use many different boxed consumables, if weight is short. With ten consumables,
-  or one for each machine, 1 mission in 20 takes over a second, and the slowest of 400 took 19.
-- Each wanted offer starts a new search. 300 that each need an accessory take 5 seconds if weight is
-  short, or 13 if the accessories use a consumable. 1,000 that need nothing take one.
+These shapes can be slow to pack:
 
-With 100 boxes of each of ten lots that the machines use, the slowest of 500 missions took 1.5
-seconds.
+| Shape | Worst seen |
+|-|-|
+| 30 machines on six nearly full sockets, with watts that aren't round | **18 minutes.** Up to 1 mission in 10 takes over 10 s, and watts just over a round number are worst. |
+| Many outlets to fill, even with round watts | With 100 offers on 20 sockets, 1 mission in 10 takes 20 s or more. 300 on 60 took 4 s. |
+| More adapters than in the first ordinary shape | 1.5 s with 10 transformers, and 6 s with plug adapters, strips or two outlets on each. |
+| 25 machines that mostly need each other, and 12 adapters that lead both ways | 1 mission in 5 takes over 20 s. |
+| Accessories that use ten or more boxed consumables, and weight is short | 19 s. 1 mission in 20 takes over a second. |
+| Ten lots of 100 boxes each | 1.5 s. |
+| Hundreds of wanted offers | 300 that each need an accessory take 5 s if weight is short, or 13 s if the accessories use a consumable. 1,000 that need nothing take 1 s. |
 
-**The report** on 500 items takes about 50 ms. With 60 adapters and 25 sockets among them it's
-usually under a second, but 1 mission in 30 took over 20. 5,000 items take from under a second, if
-their chains are short, to over 20 seconds. Finding the reasons for a decline takes further
-searches, and so is slow where these are:
-- If an offer has many needs, and their providers compete for two or more scarce consumables, each
-  further need can double the time. With two providers each, 20 such needs take 7 seconds, and 24
-  (51 items in all) over two minutes.
-- If an offer has many powered parts and only just has, or lacks, the power for them, there can be
-  too many ways to plug them in. With eight parts that each need a transformer, and twelve
-  transformers and seven sockets to choose from, 3 missions in 10 take over 20 seconds. So, rarely,
-  can 25 items that mostly need each other. Dozens of adapters that lead both ways between plug
-  types make it likelier.
-- Generators that share scarce fuel are tried in combination. Fifteen of them take half a second.
-- A chain of 1,000 offers, each of which needs the next, takes over two minutes.
+These can slow the report, the reasons for a decline and the packing list alike:
+
+| Shape | Worst seen |
+|-|-|
+| 500 items, with 60 adapters and 25 sockets among them | 1 mission in 30 takes over 20 s. |
+| 5,000 items | Over 20 s, but under a second if their chains are short. |
+| An offer whose many needs compete for two or more scarce consumables | Each need can double the time. With two providers each, 20 take 7 s, and 24 over two minutes. |
+| An offer whose many parts use boxed consumables, even if there are plenty | 93 s, with 40 parts in two makes. |
+| An offer that only just has, or lacks, the power for its parts | With 8 parts, 12 transformers and 7 sockets, 3 missions in 10 take over 20 s. So, rarely, do 25 items that mostly need each other. Adapters that lead both ways make it likelier. |
+| Generators that share scarce fuel | Fifteen take half a second. |
+| A chain of 1,000 offers, each of which needs the next | Over two minutes. |
+
+## Finding your way in the code
+[NOTES.md](NOTES.md) has the rules that must always hold, and the finer ones that this page leaves
+out. The five modules at the top are public. Start with screening.stet and packing_lists.stet, which
+have the main claims. missions.stet and supplies.stet describe the input, and report.stet words the
+output. The command is src/screen/main.stet, and most lemmas are in src/proofs/,
+under the name of the file that they serve.
+
+| In src/ | Its job |
+|-|-|
+| **What it means to work** | |
+| plans | Says when a plan works, and checks that one does. |
+| power, stock, tallies, weights | Count a plan's watts, consumables, boxes and kilograms. |
+| **Finding a plan** | |
+| search, questions | Answer the public modules, by putting a `Question` to the parts below. |
+| chains | Follows needs from what works by itself up to an offer. |
+| stock_search, stock_budgets | Find a chain that has enough consumables. |
+| plan_thinning | Drops the additions and boxes that a plan can spare. |
+| reasons | Says why there's no plan. |
+| **Keeping to the weight** | |
+| weight_search, weight_estimates | Try items in and out of the load, and rule out what's sure to be too heavy. |
+| light_accessories, knapsacks | Choose accessories together with the boxes that they'd use. |
+| identical_items | Finds copies of an item, so that only their number is tried. |
+| **Plugging a plan in** | |
+| wiring, multi_offer_wiring | Choose the outlets, for one offer and for several. |
+| grids | Keeps the outlets that each need could still use. |
+| power_demands, outlet_sharing | Rule out a grid by counting its watts, and sharing them among its outlets. |
+| equivalent_wires | Finds choices of outlet that come to the same, so that only one is tried. |
+
+`stet prove` proves the claims, and `stet test --scripts` runs the tests.
+
+| A test of | Goes in |
+|-|-|
+| A verdict, a printed report or a packing list, by example | screening.tests, report.tests or packing_lists.tests |
+| Any other module's own functions, including reading a mission | The .tests file beside that module |
+| The command's flags and messages | src/screen/main.tests |
+| A rule on drawn missions, against the model | src/tests/*_vs_model.tests |
+| The time that an ordinary shape takes to pack | src/tests/packing_speed.tests |
+| The built command, a very large mission, or this page's examples | A script in test/ |
+
+The tests share four files in src/tests/. samples.tests builds small missions, printed.tests gives
+their text, random_missions.tests draws missions, and model.tests is the model.
