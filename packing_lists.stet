@@ -3,9 +3,9 @@ pub module
 
 part src/proofs/packing_lists
 
-import ./src/power
 import ./missions { Kg, Mission }
-import ./src/plans { Setup, carries, has_all }
+import ./src/plans { Setup, carries }
+import ./src/power
 import ./src/reasons
 import ./src/search { Search }
 import ./src/stock

@@ -211,7 +211,7 @@ fn light(source: Source = :offer, watts: Watts = 800) -> Item {
   drawing(gear("Light", source, provides: "light"), watts)
 }
 
-test "the loads on an outlet are added up" {
+test "the draws on an outlet are added up" {
   expect report_on([socket("Socket", 900), tower(), light()]) == """
     Tower: declined
       not enough power from Socket for Tower, Light: 1600 W needed, 900 W provided
@@ -220,7 +220,7 @@ test "the loads on an outlet are added up" {
     """
 }
 
-test "a load may equal its outlet's watts" {
+test "a draw may equal its outlet's watts" {
   expect report_on([socket("Socket", 1600), tower(), light()]) == """
     Tower: usable with additions
       add Light (offer)
@@ -232,7 +232,7 @@ test "a load may equal its outlet's watts" {
     """
 }
 
-test "a load passes through an adapter" {
+test "a draw passes through an adapter" {
   adapter = giving(gear("Plug adapter", :shipment), 2000, "type F")
   offers: List<Item> = [
     drawing(gear("Autoclave", :offer), 2000, "type F"),
@@ -300,7 +300,7 @@ test "a need is never split between outlets" {
     """
 }
 
-test "fuel is added for a generator that has to take some of the load" {
+test "fuel is added for a generator that has to take some of the draw" {
   expect report_on([
     socket("Socket", 900),
     tower(),
@@ -411,7 +411,7 @@ test "an overload only shows once the unmet needs are met" {
     """
 }
 
-test "a load that's doubled by each of many adapters is given exactly" {
+test "a draw that's doubled by each of many adapters is given exactly" {
   most = Int.max_value()
   adapters = List.filled_by(130, at => {
     giving(

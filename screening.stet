@@ -1,9 +1,9 @@
 // The library's entry point: gives a verdict on each of a mission's offers.
 pub module
 
-import ./src/power
 import ./missions { Mission }
 import ./src/plans { Setup, makes_work }
+import ./src/power
 import ./src/reasons
 import ./src/search { Search }
 import ./src/stock

@@ -10,7 +10,7 @@ fn powers_autoclave(outlet: PowerOutlet) -> Bool {
   Supply.power(outlet).meets(:power(need))
 }
 
-test "power has to fit in voltage, frequency, load and plug" {
+test "power has to fit in voltage, frequency, draw and plug" {
   expect powers_autoclave(PowerOutlet { ..wall(), volts: each(220, 240), hertz: each(50, 60) })
   expect not powers_autoclave(PowerOutlet { ..wall(), volts: each(219, 241) })
   expect not powers_autoclave(PowerOutlet { ..wall(), hertz: 0 })

@@ -4,10 +4,10 @@
 part proofs/equivalent_wires
 
 import ./chains { has_one_of_each }
-import ./power_demands { has_a_plan }
 import ./grids { Flow, Grid, Wire, carried_by, draw_on }
-import ./power { step_of }
 import ./plans { Plan }
+import ./power { step_of }
+import ./power_demands { has_a_plan }
 
 // Items `a` and `b` trade places. The lists say which inlet and outlet each one becomes.
 data Trade { a: Size, b: Size, inlets: List<Size>, outlets: List<Size> }

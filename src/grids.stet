@@ -1,9 +1,9 @@
 // The ways that are still open to connect a pool of items, and what follows from each choice.
 part proofs/grids
 
-import ./power { Connection, step_of }
 import ../missions { Mission }
 import ./plans { Plan, has_all }
+import ./power { Connection, step_of }
 import ../supplies { Need }
 
 // One of an item's supplies. Those that aren't power are treated alike, but have no watts.

@@ -2,9 +2,9 @@
 // plenty. The search then doesn't try them in every combination.
 part proofs/identical_items
 
+import ../missions { Mission }
+import ./plans { runs_all }
 import ./power { Connection, step_of }
-import ../missions { Kg, Mission }
-import ./plans { Plan, runs_all }
 import ./stock { extra_use }
 import ./tallies { boxes_in }
 import ./weights

@@ -54,7 +54,7 @@ fn Search.thin_out(self, source: Source, edit question: Question, edit setup: Se
   }
 }
 
-// Looks for a rival to the plan that does without this item.
+// Looks for a way that does without this item, and has no more boxes than the plan.
 fn Search.plan_without(self, left_out: Size, question: Question, plan: [Size]) -> Setup? {
   claim if result is none { @needs_boxes(question, plan, left_out, 1) }
   claim if result is some(setup) {
@@ -64,8 +64,7 @@ fn Search.plan_without(self, left_out: Size, question: Question, plan: [Size]) -
       and not setup.plan.has(left_out)
   }
 
-  quota = Frozen.of(tallies.of_plan(@mission, plan))
-  @find_plan(Question { ..question.without(left_out), quota })
+  @find_plan(question.without(left_out).with_quota(tallies.of_plan(@mission, plan)))
 }
 
 // The plan can't do without this item. If it has several boxes of it, this spares all that it can,

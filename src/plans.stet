@@ -1,8 +1,8 @@
 // What it takes for offers to work. A search proposes a plan, and the check here decides.
 part proofs/plans
 
-import ./power { Connection }
 import ../missions { Item, Kg, Mission, Source, Usage }
+import ./power { Connection }
 import ./stock
 import ./stock_budgets { Stores }
 import ./tallies { boxes_in }

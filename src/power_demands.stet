@@ -5,10 +5,10 @@ part proofs/power_demands
 
 import ./chains { Chains, has_one_of_each }
 import ./grids { Flow, Grid, Wire }
-import ./power { step_of }
 import ../missions { Mission }
 import ./outlet_sharing { Draw, Room, Spot }
 import ./plans { Plan, has_all }
+import ./power { step_of }
 import ../supplies { Watts }
 
 // Some plan that has one of each group can still be plugged in.
@@ -163,10 +163,13 @@ fn count_up(grid: Grid, choices: [List<Size>], view: View, patience: Int) -> Out
 
   ways = ways_into(grid, view, demands)
   rooms = rooms_of(grid, ways)
+
+  // With no adapters there's only one order to try, and so no point in giving up.
   has_adapted = demands.any(demand => demand.draw.is_adapted)
+  its_patience = if has_adapted { patience } else { Int.max_value() }
 
   // A shortage that either kind of draw has among its own is only found quickly if that kind is
-  // placed first. With no adapters there's no other order to try, and so no point in giving up.
+  // placed first.
   for is_adapted_first in [true, false] {
     // The hardest draws are the large ones with few places to go.
     var ordered = copy demands
@@ -177,11 +180,7 @@ fn count_up(grid: Grid, choices: [List<Size>], view: View, patience: Int) -> Out
 
     proof plans_meet_demands(grid, view, ways, rooms, choices, ordered)
     draws = ordered.map(demand => demand.draw)
-    match outlet_sharing.share_out(
-      draws,
-      rooms,
-      if has_adapted { patience } else { Int.max_value() },
-    ) {
+    match outlet_sharing.share_out(draws, rooms, its_patience) {
       :too_much => return :too_great
       :placed(spots) => return :hopeful(wires_for(grid, ordered, ways, spots))
       :undecided => if draws.all(draw => draw.is_adapted) { break }

@@ -4,15 +4,15 @@ part plan_thinning, stock_search, weight_estimates, weight_search
 part proofs/plan_thinning, proofs/search, proofs/stock_search
 part proofs/weight_estimates, proofs/weight_search
 
-import ./stock_budgets { Budget, Stores }
 import ./chains { Chains, Progress }
 import ./identical_items
+import ./light_accessories
 import ../missions { Kg, Mission, Source }
-import ./plans { Plan, Setup, carries, has_all, makes_work, runs_all, works_within }
+import ./plans { Plan, Setup, carries, has_all, makes_work, works_within }
 import ./questions { Question }
 import ./stock
+import ./stock_budgets { Budget, Stores }
 import ./tallies { Tally, boxes_in, boxes_on, count_boxes, has_no_more_boxes, keeps_to }
-import ./light_accessories
 import ./weights
 import ./wiring
 
@@ -147,7 +147,7 @@ fn Search.works_without(self, left_out: Size, question: Question, offer: Size) -
   true
 }
 
-// No answer rests on a plan that hasn't been through here.
+// Nothing is said to work on the strength of a plan that hasn't been through here.
 fn Search.check(self, setup: Setup, question: Question) {
   claim plans.is_right(@mission, setup, question.offers, question.limit)
 

@@ -2,7 +2,7 @@
 // safe weight.
 part proofs/weights
 
-import ../missions { Boxes, Item, Kg, Mission }
+import ../missions { Boxes, Kg, Mission }
 import ./plans { Plan }
 import ./stock
 import ./tallies { Tally, boxes_in, boxes_on, count_boxes, keeps_to }

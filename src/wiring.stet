@@ -3,11 +3,11 @@ part multi_offer_wiring
 
 import ./chains { Chains }
 import ./equivalent_wires
-import ./power_demands { has_a_plan }
 import ./grids { Grid, Inlet, Outlet, Wire }
-import ./power { Connection }
 import ../missions { Mission }
 import ./plans { Plan, Setup, has_all, works_within }
+import ./power { Connection }
+import ./power_demands { has_a_plan }
 import ../supplies { Watts }
 
 // Returns a setup that has only items in the pool, or none if there isn't one. It prefers the items

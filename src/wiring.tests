@@ -1,9 +1,9 @@
 import random
 import ../missions { Item }
-import ../supplies { Name, Positive, Watts }
 import ./tests/model as models { Model, has, overloaded, set_of }
 import ./tests/random_missions
 import ./tests/samples { drawing, gear, giving, mission_of, socket, transformers }
+import ../supplies { Name, Positive, Watts }
 
 // The plan for the last item, if there is one, after a check of its connections.
 fn plan_for(items: [Item]) -> List<Size>? {
@@ -13,7 +13,7 @@ fn plan_for(items: [Item]) -> List<Size>? {
   setup.plan
 }
 
-test "a load is moved off the preferred outlet to make room for a larger one" {
+test "a draw is moved off the preferred outlet to make room for a larger one" {
   expect plan_for([
     socket("Large", 900),
     socket("Small", 300),

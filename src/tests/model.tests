@@ -147,14 +147,14 @@ pub fn drawn_by(plugs: [Plug], plug: Plug) -> Int {
     + plugs.sum(other => if other.outlet.item == plug.item { drawn_by(plugs, other) } else { 0 })
 }
 
-pub fn load_on(plugs: [Plug], outlet: Outlet) -> Int {
+pub fn draw_on(plugs: [Plug], outlet: Outlet) -> Int {
   plugs.sum(plug => if plug.outlet == outlet { drawn_by(plugs, plug) } else { 0 })
 }
 
 pub fn overloaded(plugs: [Plug]) -> List<Outlet> {
   Set.of(plugs.map(plug => plug.outlet))
     .keys()
-    .filter(outlet => load_on(plugs, outlet) > outlet.watts)
+    .filter(outlet => draw_on(plugs, outlet) > outlet.watts)
 }
 
 // `providers` has a set for each need of each item.

@@ -1,9 +1,9 @@
 // Compares the packing list with the model, which knows every load that works. The rules for
 // choosing among them are written from NOTES.md and README.md.
-import ./random_missions
 import ../../missions { Item, Mission, Trip }
 import ./model as models { Model, has, set_added, set_from, set_of_boxes, set_where, unboxed }
 import ../../packing_lists { Decision }
+import ./random_missions
 import ../../screening
 
 fn includes(set: Int, part: Int) -> Bool { (set & part) == part }

@@ -106,7 +106,7 @@ test "sockets are filled exactly, without trying every way to share out far too 
 }
 
 // Two sockets have no transformer, and the machines that go straight in can't fill both of them.
-test "transformers that draw nothing are plugged in before their loads are shared out" {
+test "transformers that draw nothing are plugged in before their machines are shared out" {
   items = theatre([1500, 1500, 1500, 1500, 1500, 1500], 0, 1500, `
     100G 1200B 1200G 120B 140B 140B 160B 160G 170B 190B 250B 270B 290B 30B 400G 50B 60B
     700G 750B 750G 800B 80G 950G
@@ -116,27 +116,27 @@ test "transformers that draw nothing are plugged in before their loads are share
 }
 
 // Plugs `count` machines in at random, and gives each socket and transformer the next round number
-// of watts above its load. The rest of the 30 come last, and each draws more than is left in all.
+// of watts above its draw. The rest of the 30 come last, and each draws more than is left in all.
 fn planted_theatre(edit rng: Rng, count: Int) -> List<Item> {
   own = [0, 10, 50][rng.below(3)]
   homes = rng.sample([0, 1, 2, 3, 4, 5], 4)
-  var loads = List.filled_by(6, at => own * homes.count(home => home == at))
+  var draws = List.filled_by(6, at => own * homes.count(home => home == at))
   var carried = List.filled(4, 0), words = List<Text>()
   for _ in 0..count {
     watts = 10 * rng.between(10, 100)
     if rng.chance(0.35) {
       transformer = carried.find_min_by(each => each) else panic("there are four")
       carried[transformer] += watts
-      loads[homes[transformer]] += watts
+      draws[homes[transformer]] += watts
       words.push("{watts}B")
     } else {
-      loads[loads.find_min_by(each => each) else panic("there are six")] += watts
+      draws[draws.find_min_by(each => each) else panic("there are six")] += watts
       words.push("{watts}G")
     }
   }
 
-  sockets = loads.map(load => Positive((load + 1).round_up(100)))
-  for _ in count..30 { words.push("{sockets.sum() - loads.sum() + 4 * own + 10}G") }
+  sockets = draws.map(draw => Positive((draw + 1).round_up(100)))
+  for _ in count..30 { words.push("{sockets.sum() - draws.sum() + 4 * own + 10}G") }
   most = carried.max() else panic("there are four")
   theatre(sockets, own, (most + 1).round_up(100), words.join(" "))
 }

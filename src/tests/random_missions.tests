@@ -252,7 +252,7 @@ fn with_random_outlets(edit rng: Rng, take item: Item) -> Item {
 }
 
 // Machines and their accessories compete for a few watts, from sockets, adapters, extension leads
-// and generators. The numbers are so small that many loads only just fit, or only just don't.
+// and generators. The numbers are so small that many items only just fit, or only just don't.
 fn powered_mission(edit rng: Rng) -> Mission {
   device = gear("Device", :offer, needs: pick(edit rng, ["a", "a b", "a b"]))
   var items: List<Item> = [
@@ -398,7 +398,7 @@ test "the varied missions reach every verdict, and rely on every kind of need an
   expect seen.size == 12 and seen.all((_, count) => count >= 3)
 }
 
-test "the powered missions reach overloads, shared outlets, loaded adapters and doubled loads" {
+test "the powered missions reach overloads, shared outlets, loaded adapters and doubled watts" {
   var seen = Map<Text, Int>()
   for mission in batch(:powered, 0) {
     for finding in screening.screen(mission).findings {

@@ -2,9 +2,9 @@
 // mending the others wouldn't do away with it.
 import big { Nat }
 import ../../missions { Mission }
-import ./random_missions { Kind }
-import ./model as models { Model, Plug, counts_in, has, load_on, overloaded, set_of, set_where }
+import ./model as models { Model, Plug, counts_in, has, draw_on, overloaded, set_of, set_where }
 import ../../packing_lists
+import ./random_missions { Kind }
 import ../reasons { OutletLoad, Reason, Unmet }
 import ../../screening
 import ../../supplies { Need }
@@ -80,7 +80,7 @@ fn overloads_of(plugs: [Plug]) -> List<OutletLoad> {
     users: Set.of(plugs.filter(plug => plug.outlet == outlet).map(plug => plug.item))
       .keys()
       .sorted(),
-    wanted: Nat.from_u64(u64(load_on(plugs, outlet))),
+    wanted: Nat.from_u64(u64(draw_on(plugs, outlet))),
     provided: outlet.watts,
   })
 }

@@ -1,15 +1,15 @@
 // Reads the reports on drawn missions as the team would, and checks what they say.
-import ./random_missions { Kind }
 import ../../missions { Mission }
 import ./model as models {
   Model, Outlet, Plug, drawn_by, fits, has, overloaded, providers_of, set_of_boxes,
 }
 import ../../packing_lists { Choice }
+import ./random_missions { Kind }
 import ../reasons { Reason }
+import ../../report
 import ../../screening { Connection, Finding }
 import ../stock { Shortage }
 import ../../supplies { Need, Span }
-import ../../report
 
 // A line at the margin, and the indented lines below it.
 data Block { title: Text, lines: List<Text> = [] }
@@ -152,7 +152,7 @@ fn expect_verdict(mission: Mission, block: Block, finding: Finding) {
 }
 
 // Each connection is to a supply that fits, draws just what the model says, and overloads nothing.
-fn expect_true_loads(mission: Mission, connections: [Connection]) {
+fn expect_true_draws(mission: Mission, connections: [Connection]) {
   var plugs = List<Plug>(), drawn = List<Int>()
   for each in connections {
     need = mission.items[each.user].needs[each.need]
@@ -191,7 +191,7 @@ fn expect_trace(mission: Mission, lines: [Text], plan: [Size], connections: [Con
   }
 
   expect connections.size == at
-  expect_true_loads(mission, connections)
+  expect_true_draws(mission, connections)
 
   expected = Model(mission).counts(set_of_boxes(mission, plan)).map((consumable, count) => {
     "{consumable}: {count_words(mission, count.wanted, count.in_date, count.expired)}"
