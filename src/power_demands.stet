@@ -172,17 +172,16 @@ fn count_up(grid: Grid, choices: [List<Size>], view: View, patience: Int) -> Out
   // placed first.
   for is_adapted_first in [true, false] {
     // The hardest draws are the large ones with few places to go.
-    var ordered = copy demands
-    ordered.sort_by(each => {
+    demands.sort_by(each => {
       draw = each.draw
       (draw.is_adapted == is_adapted_first, draw.watts / (draw.outlets.size + 1), draw.watts)
     })
 
-    proof plans_meet_demands(grid, view, ways, rooms, choices, ordered)
-    draws = ordered.map(demand => demand.draw)
+    proof plans_meet_demands(grid, view, ways, rooms, choices, demands)
+    draws = demands.map(demand => demand.draw)
     match outlet_sharing.share_out(draws, rooms, its_patience) {
       :too_much => return :too_great
-      :placed(spots) => return :hopeful(wires_for(grid, ordered, ways, spots))
+      :placed(spots) => return :hopeful(wires_for(grid, demands, ways, spots))
       :undecided => if draws.all(draw => draw.is_adapted) { break }
     }
   }
