@@ -224,12 +224,9 @@ fn ways_into(grid: Grid, view: View, demands: [Demand]) -> List<List<Limit>> {
   claim are_ways_for(grid, view, demands, result)
 
   var ways: List<List<Limit>> = all_limits(grid).map(limit => [limit])
-  for at, demand in demands {
-    invariant are_ways_for(grid, view, demands[..at], ways)
-
+  for demand in demands {
     if not demand.draw.is_adapted { continue }
     for done, end in demand.ends {
-      invariant are_ways_for(grid, view, demands[..at], ways)
       invariant every each in demand.ends[..done] { has_way(grid, view, ways, each) }
 
       edit into = ways[view.source_of(end).position(grid)]

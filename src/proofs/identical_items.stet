@@ -200,8 +200,5 @@ proof fn swapped_plan_is_plugged_in(
     every at, supply in mission.items[id].provides {
       power.draw_on(wiring, id, at) <= if supply is :power(outlet) { outlet.watts } else { 0 }
     }
-  } by {
-    prove plan.has(other(id, a, b)) and mission.items[other(id, a, b)].provides[at] == supply
-    draws_are_kept(connections, a, b, other(id, a, b), at)
   }
 }

@@ -123,7 +123,6 @@ proof fn needs_draw_enough(mission: Mission, plan: [Size], connections: [Connect
     if connections.first_where(
       each => each.user == id and each.need == at and is_right(mission, plan, connections, each)
     ) is some(one) {
-      prove used.has(one)
       prove one.watts <= drawn_for(used, id, at)
     }
   }

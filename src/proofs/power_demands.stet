@@ -348,7 +348,6 @@ proof fn limit_holds(routes: Routes, limit: Limit, watts: Watts) {
 
   grid = routes.grid
   if routes.inlets().first_where(each => routes.limit(each) == limit) is some(at) {
-    grids.flow_is_carried(grid, routes.plan, routes.flows, at)
     if limit is :outlet(outlet) {
       sum_le(
         routes.inlets(),
@@ -587,7 +586,6 @@ proof fn demand_is_placed(
   source = layout.ways[outlet][0]
   outlet_is_far_place(layout, far, demands, source)
   place_holds(far, demands, source, rooms[outlet].watts)
-  prove layout.on_outlet(demands, outlet) <= rooms[outlet].watts
 
   if way > 0 {
     place = layout.ways[outlet][way]
